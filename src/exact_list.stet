@@ -1,0 +1,44 @@
+// A growable list that knows how much memory it holds. A List doesn't say what its spare capacity
+// is, so this keeps the spare items in the list, where they can be counted.
+
+const smallest_capacity = 4
+
+// The items from `size` on are copies of `blank`, which mustn't own any memory.
+pub type ExactList<T: Owned + Copy> { items: List<T>, pub readonly size: Size, blank: T }
+  where size <= items.size
+
+pub fn ExactList.new(take blank: T) -> ExactList<T> { ExactList { items: [], size: 0, blank } }
+
+// The number of items that it holds memory for.
+pub fn ExactList.capacity(self) -> Size { @items.size }
+
+pub fn ExactList.at(self, index: Int) -> edit T {
+  require 0 <= index < @size
+
+  @items[index]
+}
+
+pub fn ExactList.push(edit self, take item: T) {
+  if @size == @items.size { @reallocate(@size + max(@size / 2, smallest_capacity)) }
+  @items[@size] = item
+  @size += 1
+}
+
+// Removes the last item. Memory is given back once three quarters of it is spare, so an empty list
+// holds none.
+pub fn ExactList.pop(edit self) -> ignorable T {
+  require @size > 0
+
+  @size -= 1
+  item = replace(edit @items[@size], @blank)
+  if @size <= @items.size / 4 { @reallocate(@size * 2) }
+  item
+}
+
+fn ExactList.reallocate(edit self, capacity: Int) {
+  require capacity >= @size
+
+  var items = List.filled(if capacity == 0 { 0 } else { max(capacity, smallest_capacity) }, @blank)
+  for index in 0..@size { swap(edit items[index], edit @items[index]) }
+  @items = items
+}
