@@ -1,0 +1,49 @@
+// Pages for tests.
+import random { Rng }
+import ./pages { page_size }
+
+// A page that doesn't compress.
+pub fn noise(seed: Int) -> List<u8> {
+  var rng = random.new(seed)
+  rng.bytes(page_size)
+}
+
+// A page of words from a small vocabulary, which compresses to under half its size.
+pub fn prose(seed: Int) -> List<u8> {
+  var rng = random.new(seed), page = List<u8>()
+  words = List.filled_by(24, _ => rng.bytes(rng.between(4, 24)))
+  while page.size < page_size { page.extend(words[rng.below(words.size)]) }
+  page.truncate(page_size)
+  page
+}
+
+pub fn zeros() -> List<u8> { List.filled(page_size, u8(0)) }
+
+// A copy of a page in which the bytes at these offsets differ.
+pub fn changed(page: [u8], offsets: [Int]) -> List<u8> {
+  var twin = copy page
+  for offset in offsets { twin[offset] = ~page[offset] }
+  twin
+}
+
+// A copy of a page with a few random edits, which are mostly short.
+pub fn mutated(page: [u8], edit rng: Rng) -> List<u8> {
+  var twin = copy page
+  for _ in 0..rng.between(1, 4) {
+    size = rng.between(1, [1, 8, 40, 1500][rng.below(4)])
+    start = (rng.below(page_size + 64) - 32).clamp(0, page_size - size)
+    edited = if rng.chance(0.3) { List.filled(size, u8(0)) } else { rng.bytes(size) }
+    twin[start..start + size].copy_from(edited)
+  }
+
+  twin
+}
+
+// One of a few pages that have nothing in common.
+pub fn original(edit rng: Rng) -> List<u8> {
+  match rng.below(3) {
+    0 => noise(rng.below(2))
+    1 => prose(rng.below(2))
+    else => zeros()
+  }
+}

@@ -1,0 +1,9 @@
+// Fast, seeded hashes. They only point at likely matches, and no page's contents depend on them.
+
+// Multiplies two words, and folds the product's halves together.
+pub fn mix(a: u64, b: u64) -> u64 { (a *% b) ^ a.mul_high(b) }
+
+// Makes several unrelated words from one seed.
+pub fn secret(seed: u64, number: u64) -> u64 {
+  mix(seed +% (number +% 1) *% 0x9e37_79b9_7f4a_7c15, 0xbf58_476d_1ce4_e5b9)
+}

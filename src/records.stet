@@ -1,0 +1,77 @@
+// The stored pages. Each has a record with a number that never changes, while its bytes move about
+// in the arena.
+import ./arena { Arena, Block }
+import ./exact_list { ExactList }
+import ./pages { page_size }
+
+pub type RecordId = u32
+
+// Ends a list of records. An optional would make each record larger.
+const no_record: RecordId = 0xffff_ffff
+
+// The bytes that a Record takes in a list. The tests compare this with the heap.
+const record_bytes = 16
+
+pub type Kind = whole | vacant(RecordId)
+
+pub data Record { block: Block, kind: Kind }
+
+// The vacant records make a list, and are used again before the table grows.
+pub type Records {
+  table: ExactList<Record>,
+  first_vacant: RecordId,
+  pub readonly size: Size,
+  pub readonly arena: Arena,
+}
+
+fn vacant_record(next: RecordId) -> Record {
+  Record { block: Block { slot: 0, size: 1 }, kind: :vacant(next) }
+}
+
+fn empty_table() -> ExactList<Record> { ExactList.new(vacant_record(no_record)) }
+
+pub fn Records.new() -> Records {
+  Records { table: empty_table(), first_vacant: no_record, size: 0, arena: Arena.new() }
+}
+
+// Writes a record's page to `out`.
+pub fn Records.read(self, id: RecordId, edit out: [u8]) {
+  require out.size == page_size
+
+  out.copy_from(@arena.bytes(@table.at(id).block))
+}
+
+pub fn Records.add(edit self, bytes: [u8]) -> RecordId {
+  id = @take_vacant()
+  @table.at(id) = Record { block: @arena.add(bytes, id), kind: :whole }
+  @size += 1
+  id
+}
+
+pub fn Records.remove(edit self, id: RecordId) {
+  @free_block(id)
+  @table.at(id) = vacant_record(@first_vacant)
+  @first_vacant = id
+  @size -= 1
+  if @size == 0 { (@table, @first_vacant) = (empty_table(), no_record) }
+}
+
+// The memory that it holds apart from the arena's slabs.
+pub fn Records.table_bytes(self) -> Int { @table.capacity() * record_bytes + @arena.table_bytes() }
+
+fn Records.take_vacant(edit self) -> RecordId {
+  id = @first_vacant
+  if id == no_record {
+    @table.push(vacant_record(no_record))
+    return RecordId(@table.size - 1)
+  }
+
+  :vacant(next) = @table.at(id).kind else panic("the vacant list has only vacant records")
+  @first_vacant = next
+  id
+}
+
+fn Records.free_block(edit self, id: RecordId) {
+  block = @table.at(id).block
+  if @arena.remove(block) is some(moved) { @table.at(moved).block.slot = block.slot }
+}

@@ -1,0 +1,74 @@
+import random
+import ./src/examples { mutated, noise, original }
+import ./src/heap
+
+fn at(machine: Int, frame: Int = 0) -> Address {
+  Address { machine: u32(machine), frame: u64(frame) }
+}
+
+fn Store.page(self, address: Address) -> List<u8>? {
+  var out = List.filled(page_size, u8(0xAA))
+  if @read(address, edit out) { out } else { none }
+}
+
+test "a page reads back as last written, until it's removed" {
+  var store = Store.new(1)
+  expect store.page(at(0)) is none and not store.remove(at(0))
+  store.write(at(0), noise(1))
+  store.write(at(0), noise(2))
+  expect store.page(at(0)) == noise(2) and store.has(at(0)) and store.size() == 1
+  expect store.remove(at(0))
+  expect store.page(at(0)) is none and not store.has(at(0)) and store.size() == 0
+}
+
+test "every bit of an address counts" {
+  var store = Store.new(1)
+  var all = [at(0), Address { machine: 0xffff_ffff, frame: u64.max_value() }].list()
+  for bit in 0..32 { all.push(at(1 << bit)) }
+  for bit in 0..64 { all.push(Address { machine: 0, frame: u64(1) << bit }) }
+  for number, address in all { store.write(address, noise(number)) }
+  for number, address in all { expect store.page(address) == noise(number) }
+}
+
+test "a page of the wrong size is refused, and the old one stays" {
+  var store = Store.new(1)
+  store.write(at(0), noise(1))
+  size = each(0, page_size - 1, page_size + 1)
+  expect store.write(at(0), List.filled(size, u8(1))) fails :wrong_size(_)
+  expect store.page(at(0)) == noise(1)
+}
+
+test "reading an address that has no page leaves the buffer alone" {
+  var out = noise(1)
+  expect not Store.new(1).read(at(0), edit out)
+  expect out == noise(1)
+}
+
+test "it agrees with a Map of plain pages, and reports the memory that it holds" (seed: u32) {
+  var rng = random.new(seed), store = Store.new(seed), model = Map<Address, List<u8>>()
+  for _ in 0..60 {
+    address = at(rng.below(3), rng.below(4))
+    if rng.chance(0.25) {
+      expect store.remove(address) == (model.swap_remove(address) is not none)
+    } else {
+      // Most pages descend from one that's in the store, so twins form families and chains.
+      parent = rng.choice(model.keys())
+      var page = if parent is some(key) and rng.chance(0.85) {
+        try model.get(key)
+      } else {
+        original(edit rng)
+      }
+
+      if rng.chance(0.8) { page = mutated(page, edit rng) }
+      store.write(address, page)
+      model[address] = page
+    }
+
+    expect store.size() == model.size and store.has(address) == model.has(address)
+    expect model.all((key, page) => store.page(key) == page)
+    expect store.memory().total() == heap.bytes_held(store)
+  }
+
+  for address, _ in model { expect store.remove(address) }
+  expect store.memory() == Store.new(0).memory()
+}
