@@ -3,9 +3,10 @@
 pub module
 
 import ./src/addresses { PackedAddress, packed }
+import ./src/fingerprints { Fingerprint, Hasher }
 import ./src/index { Index }
 import ./src/pages
-import ./src/records { Records }
+import ./src/records { RecordId, Records }
 
 pub const page_size = pages.page_size
 
@@ -13,10 +14,16 @@ pub const page_size = pages.page_size
 // own record. This many pages are 8 TiB.
 pub const max_pages = (1 << 31) - 1
 
-// The bytes of one slot of the address table. The tests compare this with the heap.
+// The bytes of one slot of each kind of index. The tests compare these with the heap.
 const address_slot_bytes = 16
+const fingerprint_slot_bytes = 8
 
 pub type Address = addresses.Address
+
+pub type Form = shared | plain
+
+// The form that a page took, and its size in that form. A shared page takes no bytes.
+pub data Placement { form: Form, size: Int }
 
 // The heap memory that a store holds, in bytes.
 pub data Memory {
@@ -39,13 +46,20 @@ pub WriteError is Shown {
   }
 }
 
-pub type Store { by_address: Index<PackedAddress>, records: Records }
+pub type Store {
+  hasher: Hasher,
+  by_address: Index<PackedAddress>,
+  by_digest: Index<Fingerprint>,  // Has every record, and no two of those hold the same page.
+  records: Records,
+}
 
 // Makes an empty store. Choose the seed at random, so that a guest can't make up pages or addresses
 // whose hashes collide, which would slow the store down.
 pub fn Store.new(seed: u64) -> Store {
   Store {
+    hasher: Hasher.new(seed),
     by_address: Index.new(seed, packed(Address { machine: 0, frame: 0 })),
+    by_digest: Index.new(seed, Fingerprint { bits: 0 }),
     records: Records.new(),
   }
 }
@@ -65,14 +79,27 @@ pub fn Store.read(self, address: Address, edit out: [u8]) -> Bool {
 }
 
 // Stores a page, in place of any that the address had.
-pub fn Store.write(edit self, address: Address, page: [u8]) fails WriteError {
+pub fn Store.write(edit self, address: Address, page: [u8]) -> ignorable Placement
+    fails WriteError {
   if page.size != page_size { fail :wrong_size(page.size) }
   key = packed(address)
   previous = @by_address.get(key)
   if previous is none and @size() == max_pages { fail :full }
 
-  if previous is some(id) { @records.remove(id) }
-  @by_address.put(key, @records.add(page))
+  digest = @hasher.digest(page)
+  if @by_digest.find(digest, id => @records.holds(id, page)) is some(same) {
+    // The user is added first, since this may be the record that the address already has.
+    @records.add_user(same)
+    if previous is some(id) { @release(id) }
+    @by_address.put(key, same)
+    return Placement { form: :shared, size: 0 }
+  }
+
+  if previous is some(id) { @release(id) }
+  added = @records.add(page, digest)
+  @by_digest.add(digest, added)
+  @by_address.put(key, added)
+  Placement { form: :plain, size: page_size }
 }
 
 // Removes a page, and returns whether there was one.
@@ -80,7 +107,7 @@ pub fn Store.remove(edit self, address: Address) -> Bool {
   key = packed(address)
   id = @by_address.get(key) else return false
   @by_address.remove(key, id)
-  @records.remove(id)
+  @release(id)
   true
 }
 
@@ -90,6 +117,19 @@ pub fn Store.memory(self) -> Memory {
   Memory {
     stored,
     unused: @records.arena.slab_bytes() - stored,
-    tables: @records.table_bytes() + @by_address.capacity() * address_slot_bytes,
+    tables: @records.table_bytes()
+      + @by_address.capacity() * address_slot_bytes
+      + @by_digest.capacity() * fingerprint_slot_bytes,
   }
+}
+
+// Called when an address stops using a record.
+fn Store.release(edit self, id: RecordId) {
+  @records.drop_user(id)
+  if @records.get(id).users == 0 { @discard(id) }
+}
+
+fn Store.discard(edit self, id: RecordId) {
+  @by_digest.remove(@records.get(id).digest, id)
+  @records.remove(id)
 }

@@ -1,5 +1,6 @@
 import random
-import ./src/examples { mutated, noise, original }
+import ./src/examples { changed, mutated, noise, original }
+import ./src/hashing
 import ./src/heap
 
 fn at(machine: Int, frame: Int = 0) -> Address {
@@ -44,6 +45,39 @@ test "reading an address that has no page leaves the buffer alone" {
   expect out == noise(1)
 }
 
+test "identical pages are stored once, and part ways when one is rewritten" {
+  var store = Store.new(1)
+  expect store.write(at(0), noise(1)) == Placement { form: :plain, size: page_size }
+  expect store.write(at(1), noise(1)) == Placement { form: :shared, size: 0 }
+  expect store.write(at(2), noise(1)).form == :shared
+  expect store.memory().stored == page_size
+
+  store.write(at(0), noise(2))
+  expect store.remove(at(1))
+  expect store.page(at(0)) == noise(2) and store.page(at(2)) == noise(1)
+}
+
+test "writing a page over itself changes nothing" {
+  var store = Store.new(1)
+  store.write(at(0), noise(1))
+  before = store.memory()
+  expect store.write(at(0), noise(1)).form == :shared
+  expect store.page(at(0)) == noise(1) and store.memory() == before
+  expect store.remove(at(0)) and store.memory().stored == 0
+}
+
+test "different pages with the same digest aren't mixed up" {
+  // With a known seed, a word can be chosen that makes the hash ignore the next one.
+  var store = Store.new(1), first = noise(1)
+  first.store_le64(0, hashing.secret(1, 0))
+  second = changed(first, [8])
+  expect store.hasher.digest(first) == store.hasher.digest(second)
+
+  expect store.write(at(0), first).form != :shared and store.write(at(1), second).form != :shared
+  expect store.write(at(2), first).form == :shared and store.write(at(3), second).form == :shared
+  expect store.page(at(2)) == first and store.page(at(3)) == second
+}
+
 test "it agrees with a Map of plain pages, and reports the memory that it holds" (seed: u32) {
   var rng = random.new(seed), store = Store.new(seed), model = Map<Address, List<u8>>()
   for _ in 0..60 {
@@ -60,7 +94,9 @@ test "it agrees with a Map of plain pages, and reports the memory that it holds"
       }
 
       if rng.chance(0.8) { page = mutated(page, edit rng) }
-      store.write(address, page)
+      is_known = model.any((_, other) => other == page)
+      placement = store.write(address, page)
+      if is_known { expect placement.form == :shared }
       model[address] = page
     }
 

@@ -2,6 +2,7 @@
 // in the arena.
 import ./arena { Arena, Block }
 import ./exact_list { ExactList }
+import ./fingerprints { Fingerprint }
 import ./pages { page_size }
 
 pub type RecordId = u32
@@ -10,11 +11,16 @@ pub type RecordId = u32
 const no_record: RecordId = 0xffff_ffff
 
 // The bytes that a Record takes in a list. The tests compare this with the heap.
-const record_bytes = 16
+const record_bytes = 24
 
 pub type Kind = whole | vacant(RecordId)
 
-pub data Record { block: Block, kind: Kind }
+pub data Record {
+  block: Block,
+  users: u32,  // The number of addresses that have this page.
+  digest: Fingerprint,
+  kind: Kind,
+}
 
 // The vacant records make a list, and are used again before the table grows.
 pub type Records {
@@ -25,7 +31,12 @@ pub type Records {
 }
 
 fn vacant_record(next: RecordId) -> Record {
-  Record { block: Block { slot: 0, size: 1 }, kind: :vacant(next) }
+  Record {
+    block: Block { slot: 0, size: 1 },
+    users: 0,
+    digest: Fingerprint { bits: 0 },
+    kind: :vacant(next),
+  }
 }
 
 fn empty_table() -> ExactList<Record> { ExactList.new(vacant_record(no_record)) }
@@ -34,6 +45,8 @@ pub fn Records.new() -> Records {
   Records { table: empty_table(), first_vacant: no_record, size: 0, arena: Arena.new() }
 }
 
+pub fn Records.get(self, id: RecordId) -> read Record { @table.at(id) }
+
 // Writes a record's page to `out`.
 pub fn Records.read(self, id: RecordId, edit out: [u8]) {
   require out.size == page_size
@@ -41,9 +54,21 @@ pub fn Records.read(self, id: RecordId, edit out: [u8]) {
   out.copy_from(@arena.bytes(@table.at(id).block))
 }
 
-pub fn Records.add(edit self, bytes: [u8]) -> RecordId {
+// Whether a record's page has exactly these bytes.
+pub fn Records.holds(self, id: RecordId, page: [u8]) -> Bool {
+  var stored = [u8(0); page_size]
+  @read(id, edit stored)
+  stored[..] == page
+}
+
+pub fn Records.add_user(edit self, id: RecordId) { @table.at(id).users += 1 }
+
+pub fn Records.drop_user(edit self, id: RecordId) { @table.at(id).users -= 1 }
+
+// Adds a record that has one user.
+pub fn Records.add(edit self, bytes: [u8], digest: Fingerprint) -> RecordId {
   id = @take_vacant()
-  @table.at(id) = Record { block: @arena.add(bytes, id), kind: :whole }
+  @table.at(id) = Record { block: @arena.add(bytes, id), users: 1, digest, kind: :whole }
   @size += 1
   id
 }
