@@ -4,6 +4,7 @@ pub module
 
 import ./src/addresses { PackedAddress, packed }
 import ./src/fingerprints { Fingerprint, Hasher }
+import ./src/forms
 import ./src/index { Index }
 import ./src/pages
 import ./src/records { RecordId, Records }
@@ -20,7 +21,7 @@ const fingerprint_slot_bytes = 8
 
 pub type Address = addresses.Address
 
-pub type Form = shared | plain
+pub type Form = shared | compressed | plain
 
 // The form that a page took, and its size in that form. A shared page takes no bytes.
 pub data Placement { form: Form, size: Int }
@@ -96,10 +97,9 @@ pub fn Store.write(edit self, address: Address, page: [u8]) -> ignorable Placeme
   }
 
   if previous is some(id) { @release(id) }
-  added = @records.add(page, digest)
-  @by_digest.add(digest, added)
+  (added, placement) = @add_record(page, digest)
   @by_address.put(key, added)
-  Placement { form: :plain, size: page_size }
+  placement
 }
 
 // Removes a page, and returns whether there was one.
@@ -121,6 +121,20 @@ pub fn Store.memory(self) -> Memory {
       + @by_address.capacity() * address_slot_bytes
       + @by_digest.capacity() * fingerprint_slot_bytes,
   }
+}
+
+// Stores a page that no record holds yet.
+fn Store.add_record(edit self, page: [u8], digest: Fingerprint) -> (RecordId, Placement) {
+  var bytes = [u8(0); page_size]
+  choice = forms.smallest(page, edit bytes)
+  id = @records.add(bytes[..choice.size], digest)
+  @by_digest.add(digest, id)
+  form: Form = match choice.encoding {
+    :plain => :plain
+    :compressed => :compressed
+  }
+
+  (id, Placement { form, size: choice.size })
 }
 
 // Called when an address stops using a record.

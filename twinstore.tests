@@ -1,5 +1,5 @@
 import random
-import ./src/examples { changed, mutated, noise, original }
+import ./src/examples { changed, mutated, noise, original, prose, zeros }
 import ./src/hashing
 import ./src/heap
 
@@ -76,6 +76,29 @@ test "different pages with the same digest aren't mixed up" {
   expect store.write(at(0), first).form != :shared and store.write(at(1), second).form != :shared
   expect store.write(at(2), first).form == :shared and store.write(at(3), second).form == :shared
   expect store.page(at(2)) == first and store.page(at(3)) == second
+}
+
+test "a page is compressed if that makes it smaller" {
+  var store = Store.new(1)
+  expect store.write(at(0), zeros()) == Placement { form: :compressed, size: 6 }
+  placement = store.write(at(1), prose(1))
+  expect placement.form == :compressed and store.memory().stored == 6 + placement.size
+  expect store.write(at(2), prose(1)).form == :shared
+  expect store.page(at(0)) == zeros() and store.page(at(2)) == prose(1)
+}
+
+test "pages on either side of the point where compression pays read back" {
+  var store = Store.new(1), sizes = Set<Int>()
+  for run in 0..20 {
+    var page = noise(run)
+    page[..run].fill(0)
+    placement = store.write(at(run), page)
+    expect (placement.form == :plain) == (placement.size == page_size)
+    expect store.page(at(run)) == page
+    sizes.add(placement.size)
+  }
+
+  expect sizes.has(page_size) and sizes.has(page_size - 1)
 }
 
 test "it agrees with a Map of plain pages, and reports the memory that it holds" (seed: u32) {

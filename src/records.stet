@@ -3,6 +3,7 @@
 import ./arena { Arena, Block }
 import ./exact_list { ExactList }
 import ./fingerprints { Fingerprint }
+import ./lz
 import ./pages { page_size }
 
 pub type RecordId = u32
@@ -51,7 +52,9 @@ pub fn Records.get(self, id: RecordId) -> read Record { @table.at(id) }
 pub fn Records.read(self, id: RecordId, edit out: [u8]) {
   require out.size == page_size
 
-  out.copy_from(@arena.bytes(@table.at(id).block))
+  // A page is only compressed if that makes it smaller, so its size tells its form.
+  bytes = @arena.bytes(@table.at(id).block)
+  if bytes.size == page_size { out.copy_from(bytes) } else { lz.expand(bytes, edit out) }
 }
 
 // Whether a record's page has exactly these bytes.
