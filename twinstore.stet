@@ -3,11 +3,13 @@
 pub module
 
 import ./src/addresses { PackedAddress, packed }
-import ./src/fingerprints { Fingerprint, Hasher }
+import ./src/fingerprints { Fingerprint, Hasher, Samples, no_sample, sample_count }
 import ./src/forms
 import ./src/index { Index }
+import ./src/lz
 import ./src/pages
-import ./src/records { RecordId, Records }
+import ./src/patch
+import ./src/records { Dependent, Kind, RecordId, Records, Whole }
 
 pub const page_size = pages.page_size
 
@@ -21,7 +23,7 @@ const fingerprint_slot_bytes = 8
 
 pub type Address = addresses.Address
 
-pub type Form = shared | compressed | plain
+pub type Form = shared | patched | compressed | plain
 
 // The form that a page took, and its size in that form. A shared page takes no bytes.
 pub data Placement { form: Form, size: Int }
@@ -51,6 +53,7 @@ pub type Store {
   hasher: Hasher,
   by_address: Index<PackedAddress>,
   by_digest: Index<Fingerprint>,  // Has every record, and no two of those hold the same page.
+  by_sample: Index<Fingerprint>,  // Has the latest whole record that was added with each sample.
   records: Records,
 }
 
@@ -61,6 +64,7 @@ pub fn Store.new(seed: u64) -> Store {
     hasher: Hasher.new(seed),
     by_address: Index.new(seed, packed(Address { machine: 0, frame: 0 })),
     by_digest: Index.new(seed, Fingerprint { bits: 0 }),
+    by_sample: Index.new(seed, no_sample),
     records: Records.new(),
   }
 }
@@ -73,6 +77,9 @@ pub fn Store.has(self, address: Address) -> Bool { @by_address.get(packed(addres
 // Copies a page to `out`. If the address has no page, it returns false and leaves `out` alone.
 pub fn Store.read(self, address: Address, edit out: [u8]) -> Bool {
   require out.size == page_size
+  claim records.Records.read_whole.calls.size <= 1 and lz.expand.calls.size <= 1
+  claim patch.apply.calls.size <= 1
+  claim never allocates
 
   id = @by_address.get(packed(address)) else return false
   @records.read(id, edit out)
@@ -119,31 +126,81 @@ pub fn Store.memory(self) -> Memory {
     unused: @records.arena.slab_bytes() - stored,
     tables: @records.table_bytes()
       + @by_address.capacity() * address_slot_bytes
-      + @by_digest.capacity() * fingerprint_slot_bytes,
+      + (@by_digest.capacity() + @by_sample.capacity()) * fingerprint_slot_bytes,
   }
 }
 
 // Stores a page that no record holds yet.
 fn Store.add_record(edit self, page: [u8], digest: Fingerprint) -> (RecordId, Placement) {
-  var bytes = [u8(0); page_size]
-  choice = forms.smallest(page, edit bytes)
-  id = @records.add(bytes[..choice.size], digest)
+  samples = @hasher.samples(page)
+  var twins = [RecordId(0); sample_count], bytes = [u8(0); page_size]
+  twin_count = @find_twins(samples, edit twins)
+  choice = forms.smallest(
+    page,
+    twins[..twin_count],
+    (twin, edit out) => @records.read(twin, edit out),
+    edit bytes,
+  )
+
+  id = @records.add(bytes[..choice.size], digest, kind_of(choice.encoding, samples))
   @by_digest.add(digest, id)
-  form: Form = match choice.encoding {
-    :plain => :plain
-    :compressed => :compressed
+  @offer_as_reference(id)
+  (id, Placement { form: form_of(choice.encoding), size: choice.size })
+}
+
+fn kind_of(encoding: forms.Encoding, samples: Samples) -> Kind {
+  match encoding {
+    :plain | :compressed => :whole(Whole { samples })
+    :patched(reference) => :patched(Dependent { reference })
+  }
+}
+
+table form_of(encoding: forms.Encoding) -> Form {
+  :plain      => :plain
+  :compressed => :compressed
+  :patched(_) => :patched
+}
+
+// Puts the distinct whole records that have one of the samples in `twins`, and returns how many.
+fn Store.find_twins(self, samples: Samples, edit twins: [RecordId; sample_count]) -> Int {
+  var count = 0
+  for sample in samples {
+    if @by_sample.get(sample) is some(twin) and not twins[..count].has(twin) {
+      twins[count] = twin
+      count += 1
+    }
   }
 
-  (id, Placement { form, size: choice.size })
+  count
+}
+
+// Lets later pages find a record by its samples, unless it's a patch.
+fn Store.offer_as_reference(edit self, id: RecordId) {
+  :whole(whole) = @records.get(id).kind else return
+  for sample in whole.samples {
+    if sample != no_sample { @by_sample.put(sample, id) }
+  }
 }
 
 // Called when an address stops using a record.
 fn Store.release(edit self, id: RecordId) {
   @records.drop_user(id)
-  if @records.get(id).users == 0 { @discard(id) }
+  kind = @records.get(id).kind
+  @settle(id)
+  if kind is :patched(dependent) { @settle(dependent.reference) }
+}
+
+// Discards a record that nothing needs. A reference that only its dependents need stays, hidden.
+fn Store.settle(edit self, id: RecordId) {
+  if @records.get(id).users == 0 and @records.dependent_count(id) == 0 { @discard(id) }
 }
 
 fn Store.discard(edit self, id: RecordId) {
-  @by_digest.remove(@records.get(id).digest, id)
+  record = @records.get(id)
+  @by_digest.remove(record.digest, id)
+  if record.kind is :whole(whole) {
+    for sample in whole.samples { @by_sample.remove(sample, id) }
+  }
+
   @records.remove(id)
 }

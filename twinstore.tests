@@ -101,6 +101,79 @@ test "pages on either side of the point where compression pays read back" {
   expect sizes.has(page_size) and sizes.has(page_size - 1)
 }
 
+test "a near twin is stored as a patch, on a plain or a compressed reference" {
+  var store = Store.new(1)
+  page = if each(true, false) { noise(1) } else { prose(1) }
+  reference = store.write(at(0), page)
+  twin = changed(page, [0, 2000, page_size - 1])
+  expect store.write(at(1), twin) == Placement { form: :patched, size: 9 }
+  expect store.write(at(2), twin).form == :shared
+  expect store.memory().stored == reference.size + 9
+  expect store.page(at(0)) == page and store.page(at(1)) == twin and store.page(at(2)) == twin
+}
+
+test "a twin of a patched page is patched on the same reference, and not on the patch" {
+  var store = Store.new(1)
+  store.write(at(0), noise(1))
+  store.write(at(1), changed(noise(1), [10]))
+  expect store.write(at(2), changed(noise(1), [10, 20])) == Placement { form: :patched, size: 6 }
+}
+
+test "any one quarter of a page is enough to find its twin" {
+  var store = Store.new(1), twin = noise(2)
+  start = 1024 * each(0..4)
+  twin[start..start + 1024].copy_from(noise(1)[start..start + 1024])
+  store.write(at(0), noise(1))
+  expect store.write(at(1), twin).form == :patched and store.page(at(1)) == twin
+}
+
+test "of two twins, the nearer one becomes the reference" {
+  var store = Store.new(1)
+  store.write(at(0), noise(1))
+  store.write(at(1), noise(2))
+  split = each(1024, 3072)
+  page = concat([noise(1)[..split], noise(2)[split..]])
+  expect store.write(at(2), page).size <= 1024 + 4 and store.page(at(2)) == page
+}
+
+// Stores a reference at machine 0, and twins of it that each differ in 100 bytes of their own.
+fn store_with_family(twin_count: Int) -> Store {
+  var store = Store.new(1)
+  store.write(at(0), noise(1))
+  for number in 1..=twin_count { store.write(at(number), sibling(number)) }
+  store
+}
+
+fn sibling(number: Int) -> List<u8> {
+  changed(noise(1), List.filled_by(100, offset => 110 * number + offset))
+}
+
+test "a reference stays hidden when it's removed or rewritten, and goes with its last dependent" {
+  var store = store_with_family(6)
+  rewritten_size = if each(true, false) {
+    store.write(at(0), zeros()).size
+  } else {
+    expect store.remove(at(0)) and store.page(at(0)) is none
+    0
+  }
+
+  expect store.memory().stored == rewritten_size + page_size + 6 * 104
+  for number in 1..=6 {
+    expect store.page(at(number)) == sibling(number) and store.remove(at(number))
+  }
+
+  expect store.memory().stored == rewritten_size
+}
+
+test "a hidden reference can be shared again, and take new dependents" {
+  var store = store_with_family(6)
+  expect store.remove(at(0))
+  expect store.write(at(7), sibling(7)) == Placement { form: :patched, size: 104 }
+  expect store.write(at(8), noise(1)).form == :shared
+  for number in 1..=7 { expect store.remove(at(number)) }
+  expect store.page(at(8)) == noise(1)
+}
+
 test "it agrees with a Map of plain pages, and reports the memory that it holds" (seed: u32) {
   var rng = random.new(seed), store = Store.new(seed), model = Map<Address, List<u8>>()
   for _ in 0..60 {

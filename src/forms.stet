@@ -1,19 +1,45 @@
-// Chooses the form in which a new page is stored.
+// Chooses the form in which a page is stored.
 import ./lz
 import ./pages { StoredSize, page_size }
+import ./patch
+import ./records { RecordId }
 
-pub type Encoding = plain | compressed
+pub type Encoding = plain | compressed | patched(RecordId)
 
 pub data Choice { encoding: Encoding, size: StoredSize }
 
-// Tries each form of a page, and leaves the smallest at the start of `out`.
-pub fn smallest(page: [u8], edit out: [u8]) -> Choice {
+// Tries a page in each form, and leaves the smallest at the start of `out`. `load` fetches a twin's
+// page, which has to differ from this one. In a tie, it takes the form that's quicker to read.
+pub fn smallest(
+  page: [u8],
+  twins: [RecordId],
+  load: pure fn(RecordId, edit [u8]),
+  edit out: [u8],
+) -> Choice {
   require page.size == page_size, out.size == page_size
 
-  if lz.compress(page, edit out, page_size - 1) is some(size) {
-    return Choice { encoding: :compressed, size }
+  // Every form is tried. A try either finished and was no smaller than the choice, or gave up at a
+  // limit that it had to meet to beat the choice.
+  claim lz.compress.calls.size == 1 and patch.encode.calls.size == twins.size
+  claim every lz.compress(limit: limit) returned size { result.size <= (size else limit + 1) }
+  claim every patch.encode(limit: limit) returned size { result.size <= (size else limit + 1) }
+
+  // Patches go first. They're quick to make, and a small one lets the compressor give up at once.
+  var best = Choice { encoding: :plain, size: page_size }
+  var reference = [u8(0); page_size], trial = [u8(0); page_size]
+  for twin in twins {
+    load(twin, edit reference)
+    if patch.encode(reference, page, edit trial, best.size - 1) is some(size) {
+      best = Choice { encoding: :patched(twin), size }
+      out[..size].copy_from(trial[..size])
+    }
   }
 
-  out.copy_from(page)
-  Choice { encoding: :plain, size: page_size }
+  if lz.compress(page, edit trial, min(best.size, page_size - 1)) is some(size) {
+    best = Choice { encoding: :compressed, size }
+    out[..size].copy_from(trial[..size])
+  }
+
+  if best.encoding is :plain { out.copy_from(page) }
+  best
 }

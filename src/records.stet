@@ -1,10 +1,11 @@
 // The stored pages. Each has a record with a number that never changes, while its bytes move about
-// in the arena.
+// in the arena. A record is either whole, or a patch on a whole one, which is its reference.
 import ./arena { Arena, Block }
 import ./exact_list { ExactList }
-import ./fingerprints { Fingerprint }
+import ./fingerprints { Fingerprint, Samples }
 import ./lz
 import ./pages { page_size }
+import ./patch
 
 pub type RecordId = u32
 
@@ -12,13 +13,18 @@ pub type RecordId = u32
 const no_record: RecordId = 0xffff_ffff
 
 // The bytes that a Record takes in a list. The tests compare this with the heap.
-const record_bytes = 24
+const record_bytes = 40
 
-pub type Kind = whole | vacant(RecordId)
+// A page that's plain or compressed, and so can be a reference.
+pub data Whole { samples: Samples, dependent_count: u32 = 0 }
+
+pub data Dependent { reference: RecordId }
+
+pub type Kind = whole(Whole) | patched(Dependent) | vacant(RecordId)
 
 pub data Record {
   block: Block,
-  users: u32,  // The number of addresses that have this page.
+  users: u32,  // The number of addresses that have this page. A hidden reference has none.
   digest: Fingerprint,
   kind: Kind,
 }
@@ -48,9 +54,26 @@ pub fn Records.new() -> Records {
 
 pub fn Records.get(self, id: RecordId) -> read Record { @table.at(id) }
 
+pub fn Records.dependent_count(self, id: RecordId) -> Int {
+  if @table.at(id).kind is :whole(whole) { whole.dependent_count } else { 0 }
+}
+
 // Writes a record's page to `out`.
 pub fn Records.read(self, id: RecordId, edit out: [u8]) {
   require out.size == page_size
+
+  record = @table.at(id)
+  if record.kind is :patched(dependent) {
+    bytes = @arena.bytes(record.block)
+    @read_whole(dependent.reference, edit out)
+    patch.apply(bytes, edit out)
+  } else {
+    @read_whole(id, edit out)
+  }
+}
+
+fn Records.read_whole(self, id: RecordId, edit out: [u8]) {
+  require out.size == page_size, @table.at(id).kind is :whole(_)
 
   // A page is only compressed if that makes it smaller, so its size tells its form.
   bytes = @arena.bytes(@table.at(id).block)
@@ -69,14 +92,18 @@ pub fn Records.add_user(edit self, id: RecordId) { @table.at(id).users += 1 }
 pub fn Records.drop_user(edit self, id: RecordId) { @table.at(id).users -= 1 }
 
 // Adds a record that has one user.
-pub fn Records.add(edit self, bytes: [u8], digest: Fingerprint) -> RecordId {
+pub fn Records.add(edit self, bytes: [u8], digest: Fingerprint, kind: Kind) -> RecordId {
   id = @take_vacant()
-  @table.at(id) = Record { block: @arena.add(bytes, id), users: 1, digest, kind: :whole }
+  @table.at(id) = Record { block: @arena.add(bytes, id), users: 1, digest, kind }
+  @attach(id)
   @size += 1
   id
 }
 
 pub fn Records.remove(edit self, id: RecordId) {
+  require @dependent_count(id) == 0
+
+  @detach(id)
   @free_block(id)
   @table.at(id) = vacant_record(@first_vacant)
   @first_vacant = id
@@ -102,4 +129,20 @@ fn Records.take_vacant(edit self) -> RecordId {
 fn Records.free_block(edit self, id: RecordId) {
   block = @table.at(id).block
   if @arena.remove(block) is some(moved) { @table.at(moved).block.slot = block.slot }
+}
+
+// If a record is a patch, this makes it one of its reference's dependents.
+fn Records.attach(edit self, id: RecordId) {
+  :patched(dependent) = @table.at(id).kind else return
+  @whole(dependent.reference).dependent_count += 1
+}
+
+fn Records.detach(edit self, id: RecordId) {
+  :patched(dependent) = @table.at(id).kind else return
+  @whole(dependent.reference).dependent_count -= 1
+}
+
+fn Records.whole(self, id: RecordId) -> edit Whole {
+  :whole(whole) = edit @table.at(id).kind else panic("a reference is always a whole page")
+  whole
 }

@@ -1,0 +1,46 @@
+import random
+import ./examples { changed, mutated, noise, original, zeros }
+
+test "the choice is the smallest form, when each is worked out in full" (seed: u32) {
+  var rng = random.new(seed), scratch = zeros(), out = zeros()
+  page = mutated(original(edit rng), edit rng)
+  twins = List.filled_by(rng.below(5), _ => mutated(page, edit rng)).filter(twin => twin != page)
+  var sizes: List<Int> = [page_size, lz.compress(page, edit scratch, page_size) else page_size]
+  for twin in twins {
+    sizes.push(patch.encode(twin, page, edit scratch, page_size) else page_size)
+  }
+
+  ids = List.filled_by(twins.size, id => RecordId(id))
+  choice = smallest(page, ids, (id, edit twin) => twin.copy_from(twins[id]), edit out)
+  expect choice.size == sizes.min()
+
+  bytes = out[..choice.size]
+  match choice.encoding {
+    :plain => scratch.copy_from(bytes)
+    :compressed => lz.expand(bytes, edit scratch)
+    :patched(id) => {
+      scratch.copy_from(twins[id])
+      patch.apply(bytes, edit scratch)
+    }
+  }
+
+  expect scratch == page
+}
+
+fn choice_beside(page: [u8], twin: [u8]) -> Choice {
+  var out = zeros()
+  smallest(page, [0], (_, edit loaded) => loaded.copy_from(twin), edit out)
+}
+
+fn with_first_changed(page: [u8], count: Int) -> List<u8> {
+  changed(page, List.filled_by(count, offset => offset))
+}
+
+test "a patch has to win by a byte" {
+  // Zeros compress to 6 bytes.
+  expect choice_beside(zeros(), with_first_changed(zeros(), 3))
+    == Choice { encoding: :patched(0), size: 5 }
+  expect choice_beside(zeros(), with_first_changed(zeros(), 4)).encoding == :compressed
+  expect choice_beside(noise(0), with_first_changed(noise(0), page_size - 5)).size == page_size - 1
+  expect choice_beside(noise(0), with_first_changed(noise(0), page_size - 4)).encoding == :plain
+}
