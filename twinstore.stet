@@ -9,6 +9,7 @@ import ./src/index { Index }
 import ./src/lz
 import ./src/pages
 import ./src/patch
+import ./src/promotion { Promotion }
 import ./src/records { Dependent, Kind, RecordId, Records, Whole }
 
 pub const page_size = pages.page_size
@@ -27,6 +28,15 @@ pub type Form = shared | patched | compressed | plain
 
 // The form that a page took, and its size in that form. A shared page takes no bytes.
 pub data Placement { form: Form, size: Int }
+
+// How many pages are stored in each form. The first four add up to the store's size.
+pub data Counts {
+  shared: Int = 0,  // Of several addresses with the same page, all but one.
+  patched: Int = 0,
+  compressed: Int = 0,
+  plain: Int = 0,
+  hidden: Int = 0,  // References that no address has any more.
+}
 
 // The heap memory that a store holds, in bytes.
 pub data Memory {
@@ -130,6 +140,28 @@ pub fn Store.memory(self) -> Memory {
   }
 }
 
+// Counts the pages by their present form. It visits every record.
+pub fn Store.counts(self) -> Counts {
+  var counts = Counts {}
+  @records.each((_, record) => {
+    if record.users == 0 {
+      counts.hidden += 1
+      return
+    }
+
+    counts.shared += record.users - 1
+    if record.kind is :patched(_) {
+      counts.patched += 1
+    } else if record.block.size < page_size {
+      counts.compressed += 1
+    } else {
+      counts.plain += 1
+    }
+  })
+
+  counts
+}
+
 // Stores a page that no record holds yet.
 fn Store.add_record(edit self, page: [u8], digest: Fingerprint) -> (RecordId, Placement) {
   samples = @hasher.samples(page)
@@ -185,14 +217,42 @@ fn Store.offer_as_reference(edit self, id: RecordId) {
 // Called when an address stops using a record.
 fn Store.release(edit self, id: RecordId) {
   @records.drop_user(id)
+  if @records.get(id).users > 0 { return }
   kind = @records.get(id).kind
   @settle(id)
   if kind is :patched(dependent) { @settle(dependent.reference) }
 }
 
-// Discards a record that nothing needs. A reference that only its dependents need stays, hidden.
+// Decides what becomes of a record that may have lost its last user, or a dependent.
 fn Store.settle(edit self, id: RecordId) {
-  if @records.get(id).users == 0 and @records.dependent_count(id) == 0 { @discard(id) }
+  if @records.get(id).users > 0 { return }
+  if @records.dependent_count(id) == 0 {
+    @discard(id)
+  } else if @records.is_due_for_review(id) {
+    @review(id)
+  }
+}
+
+// Replaces a hidden reference with one of its dependents, unless that would take more room.
+fn Store.review(edit self, hidden: RecordId) {
+  promotion = Promotion.new(@records, hidden)
+  if not promotion.pays(@records) {
+    @records.mark_reviewed(hidden)
+    return
+  }
+
+  // The heir goes first, because the others can only be patched on a whole page.
+  @move_dependent(promotion, promotion.heir)
+  while @records.first_dependent(hidden) is some(id) { @move_dependent(promotion, id) }
+  @discard(hidden)
+}
+
+fn Store.move_dependent(edit self, promotion: Promotion, id: RecordId) {
+  page = promotion.page_of(@records, id)
+  var bytes = [u8(0); page_size]
+  choice = promotion.new_form(id, page, edit bytes)
+  @records.reform(id, bytes[..choice.size], kind_of(choice.encoding, @hasher.samples(page)))
+  @offer_as_reference(id)
 }
 
 fn Store.discard(edit self, id: RecordId) {

@@ -1,4 +1,5 @@
 import random
+import ./src/arena
 import ./src/examples { changed, mutated, noise, original, prose, zeros }
 import ./src/hashing
 import ./src/heap
@@ -174,12 +175,102 @@ test "a hidden reference can be shared again, and take new dependents" {
   expect store.page(at(8)) == noise(1)
 }
 
+test "a lone dependent is promoted, and later twins find it" {
+  var store = store_with_family(1)
+  expect store.counts() == Counts { plain: 1, patched: 1 }
+  expect store.remove(at(0))
+  expect store.counts() == Counts { plain: 1 } and store.memory().stored == page_size
+  expect store.page(at(1)) == sibling(1)
+  expect store.write(at(2), changed(sibling(1), [5])) == Placement { form: :patched, size: 3 }
+}
+
+test "a hidden reference gives way once too few dependents are left to pay for it" {
+  var store = store_with_family(12)
+  expect store.remove(at(0))
+  for number in 3..=12 {
+    expect store.counts().hidden == 1
+    expect store.remove(at(number))
+  }
+
+  expect store.counts() == Counts { plain: 1, patched: 1 }
+  expect store.page(at(1)) == sibling(1) and store.page(at(2)) == sibling(2)
+}
+
+test "a large family moves to an heir that's nearer to it than the reference was" {
+  var store = store_with_family(0)
+  for number in 1..=100 {
+    store.write(at(number), changed(sibling(1), [1000 + number]))
+  }
+
+  store.write(at(101), sibling(1))
+  store.write(at(102), sibling(1))
+  store.write(at(0), zeros())
+  expect store.counts() == Counts { plain: 1, compressed: 1, patched: 100, shared: 1 }
+  expect store.memory().stored == page_size + 6 + 100 * 3
+  for number in 1..=100 {
+    expect store.page(at(number)) == changed(sibling(1), [1000 + number])
+  }
+
+  expect store.page(at(101)) == sibling(1) and store.page(at(102)) == sibling(1)
+}
+
+test "in a promotion, a dependent that's far from the heir is stored by itself" {
+  // Each dependent is the reference with a different half of its bytes cleared.
+  var store = Store.new(1), first = noise(1), second = noise(1)
+  for offset in 0..page_size {
+    if offset % 1024 < 512 { first[offset] = 0 } else { second[offset] = 0 }
+  }
+
+  store.write(at(0), noise(1))
+  expect store.write(at(1), first).form == :compressed
+  expect store.write(at(2), second).form == :patched
+  expect store.remove(at(0))
+  expect store.counts() == Counts { compressed: 2 }
+  expect store.page(at(1)) == first and store.page(at(2)) == second
+}
+
+test "a page that's edited again and again leaves nothing hidden behind" {
+  var store = Store.new(1), page = prose(1)
+  for offset in 0..50 {
+    page = changed(page, [80 * offset])
+    store.write(at(offset % 2), page)
+    expect store.page(at(offset % 2)) == page and store.counts().hidden == 0
+  }
+}
+
+// Checks what the records say of each other, and returns the room that they and their slots take.
+fn Store.audit(self) -> Int {
+  var room = 0, stored = 0, users = 0, patches = 0, dependents = 0
+  @records.each((id, record) => {
+    room += records.record_bytes + arena.footprint(record.block.size)
+    stored += record.block.size
+    users += record.users
+    expect record.users > 0 or @records.dependent_count(id) > 0
+    expect @by_digest.find(record.digest, found => found == id) == id
+    if record.kind is :patched(dependent) {
+      patches += 1
+      expect @records.dependents(dependent.reference).has(id)
+    } else {
+      dependents += @records.dependent_count(id)
+      expect @records.dependents(id).count() == @records.dependent_count(id)
+    }
+  })
+
+  expect users == @size() and patches == dependents and stored == @memory().stored
+  expect @by_digest.size == @records.size
+  counts = @counts()
+  expect counts.shared + counts.patched + counts.compressed + counts.plain == @size()
+  room
+}
+
 test "it agrees with a Map of plain pages, and reports the memory that it holds" (seed: u32) {
   var rng = random.new(seed), store = Store.new(seed), model = Map<Address, List<u8>>()
   for _ in 0..60 {
     address = at(rng.below(3), rng.below(4))
     if rng.chance(0.25) {
+      room = store.audit()
       expect store.remove(address) == (model.swap_remove(address) is not none)
+      expect store.audit() <= room
     } else {
       // Most pages descend from one that's in the store, so twins form families and chains.
       parent = rng.choice(model.keys())
@@ -196,6 +287,7 @@ test "it agrees with a Map of plain pages, and reports the memory that it holds"
       model[address] = page
     }
 
+    _ = store.audit()
     expect store.size() == model.size and store.has(address) == model.has(address)
     expect model.all((key, page) => store.page(key) == page)
     expect store.memory().total() == heap.bytes_held(store)

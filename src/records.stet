@@ -13,12 +13,22 @@ pub type RecordId = u32
 const no_record: RecordId = 0xffff_ffff
 
 // The bytes that a Record takes in a list. The tests compare this with the heap.
-const record_bytes = 40
+pub const record_bytes = 48
 
 // A page that's plain or compressed, and so can be a reference.
-pub data Whole { samples: Samples, dependent_count: u32 = 0 }
+pub data Whole {
+  samples: Samples,
+  first_dependent: RecordId = no_record,
+  dependent_count: u32 = 0,
+  changes_until_review: u32 = 0,  // See `is_due_for_review`.
+}
 
-pub data Dependent { reference: RecordId }
+// The dependents of one reference make a doubly linked list.
+pub data Dependent {
+  reference: RecordId,
+  previous: RecordId = no_record,
+  next: RecordId = no_record,
+}
 
 pub type Kind = whole(Whole) | patched(Dependent) | vacant(RecordId)
 
@@ -54,17 +64,58 @@ pub fn Records.new() -> Records {
 
 pub fn Records.get(self, id: RecordId) -> read Record { @table.at(id) }
 
+pub fn Records.each(self, visit: fn(RecordId, Record)) {
+  for id in 0..@table.size {
+    if @table.at(id).kind is not :vacant(_) { visit(RecordId(id), @table.at(id)) }
+  }
+}
+
 pub fn Records.dependent_count(self, id: RecordId) -> Int {
   if @table.at(id).kind is :whole(whole) { whole.dependent_count } else { 0 }
 }
+
+pub fn Records.first_dependent(self, reference: RecordId) -> RecordId? {
+  linked(@whole(reference).first_dependent)
+}
+
+pub type Dependents { records: read Records, upcoming: RecordId }
+
+pub Dependents is Iterator {
+  fn next(edit self) -> RecordId? {
+    id = try linked(@upcoming)
+    @upcoming = @records.dependent(id).next
+    id
+  }
+}
+
+pub fn Records.dependents(self, reference: RecordId) -> Dependents {
+  Dependents { records: self, upcoming: @whole(reference).first_dependent }
+}
+
+fn linked(id: RecordId) -> RecordId? {
+  if id == no_record { none } else { id }
+}
+
+// Reviewing a hidden reference costs work for each dependent. So after one review, the next waits
+// until half as many dependents have come or gone, which keeps the average cost of a call constant.
+pub fn Records.is_due_for_review(self, reference: RecordId) -> Bool {
+  @whole(reference).changes_until_review == 0
+}
+
+pub fn Records.mark_reviewed(edit self, reference: RecordId) {
+  edit whole = @whole(reference)
+  whole.changes_until_review = whole.dependent_count / 2
+}
+
+// A record's bytes, in the form that it has.
+pub fn Records.bytes(self, id: RecordId) -> [u8] { @arena.bytes(@table.at(id).block) }
 
 // Writes a record's page to `out`.
 pub fn Records.read(self, id: RecordId, edit out: [u8]) {
   require out.size == page_size
 
-  record = @table.at(id)
-  if record.kind is :patched(dependent) {
-    bytes = @arena.bytes(record.block)
+  if @table.at(id).kind is :patched(dependent) {
+    bytes = @bytes(id)
     @read_whole(dependent.reference, edit out)
     patch.apply(bytes, edit out)
   } else {
@@ -76,7 +127,7 @@ fn Records.read_whole(self, id: RecordId, edit out: [u8]) {
   require out.size == page_size, @table.at(id).kind is :whole(_)
 
   // A page is only compressed if that makes it smaller, so its size tells its form.
-  bytes = @arena.bytes(@table.at(id).block)
+  bytes = @bytes(id)
   if bytes.size == page_size { out.copy_from(bytes) } else { lz.expand(bytes, edit out) }
 }
 
@@ -98,6 +149,17 @@ pub fn Records.add(edit self, bytes: [u8], digest: Fingerprint, kind: Kind) -> R
   @attach(id)
   @size += 1
   id
+}
+
+// Gives a record another form of the same page.
+pub fn Records.reform(edit self, id: RecordId, bytes: [u8], kind: Kind) {
+  require @dependent_count(id) == 0
+
+  @detach(id)
+  @free_block(id)
+  @table.at(id).block = @arena.add(bytes, id)
+  @table.at(id).kind = kind
+  @attach(id)
 }
 
 pub fn Records.remove(edit self, id: RecordId) {
@@ -134,15 +196,34 @@ fn Records.free_block(edit self, id: RecordId) {
 // If a record is a patch, this makes it one of its reference's dependents.
 fn Records.attach(edit self, id: RecordId) {
   :patched(dependent) = @table.at(id).kind else return
-  @whole(dependent.reference).dependent_count += 1
+  edit whole = @whole(dependent.reference)
+  next = replace(edit whole.first_dependent, id)
+  whole.dependent_count += 1
+  whole.count_change()
+  @dependent(id) = Dependent { reference: dependent.reference, next }
+  if next != no_record { @dependent(next).previous = id }
 }
 
 fn Records.detach(edit self, id: RecordId) {
-  :patched(dependent) = @table.at(id).kind else return
-  @whole(dependent.reference).dependent_count -= 1
+  :patched(Dependent { reference, previous, next }) = @table.at(id).kind else return
+  if next != no_record { @dependent(next).previous = previous }
+  if previous != no_record { @dependent(previous).next = next }
+  edit whole = @whole(reference)
+  if previous == no_record { whole.first_dependent = next }
+  whole.dependent_count -= 1
+  whole.count_change()
+}
+
+fn Whole.count_change(edit self) {
+  if @changes_until_review > 0 { @changes_until_review -= 1 }
 }
 
 fn Records.whole(self, id: RecordId) -> edit Whole {
   :whole(whole) = edit @table.at(id).kind else panic("a reference is always a whole page")
   whole
+}
+
+fn Records.dependent(self, id: RecordId) -> edit Dependent {
+  :patched(dependent) = edit @table.at(id).kind else panic("a dependent is always a patch")
+  dependent
 }

@@ -1,0 +1,55 @@
+// Works out what would happen if a hidden reference gave way to one of its dependents, the heir.
+// The heir would be stored whole, and each of the others would take its smallest form beside that.
+import ./arena { footprint }
+import ./forms { Choice }
+import ./pages { page_size }
+import ./patch
+import ./records { RecordId, Records, record_bytes }
+
+pub type Promotion {
+  hidden: RecordId,
+  pub readonly heir: RecordId,
+  hidden_page: [u8; page_size],
+  heir_page: [u8; page_size],
+}
+
+// The heir is the dependent with the smallest patch, so that the others' patches grow the least.
+pub fn Promotion.new(records: Records, hidden: RecordId) -> Promotion {
+  var heir = records.first_dependent(hidden) else panic("a hidden reference has a dependent")
+  for id in records.dependents(hidden) {
+    if records.get(id).block.size < records.get(heir).block.size { heir = id }
+  }
+
+  var promotion = Promotion { hidden, heir, hidden_page: [0; page_size], heir_page: [0; page_size] }
+  records.read(hidden, edit promotion.hidden_page)
+  records.read(heir, edit promotion.heir_page)
+  promotion
+}
+
+// Whether the dependents' new forms would take no more room than the reference and patches do now.
+pub fn Promotion.pays(self, records: Records) -> Bool {
+  var room = record_bytes + footprint(records.get(@hidden).block.size)
+  for id in records.dependents(@hidden) { room += footprint(records.get(id).block.size) }
+
+  var scratch = [u8(0); page_size]
+  for id in records.dependents(@hidden) {
+    room -= footprint(@new_form(id, @page_of(records, id), edit scratch).size)
+    if room < 0 { return false }
+  }
+
+  true
+}
+
+// Reads a dependent without expanding the reference again.
+pub fn Promotion.page_of(self, records: Records, id: RecordId) -> [u8; page_size] {
+  var page = @hidden_page
+  patch.apply(records.bytes(id), edit page)
+  page
+}
+
+// Leaves the form that a dependent's page would take at the start of `out`.
+pub fn Promotion.new_form(self, id: RecordId, page: [u8], edit out: [u8]) -> Choice {
+  twins = [@heir]
+  twin_count = if id == @heir { 0 } else { 1 }
+  forms.smallest(page, twins[..twin_count], (_, edit twin) => twin.copy_from(@heir_page), edit out)
+}
