@@ -90,6 +90,7 @@ pub fn Store.read(self, address: Address, edit out: [u8]) -> Bool {
   claim records.Records.read_whole.calls.size <= 1 and lz.expand.calls.size <= 1
   claim patch.apply.calls.size <= 1
   claim never allocates
+  claim result == @has(address)
 
   id = @by_address.get(packed(address)) else return false
   @records.read(id, edit out)
@@ -99,6 +100,10 @@ pub fn Store.read(self, address: Address, edit out: [u8]) -> Bool {
 // Stores a page, in place of any that the address had.
 pub fn Store.write(edit self, address: Address, page: [u8]) -> ignorable Placement
     fails WriteError {
+  claim fails
+    == (page.size != page_size or (not (old self).has(address) and (old self).size() == max_pages))
+  claim if fails { identical(self, old self) }
+
   if page.size != page_size { fail :wrong_size(page.size) }
   key = packed(address)
   previous = @by_address.get(key)
