@@ -296,3 +296,13 @@ test "it agrees with a Map of plain pages, and reports the memory that it holds"
   for address, _ in model { expect store.remove(address) }
   expect store.memory() == Store.new(0).memory()
 }
+
+test "several threads can read at once" {
+  var store = store_with_family(8), pages = List.filled(8 * page_size, u8(0))
+  expect store.remove(at(0))
+  pages.parallel_chunks(page_size, (start, edit out) => {
+    _ = store.read(at(start / page_size + 1), edit out)
+  })
+
+  for number in 0..8 { expect pages.chunk(number, page_size) == sibling(number + 1) }
+}

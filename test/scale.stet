@@ -11,6 +11,7 @@ const batch_size = 64
 
 data WrongPage { address: Address }
 data Leak { memory: twinstore.Memory }
+data NotHidden {}
 data BadSize {}
 
 BadSize is Shown {
@@ -89,6 +90,42 @@ fn report(step: Str, spent: Duration, count: Int, store: Store) {
   )
 }
 
+// Every page is a twin of one reference, which keeps being hidden. If each change had the store
+// look at all of the dependents again, this would take hours.
+fn run_one_family(count: Int) {
+  var store = Store.new(1), rng = random.new(1)
+  reference = rng.bytes(page_size)
+  owner = Address { machine: 0, frame: 0 }
+  store.write(owner, reference)
+
+  start = Clock.monotonic()
+  twins = List.filled_by(count, frame => Address { machine: 1, frame: u64(frame) })
+  for twin in twins {
+    var page = copy reference
+    at = 24 * rng.below(page_size / 24)
+    for word in 0..3 { page.store_le64(at + 8 * word, rng.next()) }
+    store.write(twin, page)
+  }
+
+  report("grow one family", Clock.monotonic() - start, count, store)
+
+  shrinking = Clock.monotonic()
+  for number, twin in twins {
+    _ = store.remove(owner)
+    if number == count / 2 and store.counts().hidden != 1 { fail NotHidden {} }
+    if not store.remove(twin) { fail WrongPage { address: twin } }
+    store.write(owner, reference)
+  }
+
+  report("remove that family", Clock.monotonic() - shrinking, count, store)
+  _ = store.remove(owner)
+  check_empty(store)
+}
+
+fn check_empty(store: Store) {
+  if store.memory() != Store.new(1).memory() { fail Leak { memory: store.memory() } }
+}
+
 fn machine_mebibytes() -> Int {
   match Env.args() {
     [] => default_mebibytes
@@ -125,5 +162,7 @@ fn main() {
   report("read the rest", spent, staying.size, store)
 
   report("remove the rest", remove_all(edit store, staying), staying.size, store)
-  if store.memory() != Store.new(1).memory() { fail Leak { memory: store.memory() } }
+  check_empty(store)
+
+  run_one_family(all.size)
 }
