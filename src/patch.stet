@@ -72,19 +72,24 @@ inline fn put_run(edit out: [u8], at: Size, limit: Int, offset: Int, bytes: [u8]
   end
 }
 
-// Turns a copy of the reference into the page, given what `encode` wrote.
+// Turns a copy of the reference into the page, given what `encode` wrote. Patches never leave the
+// store, so a malformed one can only come from a bug, and it panics.
 pub fn apply(patch: [u8], edit page: [u8]) {
   require page.size == page_size
 
   var at = 0
   while at != patch.size {
-    header = Int(patch.load_le16(at))
+    header = Int(patch.le16(at) else panic("a patch ends inside a header"))
     at += header_size
     offset = header & 0xfff
     var length = header >> 12
     if length == 0 {
-      length = patch.load_le16(at)
+      length = patch.le16(at) else panic("a patch ends inside a length")
       at += 2
+    }
+
+    if offset + length > page_size or at + length > patch.size {
+      panic("a patch's run is too long")
     }
 
     page[offset..offset + length].copy_from(patch[at..at + length])
