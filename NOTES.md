@@ -10,4 +10,15 @@
 3. Each new page takes the smallest of the forms that were tried.
 4. The memory that the store reports is the memory that it holds, to the byte.
 5. Nothing is kept that no page needs: a hidden reference goes with its last dependent.
-6. A dependent is only promoted when that takes less room than keeping its reference hidden.
+6. A dependent is only promoted when that takes no more room than keeping its reference hidden.
+
+## Other rules
+- In a tie, a page is kept plain rather than compressed or patched, and compressed rather than patched.
+- A patch only replaces bytes where they stand, so pages whose contents have shifted aren't twins.
+- Each sample leads to the latest whole page that had it. If that page goes, an older one with the same sample is only found by its other samples.
+- A rewrite gives up the old page before it looks for twins, so a page is only patched on its own past if something else still needs that.
+- Writing a page over itself changes nothing, and is reported as shared.
+- A hidden reference can be shared again, and can take new dependents.
+- Once a reference with n dependents has been kept hidden, it's next reviewed at a removal or a rewrite after n / 2 of them have come or gone.
+- The table of records, at 48 bytes each, keeps its largest size for reuse until the store is empty. Slabs and the other tables shrink as pages go.
+- The seed never changes what a page reads back as.

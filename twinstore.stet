@@ -1,4 +1,7 @@
 // A memory compressor for the pages of virtual machines.
+//
+// Each page is shared with an identical one, patched on a near twin, compressed or kept plain,
+// whichever is smallest. It reads back as last written, whatever happens to its twins.
 
 pub module
 
@@ -97,7 +100,7 @@ pub fn Store.read(self, address: Address, edit out: [u8]) -> Bool {
   true
 }
 
-// Stores a page, in place of any that the address had.
+// Stores a page, in place of any that the address had, and returns the form that it took.
 pub fn Store.write(edit self, address: Address, page: [u8]) -> ignorable Placement
     fails WriteError {
   claim fails
