@@ -103,30 +103,40 @@ inline fn put_sequence(
   end
 }
 
-// Restores a page from what `compress` wrote.
+// Restores a page from what `compress` wrote. Those bytes never leave the store, so malformed ones
+// can only come from a bug, and it panics.
 pub simd fn expand(compressed: [u8], edit page: [u8]) {
   require page.size == page_size
 
   var at = 0, filled = 0
   while filled < page_size {
+    if at + header_size > compressed.size { panic("a compressed page ends too soon") }
     header = Int(compressed.load_le16(at)) | (Int(compressed[at + 2]) << 16)
     at += header_size
     distance = header & 0xfff
     var literals = (header >> 12) & long_count, length = (header >> 18) + shortest_repeat
     if literals == long_count {
-      literals = compressed.load_le16(at)
+      literals = compressed.le16(at) else panic("a compressed page ends inside a count")
       at += 2
     }
 
     if length == long_count + shortest_repeat {
-      length = compressed.load_le16(at)
+      length = compressed.le16(at) else panic("a compressed page ends inside a count")
       at += 2
+    }
+
+    if at + literals > compressed.size or filled + literals > page_size {
+      panic("too many literals")
     }
 
     copy_with_overrun(edit page[filled..], compressed[at..], literals)
     at += literals
     filled += literals
-    if distance == 0 { break }
+    if filled == page_size { break }
+    if not 1 <= distance <= filled or filled + length > page_size {
+      panic("a repeat is outside the page")
+    }
+
     repeat(edit page, filled, distance, length)
     filled += length
   }
