@@ -1,0 +1,202 @@
+// Times the load that the store is tuned for, and checks the pages that it reads. Eight machines
+// write all of their pages, read and rewrite them at random, and then leave, the oldest first.
+//
+// The first argument is each machine's size in MiB, which is 256 for the full load. A second can
+// name a file of real pages, which are used in place of made-up ones for as long as they last.
+import io
+import random { Rng }
+import twinstore { Address, Store, page_size }
+import ./load/contents { Contents }
+
+const machine_count = 8
+const default_mebibytes = 32
+const calls_at_256_mebibytes = 2_000_000
+const calls_per_report = 1000
+
+// Calls are prepared a batch at a time, so that only the store's work is timed.
+const batch_size = 50
+
+data WrongPage { address: Address }
+data Leak { memory: twinstore.Memory }
+data BadArguments {}
+
+BadArguments is Shown {
+  fn text(self) -> Text {
+    "give a machine's size in MiB, from 1 to 4096, and then any file of pages"
+  }
+}
+
+// What the machines' memory should hold, one machine after another.
+type Host { frames: Int, memory: List<u8> }
+
+// Of every ten frames, one is zeros, two are the same in each machine, five are near twins, and two
+// are a machine's own.
+fn Host.new(frames: Int, edit contents: Contents, edit rng: Rng) -> Host {
+  var memory = List.filled(machine_count * frames * page_size, u8(0)), common = [u8(0); page_size]
+  for frame in 0..frames {
+    kind = rng.below(10)
+    if kind == 0 { continue }
+    if kind < 8 { contents.fill(edit common, edit rng) }
+    for machine in 0..machine_count {
+      edit page = memory.chunk(machine * frames + frame, page_size)
+      if kind < 8 { page.copy_from(common) } else { contents.fill(edit page, edit rng) }
+      if 3 <= kind < 8 { change_bytes(edit page, edit rng) }
+    }
+  }
+
+  Host { frames, memory }
+}
+
+// Changes from 2 to 256 scattered bytes.
+fn change_bytes(edit page: [u8], edit rng: Rng) {
+  fewest = 2 << rng.below(7)
+  for _ in 0..rng.between(fewest, 2 * fewest) { page[rng.below(page_size)] = u8.wrap(rng.next()) }
+}
+
+fn change_words(edit page: [u8], edit rng: Rng) {
+  for _ in 0..rng.between(1, 5) { page.store_le64(8 * rng.below(page_size / 8), rng.next()) }
+}
+
+fn Host.page_count(self) -> Int { machine_count * @frames }
+
+fn Host.page(self, number: Int) -> edit [u8] { @memory.chunk(number, page_size) }
+
+fn Host.address(self, number: Int) -> Address {
+  Address { machine: u32(number / @frames), frame: u64(number % @frames) }
+}
+
+// A read has a word to check, which is cheap enough to time. `check_all` compares whole pages.
+type Call = write(Address) | read(Address, Int, u64)
+
+type Batch { calls: List<Call> = [], pages: List<u8> = [], spent: Duration = 0s }
+
+fn Batch.add_write(edit self, host: Host, number: Int) {
+  @calls.push(:write(host.address(number)))
+  @pages.extend(host.page(number))
+}
+
+fn Batch.add_read(edit self, host: Host, number: Int, at: Int) {
+  @calls.push(:read(host.address(number), at, host.page(number).load_le64(at)))
+}
+
+fn Batch.run(edit self, edit store: Store) {
+  var out = [u8(0); page_size], written = 0
+  start = Clock.monotonic()
+  for call in @calls {
+    match call {
+      :write(address) => {
+        store.write(address, @pages.chunk(written, page_size))
+        written += 1
+      }
+      :read(address, at, word) => {
+        if not store.read(address, edit out) or out.load_le64(at) != word {
+          fail WrongPage { address }
+        }
+      }
+    }
+  }
+
+  @spent += Clock.monotonic() - start
+  @calls.clear()
+  @pages.clear()
+}
+
+fn write_all(edit store: Store, host: Host) -> Duration {
+  var batch = Batch {}
+  for number in 0..host.page_count() {
+    batch.add_write(host, number)
+    if batch.calls.size == batch_size { batch.run(edit store) }
+  }
+
+  batch.run(edit store)
+  batch.spent
+}
+
+// Makes four reads to each rewrite, and returns the time and the most memory that was reported.
+fn call_at_random(
+  edit store: Store,
+  edit host: Host,
+  count: Int,
+  edit rng: Rng,
+) -> (Duration, Int) {
+  var batch = Batch {}, peak = 0
+  for done in 1..=count {
+    number = rng.below(host.page_count())
+    if rng.below(5) == 0 {
+      change_words(edit host.page(number), edit rng)
+      batch.add_write(host, number)
+    } else {
+      batch.add_read(host, number, 8 * rng.below(page_size / 8))
+    }
+
+    if done % batch_size == 0 or done == count { batch.run(edit store) }
+    if done % calls_per_report == 0 {
+      start = Clock.monotonic()
+      peak = max(peak, store.memory().total())
+      batch.spent += Clock.monotonic() - start
+    }
+  }
+
+  (batch.spent, peak)
+}
+
+fn remove_machines(edit store: Store, host: Host, first: Int, end: Int) -> Duration {
+  start = Clock.monotonic()
+  for machine in first..end {
+    for frame in 0..host.frames {
+      address = Address { machine: u32(machine), frame: u64(frame) }
+      if not store.remove(address) { fail WrongPage { address } }
+    }
+  }
+
+  Clock.monotonic() - start
+}
+
+fn check_all(store: Store, host: Host, first_machine: Int) {
+  var out = [u8(0); page_size]
+  for number in first_machine * host.frames..host.page_count() {
+    address = host.address(number)
+    if not store.read(address, edit out) or out[..] != host.page(number) {
+      fail WrongPage { address }
+    }
+  }
+}
+
+fn report(step: Str, spent: Duration, store: Store) {
+  Console.print("{step}: {spent.ms()} ms, leaving {store.memory().total() >> 20} MiB")
+  Console.print("  {store.counts()}\n  {store.memory()}")
+}
+
+// Returns a machine's size in MiB, and the real pages.
+fn arguments() -> (Int, List<u8>) {
+  args = Env.args()
+  size = if args.first() is some(argument) { argument.to_int() else 0 } else { default_mebibytes }
+  if not 1 <= size <= 4096 or args.size > 2 { fail BadArguments {} }
+  (size, if args.get(1) is some(file) { io.read("{file}") } else { [] })
+}
+
+fn main() {
+  (mebibytes, real) = arguments()
+  var rng = random.new(1), contents = Contents.new(real, edit rng)
+  var host = Host.new((mebibytes << 20) / page_size, edit contents, edit rng)
+  var store = Store.new(rng.next())
+
+  writing = write_all(edit store, host)
+  report("write {host.page_count()} pages", writing, store)
+
+  call_count = calls_at_256_mebibytes * mebibytes / 256
+  (calling, peak) = call_at_random(edit store, edit host, call_count, edit rng)
+  report("make {call_count} calls", calling, store)
+  check_all(store, host, 0)
+
+  half = machine_count / 2
+  removing_half = remove_machines(edit store, host, 0, half)
+  report("remove half of the machines", removing_half, store)
+  check_all(store, host, half)
+  removing_rest = remove_machines(edit store, host, half, machine_count)
+  Console.print("remove the rest: {removing_rest.ms()} ms")
+  if store.memory() != Store.new(1).memory() { fail Leak { memory: store.memory() } }
+
+  total = writing + calling + removing_half + removing_rest
+  Console.print("total: {total.ms()} ms, with a peak of {peak >> 20} MiB")
+}
