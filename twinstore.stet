@@ -13,7 +13,7 @@ import ./src/lz
 import ./src/pages
 import ./src/patch
 import ./src/promotion { Promotion }
-import ./src/records { Dependent, Kind, RecordId, Records, Whole }
+import ./src/records { Basis, RecordId, Records }
 
 pub const page_size = pages.page_size
 
@@ -44,7 +44,7 @@ pub data Counts {
 // The heap memory that a store holds, in bytes.
 pub data Memory {
   stored: Int,  // The pages, in the forms that they took.
-  unused: Int,  // Room in the slabs that no page is using.
+  unused: Int,  // Room beside the pages that none of them is using.
   tables: Int,  // Everything else.
 }
 
@@ -138,10 +138,9 @@ pub fn Store.remove(edit self, address: Address) -> Bool {
 
 // Reports all of the heap memory that the store holds. It takes the same time at any size.
 pub fn Store.memory(self) -> Memory {
-  stored = @records.arena.stored_bytes
   Memory {
-    stored,
-    unused: @records.arena.slab_bytes() - stored,
+    stored: @records.stored_bytes,
+    unused: @records.unused_bytes(),
     tables: @records.table_bytes()
       + @by_address.capacity() * address_slot_bytes
       + (@by_digest.capacity() + @by_sample.capacity()) * fingerprint_slot_bytes,
@@ -160,7 +159,7 @@ pub fn Store.counts(self) -> Counts {
     counts.shared += record.users - 1
     if record.kind is :patched(_) {
       counts.patched += 1
-    } else if record.block.size < page_size {
+    } else if record.size() < page_size {
       counts.compressed += 1
     } else {
       counts.plain += 1
@@ -182,16 +181,16 @@ fn Store.add_record(edit self, page: [u8], digest: Fingerprint) -> (RecordId, Pl
     edit bytes,
   )
 
-  id = @records.add(bytes[..choice.size], digest, kind_of(choice.encoding, samples))
+  id = @records.add(bytes[..choice.size], digest, basis_of(choice.encoding, samples))
   @by_digest.add(digest, id)
   @offer_as_reference(id)
   (id, Placement { form: form_of(choice.encoding), size: choice.size })
 }
 
-fn kind_of(encoding: forms.Encoding, samples: Samples) -> Kind {
+fn basis_of(encoding: forms.Encoding, samples: Samples) -> Basis {
   match encoding {
-    :plain | :compressed => :whole(Whole { samples })
-    :patched(reference) => :patched(Dependent { reference })
+    :plain | :compressed => :whole(samples)
+    :patched(reference) => :patched(reference)
   }
 }
 
@@ -216,8 +215,7 @@ fn Store.find_twins(self, samples: Samples, edit twins: [RecordId; sample_count]
 
 // Lets later pages find a record by its samples, unless it's a patch.
 fn Store.offer_as_reference(edit self, id: RecordId) {
-  :whole(whole) = @records.get(id).kind else return
-  for sample in whole.samples {
+  for sample in @records.samples(id) {
     if sample != no_sample { @by_sample.put(sample, id) }
   }
 }
@@ -259,15 +257,14 @@ fn Store.move_dependent(edit self, promotion: Promotion, id: RecordId) {
   page = promotion.page_of(@records, id)
   var bytes = [u8(0); page_size]
   choice = promotion.new_form(id, page, edit bytes)
-  @records.reform(id, bytes[..choice.size], kind_of(choice.encoding, @hasher.samples(page)))
+  @records.reform(id, bytes[..choice.size], basis_of(choice.encoding, @hasher.samples(page)))
   @offer_as_reference(id)
 }
 
 fn Store.discard(edit self, id: RecordId) {
-  record = @records.get(id)
-  @by_digest.remove(record.digest, id)
-  if record.kind is :whole(whole) {
-    for sample in whole.samples { @by_sample.remove(sample, id) }
+  @by_digest.remove(@records.get(id).digest, id)
+  for sample in @records.samples(id) {
+    if sample != no_sample { @by_sample.remove(sample, id) }
   }
 
   @records.remove(id)

@@ -1,5 +1,4 @@
 import random
-import ./src/arena
 import ./src/examples { changed, mutated, noise, original, prose, zeros }
 import ./src/hashing
 import ./src/heap
@@ -242,8 +241,8 @@ test "a page that's edited again and again leaves nothing hidden behind" {
 fn Store.audit(self) -> Int {
   var room = 0, stored = 0, users = 0, patches = 0, dependents = 0
   @records.each((id, record) => {
-    room += records.record_bytes + arena.footprint(record.block.size)
-    stored += record.block.size
+    room += records.record_bytes + record.footprint()
+    stored += record.size()
     users += record.users
     expect record.users > 0 or @records.dependent_count(id) > 0
     expect @by_digest.find(record.digest, found => found == id) == id

@@ -1,47 +1,84 @@
 import random
 import ./heap
 
-test "every size gets a slot that holds it and wastes little, and the slots fit in a slab" {
-  for size in 1..=page_size {
-    shape = shape_for(size)
-    expect size <= shape.slot_size < size + size_step + size / 8
-    expect Int(shape.slot_size) * shape.slots_per_slab <= slab_size
-    expect shapes.all(other => other.class != shape.class or other == shape)
+test "every size gets a cell that holds it and wastes little" {
+  for size in 1..=largest_block {
+    expect header_size + size <= footprint(size) < header_size + size + granule
+    expect footprint(size) % granule == 0 and footprint(size) <= most_granules * granule
   }
+}
+
+// An arena, and what each owner has put in it.
+type Tracked { arena: Arena = Arena.new(), live: Map<u32, (Block, List<u8>)> = Map() }
+
+fn Tracked.add(edit self, owner: Int, take bytes: List<u8>) {
+  block = @arena.add(bytes.size, u32(owner))
+  @arena.bytes(block).copy_from(bytes)
+  @live[u32(owner)] = (block, bytes)
+}
+
+fn Tracked.remove(edit self, owner: Int) {
+  (block, bytes) = @live.swap_remove(u32(owner)) else panic("the owner has a block")
+  expect @arena.bytes(block) == bytes
+  @arena.remove(block, (mover, moved) => {
+    (@live.get(mover) else panic("only live blocks move")).0 = moved
+  })
+
+  expect @arena.hole_bytes <= @arena.cell_bytes / bytes_per_hole_byte + smallest_segment
+}
+
+fn Tracked.check(self) {
+  expect @live.all((_, entry) => @arena.bytes(entry.0) == entry.1)
+  expect @arena.segment_bytes + @arena.table_bytes() == heap.bytes_held(@arena)
 }
 
 test "blocks keep their bytes as others come and go, and memory is counted" (seed: u32) {
-  var rng = random.new(seed), arena = Arena.new(), live = Map<u32, (Block, List<u8>)>()
+  var rng = random.new(seed), tracked = Tracked {}
 
-  // With few sizes, and most of them large, a class soon has several slabs.
-  sizes = [rng.between(1, page_size), 3000, page_size - 1, page_size]
+  // With few sizes, and most of them large, there are soon several segments with holes to fill.
+  sizes = [rng.between(1, page_size), 3000, page_size - 1, page_size, largest_block]
   for step in 0..150 {
-    if live.is_empty() or rng.chance(if step < 75 { 0.8 } else { 0.2 }) {
-      bytes = rng.bytes(sizes[rng.below(sizes.size)])
-      live[u32(step)] = (arena.add(bytes, u32(step)), bytes)
+    if tracked.live.is_empty() or rng.chance(if step < 75 { 0.8 } else { 0.2 }) {
+      tracked.add(step, rng.bytes(sizes[rng.below(sizes.size)]))
     } else {
-      (block, bytes) = try live.swap_remove(try rng.choice(live.keys()))
-      expect arena.bytes(block) == bytes
-      if arena.remove(block) is some(moved) { (try live.get(moved)).0.slot = block.slot }
+      tracked.remove(try rng.choice(tracked.live.keys()))
     }
 
-    expect arena.stored_bytes == live.map((_, entry) => entry.1.size).sum()
-    if step % 25 == 0 {
-      expect arena.slab_bytes() + arena.table_bytes() == heap.bytes_held(arena)
-    }
+    expect tracked.arena.block_bytes
+      == tracked.live.map((_, entry) => header_size + entry.1.size).sum()
+    if step % 25 == 0 { tracked.check() }
   }
 
-  expect live.all((_, entry) => arena.bytes(entry.0) == entry.1)
+  tracked.check()
 }
 
-test "removing scattered blocks frees whole slabs, and an emptied arena is as small as a new one" {
-  var arena = Arena.new()
-  for owner in 0..80 { _ = arena.add([u8(owner); page_size], u32(owner)) }
-  expect arena.slab_bytes() == 10 * slab_size
+test "new blocks fill a hole, whole or in parts" {
+  var tracked = Tracked {}
+  for owner in 0..3 { tracked.add(owner, List.filled(100, u8(owner))) }
+  freed = (try tracked.live.get(1)).0
+  tracked.remove(1)
+  for owner, size in each([100].list(), [40, 58].list()) {
+    tracked.add(3 + owner, List.filled(size, u8(9)))
+  }
 
-  for slot in 0..40 { _ = arena.remove(Block { slot: u32(slot), size: page_size }) }
-  expect arena.slab_bytes() == 5 * slab_size
+  expect (try tracked.live.get(3)).0.cell == freed.cell and tracked.arena.hole_bytes == 0
+  tracked.check()
+}
 
-  for _ in 0..40 { _ = arena.remove(Block { slot: 0, size: page_size }) }
-  expect arena.slab_bytes() == 0 and heap.bytes_held(arena) == heap.bytes_held(Arena.new())
+test "removing scattered blocks frees whole segments, and an emptied arena is as small as a new one" {
+  // In the second case no block that's left fits in a hole.
+  hole_size = each(page_size, page_size - granule)
+  var tracked = Tracked {}
+  for owner in 0..160 {
+    tracked.add(owner, List.filled([hole_size, page_size][owner % 2], u8(owner)))
+  }
+
+  full = tracked.arena.segment_bytes
+
+  for owner in 0..160 by 2 { tracked.remove(owner) }
+  tracked.check()
+  expect tracked.arena.segment_bytes <= full * 3 / 4
+
+  for owner in 1..160 by 2 { tracked.remove(owner) }
+  expect tracked.arena.segment_bytes == 0 and heap.bytes_held(tracked.arena) == 0
 }

@@ -1,10 +1,9 @@
 // Works out what would happen if a hidden reference gave way to one of its dependents, the heir.
 // The heir would be stored whole, and each of the others would take its smallest form beside that.
-import ./arena { footprint }
 import ./forms { Choice }
 import ./pages { page_size }
 import ./patch
-import ./records { RecordId, Records, record_bytes }
+import ./records { RecordId, Records, footprint, record_bytes }
 
 pub type Promotion {
   hidden: RecordId,
@@ -17,7 +16,7 @@ pub type Promotion {
 pub fn Promotion.new(records: Records, hidden: RecordId) -> Promotion {
   var heir = records.first_dependent(hidden) else panic("a hidden reference has a dependent")
   for id in records.dependents(hidden) {
-    if records.get(id).block.size < records.get(heir).block.size { heir = id }
+    if records.get(id).size() < records.get(heir).size() { heir = id }
   }
 
   var promotion = Promotion { hidden, heir, hidden_page: [0; page_size], heir_page: [0; page_size] }
@@ -28,12 +27,13 @@ pub fn Promotion.new(records: Records, hidden: RecordId) -> Promotion {
 
 // Whether the dependents' new forms would take no more room than the reference and patches do now.
 pub fn Promotion.pays(self, records: Records) -> Bool {
-  var room = record_bytes + footprint(records.get(@hidden).block.size)
-  for id in records.dependents(@hidden) { room += footprint(records.get(id).block.size) }
+  var room = record_bytes + records.get(@hidden).footprint()
+  for id in records.dependents(@hidden) { room += records.get(id).footprint() }
 
   var scratch = [u8(0); page_size]
   for id in records.dependents(@hidden) {
-    room -= footprint(@new_form(id, @page_of(records, id), edit scratch).size)
+    choice = @new_form(id, @page_of(records, id), edit scratch)
+    room -= footprint(choice.size, choice.encoding is not :patched(_))
     if room < 0 { return false }
   }
 

@@ -2,7 +2,7 @@
 // in the arena. A record is either whole, or a patch on a whole one, which is its reference.
 import ./arena { Arena, Block }
 import ./exact_list { ExactList }
-import ./fingerprints { Fingerprint, Samples }
+import ./fingerprints { Fingerprint, Samples, no_sample, sample_count }
 import ./lz
 import ./pages { page_size }
 import ./patch
@@ -13,11 +13,14 @@ pub type RecordId = u32
 const no_record: RecordId = 0xffff_ffff
 
 // The bytes that a Record takes in a list. The tests compare this with the heap.
-pub const record_bytes = 48
+pub const record_bytes = 32
+
+// A whole page's samples follow its bytes in the arena, so that patches' records needn't have room
+// for any.
+const samples_bytes = 4 * sample_count
 
 // A page that's plain or compressed, and so can be a reference.
 pub data Whole {
-  samples: Samples,
   first_dependent: RecordId = no_record,
   dependent_count: u32 = 0,
   changes_until_review: u32 = 0,  // See `is_due_for_review`.
@@ -39,17 +42,33 @@ pub data Record {
   kind: Kind,
 }
 
+// How a record's page is to be stored.
+pub type Basis = whole(Samples) | patched(RecordId)
+
+// The size of its page, in the form that it has.
+pub fn Record.size(self) -> Int {
+  @block.size - if @kind is :whole(_) { samples_bytes } else { 0 }
+}
+
+// The room in the arena that a page of this size takes.
+pub fn footprint(size: Int, is_whole: Bool) -> Int {
+  arena.footprint(size + if is_whole { samples_bytes } else { 0 })
+}
+
+pub fn Record.footprint(self) -> Int { arena.footprint(@block.size) }
+
 // The vacant records make a list, and are used again before the table grows.
 pub type Records {
   table: ExactList<Record>,
   first_vacant: RecordId,
   pub readonly size: Size,
-  pub readonly arena: Arena,
+  pub readonly stored_bytes: Int,  // The sum of the records' sizes.
+  arena: Arena,
 }
 
 fn vacant_record(next: RecordId) -> Record {
   Record {
-    block: Block { slot: 0, size: 1 },
+    block: Block { segment: 0, cell: 0, size: 1 },
     users: 0,
     digest: Fingerprint { bits: 0 },
     kind: :vacant(next),
@@ -59,7 +78,13 @@ fn vacant_record(next: RecordId) -> Record {
 fn empty_table() -> ExactList<Record> { ExactList.new(vacant_record(no_record)) }
 
 pub fn Records.new() -> Records {
-  Records { table: empty_table(), first_vacant: no_record, size: 0, arena: Arena.new() }
+  Records {
+    table: empty_table(),
+    first_vacant: no_record,
+    size: 0,
+    stored_bytes: 0,
+    arena: Arena.new(),
+  }
 }
 
 pub fn Records.get(self, id: RecordId) -> read Record { @table.at(id) }
@@ -108,7 +133,22 @@ pub fn Records.mark_reviewed(edit self, reference: RecordId) {
 }
 
 // A record's bytes, in the form that it has.
-pub fn Records.bytes(self, id: RecordId) -> [u8] { @arena.bytes(@table.at(id).block) }
+pub fn Records.bytes(self, id: RecordId) -> [u8] {
+  record = @table.at(id)
+  @arena.bytes(record.block)[..record.size()]
+}
+
+// A patch has no samples, since it can't be a reference.
+pub fn Records.samples(self, id: RecordId) -> Samples {
+  var samples = [no_sample; sample_count]
+  record = @table.at(id)
+  if record.kind is :whole(_) {
+    bytes = @arena.bytes(record.block).last_items(samples_bytes)
+    for number, edit sample in samples { sample.bits = bytes.load_le32(4 * number) }
+  }
+
+  samples
+}
 
 // Writes a record's page to `out`.
 pub fn Records.read(self, id: RecordId, edit out: [u8]) {
@@ -143,23 +183,22 @@ pub fn Records.add_user(edit self, id: RecordId) { @table.at(id).users += 1 }
 pub fn Records.drop_user(edit self, id: RecordId) { @table.at(id).users -= 1 }
 
 // Adds a record that has one user.
-pub fn Records.add(edit self, bytes: [u8], digest: Fingerprint, kind: Kind) -> RecordId {
+pub fn Records.add(edit self, bytes: [u8], digest: Fingerprint, basis: Basis) -> RecordId {
   id = @take_vacant()
-  @table.at(id) = Record { block: @arena.add(bytes, id), users: 1, digest, kind }
-  @attach(id)
+  edit record = @table.at(id)
+  (record.users, record.digest) = (1, digest)
+  @store(id, bytes, basis)
   @size += 1
   id
 }
 
 // Gives a record another form of the same page.
-pub fn Records.reform(edit self, id: RecordId, bytes: [u8], kind: Kind) {
+pub fn Records.reform(edit self, id: RecordId, bytes: [u8], basis: Basis) {
   require @dependent_count(id) == 0
 
   @detach(id)
   @free_block(id)
-  @table.at(id).block = @arena.add(bytes, id)
-  @table.at(id).kind = kind
-  @attach(id)
+  @store(id, bytes, basis)
 }
 
 pub fn Records.remove(edit self, id: RecordId) {
@@ -173,8 +212,13 @@ pub fn Records.remove(edit self, id: RecordId) {
   if @size == 0 { (@table, @first_vacant) = (empty_table(), no_record) }
 }
 
-// The memory that it holds apart from the arena's slabs.
-pub fn Records.table_bytes(self) -> Int { @table.capacity() * record_bytes + @arena.table_bytes() }
+// Room in the arena that holds nothing.
+pub fn Records.unused_bytes(self) -> Int { @arena.segment_bytes - @arena.block_bytes }
+
+// The memory that it holds apart from the pages and the unused room.
+pub fn Records.table_bytes(self) -> Int {
+  @table.capacity() * record_bytes + @arena.table_bytes() + @arena.block_bytes - @stored_bytes
+}
 
 fn Records.take_vacant(edit self) -> RecordId {
   id = @first_vacant
@@ -188,19 +232,35 @@ fn Records.take_vacant(edit self) -> RecordId {
   id
 }
 
-fn Records.free_block(edit self, id: RecordId) {
-  block = @table.at(id).block
-  if @arena.remove(block) is some(moved) { @table.at(moved).block.slot = block.slot }
+// Gives a record that has no block its bytes and its kind.
+fn Records.store(edit self, id: RecordId, bytes: [u8], basis: Basis) {
+  block = @arena.add(bytes.size + if basis is :whole(_) { samples_bytes } else { 0 }, id)
+  @table.at(id).block = block
+  @stored_bytes += bytes.size
+  edit stored = @arena.bytes(block)
+  stored[..bytes.size].copy_from(bytes)
+  match basis {
+    :whole(samples) => {
+      for number, sample in samples { stored.store_le32(bytes.size + 4 * number, sample.bits) }
+      @table.at(id).kind = :whole(Whole {})
+    }
+    :patched(reference) => @attach(id, reference)
+  }
 }
 
-// If a record is a patch, this makes it one of its reference's dependents.
-fn Records.attach(edit self, id: RecordId) {
-  :patched(dependent) = @table.at(id).kind else return
-  edit whole = @whole(dependent.reference)
+fn Records.free_block(edit self, id: RecordId) {
+  @stored_bytes -= @table.at(id).size()
+  block = @table.at(id).block
+  @arena.remove(block, (owner, moved) => { @table.at(owner).block = moved })
+}
+
+// Makes a record one of a reference's dependents.
+fn Records.attach(edit self, id: RecordId, reference: RecordId) {
+  edit whole = @whole(reference)
   next = replace(edit whole.first_dependent, id)
   whole.dependent_count += 1
   whole.count_change()
-  @dependent(id) = Dependent { reference: dependent.reference, next }
+  @table.at(id).kind = :patched(Dependent { reference, next })
   if next != no_record { @dependent(next).previous = id }
 }
 
