@@ -10,7 +10,7 @@ import ./src/fingerprints { Fingerprint, Hasher, Samples, no_sample, sample_coun
 import ./src/forms
 import ./src/index { Index }
 import ./src/lz
-import ./src/pages
+import ./src/pages { empty_buffer, empty_canvas, page_on }
 import ./src/patch
 import ./src/promotion { Promotion }
 import ./src/records { Basis, RecordId, Records }
@@ -96,7 +96,9 @@ pub fn Store.read(self, address: Address, edit out: [u8]) -> Bool {
   claim result == @has(address)
 
   id = @by_address.get(packed(address)) else return false
-  @records.read(id, edit out)
+  var canvas = empty_canvas()
+  @records.read(id, edit canvas)
+  out.copy_from(page_on(canvas))
   true
 }
 
@@ -172,12 +174,12 @@ pub fn Store.counts(self) -> Counts {
 // Stores a page that no record holds yet.
 fn Store.add_record(edit self, page: [u8], digest: Fingerprint) -> (RecordId, Placement) {
   samples = @hasher.samples(page)
-  var twins = [RecordId(0); sample_count], bytes = [u8(0); page_size]
+  var twins = [RecordId(0); sample_count], bytes = empty_buffer()
   twin_count = @find_twins(samples, edit twins)
   choice = forms.smallest(
     page,
     twins[..twin_count],
-    (twin, edit out) => @records.read(twin, edit out),
+    (twin, edit canvas) => @records.read(twin, edit canvas),
     edit bytes,
   )
 
@@ -254,8 +256,9 @@ fn Store.review(edit self, hidden: RecordId) {
 }
 
 fn Store.move_dependent(edit self, promotion: Promotion, id: RecordId) {
-  page = promotion.page_of(@records, id)
-  var bytes = [u8(0); page_size]
+  canvas = promotion.page_of(@records, id)
+  page = page_on(canvas)
+  var bytes = empty_buffer()
   choice = promotion.new_form(id, page, edit bytes)
   @records.reform(id, bytes[..choice.size], basis_of(choice.encoding, @hasher.samples(page)))
   @offer_as_reference(id)

@@ -3,7 +3,7 @@
 // A freed cell becomes a hole, which a later string fills. Once holes take too much
 // room, the segment with the most of them is emptied into the others, and given back.
 import ./exact_list { ExactList }
-import ./pages { page_size }
+import ./pages { page_size, stride }
 
 pub const largest_block = page_size + 16
 
@@ -81,6 +81,12 @@ pub fn Arena.bytes(self, block: Block) -> edit [u8] {
   @segments.at(block.segment).bytes[start..start + block.size]
 }
 
+// A block's bytes, and then a stride of any others, for a reader that runs past the end.
+pub fn Arena.padded_bytes(self, block: Block) -> [u8] {
+  start = block.start() + header_size
+  @segments.at(block.segment).bytes[start..start + block.size + stride]
+}
+
 // Makes a block for the caller to fill.
 pub fn Arena.add(edit self, size: Int, owner: u32) -> Block {
   require 1 <= size <= largest_block
@@ -133,7 +139,7 @@ fn Arena.take_new_cell(edit self, room: Int) -> Place {
   place_of(number, start)
 }
 
-fn Segment.has_room(self, room: Int) -> Bool { @filled + room <= @bytes.size }
+fn Segment.has_room(self, room: Int) -> Bool { @filled + room + stride <= @bytes.size }
 
 fn Arena.open_segment(edit self) -> u32 {
   if @vacant.size == 0 {

@@ -1,6 +1,6 @@
 // Pages for tests.
 import random { Rng }
-import ./pages { page_size }
+import ./pages { Canvas, empty_canvas, page_end, page_size, page_start }
 
 // A page that doesn't compress.
 pub fn noise(seed: Int) -> List<u8> {
@@ -39,11 +39,38 @@ pub fn mutated(page: [u8], edit rng: Rng) -> List<u8> {
   twin
 }
 
+// A page like a heap's, with zeros, small numbers and nearby pointers.
+pub fn pointers(seed: Int) -> List<u8> {
+  var rng = random.new(seed), page = List<u8>()
+  base = rng.next() >> 17
+  while page.size < page_size {
+    page.put_le64([0, 0, rng.next() >> 58, base + 16 * (rng.next() >> 54)][rng.below(4)])
+  }
+
+  page
+}
+
+// Real text, which is this package's own code and README.
+const sources: [u8] = embed "../twinstore.stet"
+const readme: [u8] = embed "../README.md"
+
+pub fn real_pages() -> List<List<u8>> {
+  all = concat([sources, readme])
+  List.filled_by(all.size / 1000 - 4, number => copy all[1000 * number..][..page_size])
+}
+
+pub fn canvas_of(page: [u8]) -> Canvas {
+  var canvas = empty_canvas()
+  canvas[page_start..page_end].copy_from(page)
+  canvas
+}
+
 // One of a few pages that have nothing in common.
 pub fn original(edit rng: Rng) -> List<u8> {
-  match rng.below(3) {
+  match rng.below(4) {
     0 => noise(rng.below(2))
     1 => prose(rng.below(2))
+    2 => pointers(rng.below(2))
     else => zeros()
   }
 }

@@ -1,6 +1,6 @@
 // Chooses the form in which a page is stored.
 import ./lz
-import ./pages { StoredSize, page_size }
+import ./pages { Buffer, Canvas, StoredSize, empty_buffer, empty_canvas, page_on, page_size }
 import ./patch
 import ./records { RecordId }
 
@@ -13,10 +13,10 @@ pub data Choice { encoding: Encoding, size: StoredSize }
 pub fn smallest(
   page: [u8],
   twins: [RecordId],
-  load: pure fn(RecordId, edit [u8]),
-  edit out: [u8],
+  load: pure fn(RecordId, edit Canvas),
+  edit out: Buffer,
 ) -> Choice {
-  require page.size == page_size, out.size == page_size
+  require page.size == page_size
 
   // Every form is tried. A try either finished and was no smaller than the choice, or gave up at a
   // limit that it had to meet to beat the choice.
@@ -26,10 +26,11 @@ pub fn smallest(
 
   // Patches go first. They're quick to make, and a small one lets the compressor give up at once.
   var best = Choice { encoding: :plain, size: page_size }
-  var reference = [u8(0); page_size], trial = [u8(0); page_size]
+  var reference = empty_canvas(), trial = empty_buffer()
   for twin in twins {
     load(twin, edit reference)
-    if patch.encode(reference, page, edit trial, best.size - 1) is some(size) {
+    if patch.encode(page_on(reference), page, edit trial[..page_size], best.size - 1)
+        is some(size) {
       best = Choice { encoding: :patched(twin), size }
       out[..size].copy_from(trial[..size])
     }
@@ -40,6 +41,6 @@ pub fn smallest(
     out[..size].copy_from(trial[..size])
   }
 
-  if best.encoding is :plain { out.copy_from(page) }
+  if best.encoding is :plain { out[..page_size].copy_from(page) }
   best
 }

@@ -1,35 +1,37 @@
 import random
-import ./examples { changed, mutated, noise, original, zeros }
+import ./examples { canvas_of, changed, mutated, noise, original, zeros }
+import ./pages { page_end, page_start }
 
 test "the choice is the smallest form, when each is worked out in full" (seed: u32) {
-  var rng = random.new(seed), scratch = zeros(), out = zeros()
+  var rng = random.new(seed), scratch = empty_buffer(), out = empty_buffer()
   page = mutated(original(edit rng), edit rng)
   twins = List.filled_by(rng.below(5), _ => mutated(page, edit rng)).filter(twin => twin != page)
   var sizes: List<Int> = [page_size, lz.compress(page, edit scratch, page_size) else page_size]
   for twin in twins {
-    sizes.push(patch.encode(twin, page, edit scratch, page_size) else page_size)
+    sizes.push(patch.encode(twin, page, edit scratch[..page_size], page_size) else page_size)
   }
 
   ids = List.filled_by(twins.size, id => RecordId(id))
-  choice = smallest(page, ids, (id, edit twin) => twin.copy_from(twins[id]), edit out)
+  choice = smallest(page, ids, (id, edit twin) => { twin = canvas_of(twins[id]) }, edit out)
   expect choice.size == sizes.min()
 
   bytes = out[..choice.size]
+  var canvas = empty_canvas()
   match choice.encoding {
-    :plain => scratch.copy_from(bytes)
-    :compressed => lz.expand(bytes, edit scratch)
+    :plain => canvas = canvas_of(bytes)
+    :compressed => lz.expand(out, choice.size, edit canvas)
     :patched(id) => {
-      scratch.copy_from(twins[id])
-      patch.apply(bytes, edit scratch)
+      canvas = canvas_of(twins[id])
+      patch.apply(bytes, edit canvas[page_start..page_end])
     }
   }
 
-  expect scratch == page
+  expect page_on(canvas) == page
 }
 
 fn choice_beside(page: [u8], twin: [u8]) -> Choice {
-  var out = zeros()
-  smallest(page, [0], (_, edit loaded) => loaded.copy_from(twin), edit out)
+  var out = empty_buffer()
+  smallest(page, [0], (_, edit loaded) => { loaded = canvas_of(twin) }, edit out)
 }
 
 fn with_first_changed(page: [u8], count: Int) -> List<u8> {

@@ -1,39 +1,51 @@
 import random
-import ./examples { mutated, noise, original, prose, zeros }
+import ./examples { canvas_of, mutated, noise, original, prose, real_pages, zeros }
+import ./pages { empty_buffer, page_on }
 
 fn compressed(page: [u8], limit: Int = page_size) -> List<u8>? {
-  var out = zeros()
+  var out = empty_buffer()
   size = try compress(page, edit out, limit)
   out[..size]
 }
 
+fn token_before(bytes: [u8], end: Int) -> Int {
+  Int(bytes[end - 3]) + 256 * Int(bytes[end - 2]) + 65536 * Int(bytes[end - 1])
+}
+
 // A decoder that's written from the format's description, a byte at a time.
 fn plain_expand(bytes: [u8]) -> List<u8> {
-  var page = List<u8>(), at = 0
-  while at < bytes.size {
-    header = Int(bytes[at]) + 256 * Int(bytes[at + 1]) + 65536 * Int(bytes[at + 2])
-    at += 3
-    var counts = [header / 4096 % 64, header / 4096 / 64 + 4]
-    for which, long in [63, 67] {
-      if counts[which] != long { continue }
-      counts[which] = bytes.load_le16(at)
-      at += 2
+  var canvas = List.filled(32, u8(0)), start = 0, end = bytes.size
+  while start < end {
+    token = token_before(bytes, end)
+    end -= 3
+    source = token % 4096
+    var literals = token / 4096 % 64, length = token / 4096 / 64
+    if literals == 63 {
+      counts = token_before(bytes, end)
+      end -= 3
+      (literals, length) = (counts % 4096, 4096 * length + counts / 4096)
+    } else {
+      expect literals <= 32 and length <= 32
     }
 
-    page.extend(bytes[at..at + counts[0]])
-    at += counts[0]
-    if header % 4096 == 0 { continue }
-    for _ in 0..counts[1] { page.push(page[page.size - header % 4096]) }
+    canvas.extend(bytes[start..start + literals])
+    start += literals
+    expect source + 32 <= canvas.size or source + length <= 32
+    for offset in 0..length {
+      canvas.push(if source == 0 { 0 } else { canvas[source + offset] })
+    }
   }
 
-  page
+  expect start == end
+  canvas[32..]
 }
 
 fn expect_round_trip(page: [u8]) {
   bytes = compressed(page) else return
-  var out = List.filled(page_size, u8(0xAA))
-  expand(bytes, edit out)
-  expect out == page and plain_expand(bytes) == page
+  var canvas = canvas_of(List.filled(page_size, u8(0xAA)))
+  expand(concat([bytes, [u8(0xBB); stride]]), bytes.size, edit canvas)
+  expect page_on(canvas) == page and plain_expand(bytes) == page
+  expect canvas[..page_start].all(byte => byte == 0)
 
   // A limit never changes the bytes, and only refuses what wouldn't have fit.
   expect compressed(page, bytes.size) == bytes and compressed(page, bytes.size - 1) is none
@@ -56,9 +68,9 @@ test "edited pages round-trip" (seed: u32) {
 test "any mix of literals and overlapping repeats round-trips" (seed: u32) {
   var rng = random.new(seed), page = rng.bytes(1)
   while page.size < page_size {
-    page.extend(rng.bytes(rng.below([3, 20, 70][rng.below(3)])))
+    page.extend(rng.bytes(rng.below([3, 20, 110][rng.below(3)])))
     distance = rng.between(1, min(page.size, [9, 40, page_size][rng.below(3)]))
-    for _ in 0..rng.between(4, 80) { page.push(page[page.size - distance]) }
+    for _ in 0..rng.between(4, 140) { page.push(page[page.size - distance]) }
   }
 
   expect compressed(page[..page_size]) is not none
@@ -67,11 +79,26 @@ test "any mix of literals and overlapping repeats round-trips" (seed: u32) {
 
 test "literals and repeats of every length near a field's limit round-trip at both ends" {
   random_bytes = noise(0)
-  for count in 0..80 {
+  for count in 0..140 {
     for (start, end) in [(0, count), (page_size - count, page_size), (count, page_size - count)] {
       var page = zeros()
       page[start..end].copy_from(random_bytes[start..end])
       expect_round_trip(page)
     }
   }
+}
+
+test "real text round-trips, and shrinks" {
+  for page in real_pages() {
+    expect (try compressed(page)).size < page_size * 9 / 10
+    expect_round_trip(page)
+  }
+}
+
+test "a long run takes a few bytes, even after a short one of the same word" {
+  period = each(1, 2, 4, 8, 24, 32)
+  var page = List.filled_by(page_size, at => u8(1 + at % period))
+  page[40..50].fill(0xEE)
+  expect (try compressed(page)).size < if stride % period == 0 { 200 } else { page_size / 4 }
+  expect_round_trip(page)
 }

@@ -4,3 +4,24 @@ pub const page_size = 4096
 
 // The number of bytes that a page takes in one of its stored forms.
 pub type StoredSize = Int where 1 <= it <= page_size
+
+// How many bytes the fast loops move at once. They may read or spoil that many past what they need.
+pub const stride = 32
+
+// Room for any stored form of a page, and for a move that runs past its end.
+pub type Buffer = [u8; buffer_size]
+
+pub const buffer_size = page_size + 2 * stride
+
+pub fn empty_buffer() -> Buffer { [0; buffer_size] }
+
+// A page is put together on a canvas, whose margins spare the fast loops any special case at the
+// page's ends. The margin before the page is always zeros.
+pub type Canvas = [u8; page_end + 3 * stride]
+
+pub const page_start = stride
+pub const page_end = page_start + page_size
+
+pub fn empty_canvas() -> Canvas { [0; page_end + 3 * stride] }
+
+pub inline fn page_on(canvas: Canvas) -> [u8] { canvas[page_start..page_end] }

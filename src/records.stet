@@ -4,7 +4,7 @@ import ./arena { Arena, Block }
 import ./exact_list { ExactList }
 import ./fingerprints { Fingerprint, Samples, no_sample, sample_count }
 import ./lz
-import ./pages { page_size }
+import ./pages { Canvas, empty_canvas, page_end, page_on, page_size, page_start }
 import ./patch
 
 pub type RecordId = u32
@@ -150,32 +150,35 @@ pub fn Records.samples(self, id: RecordId) -> Samples {
   samples
 }
 
-// Writes a record's page to `out`.
-pub fn Records.read(self, id: RecordId, edit out: [u8]) {
-  require out.size == page_size
-
+// Puts a record's page on a canvas.
+pub fn Records.read(self, id: RecordId, edit canvas: Canvas) {
   if @table.at(id).kind is :patched(dependent) {
     bytes = @bytes(id)
-    @read_whole(dependent.reference, edit out)
-    patch.apply(bytes, edit out)
+    @read_whole(dependent.reference, edit canvas)
+    patch.apply(bytes, edit canvas[page_start..page_end])
   } else {
-    @read_whole(id, edit out)
+    @read_whole(id, edit canvas)
   }
 }
 
-fn Records.read_whole(self, id: RecordId, edit out: [u8]) {
-  require out.size == page_size, @table.at(id).kind is :whole(_)
+fn Records.read_whole(self, id: RecordId, edit canvas: Canvas) {
+  require @table.at(id).kind is :whole(_)
 
   // A page is only compressed if that makes it smaller, so its size tells its form.
-  bytes = @bytes(id)
-  if bytes.size == page_size { out.copy_from(bytes) } else { lz.expand(bytes, edit out) }
+  record = @table.at(id)
+  bytes = @arena.padded_bytes(record.block)
+  if record.size() == page_size {
+    canvas[page_start..page_end].copy_from(bytes[..page_size])
+  } else {
+    lz.expand(bytes, record.size(), edit canvas)
+  }
 }
 
 // Whether a record's page has exactly these bytes.
 pub fn Records.holds(self, id: RecordId, page: [u8]) -> Bool {
-  var stored = [u8(0); page_size]
-  @read(id, edit stored)
-  stored[..] == page
+  var canvas = empty_canvas()
+  @read(id, edit canvas)
+  page_on(canvas) == page
 }
 
 pub fn Records.add_user(edit self, id: RecordId) { @table.at(id).users += 1 }

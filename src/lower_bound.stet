@@ -1,0 +1,59 @@
+// Shows, far more quickly than compressing it would, that a page can't be compressed to a size.
+//
+// Four bytes that haven't appeared before either end in a literal, or straddle the start of a
+// repeat, which only three can do for each token of three bytes. So a compressed page has at least
+// a byte for each distinct four in the page, apart from the few that it can copy from the canvas's
+// margin.
+import masks
+import ./pages { page_size, stride }
+
+const fours_in_margin = 4
+const block_size = 64
+
+// Fours that share a slot are counted once, which only makes the bound lower than it might be.
+const slot_bits = 11
+const slot_count = 1 << slot_bits
+
+type Slot = u16 where it < slot_count
+
+// It's never wrong to return true, but it may return false for a page that won't fit.
+pub simd fn exceeds(page: [u8], limit: Int) -> Bool {
+  require page.size == page_size
+
+  if limit < 0 { return true }
+  if limit >= slot_count / 2 { return false }
+  var seen = [u8(0); slot_count], even = [Slot(0); block_size / 2], odd = [Slot(0); block_size / 2]
+  var bytes_until_count = limit + limit / 4
+  for start in 0..page_size - block_size by block_size {
+    if masks.bitmask_x64(k => page[start + k] == 0) == u64.max_value() { continue }
+    for pair in 0..block_size / 2 { even[pair] = slot_at(page, start + 2 * pair) }
+    for pair in 0..block_size / 2 { odd[pair] = slot_at(page, start + 2 * pair + 1) }
+    for pair in 0..block_size / 2 {
+      seen[even[pair]] = 1
+      seen[odd[pair]] = 1
+    }
+
+    bytes_until_count -= block_size
+    if bytes_until_count > 0 { continue }
+    bound = count_seen(seen) - fours_in_margin
+    if bound > limit { return true }
+    bytes_until_count = block_size + 2 * (limit - bound)
+  }
+
+  false
+}
+
+inline fn slot_at(page: [u8], at: Int) -> Slot {
+  (page.load_le16(at) *% 0x9e37 +% page.load_le16(at + 2) *% 0x79b1) >> (16 - slot_bits)
+}
+
+inline fn count_seen(seen: [u8; slot_count]) -> Int {
+  // Each column has 64 ones at most, so its sum doesn't wrap.
+  var sums = [u8(0); stride], count = 0
+  for row in 0..slot_count / stride {
+    for column in 0..stride { sums[column] +%= seen[stride * row + column] }
+  }
+
+  for sum in sums { count += sum }
+  count
+}

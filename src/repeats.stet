@@ -1,0 +1,95 @@
+// Finds where a page repeats itself, in passes that have almost no branches to guess wrong.
+//
+// The page is cut into units, and each has one key, which is looked for at every earlier place. The
+// first such place is a little worse than the latest, but it can be found without going through the
+// page in order, and a reader seldom has to wait for bytes that it has only just written.
+import masks
+import ./pages { Canvas, page_end, page_size, page_start, stride }
+
+pub const unit_size = 4
+pub const unit_count = page_size / unit_size
+
+// A unit's key starts at its second byte, since a heap's pointers and counts vary most in the
+// first.
+pub const first_key = page_start + 1
+
+// The place in the canvas's margin that stands for zeros. It has a unit before it, like any other.
+pub const zeros_source = unit_size
+
+const block_size = 64
+const block_count = page_size / block_size
+const units_per_block = block_size / unit_size
+
+const slot_bits = 12
+
+// A place on the canvas, or a slot of the table of those.
+type Place = u16 where it < page_end
+
+// `found` has a bit for each unit, and then a word of zeros. If a unit's bit is set, its source is
+// at least a stride before its key, and starts with the same four bytes.
+pub data Repeats { found: [u8; unit_count / 8 + 8], sources: [Place; unit_count] }
+
+pub fn Repeats.none_found() -> Repeats {
+  Repeats { found: [0; unit_count / 8 + 8], sources: [0; unit_count] }
+}
+
+pub simd fn Repeats.find(edit self, canvas: Canvas) {
+  var first_seen = [Place(0); page_end], runs: u64 = 0
+  var even = [Place(0); block_size / 2], odd = [Place(0); block_size / 2]
+  for block in reverse 0..block_count {
+    start = page_start + block * block_size
+    if is_run(canvas, start) {
+      runs |= u64(1) << block
+      continue
+    }
+
+    for pair in 0..block_size / 2 { even[pair] = slot_at(canvas, start + 2 * pair) }
+    for pair in 0..block_size / 2 { odd[pair] = slot_at(canvas, start + 2 * pair + 1) }
+
+    // Until the table is complete, a unit's source holds its key's slot.
+    for k in 0..units_per_block { @sources[block * units_per_block + k] = odd[2 * k] }
+    for pair in reverse 0..block_size / 2 {
+      first_seen[odd[pair]] = u16(start + 2 * pair + 1)
+      first_seen[even[pair]] = u16(start + 2 * pair)
+    }
+  }
+
+  first_seen[slot_at(canvas, zeros_source)] = zeros_source
+  for block in 0..block_count {
+    edit sources = @sources.chunk(block, units_per_block)
+    key = first_key + block * block_size
+    if ((runs >> block) & 1) == 1 {
+      // The first place could be a short run, which would cut this long one into pieces.
+      for k in 0..units_per_block {
+        sources[k] = if block == 0 { zeros_source } else { u16(key + unit_size * k - stride) }
+      }
+
+      @found.store_le16(2 * block, 0x7fff)
+      continue
+    }
+
+    var words = [u32(0); units_per_block]
+    for k in 0..units_per_block {
+      sources[k] = first_seen[sources[k]]
+      words[k] = canvas.load_le32(sources[k])
+    }
+
+    is_same = masks.bitmask_x16(k => words[k] == canvas.load_le32(key + unit_size * k))
+    is_far = masks.bitmask_x16(k => sources[k] + stride <= u16(key) + u16(unit_size * k))
+    @found.store_le16(2 * block, is_same & is_far)
+  }
+}
+
+// Whether a block goes on repeating the stride before it, as a run of one byte or one word does.
+inline fn is_run(canvas: Canvas, start: Int) -> Bool {
+  masks.bitmask_x64(k => canvas[start + k] == canvas[start + k - stride]) == u64.max_value()
+}
+
+// Hashes six bytes, since a shorter repeat saves too little for the time that it takes to expand.
+inline fn slot_at(canvas: Canvas, at: Int) -> Place {
+  hash = canvas.load_le16(at) *% 0x9e37
+    +% canvas.load_le16(at + 2) *% 0x79b1
+    +% canvas.load_le16(at + 4) *% 0xc2b3
+
+  hash >> (16 - slot_bits)
+}
