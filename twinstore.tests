@@ -67,10 +67,10 @@ test "writing a page over itself changes nothing" {
 }
 
 test "different pages with the same digest aren't mixed up" {
-  // With a known seed, a word can be chosen that makes the hash ignore the next one.
+  // With a known seed, half of a word can be chosen that makes the hash ignore the other half.
   var store = Store.new(1), first = noise(1)
-  first.store_le64(0, hashing.secret(1, 0))
-  second = changed(first, [8])
+  first.store_le32(0, 0 -% u32.wrap(hashing.secret(1, 0)))
+  second = changed(first, [4])
   expect store.hasher.digest(first) == store.hasher.digest(second)
 
   expect store.write(at(0), first).form != :shared and store.write(at(1), second).form != :shared

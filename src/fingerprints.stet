@@ -1,4 +1,5 @@
 // Short hashes of a page's contents. A match is only a hint, and the bytes are always compared.
+import masks
 import ./hashing { mix }
 import ./index { IndexKey }
 import ./pages { page_size }
@@ -10,66 +11,82 @@ pub Fingerprint is IndexKey {
   fn hash(self, _seed: u64) -> u64 { u64(@bits) << 32 }
 }
 
+// Each region of a page is sampled by two bytes from each of a few lines. The fewer bytes, the
+// likelier a twin is to have them all, and the further apart, the less likely another page is to.
 pub const sample_count = 4
-const sample_size = 32
 const region_size = page_size / sample_count
+const line_size = 64
+const lines_per_sample = 4
 
 // Where a region is sampled first. It's away from the edges, where headers and counters gather.
-const first_sample_offset = 13 * sample_size
+const first_sample_offset = 4 * line_size
+
+// A bit for the first byte of each word in a line, which is where pointers and counts differ most.
+const first_bytes: u64 = 0x0101_0101_0101_0101
 
 // One fingerprint for each region of a page. A region with nothing to sample has `no_sample`.
 pub type Samples = [Fingerprint; sample_count]
 
 pub const no_sample = Fingerprint { bits: 0 }
 
+const region_words = region_size / 8
+
 // Both sides of each product are masked by a secret, so a guest can't choose a word that makes the
-// product zero and wipes out what came before it.
-pub type Hasher { secrets: [u64; 8] }
+// product zero and wipes out the other side.
+pub type Hasher { secrets: [u64; region_words] }
 
 pub fn Hasher.new(seed: u64) -> Hasher {
-  var secrets = [u64(0); 8]
+  var secrets = [u64(0); region_words]
   for number, edit secret in secrets { secret = hashing.secret(seed, u64(number)) }
   Hasher { secrets }
 }
 
-// Hashes a whole page, in four lanes so that the multiplications overlap.
-pub fn Hasher.digest(self, page: [u8]) -> Fingerprint {
+// Hashes a whole page. Each region gets UMAC's NH hash, whose products suit vectors.
+pub simd fn Hasher.digest(self, page: [u8]) -> Fingerprint {
   require page.size == page_size
 
-  var lanes = [@secrets[4], @secrets[5], @secrets[6], @secrets[7]]
-  for line in 0..page_size by 64 {
-    for lane in 0..4 {
-      at = line + 16 * lane
-      lanes[lane] = mix(page.load_le64(at) ^ @secrets[lane], page.load_le64(at + 8) ^ lanes[lane])
+  var hash = @secrets[0]
+  for start in 0..page_size by region_size {
+    region = page[start..start + region_size]
+    var sum: u64 = 0
+    for word in 0..region_words {
+      masked = region.load_le64(8 * word) +% @secrets[word]
+      sum +%= (masked & 0xffff_ffff) * (masked >> 32)
     }
+
+    hash = mix(hash ^ sum, @secrets[1] | 1)
   }
 
-  Fingerprint { bits: u32.wrap(mix(lanes[0], lanes[1]) ^ mix(lanes[2], lanes[3])) }
+  Fingerprint { bits: u32.wrap(hash) }
 }
 
-// Hashes a short stretch in each region. Pages that differ in few bytes likely agree on one of
-// them.
-pub fn Hasher.samples(self, page: [u8]) -> Samples {
+// Hashes a few bytes in each region. Pages that differ in few bytes likely agree on one of those.
+pub simd fn Hasher.samples(self, page: [u8]) -> Samples {
   require page.size == page_size
 
   var samples = [no_sample; sample_count]
-  for region, edit sample in samples { sample = @sample(page, region) }
+  for region, edit sample in samples { sample = @sample(page, region * region_size) }
   samples
 }
 
-// Passes over stretches that are one word repeated, such as zeros, which unrelated pages all have.
-fn Hasher.sample(self, page: [u8], region: Int) -> Fingerprint {
-  for step in 0..region_size by sample_size {
-    at = region * region_size + (first_sample_offset + step) % region_size
-    (a, b) = (page.load_le64(at), page.load_le64(at + 8))
-    (c, d) = (page.load_le64(at + 16), page.load_le64(at + 24))
-    if a == b and b == c and c == d { continue }
-
-    // A patch can't move bytes, so the same bytes at another offset shouldn't match.
-    hash =
-      mix(mix(a ^ @secrets[0], b ^ @secrets[1]) ^ u64(at), mix(c ^ @secrets[2], d ^ @secrets[3]))
-    return Fingerprint { bits: u32.wrap(hash) | 1 }
+// Passes over zeros, which unrelated pages all have.
+inline fn Hasher.sample(self, page: [u8], region_start: Int) -> Fingerprint {
+  var values: u64 = 0, places: u64 = 0, taken = 0, step = 0
+  while taken < lines_per_sample and step < region_size {
+    line = region_start + ((first_sample_offset + step) & (region_size - line_size))
+    step += line_size
+    bytes = page[line..line + line_size]
+    nonzero = ~masks.bitmask_x64(k => bytes[k] == 0)
+    if nonzero == 0 { continue }
+    best = if (nonzero & first_bytes) != 0 { nonzero & first_bytes } else { nonzero }
+    at = line + (best.trailing_zeros() & ~1)
+    values = (values <<% 16) | page.load_le16(at)
+    places = (places <<% 16) | u64(at)
+    taken += 1
   }
 
-  no_sample
+  if taken == 0 { return no_sample }
+
+  // A patch can't move bytes, so the same bytes at another place shouldn't match.
+  Fingerprint { bits: u32.wrap(mix(values ^ @secrets[2], places ^ @secrets[3])) | 1 }
 }

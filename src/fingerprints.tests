@@ -1,4 +1,5 @@
-import ./examples { changed, noise, zeros }
+import random
+import ./examples { changed, noise, pointers, prose, real_pages, zeros }
 
 test "every byte of a page counts toward its digest, and so does the seed" {
   hasher = Hasher.new(0)
@@ -27,4 +28,20 @@ test "pages that are mostly zeros are sampled where they aren't" {
   expect samples_in_common(first, second) == 0
   expect samples_in_common(first, changed(first, [99])) == 1
   expect Hasher.new(0).samples(zeros()).all(sample => sample == no_sample)
+}
+
+test "a page is sampled even if its words all start with zeros, as round floats do" {
+  var page = noise(1)
+  for at in 0..page_size by 8 { page.store_le32(at, 0) }
+  expect samples_in_common(page, page) == sample_count
+}
+
+test "most twins that differ in 300 scattered bytes share a sample, and other pages don't" {
+  var rng = random.new(1)
+  pages = [noise(0), prose(0), pointers(0), real_pages()[0]]
+  for page in pages {
+    twins = List.filled_by(50, _ => changed(page, List.filled_by(300, _ => rng.below(page_size))))
+    expect twins.count(twin => samples_in_common(page, twin) > 0) >= 35
+    expect pages.all(other => other == page or samples_in_common(page, other) == 0)
+  }
 }
