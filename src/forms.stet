@@ -29,8 +29,7 @@ pub fn smallest(
   var reference = empty_canvas(), trial = empty_buffer()
   for twin in twins {
     load(twin, edit reference)
-    if patch.encode(page_on(reference), page, edit trial[..page_size], best.size - 1)
-        is some(size) {
+    if patch.encode(page_on(reference), page, edit trial, best.size - 1) is some(size) {
       best = Choice { encoding: :patched(twin), size }
       out[..size].copy_from(trial[..size])
     }

@@ -1,6 +1,5 @@
 import random
 import ./examples { canvas_of, changed, mutated, noise, original, zeros }
-import ./pages { page_end, page_start }
 
 test "the choice is the smallest form, when each is worked out in full" (seed: u32) {
   var rng = random.new(seed), scratch = empty_buffer(), out = empty_buffer()
@@ -8,7 +7,7 @@ test "the choice is the smallest form, when each is worked out in full" (seed: u
   twins = List.filled_by(rng.below(5), _ => mutated(page, edit rng)).filter(twin => twin != page)
   var sizes: List<Int> = [page_size, lz.compress(page, edit scratch, page_size) else page_size]
   for twin in twins {
-    sizes.push(patch.encode(twin, page, edit scratch[..page_size], page_size) else page_size)
+    sizes.push(patch.encode(twin, page, edit scratch, page_size) else page_size)
   }
 
   ids = List.filled_by(twins.size, id => RecordId(id))
@@ -22,7 +21,7 @@ test "the choice is the smallest form, when each is worked out in full" (seed: u
     :compressed => lz.expand(out, choice.size, edit canvas)
     :patched(id) => {
       canvas = canvas_of(twins[id])
-      patch.apply(bytes, edit canvas[page_start..page_end])
+      patch.apply(out, choice.size, edit canvas)
     }
   }
 

@@ -1,14 +1,37 @@
 import random
-import ./examples { changed, mutated, noise, original, zeros }
+import ./examples { canvas_of, changed, mutated, noise, original, real_pages }
+import ./pages { empty_buffer }
 
 fn encoded(reference: [u8], page: [u8], limit: Int = page_size) -> List<u8>? {
-  var out = zeros()
+  var out = empty_buffer()
   size = try encode(reference, page, edit out, limit)
   out[..size]
 }
 
 // An encoder that's written from the format's description, a byte at a time.
 fn plain_encode(reference: [u8], page: [u8]) -> List<u8> {
+  differing = List.filled_by(4096, at => at).filter(at => page[at] != reference[at])
+
+  // The estimate of the runs' size starts a new one every 64 bytes, and bridges nothing.
+  starts = differing.count(at => at % 64 == 0 or page[at - 1] == reference[at - 1])
+  if differing.size > 2048 or 2 + 2 * (differing.size + 16) > differing.size + 2 * starts {
+    return plain_runs(reference, page)
+  }
+
+  var out: List<u8> = [255, 255], passed = 0
+  for at in 0..=(differing.last() else 0) {
+    if page[at] == reference[at] and passed < 255 {
+      passed += 1
+    } else {
+      out.extend([u8(passed), page[at]])
+      passed = 0
+    }
+  }
+
+  out
+}
+
+fn plain_runs(reference: [u8], page: [u8]) -> List<u8> {
   var runs = List<(Int, Int)>(), out = List<u8>()
   for at in 0..4096 {
     if page[at] == reference[at] { continue }
@@ -43,9 +66,9 @@ fn expect_round_trip(reference: [u8], page: [u8]) {
   expect encoded(reference, page, expected.size) == expected
     and encoded(reference, page) == expected
 
-  var out = copy reference
-  apply(expected, edit out)
-  expect out == page
+  var canvas = canvas_of(reference)
+  apply(concat([expected, [u8(0xBB); stride]]), expected.size, edit canvas)
+  expect canvas == canvas_of(page)
 }
 
 test "a patch takes at most three bytes for each byte that differs" (offsets: List<u16>) {
@@ -80,4 +103,30 @@ test "runs of the lengths where the format changes round-trip" {
   length = each(15, 16, 64, 65, page_size - 4, page_size - 3, page_size)
   start = each(0, page_size - length)
   expect_round_trip(noise(0), changed(noise(0), List.filled_by(length, at => start + at)))
+}
+
+test "scattered bytes round-trip, and many take little over two bytes each" (seed: u32) {
+  var rng = random.new(seed)
+  reference = try rng.choice(real_pages())
+
+  // They may crowd into part of the page, which leaves wide gaps around them.
+  width = rng.between(1, page_size)
+  start = rng.below(page_size - width + 1)
+  count = rng.below([60, 400, 6000][rng.below(3)])
+  page = changed(reference, List.filled_by(count, _ => start + rng.below(width)))
+  expect plain_encode(reference, page).size <= 2 * count + 34
+  expect_round_trip(reference, page)
+}
+
+test "gaps of the lengths where pairs restate a byte round-trip" {
+  gap = each(254, 255, 256, 511, 512, 513)
+  crowd = List.filled_by(50, number => 600 + 3 * number)
+  expect_round_trip(noise(0), changed(noise(0), crowd + [gap, 748 + gap, page_size - 1]))
+}
+
+test "the densest patterns of changes round-trip, or are too large" {
+  (step, width) = each((2, 1), (3, 1), (3, 2), (4, 2), (5, 3))
+  end = each(page_size - 64, page_size - 4, page_size)
+  offsets = List.filled_by(end, at => at).filter(at => at % step < width)
+  expect_round_trip(noise(0), changed(noise(0), offsets))
 }

@@ -1,8 +1,7 @@
 // Works out what would happen if a hidden reference gave way to one of its dependents, the heir.
 // The heir would be stored whole, and each of the others would take its smallest form beside that.
 import ./forms { Choice }
-import ./pages { Buffer, Canvas, empty_buffer, empty_canvas, page_end, page_on, page_start }
-import ./patch
+import ./pages { Buffer, Canvas, empty_buffer, empty_canvas, page_on }
 import ./records { RecordId, Records, footprint, record_bytes }
 
 pub type Promotion {
@@ -43,7 +42,7 @@ pub fn Promotion.pays(self, records: Records) -> Bool {
 // Reads a dependent without expanding the reference again.
 pub fn Promotion.page_of(self, records: Records, id: RecordId) -> Canvas {
   var page = @hidden_page
-  patch.apply(records.bytes(id), edit page[page_start..page_end])
+  records.apply_patch(id, edit page)
   page
 }
 

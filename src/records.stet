@@ -132,12 +132,6 @@ pub fn Records.mark_reviewed(edit self, reference: RecordId) {
   whole.changes_until_review = whole.dependent_count / 2
 }
 
-// A record's bytes, in the form that it has.
-pub fn Records.bytes(self, id: RecordId) -> [u8] {
-  record = @table.at(id)
-  @arena.bytes(record.block)[..record.size()]
-}
-
 // A patch has no samples, since it can't be a reference.
 pub fn Records.samples(self, id: RecordId) -> Samples {
   var samples = [no_sample; sample_count]
@@ -153,12 +147,19 @@ pub fn Records.samples(self, id: RecordId) -> Samples {
 // Puts a record's page on a canvas.
 pub fn Records.read(self, id: RecordId, edit canvas: Canvas) {
   if @table.at(id).kind is :patched(dependent) {
-    bytes = @bytes(id)
     @read_whole(dependent.reference, edit canvas)
-    patch.apply(bytes, edit canvas[page_start..page_end])
+    @apply_patch(id, edit canvas)
   } else {
     @read_whole(id, edit canvas)
   }
+}
+
+// Turns the page of a record's reference into the record's own.
+pub fn Records.apply_patch(self, id: RecordId, edit canvas: Canvas) {
+  require @table.at(id).kind is :patched(_)
+
+  block = @table.at(id).block
+  patch.apply(@arena.padded_bytes(block), block.size, edit canvas)
 }
 
 fn Records.read_whole(self, id: RecordId, edit canvas: Canvas) {
