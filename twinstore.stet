@@ -5,7 +5,7 @@
 
 pub module
 
-import ./src/addresses { PackedAddress, packed }
+import ./src/addresses { Addresses }
 import ./src/fingerprints { Fingerprint, Hasher, Samples, no_sample, sample_count }
 import ./src/forms
 import ./src/index { Index }
@@ -21,8 +21,7 @@ pub const page_size = pages.page_size
 // own record. This many pages are 8 TiB.
 pub const max_pages = (1 << 31) - 1
 
-// The bytes of one slot of each kind of index. The tests compare these with the heap.
-const address_slot_bytes = 16
+// The bytes of one slot of an index of fingerprints. The tests compare this with the heap.
 const fingerprint_slot_bytes = 8
 
 pub type Address = addresses.Address
@@ -64,9 +63,11 @@ pub WriteError is Shown {
 
 pub type Store {
   hasher: Hasher,
-  by_address: Index<PackedAddress>,
-  by_digest: Index<Fingerprint>,  // Has every record, and no two of those hold the same page.
-  by_sample: Index<Fingerprint>,  // Has the latest whole record that was added with each sample.
+  by_address: Addresses,
+  // Has every record, and no two of those hold the same page.
+  by_digest: Index<Fingerprint, RecordId>,
+  // Has the latest whole record that was added with each sample.
+  by_sample: Index<Fingerprint, RecordId>,
   records: Records,
 }
 
@@ -75,9 +76,9 @@ pub type Store {
 pub fn Store.new(seed: u64) -> Store {
   Store {
     hasher: Hasher.new(seed),
-    by_address: Index.new(seed, packed(Address { machine: 0, frame: 0 })),
-    by_digest: Index.new(seed, Fingerprint { bits: 0 }),
-    by_sample: Index.new(seed, no_sample),
+    by_address: Addresses.new(seed),
+    by_digest: Index.new(seed, no_sample, 0),
+    by_sample: Index.new(seed, no_sample, 0),
     records: Records.new(),
   }
 }
@@ -85,7 +86,7 @@ pub fn Store.new(seed: u64) -> Store {
 // The number of addresses that have a page.
 pub fn Store.size(self) -> Size { @by_address.size }
 
-pub fn Store.has(self, address: Address) -> Bool { @by_address.get(packed(address)) is not none }
+pub fn Store.has(self, address: Address) -> Bool { @by_address.get(address) is not none }
 
 // Copies a page to `out`. If the address has no page, it returns false and leaves `out` alone.
 pub fn Store.read(self, address: Address, edit out: [u8]) -> Bool {
@@ -95,9 +96,11 @@ pub fn Store.read(self, address: Address, edit out: [u8]) -> Bool {
   claim never allocates
   claim result == @has(address)
 
-  id = @by_address.get(packed(address)) else return false
+  @by_address.prefetch(address)
   var canvas = empty_canvas()
-  @records.read(id, edit canvas)
+  handle = @by_address.get(address) else return false
+  @records.prefetch(handle)
+  @records.read(handle.id, edit canvas)
   out.copy_from(page_on(canvas))
   true
 }
@@ -110,31 +113,38 @@ pub fn Store.write(edit self, address: Address, page: [u8]) -> ignorable Placeme
   claim if fails { identical(self, old self) }
 
   if page.size != page_size { fail :wrong_size(page.size) }
-  key = packed(address)
-  previous = @by_address.get(key)
-  if previous is none and @size() == max_pages { fail :full }
 
+  // Nearly every lookup misses the cache, so each is started well before its answer is needed.
+  @by_address.prefetch(address)
+  samples = @hasher.samples(page)
+  for sample in samples { @by_sample.prefetch(sample, 2, 4) }
   digest = @hasher.digest(page)
+  @by_digest.prefetch(digest, 2, 4)
+  previous = @by_address.get(address)
+  if previous is none and @size() == max_pages { fail :full }
+  if previous is some(handle) { @records.prefetch(handle) }
+  for sample in samples {
+    if @by_sample.get(sample) is some(twin) { @records.prefetch_record(twin) }
+  }
+
   if @by_digest.find(digest, id => @records.holds(id, page)) is some(same) {
     // The user is added first, since this may be the record that the address already has.
     @records.add_user(same)
-    if previous is some(id) { @release(id) }
-    @by_address.put(key, same)
+    if previous is some(handle) { @release(handle.id) }
+    @by_address.put(address, @records.handle(same))
     return Placement { form: :shared, size: 0 }
   }
 
-  if previous is some(id) { @release(id) }
-  (added, placement) = @add_record(page, digest)
-  @by_address.put(key, added)
+  if previous is some(handle) { @release(handle.id) }
+  (added, placement) = @add_record(page, digest, samples)
+  @by_address.put(address, @records.handle(added))
   placement
 }
 
 // Removes a page, and returns whether there was one.
 pub fn Store.remove(edit self, address: Address) -> Bool {
-  key = packed(address)
-  id = @by_address.get(key) else return false
-  @by_address.remove(key, id)
-  @release(id)
+  handle = @by_address.remove(address) else return false
+  @release(handle.id)
   true
 }
 
@@ -144,7 +154,7 @@ pub fn Store.memory(self) -> Memory {
     stored: @records.stored_bytes,
     unused: @records.unused_bytes(),
     tables: @records.table_bytes()
-      + @by_address.capacity() * address_slot_bytes
+      + @by_address.table_bytes()
       + (@by_digest.capacity() + @by_sample.capacity()) * fingerprint_slot_bytes,
   }
 }
@@ -172,8 +182,12 @@ pub fn Store.counts(self) -> Counts {
 }
 
 // Stores a page that no record holds yet.
-fn Store.add_record(edit self, page: [u8], digest: Fingerprint) -> (RecordId, Placement) {
-  samples = @hasher.samples(page)
+fn Store.add_record(
+  edit self,
+  page: [u8],
+  digest: Fingerprint,
+  samples: Samples,
+) -> (RecordId, Placement) {
   var twins = [RecordId(0); sample_count], bytes = empty_buffer()
   twin_count = @find_twins(samples, edit twins)
   choice = forms.smallest(
@@ -265,10 +279,16 @@ fn Store.move_dependent(edit self, promotion: Promotion, id: RecordId) {
 }
 
 fn Store.discard(edit self, id: RecordId) {
-  @by_digest.remove(@records.get(id).digest, id)
-  for sample in @records.samples(id) {
-    if sample != no_sample { @by_sample.remove(sample, id) }
+  digest = @records.get(id).digest
+  @by_digest.prefetch(digest, 2, 4)
+  samples = @records.samples(id)
+  for sample in samples {
+    if sample != no_sample { @by_sample.prefetch(sample, 2, 4) }
   }
 
   @records.remove(id)
+  @by_digest.remove(digest, found => found == id)
+  for sample in samples {
+    if sample != no_sample { @by_sample.remove(sample, found => found == id) }
+  }
 }

@@ -87,6 +87,35 @@ pub fn Arena.padded_bytes(self, block: Block) -> [u8] {
   @segments.at(block.segment).bytes[start..start + block.size + stride]
 }
 
+// Roughly where a block is, or once was. From the lowest, its bits are the size in steps of 256,
+// the start in steps of 128, and the segment's number. That's cut short in an arena of over 32 GiB.
+pub type Hint { bits: u32 }
+
+pub const no_hint = Hint { bits: 0 }
+
+pub fn Block.hint(self) -> Hint {
+  Hint { bits: (@segment <<% 17) | (u32(@cell >> 3) << 4) | u32(min(@size >> 8, 15)) }
+}
+
+// Starts to load the bytes that a hint points at, whatever they are now.
+pub inline fn Arena.prefetch_hinted(self, hint: Hint) {
+  number = Int(hint.bits >> 17)
+  if number >= @segments.size { return }
+  start = Int((hint.bits >> 4) & 0x1fff) * 128
+  prefetch_range(@segments.at(number).bytes, start, Int(hint.bits & 15) * 256 + 256)
+}
+
+pub inline fn Arena.prefetch(self, block: Block) {
+  prefetch_range(@segments.at(block.segment).bytes, block.start(), Int(block.size) + 64)
+}
+
+inline fn prefetch_range(bytes: [u8], start: Int, size: Int) {
+  for at in start..start + size by 128 {
+    bytes.prefetch(at)
+    bytes.prefetch(at + 64)
+  }
+}
+
 // Makes a block for the caller to fill.
 pub fn Arena.add(edit self, size: Int, owner: u32) -> Block {
   require 1 <= size <= largest_block

@@ -18,8 +18,11 @@ pub fn ExactList.at(self, index: Int) -> edit T {
   @items[index]
 }
 
+// Starts to load an item. Any index is allowed.
+pub inline fn ExactList.prefetch(self, index: Int) { @items.prefetch(index) }
+
 pub fn ExactList.push(edit self, take item: T) {
-  if @size == @items.size { @reallocate(@size + max(@size / 2, smallest_capacity)) }
+  if @size == @items.size { @reallocate(@size + max(@size / 4, smallest_capacity)) }
   @items[@size] = item
   @size += 1
 }
@@ -31,7 +34,10 @@ pub fn ExactList.pop(edit self) -> ignorable T {
 
   @size -= 1
   item = replace(edit @items[@size], @blank)
-  if @size <= @items.size / 4 { @reallocate(@size * 2) }
+  if @size == 0 or (@size <= @items.size / 4 and @items.size > smallest_capacity) {
+    @reallocate(@size * 2)
+  }
+
   item
 }
 

@@ -4,6 +4,7 @@ import ./hashing { mix }
 import ./index { IndexKey }
 import ./pages { page_size }
 
+// Only `no_sample` is even.
 pub data Fingerprint { bits: u32 }
 
 pub Fingerprint is IndexKey {
@@ -57,7 +58,7 @@ pub simd fn Hasher.digest(self, page: [u8]) -> Fingerprint {
     hash = mix(hash ^ sum, @secrets[1] | 1)
   }
 
-  Fingerprint { bits: u32.wrap(hash) }
+  Fingerprint { bits: u32.wrap(hash) | 1 }
 }
 
 // Hashes a few bytes in each region. Pages that differ in few bytes likely agree on one of those.

@@ -1,4 +1,4 @@
-// A hash table from small keys to record numbers. Unlike a Map, it can hold a key several times, it
+// A hash table from small keys to plain values. Unlike a Map, it can hold a key several times, it
 // shrinks, and it knows how much memory it holds. It probes linearly, and closes the gap after a
 // removal, so there are no tombstones.
 
@@ -8,33 +8,41 @@ pub trait IndexKey {
 }
 
 const smallest_capacity = 8
-const vacant: u32 = 0xffff_ffff
 
-type Slot<K: Plain> { key: K, value: u32 }
+type Slot<K: Plain, V: Plain> { key: K, value: V }
 
-// A vacant slot has the key `blank`. At least a quarter of the slots are vacant, so a probe ends.
-pub type Index<K: IndexKey + Plain + Equal> {
-  slots: List<Slot<K>>,
+// A slot that has the key of `blank` is vacant. At least a quarter of them are, so a probe ends.
+pub type Index<K: IndexKey + Plain + Equal, V: Plain> {
+  slots: List<Slot<K, V>>,
   pub readonly size: Size,
   seed: u64,
-  blank: K,
+  blank: Slot<K, V>,
 }
 
-pub fn Index.new(seed: u64, blank: K) -> Index<K> { Index { slots: [], size: 0, seed, blank } }
+// The blank key can never be added.
+pub fn Index.new(seed: u64, blank_key: K, blank_value: V) -> Index<K, V> {
+  Index { slots: [], size: 0, seed, blank: Slot { key: blank_key, value: blank_value } }
+}
 
 // The number of slots that it holds memory for.
 pub fn Index.capacity(self) -> Size { @slots.size }
 
-pub fn Index.get(self, key: K) -> u32? { @find(key, _ => true) }
+// Starts to load some lines of the table, from where a key's probe starts.
+pub inline fn Index.prefetch(self, key: K, lines: Int, slots_per_line: Int) {
+  home = @home(key)
+  for line in 0..lines { @slots.prefetch(home + line * slots_per_line) }
+}
+
+pub inline fn Index.get(self, key: K) -> edit V? { @find(key, _ => true) }
 
 // Returns one of the key's values that passes a test.
-pub fn Index.find(self, key: K, accepts: fn(u32) -> Bool) -> u32? {
+pub inline fn Index.find(self, key: K, accepts: fn(V) -> Bool) -> edit V? {
   @slots[try @position(key, accepts)].value
 }
 
 // Adds a value, beside any that the key already has.
-pub fn Index.add(edit self, key: K, value: u32) {
-  require value != vacant
+pub fn Index.add(edit self, key: K, value: V) {
+  require key != @blank.key
 
   if 4 * (@size + 1) > 3 * @slots.size { @resize(@size + 1) }
   @place(Slot { key, value })
@@ -42,17 +50,15 @@ pub fn Index.add(edit self, key: K, value: u32) {
 }
 
 // Replaces the key's value, or adds the key.
-pub fn Index.put(edit self, key: K, value: u32) {
-  require value != vacant
-
+pub fn Index.put(edit self, key: K, value: V) {
   if @position(key, _ => true) is some(at) { @slots[at].value = value } else { @add(key, value) }
 }
 
-// Removes the key if it has this value.
-pub fn Index.remove(edit self, key: K, value: u32) {
-  var gap = @position(key, found => found == value) else return
+// Removes one of the key's values that passes a test, if there is one.
+pub fn Index.remove(edit self, key: K, accepts: fn(V) -> Bool) {
+  var gap = @position(key, accepts) else return
   var at = @after(gap)
-  while @slots[at].value != vacant {
+  while @slots[at].key != @blank.key {
     // An entry can move back into the gap unless that would put it before its home.
     if @distance(@home(@slots[at].key), at) >= @distance(gap, at) {
       @slots[gap] = @slots[at]
@@ -62,15 +68,15 @@ pub fn Index.remove(edit self, key: K, value: u32) {
     at = @after(at)
   }
 
-  @slots[gap] = Slot { key: @blank, value: vacant }
+  @slots[gap] = @blank
   @size -= 1
   if 8 * @size < @slots.size { @resize(@size) }
 }
 
-fn Index.position(self, key: K, accepts: fn(u32) -> Bool) -> Int? {
+inline fn Index.position(self, key: K, accepts: fn(V) -> Bool) -> Int? {
   if @size == 0 { return none }
   var at = @home(key)
-  while @slots[at].value != vacant {
+  while @slots[at].key != @blank.key {
     if @slots[at].key == key and accepts(@slots[at].value) { return at }
     at = @after(at)
   }
@@ -78,22 +84,22 @@ fn Index.position(self, key: K, accepts: fn(u32) -> Bool) -> Int? {
   none
 }
 
-fn Index.place(edit self, slot: Slot<K>) {
+fn Index.place(edit self, slot: Slot<K, V>) {
   var at = @home(slot.key)
-  while @slots[at].value != vacant { at = @after(at) }
+  while @slots[at].key != @blank.key { at = @after(at) }
   @slots[at] = slot
 }
 
-// Moves to a table that `count` entries fill two fifths of.
+// Moves to a table that `count` entries fill half of.
 fn Index.resize(edit self, count: Int) {
-  capacity = if count == 0 { 0 } else { max(count * 5 / 2, smallest_capacity) }
-  previous = replace(edit @slots, List.filled(capacity, Slot { key: @blank, value: vacant }))
+  capacity = if count == 0 { 0 } else { max(count * 2, smallest_capacity) }
+  previous = replace(edit @slots, List.filled(capacity, @blank))
   for slot in previous {
-    if slot.value != vacant { @place(slot) }
+    if slot.key != @blank.key { @place(slot) }
   }
 }
 
-fn Index.home(self, key: K) -> Int { Int(key.hash(@seed).mul_high(u64(@slots.size))) }
+inline fn Index.home(self, key: K) -> Int { Int(key.hash(@seed).mul_high(u64(@slots.size))) }
 
 fn Index.after(self, at: Int) -> Int {
   if at + 1 == @slots.size { 0 } else { at + 1 }

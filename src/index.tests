@@ -7,9 +7,11 @@ Crowded is IndexKey {
   fn hash(self, seed: u64) -> u64 { seed +% (u64(@number % 3) << 62) }
 }
 
+const blank = Crowded { number: 99 }
+
 test "it agrees with a list of pairs, however keys collide" (seed: u32) {
   var rng = random.new(seed), model = List<(Crowded, u32)>()
-  var index = Index<Crowded>.new(rng.next(), Crowded { number: 0 })
+  var index = Index<Crowded, u32>.new(rng.next(), blank, 0)
   for step in 0..200 {
     if model.is_empty() or rng.chance(if step < 80 { 0.8 } else { 0.25 }) {
       key = Crowded { number: u32(rng.below(20)) }
@@ -17,7 +19,7 @@ test "it agrees with a list of pairs, however keys collide" (seed: u32) {
       model.push((key, u32(step)))
     } else {
       (key, value) = model.swap_remove(rng.below(model.size))
-      index.remove(key, value)
+      index.remove(key, found => found == value)
       expect index.find(key, found => found == value) is none
     }
 
@@ -28,10 +30,10 @@ test "it agrees with a list of pairs, however keys collide" (seed: u32) {
 
 test "put replaces a key's value, and remove leaves a key that has another value" {
   key = Crowded { number: 5 }
-  var index = Index<Crowded>.new(0, Crowded { number: 0 })
+  var index = Index<Crowded, u32>.new(0, blank, 0)
   expect index.get(key) is none
   index.put(key, 1)
   index.put(key, 2)
-  index.remove(key, 1)
+  index.remove(key, found => found == 1)
   expect index.get(key) == 2 and index.size == 1
 }

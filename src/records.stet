@@ -1,6 +1,6 @@
 // The stored pages. Each has a record with a number that never changes, while its bytes move about
 // in the arena. A record is either whole, or a patch on a whole one, which is its reference.
-import ./arena { Arena, Block }
+import ./arena { Arena, Block, Hint, no_hint }
 import ./exact_list { ExactList }
 import ./fingerprints { Fingerprint, Samples, no_sample, sample_count }
 import ./lz
@@ -57,6 +57,14 @@ pub fn footprint(size: Int, is_whole: Bool) -> Int {
 
 pub fn Record.footprint(self) -> Int { arena.footprint(@block.size) }
 
+// A record's number, and where the whole page that it needs was when the handle was made. That only
+// lets a read start to load everything at once, so it does no harm when it's out of date.
+pub type Handle { pub readonly id: RecordId, bytes: Hint }
+
+pub fn Handle.blank() -> Handle { Handle { id: no_record, bytes: no_hint } }
+
+pub fn Handle.is_blank(self) -> Bool { @id == no_record }
+
 // The vacant records make a list, and are used again before the table grows.
 pub type Records {
   table: ExactList<Record>,
@@ -88,6 +96,21 @@ pub fn Records.new() -> Records {
 }
 
 pub fn Records.get(self, id: RecordId) -> read Record { @table.at(id) }
+
+pub fn Records.handle(self, id: RecordId) -> Handle {
+  whole = if @table.at(id).kind is :patched(dependent) { dependent.reference } else { id }
+  Handle { id, bytes: @table.at(whole).block.hint() }
+}
+
+// Starts to load what a read of the handle's record is likely to need.
+pub inline fn Records.prefetch(self, handle: Handle) {
+  @table.prefetch(handle.id)
+  @arena.prefetch_hinted(handle.bytes)
+}
+
+pub inline fn Records.prefetch_record(self, id: RecordId) { @table.prefetch(id) }
+
+pub inline fn Records.prefetch_bytes(self, id: RecordId) { @arena.prefetch(@table.at(id).block) }
 
 pub fn Records.each(self, visit: fn(RecordId, Record)) {
   for id in 0..@table.size {
@@ -147,6 +170,7 @@ pub fn Records.samples(self, id: RecordId) -> Samples {
 // Puts a record's page on a canvas.
 pub fn Records.read(self, id: RecordId, edit canvas: Canvas) {
   if @table.at(id).kind is :patched(dependent) {
+    @prefetch_bytes(id)
     @read_whole(dependent.reference, edit canvas)
     @apply_patch(id, edit canvas)
   } else {
@@ -167,6 +191,7 @@ fn Records.read_whole(self, id: RecordId, edit canvas: Canvas) {
 
   // A page is only compressed if that makes it smaller, so its size tells its form.
   record = @table.at(id)
+  @arena.prefetch(record.block)
   bytes = @arena.padded_bytes(record.block)
   if record.size() == page_size {
     canvas[page_start..page_end].copy_from(bytes[..page_size])
