@@ -13,7 +13,7 @@ import ./src/lz
 import ./src/pages { empty_buffer, empty_canvas, page_on }
 import ./src/patch
 import ./src/promotion { Promotion }
-import ./src/records { Basis, RecordId, Records }
+import ./src/records { RecordId, Records }
 
 pub const page_size = pages.page_size
 
@@ -197,17 +197,10 @@ fn Store.add_record(
     edit bytes,
   )
 
-  id = @records.add(bytes[..choice.size], digest, basis_of(choice.encoding, samples))
+  id = @records.add(bytes[..choice.size], digest, choice.basis(samples))
   @by_digest.add(digest, id)
   @offer_as_reference(id)
   (id, Placement { form: form_of(choice.encoding), size: choice.size })
-}
-
-fn basis_of(encoding: forms.Encoding, samples: Samples) -> Basis {
-  match encoding {
-    :plain | :compressed => :whole(samples)
-    :patched(reference) => :patched(reference)
-  }
 }
 
 table form_of(encoding: forms.Encoding) -> Form {
@@ -255,27 +248,19 @@ fn Store.settle(edit self, id: RecordId) {
   }
 }
 
-// Replaces a hidden reference with one of its dependents, unless that would take more room.
+// Replaces a hidden reference with one of its dependents, if that takes no more room.
 fn Store.review(edit self, hidden: RecordId) {
-  promotion = Promotion.new(@records, hidden)
-  if not promotion.pays(@records) {
+  promotion = Promotion.that_pays(@records, @hasher, hidden) else {
     @records.mark_reviewed(hidden)
     return
   }
 
-  // The heir goes first, because the others can only be patched on a whole page.
-  @move_dependent(promotion, promotion.heir)
-  while @records.first_dependent(hidden) is some(id) { @move_dependent(promotion, id) }
-  @discard(hidden)
-}
+  promotion.each_move((id, bytes, basis) => {
+    @records.reform(id, bytes, basis)
+    @offer_as_reference(id)
+  })
 
-fn Store.move_dependent(edit self, promotion: Promotion, id: RecordId) {
-  canvas = promotion.page_of(@records, id)
-  page = page_on(canvas)
-  var bytes = empty_buffer()
-  choice = promotion.new_form(id, page, edit bytes)
-  @records.reform(id, bytes[..choice.size], basis_of(choice.encoding, @hasher.samples(page)))
-  @offer_as_reference(id)
+  @discard(hidden)
 }
 
 fn Store.discard(edit self, id: RecordId) {

@@ -1,12 +1,21 @@
 // Chooses the form in which a page is stored.
+import ./fingerprints { Samples }
 import ./lz
 import ./pages { Buffer, Canvas, StoredSize, empty_buffer, empty_canvas, page_on, page_size }
 import ./patch
-import ./records { RecordId }
+import ./records { Basis, RecordId }
 
 pub type Encoding = plain | compressed | patched(RecordId)
 
 pub data Choice { encoding: Encoding, size: StoredSize }
+
+// What a record needs besides the chosen bytes, given its page's samples.
+pub fn Choice.basis(self, samples: Samples) -> Basis {
+  match @encoding {
+    :plain | :compressed => :whole(samples)
+    :patched(reference) => :patched(reference)
+  }
+}
 
 // Tries a page in each form, and leaves the smallest at the start of `out`. `load` fetches a twin's
 // page, which has to differ from this one. In a tie, it takes the form that's quicker to read.

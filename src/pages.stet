@@ -17,11 +17,12 @@ pub fn empty_buffer() -> Buffer { [0; buffer_size] }
 
 // A page is put together on a canvas, whose margins spare the fast loops any special case at the
 // page's ends. The margin before the page is always zeros.
-pub type Canvas = [u8; page_end + 3 * stride]
+pub type Canvas = [u8; canvas_size]
 
 pub const page_start = stride
 pub const page_end = page_start + page_size
+pub const canvas_size = page_end + 3 * stride
 
-pub fn empty_canvas() -> Canvas { [0; page_end + 3 * stride] }
+pub fn empty_canvas() -> Canvas { [0; canvas_size] }
 
 pub inline fn page_on(canvas: Canvas) -> [u8] { canvas[page_start..page_end] }

@@ -206,3 +206,33 @@ inline fn apply_runs(patch: [u8], size: Size, edit canvas: Canvas) {
 
   if at != size { panic("a patch ends inside a run") }
 }
+
+// Counts the bytes that a patch sets and that a page already has.
+pub fn count_made(patch: [u8], page: [u8]) -> Size {
+  require page.size == page_size
+
+  var count = 0, at = 0
+  if patch.le16(0) == pairs_header {
+    var offset = -1
+    for pair in header_size..patch.size - 1 by pair_size {
+      offset += Int(patch[pair]) + 1
+      count += Int(page[offset] == patch[pair + 1])
+    }
+
+    return count
+  }
+
+  while at < patch.size {
+    header = Int(patch.load_le16(at))
+    is_long = (header >> 12) == 0
+    length = if is_long { Int(patch.load_le16(at + header_size)) } else { header >> 12 }
+    at += header_size + if is_long { 2 } else { 0 }
+    for step in 0..length {
+      count += Int(page[(header & 0xfff) + step] == patch[at + step])
+    }
+
+    at += length
+  }
+
+  count
+}

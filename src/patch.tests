@@ -69,6 +69,10 @@ fn expect_round_trip(reference: [u8], page: [u8]) {
   var canvas = canvas_of(reference)
   apply(concat([expected, [u8(0xBB); stride]]), expected.size, edit canvas)
   expect canvas == canvas_of(page)
+
+  // A patch may restate bytes, which the reference has too.
+  differing = List.filled_by(page_size, at => page[at] != reference[at]).count(differs => differs)
+  expect count_made(expected, page) - count_made(expected, reference) == differing
 }
 
 test "a patch takes at most three bytes for each byte that differs" (offsets: List<u16>) {

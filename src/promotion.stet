@@ -1,54 +1,82 @@
 // Works out what would happen if a hidden reference gave way to one of its dependents, the heir.
 // The heir would be stored whole, and each of the others would take its smallest form beside that.
-import ./forms { Choice }
-import ./pages { Buffer, Canvas, empty_buffer, empty_canvas, page_on }
-import ./records { RecordId, Records, footprint, record_bytes }
+import ./fingerprints { Hasher }
+import ./forms
+import ./pages { Canvas, canvas_size, empty_buffer, empty_canvas, page_on, page_size }
+import ./records { Basis, RecordId, Records, footprint, record_bytes }
 
-pub type Promotion {
-  hidden: RecordId,
-  pub readonly heir: RecordId,
-  hidden_page: Canvas,
-  heir_page: Canvas,
-}
+// A dependent's new form, whose bytes are in a Promotion.
+type Move { id: RecordId, basis: Basis, start: Size, size: Size }
 
-// The heir is the dependent with the smallest patch, so that the others' patches grow the least.
-pub fn Promotion.new(records: Records, hidden: RecordId) -> Promotion {
-  var heir = records.first_dependent(hidden) else panic("a hidden reference has a dependent")
+// `spare_room` is what the reference and its patches take now, less what the moves will.
+pub type Promotion { moves: List<Move>, bytes: List<u8>, spare_room: Int }
+
+// Returns a promotion that takes no more room than the reference and its patches do now, or none if
+// it finds no such thing.
+pub fn Promotion.that_pays(records: Records, hasher: Hasher, hidden: RecordId) -> Promotion? {
+  claim if result is some(promotion) { promotion.spare_room >= 0 }
+
+  var others = List<RecordId>(), room = record_bytes + records.get(hidden).footprint()
   for id in records.dependents(hidden) {
-    if records.get(id).size() < records.get(heir).size() { heir = id }
+    records.prefetch_bytes(id)
+    room += records.get(id).footprint()
+    others.push(id)
   }
 
-  var promotion = Promotion { hidden, heir, hidden_page: empty_canvas(), heir_page: empty_canvas() }
-  records.read(hidden, edit promotion.hidden_page)
-  records.read(heir, edit promotion.heir_page)
-  promotion
-}
+  // The heir is the dependent with the smallest patch, so that the others' patches grow the least.
+  nearest = others.find_min_by(id => records.get(id).size()) else panic("it has a dependent")
+  heir = others.remove(nearest)
+  if not others.is_empty() and not is_promising(records, hidden, heir, others) { return none }
 
-// Whether the dependents' new forms would take no more room than the reference and patches do now.
-pub fn Promotion.pays(self, records: Records) -> Bool {
-  var room = record_bytes + records.get(@hidden).footprint()
-  for id in records.dependents(@hidden) { room += records.get(id).footprint() }
+  var promotion = Promotion { moves: [], bytes: [], spare_room: room }
+  var heir_page = empty_canvas(), bytes = empty_buffer()
+  records.read(hidden, edit heir_page)
+  hidden_page = heir_page
+  records.apply_patch(heir, edit heir_page)
 
-  var scratch = empty_buffer()
-  for id in records.dependents(@hidden) {
-    choice = @new_form(id, page_on(@page_of(records, id)), edit scratch)
-    room -= footprint(choice.size, choice.encoding is not :patched(_))
-    if room < 0 { return false }
+  // The heir goes first, because the others can only be patched on a whole page.
+  alone = forms.smallest(page_on(heir_page), [], (_, edit _twin) => {}, edit bytes)
+  promotion.add_move(heir, alone.basis(hasher.samples(page_on(heir_page))), bytes[..alone.size])
+  for id in others {
+    if promotion.spare_room < 0 { return none }
+    var page = copy hidden_page
+    records.apply_patch(id, edit page)
+    choice =
+      forms.smallest(page_on(page), [heir], (_, edit twin) => { twin = heir_page }, edit bytes)
+    promotion.add_move(id, choice.basis(hasher.samples(page_on(page))), bytes[..choice.size])
   }
 
-  true
+  if promotion.spare_room >= 0 { promotion } else { none }
 }
 
-// Reads a dependent without expanding the reference again.
-pub fn Promotion.page_of(self, records: Records, id: RecordId) -> Canvas {
-  var page = @hidden_page
-  records.apply_patch(id, edit page)
-  page
+// Guesses from the patches alone whether a promotion could pay, which is far quicker than trying
+// it. Another dependent's patch would lose the changes that it shares with the heir's, and gain the
+// rest.
+fn is_promising(records: Records, hidden: RecordId, heir: RecordId, others: [RecordId]) -> Bool {
+  // Any filler will do that patches seldom hold.
+  var changes: Canvas = [0xa7; canvas_size], growth = 0
+  records.apply_patch(heir, edit changes)
+  heir_size = records.get(heir).size()
+  change_count = records.changes_made_on(heir, changes)
+  for id in others {
+    growth += heir_size * (change_count - 2 * records.changes_made_on(id, changes)) / change_count
+  }
+
+  // The heir's changes also spoil repeats, in as much of the page as compression had saved.
+  saved = page_size - records.get(hidden).size()
+  growth += growth / others.size * saved / page_size
+  growth <= record_bytes + records.get(heir).footprint()
 }
 
-// Leaves the form that a dependent's page would take at the start of `out`.
-pub fn Promotion.new_form(self, id: RecordId, page: [u8], edit out: Buffer) -> Choice {
-  twins = [@heir]
-  twin_count = if id == @heir { 0 } else { 1 }
-  forms.smallest(page, twins[..twin_count], (_, edit twin) => twin.copy_from(@heir_page), edit out)
+fn Promotion.add_move(edit self, id: RecordId, basis: Basis, bytes: [u8]) {
+  @moves.push(Move { id, basis, start: @bytes.size, size: bytes.size })
+  @bytes.extend(bytes)
+  @spare_room -= footprint(bytes.size, basis)
+}
+
+// Visits each dependent with its new form, starting with the heir.
+pub fn Promotion.each_move(self, visit: fn(RecordId, [u8], Basis)) {
+  for move in @moves {
+    visit(move.id, @bytes[move.start..][..move.size], move.basis)
+  }
 }

@@ -51,8 +51,10 @@ pub fn Record.size(self) -> Int {
 }
 
 // The room in the arena that a page of this size takes.
-pub fn footprint(size: Int, is_whole: Bool) -> Int {
-  arena.footprint(size + if is_whole { samples_bytes } else { 0 })
+pub fn footprint(size: Int, basis: Basis) -> Int { arena.footprint(block_size(size, basis)) }
+
+fn block_size(size: Int, basis: Basis) -> Int {
+  size + if basis is :whole(_) { samples_bytes } else { 0 }
 }
 
 pub fn Record.footprint(self) -> Int { arena.footprint(@block.size) }
@@ -122,10 +124,6 @@ pub fn Records.dependent_count(self, id: RecordId) -> Int {
   if @table.at(id).kind is :whole(whole) { whole.dependent_count } else { 0 }
 }
 
-pub fn Records.first_dependent(self, reference: RecordId) -> RecordId? {
-  linked(@whole(reference).first_dependent)
-}
-
 pub type Dependents { records: read Records, upcoming: RecordId }
 
 pub Dependents is Iterator {
@@ -184,6 +182,13 @@ pub fn Records.apply_patch(self, id: RecordId, edit canvas: Canvas) {
 
   block = @table.at(id).block
   patch.apply(@arena.padded_bytes(block), block.size, edit canvas)
+}
+
+// How many of the bytes that a record's patch sets are already so on a canvas.
+pub fn Records.changes_made_on(self, id: RecordId, canvas: Canvas) -> Size {
+  require @table.at(id).kind is :patched(_)
+
+  patch.count_made(@arena.bytes(@table.at(id).block), page_on(canvas))
 }
 
 fn Records.read_whole(self, id: RecordId, edit canvas: Canvas) {
@@ -263,7 +268,7 @@ fn Records.take_vacant(edit self) -> RecordId {
 
 // Gives a record that has no block its bytes and its kind.
 fn Records.store(edit self, id: RecordId, bytes: [u8], basis: Basis) {
-  block = @arena.add(bytes.size + if basis is :whole(_) { samples_bytes } else { 0 }, id)
+  block = @arena.add(block_size(bytes.size, basis), id)
   @table.at(id).block = block
   @stored_bytes += bytes.size
   edit stored = @arena.bytes(block)
