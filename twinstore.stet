@@ -10,7 +10,7 @@ import ./src/fingerprints { Fingerprint, Hasher, Samples, no_sample, sample_coun
 import ./src/forms
 import ./src/index { Index }
 import ./src/lz
-import ./src/pages { empty_buffer, empty_canvas, page_on }
+import ./src/pages { Buffer, empty_buffer, empty_canvas, page_on }
 import ./src/patch
 import ./src/promotion { Promotion }
 import ./src/records { RecordId, Records }
@@ -135,10 +135,21 @@ pub fn Store.write(edit self, address: Address, page: [u8]) -> ignorable Placeme
     return Placement { form: :shared, size: 0 }
   }
 
-  if previous is some(handle) { @release(handle.id) }
-  (added, placement) = @add_record(page, digest, samples)
+  // The old page is given up first, so that nothing stays hidden just for its own rewrite. But a
+  // whole one that nothing else needs is of use to the compressor, so it's only passed over as a
+  // twin.
+  outgoing = previous.map(handle => handle.id)
+  earlier = if outgoing is some(id) and @records.is_whole_for_one_user(id) { id } else { none }
+  if outgoing is some(id) and earlier is none { @release(id) }
+  var bytes = empty_buffer()
+  choice = @choose_form(page, samples, earlier, edit bytes)
+  if earlier is some(id) { @release(id) }
+
+  added = @records.add(bytes[..choice.size], digest, choice.basis(samples))
+  @by_digest.add(digest, added)
+  @offer_as_reference(added)
   @by_address.put(address, @records.handle(added))
-  placement
+  Placement { form: form_of(choice.encoding), size: choice.size }
 }
 
 // Removes a page, and returns whether there was one.
@@ -181,45 +192,37 @@ pub fn Store.counts(self) -> Counts {
   counts
 }
 
-// Stores a page that no record holds yet.
-fn Store.add_record(
-  edit self,
+// Leaves the smallest form of a page that no record holds at the start of `out`. `earlier` is a
+// record that's about to go.
+fn Store.choose_form(
+  self,
   page: [u8],
-  digest: Fingerprint,
   samples: Samples,
-) -> (RecordId, Placement) {
-  var twins = [RecordId(0); sample_count], bytes = empty_buffer()
-  twin_count = @find_twins(samples, edit twins)
-  choice = forms.smallest(
-    page,
-    twins[..twin_count],
-    (twin, edit canvas) => @records.read(twin, edit canvas),
-    edit bytes,
-  )
+  earlier: RecordId?,
+  edit out: Buffer,
+) -> forms.Choice {
+  var twins = [RecordId(0); sample_count], count = 0
+  for sample in samples {
+    twin = @by_sample.get(sample) else continue
+    if twin == earlier or twins[..count].has(twin) { continue }
+    twins[count] = twin
+    count += 1
+  }
 
-  id = @records.add(bytes[..choice.size], digest, choice.basis(samples))
-  @by_digest.add(digest, id)
-  @offer_as_reference(id)
-  (id, Placement { form: form_of(choice.encoding), size: choice.size })
+  compressed = if earlier is some(id) { @records.compressed(id) } else { none }
+  forms.smallest(
+    page,
+    twins[..count],
+    (twin, edit canvas) => @records.read(twin, edit canvas),
+    edit out,
+    compressed,
+  )
 }
 
 table form_of(encoding: forms.Encoding) -> Form {
   :plain      => :plain
   :compressed => :compressed
   :patched(_) => :patched
-}
-
-// Puts the distinct whole records that have one of the samples in `twins`, and returns how many.
-fn Store.find_twins(self, samples: Samples, edit twins: [RecordId; sample_count]) -> Int {
-  var count = 0
-  for sample in samples {
-    if @by_sample.get(sample) is some(twin) and not twins[..count].has(twin) {
-      twins[count] = twin
-      count += 1
-    }
-  }
-
-  count
 }
 
 // Lets later pages find a record by its samples, unless it's a patch.

@@ -1,6 +1,6 @@
 // Chooses the form in which a page is stored.
 import ./fingerprints { Samples }
-import ./lz
+import ./lz { Compressed }
 import ./pages { Buffer, Canvas, StoredSize, empty_buffer, empty_canvas, page_on, page_size }
 import ./patch
 import ./records { Basis, RecordId }
@@ -19,11 +19,13 @@ pub fn Choice.basis(self, samples: Samples) -> Basis {
 
 // Tries a page in each form, and leaves the smallest at the start of `out`. `load` fetches a twin's
 // page, which has to differ from this one. In a tie, it takes the form that's quicker to read.
+// `earlier` is a page that this one may have been made from.
 pub fn smallest(
   page: [u8],
   twins: [RecordId],
   load: pure fn(RecordId, edit Canvas),
   edit out: Buffer,
+  earlier: Compressed? = none,
 ) -> Choice {
   require page.size == page_size
 
@@ -44,7 +46,7 @@ pub fn smallest(
     }
   }
 
-  if lz.compress(page, edit trial, min(best.size, page_size - 1)) is some(size) {
+  if lz.compress(page, edit trial, min(best.size, page_size - 1), earlier) is some(size) {
     best = Choice { encoding: :compressed, size }
     out[..size].copy_from(trial[..size])
   }

@@ -1,10 +1,15 @@
 import random
-import ./examples { canvas_of, mutated, noise, original, prose, real_pages, zeros }
+import ./examples { canvas_of, changed, mutated, noise, original, prose, real_pages, zeros }
 import ./pages { empty_buffer, page_on }
 
-fn compressed(page: [u8], limit: Int = page_size) -> List<u8>? {
+fn padded(bytes: [u8]) -> List<u8> { concat([bytes, [u8(0xBB); stride]]) }
+
+// `earlier` is a compressed page, or empty.
+fn compressed(page: [u8], limit: Int = page_size, earlier: [u8] = []) -> List<u8>? {
   var out = empty_buffer()
-  size = try compress(page, edit out, limit)
+  bytes = padded(earlier)
+  model = if earlier.is_empty() { none } else { Compressed { bytes, size: earlier.size } }
+  size = try compress(page, edit out, limit, model)
   out[..size]
 }
 
@@ -30,7 +35,7 @@ fn plain_expand(bytes: [u8]) -> List<u8> {
 
     canvas.extend(bytes[start..start + literals])
     start += literals
-    expect source + 32 <= canvas.size or source + length <= 32
+    expect source + 32 <= canvas.size or source + length <= 32 or length == 0
     for offset in 0..length {
       canvas.push(if source == 0 { 0 } else { canvas[source + offset] })
     }
@@ -40,15 +45,16 @@ fn plain_expand(bytes: [u8]) -> List<u8> {
   canvas[32..]
 }
 
-fn expect_round_trip(page: [u8]) {
-  bytes = compressed(page) else return
+fn expect_round_trip(page: [u8], earlier: [u8] = []) {
+  bytes = compressed(page, page_size, earlier) else return
   var canvas = canvas_of(List.filled(page_size, u8(0xAA)))
-  expand(concat([bytes, [u8(0xBB); stride]]), bytes.size, edit canvas)
+  expand(Compressed { bytes: padded(bytes), size: bytes.size }, edit canvas)
   expect page_on(canvas) == page and plain_expand(bytes) == page
   expect canvas[..page_start].all(byte => byte == 0)
 
   // A limit never changes the bytes, and only refuses what wouldn't have fit.
-  expect compressed(page, bytes.size) == bytes and compressed(page, bytes.size - 1) is none
+  expect compressed(page, bytes.size, earlier) == bytes
+    and compressed(page, bytes.size - 1, earlier) is none
 }
 
 test "zeros and prose shrink, and noise doesn't" {
@@ -101,4 +107,46 @@ test "a long run takes a few bytes, even after a short one of the same word" {
   page[40..50].fill(0xEE)
   expect (try compressed(page)).size < if stride % period == 0 { 200 } else { page_size / 4 }
   expect_round_trip(page)
+}
+
+test "a page that's revised again and again round-trips, and stays near its fresh size" (
+  seed: u32,
+) {
+  var rng = random.new(seed)
+  var page = if rng.chance(0.3) { try rng.choice(real_pages()) } else { original(edit rng) }
+  var earlier = compressed(page) else []
+  for _ in 0..8 {
+    page = if rng.chance(0.3) {
+      mutated(page, edit rng)
+    } else {
+      changed(page, List.filled_by(rng.below(20), _ => rng.below(page_size)))
+    }
+
+    expect_round_trip(page, earlier)
+    earlier = compressed(page, page_size, earlier) else []
+    expect earlier.size <= (compressed(page)?.size else page_size) + 4 * revision.most_changes
+  }
+}
+
+test "a change at any place round-trips as a revision, as does a page that's nothing like the last" {
+  var page = prose(0)
+  page[..200].copy_from(noise(0)[..200])
+  page[200..400].fill(0)
+  page[400..600].fill(7)
+  earlier = try compressed(page)
+  for at in 0..700 by 7 {
+    expect_round_trip(changed(page, [at, page_size - 1 - at % 40]), earlier)
+  }
+
+  for other in [page, zeros(), prose(1), noise(1)] { expect_round_trip(other, earlier) }
+}
+
+test "a page that's cleared a word at a time shrinks" {
+  var page = copy real_pages()[0], bytes = try compressed(page)
+  for at in 0..page_size by 8 {
+    page.store_le64(at, 0)
+    bytes = try compressed(page, page_size, bytes)
+  }
+
+  expect bytes.size <= 2 * revision.most_changes
 }

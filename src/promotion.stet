@@ -1,9 +1,10 @@
 // Works out what would happen if a hidden reference gave way to one of its dependents, the heir.
 // The heir would be stored whole, and each of the others would take its smallest form beside that.
 import ./fingerprints { Hasher }
-import ./forms
-import ./pages { Canvas, canvas_size, empty_buffer, empty_canvas, page_on, page_size }
+import ./forms { Choice }
+import ./pages { Buffer, Canvas, canvas_size, empty_buffer, empty_canvas, page_on, page_size }
 import ./records { Basis, RecordId, Records, footprint, record_bytes }
+import ./revision
 
 // A dependent's new form, whose bytes are in a Promotion.
 type Move { id: RecordId, basis: Basis, start: Size, size: Size }
@@ -35,7 +36,7 @@ pub fn Promotion.that_pays(records: Records, hasher: Hasher, hidden: RecordId) -
   records.apply_patch(heir, edit heir_page)
 
   // The heir goes first, because the others can only be patched on a whole page.
-  alone = forms.smallest(page_on(heir_page), [], (_, edit _twin) => {}, edit bytes)
+  alone = whole_form(records, hidden, heir, page_on(heir_page), edit bytes)
   promotion.add_move(heir, alone.basis(hasher.samples(page_on(heir_page))), bytes[..alone.size])
   for id in others {
     if promotion.spare_room < 0 { return none }
@@ -47,6 +48,25 @@ pub fn Promotion.that_pays(records: Records, hasher: Hasher, hidden: RecordId) -
   }
 
   if promotion.spare_room >= 0 { promotion } else { none }
+}
+
+// Compresses the heir as a revision of the reference if it can. That's a little larger than
+// starting afresh, so it's only kept if the heir still takes no more room than it and the reference
+// do now.
+fn whole_form(
+  records: Records,
+  hidden: RecordId,
+  heir: RecordId,
+  page: [u8],
+  edit out: Buffer,
+) -> Choice {
+  (reference, patch) = (records.get(hidden), records.get(heir))
+  if patch.size() <= revision.most_changes and records.compressed(hidden) is some(earlier) {
+    revised = forms.smallest(page, [], (_, edit _twin) => {}, edit out, earlier)
+    if revised.size <= reference.size() + patch.size() + record_bytes { return revised }
+  }
+
+  forms.smallest(page, [], (_, edit _twin) => {}, edit out)
 }
 
 // Guesses from the patches alone whether a promotion could pay, which is far quicker than trying

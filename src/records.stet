@@ -3,7 +3,7 @@
 import ./arena { Arena, Block, Hint, no_hint }
 import ./exact_list { ExactList }
 import ./fingerprints { Fingerprint, Samples, no_sample, sample_count }
-import ./lz
+import ./lz { Compressed }
 import ./pages { Canvas, empty_canvas, page_end, page_on, page_size, page_start }
 import ./patch
 
@@ -194,15 +194,19 @@ pub fn Records.changes_made_on(self, id: RecordId, canvas: Canvas) -> Size {
 fn Records.read_whole(self, id: RecordId, edit canvas: Canvas) {
   require @table.at(id).kind is :whole(_)
 
+  @prefetch_bytes(id)
+  if @compressed(id) is some(compressed) {
+    lz.expand(compressed, edit canvas)
+  } else {
+    canvas[page_start..page_end].copy_from(@arena.bytes(@table.at(id).block)[..page_size])
+  }
+}
+
+pub inline fn Records.compressed(self, id: RecordId) -> Compressed? {
   // A page is only compressed if that makes it smaller, so its size tells its form.
   record = @table.at(id)
-  @arena.prefetch(record.block)
-  bytes = @arena.padded_bytes(record.block)
-  if record.size() == page_size {
-    canvas[page_start..page_end].copy_from(bytes[..page_size])
-  } else {
-    lz.expand(bytes, record.size(), edit canvas)
-  }
+  if record.kind is not :whole(_) or record.size() == page_size { return none }
+  Compressed { bytes: @arena.padded_bytes(record.block), size: record.size() }
 }
 
 // Whether a record's page has exactly these bytes.
@@ -210,6 +214,12 @@ pub fn Records.holds(self, id: RecordId, page: [u8]) -> Bool {
   var canvas = empty_canvas()
   @read(id, edit canvas)
   page_on(canvas) == page
+}
+
+// Whether a record is a whole page that would go with its one user.
+pub fn Records.is_whole_for_one_user(self, id: RecordId) -> Bool {
+  record = @table.at(id)
+  record.users == 1 and record.kind is :whole(whole) and whole.dependent_count == 0
 }
 
 pub fn Records.add_user(edit self, id: RecordId) { @table.at(id).users += 1 }

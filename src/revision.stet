@@ -1,0 +1,102 @@
+// Compresses a page that differs little from one that's already compressed. It keeps the earlier
+// page's repeats wherever they still hold, which is several times quicker than looking for new
+// ones.
+//
+// A change may also have made new repeats, which this misses. So a revised page counts the bytes
+// that have changed since repeats were last looked for, in the source of a first token that's
+// empty.
+import hint
+import ./pages { Buffer, Canvas, page_end, page_start, stride }
+import ./sequences { Gap, Sequence, Token, differences, repeat_end, token_size }
+
+// After more changes than this, a page is compressed afresh.
+pub const most_changes = 160
+
+// What's left of a broken repeat is only worth a token if it's this long.
+const shortest_piece = 5
+
+// Adds the sequences of the page on a canvas to `out`, given `size` bytes of the earlier one and a
+// stride of any after them. It returns none if too much has changed, or if `out` fills up.
+pub simd fn write(canvas: Canvas, earlier: [u8], size: Size, edit out: Buffer) -> Gap? {
+  require token_size <= size, size + stride <= earlier.size
+
+  hint.no_inline()
+
+  var literals_at = 0, token_at = size, changes = 0
+  first = Token.of(earlier.load_le32(size - token_size))
+  if first.literals == 0 and first.length == 0 {
+    (token_at, changes) = (size - token_size, first.source)
+  }
+
+  // The earlier page has been followed up to `at`, and the new one is written up to `done`.
+  var gap = Gap.after_first_token(), at = page_start, done = page_start
+  while at < page_end {
+    invariant 0 <= literals_at and token_at <= size and 0 <= at
+
+    token_at -= token_size
+    if token_at < literals_at { panic("a compressed page ends too soon") }
+    var token = Token.of(earlier.load_le32(token_at))
+    if not token.is_long() {
+      start = at + token.literals
+      changes += within(differences(canvas, at, earlier, literals_at), token.literals).count_ones()
+      if within(differences(canvas, start, canvas, token.source), token.length) == 0
+          and done == at {
+        sequence = Sequence {
+          start: at,
+          literals: token.literals,
+          source: token.source,
+          length: token.length,
+        }
+
+        gap = try gap.put_short(canvas, sequence, edit out)
+        literals_at += token.literals
+        at = start + token.length
+        done = at
+        continue
+      }
+    } else {
+      token_at -= token_size
+      token = token.widened(earlier.load_le32(token_at))
+      for offset in 0..token.literals by stride {
+        different = differences(canvas, at + offset, earlier, literals_at + offset)
+        changes += within(different, min(token.literals - offset, stride)).count_ones()
+      }
+    }
+
+    // Each piece of the repeat that still holds becomes a sequence.
+    start = at + token.literals
+    literals_at += token.literals
+    at = start + token.length
+    var piece = start
+    while piece < at {
+      source = if token.source == 0 { 0 } else { token.source + piece - start }
+      end = repeat_end(canvas, piece, source, at)
+      if end - piece >= shortest_piece or end - piece == token.length {
+        gap = try gap.put(
+          canvas,
+          Sequence { start: done, literals: piece - done, source, length: end - piece },
+          edit out,
+        )
+        done = end
+      } else {
+        changes += end - piece
+      }
+
+      changes += Int(end < at)
+      if changes > most_changes { return none }
+      piece = end + 1
+    }
+  }
+
+  if changes > most_changes { return none }
+  Gap.put_first_token(changes, edit out)
+  if done == page_end { return gap }
+  gap.put(
+    canvas,
+    Sequence { start: done, literals: page_end - done, source: 0, length: 0 },
+    edit out,
+  )
+}
+
+// The bits for the first `count` bytes.
+inline fn within(bits: u32, count: Int) -> u64 { u64(bits) & ((u64(1) << count) - 1) }
