@@ -6,6 +6,9 @@ import ./pages { Buffer, Canvas, canvas_size, empty_buffer, empty_canvas, page_o
 import ./records { Basis, RecordId, Records, footprint, record_bytes }
 import ./revision
 
+// Moving a compressed reference's family takes time, so it has to promise this much for each patch.
+const worthwhile_saving = 64
+
 // A dependent's new form, whose bytes are in a Promotion.
 type Move { id: RecordId, basis: Basis, start: Size, size: Size }
 
@@ -85,7 +88,8 @@ fn is_promising(records: Records, hidden: RecordId, heir: RecordId, others: [Rec
   // The heir's changes also spoil repeats, in as much of the page as compression had saved.
   saved = page_size - records.get(hidden).size()
   growth += growth / others.size * saved / page_size
-  growth <= record_bytes + records.get(heir).footprint()
+  wanted = if saved > 0 { worthwhile_saving * others.size } else { 0 }
+  growth + wanted <= record_bytes + records.get(heir).footprint()
 }
 
 fn Promotion.add_move(edit self, id: RecordId, basis: Basis, bytes: [u8]) {
