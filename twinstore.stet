@@ -135,15 +135,18 @@ pub fn Store.write(edit self, address: Address, page: [u8]) -> ignorable Placeme
     return Placement { form: :shared, size: 0 }
   }
 
-  // The old page is given up first, so that nothing stays hidden just for its own rewrite. But a
-  // whole one that nothing else needs is of use to the compressor, so it's only passed over as a
-  // twin.
-  outgoing = previous.map(handle => handle.id)
-  earlier = if outgoing is some(id) and @records.is_whole_for_one_user(id) { id } else { none }
-  if outgoing is some(id) and earlier is none { @release(id) }
-  var bytes = empty_buffer()
-  choice = @choose_form(page, samples, earlier, edit bytes)
-  if earlier is some(id) { @release(id) }
+  // Twins are chosen as if the old page had already gone, so that nothing stays hidden just for its
+  // own rewrite. Unless that could lead to a review, it really goes afterward, when it's been
+  // loaded.
+  var outgoing = previous.map(handle => handle.id), bytes = empty_buffer()
+  if outgoing is some(id) and @records.could_leave_hidden(id) {
+    @release(id)
+    outgoing = none
+  }
+
+  if outgoing is some(id) { @prefetch_for_discard(id) }
+  choice = @choose_form(page, samples, outgoing, edit bytes)
+  if outgoing is some(id) { @release(id) }
 
   added = @records.add(bytes[..choice.size], digest, choice.basis(samples))
   @by_digest.add(digest, added)
@@ -155,6 +158,7 @@ pub fn Store.write(edit self, address: Address, page: [u8]) -> ignorable Placeme
 // Removes a page, and returns whether there was one.
 pub fn Store.remove(edit self, address: Address) -> Bool {
   handle = @by_address.remove(address) else return false
+  @prefetch_for_discard(handle.id)
   @release(handle.id)
   true
 }
@@ -192,15 +196,17 @@ pub fn Store.counts(self) -> Counts {
   counts
 }
 
-// Leaves the smallest form of a page that no record holds at the start of `out`. `earlier` is a
-// record that's about to go.
+// Leaves the smallest form of a page that no record holds at the start of `out`. `outgoing` is a
+// record that's about to lose a user.
 fn Store.choose_form(
   self,
   page: [u8],
   samples: Samples,
-  earlier: RecordId?,
+  outgoing: RecordId?,
   edit out: Buffer,
 ) -> forms.Choice {
+  // A record that's about to go can't be a twin, but the compressor can still learn from it.
+  earlier = if outgoing is some(id) and @records.get(id).users == 1 { id } else { none }
   var twins = [RecordId(0); sample_count], count = 0
   for sample in samples {
     twin = @by_sample.get(sample) else continue
@@ -253,6 +259,7 @@ fn Store.settle(edit self, id: RecordId) {
 
 // Replaces a hidden reference with one of its dependents, if that takes no more room.
 fn Store.review(edit self, hidden: RecordId) {
+  @prefetch_for_discard(hidden)
   promotion = Promotion.that_pays(@records, @hasher, hidden) else {
     @records.mark_reviewed(hidden)
     return
@@ -266,9 +273,14 @@ fn Store.review(edit self, hidden: RecordId) {
   @discard(hidden)
 }
 
+// Starts to load what `discard` will touch.
+inline fn Store.prefetch_for_discard(self, id: RecordId) {
+  @by_digest.prefetch(@records.get(id).digest, 2, 4)
+  @records.prefetch_for_removal(id)
+}
+
 fn Store.discard(edit self, id: RecordId) {
   digest = @records.get(id).digest
-  @by_digest.prefetch(digest, 2, 4)
   samples = @records.samples(id)
   for sample in samples {
     if sample != no_sample { @by_sample.prefetch(sample, 2, 4) }

@@ -109,6 +109,13 @@ pub inline fn Arena.prefetch(self, block: Block) {
   prefetch_range(@segments.at(block.segment).bytes, block.start(), Int(block.size) + 64)
 }
 
+// Starts to load a block's header and its last bytes.
+pub inline fn Arena.prefetch_ends(self, block: Block) {
+  bytes = @segments.at(block.segment).bytes[..]
+  bytes.prefetch(block.start())
+  bytes.prefetch(block.start() + block.size)
+}
+
 inline fn prefetch_range(bytes: [u8], start: Int, size: Int) {
   for at in start..start + size by 128 {
     bytes.prefetch(at)
@@ -252,6 +259,8 @@ fn Arena.empty_segment(edit self, number: u32, moved: fn(u32, Block)) {
       at += (size - hole_mark) * granule
     } else {
       starts.push(u32(at))
+      @segments.at(number).bytes.prefetch(at + footprint(size))
+      prefetch_range(@segments.at(number).bytes, at, size)
       at += footprint(size)
     }
   }

@@ -114,6 +114,14 @@ pub inline fn Records.prefetch_record(self, id: RecordId) { @table.prefetch(id) 
 
 pub inline fn Records.prefetch_bytes(self, id: RecordId) { @arena.prefetch(@table.at(id).block) }
 
+pub inline fn Records.prefetch_for_removal(self, id: RecordId) {
+  record = @table.at(id)
+  @arena.prefetch_ends(record.block)
+  if record.kind is :patched(Dependent { reference, previous, next }) {
+    for neighbor in [reference, previous, next] { @table.prefetch(neighbor) }
+  }
+}
+
 pub fn Records.each(self, visit: fn(RecordId, Record)) {
   for id in 0..@table.size {
     if @table.at(id).kind is not :vacant(_) { visit(RecordId(id), @table.at(id)) }
@@ -216,10 +224,13 @@ pub fn Records.holds(self, id: RecordId, page: [u8]) -> Bool {
   page_on(canvas) == page
 }
 
-// Whether a record is a whole page that would go with its one user.
-pub fn Records.is_whole_for_one_user(self, id: RecordId) -> Bool {
+// Whether taking a user from a record would hide a reference, or take a dependent from a hidden
+// one.
+pub fn Records.could_leave_hidden(self, id: RecordId) -> Bool {
   record = @table.at(id)
-  record.users == 1 and record.kind is :whole(whole) and whole.dependent_count == 0
+  if record.users > 1 { return false }
+  if record.kind is :patched(dependent) { return @table.at(dependent.reference).users == 0 }
+  @dependent_count(id) > 0
 }
 
 pub fn Records.add_user(edit self, id: RecordId) { @table.at(id).users += 1 }
