@@ -117,9 +117,9 @@ pub fn Store.write(edit self, address: Address, page: [u8]) -> ignorable Placeme
   // Nearly every lookup misses the cache, so each is started well before its answer is needed.
   @by_address.prefetch(address)
   samples = @hasher.samples(page)
-  for sample in samples { @by_sample.prefetch(sample, 2, 4) }
+  for sample in samples { @by_sample.prefetch(sample) }
   digest = @hasher.digest(page)
-  @by_digest.prefetch(digest, 2, 4)
+  @by_digest.prefetch(digest)
   previous = @by_address.get(address)
   if previous is none and @size() == max_pages { fail :full }
   if previous is some(handle) { @records.prefetch(handle) }
@@ -136,8 +136,7 @@ pub fn Store.write(edit self, address: Address, page: [u8]) -> ignorable Placeme
   }
 
   // Twins are chosen as if the old page had already gone, so that nothing stays hidden just for its
-  // own rewrite. Unless that could lead to a review, it really goes afterward, when it's been
-  // loaded.
+  // own rewrite. Unless that could lead to a review, it really goes afterward, once it's loaded.
   var outgoing = previous.map(handle => handle.id), bytes = empty_buffer()
   if outgoing is some(id) and @records.could_leave_hidden(id) {
     @release(id)
@@ -275,7 +274,7 @@ fn Store.review(edit self, hidden: RecordId) {
 
 // Starts to load what `discard` will touch.
 inline fn Store.prefetch_for_discard(self, id: RecordId) {
-  @by_digest.prefetch(@records.get(id).digest, 2, 4)
+  @by_digest.prefetch(@records.get(id).digest)
   @records.prefetch_for_removal(id)
 }
 
@@ -283,7 +282,7 @@ fn Store.discard(edit self, id: RecordId) {
   digest = @records.get(id).digest
   samples = @records.samples(id)
   for sample in samples {
-    if sample != no_sample { @by_sample.prefetch(sample, 2, 4) }
+    if sample != no_sample { @by_sample.prefetch(sample) }
   }
 
   @records.remove(id)

@@ -1,5 +1,5 @@
 import random
-import ./src/examples { changed, mutated, noise, original, prose, zeros }
+import ./src/examples { changed, mutated, noise, original, pointers, prose, real_pages, zeros }
 import ./src/hashing
 import ./src/heap
 
@@ -294,6 +294,31 @@ test "it agrees with a Map of plain pages, and reports the memory that it holds"
 
   for address, _ in model { expect store.remove(address) }
   expect store.memory() == Store.new(0).memory()
+}
+
+test "pages read back while their room is given back around them, and the report stays exact" {
+  var rng = random.new(1), store = Store.new(1), model = Map<Address, List<u8>>()
+  originals = real_pages() + List.filled_by(90, seed => [noise(seed), pointers(seed)][seed % 2])
+  for frame, page in originals {
+    for machine in 0..3 {
+      model[at(machine, frame)] = if machine == 0 { page } else { mutated(page, edit rng) }
+    }
+  }
+
+  for address, page in model { store.write(address, page) }
+  full = store.memory().total()
+  var addresses = model.keys()
+  rng.shuffle(edit addresses)
+  for number, address in addresses[30..] {
+    expect store.remove(address)
+    _ = model.swap_remove(address)
+    if number % 50 != 0 { continue }
+    _ = store.audit()
+    expect model.all((key, page) => store.page(key) == page)
+    expect store.memory().total() == heap.bytes_held(store)
+  }
+
+  expect model.all((key, page) => store.page(key) == page) and store.memory().total() < full / 2
 }
 
 test "several threads can read at once" {

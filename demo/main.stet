@@ -28,7 +28,7 @@ fn main() {
     Console.print("machine 3 reads: {page.cut('\n').0.utf8_lossy()}")
   }
 
-  // Slabs are 32 KiB, so a store this small is mostly unused room.
+  // Room is taken 32 KiB or more at a time, so a store this small is mostly unused room.
   memory = store.memory()
   Console.print("{memory.total()} bytes held: {memory}")
 }

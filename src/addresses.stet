@@ -42,7 +42,7 @@ pub fn Addresses.new(seed: u64) -> Addresses {
 
 pub fn Addresses.table_bytes(self) -> Int { @groups.capacity() * slot_bytes }
 
-pub inline fn Addresses.prefetch(self, address: Address) { @groups.prefetch(address.key(), 3, 1) }
+pub inline fn Addresses.prefetch(self, address: Address) { @groups.prefetch(address.key()) }
 
 pub inline fn Addresses.get(self, address: Address) -> Handle? {
   handle = (try @groups.get(address.key()))[address.place()]

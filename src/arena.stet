@@ -1,7 +1,7 @@
 // Holds byte strings of about a page or less, in cells that are cut from large segments.
 //
-// A freed cell becomes a hole, which a later string fills. Once holes take too much
-// room, the segment with the most of them is emptied into the others, and given back.
+// A freed cell becomes a hole, which a later string fills. Once holes take too much room, the
+// segment with the most of them is emptied into the others, and given back.
 import ./exact_list { ExactList }
 import ./pages { page_size, stride }
 
@@ -16,8 +16,7 @@ const most_granules = (header_size + largest_block + granule - 1) / granule
 // 48 bits. Its second word is the previous one, unless it's the first.
 const hole_mark = 0x8000
 
-// A few large segments keep their table in the processor's cache, and a small store gets small
-// ones.
+// A few large segments keep their table in the processor's cache. A small store gets small ones.
 const smallest_segment = 32 * 1024
 const largest_segment = granule << 16
 

@@ -27,10 +27,10 @@ pub fn Index.new(seed: u64, blank_key: K, blank_value: V) -> Index<K, V> {
 // The number of slots that it holds memory for.
 pub fn Index.capacity(self) -> Size { @slots.size }
 
-// Starts to load some lines of the table, from where a key's probe starts.
-pub inline fn Index.prefetch(self, key: K, lines: Int, slots_per_line: Int) {
+// Starts to load the first few slots that a key's probe will visit.
+pub inline fn Index.prefetch(self, key: K) {
   home = @home(key)
-  for line in 0..lines { @slots.prefetch(home + line * slots_per_line) }
+  for step in 0..3 { @slots.prefetch(home + step) }
 }
 
 pub inline fn Index.get(self, key: K) -> edit V? { @find(key, _ => true) }

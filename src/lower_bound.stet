@@ -5,7 +5,7 @@
 // a byte for each distinct four in the page, apart from the few that it can copy from the canvas's
 // margin.
 import masks
-import ./pages { page_size, stride }
+import ./pages { page_size }
 
 const fours_in_margin = 4
 const block_size = 64
@@ -48,12 +48,7 @@ inline fn slot_at(page: [u8], at: Int) -> Slot {
 }
 
 inline fn count_seen(seen: [u8; slot_count]) -> Int {
-  // Each column has 64 ones at most, so its sum doesn't wrap.
-  var sums = [u8(0); stride], count = 0
-  for row in 0..slot_count / stride {
-    for column in 0..stride { sums[column] +%= seen[stride * row + column] }
-  }
-
-  for sum in sums { count += sum }
+  var count = 0
+  for flag in seen { count += flag }
   count
 }

@@ -119,12 +119,24 @@ pub simd fn expand(compressed: Compressed, edit canvas: Canvas) {
     canvas[filled..filled + literals].copy_from(bytes[literals_at..literals_at + literals])
     literals_at += literals
     filled += literals
-    if source == 0 {
-      canvas[filled..filled + length].fill(0)
-    } else {
-      for offset in 0..length by stride { canvas.copy32(source + offset, filled + offset) }
-    }
-
+    put_long_repeat(source, filled, length, edit canvas)
     filled += length
+  }
+}
+
+inline fn put_long_repeat(source: Int, start: Int, length: Int, edit canvas: Canvas) {
+  if source == 0 {
+    canvas[start..start + length].fill(0)
+    return
+  }
+
+  if source >= start { panic("a repeat comes from after itself") }
+
+  // Each pass doubles the stretch that the next one can copy.
+  var at = start
+  while at < start + length {
+    count = min(at - source, start + length - at)
+    canvas.copy_items(source, at, count)
+    at += count
   }
 }

@@ -223,7 +223,7 @@ pub fn count_made(patch: [u8], page: [u8]) -> Size {
   }
 
   while at < patch.size {
-    header = Int(patch.load_le16(at))
+    header = Int(patch.le16(at) else panic("a patch ends inside a header"))
     is_long = (header >> 12) == 0
     length = if is_long { Int(patch.load_le16(at + header_size)) } else { header >> 12 }
     at += header_size + if is_long { 2 } else { 0 }

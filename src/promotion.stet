@@ -54,8 +54,7 @@ pub fn Promotion.that_pays(records: Records, hasher: Hasher, hidden: RecordId) -
 }
 
 // Compresses the heir as a revision of the reference if it can. That's a little larger than
-// starting afresh, so it's only kept if the heir still takes no more room than it and the reference
-// do now.
+// starting afresh, so it's only kept if it's no larger than what it would replace.
 fn whole_form(
   records: Records,
   hidden: RecordId,
@@ -72,9 +71,8 @@ fn whole_form(
   forms.smallest(page, [], (_, edit _twin) => {}, edit out)
 }
 
-// Guesses from the patches alone whether a promotion could pay, which is far quicker than trying
-// it. Another dependent's patch would lose the changes that it shares with the heir's, and gain the
-// rest.
+// Guesses from the patches alone whether a promotion could pay, far more quickly than trying it.
+// Each other patch would lose the changes that it shares with the heir's, and gain the rest.
 fn is_promising(records: Records, hidden: RecordId, heir: RecordId, others: [RecordId]) -> Bool {
   // Any filler will do that patches seldom hold.
   var changes: Canvas = [0xa7; canvas_size], growth = 0

@@ -224,8 +224,7 @@ pub fn Records.holds(self, id: RecordId, page: [u8]) -> Bool {
   page_on(canvas) == page
 }
 
-// Whether taking a user from a record would hide a reference, or take a dependent from a hidden
-// one.
+// Whether taking a user from a record would hide a reference, or cost a hidden one a dependent.
 pub fn Records.could_leave_hidden(self, id: RecordId) -> Bool {
   record = @table.at(id)
   if record.users > 1 { return false }

@@ -1,10 +1,8 @@
 // Compresses a page that differs little from one that's already compressed. It keeps the earlier
-// page's repeats wherever they still hold, which is several times quicker than looking for new
-// ones.
+// page's repeats wherever they still hold, which is far quicker than looking for new ones.
 //
 // A change may also have made new repeats, which this misses. So a revised page counts the bytes
-// that have changed since repeats were last looked for, in the source of a first token that's
-// empty.
+// that have changed since repeats were last looked for, in the source of an empty first token.
 import hint
 import ./pages { Buffer, Canvas, page_end, page_start, stride }
 import ./sequences { Gap, Sequence, Token, differences, repeat_end, token_size }
