@@ -1,5 +1,7 @@
 import random
-import ./examples { canvas_of, changed, mutated, noise, original, prose, real_pages, zeros }
+import ./examples {
+  canvas_of, changed, mutated, noise, original, pointers, prose, real_pages, zeros,
+}
 import ./pages { empty_buffer, page_on }
 
 fn padded(bytes: [u8]) -> List<u8> { concat([bytes, [u8(0xBB); stride]]) }
@@ -109,9 +111,7 @@ test "a long run takes a few bytes, even after a short one of the same word" {
   expect_round_trip(page)
 }
 
-test "a page that's revised again and again round-trips, and stays near its fresh size" (
-  seed: u32,
-) {
+test "a page that's revised again and again round-trips" (seed: u32) {
   var rng = random.new(seed)
   var page = if rng.chance(0.3) { try rng.choice(real_pages()) } else { original(edit rng) }
   var earlier = compressed(page) else []
@@ -124,7 +124,17 @@ test "a page that's revised again and again round-trips, and stays near its fres
 
     expect_round_trip(page, earlier)
     earlier = compressed(page, page_size, earlier) else []
-    expect earlier.size <= (compressed(page)?.size else page_size) + 4 * revision.most_changes
+  }
+}
+
+// That isn't so of every page, since one change can make a fresh start find far better repeats.
+test "a usual page stays near its fresh size as its words are rewritten" {
+  var rng = random.new(1), page = each(prose(0), pointers(0), zeros(), copy real_pages()[0])
+  var bytes = try compressed(page)
+  for _ in 0..60 {
+    page.store_le64(8 * rng.below(page_size / 8), rng.next())
+    bytes = try compressed(page, page_size, bytes)
+    expect bytes.size <= (try compressed(page)).size + 4 * revision.most_changes
   }
 }
 
