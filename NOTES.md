@@ -2,7 +2,7 @@
 
 ## Open questions
 - SPEC.md doesn't give a page's size. It's taken to be 4096 bytes, and huge pages are left to the caller to split.
-- "Exact memory use" is taken to mean the bytes that the store has asked the heap for and still holds, with its tables and its unused room. What the system's allocator adds to each block isn't counted.
+- "Exact memory use" is taken to mean the bytes that the store has asked the heap for and still holds, with its tables and its unused room. What the system's allocator adds to each block isn't counted, and nor is the Store value itself, which is about 3.5 KB wherever its owner keeps it.
 
 ## Rules that must always hold
 1. A page reads back as I last wrote it, whatever happens to its twins, and a page that I removed is gone.
@@ -20,5 +20,7 @@
 - Writing a page over itself changes nothing, and is reported as shared.
 - A hidden reference can be shared again, and can take new dependents.
 - Once a reference with n dependents has been kept hidden, it's next reviewed at a removal or a rewrite after n / 2 of them have come or gone.
-- The table of records, at 48 bytes each, keeps its largest size for reuse until the store is empty. Slabs and the other tables shrink as pages go.
+- A reference with several dependents stays hidden unless their patches suggest that a promotion pays. If it's compressed, they have to promise 64 bytes for each patch that would move. A lone dependent is always tried.
+- A page's compressed size can depend on its past. A rewritten page, or a promoted one, keeps the earlier page's repeats until 160 bytes have changed in all, and is then compressed afresh.
+- The table of records, at 32 bytes each, and the table of segments keep their largest size for reuse until the store is empty. The segments and the other tables shrink as pages go.
 - The seed never changes what a page reads back as.
