@@ -237,7 +237,7 @@ test "a page that's edited again and again leaves nothing hidden behind" {
   }
 }
 
-// Checks what the records say of each other, and returns the room that they and their slots take.
+// Checks what the records say of each other, and returns the room that they and their cells take.
 fn Store.audit(self) -> Int {
   var room = 0, stored = 0, users = 0, patches = 0, dependents = 0
   @records.each((id, record) => {

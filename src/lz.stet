@@ -1,5 +1,4 @@
 // Compresses one page by itself, and expands it again. sequences.stet has the format.
-import hint
 import ./lower_bound
 import ./pages { Buffer, Canvas, StoredSize, empty_canvas, page_end, page_size, page_start, stride }
 import ./repeats { Repeats, first_key, unit_count, unit_size, zeros_source }
@@ -45,7 +44,6 @@ pub simd fn compress(
 
 // Takes each repeat that starts after the last one has ended. It returns none if `out` fills up.
 simd fn write_afresh(canvas: Canvas, edit out: Buffer) -> Gap? {
-  hint.no_inline()
   var repeats = Repeats.none_found(), gap = Gap.new(), done = page_start, first_unit = 0
   repeats.find(canvas)
   while first_unit < unit_count {
@@ -113,9 +111,13 @@ pub simd fn expand(compressed: Compressed, edit canvas: Canvas) {
       continue
     }
 
-    hint.cold_path()
     token_at -= token_size
+    if token_at < literals_at { panic("a compressed page ends inside a long sequence") }
     Token { source, literals, length } = token.widened(bytes.load_le32(token_at))
+    if literals_at + literals > token_at or filled + literals + length > page_end {
+      panic("a long sequence is too long")
+    }
+
     canvas[filled..filled + literals].copy_from(bytes[literals_at..literals_at + literals])
     literals_at += literals
     filled += literals

@@ -162,7 +162,7 @@ inline fn run_edges(marks: Marks) -> Marks {
 pub simd fn apply(patch: [u8], size: Size, edit canvas: Canvas) {
   require size + stride <= patch.size
 
-  if size > 0 and patch.load_le16(0) == pairs_header {
+  if size >= header_size and patch.load_le16(0) == pairs_header {
     apply_pairs(patch[header_size..size], edit canvas)
   } else {
     apply_runs(patch, size, edit canvas)
@@ -174,6 +174,7 @@ inline fn apply_pairs(pairs: [u8], edit canvas: Canvas) {
   var offset = -1
   for at in 0..pairs.size - 1 by pair_size {
     offset += Int(pairs[at]) + 1
+    if offset >= page_size { panic("a patch's pairs go past the page") }
     page[offset] = pairs[at + 1]
   }
 }
@@ -189,7 +190,11 @@ inline fn apply_runs(patch: [u8], size: Size, edit canvas: Canvas) {
     if length == 0 {
       long_length = Int(patch.load_le16(at))
       at += 2
-      canvas[..page_end][start..start + long_length].copy_from(patch[at..at + long_length])
+      if start + long_length > page_end or at + long_length > size {
+        panic("a patch's run is too long")
+      }
+
+      canvas[start..start + long_length].copy_from(patch[at..at + long_length])
       at += long_length
       continue
     }
@@ -207,7 +212,7 @@ inline fn apply_runs(patch: [u8], size: Size, edit canvas: Canvas) {
   if at != size { panic("a patch ends inside a run") }
 }
 
-// Counts the bytes that a patch sets and that a page already has.
+// Counts the bytes that a patch sets and that a page already has. It panics as `apply` does.
 pub fn count_made(patch: [u8], page: [u8]) -> Size {
   require page.size == page_size
 
@@ -216,6 +221,7 @@ pub fn count_made(patch: [u8], page: [u8]) -> Size {
     var offset = -1
     for pair in header_size..patch.size - 1 by pair_size {
       offset += Int(patch[pair]) + 1
+      if offset >= page_size { panic("a patch's pairs go past the page") }
       count += Int(page[offset] == patch[pair + 1])
     }
 
@@ -224,13 +230,19 @@ pub fn count_made(patch: [u8], page: [u8]) -> Size {
 
   while at < patch.size {
     header = Int(patch.le16(at) else panic("a patch ends inside a header"))
-    is_long = (header >> 12) == 0
-    length = if is_long { Int(patch.load_le16(at + header_size)) } else { header >> 12 }
-    at += header_size + if is_long { 2 } else { 0 }
-    for step in 0..length {
-      count += Int(page[(header & 0xfff) + step] == patch[at + step])
+    at += header_size
+    offset = header & 0xfff
+    var length = header >> 12
+    if length == 0 {
+      length = patch.le16(at) else panic("a patch ends inside a length")
+      at += 2
     }
 
+    if offset + length > page_size or at + length > patch.size {
+      panic("a patch's run is too long")
+    }
+
+    for step in 0..length { count += Int(page[offset + step] == patch[at + step]) }
     at += length
   }
 

@@ -3,7 +3,6 @@
 //
 // A change may also have made new repeats, which this misses. So a revised page counts the bytes
 // that have changed since repeats were last looked for, in the source of an empty first token.
-import hint
 import ./pages { Buffer, Canvas, page_end, page_start, stride }
 import ./sequences { Gap, Sequence, Token, differences, repeat_end, token_size }
 
@@ -14,13 +13,13 @@ pub const most_changes = 160
 const shortest_piece = 5
 
 // Adds the sequences of the page on a canvas to `out`, given `size` bytes of the earlier one and a
-// stride of any after them. It returns none if too much has changed, or if `out` fills up.
+// stride of any after them. It returns none if too much has changed, or if `out` fills up. As in
+// `lz.expand`, a malformed page can only come from a bug, and it panics.
 pub simd fn write(canvas: Canvas, earlier: [u8], size: Size, edit out: Buffer) -> Gap? {
-  require token_size <= size, size + stride <= earlier.size
+  require size + stride <= earlier.size
 
-  hint.no_inline()
-
-  var literals_at = 0, token_at = size, changes = 0
+  if size < token_size { panic("a compressed page has no token") }
+  var literals_at = 0, token_at: Int = size, changes = 0
   first = Token.of(earlier.load_le32(size - token_size))
   if first.literals == 0 and first.length == 0 {
     (token_at, changes) = (size - token_size, first.source)
@@ -35,6 +34,7 @@ pub simd fn write(canvas: Canvas, earlier: [u8], size: Size, edit out: Buffer) -
     if token_at < literals_at { panic("a compressed page ends too soon") }
     var token = Token.of(earlier.load_le32(token_at))
     if not token.is_long() {
+      if max(token.literals, token.length) > stride { panic("a short sequence is too long") }
       start = at + token.literals
       changes += within(differences(canvas, at, earlier, literals_at), token.literals).count_ones()
       if within(differences(canvas, start, canvas, token.source), token.length) == 0
@@ -54,7 +54,12 @@ pub simd fn write(canvas: Canvas, earlier: [u8], size: Size, edit out: Buffer) -
       }
     } else {
       token_at -= token_size
+      if token_at < literals_at { panic("a compressed page ends inside a long sequence") }
       token = token.widened(earlier.load_le32(token_at))
+      if literals_at + token.literals > token_at or at + token.literals > page_end {
+        panic("a long sequence has too many literals")
+      }
+
       for offset in 0..token.literals by stride {
         different = differences(canvas, at + offset, earlier, literals_at + offset)
         changes += within(different, min(token.literals - offset, stride)).count_ones()
@@ -65,6 +70,7 @@ pub simd fn write(canvas: Canvas, earlier: [u8], size: Size, edit out: Buffer) -
     start = at + token.literals
     literals_at += token.literals
     at = start + token.length
+    if at > page_end or token.source > start { panic("a repeat is outside the page") }
     var piece = start
     while piece < at {
       source = if token.source == 0 { 0 } else { token.source + piece - start }
@@ -86,6 +92,7 @@ pub simd fn write(canvas: Canvas, earlier: [u8], size: Size, edit out: Buffer) -
     }
   }
 
+  if at > page_end { panic("a compressed page is too long") }
   if changes > most_changes { return none }
   Gap.put_first_token(changes, edit out)
   if done == page_end { return gap }
