@@ -201,8 +201,9 @@ inline fn apply_runs(patch: [u8], size: Size, edit canvas: Canvas) {
 
     // One blend beats a call of memcpy.
     var row = [u8(0); 16]
+    (fresh, kept) = (patch[at..at + 16], canvas[start..start + 16])
     for k in 0..16 {
-      row[k] = if u8(k) < u8(length) { patch[at + k] } else { canvas[start + k] }
+      row[k] = if u8(k) < u8(length) { fresh[k] } else { kept[k] }
     }
 
     canvas[start..start + 16].copy_from(row)
