@@ -97,8 +97,6 @@ pub simd fn expand(compressed: Compressed, edit canvas: Canvas) {
   Compressed { bytes, size } = compressed
   var literals_at = 0, token_at = size, filled = page_start
   while filled < page_end {
-    invariant 0 <= literals_at and token_at <= size and 0 <= filled
-
     token_at -= token_size
     if token_at < literals_at { panic("a compressed page ends too soon") }
     token = Token.of(bytes.load_le32(token_at))

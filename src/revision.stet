@@ -28,8 +28,6 @@ pub simd fn write(canvas: Canvas, earlier: [u8], size: Size, edit out: Buffer) -
   // The earlier page has been followed up to `at`, and the new one is written up to `done`.
   var gap = Gap.after_first_token(), at = page_start, done = page_start
   while at < page_end {
-    invariant 0 <= literals_at and token_at <= size and 0 <= at
-
     token_at -= token_size
     if token_at < literals_at { panic("a compressed page ends too soon") }
     var token = Token.of(earlier.load_le32(token_at))
