@@ -21,9 +21,6 @@ pub const page_size = pages.page_size
 // own record. This many pages are 8 TiB.
 pub const max_pages = (1 << 31) - 1
 
-// The bytes of one slot of an index of fingerprints. The tests compare this with the heap.
-const fingerprint_slot_bytes = 8
-
 pub type Address = addresses.Address
 
 pub type Form = shared | patched | compressed | plain
@@ -169,7 +166,7 @@ pub fn Store.memory(self) -> Memory {
     unused: @records.unused_bytes(),
     tables: @records.table_bytes()
       + @by_address.table_bytes()
-      + (@by_digest.capacity() + @by_sample.capacity()) * fingerprint_slot_bytes,
+      + (@by_digest.capacity() + @by_sample.capacity()) * fingerprints.slot_bytes,
   }
 }
 

@@ -12,6 +12,10 @@ pub Fingerprint is IndexKey {
   fn hash(self, _seed: u64) -> u64 { u64(@bits) << 32 }
 }
 
+// The bytes of one slot of an index from fingerprints to records. The tests compare this with the
+// heap.
+pub const slot_bytes = 8
+
 // Each region of a page is sampled by two bytes from each of a few lines. The fewer bytes, the
 // likelier a twin is to have them all, and the further apart, the less likely another page is to.
 pub const sample_count = 4
