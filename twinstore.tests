@@ -1,4 +1,5 @@
 import random
+import ./src/arena
 import ./src/examples { changed, mutated, noise, original, pointers, prose, real_pages, zeros }
 import ./src/hashing
 import ./src/heap
@@ -319,6 +320,53 @@ test "pages read back while their room is given back around them, and the report
   }
 
   expect model.all((key, page) => store.page(key) == page) and store.memory().total() < full / 2
+}
+
+// The room that a store has in segments, whether or not it's in use.
+fn Store.segment_bytes(self) -> Int {
+  memory = @memory()
+  var block_bytes = 0
+  @records.each((_, record) => { block_bytes += arena.header_size + record.block.size })
+  memory.unused + block_bytes
+}
+
+test "rewrites and removals, mixed, empty segments under families of twins" (seed: u32) {
+  set_time_limit(120s)
+  var rng = random.new(seed), store = Store.new(seed), model = Map<Address, List<u8>>()
+  var emptied_by_writes = 0, emptied_by_removals = 0
+
+  // The store fills with pages that mostly don't compress, and then most of those are removed. It
+  // fills again, and then most are rewritten as twins, which take far less room.
+  for step in 0..1600 {
+    is_filling = step % 800 < 300
+    address = at(rng.below(3), rng.below(80))
+    before = store.segment_bytes()
+    if rng.chance(if is_filling { 0.05 } else if step < 800 { 0.7 } else { 0.15 }) {
+      expect store.remove(address) == (model.swap_remove(address) is not none)
+      emptied_by_removals += Int(store.segment_bytes() < before)
+    } else {
+      parent = model.get(at(rng.below(3), rng.below(80)))
+      page = if parent is some(twin) and rng.chance(if is_filling { 0.3 } else { 0.95 }) {
+        if rng.chance(0.9) { mutated(twin, edit rng) } else { copy twin }
+      } else if is_filling {
+        noise(rng.below(1 << 30))
+      } else {
+        original(edit rng)
+      }
+
+      store.write(address, page)
+      model[address] = page
+      emptied_by_writes += Int(store.segment_bytes() < before)
+    }
+
+    expect store.page(address) == model.get(address) and store.size() == model.size
+    if store.segment_bytes() >= before and step % 100 != 99 { continue }
+    _ = store.audit()
+    expect model.all((key, page) => store.page(key) == page)
+    expect store.memory().total() == heap.bytes_held(store)
+  }
+
+  expect emptied_by_writes > 0 and emptied_by_removals > 0
 }
 
 test "several threads can read at once" {
