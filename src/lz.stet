@@ -1,9 +1,17 @@
 // Compresses one page by itself, and expands it again. sequences.stet has the format.
+part proofs/lz
+
 import ./lower_bound
-import ./pages { Buffer, Canvas, StoredSize, empty_canvas, page_end, page_size, page_start, stride }
+import ./pages {
+  Buffer, Canvas, StoredSize, empty_canvas, framed, has_margin, page_end, page_size, page_start,
+  stride,
+}
 import ./repeats { Repeats, first_key, unit_count, unit_size, zeros_source }
 import ./revision
-import ./sequences { Gap, Sequence, Token, differences, repeat_end, token_size }
+import ./sequences {
+  Cursor, Gap, Sequence, Token, differences, gives_rest, is_form_of, is_repeat, repeat_end,
+  token_size,
+}
 
 // One comparison covers the unit before a key, and this many bytes from the key on.
 const reach = stride - unit_size
@@ -12,7 +20,11 @@ const reach = stride - unit_size
 const equal_before: [u8; 16] = [4, 3, 2, 2, 1, 1, 1, 1, 0, 0, 0, 0, 0, 0, 0, 0]
 
 // What `compress` wrote. The bytes go on for at least a stride after `size`, and those can be any.
-pub data Compressed { bytes: [u8], size: StoredSize } where size + stride <= bytes.size
+// `page` is what it was made from.
+pub data Compressed { bytes: [u8], size: StoredSize, page: ProofOnly<List<u8>> = proof_only([]) }
+  where size + stride <= bytes.size
+
+pub spec fn Compressed.is_right(self) -> Bool { is_form_of(@bytes[..@size], @page) }
 
 // Compresses a page into `out`, and returns the size. It returns none if that would be more than
 // `limit`, and the smaller the limit, the sooner it finds out. It's quicker still if it's given a
@@ -24,13 +36,15 @@ pub simd fn compress(
   earlier: Compressed? = none,
 ) -> StoredSize? {
   require page.size == page_size, limit <= page_size
-  claim if result is some(size) { size <= limit }
+  proved require if earlier is some(model) { model.is_right() }
+  claim if result is some(size) { size <= limit and is_form_of(out[..size], page) }
 
   if lower_bound.exceeds(page, limit) { return none }
   var canvas = empty_canvas()
   canvas[page_start..page_end].copy_from(page)
+  prove canvas == framed(page) and has_margin(canvas)
   revised = if earlier is some(model) {
-    revision.write(canvas, model.bytes, model.size, edit out)
+    revision.write(canvas, model.bytes, model.size, model.page, edit out)
   } else {
     none
   }
@@ -38,19 +52,31 @@ pub simd fn compress(
   gap = revised else try write_afresh(canvas, edit out)
   size = gap.size_outside()
   if size > limit { return none }
-  gap.close(edit out)
+  gap.close(edit out, proof_only(canvas))
+  prove is_form_of(out[..size], page) by { unfold is_form_of(out[..size], page) }
   size
 }
 
 // Takes each repeat that starts after the last one has ended. It returns none if `out` fills up.
 simd fn write_afresh(canvas: Canvas, edit out: Buffer) -> Gap? {
+  proved require has_margin(canvas)
+  claim if result is some(gap) { gap.gives(out, canvas, page_end) and gap.reserved() == 0 }
+
   var repeats = Repeats.none_found(), gap = Gap.new(), done = page_start, first_unit = 0
   repeats.find(canvas)
   while first_unit < unit_count {
+    invariant gap.gives(out, canvas, done) and gap.reserved() == 0
+    invariant 0 <= first_unit and page_start <= done <= min(page_end, key_of(first_unit))
+
     // This has a bit for each of up to 64 units, and loses those that a repeat covers.
     var found = repeats.found.load_le64(first_unit >> 3) >> (first_unit & 7)
+    proof loaded_found(repeats, first_unit)
     while found != 0 {
+      invariant gap.gives(out, canvas, done) and gap.reserved() == 0
+      invariant page_start <= done <= page_end and are_left(repeats, found, first_unit, done)
+
       skipped = found.trailing_zeros()
+      proof first_left(repeats, found, first_unit, done)
       key = first_key + unit_size * (first_unit + skipped)
       source = Int(repeats.sources[first_unit + skipped])
       different = differences(canvas, key - unit_size, canvas, source - unit_size)
@@ -63,9 +89,11 @@ simd fn write_afresh(canvas: Canvas, edit out: Buffer) -> Gap? {
         length: key + ahead - start,
       }
 
+      proof matched(canvas, key, source, different, start)
       if ahead < reach and sequence.literals <= stride and key + ahead <= page_end {
         gap = try gap.put_short(canvas, sequence, edit out)
         done = key + ahead
+        proof left_after_short(repeats, found, first_unit, skipped, units_in(ahead), done)
         found &= (u64.max_value() <<% skipped) <<% units_in(ahead)
         continue
       }
@@ -73,8 +101,10 @@ simd fn write_afresh(canvas: Canvas, edit out: Buffer) -> Gap? {
       if source == zeros_source { sequence.source = 0 }
       done = repeat_end(canvas, key, if source == zeros_source { 0 } else { source }, page_end)
       sequence.length = done - start
+      proof joined(canvas, key, source, start, done)
       gap = try gap.put(canvas, sequence, edit out)
       covered = skipped + units_in(done - key)
+      proof left_after_long(repeats, found, first_unit, covered, done)
       found = if covered < 64 { found & (u64.max_value() <<% covered) } else { 0 }
     }
 
@@ -94,9 +124,31 @@ inline fn units_in(size: Int) -> Int { (size + unit_size - 1) >> 2 }
 // Restores a page. Compressed ones never leave the store, so a malformed one can only come from a
 // bug, and it panics.
 pub simd fn expand(compressed: Compressed, edit canvas: Canvas) {
-  Compressed { bytes, size } = compressed
+  proved require compressed.is_right() and has_margin(canvas)
+  claim canvas[page_start..page_end] == compressed.page and has_margin(canvas)
+
+  Compressed { bytes, size, .. } = compressed
   var literals_at = 0, token_at = size, filled = page_start
+  spec model = framed(compressed.page)
+  prove compressed.page.size == page_size
+      and gives_rest(bytes[..size], Cursor { literal: 0, token: size, at: page_start }, model) by {
+    unfold is_form_of(bytes[..size], compressed.page)
+  }
+
   while filled < page_end {
+    invariant gives_rest(
+      bytes[..size],
+      Cursor { literal: literals_at, token: token_at, at: filled },
+      model,
+    )
+    invariant page_start <= filled <= page_end and agree(canvas, model, filled)
+
+    proof sequences.read_token(
+      bytes,
+      size,
+      Cursor { literal: literals_at, token: token_at, at: filled },
+      model,
+    )
     token_at -= token_size
     if token_at < literals_at { panic("a compressed page ends too soon") }
     token = Token.of(bytes.load_le32(token_at))
@@ -104,7 +156,10 @@ pub simd fn expand(compressed: Compressed, edit canvas: Canvas) {
       canvas[filled..filled + stride].copy_from(bytes[literals_at..literals_at + stride])
       literals_at += token.literals
       filled += token.literals
+      prove agree(canvas, model, filled)
+      spec before = canvas
       canvas.copy32(token.source, filled)
+      proof repeated_short(before, canvas, model, filled, token.source, token.length)
       filled += token.length
       continue
     }
@@ -119,12 +174,21 @@ pub simd fn expand(compressed: Compressed, edit canvas: Canvas) {
     canvas[filled..filled + literals].copy_from(bytes[literals_at..literals_at + literals])
     literals_at += literals
     filled += literals
-    put_long_repeat(source, filled, length, edit canvas)
+    put_long_repeat(source, filled, length, edit canvas, proof_only(model))
     filled += length
   }
 }
 
-inline fn put_long_repeat(source: Int, start: Int, length: Int, edit canvas: Canvas) {
+inline fn put_long_repeat(
+  source: Int,
+  start: Int,
+  length: Int,
+  edit canvas: Canvas,
+  model: ProofOnly<List<u8>>,
+) {
+  proved require agree(canvas, model, start) and is_repeat(model, start, source, length)
+  claim agree(canvas, model, start + length)
+
   if source == 0 {
     canvas[start..start + length].fill(0)
     return
@@ -135,8 +199,12 @@ inline fn put_long_repeat(source: Int, start: Int, length: Int, edit canvas: Can
   // Each pass doubles the stretch that the next one can copy.
   var at = start
   while at < start + length {
+    invariant start <= at <= start + length and agree(canvas, model, at)
+    invariant sequences.repeats(model, at, source, start + length - at)
+
     count = min(at - source, start + length - at)
     canvas.copy_items(source, at, count)
+    proof doubled(model, at, source, start + length, count)
     at += count
   }
 }

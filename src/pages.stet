@@ -26,3 +26,12 @@ pub const canvas_size = page_end + 3 * stride
 pub fn empty_canvas() -> Canvas { [0; canvas_size] }
 
 pub inline fn page_on(canvas: Canvas) -> [u8] { canvas[page_start..page_end] }
+
+// What a new canvas holds once a page is put on it.
+pub spec fn framed(page: [u8]) -> [u8] {
+  repeated_byte(0, page_start) + page + repeated_byte(0, canvas_size - page_end)
+}
+
+pub spec fn has_margin(canvas: [u8]) -> Bool {
+  canvas.size == canvas_size and every at in 0..page_start { canvas[at] == 0 }
+}

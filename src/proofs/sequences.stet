@@ -1,0 +1,207 @@
+// Shows that sequences read back as they were written.
+part of sequences
+
+pub proof fn clear_below_first(bits: u32) {
+  claim bits.trailing_zeros() <= 32 and (bits.trailing_zeros() == 32) == (bits == 0) by bits
+  claim every k in 0..32 { k >= bits.trailing_zeros() or not has_bit(bits, k) } by bits
+}
+
+// Either side of a cut in a repeat is one too.
+proof fn part_of_repeat(canvas: Canvas, start: Int, source: Int, length: Int, cut: Int) {
+  require is_repeat(canvas, start, source, length), 0 <= cut < length
+  claim is_repeat(canvas, start, source, cut)
+  claim is_repeat(canvas, start + cut, if source == 0 { 0 } else { source + cut }, length - cut)
+}
+
+// Tokens.
+
+proof fn short_bits(source: Int, literals: Int, length: Int) {
+  require 0 <= source < 4096, 0 <= literals < 64, 0 <= length < 64
+  claim (source | (literals << 12) | (length << 18))
+    == source + 4096 * literals + 4096 * 64 * length by bits
+}
+
+proof fn long_bits(literals: Int, length: Int) {
+  require 0 <= literals < 4096, 0 <= length < 4096
+  claim (literals | (length << 12)) == literals + 4096 * length by bits
+}
+
+proof fn fields(word: u32, bits: Int) {
+  require bits == word % (1 << 24)
+  claim (word & 0xfff) == bits % 4096 and ((word >> 12) & 0xfff) == bits / 4096 by bits
+  claim ((word >> 12) & 63) == bits / 4096 % 64
+    and ((word >> 18) & 63) == bits / (4096 * 64) by bits
+}
+
+// What a reader finds at a cursor, in the first `size` of some bytes.
+pub proof fn read_token(bytes: [u8], size: Int, from: Cursor, canvas: [u8]) {
+  require 0 <= size,
+    size + stride <= bytes.size,
+    from.at != page_end,
+    gives_rest(bytes[..size], from, canvas)
+
+  spec step = step_at(bytes[..size], from.token)
+  claim is_right_at(bytes[..size], from, canvas)
+  claim gives_rest(bytes[..size], next_cursor(bytes[..size], from), canvas)
+  spec first = Token.of(bytes.load_le32(from.token - token_size))
+  claim first.is_long() == (step.size > token_size)
+  spec token = if step.size > token_size {
+    first.widened(bytes.load_le32(from.token - 2 * token_size))
+  } else {
+    first
+  }
+
+  claim token.source == step.source
+    and token.literals == step.literals
+    and token.length == step.length
+
+  prove is_right_at(bytes[..size], from, canvas)
+  fields(bytes.load_le32(from.token - token_size), bits_before(bytes[..size], from.token))
+  if step.size > token_size {
+    fields(
+      bytes.load_le32(from.token - 2 * token_size),
+      bits_before(bytes[..size], from.token - token_size),
+    )
+  }
+
+  unfold step_at(bytes[..size], from.token)
+}
+
+// A sequence is still right if its literals stay and its tokens move `shift` bytes down.
+proof fn moved_sequence(before: [u8], bytes: [u8], from: Cursor, shift: Int, canvas: [u8]) {
+  spec next = next_cursor(before, from)
+
+  require is_right_at(before, from, canvas)
+  require next.literal <= next.token - shift, from.token - shift <= bytes.size
+  require every at in from.literal..next.literal { bytes[at] == before[at] }
+  require every at in next.token..from.token { bytes[at - shift] == before[at] }
+
+  claim step_at(bytes, from.token - shift) == step_at(before, from.token)
+  claim is_right_at(bytes, Cursor { ..from, token: from.token - shift }, canvas)
+
+  end = from.token
+  prove bytes[end - 1 - shift] == before[end - 1]
+    and bytes[end - 2 - shift] == before[end - 2]
+    and bytes[end - 3 - shift] == before[end - 3]
+  prove bits_before(bytes, end - shift) == bits_before(before, end)
+  if next.token < end - token_size {
+    prove bytes[end - 4 - shift] == before[end - 4]
+      and bytes[end - 5 - shift] == before[end - 5]
+      and bytes[end - 6 - shift] == before[end - 6]
+    prove bits_before(bytes, end - shift - token_size) == bits_before(before, end - token_size)
+  }
+
+  prove step_at(bytes, end - shift) == step_at(before, end) by {
+    unfold step_at(bytes, end - shift)
+    unfold step_at(before, end)
+  }
+}
+
+// Writing.
+
+// Whether the sequences between two cursors are right.
+spec fn leads(out: [u8], from: Cursor, to: Cursor, canvas: [u8]) -> Bool {
+  decreases from.token
+  claim if result {
+    from.literal <= to.literal and to.token <= from.token and from.at <= to.at
+  }
+
+  from == to or (is_right_at(out, from, canvas) and leads(out, next_cursor(out, from), to, canvas))
+}
+
+// What's been written is still right after a change to the gap, or to what's above `from`.
+proof fn kept(before: Buffer, out: Buffer, from: Cursor, to: Cursor, canvas: Canvas) {
+  require leads(before, from, to, canvas), 0 <= to.literal <= to.token, from.token <= buffer_size
+  require every at in 0..to.literal { out[at] == before[at] }
+  require every at in to.token..from.token { out[at] == before[at] }
+  decreases from.token
+  claim leads(out, from, to, canvas)
+
+  if from != to {
+    prove leads(before, next_cursor(before, from), to, canvas)
+    moved_sequence(before, out, from, 0, canvas)
+    kept(before, out, next_cursor(before, from), to, canvas)
+  }
+}
+
+proof fn led_further(out: Buffer, from: Cursor, to: Cursor, canvas: Canvas) {
+  require leads(out, from, to, canvas), is_right_at(out, to, canvas)
+  decreases from.token
+  claim leads(out, from, next_cursor(out, to), canvas)
+
+  if from != to {
+    led_further(out, next_cursor(out, from), to, canvas)
+  } else {
+    prove leads(out, next_cursor(out, to), next_cursor(out, to), canvas)
+  }
+}
+
+proof fn added_sequence(gap: Gap, before: Buffer, out: Buffer, canvas: Canvas, sequence: Sequence) {
+  spec step = step_at(out, gap.end)
+
+  require gap.gives(before, canvas, sequence.start), sequence.is_on(canvas)
+  require step.source == sequence.source,
+    step.literals == sequence.literals,
+    step.length == sequence.length
+  require step.size > token_size or max(step.literals, step.length) <= stride
+  require gap.start + step.literals + step.size <= gap.end
+  require every at in 0..buffer_size { gap.start <= at < gap.end or out[at] == before[at] }
+  require every k in 0..step.literals { canvas[sequence.start + k] == out[gap.start + k] }
+
+  claim leads(
+    out,
+    Cursor { literal: 0, token: gap.first_end, at: page_start },
+    Cursor { literal: gap.start + step.literals, token: gap.end - step.size, at: sequence.end() },
+    canvas,
+  )
+
+  from = Cursor { literal: 0, token: gap.first_end, at: page_start }
+  to = Cursor { literal: gap.start, token: gap.end, at: sequence.start }
+  kept(before, out, from, to, canvas)
+  led_further(out, from, to, canvas)
+}
+
+proof fn added_first(before: Buffer, out: Buffer, to: Cursor, canvas: Canvas) {
+  spec second = Cursor { literal: 0, token: buffer_size - token_size, at: page_start }
+
+  require leads(before, second, to, canvas),
+    to.literal <= to.token,
+    bits_before(out, buffer_size) < 4096
+  require every at in 0..buffer_size - token_size { out[at] == before[at] }
+
+  claim leads(out, Cursor { ..second, token: buffer_size }, to, canvas)
+
+  kept(before, out, second, to, canvas)
+  prove step_at(out, buffer_size) == Step {
+    source: bits_before(out, buffer_size),
+    literals: 0,
+    length: 0,
+    size: token_size,
+  } by {
+    unfold step_at(out, buffer_size)
+  }
+
+  prove is_right_at(out, Cursor { ..second, token: buffer_size }, canvas)
+  prove next_cursor(out, Cursor { ..second, token: buffer_size }) == second
+}
+
+proof fn closed(before: Buffer, bytes: [u8], from: Cursor, to: Cursor, canvas: Canvas) {
+  spec shift = to.token - to.literal
+
+  require leads(before, from, to, canvas), to.at == page_end, 0 <= shift
+  require 0 <= from.literal, from.token <= buffer_size, bytes.size == buffer_size - shift
+  require every at in 0..to.literal { bytes[at] == before[at] }
+  require every at in to.token..buffer_size { bytes[at - shift] == before[at] }
+  decreases from.token
+
+  claim gives_rest(bytes, Cursor { ..from, token: from.token - shift }, canvas)
+
+  if from.at != page_end {
+    next = next_cursor(before, from)
+    prove leads(before, next, to, canvas)
+    moved_sequence(before, bytes, from, shift, canvas)
+    closed(before, bytes, next, to, canvas)
+    prove next_cursor(bytes, Cursor { ..from, token: from.token - shift })
+      == Cursor { ..next, token: next.token - shift }
+  }
+}
