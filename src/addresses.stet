@@ -1,7 +1,7 @@
 // The names that callers give to pages, and the record that each has.
 import ./hashing
 import ./index { Index, IndexKey }
-import ./records { Handle }
+import ./records { Handle, RecordId }
 
 // A page's place: which virtual machine it belongs to, and its page frame number there.
 pub data Address { machine: u32, frame: u64 }
@@ -34,10 +34,32 @@ type Group = [Handle; frames_per_group]
 
 const empty_group: Group = [Handle.blank(); frames_per_group]
 
-pub type Addresses { groups: Index<GroupKey, Group>, pub readonly size: Size }
+spec fn id_in(group: Group, address: Address) -> RecordId? {
+  if group[address.place()].is_blank() { none } else { group[address.place()].id }
+}
+
+// `ids` has the record of each address, for proofs.
+pub type Addresses {
+  groups: Index<GroupKey, Group>,
+  pub readonly size: Size,
+  pub readonly ids: ProofOnly<SpecMap<Address, RecordId>>,
+}
+  claim @size == @ids.size() and @groups.is_map()
+  claim every address: Address, group: Group {
+    if @groups.has(address.key(), group) { id_in(group, address) == @ids.get(address) }
+  }
+  claim every address, _ in @ids {
+    any group: Group { @groups.has(address.key(), group) }
+  }
 
 pub fn Addresses.new(seed: u64) -> Addresses {
-  Addresses { groups: Index.new(seed, blank_key, empty_group), size: 0 }
+  claim result.ids.is_empty()
+
+  Addresses {
+    groups: Index.new(seed, blank_key, empty_group),
+    size: 0,
+    ids: proof_only(SpecMap<Address, RecordId>()),
+  }
 }
 
 pub fn Addresses.table_bytes(self) -> Int { @groups.capacity() * slot_bytes }
@@ -45,6 +67,8 @@ pub fn Addresses.table_bytes(self) -> Int { @groups.capacity() * slot_bytes }
 pub inline fn Addresses.prefetch(self, address: Address) { @groups.prefetch(address.key()) }
 
 pub inline fn Addresses.get(self, address: Address) -> Handle? {
+  claim result?.id == @ids.get(address)
+
   handle = (try @groups.get(address.key()))[address.place()]
   if handle.is_blank() { none } else { handle }
 }
@@ -52,24 +76,36 @@ pub inline fn Addresses.get(self, address: Address) -> Handle? {
 // Gives an address a handle, in place of any that it had.
 pub fn Addresses.put(edit self, address: Address, handle: Handle) {
   require not handle.is_blank()
+  claim identical(@ids, (old @ids).with_entry(address, handle.id))
 
-  if edit @groups.get(address.key()) is some(group) {
-    if replace(edit group[address.place()], handle).is_blank() { @size += 1 }
-    return
-  }
-
-  var group = empty_group
-  group[address.place()] = handle
-  @groups.add(address.key(), group)
-  @size += 1
+  var group = @groups.get(address.key()) else empty_group
+  if replace(edit group[address.place()], handle).is_blank() { @size += 1 }
+  @groups.put(address.key(), group)
+  @ids = proof_only(@ids.with_entry(address, handle.id))
 }
 
 // Removes an address, and returns the handle that it had.
 pub fn Addresses.remove(edit self, address: Address) -> Handle? {
-  edit group = try @groups.get(address.key())
+  claim result?.id == (old @ids).get(address)
+  claim identical(@ids, if result is none { old @ids } else { (old @ids).without(address) })
+
+  var group = try @groups.get(address.key())
   handle = replace(edit group[address.place()], Handle.blank())
   if handle.is_blank() { return none }
-  if group.all(other => other.is_blank()) { @groups.remove(address.key(), _ => true) }
+  if group.all(other => other.is_blank()) {
+    prove every other, _ in @ids { other == address or other.key() != address.key() } by {
+      if other.key() == address.key() {
+        prove other.place() != address.place() or other == address
+        prove group[other.place()].is_blank()
+      }
+    }
+
+    @groups.remove(address.key(), _ => true)
+  } else {
+    @groups.put(address.key(), group)
+  }
+
   @size -= 1
+  @ids = proof_only(@ids.without(address))
   handle
 }

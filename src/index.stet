@@ -2,6 +2,8 @@
 // shrinks, and it knows how much memory it holds. It probes linearly, and closes the gap after a
 // removal, so there are no tombstones.
 
+part proofs/index
+
 pub trait IndexKey {
   // Only the high bits choose a slot, so those have to be well mixed.
   hash(self, seed: u64) -> u64
@@ -18,9 +20,24 @@ pub type Index<K: IndexKey + Plain + Equal, V: Plain> {
   seed: u64,
   blank: Slot<K, V>,
 }
+  claim is_table(@slots, @blank.key, @seed)
+  claim @size == used_count(@slots, @blank.key) and 4 * @size <= 3 * @slots.size
+
+pub spec fn Index.has(self, key: K, value: V) -> Bool {
+  key != @blank.key and has_slot(@slots, Slot { key, value })
+}
+
+// Whether no key has two values.
+pub spec fn Index.is_map(self) -> Bool {
+  every key: K, first: V, second: V {
+    if @has(key, first) and @has(key, second) { identical(first, second) }
+  }
+}
 
 // The blank key can never be added.
 pub fn Index.new(seed: u64, blank_key: K, blank_value: V) -> Index<K, V> {
+  claim every key: K, value: V { not result.has(key, value) }
+
   Index { slots: [], size: 0, seed, blank: Slot { key: blank_key, value: blank_value } }
 }
 
@@ -29,83 +46,216 @@ pub fn Index.capacity(self) -> Size { @slots.size }
 
 // Starts to load the first few slots that a key's probe will visit.
 pub inline fn Index.prefetch(self, key: K) {
-  home = @home(key)
+  home = home_of(key, @seed, @slots.size)
   for step in 0..3 { @slots.prefetch(home + step) }
 }
 
-pub inline fn Index.get(self, key: K) -> edit V? { @find(key, _ => true) }
+pub inline fn Index.get(self, key: K) -> V? { @find(key, _ => true) }
 
 // Returns one of the key's values that passes a test.
-pub inline fn Index.find(self, key: K, accepts: fn(V) -> Bool) -> edit V? {
+pub inline fn Index.find(self, key: K, accepts: fn(V) -> Bool) -> V? {
+  claim if result is some(value) {
+    @has(key, value) and accepts(value)
+  } else {
+    every value: V { not (@has(key, value) and accepts(value)) }
+  }
+
   @slots[try @position(key, accepts)].value
 }
 
-// Adds a value, beside any that the key already has.
+// Adds a value, beside any others that the key already has.
 pub fn Index.add(edit self, key: K, value: V) {
   require key != @blank.key
+  proved require not @has(key, value)
+  claim every k: K, v: V {
+    @has(k, v) == ((old self).has(k, v) or (k == key and identical(v, value)))
+  }
 
   if 4 * (@size + 1) > 3 * @slots.size { @resize(@size + 1) }
-  @place(Slot { key, value })
+  place(edit @slots, @blank.key, @seed, Slot { key, value })
   @size += 1
 }
 
 // Replaces the key's value, or adds the key.
 pub fn Index.put(edit self, key: K, value: V) {
-  if @position(key, _ => true) is some(at) { @slots[at].value = value } else { @add(key, value) }
-}
-
-// Removes one of the key's values that passes a test, if there is one.
-pub fn Index.remove(edit self, key: K, accepts: fn(V) -> Bool) {
-  var gap = @position(key, accepts) else return
-  var at = @after(gap)
-  while @slots[at].key != @blank.key {
-    // An entry can move back into the gap unless that would put it before its home.
-    if @distance(@home(@slots[at].key), at) >= @distance(gap, at) {
-      @slots[gap] = @slots[at]
-      gap = at
-    }
-
-    at = @after(at)
+  proved require @is_map()
+  claim every k: K, v: V {
+    @has(k, v) == if k == key { identical(v, value) } else { (old self).has(k, v) }
   }
 
-  @slots[gap] = @blank
+  at = @position(key, _ => true) else return @add(key, value)
+  spec before = @slots
+  prove every other in 0..@slots.size { other == at or @slots[other].key != key } by {
+    prove @has(key, @slots[at].value)
+    prove if @slots[other].key == key { @has(key, @slots[other].value) }
+    unfold is_table(@slots, @blank.key, @seed)
+  }
+
+  @slots[at].value = value
+  proof replaced(before, @slots, @blank.key, @seed, at)
+}
+
+// Removes the key's value that passes a test, if there is one.
+pub fn Index.remove(edit self, key: K, accepts: fn(V) -> Bool) {
+  proved require every first: V, second: V {
+    if @has(key, first) and @has(key, second) and accepts(first) and accepts(second) {
+      identical(first, second)
+    }
+  }
+
+  claim every k: K, v: V {
+    @has(k, v) == ((old self).has(k, v) and not (k == key and accepts(v)))
+  }
+
+  at = @position(key, accepts) else return
+  prove @has(key, @slots[at].value)
+  close_gap(edit @slots, @blank, @seed, at)
   @size -= 1
   if 8 * @size < @slots.size { @resize(@size) }
 }
 
 inline fn Index.position(self, key: K, accepts: fn(V) -> Bool) -> Int? {
-  if @size == 0 { return none }
-  var at = @home(key)
-  while @slots[at].key != @blank.key {
-    if @slots[at].key == key and accepts(@slots[at].value) { return at }
-    at = @after(at)
+  claim if result is some(at) {
+    0 <= at < @slots.size
+      and @slots[at].key == key
+      and key != @blank.key
+      and accepts(@slots[at].value)
+  } else {
+    every slot in @slots {
+      slot.key == @blank.key or slot.key != key or not accepts(slot.value)
+    }
   }
 
-  none
-}
+  if @size == 0 { return none }
+  var at = home_of(key, @seed, @slots.size)
+  spec home = at
+  while @slots[at].key != @blank.key {
+    invariant 0 <= at < @slots.size
+    invariant every passed in 0..@slots.size {
+      not is_between(home, passed, at)
+        or @slots[passed].key != key
+        or not accepts(@slots[passed].value)
+    }
 
-fn Index.place(edit self, slot: Slot<K, V>) {
-  var at = @home(slot.key)
-  while @slots[at].key != @blank.key { at = @after(at) }
-  @slots[at] = slot
+    if @slots[at].key == key and accepts(@slots[at].value) { return at }
+    at = after(at, @slots.size)
+  }
+
+  proof probe_ended(@slots, @blank.key, @seed, key, at)
+  none
 }
 
 // Moves to a table that `count` entries fill half of.
 fn Index.resize(edit self, count: Int) {
+  proved require @size <= count
+  claim 2 * count <= @slots.size
+  claim every k: K, v: V { @has(k, v) == (old self).has(k, v) }
+
   capacity = if count == 0 { 0 } else { max(count * 2, smallest_capacity) }
   previous = replace(edit @slots, List.filled(capacity, @blank))
-  for slot in previous {
-    if slot.key != @blank.key { @place(slot) }
+  prove is_table(@slots, @blank.key, @seed) by { unfold is_table(@slots, @blank.key, @seed) }
+  for at, slot in previous {
+    invariant is_table(@slots, @blank.key, @seed) and @slots.size == capacity
+    invariant used_count(@slots, @blank.key) == used_count(previous[..at], @blank.key)
+    invariant every entry: Slot<K, V> {
+      entry.key == @blank.key
+        or has_slot(@slots, entry) == any done in 0..at { identical(previous[done], entry) }
+    }
+
+    if slot.key == @blank.key { continue }
+    prove every done in 0..at { not identical(previous[done], slot) } by {
+      unfold is_table(previous, @blank.key, @seed)
+    }
+
+    place(edit @slots, @blank.key, @seed, slot)
   }
 }
 
-inline fn Index.home(self, key: K) -> Int { Int(key.hash(@seed).mul_high(u64(@slots.size))) }
+fn place<K: IndexKey + Plain + Equal, V: Plain>(
+  edit slots: [Slot<K, V>],
+  blank: K,
+  seed: u64,
+  slot: Slot<K, V>,
+) {
+  proved require is_table(slots, blank, seed) and slot.key != blank and not has_slot(slots, slot)
+  claim is_table(slots, blank, seed)
+    and used_count(slots, blank) == used_count(old slots, blank) + 1
+  claim every entry: Slot<K, V> {
+    entry.key == blank
+      or has_slot(slots, entry) == (has_slot(old slots, entry) or identical(entry, slot))
+  }
 
-fn Index.after(self, at: Int) -> Int {
-  if at + 1 == @slots.size { 0 } else { at + 1 }
+  var at = home_of(slot.key, seed, slots.size)
+  spec home = at
+  while slots[at].key != blank {
+    invariant 0 <= at
+    invariant every passed in 0..slots.size {
+      not is_between(home, passed, at) or slots[passed].key != blank
+    }
+
+    at = after(at, slots.size)
+  }
+
+  slots[at] = slot
+  proof placed(old slots, slots, blank, seed, at)
+}
+
+// Vacates a slot, and moves back the entries that a probe would otherwise no longer reach.
+fn close_gap<K: IndexKey + Plain + Equal, V: Plain>(
+  edit slots: [Slot<K, V>],
+  blank: Slot<K, V>,
+  seed: u64,
+  first: Int,
+) {
+  proved require is_table(slots, blank.key, seed) and used_count(slots, blank.key) < slots.size
+  proved require 0 <= first < slots.size and slots[first].key != blank.key
+  claim is_table(slots, blank.key, seed)
+  claim used_count(slots, blank.key) == used_count(old slots, blank.key) - 1
+  claim every entry: Slot<K, V> {
+    entry.key == blank.key
+      or has_slot(slots, entry)
+        == (has_slot(old slots, entry) and not identical(entry, (old slots)[first]))
+  }
+
+  spec vacant = slots.find_where(slot => slot.key == blank.key) else 0
+  var gap = first, at = after(gap, slots.size)
+  prove is_closing(old slots, slots, blank.key, seed, first, gap, at) by {
+    unfold is_table(slots, blank.key, seed)
+  }
+
+  while slots[at].key != blank.key {
+    invariant is_closing(old slots, slots, blank.key, seed, first, gap, at)
+    invariant slots[vacant].key == blank.key and not is_between(gap, vacant, at)
+    invariant used_count(slots, blank.key) == used_count(old slots, blank.key)
+
+    // An entry can move back into the gap unless that would put it before its home.
+    home = home_of(slots[at].key, seed, slots.size)
+    if distance(home, at, slots.size) >= distance(gap, at, slots.size) {
+      spec before = slots
+      slots[gap] = slots[at]
+      proof moved_back(old slots, before, slots, blank.key, seed, first, gap, at)
+      gap = at
+    }
+
+    at = after(at, slots.size)
+  }
+
+  spec before = slots
+  slots[gap] = blank
+  proof closed(old slots, before, slots, blank.key, seed, first, gap, at)
+}
+
+inline fn home_of<K: IndexKey>(key: K, seed: u64, capacity: Size) -> Int {
+  claim 0 <= result and (result < capacity or capacity == 0)
+
+  Int(key.hash(seed).mul_high(u64(capacity)))
+}
+
+fn after(at: Int, capacity: Size) -> Int {
+  if at + 1 == capacity { 0 } else { at + 1 }
 }
 
 // How many steps a probe takes to get from one slot to another.
-fn Index.distance(self, from: Int, to: Int) -> Int {
-  if from <= to { to - from } else { to + @slots.size - from }
+fn distance(from: Int, to: Int, capacity: Size) -> Int {
+  if from <= to { to - from } else { to + capacity - from }
 }
