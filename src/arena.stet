@@ -2,88 +2,94 @@
 //
 // A freed cell becomes a hole, which a later string fills. Once holes take too much room, the
 // segment with the most of them is emptied into the others, and given back.
-import ./exact_list { ExactList }
+part proofs/arena
+
+import ./holes { Holes, are_marked, differ_only_at, unaffected, hole_mark, mark_of }
 import ./pages { page_size, stride }
+import ./segments {
+  Cells, Place, Segments, bytes_per_hole_byte, granule, has_cell, place_of, segment_of,
+  smallest_segment, start_of,
+}
 
 pub const largest_block = page_size + 16
 
-// A cell starts with its string's size in 16 bits and its owner in 32, and is whole granules long.
+// A cell starts with its string's size in 16 bits and its owner in 32.
 pub const header_size = 6
-const granule = 16
-const most_granules = (header_size + largest_block + granule - 1) / granule
-
-// A hole has this plus its granules where a size would be, and then the next hole of its size, in
-// 48 bits. Its second word is the previous one, unless it's the first.
-const hole_mark = 0x8000
-
-// A few large segments keep their table in the processor's cache. A small store gets small ones.
-const smallest_segment = 32 * 1024
-const largest_segment = granule << 16
-
-// Holes may take one byte for every this many that are in use, and a small segment besides.
-const bytes_per_hole_byte = 8
-
-// How many segments are compared before one is emptied, if there are that many.
-const segments_to_compare = 1024
-
-// The bytes that a Segment and its number take in a list. The tests compare these with the heap.
-const segment_entry_bytes = 32
-const segment_number_bytes = 4
 
 // Where a byte string is. `cell` counts granules from the start of the segment.
 pub data Block { segment: u32, cell: u16, size: u16 } where 1 <= size <= largest_block
 
-// A segment's number, and then a cell's in the low 16 bits.
-type Place = Int where 0 <= it < 1 << 48
+// A block that's now somewhere else.
+pub data Move { owner: u32, block: Block }
 
-const nowhere: Place = (1 << 48) - 1
-
-// Its cells and holes come one after another, up to `filled`. A vacant one has no bytes.
-type Segment { bytes: List<u8> = [], filled: u32 = 0, hole_bytes: u32 = 0 }
-
-// Each block has an owner, which is a number that tells the caller whose block has moved.
+// Each block has an owner, which is a number that tells the caller whose block has moved. For
+// proofs, it keeps each owner's block and the bytes that were put there.
 pub type Arena {
-  segments: ExactList<Segment>,
-  vacant: ExactList<u32>,
-  open: u32?,  // The segment that takes new cells when there's no hole for them.
-  last_compared: Size,
-  first_hole: [Place; most_granules + 1],  // By their granules.
-  hole_bytes: Int,
-  pub readonly cell_bytes: Int,   // The sum of the blocks' footprints.
-  pub readonly block_bytes: Int,  // The sum of their sizes and headers.
-  pub readonly segment_bytes: Int,
+  segments: Segments,
+  holes: Holes,
+  pub readonly cell_bytes: Int,
+  pub readonly block_bytes: Int,
+  pub readonly blocks: ProofOnly<SpecMap<u32, Block>>,
+  pub readonly contents: ProofOnly<SpecMap<u32, List<u8>>>,
 }
+  claim every owner: u32 {
+    @blocks.get(owner) is some(block) and @contents.get(owner)?.size == block.size
+      or (not @blocks.has(owner) and not @contents.has(owner))
+  }
+  claim @holes.fit(@segments.cells) and are_held(@holes, @segments.cells, @blocks, @contents)
+  claim @cell_bytes == @contents.entry_list().sum(entry => room_for(entry.value.size))
+  claim @block_bytes == @contents.entry_list().sum(entry => header_size + entry.value.size)
 
 // The room that a block takes.
-pub fn footprint(size: Int) -> Int { (header_size + size + granule - 1) & -granule }
+pub fn footprint(size: Int) -> Int {
+  claim if size >= 0 { result == room_for(size) }
 
-fn place_of(segment: u32, start: Int) -> Place { (Int(segment) << 16) | (start / granule) }
+  (header_size + size + granule - 1) & -granule
+}
+
+pub spec fn room_for(size: Int) -> Int { (header_size + size + granule - 1) / granule * granule }
 
 fn Block.start(self) -> Int { Int(@cell) * granule }
 
+spec fn Block.place(self) -> Int { 65536 * Int(@segment) + @cell }
+
 pub fn Arena.new() -> Arena {
+  claim result.blocks.is_empty() and result.contents.is_empty()
+
   Arena {
-    segments: ExactList.new(Segment {}),
-    vacant: ExactList.new(u32(0)),
-    open: none,
-    last_compared: 0,
-    first_hole: [nowhere; most_granules + 1],
-    hole_bytes: 0,
+    segments: Segments.new(),
+    holes: Holes.new(),
     cell_bytes: 0,
     block_bytes: 0,
-    segment_bytes: 0,
+    blocks: proof_only(SpecMap<u32, Block>()),
+    contents: proof_only(SpecMap<u32, List<u8>>()),
   }
 }
 
-pub fn Arena.bytes(self, block: Block) -> edit [u8] {
-  start = block.start() + header_size
-  @segments.at(block.segment).bytes[start..start + block.size]
+pub fn Arena.segment_bytes(self) -> Int { @segments.total_bytes }
+
+// The memory that it holds apart from its segments.
+pub fn Arena.table_bytes(self) -> Int { @segments.table_bytes() }
+
+pub fn Arena.bytes(self, block: Block) -> [u8] {
+  claim every owner, held in @blocks { held != block or result == @contents[owner] }
+
+  @padded_bytes(block)[..block.size]
 }
 
 // A block's bytes, and then a stride of any others, for a reader that runs past the end.
 pub fn Arena.padded_bytes(self, block: Block) -> [u8] {
+  claim result.size == block.size + stride
+  claim every owner, held in @blocks {
+    held != block or result[..block.size] == @contents[owner]
+  } by {
+    if held == block {
+      prove is_held(@holes, @segments.cells, owner, block, @contents[owner])
+    }
+  }
+
   start = block.start() + header_size
-  @segments.at(block.segment).bytes[start..start + block.size + stride]
+  @segments.bytes(block.segment)[start..start + block.size + stride]
 }
 
 // Roughly where a block is, or once was. From the lowest, its bits are the size in steps of 256,
@@ -99,18 +105,18 @@ pub fn Block.hint(self) -> Hint {
 // Starts to load the bytes that a hint points at, whatever they are now.
 pub inline fn Arena.prefetch_hinted(self, hint: Hint) {
   number = Int(hint.bits >> 17)
-  if number >= @segments.size { return }
+  if number >= @segments.count() { return }
   start = Int((hint.bits >> 4) & 0x1fff) * 128
-  prefetch_range(@segments.at(number).bytes, start, Int(hint.bits & 15) * 256 + 256)
+  prefetch_range(@segments.bytes(number), start, Int(hint.bits & 15) * 256 + 256)
 }
 
 pub inline fn Arena.prefetch(self, block: Block) {
-  prefetch_range(@segments.at(block.segment).bytes, block.start(), Int(block.size) + 64)
+  prefetch_range(@segments.bytes(block.segment), block.start(), Int(block.size) + 64)
 }
 
 // Starts to load a block's header and its last bytes.
 pub inline fn Arena.prefetch_ends(self, block: Block) {
-  bytes = @segments.at(block.segment).bytes[..]
+  bytes = @segments.bytes(block.segment)
   bytes.prefetch(block.start())
   bytes.prefetch(block.start() + block.size)
 }
@@ -122,158 +128,215 @@ inline fn prefetch_range(bytes: [u8], start: Int, size: Int) {
   }
 }
 
-// Makes a block for the caller to fill.
-pub fn Arena.add(edit self, size: Int, owner: u32) -> Block {
-  require 1 <= size <= largest_block
+// Gives an owner that has no block one with `bytes` and then `more`.
+pub fn Arena.add(edit self, owner: u32, bytes: [u8], more: [u8]) -> Block {
+  require 1 <= bytes.size + more.size <= largest_block
+  proved require not @blocks.has(owner)
+  claim identical(@blocks, (old @blocks).with_entry(owner, result))
+  claim identical(@contents, (old @contents).with_entry(owner, bytes + more))
+  claim @cell_bytes == old @cell_bytes + room_for(bytes.size + more.size)
 
-  room = footprint(size)
-  place = @take_hole(room) else @take_new_cell(room)
-  edit header = @words_at(place)
-  header.store_le16(0, u16(size))
-  header.store_le32(2, owner)
-  @cell_bytes += room
-  @block_bytes += header_size + size
-  Block { segment: u32(place >> 16), cell: u16.wrap(place), size: u16(size) }
+  block = fill_cell(edit @segments, edit @holes, @cell_bytes, owner, bytes, more)
+  @cell_bytes += footprint(block.size)
+  @block_bytes += header_size + block.size
+  @blocks = proof_only(@blocks.with_entry(owner, block))
+  @contents = proof_only(@contents.with_entry(owner, bytes + more))
+  proof one_more_held(
+    old @holes,
+    old @segments.cells,
+    old @blocks,
+    old @contents,
+    @holes,
+    @segments.cells,
+    @contents,
+    owner,
+    block,
+  )
+  block
 }
 
-// Frees a block. Others may move, and `moved` is told the owner and the new block of each.
-pub fn Arena.remove(edit self, block: Block, moved: fn(u32, Block)) {
+// Frees an owner's block. The caller should then empty segments while `has_too_many_holes`.
+pub fn Arena.remove(edit self, owner: u32, block: Block) {
+  proved require @blocks.get(owner) == block
+  claim every other: u32 {
+    @blocks.get(other) == (if other == owner { none } else { (old @blocks).get(other) })
+      and @contents.get(other) == (if other == owner { none } else { (old @contents).get(other) })
+  }
+
+  claim @cell_bytes == old @cell_bytes - room_for(block.size)
+
+  prove is_held(@holes, @segments.cells, owner, block, @contents[owner])
   @cell_bytes -= footprint(block.size)
   @block_bytes -= header_size + block.size
+  @blocks = proof_only(@blocks.without(owner))
+  @contents = proof_only(@contents.without(owner))
   if @cell_bytes == 0 {
+    proof none_take_no_room(@contents)
     self = Arena.new()
     return
   }
 
-  @add_hole(place_of(block.segment, block.start()), footprint(block.size))
-  while (@hole_bytes - smallest_segment) * bytes_per_hole_byte > @cell_bytes {
-    @empty_segment(@sparse_segment(), moved)
-  }
+  @holes.add(edit @segments, place_of(block.segment, block.start()), footprint(block.size))
+  proof one_fewer_held(
+    old @holes,
+    old @segments.cells,
+    old @blocks,
+    old @contents,
+    @holes,
+    @segments.cells,
+    owner,
+  )
 }
 
-// The memory that it holds apart from its segments.
-pub fn Arena.table_bytes(self) -> Int {
-  @segments.capacity() * segment_entry_bytes + @vacant.capacity() * segment_number_bytes
+pub fn Arena.has_too_many_holes(self) -> Bool {
+  (@holes.total_bytes - smallest_segment) * bytes_per_hole_byte > @cell_bytes
 }
 
-// The first granule of a cell or a hole.
-inline fn Arena.words_at(self, place: Place) -> edit [u8] {
-  @segments.at(place >> 16).bytes.chunk(place & 0xffff, granule)
-}
-
-fn Arena.take_new_cell(edit self, room: Int) -> Place {
-  number = if @open is some(open) and @segments.at(open).has_room(room) {
-    open
-  } else {
-    @open_segment()
-  }
-
-  edit segment = @segments.at(number)
-  start = Int(segment.filled)
-  segment.filled = u32(start + room)
-  place_of(number, start)
-}
-
-fn Segment.has_room(self, room: Int) -> Bool { @filled + room + stride <= @bytes.size }
-
-fn Arena.open_segment(edit self) -> u32 {
-  if @vacant.size == 0 {
-    @vacant.push(u32(@segments.size))
-    @segments.push(Segment {})
+// Moves the blocks out of a segment that has many holes, and gives it back.
+pub fn Arena.empty_a_segment(edit self) -> List<Move> {
+  require @has_too_many_holes()
+  claim every move in result { @blocks.get(move.owner) == move.block }
+  claim every owner, block in old @blocks {
+    @blocks.get(owner) == block or any move in result { move.owner == owner }
   }
 
-  number = @vacant.pop()
-  size = (1 << (@cell_bytes / 64).bit_width()).clamp(smallest_segment, largest_segment)
-  @segments.at(number).bytes = List.filled(size, u8(0))
-  @segment_bytes += size
-  @open = number
-  number
-}
+  proof all_held(@holes, @segments.cells, @blocks, @contents)
+  first = @segments.find_sparse()
+  places = list_blocks(edit @segments, edit @holes, first)
+  spec listed = @segments.cells
+  bytes = @segments.take_out(first)
+  proof unaffected(@holes, listed, @segments.cells)
+  @blocks = proof_only(@blocks.filter((_, block) => block.segment != segment_of(first)))
+  proof segment_not_held(
+    old @holes,
+    old @segments.cells,
+    old @blocks,
+    @contents,
+    @holes,
+    @segments.cells,
+    @blocks,
+    segment_of(first),
+  )
 
-fn Arena.add_hole(edit self, place: Place, room: Int) {
-  next = replace(edit @first_hole[room / granule], place)
-  @set_next_hole(place, room, next)
-  if next != nowhere { @words_at(next).store_le64(8, u64(place)) }
-  @segments.at(place >> 16).hole_bytes += u32(room)
-  @hole_bytes += room
-}
+  var moves = List<Move>()
+  for number, place in places {
+    invariant @holes.fit(@segments.cells) and are_held(@holes, @segments.cells, @blocks, @contents)
+    invariant every move in moves { @blocks.get(move.owner) == move.block }
+    invariant every owner, block in old @blocks {
+      if block.segment != segment_of(first) {
+        @blocks.get(owner) == block
+      } else if number < places.size and block.place() >= places[number] {
+        not @blocks.has(owner)
+      } else {
+        any move in moves { move.owner == owner }
+      }
+    }
 
-fn Arena.set_next_hole(edit self, place: Place, room: Int, next: Place) {
-  @words_at(place).store_le64(0, (u64(next) << 16) | u64(hole_mark + room / granule))
-}
-
-// Takes the smallest hole that has room. While there are few holes, larger ones are left whole.
-fn Arena.take_hole(edit self, room: Int) -> Place? {
-  wanted = room / granule
-  largest = if @hole_bytes > @cell_bytes / 128 { most_granules } else { wanted }
-  granules = wanted + try @first_hole[wanted..largest + 1].find_where(place => place != nowhere)
-  place = @first_hole[granules]
-  @unlink_hole(place, granules * granule)
-  if granules > wanted { @add_hole(place + wanted, (granules - wanted) * granule) }
-  place
-}
-
-fn Arena.unlink_hole(edit self, place: Place, room: Int) {
-  next = Int(@words_at(place).load_le64(0) >> 16)
-  if @first_hole[room / granule] == place {
-    @first_hole[room / granule] = next
-  } else {
-    previous = @words_at(place).load_le64(8)
-    @set_next_hole(Int(previous), room, next)
-    if next != nowhere { @words_at(next).store_le64(8, previous) }
-  }
-
-  @segments.at(place >> 16).hole_bytes -= u32(room)
-  @hole_bytes -= room
-}
-
-// Finds a segment with more than its share of holes, as there must be when the whole arena has.
-fn Arena.sparse_segment(edit self) -> u32 {
-  var best = @last_compared, compared = 0
-  while compared < min(@segments.size, segments_to_compare) or not @segments.at(best).is_sparse() {
-    @last_compared = if @last_compared + 1 < @segments.size { @last_compared + 1 } else { 0 }
-    if @segments.at(@last_compared).is_sparser_than(@segments.at(best)) { best = @last_compared }
-    compared += 1
-  }
-
-  u32(best)
-}
-
-fn Segment.is_sparse(self) -> Bool {
-  Int(@hole_bytes) * bytes_per_hole_byte > @filled - @hole_bytes
-}
-
-fn Segment.is_sparser_than(self, other: Segment) -> Bool {
-  if other.filled == 0 { return true }
-  Int(@hole_bytes) * other.filled > Int(other.hole_bytes) * @filled
-}
-
-fn Arena.empty_segment(edit self, number: u32, moved: fn(u32, Block)) {
-  // Its holes are taken off their lists first, so that no block moves into one of them.
-  var starts = List<u32>(), at = 0
-  while at < @segments.at(number).filled {
-    size = Int(@segments.at(number).bytes.load_le16(at))
-    if size >= hole_mark {
-      @unlink_hole(place_of(number, at), (size - hole_mark) * granule)
-      at += (size - hole_mark) * granule
-    } else {
-      starts.push(u32(at))
-      @segments.at(number).bytes.prefetch(at + footprint(size))
-      prefetch_range(@segments.at(number).bytes, at, size)
-      at += footprint(size)
+    start = (place & 0xffff) * granule
+    (size, owner) = (Int(bytes.load_le16(start)), bytes.load_le32(start + 2))
+    proof read_cell(old @holes, old @segments.cells, old @blocks, @contents, bytes, place)
+    spec before = (@holes, @segments.cells, @blocks)
+    block = fill_cell(
+      edit @segments,
+      edit @holes,
+      @cell_bytes,
+      owner,
+      bytes[start + header_size..][..size],
+      [],
+    )
+    proof one_more_held(
+      before.0, before.1, before.2, @contents, @holes, @segments.cells, @contents, owner, block,
+    )
+    @blocks = proof_only(@blocks.with_entry(owner, block))
+    moves.push(Move { owner, block })
+    prove every other, was in old @blocks {
+      was.segment != segment_of(first)
+        or (places.has(was.place()) and (was.place() == place) == (other == owner))
+    } by {
+      prove is_held(old @holes, old @segments.cells, other, was, @contents[other])
     }
   }
 
-  bytes = replace(edit @segments.at(number), Segment {}).bytes
-  @segment_bytes -= bytes.size
-  @vacant.push(number)
-  if @open == number { @open = none }
-  for start in starts {
-    (size, owner) = (Int(bytes.load_le16(start)), bytes.load_le32(start + 2))
-    @cell_bytes -= footprint(size)
-    @block_bytes -= header_size + size
-    block = @add(size, owner)
-    @bytes(block).copy_from(bytes[start + header_size..][..size])
-    moved(owner, block)
+  proof all_held(@holes, @segments.cells, @blocks, @contents)
+  moves
+}
+
+// Puts a block in a hole, or else in a new cell.
+inline fn fill_cell(
+  edit segments: Segments,
+  edit holes: Holes,
+  used_bytes: Int,
+  owner: u32,
+  bytes: [u8],
+  more: [u8],
+) -> Block {
+  proved require holes.fit(segments.cells) and 1 <= bytes.size + more.size <= largest_block
+  claim holes.fit(segments.cells) and is_held(holes, segments.cells, owner, result, bytes + more)
+  claim (old holes).used(old segments.cells, result.place()) is none
+  claim every place: Int {
+    place == result.place()
+      or holes.used(segments.cells, place) == (old holes).used(old segments.cells, place)
   }
+
+  size = bytes.size + more.size
+  hole = holes.take(edit segments, footprint(size), used_bytes)
+  spec before = segments.cells
+  place = hole else segments.cut(footprint(size), used_bytes)
+  proof unaffected(holes, before, segments.cells)
+  prove not holes.places.has(place) and segments.cells[place].size == room_for(size)
+  spec blank = segments.cells
+  segments.write(place, 0, u16(size).le_bytes())
+  segments.write(place, 2, owner.le_bytes())
+  segments.write(place, header_size, bytes)
+  segments.write(place, header_size + bytes.size, more)
+  proof unaffected(holes, blank, segments.cells)
+  prove is_cell_of(segments.cells[place], owner, bytes + more)
+  Block { segment: u32(place >> 16), cell: u16.wrap(place), size: u16(size) }
+}
+
+// Lists the blocks of the segment that starts at `first`, and takes its holes off their lists so
+// that no block moves into one of those.
+fn list_blocks(edit segments: Segments, edit holes: Holes, first: Place) -> List<Place> {
+  proved require holes.fit(segments.cells) and are_sized(holes, segments.cells)
+  proved require segments.cells.has(first) and start_of(first) == 0
+  claim holes.fit(segments.cells)
+    and differ_only_at(old holes.places, old segments.cells, segments.cells)
+  claim has_passed(old holes, old segments.cells, holes, result, first, first + 65536)
+
+  var places = List<Place>(), upcoming: Place? = first
+  while upcoming is some(place) {
+    invariant holes.fit(segments.cells)
+      and differ_only_at(old holes.places, old segments.cells, segments.cells)
+    invariant if upcoming is some(next) {
+      segments.cells.has(next) and segment_of(next) == segment_of(first)
+    }
+
+    invariant has_passed(
+      old holes,
+      old segments.cells,
+      holes,
+      places,
+      first,
+      upcoming else first + 65536,
+    )
+
+    mark = Int(segments.head(place).load_le16(0))
+    prove mark == mark_of(segments.cells[place])
+    proof are_marked(holes, segments.cells)
+    prove holes.places.has(place)
+      or (old holes).used(old segments.cells, place) == segments.cells[place]
+    prove (mark >= hole_mark) == holes.places.has(place)
+    room = if mark >= hole_mark { (mark - hole_mark) * granule } else { footprint(mark) }
+    upcoming = segments.after(place, room)
+    if mark >= hole_mark {
+      holes.remove(edit segments, place, room)
+    } else {
+      places.push(place)
+      start = (place & 0xffff) * granule
+      segments.bytes(place >> 16).prefetch(start + room)
+      prefetch_range(segments.bytes(place >> 16), start, mark)
+    }
+  }
+
+  places
 }

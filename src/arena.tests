@@ -1,5 +1,6 @@
 import random
 import ./heap
+import ./holes { most_granules }
 
 test "every size gets a cell that holds it and wastes little" {
   for size in 1..=largest_block {
@@ -12,24 +13,26 @@ test "every size gets a cell that holds it and wastes little" {
 type Tracked { arena: Arena = Arena.new(), live: Map<u32, (Block, List<u8>)> = Map() }
 
 fn Tracked.add(edit self, owner: Int, take bytes: List<u8>) {
-  block = @arena.add(bytes.size, u32(owner))
-  @arena.bytes(block).copy_from(bytes)
+  block = @arena.add(u32(owner), bytes[..bytes.size / 2], bytes[bytes.size / 2..])
   @live[u32(owner)] = (block, bytes)
 }
 
 fn Tracked.remove(edit self, owner: Int) {
   (block, bytes) = @live.swap_remove(u32(owner)) else panic("the owner has a block")
   expect @arena.bytes(block) == bytes
-  @arena.remove(block, (mover, moved) => {
-    (@live.get(mover) else panic("only live blocks move")).0 = moved
-  })
+  @arena.remove(u32(owner), block)
+  while @arena.has_too_many_holes() {
+    for move in @arena.empty_a_segment() {
+      (@live.get(move.owner) else panic("only live blocks move")).0 = move.block
+    }
+  }
 
-  expect @arena.hole_bytes <= @arena.cell_bytes / bytes_per_hole_byte + smallest_segment
+  expect @arena.holes.total_bytes <= @arena.cell_bytes / bytes_per_hole_byte + smallest_segment
 }
 
 fn Tracked.check(self) {
   expect @live.all((_, entry) => @arena.bytes(entry.0) == entry.1)
-  expect @arena.segment_bytes + @arena.table_bytes() == heap.bytes_held(@arena)
+  expect @arena.segment_bytes() + @arena.table_bytes() == heap.bytes_held(@arena)
 }
 
 test "blocks keep their bytes as others come and go, and memory is counted" (seed: u32) {
@@ -61,7 +64,7 @@ test "new blocks fill a hole, whole or in parts" {
     tracked.add(3 + owner, List.filled(size, u8(9)))
   }
 
-  expect (try tracked.live.get(3)).0.cell == freed.cell and tracked.arena.hole_bytes == 0
+  expect (try tracked.live.get(3)).0.cell == freed.cell and tracked.arena.holes.total_bytes == 0
   tracked.check()
 }
 
@@ -73,12 +76,12 @@ test "removing scattered blocks frees whole segments, and an emptied arena is as
     tracked.add(owner, List.filled([hole_size, page_size][owner % 2], u8(owner)))
   }
 
-  full = tracked.arena.segment_bytes
+  full = tracked.arena.segment_bytes()
 
   for owner in 0..160 by 2 { tracked.remove(owner) }
   tracked.check()
-  expect tracked.arena.segment_bytes <= full * 3 / 4
+  expect tracked.arena.segment_bytes() <= full * 3 / 4
 
   for owner in 1..160 by 2 { tracked.remove(owner) }
-  expect tracked.arena.segment_bytes == 0 and heap.bytes_held(tracked.arena) == 0
+  expect tracked.arena.segment_bytes() == 0 and heap.bytes_held(tracked.arena) == 0
 }

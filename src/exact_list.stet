@@ -22,6 +22,9 @@ pub fn ExactList.at(self, index: Int) -> edit T {
 pub inline fn ExactList.prefetch(self, index: Int) { @items.prefetch(index) }
 
 pub fn ExactList.push(edit self, take item: T) {
+  claim @size == old @size + 1 and identical(@at(old @size), old item)
+  claim every index in 0..old @size { identical(@at(index), (old self).at(index)) }
+
   if @size == @items.size { @reallocate(@size + max(@size / 4, smallest_capacity)) }
   @items[@size] = item
   @size += 1
@@ -31,6 +34,8 @@ pub fn ExactList.push(edit self, take item: T) {
 // holds none.
 pub fn ExactList.pop(edit self) -> ignorable T {
   require @size > 0
+  claim @size == old @size - 1 and identical(result, (old self).at(@size))
+  claim every index in 0..@size { identical(@at(index), (old self).at(index)) }
 
   @size -= 1
   item = replace(edit @items[@size], @blank)
@@ -43,8 +48,16 @@ pub fn ExactList.pop(edit self) -> ignorable T {
 
 fn ExactList.reallocate(edit self, capacity: Int) {
   require capacity >= @size
+  claim @items.size >= capacity
+  claim every index in 0..@size { identical(@items[index], (old @items)[index]) }
 
   var items = List.filled(if capacity == 0 { 0 } else { max(capacity, smallest_capacity) }, @blank)
-  for index in 0..@size { swap(edit items[index], edit @items[index]) }
+  for index in 0..@size {
+    invariant every done in 0..index { identical(items[done], (old @items)[done]) }
+    invariant every left in index..@size { identical(@items[left], (old @items)[left]) }
+
+    swap(edit items[index], edit @items[index])
+  }
+
   @items = items
 }

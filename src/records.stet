@@ -267,7 +267,7 @@ pub fn Records.remove(edit self, id: RecordId) {
 }
 
 // Room in the arena that holds nothing.
-pub fn Records.unused_bytes(self) -> Int { @arena.segment_bytes - @arena.block_bytes }
+pub fn Records.unused_bytes(self) -> Int { @arena.segment_bytes() - @arena.block_bytes }
 
 // The memory that it holds apart from the pages and the unused room.
 pub fn Records.table_bytes(self) -> Int {
@@ -288,24 +288,27 @@ fn Records.take_vacant(edit self) -> RecordId {
 
 // Gives a record that has no block its bytes and its kind.
 fn Records.store(edit self, id: RecordId, bytes: [u8], basis: Basis) {
-  block = @arena.add(block_size(bytes.size, basis), id)
-  @table.at(id).block = block
   @stored_bytes += bytes.size
-  edit stored = @arena.bytes(block)
-  stored[..bytes.size].copy_from(bytes)
   match basis {
     :whole(samples) => {
-      for number, sample in samples { stored.store_le32(bytes.size + 4 * number, sample.bits) }
+      var trailer = [u8(0); samples_bytes]
+      for number, sample in samples { trailer.store_le32(4 * number, sample.bits) }
+      @table.at(id).block = @arena.add(id, bytes, trailer)
       @table.at(id).kind = :whole(Whole {})
     }
-    :patched(reference) => @attach(id, reference)
+    :patched(reference) => {
+      @table.at(id).block = @arena.add(id, bytes, [])
+      @attach(id, reference)
+    }
   }
 }
 
 fn Records.free_block(edit self, id: RecordId) {
   @stored_bytes -= @table.at(id).size()
-  block = @table.at(id).block
-  @arena.remove(block, (owner, moved) => { @table.at(owner).block = moved })
+  @arena.remove(id, @table.at(id).block)
+  while @arena.has_too_many_holes() {
+    for move in @arena.empty_a_segment() { @table.at(move.owner).block = move.block }
+  }
 }
 
 // Makes a record one of a reference's dependents.
