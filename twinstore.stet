@@ -7,13 +7,14 @@ pub module
 
 import ./src/addresses { Addresses }
 import ./src/fingerprints { Fingerprint, Hasher, Samples, no_sample, sample_count }
-import ./src/forms
+import ./src/forms { Twin }
 import ./src/index { Index }
 import ./src/lz
 import ./src/pages { Buffer, empty_buffer, empty_canvas, page_on }
 import ./src/patch
 import ./src/promotion { Promotion }
-import ./src/records { RecordId, Records }
+import ./src/records { Records }
+import ./src/table { RecordId }
 
 pub const page_size = pages.page_size
 
@@ -126,7 +127,7 @@ pub fn Store.write(edit self, address: Address, page: [u8]) -> ignorable Placeme
 
   if @by_digest.find(digest, id => @records.holds(id, page)) is some(same) {
     // The user is added first, since this may be the record that the address already has.
-    @records.add_user(same)
+    @records.set_users(same, @records.users(same) + 1)
     if previous is some(handle) { @release(handle.id) }
     @by_address.put(address, @records.handle(same))
     return Placement { form: :shared, size: 0 }
@@ -135,7 +136,7 @@ pub fn Store.write(edit self, address: Address, page: [u8]) -> ignorable Placeme
   // Twins are chosen as if the old page had already gone, so that nothing stays hidden just for its
   // own rewrite. Unless that could lead to a review, it really goes afterward, once it's loaded.
   var outgoing = previous.map(handle => handle.id), bytes = empty_buffer()
-  if outgoing is some(id) and @records.could_leave_hidden(id) {
+  if outgoing is some(id) and @could_leave_hidden(id) {
     @release(id)
     outgoing = none
   }
@@ -144,7 +145,7 @@ pub fn Store.write(edit self, address: Address, page: [u8]) -> ignorable Placeme
   choice = @choose_form(page, samples, outgoing, edit bytes)
   if outgoing is some(id) { @release(id) }
 
-  added = @records.add(bytes[..choice.size], digest, choice.basis(samples))
+  added = @records.add(proof_only(page), bytes[..choice.size], digest, choice.basis(samples))
   @by_digest.add(digest, added)
   @offer_as_reference(added)
   @by_address.put(address, @records.handle(added))
@@ -173,7 +174,7 @@ pub fn Store.memory(self) -> Memory {
 // Counts the pages by their present form. It visits every record.
 pub fn Store.counts(self) -> Counts {
   var counts = Counts {}
-  @records.each((_, record) => {
+  @records.each((id, record) => {
     if record.users == 0 {
       counts.hidden += 1
       return
@@ -182,7 +183,7 @@ pub fn Store.counts(self) -> Counts {
     counts.shared += record.users - 1
     if record.kind is :patched(_) {
       counts.patched += 1
-    } else if record.size() < page_size {
+    } else if @records.size_of(id) < page_size {
       counts.compressed += 1
     } else {
       counts.plain += 1
@@ -202,23 +203,18 @@ fn Store.choose_form(
   edit out: Buffer,
 ) -> forms.Choice {
   // A record that's about to go can't be a twin, but the compressor can still learn from it.
-  earlier = if outgoing is some(id) and @records.get(id).users == 1 { id } else { none }
-  var twins = [RecordId(0); sample_count], count = 0
+  earlier = if outgoing is some(id) and @records.users(id) == 1 { id } else { none }
+  var twins = [Twin { id: 0, source: :plain([]) }; sample_count], count = 0
   for sample in samples {
     twin = @by_sample.get(sample) else continue
-    if twin == earlier or twins[..count].has(twin) { continue }
-    twins[count] = twin
+    if twin == earlier or twins[..count].any(other => other.id == twin) { continue }
+    @records.prefetch_bytes(twin)
+    twins[count] = Twin { id: twin, source: @records.source(twin) }
     count += 1
   }
 
   compressed = if earlier is some(id) { @records.compressed(id) } else { none }
-  forms.smallest(
-    page,
-    twins[..count],
-    (twin, edit canvas) => @records.read(twin, edit canvas),
-    edit out,
-    compressed,
-  )
+  forms.smallest(page, twins[..count], edit out, compressed)
 }
 
 table form_of(encoding: forms.Encoding) -> Form {
@@ -234,18 +230,25 @@ fn Store.offer_as_reference(edit self, id: RecordId) {
   }
 }
 
+// Whether taking a user from a record would hide a reference, or cost a hidden one a dependent.
+fn Store.could_leave_hidden(self, id: RecordId) -> Bool {
+  if @records.users(id) > 1 { return false }
+  if @records.reference(id) is some(reference) { return @records.users(reference) == 0 }
+  @records.dependent_count(id) > 0
+}
+
 // Called when an address stops using a record.
 fn Store.release(edit self, id: RecordId) {
-  @records.drop_user(id)
-  if @records.get(id).users > 0 { return }
-  kind = @records.get(id).kind
+  @records.set_users(id, @records.users(id) - 1)
+  if @records.users(id) > 0 { return }
+  reference = @records.reference(id)
   @settle(id)
-  if kind is :patched(dependent) { @settle(dependent.reference) }
+  if reference is some(whole) { @settle(whole) }
 }
 
 // Decides what becomes of a record that may have lost its last user, or a dependent.
 fn Store.settle(edit self, id: RecordId) {
-  if @records.get(id).users > 0 { return }
+  if @records.users(id) > 0 { return }
   if @records.dependent_count(id) == 0 {
     @discard(id)
   } else if @records.is_due_for_review(id) {
@@ -271,12 +274,12 @@ fn Store.review(edit self, hidden: RecordId) {
 
 // Starts to load what `discard` will touch.
 inline fn Store.prefetch_for_discard(self, id: RecordId) {
-  @by_digest.prefetch(@records.get(id).digest)
+  @by_digest.prefetch(@records.digest(id))
   @records.prefetch_for_removal(id)
 }
 
 fn Store.discard(edit self, id: RecordId) {
-  digest = @records.get(id).digest
+  digest = @records.digest(id)
   samples = @records.samples(id)
   for sample in samples {
     if sample != no_sample { @by_sample.prefetch(sample) }

@@ -242,8 +242,8 @@ test "a page that's edited again and again leaves nothing hidden behind" {
 fn Store.audit(self) -> Int {
   var room = 0, stored = 0, users = 0, patches = 0, dependents = 0
   @records.each((id, record) => {
-    room += records.record_bytes + record.footprint()
-    stored += record.size()
+    room += table.record_bytes + @records.footprint_of(id)
+    stored += @records.size_of(id)
     users += record.users
     expect record.users > 0 or @records.dependent_count(id) > 0
     expect @by_digest.find(record.digest, found => found == id) == id
@@ -252,7 +252,7 @@ fn Store.audit(self) -> Int {
       expect @records.dependents(dependent.reference).has(id)
     } else {
       dependents += @records.dependent_count(id)
-      expect @records.dependents(id).count() == @records.dependent_count(id)
+      expect @records.dependents(id).size == @records.dependent_count(id)
     }
   })
 

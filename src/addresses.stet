@@ -1,7 +1,8 @@
 // The names that callers give to pages, and the record that each has.
 import ./hashing
 import ./index { Index, IndexKey }
-import ./records { Handle, RecordId }
+import ./records { Handle }
+import ./table { RecordId }
 
 // A page's place: which virtual machine it belongs to, and its page frame number there.
 pub data Address { machine: u32, frame: u64 }

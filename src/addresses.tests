@@ -6,8 +6,9 @@ import ./records { Records }
 test "it agrees with a Map, within groups and across them, and counts its memory" (seed: u32) {
   var rng = random.new(seed), addresses = Addresses.new(seed), model = Map<Address, u32>()
   var records = Records.new()
-  first = records.add([1], Fingerprint { bits: 1 }, :whole([Fingerprint { bits: 0 }; 4]))
-  ids = [first, records.add([1], Fingerprint { bits: 3 }, :patched(first))]
+  first =
+    records.add(proof_only([]), [1], Fingerprint { bits: 1 }, :whole([Fingerprint { bits: 0 }; 4]))
+  ids = [first, records.add(proof_only([]), [1], Fingerprint { bits: 3 }, :patched(first))]
   for step in 0..200 {
     frame = u64(rng.below(3 * frames_per_group))
     address = Address {

@@ -1,13 +1,27 @@
 // Chooses the form in which a page is stored.
 import ./fingerprints { Samples }
 import ./lz { Compressed }
-import ./pages { Buffer, Canvas, StoredSize, empty_buffer, empty_canvas, page_on, page_size }
+import ./pages { Buffer, StoredSize, empty_buffer, empty_canvas, has_margin, page_on, page_size }
 import ./patch
-import ./records { Basis, RecordId }
+import ./records { Basis, Source, is_whole_form }
+import ./table { RecordId }
 
 pub type Encoding = plain | compressed | patched(RecordId)
 
 pub data Choice { encoding: Encoding, size: StoredSize }
+
+// A page that another might be patched on.
+pub data Twin { id: RecordId, source: Source }
+
+// Whether the chosen bytes give a page, by themselves or as a patch on one of its twins.
+pub spec fn Choice.gives(self, out: Buffer, page: [u8], twins: [Twin]) -> Bool {
+  :patched(id) = @encoding
+    else return is_whole_form(out[..@size], page) and (@size == page_size) == (@encoding is :plain)
+
+  any twin in twins {
+    twin.id == id and patch.turns(out[..@size], twin.source.page(), page)
+  }
+}
 
 // What a record needs besides the chosen bytes, given its page's samples.
 pub fn Choice.basis(self, samples: Samples) -> Basis {
@@ -17,17 +31,19 @@ pub fn Choice.basis(self, samples: Samples) -> Basis {
   }
 }
 
-// Tries a page in each form, and leaves the smallest at the start of `out`. `load` fetches a twin's
-// page, which has to differ from this one. In a tie, it takes the form that's quicker to read.
+// Tries a page in each form, and leaves the smallest at the start of `out`. Each twin's page has
+// to differ from this one. In a tie, it takes the form that's quicker to read.
 // `earlier` is a page that this one may have been made from.
 pub fn smallest(
   page: [u8],
-  twins: [RecordId],
-  load: pure fn(RecordId, edit Canvas),
+  twins: [Twin],
   edit out: Buffer,
   earlier: Compressed? = none,
 ) -> Choice {
   require page.size == page_size
+  proved require every twin in twins { twin.source.is_right() }
+  proved require if earlier is some(model) { model.is_right() }
+  claim result.gives(out, page, twins)
 
   // Every form is tried. A try either finished and was no smaller than the choice, or gave up at a
   // limit that it had to meet to beat the choice.
@@ -39,16 +55,22 @@ pub fn smallest(
   var best = Choice { encoding: :plain, size: page_size }
   var reference = empty_canvas(), trial = empty_buffer()
   for twin in twins {
-    load(twin, edit reference)
+    invariant has_margin(reference)
+    invariant best == Choice { encoding: :plain, size: page_size }
+      or (best.encoding is :patched(_) and best.gives(out, page, twins))
+
+    twin.source.put_on(edit reference)
     if patch.encode(page_on(reference), page, edit trial, best.size - 1) is some(size) {
-      best = Choice { encoding: :patched(twin), size }
+      best = Choice { encoding: :patched(twin.id), size }
       out[..size].copy_from(trial[..size])
+      prove out[..size] == trial[..size]
     }
   }
 
   if lz.compress(page, edit trial, min(best.size, page_size - 1), earlier) is some(size) {
     best = Choice { encoding: :compressed, size }
     out[..size].copy_from(trial[..size])
+    prove out[..size] == trial[..size]
   }
 
   if best.encoding is :plain { out[..page_size].copy_from(page) }

@@ -10,8 +10,12 @@ test "the choice is the smallest form, when each is worked out in full" (seed: u
     sizes.push(patch.encode(twin, page, edit scratch, page_size) else page_size)
   }
 
-  ids = List.filled_by(twins.size, id => RecordId(id))
-  choice = smallest(page, ids, (id, edit twin) => { twin = canvas_of(twins[id]) }, edit out)
+  var sources = List<Twin>()
+  for id, twin in twins {
+    sources.push(Twin { id: RecordId(id), source: :plain(twin) })
+  }
+
+  choice = smallest(page, sources, edit out)
   expect choice.size == sizes.min()
 
   bytes = out[..choice.size]
@@ -30,7 +34,7 @@ test "the choice is the smallest form, when each is worked out in full" (seed: u
 
 fn choice_beside(page: [u8], twin: [u8]) -> Choice {
   var out = empty_buffer()
-  smallest(page, [0], (_, edit loaded) => { loaded = canvas_of(twin) }, edit out)
+  smallest(page, [Twin { id: 0, source: :plain(twin) }], edit out)
 }
 
 fn with_first_changed(page: [u8], count: Int) -> List<u8> {

@@ -1,10 +1,11 @@
 // Works out what would happen if a hidden reference gave way to one of its dependents, the heir.
 // The heir would be stored whole, and each of the others would take its smallest form beside that.
 import ./fingerprints { Hasher }
-import ./forms { Choice }
+import ./forms { Choice, Twin }
 import ./pages { Buffer, Canvas, canvas_size, empty_buffer, empty_canvas, page_on, page_size }
-import ./records { Basis, RecordId, Records, footprint, record_bytes }
+import ./records { Basis, Records, footprint }
 import ./revision
+import ./table { RecordId, record_bytes }
 
 // Moving a compressed reference's family takes time, so it has to promise this much for each patch.
 const worthwhile_saving = 64
@@ -20,15 +21,14 @@ pub type Promotion { moves: List<Move>, bytes: List<u8>, spare_room: Int }
 pub fn Promotion.that_pays(records: Records, hasher: Hasher, hidden: RecordId) -> Promotion? {
   claim if result is some(promotion) { promotion.spare_room >= 0 }
 
-  var others = List<RecordId>(), room = record_bytes + records.get(hidden).footprint()
-  for id in records.dependents(hidden) {
+  var others = records.dependents(hidden), room = record_bytes + records.footprint_of(hidden)
+  for id in others {
     records.prefetch_bytes(id)
-    room += records.get(id).footprint()
-    others.push(id)
+    room += records.footprint_of(id)
   }
 
   // The heir is the dependent with the smallest patch, so that the others' patches grow the least.
-  nearest = others.find_min_by(id => records.get(id).size()) else panic("it has a dependent")
+  nearest = others.find_min_by(id => records.size_of(id)) else panic("it has a dependent")
   heir = others.remove(nearest)
   if not others.is_empty() and not is_promising(records, hidden, heir, others) { return none }
 
@@ -45,8 +45,11 @@ pub fn Promotion.that_pays(records: Records, hasher: Hasher, hidden: RecordId) -
     if promotion.spare_room < 0 { return none }
     var page = copy hidden_page
     records.apply_patch(id, edit page)
-    choice =
-      forms.smallest(page_on(page), [heir], (_, edit twin) => { twin = heir_page }, edit bytes)
+    choice = forms.smallest(
+      page_on(page),
+      [Twin { id: heir, source: :plain(page_on(heir_page)) }],
+      edit bytes,
+    )
     promotion.add_move(id, choice.basis(hasher.samples(page_on(page))), bytes[..choice.size])
   }
 
@@ -62,13 +65,13 @@ fn whole_form(
   page: [u8],
   edit out: Buffer,
 ) -> Choice {
-  (reference, patch) = (records.get(hidden), records.get(heir))
-  if patch.size() <= revision.most_changes and records.compressed(hidden) is some(earlier) {
-    revised = forms.smallest(page, [], (_, edit _twin) => {}, edit out, earlier)
-    if revised.size <= reference.size() + patch.size() + record_bytes { return revised }
+  patch_size = records.size_of(heir)
+  if patch_size <= revision.most_changes and records.compressed(hidden) is some(earlier) {
+    revised = forms.smallest(page, [], edit out, earlier)
+    if revised.size <= records.size_of(hidden) + patch_size + record_bytes { return revised }
   }
 
-  forms.smallest(page, [], (_, edit _twin) => {}, edit out)
+  forms.smallest(page, [], edit out)
 }
 
 // Guesses from the patches alone whether a promotion could pay, far more quickly than trying it.
@@ -77,17 +80,17 @@ fn is_promising(records: Records, hidden: RecordId, heir: RecordId, others: [Rec
   // Any filler will do that patches seldom hold.
   var changes: Canvas = [0xa7; canvas_size], growth = 0
   records.apply_patch(heir, edit changes)
-  heir_size = records.get(heir).size()
+  heir_size = records.size_of(heir)
   change_count = records.changes_made_on(heir, changes)
   for id in others {
     growth += heir_size * (change_count - 2 * records.changes_made_on(id, changes)) / change_count
   }
 
   // The heir's changes also spoil repeats, in as much of the page as compression had saved.
-  saved = page_size - records.get(hidden).size()
+  saved = page_size - records.size_of(hidden)
   growth += growth / others.size * saved / page_size
   wanted = if saved > 0 { worthwhile_saving * others.size } else { 0 }
-  growth + wanted <= record_bytes + records.get(heir).footprint()
+  growth + wanted <= record_bytes + records.footprint_of(heir)
 }
 
 fn Promotion.add_move(edit self, id: RecordId, basis: Basis, bytes: [u8]) {

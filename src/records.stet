@@ -1,63 +1,86 @@
 // The stored pages. Each has a record with a number that never changes, while its bytes move about
 // in the arena. A record is either whole, or a patch on a whole one, which is its reference.
-import ./arena { Arena, Block, Hint, no_hint }
-import ./exact_list { ExactList }
+part proofs/records
+
+import ./arena { Arena, Hint, no_hint, room_for }
 import ./fingerprints { Fingerprint, Samples, no_sample, sample_count }
 import ./lz { Compressed }
-import ./pages { Canvas, empty_canvas, page_end, page_on, page_size, page_start }
+import ./pages { Canvas, empty_canvas, has_margin, page_end, page_on, page_size, page_start }
 import ./patch
-
-pub type RecordId = u32
-
-// Ends a list of records. An optional would make each record larger.
-const no_record: RecordId = 0xffff_ffff
-
-// The bytes that a Record takes in a list. The tests compare this with the heap.
-pub const record_bytes = 32
+import ./sequences { is_form_of }
+import ./table { Dependent, Record, RecordId, Row, Table, are_distinct, no_record, record_bytes }
 
 // A whole page's samples follow its bytes in the arena, so that patches' records needn't have room
 // for any.
 const samples_bytes = 4 * sample_count
 
-// A page that's plain or compressed, and so can be a reference.
-pub data Whole {
-  first_dependent: RecordId = no_record,
-  dependent_count: u32 = 0,
-  changes_until_review: u32 = 0,  // See `is_due_for_review`.
-}
-
-// The dependents of one reference make a doubly linked list.
-pub data Dependent {
-  reference: RecordId,
-  previous: RecordId = no_record,
-  next: RecordId = no_record,
-}
-
-pub type Kind = whole(Whole) | patched(Dependent) | vacant(RecordId)
-
-pub data Record {
-  block: Block,
-  users: u32,  // The number of addresses that have this page. A hidden reference has none.
-  digest: Fingerprint,
-  kind: Kind,
-}
-
 // How a record's page is to be stored.
 pub type Basis = whole(Samples) | patched(RecordId)
 
-// The size of its page, in the form that it has.
-pub fn Record.size(self) -> Int {
-  @block.size - if @kind is :whole(_) { samples_bytes } else { 0 }
+pub spec fn Basis.reference(self) -> RecordId? {
+  if self is :patched(reference) { reference } else { none }
+}
+
+// What proofs know of a record: the page that it stands for, and how that's stored.
+pub data Entry { page: List<u8>, basis: Basis, size: Size, users: u32, digest: Fingerprint }
+
+pub type Entries = SpecMap<RecordId, Entry>
+
+// Whether some bytes are a page's plain or compressed form. A page is only compressed if that makes
+// it smaller, so the size tells which.
+pub spec fn is_whole_form(bytes: [u8], page: [u8]) -> Bool {
+  page.size == page_size and (bytes == page or (bytes.size < page_size and is_form_of(bytes, page)))
+}
+
+// Whether some bytes give a page on this basis. Only a whole page will do as a reference.
+pub spec fn gives(bytes: [u8], basis: Basis, page: [u8], entries: Entries) -> Bool {
+  :patched(id) = basis else return is_whole_form(bytes, page)
+  entries.get(id) is some(reference)
+    and reference.basis is :whole(_)
+    and page.size == page_size
+    and patch.turns(bytes, reference.page, page)
+}
+
+pub spec fn has_dependent(entries: Entries, id: RecordId) -> Bool {
+  any _, entry in entries { entry.basis.reference() == id }
 }
 
 // The room in the arena that a page of this size takes.
-pub fn footprint(size: Int, basis: Basis) -> Int { arena.footprint(block_size(size, basis)) }
+pub fn footprint(size: Size, basis: Basis) -> Int {
+  claim result == room_of(size, basis)
 
-fn block_size(size: Int, basis: Basis) -> Int {
-  size + if basis is :whole(_) { samples_bytes } else { 0 }
+  arena.footprint(size + if basis is :whole(_) { samples_bytes } else { 0 })
 }
 
-pub fn Record.footprint(self) -> Int { arena.footprint(@block.size) }
+pub spec fn room_of(size: Int, basis: Basis) -> Int {
+  room_for(size + if basis is :whole(_) { samples_bytes } else { 0 })
+}
+
+pub spec fn Entry.room(self) -> Int { room_of(@size, @basis) }
+
+// A whole page, as it's stored.
+pub type Source = plain([u8]) | compressed(Compressed)
+
+pub spec fn Source.page(self) -> [u8] {
+  match self {
+    :plain(page) => page
+    :compressed(compressed) => compressed.page
+  }
+}
+
+pub spec fn Source.is_right(self) -> Bool {
+  if self is :compressed(compressed) { compressed.is_right() } else { true }
+}
+
+pub inline fn Source.put_on(self, edit canvas: Canvas) {
+  proved require @is_right() and has_margin(canvas)
+  claim canvas[page_start..page_end] == @page() and has_margin(canvas)
+
+  match self {
+    :plain(page) => canvas[page_start..page_end].copy_from(page)
+    :compressed(compressed) => lz.expand(compressed, edit canvas)
+  }
+}
 
 // A record's number, and where the whole page that it needs was when the handle was made. That only
 // lets a read start to load everything at once, so it does no harm when it's out of date.
@@ -67,41 +90,76 @@ pub fn Handle.blank() -> Handle { Handle { id: no_record, bytes: no_hint } }
 
 pub fn Handle.is_blank(self) -> Bool { @id == no_record }
 
-// The vacant records make a list, and are used again before the table grows.
 pub type Records {
-  table: ExactList<Record>,
-  first_vacant: RecordId,
-  pub readonly size: Size,
-  pub readonly stored_bytes: Int,  // The sum of the records' sizes.
+  table: Table,
   arena: Arena,
+  pub readonly size: Size,
+  pub readonly stored_bytes: Int,
+  pub readonly entries: ProofOnly<Entries>,
 }
+  claim are_stored(@table, @arena, @entries)
+  claim @size == @entries.size()
+  claim @stored_bytes == @entries.entry_list().sum(entry => entry.value.size)
 
-fn vacant_record(next: RecordId) -> Record {
-  Record {
-    block: Block { segment: 0, cell: 0, size: 1 },
-    users: 0,
-    digest: Fingerprint { bits: 0 },
-    kind: :vacant(next),
-  }
-}
-
-fn empty_table() -> ExactList<Record> { ExactList.new(vacant_record(no_record)) }
+// The room that the records and their cells take.
+pub spec fn Records.room(self) -> Int { @size * record_bytes + @arena.cell_bytes }
 
 pub fn Records.new() -> Records {
+  claim result.entries.is_empty()
+
   Records {
-    table: empty_table(),
-    first_vacant: no_record,
+    table: Table.new(),
+    arena: Arena.new(),
     size: 0,
     stored_bytes: 0,
-    arena: Arena.new(),
+    entries: proof_only(SpecMap<RecordId, Entry>()),
   }
 }
 
-pub fn Records.get(self, id: RecordId) -> read Record { @table.at(id) }
+pub inline fn Records.users(self, id: RecordId) -> u32 {
+  claim if @entries.get(id) is some(entry) { result == entry.users }
+
+  proof stored_one(self, id)
+  @table.get(id).users
+}
+
+pub inline fn Records.digest(self, id: RecordId) -> Fingerprint {
+  claim if @entries.get(id) is some(entry) { result == entry.digest }
+
+  proof stored_one(self, id)
+  @table.get(id).digest
+}
+
+// The record that one is a patch on, if it's a patch.
+pub inline fn Records.reference(self, id: RecordId) -> RecordId? {
+  claim if @entries.get(id) is some(entry) { result == entry.basis.reference() }
+  claim if result is some(reference) { @entries.get(reference)?.basis is some(:whole(_)) }
+
+  proof stored_one(self, id)
+  if @table.get(id).kind is :patched(dependent) { dependent.reference } else { none }
+}
+
+// The size of a record's page, in the form that it has.
+pub inline fn Records.size_of(self, id: RecordId) -> Int {
+  claim if @entries.get(id) is some(entry) { result == entry.size }
+
+  proof stored_one(self, id)
+  record = @table.get(id)
+  record.block.size - if record.kind is :whole(_) { samples_bytes } else { 0 }
+}
+
+// The room in the arena that a record's page takes.
+pub inline fn Records.footprint_of(self, id: RecordId) -> Int {
+  claim if @entries.get(id) is some(entry) { result == entry.room() }
+
+  proof stored_one(self, id)
+  arena.footprint(@table.get(id).block.size)
+}
 
 pub fn Records.handle(self, id: RecordId) -> Handle {
-  whole = if @table.at(id).kind is :patched(dependent) { dependent.reference } else { id }
-  Handle { id, bytes: @table.at(whole).block.hint() }
+  claim result.id == id
+
+  Handle { id, bytes: @table.get(@reference(id) else id).block.hint() }
 }
 
 // Starts to load what a read of the handle's record is likely to need.
@@ -112,59 +170,60 @@ pub inline fn Records.prefetch(self, handle: Handle) {
 
 pub inline fn Records.prefetch_record(self, id: RecordId) { @table.prefetch(id) }
 
-pub inline fn Records.prefetch_bytes(self, id: RecordId) { @arena.prefetch(@table.at(id).block) }
+pub inline fn Records.prefetch_bytes(self, id: RecordId) { @arena.prefetch(@table.get(id).block) }
 
 pub inline fn Records.prefetch_for_removal(self, id: RecordId) {
-  record = @table.at(id)
+  record = @table.get(id)
   @arena.prefetch_ends(record.block)
   if record.kind is :patched(Dependent { reference, previous, next }) {
     for neighbor in [reference, previous, next] { @table.prefetch(neighbor) }
   }
 }
 
-pub fn Records.each(self, visit: fn(RecordId, Record)) {
-  for id in 0..@table.size {
-    if @table.at(id).kind is not :vacant(_) { visit(RecordId(id), @table.at(id)) }
+pub fn Records.each(self, visit: fn(RecordId, Record)) { @table.each(visit) }
+
+pub fn Records.dependent_count(self, id: RecordId) -> Size {
+  claim (result > 0) == has_dependent(@entries, id)
+
+  proof same_dependents(self, id)
+  @table.dependent_count(id)
+}
+
+pub fn Records.dependents(self, reference: RecordId) -> List<RecordId> {
+  proved require @entries.get(reference)?.basis is some(:whole(_))
+  claim every id: RecordId {
+    result.has(id) == (@entries.get(id) is some(entry) and entry.basis.reference() == reference)
   }
+
+  claim are_distinct(result)
+
+  proof same_dependents(self, reference)
+  @table.dependents(reference)
 }
 
-pub fn Records.dependent_count(self, id: RecordId) -> Int {
-  if @table.at(id).kind is :whole(whole) { whole.dependent_count } else { 0 }
-}
-
-pub type Dependents { records: read Records, upcoming: RecordId }
-
-pub Dependents is Iterator {
-  fn next(edit self) -> RecordId? {
-    id = try linked(@upcoming)
-    @upcoming = @records.dependent(id).next
-    id
-  }
-}
-
-pub fn Records.dependents(self, reference: RecordId) -> Dependents {
-  Dependents { records: self, upcoming: @whole(reference).first_dependent }
-}
-
-fn linked(id: RecordId) -> RecordId? {
-  if id == no_record { none } else { id }
-}
-
-// Reviewing a hidden reference costs work for each dependent. So after one review, the next waits
-// until half as many dependents have come or gone, which keeps the average cost of a call constant.
 pub fn Records.is_due_for_review(self, reference: RecordId) -> Bool {
-  @whole(reference).changes_until_review == 0
+  proved require @entries.get(reference)?.basis is some(:whole(_))
+
+  proof stored_one(self, reference)
+  @table.is_due_for_review(reference)
 }
 
 pub fn Records.mark_reviewed(edit self, reference: RecordId) {
-  edit whole = @whole(reference)
-  whole.changes_until_review = whole.dependent_count / 2
+  proved require @entries.get(reference)?.basis is some(:whole(_))
+
+  proof stored_one(self, reference)
+  @table.mark_reviewed(reference)
 }
 
 // A patch has no samples, since it can't be a reference.
 pub fn Records.samples(self, id: RecordId) -> Samples {
+  proved require @entries.has(id)
+  claim result
+    == if @entries[id].basis is :whole(samples) { samples } else { [no_sample; sample_count] }
+
+  proof stored_one(self, id)
   var samples = [no_sample; sample_count]
-  record = @table.at(id)
+  record = @table.get(id)
   if record.kind is :whole(_) {
     bytes = @arena.bytes(record.block).last_items(samples_bytes)
     for number, edit sample in samples { sample.bits = bytes.load_le32(4 * number) }
@@ -175,9 +234,12 @@ pub fn Records.samples(self, id: RecordId) -> Samples {
 
 // Puts a record's page on a canvas.
 pub fn Records.read(self, id: RecordId, edit canvas: Canvas) {
-  if @table.at(id).kind is :patched(dependent) {
+  proved require has_margin(canvas)
+  claim @entries.get(id)?.page == canvas[page_start..page_end]
+
+  if @reference(id) is some(reference) {
     @prefetch_bytes(id)
-    @read_whole(dependent.reference, edit canvas)
+    @read_whole(reference, edit canvas)
     @apply_patch(id, edit canvas)
   } else {
     @read_whole(id, edit canvas)
@@ -186,84 +248,136 @@ pub fn Records.read(self, id: RecordId, edit canvas: Canvas) {
 
 // Turns the page of a record's reference into the record's own.
 pub fn Records.apply_patch(self, id: RecordId, edit canvas: Canvas) {
-  require @table.at(id).kind is :patched(_)
+  require @table.get(id).kind is :patched(_)
+  claim @entries.get(id) is some(entry)
+    and entry.basis is :patched(reference)
+    and (@entries.get(reference)?.page != (old canvas)[page_start..page_end]
+      or canvas[page_start..page_end] == entry.page)
 
-  block = @table.at(id).block
+  proof stored_one(self, id)
+  block = @table.get(id).block
   patch.apply(@arena.padded_bytes(block), block.size, edit canvas)
+  proof patch.turns_one_way(
+    @arena.contents[id],
+    (old canvas)[page_start..page_end],
+    canvas[page_start..page_end],
+    @entries[id].page,
+  )
 }
 
 // How many of the bytes that a record's patch sets are already so on a canvas.
 pub fn Records.changes_made_on(self, id: RecordId, canvas: Canvas) -> Size {
-  require @table.at(id).kind is :patched(_)
+  require @table.get(id).kind is :patched(_)
 
-  patch.count_made(@arena.bytes(@table.at(id).block), page_on(canvas))
+  patch.count_made(@arena.bytes(@table.get(id).block), page_on(canvas))
 }
 
 fn Records.read_whole(self, id: RecordId, edit canvas: Canvas) {
-  require @table.at(id).kind is :whole(_)
+  proved require has_margin(canvas)
+  claim @entries.get(id)?.page == canvas[page_start..page_end]
 
   @prefetch_bytes(id)
-  if @compressed(id) is some(compressed) {
-    lz.expand(compressed, edit canvas)
-  } else {
-    canvas[page_start..page_end].copy_from(@arena.bytes(@table.at(id).block)[..page_size])
-  }
+  @source(id).put_on(edit canvas)
+}
+
+pub inline fn Records.source(self, id: RecordId) -> Source {
+  require @table.get(id).kind is :whole(_)
+  claim result.is_right() and @entries.get(id)?.page == result.page()
+
+  proof stored_one(self, id)
+  (bytes, size) = (@arena.padded_bytes(@table.get(id).block), @size_of(id))
+  prove bytes[..size] == @arena.contents[id][..size]
+  if size == page_size { return :plain(bytes[..size]) }
+  :compressed(Compressed { bytes, size, page: proof_only(@entries[id].page) })
 }
 
 pub inline fn Records.compressed(self, id: RecordId) -> Compressed? {
-  // A page is only compressed if that makes it smaller, so its size tells its form.
-  record = @table.at(id)
-  if record.kind is not :whole(_) or record.size() == page_size { return none }
-  Compressed { bytes: @arena.padded_bytes(record.block), size: record.size() }
+  claim if result is some(compressed) { compressed.is_right() }
+
+  if @reference(id) is none and @source(id) is :compressed(compressed) { compressed } else { none }
 }
 
 // Whether a record's page has exactly these bytes.
 pub fn Records.holds(self, id: RecordId, page: [u8]) -> Bool {
+  claim result == (@entries.get(id)?.page == page)
+
   var canvas = empty_canvas()
   @read(id, edit canvas)
   page_on(canvas) == page
 }
 
-// Whether taking a user from a record would hide a reference, or cost a hidden one a dependent.
-pub fn Records.could_leave_hidden(self, id: RecordId) -> Bool {
-  record = @table.at(id)
-  if record.users > 1 { return false }
-  if record.kind is :patched(dependent) { return @table.at(dependent.reference).users == 0 }
-  @dependent_count(id) > 0
+pub fn Records.set_users(edit self, id: RecordId, users: u32) {
+  proved require @entries.has(id)
+  claim identical(@entries, (old @entries).with_entry(id, Entry { ..(old @entries)[id], users }))
+
+  proof stored_one(self, id)
+  @table.set_users(id, users)
+  @entries = proof_only(@entries.with_entry(id, Entry { ..@entries[id], users }))
+  proof changed_one(old self, @table, @arena, @entries, id)
 }
 
-pub fn Records.add_user(edit self, id: RecordId) { @table.at(id).users += 1 }
+// Adds a record that has one user, given the bytes of one of its page's forms.
+pub fn Records.add(
+  edit self,
+  page: ProofOnly<List<u8>>,
+  bytes: [u8],
+  digest: Fingerprint,
+  basis: Basis,
+) -> RecordId {
+  proved require gives(bytes, basis, page, @entries)
+  claim not (old @entries).has(result)
+  claim identical(@entries, (old @entries).with_entry(result, Entry {
+    page,
+    basis,
+    size: bytes.size,
+    users: 1,
+    digest,
+  }))
 
-pub fn Records.drop_user(edit self, id: RecordId) { @table.at(id).users -= 1 }
-
-// Adds a record that has one user.
-pub fn Records.add(edit self, bytes: [u8], digest: Fingerprint, basis: Basis) -> RecordId {
-  id = @take_vacant()
-  edit record = @table.at(id)
-  (record.users, record.digest) = (1, digest)
-  @store(id, bytes, basis)
+  proof all_stored(self)
+  id = @table.add(digest)
+  store(edit @table, edit @arena, id, bytes, basis)
   @size += 1
+  @stored_bytes += bytes.size
+  @entries =
+    proof_only(@entries.with_entry(id, Entry { page, basis, size: bytes.size, users: 1, digest }))
+  proof changed_one(old self, @table, @arena, @entries, id)
   id
 }
 
-// Gives a record another form of the same page.
+// Gives a patch another form of the same page.
 pub fn Records.reform(edit self, id: RecordId, bytes: [u8], basis: Basis) {
-  require @dependent_count(id) == 0
+  proved require @entries.get(id) is some(entry)
+    and entry.basis is :patched(_)
+    and gives(bytes, basis, entry.page, @entries)
+  spec was = (old @entries)[id]
+  claim identical(@entries, (old @entries).with_entry(id, Entry { ..was, basis, size: bytes.size }))
+  claim @room() == (old self).room() - was.room() + room_of(bytes.size, basis)
 
-  @detach(id)
-  @free_block(id)
-  @store(id, bytes, basis)
+  proof all_stored(self)
+  proof stored_one(self, id)
+  @stored_bytes += bytes.size - @size_of(id)
+  free_block(edit @table, edit @arena, id)
+  store(edit @table, edit @arena, id, bytes, basis)
+  @entries = proof_only(@entries.with_entry(id, Entry { ..was, basis, size: bytes.size }))
+  proof changed_one(old self, @table, @arena, @entries, id)
 }
 
 pub fn Records.remove(edit self, id: RecordId) {
-  require @dependent_count(id) == 0
+  proved require @entries.has(id) and not has_dependent(@entries, id)
+  claim identical(@entries, (old @entries).without(id))
+  claim @room() == (old self).room() - record_bytes - (old @entries)[id].room()
 
-  @detach(id)
-  @free_block(id)
-  @table.at(id) = vacant_record(@first_vacant)
-  @first_vacant = id
+  proof all_stored(self)
+  proof stored_one(self, id)
+  proof same_dependents(self, id)
+  @stored_bytes -= @size_of(id)
+  free_block(edit @table, edit @arena, id)
+  @table.remove(id)
   @size -= 1
-  if @size == 0 { (@table, @first_vacant) = (empty_table(), no_record) }
+  @entries = proof_only(@entries.without(id))
+  proof changed_one(old self, @table, @arena, @entries, id)
+  if @size == 0 { @table = Table.new() }
 }
 
 // Room in the arena that holds nothing.
@@ -271,76 +385,68 @@ pub fn Records.unused_bytes(self) -> Int { @arena.segment_bytes() - @arena.block
 
 // The memory that it holds apart from the pages and the unused room.
 pub fn Records.table_bytes(self) -> Int {
-  @table.capacity() * record_bytes + @arena.table_bytes() + @arena.block_bytes - @stored_bytes
+  @table.bytes() + @arena.table_bytes() + @arena.block_bytes - @stored_bytes
 }
 
-fn Records.take_vacant(edit self) -> RecordId {
-  id = @first_vacant
-  if id == no_record {
-    @table.push(vacant_record(no_record))
-    return RecordId(@table.size - 1)
+// Gives a whole record that has no block its bytes and its basis.
+fn store(edit table: Table, edit arena: Arena, id: RecordId, bytes: [u8], basis: Basis) {
+  proved require table.is_whole(id) and not table.has_dependent(id) and not arena.blocks.has(id)
+  proved require if basis is :patched(reference) { table.is_whole(reference) and reference != id }
+  claim (old table).row(id) is some(row)
+    and arena.blocks.get(id) is some(block)
+    and table.has_changed(old table, id, Row { ..row, block, reference: basis.reference() })
+  claim arena.contents.get(id) is some(content)
+    and is_content(content, bytes.size, basis)
+    and content[..bytes.size] == bytes
+  claim every other: RecordId {
+    other == id
+      or (arena.blocks.get(other) == (old arena).blocks.get(other)
+        and arena.contents.get(other) == (old arena).contents.get(other))
   }
 
-  :vacant(next) = @table.at(id).kind else panic("the vacant list has only vacant records")
-  @first_vacant = next
-  id
-}
+  claim arena.cell_bytes == (old arena).cell_bytes + room_of(bytes.size, basis)
 
-// Gives a record that has no block its bytes and its kind.
-fn Records.store(edit self, id: RecordId, bytes: [u8], basis: Basis) {
-  @stored_bytes += bytes.size
   match basis {
     :whole(samples) => {
       var trailer = [u8(0); samples_bytes]
       for number, sample in samples { trailer.store_le32(4 * number, sample.bits) }
-      @table.at(id).block = @arena.add(id, bytes, trailer)
-      @table.at(id).kind = :whole(Whole {})
+      table.set_block(id, arena.add(id, bytes, trailer))
     }
     :patched(reference) => {
-      @table.at(id).block = @arena.add(id, bytes, [])
-      @attach(id, reference)
+      table.attach(id, reference)
+      table.set_block(id, arena.add(id, bytes, []))
     }
   }
 }
 
-fn Records.free_block(edit self, id: RecordId) {
-  @stored_bytes -= @table.at(id).size()
-  @arena.remove(id, @table.at(id).block)
-  while @arena.has_too_many_holes() {
-    for move in @arena.empty_a_segment() { @table.at(move.owner).block = move.block }
+// Leaves a record whole, and with no block. The other records follow their blocks if those move.
+fn free_block(edit table: Table, edit arena: Arena, id: RecordId) {
+  proved require table.row(id) is not none
+    and every other: RecordId { table.row(other)?.block == arena.blocks.get(other) }
+  claim (old table).row(id) is some(row) and table.row(id) == Row { ..row, reference: none }
+  claim not arena.blocks.has(id) and others_are_kept(old table, old arena, table, arena, id)
+  claim (old table).row(id) is some(row)
+    and arena.cell_bytes == (old arena).cell_bytes - room_for(row.block.size)
+
+  table.detach(id)
+  arena.remove(id, table.get(id).block)
+  spec freed = (table.row(id), arena.cell_bytes)
+  while arena.has_too_many_holes() {
+    invariant table.row(id) == freed.0 and arena.cell_bytes == freed.1
+    invariant not arena.blocks.has(id) and others_are_kept(old table, old arena, table, arena, id)
+
+    spec before = table
+    moves = arena.empty_a_segment()
+    for number, move in moves {
+      invariant table.row(id) == freed.0
+      invariant every other: RecordId {
+        table.row(other) == before.row(other)
+          or table.row(other) == with_block(before.row(other), arena.blocks.get(other))
+      }
+
+      invariant every done in 0..number { table.row(moves[done].owner)?.block == moves[done].block }
+
+      table.set_block(move.owner, move.block)
+    }
   }
-}
-
-// Makes a record one of a reference's dependents.
-fn Records.attach(edit self, id: RecordId, reference: RecordId) {
-  edit whole = @whole(reference)
-  next = replace(edit whole.first_dependent, id)
-  whole.dependent_count += 1
-  whole.count_change()
-  @table.at(id).kind = :patched(Dependent { reference, next })
-  if next != no_record { @dependent(next).previous = id }
-}
-
-fn Records.detach(edit self, id: RecordId) {
-  :patched(Dependent { reference, previous, next }) = @table.at(id).kind else return
-  if next != no_record { @dependent(next).previous = previous }
-  if previous != no_record { @dependent(previous).next = next }
-  edit whole = @whole(reference)
-  if previous == no_record { whole.first_dependent = next }
-  whole.dependent_count -= 1
-  whole.count_change()
-}
-
-fn Whole.count_change(edit self) {
-  if @changes_until_review > 0 { @changes_until_review -= 1 }
-}
-
-fn Records.whole(self, id: RecordId) -> edit Whole {
-  :whole(whole) = edit @table.at(id).kind else panic("a reference is always a whole page")
-  whole
-}
-
-fn Records.dependent(self, id: RecordId) -> edit Dependent {
-  :patched(dependent) = edit @table.at(id).kind else panic("a dependent is always a patch")
-  dependent
 }

@@ -9,7 +9,8 @@ import random
 import ../src/addresses { Address, Addresses }
 import ../src/fingerprints { Fingerprint, no_sample, sample_count }
 import ../src/index { Index }
-import ../src/records { RecordId, Records, record_bytes }
+import ../src/records { Records }
+import ../src/table { RecordId, Table, record_bytes }
 
 // Each table has at least this many bytes. The allocator cuts smaller ones from huge pages.
 const table_bytes = 48 << 20
@@ -17,6 +18,8 @@ const table_bytes = 48 << 20
 // The allocator keeps some of what's freed as a table grows. It may make a copy of that, or give it
 // back just while one is measured, so the median is taken.
 const copy_count = 7
+
+const zeros = [u8(0); 4096]
 
 const status_file = "/proc/self/status"
 
@@ -53,10 +56,12 @@ fn main() {
     return
   }
 
-  var stored = Records.new()
-  id = stored.add([1], no_sample, :whole([no_sample; sample_count]))
-  _records = check("records", List.filled(table_bytes / record_bytes, stored.get(id)), table_bytes)
+  var one_record = Table.new()
+  record = one_record.get(one_record.add(no_sample))
+  _records = check("records", List.filled(table_bytes / record_bytes, record), table_bytes)
 
+  var stored = Records.new()
+  id = stored.add(proof_only(zeros), zeros, no_sample, :whole([no_sample; sample_count]))
   var by_address = Addresses.new(1)
   while by_address.table_bytes() < table_bytes {
     by_address.put(Address { machine: u32(by_address.size), frame: 0 }, stored.handle(id))

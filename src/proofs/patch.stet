@@ -19,6 +19,14 @@ spec fn is_right(set: u8?, page: [u8], marks: Marks, at: Int, done: Int) -> Bool
   if set is some(byte) { page.get(at) == byte } else { at >= done or not is_marked(marks, at) }
 }
 
+// A patch turns a reference into only one page.
+pub proof fn turns_one_way(patch: [u8], reference: [u8], page: [u8], other: [u8]) {
+  claim if turns(patch, reference, page) and turns(patch, reference, other) { page == other }
+
+  unfold turns(patch, reference, page)
+  unfold turns(patch, reference, other)
+}
+
 // Listing the marks.
 
 // The first offset after the first `count` that are listed.
