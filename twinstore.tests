@@ -72,7 +72,7 @@ test "different pages with the same digest aren't mixed up" {
   var store = Store.new(1), first = noise(1)
   first.store_le32(0, 0 -% u32.wrap(hashing.secret(1, 0)))
   second = changed(first, [4])
-  expect store.hasher.digest(first) == store.hasher.digest(second)
+  expect store.pool.keys_of(first).digest == store.pool.keys_of(second).digest
 
   expect store.write(at(0), first).form != :shared and store.write(at(1), second).form != :shared
   expect store.write(at(2), first).form == :shared and store.write(at(3), second).form == :shared
@@ -241,23 +241,22 @@ test "a page that's edited again and again leaves nothing hidden behind" {
 // Checks what the records say of each other, and returns the room that they and their cells take.
 fn Store.audit(self) -> Int {
   var room = 0, stored = 0, users = 0, patches = 0, dependents = 0
-  @records.each((id, record) => {
-    room += table.record_bytes + @records.footprint_of(id)
-    stored += @records.size_of(id)
+  @pool.records.each((id, record) => {
+    room += table.record_bytes + @pool.records.footprint_of(id)
+    stored += @pool.records.size_of(id)
     users += record.users
-    expect record.users > 0 or @records.dependent_count(id) > 0
-    expect @by_digest.find(record.digest, found => found == id) == id
+    expect record.users > 0 or @pool.records.dependent_count(id) > 0
     if record.kind is :patched(dependent) {
       patches += 1
-      expect @records.dependents(dependent.reference).has(id)
+      expect @pool.records.dependents(dependent.reference).has(id)
     } else {
-      dependents += @records.dependent_count(id)
-      expect @records.dependents(id).size == @records.dependent_count(id)
+      dependents += @pool.records.dependent_count(id)
+      expect @pool.records.dependents(id).size == @pool.records.dependent_count(id)
     }
   })
 
   expect users == @size() and patches == dependents and stored == @memory().stored
-  expect @by_digest.size == @records.size
+  pool.expect_indexed(@pool)
   counts = @counts()
   expect counts.shared + counts.patched + counts.compressed + counts.plain == @size()
   room
@@ -326,7 +325,7 @@ test "pages read back while their room is given back around them, and the report
 fn Store.segment_bytes(self) -> Int {
   memory = @memory()
   var block_bytes = 0
-  @records.each((_, record) => { block_bytes += arena.header_size + record.block.size })
+  @pool.records.each((_, record) => { block_bytes += arena.header_size + record.block.size })
   memory.unused + block_bytes
 }
 

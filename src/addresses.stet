@@ -53,8 +53,33 @@ pub type Addresses {
     any group: Group { @groups.has(address.key(), group) }
   }
 
+// How many addresses have a record.
+pub spec fn Addresses.users_of(self, id: RecordId) -> Int {
+  opaque
+
+  claim result >= 0
+
+  count_of(@ids, id)
+}
+
+spec fn count_of(ids: SpecMap<Address, RecordId>, id: RecordId) -> Int {
+  ids.entry_list().count(entry => entry.value == id)
+}
+
+// An address is one of its record's users, besides any other that has the same record.
+pub proof fn are_users(addresses: Addresses, address: Address) {
+  spec ids = addresses.ids
+  claim every other, id in ids {
+    addresses.users_of(id) > Int(other != address and ids.get(address) == id)
+  } by {
+    prove ids.without(address).get(other) == id or other == address
+    prove count_of(ids.without(address), id) > 0 or other == address
+    unfold addresses.users_of(id)
+  }
+}
+
 pub fn Addresses.new(seed: u64) -> Addresses {
-  claim result.ids.is_empty()
+  claim result.ids.is_empty() and every id: RecordId { result.users_of(id) == 0 }
 
   Addresses {
     groups: Index.new(seed, blank_key, empty_group),
@@ -78,6 +103,13 @@ pub inline fn Addresses.get(self, address: Address) -> Handle? {
 pub fn Addresses.put(edit self, address: Address, handle: Handle) {
   require not handle.is_blank()
   claim identical(@ids, (old @ids).with_entry(address, handle.id))
+  claim every id: RecordId {
+    @users_of(id)
+      == (old self).users_of(id) - Int((old @ids).get(address) == id) + Int(handle.id == id)
+  } by {
+    unfold @users_of(id)
+    unfold (old self).users_of(id)
+  }
 
   var group = @groups.get(address.key()) else empty_group
   if replace(edit group[address.place()], handle).is_blank() { @size += 1 }
@@ -89,6 +121,12 @@ pub fn Addresses.put(edit self, address: Address, handle: Handle) {
 pub fn Addresses.remove(edit self, address: Address) -> Handle? {
   claim result?.id == (old @ids).get(address)
   claim identical(@ids, if result is none { old @ids } else { (old @ids).without(address) })
+  claim every id: RecordId {
+    @users_of(id) == (old self).users_of(id) - Int((old @ids).get(address) == id)
+  } by {
+    unfold @users_of(id)
+    unfold (old self).users_of(id)
+  }
 
   var group = try @groups.get(address.key())
   handle = replace(edit group[address.place()], Handle.blank())

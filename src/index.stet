@@ -50,17 +50,27 @@ pub inline fn Index.prefetch(self, key: K) {
   for step in 0..3 { @slots.prefetch(home + step) }
 }
 
-pub inline fn Index.get(self, key: K) -> V? { @find(key, _ => true) }
-
-// Returns one of the key's values that passes a test.
-pub inline fn Index.find(self, key: K, accepts: fn(V) -> Bool) -> V? {
+pub inline fn Index.get(self, key: K) -> V? {
   claim if result is some(value) {
-    @has(key, value) and accepts(value)
+    @has(key, value)
   } else {
-    every value: V { not (@has(key, value) and accepts(value)) }
+    every value: V { not @has(key, value) }
   }
 
-  @slots[try @position(key, accepts)].value
+  @slots[try @position(key, _ => true)].value
+}
+
+// Returns one of the key's values that passes a test. It doesn't use `position`, whose claim is
+// only of use for a test that can't panic.
+pub inline fn Index.find(self, key: K, accepts: fn(V) -> Bool) -> V? {
+  if @size == 0 { return none }
+  var at = home_of(key, @seed, @slots.size)
+  while @slots[at].key != @blank.key {
+    if @slots[at].key == key and accepts(@slots[at].value) { return @slots[at].value }
+    at = after(at, @slots.size)
+  }
+
+  none
 }
 
 // Adds a value, beside any others that the key already has.

@@ -1,28 +1,41 @@
 // Works out what would happen if a hidden reference gave way to one of its dependents, the heir.
 // The heir would be stored whole, and each of the others would take its smallest form beside that.
+part proofs/promotion
+
 import ./fingerprints { Hasher }
 import ./forms { Choice, Twin }
-import ./pages { Buffer, Canvas, canvas_size, empty_buffer, empty_canvas, page_on, page_size }
-import ./records { Basis, Records, footprint }
+import ./pages {
+  Buffer, Canvas, canvas_size, empty_buffer, empty_canvas, page_end, page_on, page_size, page_start,
+}
+import ./patch
+import ./records {
+  Basis, Entries, Entry, Records, footprint, has_dependent, is_whole_form, room_of,
+}
 import ./revision
-import ./table { RecordId, record_bytes }
+import ./table { RecordId, are_distinct, record_bytes }
 
 // Moving a compressed reference's family takes time, so it has to promise this much for each patch.
 const worthwhile_saving = 64
 
 // A dependent's new form, whose bytes are in a Promotion.
-type Move { id: RecordId, basis: Basis, start: Size, size: Size }
+pub type Move { pub readonly id: RecordId, basis: Basis, start: Size, size: Size }
 
 // `spare_room` is what the reference and its patches take now, less what the moves will.
-pub type Promotion { moves: List<Move>, bytes: List<u8>, spare_room: Int }
+pub type Promotion { pub readonly moves: List<Move>, bytes: List<u8>, spare_room: Int }
 
 // Returns a promotion that takes no more room than the reference and its patches do now, or none if
 // it finds no such thing.
 pub fn Promotion.that_pays(records: Records, hasher: Hasher, hidden: RecordId) -> Promotion? {
-  claim if result is some(promotion) { promotion.spare_room >= 0 }
+  proved require records.entries.get(hidden)?.basis is some(:whole(_))
+  claim if result is some(promotion) {
+    promotion.spare_room >= 0 and promotion.suits(records.entries, hidden)
+  }
 
   var others = records.dependents(hidden), room = record_bytes + records.footprint_of(hidden)
-  for id in others {
+  spec (entries, all) = (records.entries, others)
+  for number, id in others {
+    invariant room == record_bytes + entries[hidden].room() + room_now(entries, all[..number])
+
     records.prefetch_bytes(id)
     room += records.footprint_of(id)
   }
@@ -30,6 +43,8 @@ pub fn Promotion.that_pays(records: Records, hasher: Hasher, hidden: RecordId) -
   // The heir is the dependent with the smallest patch, so that the others' patches grow the least.
   nearest = others.find_min_by(id => records.size_of(id)) else panic("it has a dependent")
   heir = others.remove(nearest)
+  proof heir_first(entries, all, nearest)
+  spec order = [heir] + others
   if not others.is_empty() and not is_promising(records, hidden, heir, others) { return none }
 
   var promotion = Promotion { moves: [], bytes: [], spare_room: room }
@@ -41,7 +56,12 @@ pub fn Promotion.that_pays(records: Records, hasher: Hasher, hidden: RecordId) -
   // The heir goes first, because the others can only be patched on a whole page.
   alone = whole_form(records, hidden, heir, page_on(heir_page), edit bytes)
   promotion.add_move(heir, alone.basis(hasher.samples(page_on(heir_page))), bytes[..alone.size])
-  for id in others {
+  prove promotion.has_moves(entries, order, 1, room)
+  for number, id in others {
+    invariant promotion.has_moves(entries, order, number + 1, room)
+      and promotion.moves[0].basis is :whole(_)
+
+    prove id == order[number + 1] and entries.get(id)?.basis == :patched(hidden)
     if promotion.spare_room < 0 { return none }
     var page = copy hidden_page
     records.apply_patch(id, edit page)
@@ -50,8 +70,13 @@ pub fn Promotion.that_pays(records: Records, hasher: Hasher, hidden: RecordId) -
       [Twin { id: heir, source: :plain(page_on(heir_page)) }],
       edit bytes,
     )
+    spec before = promotion
     promotion.add_move(id, choice.basis(hasher.samples(page_on(page))), bytes[..choice.size])
+    prove promotion.is_right(entries, number + 1)
+    proof one_more_move(before, promotion, entries, order, room)
   }
+
+  proof all_moves(promotion, entries, order, room, hidden)
 
   if promotion.spare_room >= 0 { promotion } else { none }
 }
@@ -65,6 +90,8 @@ fn whole_form(
   page: [u8],
   edit out: Buffer,
 ) -> Choice {
+  claim result.encoding is not :patched(_) and is_whole_form(out[..result.size], page)
+
   patch_size = records.size_of(heir)
   if patch_size <= revision.most_changes and records.compressed(hidden) is some(earlier) {
     revised = forms.smallest(page, [], edit out, earlier)
@@ -94,14 +121,48 @@ fn is_promising(records: Records, hidden: RecordId, heir: RecordId, others: [Rec
 }
 
 fn Promotion.add_move(edit self, id: RecordId, basis: Basis, bytes: [u8]) {
+  claim @moves == old @moves + [Move { id, basis, start: old @bytes.size, size: bytes.size }]
+  claim @bytes == old @bytes + bytes and @bytes_of(@moves[old @moves.size]) == bytes
+  claim @spare_room == old @spare_room - room_of(bytes.size, basis)
+
   @moves.push(Move { id, basis, start: @bytes.size, size: bytes.size })
   @bytes.extend(bytes)
   @spare_room -= footprint(bytes.size, basis)
 }
 
-// Visits each dependent with its new form, starting with the heir.
-pub fn Promotion.each_move(self, visit: fn(RecordId, [u8], Basis)) {
-  for move in @moves {
-    visit(move.id, @bytes[move.start..][..move.size], move.basis)
+// Gives each dependent its new form, starting with the heir. The hidden reference can then go.
+pub fn Promotion.apply(self, edit records: Records, hidden: ProofOnly<RecordId>) {
+  proved require @suits(records.entries, hidden)
+  spec before = old records.entries
+  claim not has_dependent(records.entries, hidden)
+    and every move in @moves { records.entries.has(move.id) }
+  claim every id: RecordId { is_kept(before.get(id), records.entries.get(id), hidden) }
+
+  // The count of spare room was true.
+  claim records.room() - record_bytes - before[hidden].room() == (old records).room() - @spare_room
+
+  for number, move in @moves {
+    invariant every id: RecordId { is_kept(before.get(id), records.entries.get(id), hidden) }
+    invariant every at, each in @moves {
+      if at < number {
+        records.entries.get(each.id)?.basis == each.basis
+      } else {
+        records.entries.get(each.id) == before.get(each.id)
+      }
+    }
+
+    invariant records.room() == (old records).room() - saved_by(before, @moves[..number])
+
+    prove @is_right(before, number)
+    records.reform(move.id, @bytes[move.start..][..move.size], move.basis)
   }
+}
+
+// Whether a record has at most been given another form, and only if it depended on `hidden`.
+pub spec fn is_kept(before: Entry?, after: Entry?, hidden: RecordId) -> Bool {
+  after == before
+    or (before is some(was)
+      and after is some(now)
+      and was.basis.reference() == hidden
+      and now == Entry { ..was, basis: now.basis, size: now.size })
 }

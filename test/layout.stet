@@ -71,7 +71,9 @@ fn main() {
 
   var by_digest = Index<Fingerprint, RecordId>.new(1, no_sample, 0), rng = random.new(1)
   while by_digest.capacity() * fingerprints.slot_bytes < table_bytes {
-    by_digest.add(Fingerprint { bits: u32.wrap(rng.next()) | 1 }, id)
+    invariant by_digest.is_map()
+
+    by_digest.put(Fingerprint { bits: u32.wrap(rng.next()) | 1 }, id)
   }
 
   _fingerprints = check("fingerprints", by_digest, by_digest.capacity() * fingerprints.slot_bytes)

@@ -1,0 +1,321 @@
+// The distinct pages, each with a count of its users. It finds twins for new pages, and decides
+// what becomes of a reference that has lost its last user.
+part proofs/pool
+
+import ./fingerprints { Fingerprint, Hasher, Samples, no_sample, sample_count }
+import ./forms { Choice, Twin }
+import ./index { Index }
+import ./pages { Buffer, empty_buffer, page_size }
+import ./promotion { Promotion }
+import ./records { Basis, Entries, Entry, Records, are_well_formed, gives, has_dependent }
+import ./table { RecordId }
+
+pub type Pool {
+  hasher: Hasher,
+  // Has every record, and no two of those hold the same page.
+  by_digest: Index<Fingerprint, RecordId>,
+  // Has the latest whole record that was added with each sample.
+  by_sample: Index<Fingerprint, RecordId>,
+  pub readonly records: Records,
+}
+  claim every digest: Fingerprint, id: RecordId {
+    if @by_digest.has(digest, id) { @records.entries.get(id)?.digest == digest }
+  }
+  claim @by_sample.is_map() and every sample: Fingerprint, id: RecordId {
+    if @by_sample.has(sample, id) { has_sample(@records.entries, id, sample) }
+  }
+
+pub spec fn Pool.users(self, id: RecordId) -> Int { @records.entries.get(id)?.users else 0 }
+
+pub spec fn Pool.page(self, id: RecordId) -> List<u8>? { @records.entries.get(id)?.page }
+
+// Whether each record has a user or a dependent, unless it's the one that's excepted.
+pub spec fn Pool.are_needed(self, excepted: RecordId?) -> Bool {
+  every id, entry in @records.entries {
+    excepted == id or entry.users > 0 or has_dependent(@records.entries, id)
+  }
+}
+
+// Whether the records have the users that they had, less one for `outgoing` and plus one for
+// `incoming`, and each that has kept a user has kept its page.
+pub spec fn Pool.keeps_pages(self, before: Pool, outgoing: RecordId?, incoming: RecordId?) -> Bool {
+  every id: RecordId {
+    spec kept = before.users(id) - Int(outgoing == id)
+    @users(id) == kept + Int(incoming == id) and (kept == 0 or @page(id) == before.page(id))
+  }
+}
+
+// The hashes that a page is looked up by.
+pub data Keys { digest: Fingerprint, samples: Samples }
+
+// The record that has a page. It's a new one if a form was chosen, and otherwise it's shared.
+pub data Outcome { id: RecordId, choice: Choice? }
+
+pub fn Pool.new(seed: u64) -> Pool {
+  claim result.records.entries.is_empty()
+
+  Pool {
+    hasher: Hasher.new(seed),
+    by_digest: Index.new(seed, no_sample, 0),
+    by_sample: Index.new(seed, no_sample, 0),
+    records: Records.new(),
+  }
+}
+
+// The memory that it holds apart from the pages and the unused room.
+pub fn Pool.table_bytes(self) -> Int {
+  @records.table_bytes() + (@by_digest.capacity() + @by_sample.capacity()) * fingerprints.slot_bytes
+}
+
+// Hashes a page, and starts each lookup that `put` will make.
+pub inline fn Pool.keys_of(self, page: [u8]) -> Keys {
+  samples = @hasher.samples(page)
+  for sample in samples { @by_sample.prefetch(sample) }
+  digest = @hasher.digest(page)
+  @by_digest.prefetch(digest)
+  Keys { digest, samples }
+}
+
+// Adds a user of a page, in place of one of `previous`.
+pub fn Pool.put(edit self, page: [u8], keys: Keys, previous: RecordId?) -> Outcome {
+  proved require page.size == page_size and @are_needed(none)
+  proved require if previous is some(id) { @users(id) > 0 }
+  claim @page(result.id) == page
+    and @keeps_pages(old self, previous, result.id)
+    and @are_needed(none)
+
+  // Unless the pool had the page already, a form is chosen for it, and that's the one that's
+  // stored.
+  claim if result.choice is some(choice) {
+    @records.entries.get(result.id) is some(entry)
+      and entry.size == choice.size
+      and entry.basis == choice.basis(keys.samples)
+      and (choice.encoding is :patched(_)
+        or (choice.size == page_size) == (choice.encoding is :plain))
+  } else {
+    (old self).page(result.id) == page
+  }
+
+  claim Pool.choose_form.calls.size == Int(result.choice is not none)
+  claim every Pool.choose_form(page: tried) returned choice {
+    tried == page and result.choice == choice
+  }
+
+  for sample in keys.samples {
+    if @by_sample.get(sample) is some(twin) { @records.prefetch_record(twin) }
+  }
+
+  if @by_digest.find(keys.digest, id => @records.holds(id, page)) is some(same) {
+    // The user is added first, since this may be the record that the address already has.
+    @add_user(same)
+    if previous is some(id) { @release(id) }
+    return Outcome { id: same, choice: none }
+  }
+
+  // Twins are chosen as if the old page had already gone, so that nothing stays hidden just for its
+  // own rewrite. Unless that could lead to a review, it really goes afterward, once it's loaded.
+  var outgoing = previous, bytes = empty_buffer()
+  if outgoing is some(id) and @could_leave_hidden(id) {
+    @release(id)
+    outgoing = none
+  }
+
+  if outgoing is some(id) { @prefetch_for_discard(id) }
+  choice = @choose_form(page, keys.samples, outgoing, edit bytes)
+  if outgoing is some(id) { @release(id) }
+  prove @keeps_pages(old self, previous, none)
+  id = @add(proof_only(page), bytes[..choice.size], keys.digest, choice.basis(keys.samples))
+  Outcome { id, choice }
+}
+
+// Leaves the smallest form of a page that no record holds at the start of `out`. `outgoing` is a
+// record that's about to lose a user.
+fn Pool.choose_form(
+  self,
+  page: [u8],
+  samples: Samples,
+  outgoing: RecordId?,
+  edit out: Buffer,
+) -> Choice {
+  claim gives(out[..result.size], result.basis(samples), page, @records.entries)
+  claim if result.encoding is :patched(twin) {
+    outgoing != twin or @users(twin) != 1
+  } else {
+    (result.size == page_size) == (result.encoding is :plain)
+  }
+
+  claim forms.smallest.calls.size == 1
+  claim every forms.smallest(page: tried) returned choice { tried == page and result == choice }
+
+  // A record that's about to go can't be a twin, but the compressor can still learn from it.
+  earlier = if outgoing is some(id) and @records.users(id) == 1 { id } else { none }
+  var twins = [Twin { id: 0, source: :plain([]) }; sample_count], count = 0
+  for sample in samples {
+    invariant 0 <= count <= sample_count
+    invariant every at in 0..count {
+      twins[at].source.is_right()
+        and twins[at].id != earlier
+        and @records.entries.get(twins[at].id) is some(entry)
+        and entry.basis is :whole(_)
+        and entry.page == twins[at].source.page()
+    }
+
+    twin = @by_sample.get(sample) else continue
+    if twin == earlier or twins[..count].any(other => other.id == twin) { continue }
+    @records.prefetch_bytes(twin)
+    twins[count] = Twin { id: twin, source: @records.source(twin) }
+    count += 1
+  }
+
+  compressed = if earlier is some(id) { @records.compressed(id) } else { none }
+  forms.smallest(page, twins[..count], edit out, compressed)
+}
+
+fn Pool.add_user(edit self, id: RecordId) {
+  proved require @records.entries.has(id) and @are_needed(none)
+  claim @keeps_pages(old self, none, id) and @page(id) == (old self).page(id) and @are_needed(none)
+
+  @records.set_users(id, @records.users(id) + 1)
+  proof same_references(old @records.entries, @records.entries)
+}
+
+fn Pool.add(
+  edit self,
+  page: ProofOnly<List<u8>>,
+  bytes: [u8],
+  digest: Fingerprint,
+  basis: Basis,
+) -> RecordId {
+  proved require gives(bytes, basis, page, @records.entries) and @are_needed(none)
+  claim @keeps_pages(old self, none, result) and @are_needed(none)
+  claim @records.entries.get(result) == Entry { page, basis, size: bytes.size, users: 1, digest }
+
+  id = @records.add(page, bytes, digest, basis)
+  @by_digest.add(digest, id)
+  @offer_as_reference(id)
+  proof same_references(old @records.entries, @records.entries)
+  id
+}
+
+// Lets later pages find a record by its samples, unless it's a patch.
+fn Pool.offer_as_reference(edit self, id: RecordId) {
+  proved require @records.entries.has(id)
+
+  for sample in @records.samples(id) {
+    invariant @by_sample.is_map() and every key: Fingerprint, found: RecordId {
+      if @by_sample.has(key, found) { has_sample(@records.entries, found, key) }
+    }
+
+    if sample != no_sample { @by_sample.put(sample, id) }
+  }
+}
+
+// Whether taking a user from a record would hide a reference, or cost a hidden one a dependent.
+fn Pool.could_leave_hidden(self, id: RecordId) -> Bool {
+  proved require @users(id) > 0
+  claim result == not @leaves_quietly(id)
+
+  if @records.users(id) > 1 { return false }
+  if @records.reference(id) is some(reference) { return @records.users(reference) == 0 }
+  @records.dependent_count(id) > 0
+}
+
+// Called when an address stops using a record.
+pub fn Pool.release(edit self, id: RecordId) {
+  proved require @users(id) > 0 and @are_needed(none)
+  claim @keeps_pages(old self, id, none) and @are_needed(none)
+  claim @records.room() <= (old self).records.room()
+  claim if (old self).leaves_quietly(id) {
+    every other, entry in old @records.entries {
+      (other == id and entry.users == 1)
+        or (@records.entries.get(other) is some(now)
+          and now.page == entry.page
+          and now.basis == entry.basis)
+    }
+  }
+
+  @records.set_users(id, @records.users(id) - 1)
+  proof same_references(old @records.entries, @records.entries)
+  proof are_well_formed(@records)
+  if @records.users(id) > 0 { return }
+  reference = @records.reference(id)
+  @settle(id)
+  if reference is some(whole) { @settle(whole) }
+}
+
+// Decides what becomes of a record that may have lost its last user, or a dependent.
+fn Pool.settle(edit self, id: RecordId) {
+  proved require @records.entries.has(id) and @are_needed(id)
+  spec before = old @records.entries
+  claim @keeps_pages(old self, none, none) and @are_needed(before[id].basis.reference())
+  claim @records.room() <= (old self).records.room()
+  claim if before[id].users > 0 {
+    identical(@records.entries, before)
+  } else {
+    has_dependent(before, id) or identical(@records.entries, before.without(id))
+  }
+
+  proof are_well_formed(@records)
+  if @records.users(id) > 0 { return }
+  if @records.dependent_count(id) == 0 {
+    @discard(id)
+    proof one_fewer(before, id)
+  } else if @records.is_due_for_review(id) {
+    @review(id)
+  }
+}
+
+// Replaces a hidden reference with one of its dependents, if that takes no more room.
+fn Pool.review(edit self, hidden: RecordId) {
+  proved require @records.entries.get(hidden)?.basis is some(:whole(_))
+    and @users(hidden) == 0
+    and @are_needed(none)
+  claim @records.room() <= (old self).records.room()
+  claim @keeps_pages(old self, none, none) and @are_needed(none)
+
+  @prefetch_for_discard(hidden)
+  promotion = Promotion.that_pays(@records, @hasher, hidden) else {
+    @records.mark_reviewed(hidden)
+    return
+  }
+
+  proof are_well_formed(@records)
+  promotion.apply(edit @records, proof_only(hidden))
+  spec moved = @records.entries
+  proof promoted(old @records.entries, moved, hidden)
+  for move in promotion.moves { @offer_as_reference(move.id) }
+  @discard(hidden)
+  proof one_fewer(moved, hidden)
+}
+
+// Starts to load what `discard` will touch.
+pub inline fn Pool.prefetch_for_discard(self, id: RecordId) {
+  @by_digest.prefetch(@records.digest(id))
+  @records.prefetch_for_removal(id)
+}
+
+fn Pool.discard(edit self, id: RecordId) {
+  proved require @records.entries.has(id) and not has_dependent(@records.entries, id)
+  claim identical(@records.entries, (old @records.entries).without(id))
+  claim @records.room()
+    == (old self).records.room() - table.record_bytes - (old @records.entries)[id].room()
+
+  digest = @records.digest(id)
+  samples = @records.samples(id)
+  for sample in samples {
+    if sample != no_sample { @by_sample.prefetch(sample) }
+  }
+
+  @records.remove(id)
+  @by_digest.remove(digest, found => found == id)
+  for number, sample in samples {
+    invariant every key: Fingerprint, found: RecordId {
+      if @by_sample.has(key, found) {
+        (old @by_sample).has(key, found)
+          and (found != id or every done in 0..number { samples[done] != key })
+      }
+    }
+
+    if sample != no_sample { @by_sample.remove(sample, found => found == id) }
+  }
+}

@@ -1,0 +1,115 @@
+// Shows that a promotion has a right form for each dependent, and has counted the room for each.
+part of promotion
+
+spec fn Promotion.bytes_of(self, move: Move) -> [u8] {
+  if move.start + move.size <= @bytes.size {
+    @bytes[move.start..move.start + move.size]
+  } else {
+    []
+  }
+}
+
+// Whether a move's bytes give its page, by themselves or as a patch on the heir.
+spec fn Promotion.is_right(self, entries: Entries, number: Int) -> Bool {
+  move = @moves.get(number) else return false
+  entry = entries.get(move.id) else return false
+  if move.start + move.size > @bytes.size { return false }
+  :patched(heir) = move.basis else return is_whole_form(@bytes_of(move), entry.page)
+  heir == @moves[0].id
+    and @moves[0].basis is :whole(_)
+    and entry.page.size == page_size
+    and entries.get(heir) is some(reference)
+    and patch.turns(@bytes_of(move), reference.page, entry.page)
+}
+
+spec fn room_in(entries: Entries, id: RecordId) -> Int {
+  if entries.get(id) is some(entry) { entry.room() } else { 0 }
+}
+
+spec fn room_now(entries: Entries, ids: [RecordId]) -> Int { ids.sum(id => room_in(entries, id)) }
+
+spec fn saved_by(entries: Entries, moves: [Move]) -> Int {
+  moves.sum(move => room_in(entries, move.id) - room_of(move.size, move.basis))
+}
+
+// Whether it has one move for each of a reference's dependents, and its spare room is right.
+pub spec fn Promotion.suits(self, entries: Entries, hidden: RecordId) -> Bool {
+  entries.get(hidden)?.basis is some(:whole(_))
+    and @spare_room == record_bytes + room_in(entries, hidden) + saved_by(entries, @moves)
+    and (every number, move in @moves {
+      @is_right(entries, number)
+        and entries.get(move.id)?.basis == :patched(hidden)
+        and every at in 0..number { @moves[at].id != move.id }
+    })
+    and every id, entry in entries {
+      entry.basis != :patched(hidden) or any move in @moves { move.id == id }
+    }
+}
+
+// Whether it has the moves for the first `count` of some records, and has taken those from `room`.
+spec fn Promotion.has_moves(
+  self,
+  entries: Entries,
+  order: [RecordId],
+  count: Int,
+  room: Int,
+) -> Bool {
+  @moves.size == count
+    and count <= order.size
+    and @spare_room == room - room_now(entries, order[..count]) + saved_by(entries, @moves)
+    and every number, move in @moves { move.id == order[number] and @is_right(entries, number) }
+}
+
+proof fn heir_first(entries: Entries, all: [RecordId], nearest: Int) {
+  require 0 <= nearest < all.size, are_distinct(all)
+
+  spec order = [all[nearest]] + all.without(nearest)
+  claim are_distinct(order) and room_now(entries, order) == room_now(entries, all)
+  claim every id: RecordId { order.has(id) == all.has(id) }
+}
+
+proof fn one_more_move(
+  before: Promotion,
+  promotion: Promotion,
+  entries: Entries,
+  order: [RecordId],
+  room: Int,
+) {
+  spec count = before.moves.size
+
+  require before.has_moves(entries, order, count, room),
+    0 < count < order.size,
+    promotion.moves.size == count + 1
+
+  spec move = promotion.moves[count]
+
+  require promotion.moves == before.moves + [move], before.bytes.is_prefix_of(promotion.bytes)
+  require move.id == order[count], promotion.is_right(entries, count)
+  require promotion.spare_room == before.spare_room - room_of(move.size, move.basis)
+
+  claim promotion.has_moves(entries, order, count + 1, room)
+
+  prove every number in 0..count { promotion.is_right(entries, number) } by {
+    prove before.is_right(entries, number)
+    prove promotion.bytes_of(promotion.moves[number]) == before.bytes_of(before.moves[number])
+  }
+}
+
+proof fn all_moves(
+  promotion: Promotion,
+  entries: Entries,
+  order: [RecordId],
+  room: Int,
+  hidden: RecordId,
+) {
+  require promotion.has_moves(entries, order, order.size, room), are_distinct(order)
+  require entries.get(hidden)?.basis is some(:whole(_))
+  require room == record_bytes + room_in(entries, hidden) + room_now(entries, order)
+  require every id: RecordId {
+    order.has(id) == (entries.get(id)?.basis == :patched(hidden))
+  }
+
+  claim promotion.suits(entries, hidden)
+
+  prove every at, id in order { promotion.moves[at].id == id and order.has(id) }
+}
