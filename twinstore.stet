@@ -141,6 +141,11 @@ pub fn Store.write(edit self, address: Address, page: [u8]) -> ignorable Placeme
 
   // What it returns is how the page was stored, and is the choice that the pool made.
   claim if succeeds and result.form != :shared { @placement_at(address) == result }
+  claim if succeeds {
+    pool.Pool.put.calls.size == 1 and every pool.Pool.put returned outcome {
+      outcome.choice?.size == if result.form == :shared { none } else { some(result.size) }
+    }
+  }
 
   if page.size != page_size { fail :wrong_size(page.size) }
 

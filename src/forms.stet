@@ -47,6 +47,11 @@ pub fn smallest(
 
   // Every form is tried. A try either finished and was no smaller than the choice, or gave up at a
   // limit that it had to meet to beat the choice.
+  claim before lz.compress(page: tried) { tried == page }
+  claim before patch.encode(reference: reference, page: tried) {
+    tried == page and any twin in twins { twin.source.page() == reference }
+  }
+
   claim lz.compress.calls.size == 1 and patch.encode.calls.size == twins.size
   claim every lz.compress(limit: limit) returned size { result.size <= (size else limit + 1) }
   claim every patch.encode(limit: limit) returned size { result.size <= (size else limit + 1) }
