@@ -100,6 +100,8 @@ pub fn Store.size(self) -> Size { @by_address.size }
 
 pub fn Store.has(self, address: Address) -> Bool {
   claim result == (@page_at(address) is not none)
+  claim never panics
+  claim terminates
 
   proof addresses.are_users(@by_address, address)
   @by_address.get(address) is not none
@@ -111,6 +113,8 @@ pub fn Store.read(self, address: Address, edit out: [u8]) -> Bool {
   claim records.Records.read_whole.calls.size <= 1 and lz.expand.calls.size <= 1
   claim patch.apply.calls.size <= 1
   claim never allocates
+  claim never panics
+  claim terminates
   claim result == @has(address)
   claim if @page_at(address) is some(page) {
     result and out == page

@@ -7,8 +7,8 @@ part proofs/arena
 import ./holes { Holes, are_marked, differ_only_at, unaffected, hole_mark, mark_of }
 import ./pages { page_size, stride }
 import ./segments {
-  Cells, Place, Segments, bytes_per_hole_byte, granule, has_cell, place_of, segment_of,
-  smallest_segment, start_of,
+  Cells, Place, Segments, bytes_per_hole_byte, granule, has_cell, is_whole_granules, place_of,
+  segment_of, smallest_segment, start_of,
 }
 
 pub const largest_block = page_size + 16
@@ -71,7 +71,12 @@ pub fn Arena.segment_bytes(self) -> Int { @segments.total_bytes }
 // The memory that it holds apart from its segments.
 pub fn Arena.table_bytes(self) -> Int { @segments.table_bytes() }
 
+pub spec fn Arena.has(self, block: Block) -> Bool {
+  any _, held in @blocks { held == block }
+}
+
 pub fn Arena.bytes(self, block: Block) -> [u8] {
+  proved require @has(block)
   claim every owner, held in @blocks { held != block or result == @contents[owner] }
 
   @padded_bytes(block)[..block.size]
@@ -79,6 +84,8 @@ pub fn Arena.bytes(self, block: Block) -> [u8] {
 
 // A block's bytes, and then a stride of any others, for a reader that runs past the end.
 pub fn Arena.padded_bytes(self, block: Block) -> [u8] {
+  proved require @has(block)
+  claim never panics
   claim result.size == block.size + stride
   claim every owner, held in @blocks {
     held != block or result[..block.size] == @contents[owner]
@@ -88,6 +95,7 @@ pub fn Arena.padded_bytes(self, block: Block) -> [u8] {
     }
   }
 
+  proof has_cell_for(self, block)
   start = block.start() + header_size
   @segments.bytes(block.segment)[start..start + block.size + stride]
 }
@@ -111,6 +119,10 @@ pub inline fn Arena.prefetch_hinted(self, hint: Hint) {
 }
 
 pub inline fn Arena.prefetch(self, block: Block) {
+  proved require @has(block)
+  claim never panics
+
+  proof has_cell_for(self, block)
   prefetch_range(@segments.bytes(block.segment), block.start(), Int(block.size) + 64)
 }
 

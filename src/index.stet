@@ -139,7 +139,9 @@ inline fn Index.position(self, key: K, accepts: fn(V) -> Bool) -> Int? {
   if @size == 0 { return none }
   var at = home_of(key, @seed, @slots.size)
   spec home = at
+  spec vacant = @slots.find_where(slot => slot.key == @blank.key) else 0
   while @slots[at].key != @blank.key {
+    decreases if at <= vacant { vacant - at } else { vacant + @slots.size - at }
     invariant 0 <= at < @slots.size
     invariant every passed in 0..@slots.size {
       not is_between(home, passed, at)

@@ -125,6 +125,8 @@ inline fn units_in(size: Int) -> Int { (size + unit_size - 1) >> 2 }
 // bug, and it panics.
 pub simd fn expand(compressed: Compressed, edit canvas: Canvas) {
   proved require compressed.is_right() and has_margin(canvas)
+  claim never panics
+  claim terminates
   claim canvas[page_start..page_end] == compressed.page and has_margin(canvas)
 
   Compressed { bytes, size, .. } = compressed
@@ -136,6 +138,7 @@ pub simd fn expand(compressed: Compressed, edit canvas: Canvas) {
   }
 
   while filled < page_end {
+    decreases token_at
     invariant gives_rest(
       bytes[..size],
       Cursor { literal: literals_at, token: token_at, at: filled },
@@ -186,7 +189,11 @@ inline fn put_long_repeat(
   edit canvas: Canvas,
   model: ProofOnly<List<u8>>,
 ) {
-  proved require agree(canvas, model, start) and is_repeat(model, start, source, length)
+  proved require agree(canvas, model, start)
+    and is_repeat(model, start, source, length)
+    and source < start
+  claim never panics
+  claim terminates
   claim agree(canvas, model, start + length)
 
   if source == 0 {
@@ -199,6 +206,7 @@ inline fn put_long_repeat(
   // Each pass doubles the stretch that the next one can copy.
   var at = start
   while at < start + length {
+    decreases start + length - at
     invariant start <= at <= start + length and agree(canvas, model, at)
     invariant sequences.repeats(model, at, source, start + length - at)
 

@@ -33,8 +33,20 @@ type Offsets = [u16; most_offsets]
 // Whether a patch turns a reference into a page. This and the next few functions define the format.
 pub spec fn turns(patch: [u8], reference: [u8], page: [u8]) -> Bool {
   opaque
-  reference.size == page_size and page.size == page_size and every offset in 0..page_size {
-    page[offset] == (set_by(patch, offset) else reference[offset])
+  is_well_formed(patch)
+    and reference.size == page_size
+    and page.size == page_size
+    and every offset in 0..page_size {
+      page[offset] == (set_by(patch, offset) else reference[offset])
+    }
+}
+
+// Whether a patch ends where a run does, and sets nothing outside the page.
+pub spec fn is_well_formed(patch: [u8]) -> Bool {
+  if patch.size >= header_size and word_at(patch, 0) == pairs_header {
+    pairs_end(patch[header_size..], 0, 0) <= page_size
+  } else {
+    are_whole_runs(patch, 0)
   }
 }
 
@@ -288,6 +300,9 @@ inline fn edges_of(before: u64, bits: u64) -> u64 { bits ^ ((bits <<% 1) | (befo
 // come from a bug, and it panics.
 pub simd fn apply(patch: [u8], size: Size, edit canvas: Canvas) {
   require size + stride <= patch.size
+  proved require is_well_formed(patch[..size])
+  claim never panics
+  claim terminates
   claim turns(patch[..size], (old canvas)[page_start..page_end], canvas[page_start..page_end])
   claim canvas[..page_start] == (old canvas)[..page_start]
 
@@ -299,6 +314,8 @@ pub simd fn apply(patch: [u8], size: Size, edit canvas: Canvas) {
 }
 
 inline fn apply_pairs(pairs: [u8], edit canvas: Canvas) {
+  proved require pairs_end(pairs, 0, 0) <= page_size
+  claim never panics
   claim every i in 0..page_size {
     canvas[page_start + i] == (set_by_pairs(pairs, 0, 0, i) else (old canvas)[page_start + i])
   }
@@ -309,6 +326,7 @@ inline fn apply_pairs(pairs: [u8], edit canvas: Canvas) {
   var offset = -1
   spec var done = 0
   for at in 0..pairs.size - 1 by pair_size {
+    invariant offset >= -1 and pairs_end(pairs, done, offset + 1) <= page_size
     invariant done == at and canvas[..page_start] == (old canvas)[..page_start]
     invariant every i in 0..page_size {
       (set_by_pairs(pairs, done, offset + 1, i) else page[i])
@@ -324,6 +342,9 @@ inline fn apply_pairs(pairs: [u8], edit canvas: Canvas) {
 
 inline fn apply_runs(patch: [u8], size: Size, edit canvas: Canvas) {
   require size + stride <= patch.size
+  proved require are_whole_runs(patch[..size], 0)
+  claim never panics
+  claim terminates
   claim every i in 0..page_size {
     canvas[page_start + i] == (set_by_runs(patch[..size], 0, i) else (old canvas)[page_start + i])
   }
@@ -333,11 +354,15 @@ inline fn apply_runs(patch: [u8], size: Size, edit canvas: Canvas) {
   var at: Size = 0
   while at < size {
     invariant canvas[..page_start] == (old canvas)[..page_start]
-    invariant at > size or every i in 0..page_size {
+    decreases size - at
+    invariant at <= size and are_whole_runs(patch[..size], at)
+    invariant every i in 0..page_size {
       (set_by_runs(patch[..size], at, i) else canvas[page_start + i])
         == (set_by_runs(patch[..size], 0, i) else (old canvas)[page_start + i])
     }
 
+    spec run = run_at(patch[..size], at)
+    prove are_whole_runs(patch[..size], run.end_at) and run.end_at <= size
     header = Int(patch.load_le16(at))
     (start, length) = (page_start + (header & 0xfff), header >> 12)
     at += header_size

@@ -7,7 +7,7 @@ import ./forms { Choice, Twin }
 import ./index { Index }
 import ./pages { Buffer, empty_buffer, page_size }
 import ./promotion { Promotion }
-import ./records { Basis, Entries, Entry, Records, are_well_formed, gives, has_dependent }
+import ./records { Basis, Entries, Entry, Records, are_well_formed, gives, has_dependent, is_whole }
 import ./table { RecordId }
 
 pub type Pool {
@@ -137,6 +137,7 @@ fn Pool.choose_form(
   outgoing: RecordId?,
   edit out: Buffer,
 ) -> Choice {
+  proved require if outgoing is some(id) { @records.entries.has(id) }
   claim gives(out[..result.size], result.basis(samples), page, @records.entries)
   claim if result.encoding is :patched(twin) {
     outgoing != twin or @users(twin) != 1
@@ -267,9 +268,7 @@ fn Pool.settle(edit self, id: RecordId) {
 
 // Replaces a hidden reference with one of its dependents, if that takes no more room.
 fn Pool.review(edit self, hidden: RecordId) {
-  proved require @records.entries.get(hidden)?.basis is some(:whole(_))
-    and @users(hidden) == 0
-    and @are_needed(none)
+  proved require is_whole(@records.entries, hidden) and @users(hidden) == 0 and @are_needed(none)
   claim @records.room() <= (old self).records.room()
   claim @keeps_pages(old self, none, none) and @are_needed(none)
 

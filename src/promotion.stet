@@ -9,7 +9,8 @@ import ./pages {
 }
 import ./patch
 import ./records {
-  Basis, Entries, Entry, Records, footprint, has_dependent, is_whole_form, room_of,
+  Basis, Entries, Entry, Records, footprint, has_dependent, is_patch, is_whole, is_whole_form,
+  room_of,
 }
 import ./revision
 import ./table { RecordId, are_distinct, record_bytes }
@@ -26,7 +27,7 @@ pub type Promotion { pub readonly moves: List<Move>, bytes: List<u8>, spare_room
 // Returns a promotion that takes no more room than the reference and its patches do now, or none if
 // it finds no such thing.
 pub fn Promotion.that_pays(records: Records, hasher: Hasher, hidden: RecordId) -> Promotion? {
-  proved require records.entries.get(hidden)?.basis is some(:whole(_))
+  proved require is_whole(records.entries, hidden)
   claim if result is some(promotion) {
     promotion.spare_room >= 0 and promotion.suits(records.entries, hidden)
   }
@@ -90,6 +91,7 @@ fn whole_form(
   page: [u8],
   edit out: Buffer,
 ) -> Choice {
+  proved require records.entries.has(hidden)
   claim result.encoding is not :patched(_) and is_whole_form(out[..result.size], page)
 
   patch_size = records.size_of(heir)
@@ -104,6 +106,9 @@ fn whole_form(
 // Guesses from the patches alone whether a promotion could pay, far more quickly than trying it.
 // Each other patch would lose the changes that it shares with the heir's, and gain the rest.
 fn is_promising(records: Records, hidden: RecordId, heir: RecordId, others: [RecordId]) -> Bool {
+  proved require is_patch(records.entries, heir)
+    and every id in others { is_patch(records.entries, id) }
+
   // Any filler will do that patches seldom hold.
   var changes: Canvas = [0xa7; canvas_size], growth = 0
   records.apply_patch(heir, edit changes)

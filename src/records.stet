@@ -41,6 +41,14 @@ pub spec fn gives(bytes: [u8], basis: Basis, page: [u8], entries: Entries) -> Bo
     and patch.turns(bytes, reference.page, page)
 }
 
+pub spec fn is_whole(entries: Entries, id: RecordId) -> Bool {
+  entries.get(id)?.basis is some(:whole(_))
+}
+
+pub spec fn is_patch(entries: Entries, id: RecordId) -> Bool {
+  entries.get(id)?.basis is some(:patched(_))
+}
+
 pub spec fn has_dependent(entries: Entries, id: RecordId) -> Bool {
   any _, entry in entries { entry.basis.reference() == id }
 }
@@ -133,7 +141,7 @@ pub inline fn Records.digest(self, id: RecordId) -> Fingerprint {
 // The record that one is a patch on, if it's a patch.
 pub inline fn Records.reference(self, id: RecordId) -> RecordId? {
   claim if @entries.get(id) is some(entry) { result == entry.basis.reference() }
-  claim if result is some(reference) { @entries.get(reference)?.basis is some(:whole(_)) }
+  claim if result is some(reference) { is_whole(@entries, reference) }
 
   proof stored_one(self, id)
   if @table.get(id).kind is :patched(dependent) { dependent.reference } else { none }
@@ -170,7 +178,13 @@ pub inline fn Records.prefetch(self, handle: Handle) {
 
 pub inline fn Records.prefetch_record(self, id: RecordId) { @table.prefetch(id) }
 
-pub inline fn Records.prefetch_bytes(self, id: RecordId) { @arena.prefetch(@table.get(id).block) }
+pub inline fn Records.prefetch_bytes(self, id: RecordId) {
+  proved require @entries.has(id)
+  claim never panics
+
+  proof stored_one(self, id)
+  @arena.prefetch(@table.get(id).block)
+}
 
 pub inline fn Records.prefetch_for_removal(self, id: RecordId) {
   record = @table.get(id)
@@ -190,7 +204,7 @@ pub fn Records.dependent_count(self, id: RecordId) -> Size {
 }
 
 pub fn Records.dependents(self, reference: RecordId) -> List<RecordId> {
-  proved require @entries.get(reference)?.basis is some(:whole(_))
+  proved require is_whole(@entries, reference)
   claim every id: RecordId {
     result.has(id) == (@entries.get(id) is some(entry) and entry.basis.reference() == reference)
   }
@@ -202,14 +216,14 @@ pub fn Records.dependents(self, reference: RecordId) -> List<RecordId> {
 }
 
 pub fn Records.is_due_for_review(self, reference: RecordId) -> Bool {
-  proved require @entries.get(reference)?.basis is some(:whole(_))
+  proved require is_whole(@entries, reference)
 
   proof stored_one(self, reference)
   @table.is_due_for_review(reference)
 }
 
 pub fn Records.mark_reviewed(edit self, reference: RecordId) {
-  proved require @entries.get(reference)?.basis is some(:whole(_))
+  proved require is_whole(@entries, reference)
 
   proof stored_one(self, reference)
   @table.mark_reviewed(reference)
@@ -234,9 +248,12 @@ pub fn Records.samples(self, id: RecordId) -> Samples {
 
 // Puts a record's page on a canvas.
 pub fn Records.read(self, id: RecordId, edit canvas: Canvas) {
-  proved require has_margin(canvas)
+  proved require @entries.has(id) and has_margin(canvas)
+  claim never panics
+  claim terminates
   claim @entries.get(id)?.page == canvas[page_start..page_end]
 
+  proof stored_one(self, id)
   if @reference(id) is some(reference) {
     @prefetch_bytes(id)
     @read_whole(reference, edit canvas)
@@ -248,7 +265,9 @@ pub fn Records.read(self, id: RecordId, edit canvas: Canvas) {
 
 // Turns the page of a record's reference into the record's own.
 pub fn Records.apply_patch(self, id: RecordId, edit canvas: Canvas) {
-  require @table.get(id).kind is :patched(_)
+  proved require is_patch(@entries, id)
+  claim never panics
+  claim terminates
   claim @entries.get(id) is some(entry)
     and entry.basis is :patched(reference)
     and (@entries.get(reference)?.page != (old canvas)[page_start..page_end]
@@ -256,6 +275,13 @@ pub fn Records.apply_patch(self, id: RecordId, edit canvas: Canvas) {
 
   proof stored_one(self, id)
   block = @table.get(id).block
+  prove patch.is_well_formed(@arena.contents[id]) by {
+    if @entries[id].basis is :patched(reference) {
+      prove @arena.contents[id][..@entries[id].size] == @arena.contents[id]
+      unfold patch.turns(@arena.contents[id], @entries[reference].page, @entries[id].page)
+    }
+  }
+
   patch.apply(@arena.padded_bytes(block), block.size, edit canvas)
   proof patch.turns_one_way(
     @arena.contents[id],
@@ -267,13 +293,16 @@ pub fn Records.apply_patch(self, id: RecordId, edit canvas: Canvas) {
 
 // How many of the bytes that a record's patch sets are already so on a canvas.
 pub fn Records.changes_made_on(self, id: RecordId, canvas: Canvas) -> Size {
-  require @table.get(id).kind is :patched(_)
+  proved require is_patch(@entries, id)
 
+  proof stored_one(self, id)
   patch.count_made(@arena.bytes(@table.get(id).block), page_on(canvas))
 }
 
 fn Records.read_whole(self, id: RecordId, edit canvas: Canvas) {
-  proved require has_margin(canvas)
+  proved require is_whole(@entries, id) and has_margin(canvas)
+  claim never panics
+  claim terminates
   claim @entries.get(id)?.page == canvas[page_start..page_end]
 
   @prefetch_bytes(id)
@@ -281,7 +310,9 @@ fn Records.read_whole(self, id: RecordId, edit canvas: Canvas) {
 }
 
 pub inline fn Records.source(self, id: RecordId) -> Source {
-  require @table.get(id).kind is :whole(_)
+  proved require is_whole(@entries, id)
+  claim never panics
+  claim result.page().size == page_size
   claim result.is_right() and @entries.get(id)?.page == result.page()
 
   proof stored_one(self, id)
@@ -292,6 +323,7 @@ pub inline fn Records.source(self, id: RecordId) -> Source {
 }
 
 pub inline fn Records.compressed(self, id: RecordId) -> Compressed? {
+  proved require @entries.has(id)
   claim if result is some(compressed) { compressed.is_right() }
 
   if @reference(id) is none and @source(id) is :compressed(compressed) { compressed } else { none }
@@ -299,6 +331,7 @@ pub inline fn Records.compressed(self, id: RecordId) -> Compressed? {
 
 // Whether a record's page has exactly these bytes.
 pub fn Records.holds(self, id: RecordId, page: [u8]) -> Bool {
+  proved require @entries.has(id)
   claim result == (@entries.get(id)?.page == page)
 
   var canvas = empty_canvas()

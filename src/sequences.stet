@@ -52,7 +52,7 @@ pub spec fn is_right_at(bytes: [u8], from: Cursor, canvas: [u8]) -> Bool {
   step = step_at(bytes, from.token)
   0 <= from.literal
     and from.literal + step.literals + step.size <= from.token <= bytes.size
-    and (step.size > token_size or max(step.literals, step.length) <= stride)
+    and step.fits(from.at)
     and page_start <= from.at
     and is_repeat(canvas, from.at + step.literals, step.source, step.length)
     and every k in 0..step.literals { canvas[from.at + k] == bytes[from.literal + k] }
@@ -84,6 +84,11 @@ pub spec fn next_cursor(bytes: [u8], from: Cursor) -> Cursor {
 
 // A sequence's fields, and the size of its one or two tokens.
 pub spec data Step { source: Int, literals: Int, length: Int, size: Int }
+
+// Whether its tokens may hold it, when it starts at this place on the canvas.
+pub spec fn Step.fits(self, at: Int) -> Bool {
+  if @size == token_size { max(@literals, @length) <= stride } else { @source < at + @literals }
+}
 
 pub spec fn step_at(bytes: [u8], end: Int) -> Step {
   opaque
@@ -231,6 +236,7 @@ pub inline fn Gap.put_short(self, canvas: Canvas, sequence: Sequence, edit out: 
 }
 
 pub inline fn Gap.put(self, canvas: Canvas, sequence: Sequence, edit out: Buffer) -> Gap? {
+  proved require sequence.source < sequence.start + sequence.literals
   proved require @gives(out, canvas, sequence.start) and sequence.is_on(canvas)
   claim if result is some(gap) {
     gap.gives(out, canvas, sequence.end()) and gap.reserved() == @reserved()
@@ -271,6 +277,7 @@ pub inline fn Gap.put(self, canvas: Canvas, sequence: Sequence, edit out: Buffer
 }
 
 inline fn Gap.put_long(self, canvas: Canvas, sequence: Sequence, edit out: Buffer) -> Gap? {
+  proved require sequence.source < sequence.start + sequence.literals
   proved require @gives(out, canvas, sequence.start) and sequence.is_on(canvas)
   claim if result is some(gap) {
     gap.gives(out, canvas, sequence.end()) and gap.reserved() == @reserved()

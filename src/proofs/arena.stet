@@ -57,6 +57,15 @@ proof fn all_held(
   unfold are_held(holes, cells, blocks, contents)
 }
 
+proof fn has_cell_for(arena: Arena, block: Block) {
+  require arena.has(block)
+  claim arena.segments.cells.get(block.place())?.size == room_for(block.size)
+  claim block.segment < arena.segments.count()
+
+  unfold are_held(arena.holes, arena.segments.cells, arena.blocks, arena.contents)
+  is_whole_granules(arena.segments, block.place())
+}
+
 proof fn one_more_held(
   holes_before: Holes,
   cells_before: Cells,

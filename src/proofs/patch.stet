@@ -11,7 +11,8 @@ spec fn none_marked(marks: Marks, from: Int, to: Int) -> Bool {
 
 // Whether a patch sets every marked byte, and only sets bytes to what the page has.
 spec fn sets_marked(patch: [u8], page: [u8], marks: Marks) -> Bool {
-  every at in 0..page_size { is_right(set_by(patch, at), page, marks, at, page_size) }
+  is_well_formed(patch)
+    and every at in 0..page_size { is_right(set_by(patch, at), page, marks, at, page_size) }
 }
 
 // Whether a patch that's written up to `done` may leave this at an offset.
@@ -119,6 +120,7 @@ proof fn listed_word(marks: Marks, offsets: Offsets, listed: Int, word: Int, cou
 // The offset that a pair after these would count from.
 spec fn pairs_end(pairs: [u8], at: Int, next: Int) -> Int {
   decreases pairs.size - at
+  claim result >= next
 
   if at < 0 or at + pair_size > pairs.size { return next }
   pairs_end(pairs, at + pair_size, next + pairs[at] + 1)
@@ -130,6 +132,7 @@ spec fn has_pairs(out: Buffer, size: Int, next: Int, page: [u8], marks: Marks) -
     and size % pair_size == 0
     and word_at(out, 0) == pairs_header
     and pairs_end(out[header_size..size], 0, 0) == next
+    and next <= page_size
     and every at in 0..page_size {
       is_right(set_by_pairs(out[header_size..size], 0, 0, at), page, marks, at, next)
     }
@@ -156,7 +159,7 @@ proof fn one_more_pair(before: [u8], pairs: [u8], at: Int, next: Int, offset: In
 
 proof fn added_pair(before: Buffer, out: Buffer, size: Int, next: Int, page: [u8], marks: Marks) {
   require has_pairs(before, size, next, page, marks)
-  require size + pair_size <= out.size, out[..size] == before[..size]
+  require page.size == page_size, size + pair_size <= out.size, out[..size] == before[..size]
   require none_marked(marks, next, next + out[size]), page.get(next + out[size]) == out[size + 1]
   claim has_pairs(out, size + pair_size, next + out[size] + 1, page, marks)
 
@@ -304,12 +307,11 @@ proof fn last_run(marks: Marks, edges: Marks, listed: Offsets, count: Int, passe
 spec fn are_whole_runs(runs: [u8], at: Int) -> Bool {
   decreases runs.size - at
 
-  if at < 0 or at >= runs.size {
-    at == runs.size
-  } else {
-    are_whole_runs(runs, run_at(runs, at).end_at)
-  }
+  if at < 0 or at >= runs.size { return at == runs.size }
+  run_at(runs, at).is_in_page() and are_whole_runs(runs, run_at(runs, at).end_at)
 }
+
+spec fn Run.is_in_page(self) -> Bool { @start + @end_at - @bytes_at <= page_size }
 
 // Whether the first `size` bytes of `out` are runs that are right up to `done`.
 spec fn has_runs(out: Buffer, size: Int, done: Int, page: [u8], marks: Marks) -> Bool {
@@ -323,6 +325,7 @@ spec fn has_runs(out: Buffer, size: Int, done: Int, page: [u8], marks: Marks) ->
 
 proof fn one_more_run(before: [u8], runs: [u8], at: Int, offset: Int) {
   require 0 <= at <= before.size, are_whole_runs(before, at)
+  require run_at(runs, before.size).is_in_page()
   require run_at(runs, before.size).end_at == runs.size, runs[..before.size] == before
   decreases before.size - at
 

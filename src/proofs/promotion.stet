@@ -34,7 +34,7 @@ spec fn saved_by(entries: Entries, moves: [Move]) -> Int {
 
 // Whether it has one move for each of a reference's dependents, and its spare room is right.
 pub spec fn Promotion.suits(self, entries: Entries, hidden: RecordId) -> Bool {
-  entries.get(hidden)?.basis is some(:whole(_))
+  is_whole(entries, hidden)
     and @spare_room == record_bytes + room_in(entries, hidden) + saved_by(entries, @moves)
     and (every number, move in @moves {
       @is_right(entries, number)
@@ -103,7 +103,7 @@ proof fn all_moves(
   hidden: RecordId,
 ) {
   require promotion.has_moves(entries, order, order.size, room), are_distinct(order)
-  require entries.get(hidden)?.basis is some(:whole(_))
+  require is_whole(entries, hidden)
   require room == record_bytes + room_in(entries, hidden) + room_now(entries, order)
   require every id: RecordId {
     order.has(id) == (entries.get(id)?.basis == :patched(hidden))

@@ -43,7 +43,7 @@ proof fn all_stored(records: Records) {
 
 proof fn same_dependents(records: Records, id: RecordId) {
   claim records.table.has_dependent(id) == has_dependent(records.entries, id)
-  claim records.table.is_whole(id) == (records.entries.get(id)?.basis is some(:whole(_)))
+  claim records.table.is_whole(id) == (is_whole(records.entries, id))
   claim every other: RecordId {
     records.table.reference_of(other)
       == if records.entries.get(other) is some(entry) { entry.basis.reference() } else { none }
@@ -58,8 +58,7 @@ pub proof fn are_well_formed(records: Records) {
   claim every id, entry in records.entries {
     entry.page.size == page_size
       and (entry.basis is not :patched(_)
-        or (entry.basis is :patched(reference)
-          and records.entries.get(reference)?.basis is some(:whole(_))))
+        or (entry.basis is :patched(reference) and is_whole(records.entries, reference)))
   } by {
     stored_one(records, id)
   }

@@ -231,7 +231,7 @@ proof fn taken_out(
 pub proof fn is_whole_granules(segments: Segments, place: Int) {
   require segments.cells.has(place)
   claim segments.cells[place].size >= granule and segments.cells[place].size % granule == 0
-  claim 0 <= place < nowhere
+  claim 0 <= place < nowhere and segment_of(place) < segments.count()
 
   unfold are_tiled(segments.list, segments.cells)
   unfold are_stored(segments.list, segments.cells)

@@ -143,7 +143,7 @@ proof fn added_sequence(gap: Gap, before: Buffer, out: Buffer, canvas: Canvas, s
   require step.source == sequence.source,
     step.literals == sequence.literals,
     step.length == sequence.length
-  require step.size > token_size or max(step.literals, step.length) <= stride
+  require step.fits(sequence.start)
   require gap.start + step.literals + step.size <= gap.end
   require every at in 0..buffer_size { gap.start <= at < gap.end or out[at] == before[at] }
   require every k in 0..step.literals { canvas[sequence.start + k] == out[gap.start + k] }
