@@ -185,6 +185,11 @@ pub fn Store.remove(edit self, address: Address) -> Bool {
 
 // Reports all of the heap memory that the store holds. It takes the same time at any size.
 pub fn Store.memory(self) -> Memory {
+  // Its running totals are right: it's the sum of the segments' sizes and the tables' capacities.
+  claim result.stored + result.unused + result.tables
+    == @pool.held_bytes() + @by_address.table_bytes()
+  claim result.stored == @pool.records.entries.entry_list().sum(entry => entry.value.size)
+
   Memory {
     stored: @pool.records.stored_bytes,
     unused: @pool.records.unused_bytes(),

@@ -66,6 +66,8 @@ pub fn Arena.new() -> Arena {
   }
 }
 
+pub spec fn Arena.held_bytes(self) -> Int { @segments.held_bytes() }
+
 pub fn Arena.segment_bytes(self) -> Int { @segments.total_bytes }
 
 // The memory that it holds apart from its segments.

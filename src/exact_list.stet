@@ -9,6 +9,8 @@ pub type ExactList<T: Owned + Copy> { items: List<T>, pub readonly size: Size, b
 
 pub fn ExactList.new(take blank: T) -> ExactList<T> { ExactList { items: [], size: 0, blank } }
 
+pub spec fn ExactList.all(self) -> [T] { @items[..@size] }
+
 // The number of items that it holds memory for.
 pub fn ExactList.capacity(self) -> Size { @items.size }
 
@@ -22,6 +24,7 @@ pub fn ExactList.at(self, index: Int) -> edit T {
 pub inline fn ExactList.prefetch(self, index: Int) { @items.prefetch(index) }
 
 pub fn ExactList.push(edit self, take item: T) {
+  claim identical(@all(), (old self).all() + [old item])
   claim @size == old @size + 1 and identical(@at(old @size), old item)
   claim every index in 0..old @size { identical(@at(index), (old self).at(index)) }
 

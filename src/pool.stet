@@ -62,6 +62,10 @@ pub fn Pool.new(seed: u64) -> Pool {
   }
 }
 
+pub spec fn Pool.held_bytes(self) -> Int {
+  @records.held_bytes() + (@by_digest.capacity() + @by_sample.capacity()) * fingerprints.slot_bytes
+}
+
 // The memory that it holds apart from the pages and the unused room.
 pub fn Pool.table_bytes(self) -> Int {
   @records.table_bytes() + (@by_digest.capacity() + @by_sample.capacity()) * fingerprints.slot_bytes

@@ -413,6 +413,8 @@ pub fn Records.remove(edit self, id: RecordId) {
   if @size == 0 { @table = Table.new() }
 }
 
+pub spec fn Records.held_bytes(self) -> Int { @table.bytes() + @arena.held_bytes() }
+
 // Room in the arena that holds nothing.
 pub fn Records.unused_bytes(self) -> Int { @arena.segment_bytes() - @arena.block_bytes }
 

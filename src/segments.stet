@@ -60,6 +60,18 @@ pub type Segments {
 }
   claim are_stored(@list, @cells) and are_tiled(@list, @cells) and are_apart(@cells)
   claim are_vacant(@list, @vacant)
+  claim @total_bytes == size_of_all(@list)
+
+// The heap memory that it holds, given the sizes of its lists' entries.
+pub spec fn Segments.held_bytes(self) -> Int {
+  size_of_all(@list)
+    + @list.capacity() * segment_entry_bytes
+    + @vacant.capacity() * segment_number_bytes
+}
+
+spec fn size_of_all(list: ExactList<Segment>) -> Int {
+  list.all().sum(segment => segment.bytes.size)
+}
 
 pub fn Segments.new() -> Segments {
   claim result.cells.is_empty()
