@@ -71,10 +71,6 @@ pub proof fn are_users(addresses: Addresses, address: Address) {
   spec ids = addresses.ids
   claim every other, id in ids {
     addresses.users_of(id) > Int(other != address and ids.get(address) == id)
-  } by {
-    prove ids.without(address).get(other) == id or other == address
-    prove count_of(ids.without(address), id) > 0 or other == address
-    unfold addresses.users_of(id)
   }
 }
 
@@ -106,9 +102,6 @@ pub fn Addresses.put(edit self, address: Address, handle: Handle) {
   claim every id: RecordId {
     @users_of(id)
       == (old self).users_of(id) - Int((old @ids).get(address) == id) + Int(handle.id == id)
-  } by {
-    unfold @users_of(id)
-    unfold (old self).users_of(id)
   }
 
   var group = @groups.get(address.key()) else empty_group
@@ -123,21 +116,13 @@ pub fn Addresses.remove(edit self, address: Address) -> Handle? {
   claim identical(@ids, if result is none { old @ids } else { (old @ids).without(address) })
   claim every id: RecordId {
     @users_of(id) == (old self).users_of(id) - Int((old @ids).get(address) == id)
-  } by {
-    unfold @users_of(id)
-    unfold (old self).users_of(id)
   }
 
   var group = try @groups.get(address.key())
   handle = replace(edit group[address.place()], Handle.blank())
   if handle.is_blank() { return none }
   if group.all(other => other.is_blank()) {
-    prove every other, _ in @ids { other == address or other.key() != address.key() } by {
-      if other.key() == address.key() {
-        prove other.place() != address.place() or other == address
-        prove group[other.place()].is_blank()
-      }
-    }
+    prove every other, _ in @ids { other == address or other.key() != address.key() }
 
     @groups.remove(address.key(), _ => true)
   } else {

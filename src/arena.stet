@@ -294,10 +294,7 @@ inline fn fill_cell(
 
   size = bytes.size + more.size
   hole = holes.take(edit segments, footprint(size), used_bytes)
-  spec before = segments.cells
   place = hole else segments.cut(footprint(size), used_bytes)
-  proof unaffected(holes, before, segments.cells)
-  prove not holes.places.has(place) and segments.cells[place].size == room_for(size)
   spec blank = segments.cells
   segments.write(place, 0, u16(size).le_bytes())
   segments.write(place, 2, owner.le_bytes())

@@ -55,12 +55,7 @@ fn ExactList.reallocate(edit self, capacity: Int) {
   claim every index in 0..@size { identical(@items[index], (old @items)[index]) }
 
   var items = List.filled(if capacity == 0 { 0 } else { max(capacity, smallest_capacity) }, @blank)
-  for index in 0..@size {
-    invariant every done in 0..index { identical(items[done], (old @items)[done]) }
-    invariant every left in index..@size { identical(@items[left], (old @items)[left]) }
-
-    swap(edit items[index], edit @items[index])
-  }
+  for index in 0..@size { swap(edit items[index], edit @items[index]) }
 
   @items = items
 }

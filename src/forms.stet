@@ -60,7 +60,6 @@ pub fn smallest(
   var best = Choice { encoding: :plain, size: page_size }
   var reference = empty_canvas(), trial = empty_buffer()
   for twin in twins {
-    invariant has_margin(reference)
     invariant best == Choice { encoding: :plain, size: page_size }
       or (best.encoding is :patched(_) and best.gives(out, page, twins))
 
@@ -68,14 +67,12 @@ pub fn smallest(
     if patch.encode(page_on(reference), page, edit trial, best.size - 1) is some(size) {
       best = Choice { encoding: :patched(twin.id), size }
       out[..size].copy_from(trial[..size])
-      prove out[..size] == trial[..size]
     }
   }
 
   if lz.compress(page, edit trial, min(best.size, page_size - 1), earlier) is some(size) {
     best = Choice { encoding: :compressed, size }
     out[..size].copy_from(trial[..size])
-    prove out[..size] == trial[..size]
   }
 
   if best.encoding is :plain { out[..page_size].copy_from(page) }

@@ -80,7 +80,6 @@ pub fn Holes.take(edit self, edit segments: Segments, room: Int, used_bytes: Int
   wanted = room / granule
   largest = if @total_bytes > used_bytes / 128 { most_granules } else { wanted }
   granules = wanted + try @first[wanted..largest + 1].find_where(place => place != nowhere)
-  proof first_is_hole(@first, @places, segments.cells, granules)
   place = @first[granules]
   @remove(edit segments, place, granules * granule)
   if granules > wanted {
@@ -103,9 +102,7 @@ pub fn Holes.remove(edit self, edit segments: Segments, place: Place, room: Int)
     @places.has(other) == (other != place and (old @places).has(other))
   }
 
-  prove is_linked(@first, @places, segments.cells, place) by {
-    unfold are_linked(@first, @places, segments.cells)
-  }
+  prove is_linked(@first, @places, segments.cells, place)
 
   next = Int(segments.head(place).load_le64(0) >> 16)
   prove next == next_of(segments.cells[place]) by { unfold next_of(segments.cells[place]) }
@@ -154,7 +151,5 @@ fn set_previous(edit segments: Segments, place: Place, previous: Place) {
     and next_of(segments.cells[place]) == next_of(cell)
   claim previous_of(segments.cells[place]) == previous
 
-  proof is_whole_granules(segments, place)
   segments.write(place, 8, u64(previous).le_bytes())
-  proof wrote_previous(cell, segments.cells[place], u64(previous))
 }

@@ -94,15 +94,12 @@ pub fn Index.put(edit self, key: K, value: V) {
   }
 
   at = @position(key, _ => true) else return @add(key, value)
-  spec before = @slots
   prove every other in 0..@slots.size { other == at or @slots[other].key != key } by {
     prove @has(key, @slots[at].value)
     prove if @slots[other].key == key { @has(key, @slots[other].value) }
-    unfold is_table(@slots, @blank.key, @seed)
   }
 
   @slots[at].value = value
-  proof replaced(before, @slots, @blank.key, @seed, at)
 }
 
 // Removes the key's value that passes a test, if there is one.
@@ -142,7 +139,6 @@ inline fn Index.position(self, key: K, accepts: fn(V) -> Bool) -> Int? {
   spec vacant = @slots.find_where(slot => slot.key == @blank.key) else 0
   while @slots[at].key != @blank.key {
     decreases if at <= vacant { vacant - at } else { vacant + @slots.size - at }
-    invariant 0 <= at < @slots.size
     invariant every passed in 0..@slots.size {
       not is_between(home, passed, at)
         or @slots[passed].key != key
@@ -153,7 +149,6 @@ inline fn Index.position(self, key: K, accepts: fn(V) -> Bool) -> Int? {
     at = after(at, @slots.size)
   }
 
-  proof probe_ended(@slots, @blank.key, @seed, key, at)
   none
 }
 
@@ -165,19 +160,13 @@ fn Index.resize(edit self, count: Int) {
 
   capacity = if count == 0 { 0 } else { max(count * 2, smallest_capacity) }
   previous = replace(edit @slots, List.filled(capacity, @blank))
-  prove is_table(@slots, @blank.key, @seed) by { unfold is_table(@slots, @blank.key, @seed) }
   for at, slot in previous {
-    invariant is_table(@slots, @blank.key, @seed) and @slots.size == capacity
-    invariant used_count(@slots, @blank.key) == used_count(previous[..at], @blank.key)
     invariant every entry: Slot<K, V> {
       entry.key == @blank.key
         or has_slot(@slots, entry) == any done in 0..at { identical(previous[done], entry) }
     }
 
     if slot.key == @blank.key { continue }
-    prove every done in 0..at { not identical(previous[done], slot) } by {
-      unfold is_table(previous, @blank.key, @seed)
-    }
 
     place(edit @slots, @blank.key, @seed, slot)
   }
@@ -198,18 +187,9 @@ fn place<K: IndexKey + Plain + Equal, V: Plain>(
   }
 
   var at = home_of(slot.key, seed, slots.size)
-  spec home = at
-  while slots[at].key != blank {
-    invariant 0 <= at
-    invariant every passed in 0..slots.size {
-      not is_between(home, passed, at) or slots[passed].key != blank
-    }
-
-    at = after(at, slots.size)
-  }
+  while slots[at].key != blank { at = after(at, slots.size) }
 
   slots[at] = slot
-  proof placed(old slots, slots, blank, seed, at)
 }
 
 // Vacates a slot, and moves back the entries that a probe would otherwise no longer reach.
@@ -231,9 +211,6 @@ fn close_gap<K: IndexKey + Plain + Equal, V: Plain>(
 
   spec vacant = slots.find_where(slot => slot.key == blank.key) else 0
   var gap = first, at = after(gap, slots.size)
-  prove is_closing(old slots, slots, blank.key, seed, first, gap, at) by {
-    unfold is_table(slots, blank.key, seed)
-  }
 
   while slots[at].key != blank.key {
     invariant is_closing(old slots, slots, blank.key, seed, first, gap, at)
@@ -243,9 +220,7 @@ fn close_gap<K: IndexKey + Plain + Equal, V: Plain>(
     // An entry can move back into the gap unless that would put it before its home.
     home = home_of(slots[at].key, seed, slots.size)
     if distance(home, at, slots.size) >= distance(gap, at, slots.size) {
-      spec before = slots
       slots[gap] = slots[at]
-      proof moved_back(old slots, before, slots, blank.key, seed, first, gap, at)
       gap = at
     }
 

@@ -33,8 +33,6 @@ pub simd fn exceeds(page: [u8], limit: Int) -> Bool {
   spec all = slots_before(framed(page), page_end)
   proof slots_of_page(page)
   for start in 0..page_size - block_size by block_size {
-    invariant every slot in 0..slot_count { seen[slot] <= all[slot] }
-
     if masks.bitmask_x64(k => page[start + k] == 0) == u64.max_value() { continue }
     for pair in 0..block_size / 2 {
       invariant every done in 0..pair { all[even[done]] == 1 }

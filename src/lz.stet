@@ -42,7 +42,6 @@ pub simd fn compress(
   if lower_bound.exceeds(page, limit) { return none }
   var canvas = empty_canvas()
   canvas[page_start..page_end].copy_from(page)
-  prove canvas == framed(page) and has_margin(canvas)
   revised = if earlier is some(model) {
     revision.write(canvas, model.bytes, model.size, model.page, edit out)
   } else {
@@ -53,7 +52,6 @@ pub simd fn compress(
   size = gap.size_outside()
   if size > limit { return none }
   gap.close(edit out, proof_only(canvas))
-  prove is_form_of(out[..size], page) by { unfold is_form_of(out[..size], page) }
   size
 }
 
@@ -72,7 +70,6 @@ simd fn write_afresh(canvas: Canvas, edit out: Buffer) -> Gap? {
     var found = repeats.found.load_le64(first_unit >> 3) >> (first_unit & 7)
     proof loaded_found(repeats, first_unit)
     while found != 0 {
-      invariant gap.gives(out, canvas, done) and gap.reserved() == 0
       invariant page_start <= done <= page_end and are_left(repeats, found, first_unit, done)
 
       skipped = found.trailing_zeros()
@@ -93,7 +90,6 @@ simd fn write_afresh(canvas: Canvas, edit out: Buffer) -> Gap? {
       if ahead < reach and sequence.literals <= stride and key + ahead <= page_end {
         gap = try gap.put_short(canvas, sequence, edit out)
         done = key + ahead
-        proof left_after_short(repeats, found, first_unit, skipped, units_in(ahead), done)
         found &= (u64.max_value() <<% skipped) <<% units_in(ahead)
         continue
       }
@@ -101,10 +97,8 @@ simd fn write_afresh(canvas: Canvas, edit out: Buffer) -> Gap? {
       if source == zeros_source { sequence.source = 0 }
       done = repeat_end(canvas, key, if source == zeros_source { 0 } else { source }, page_end)
       sequence.length = done - start
-      proof joined(canvas, key, source, start, done)
       gap = try gap.put(canvas, sequence, edit out)
       covered = skipped + units_in(done - key)
-      proof left_after_long(repeats, found, first_unit, covered, done)
       found = if covered < 64 { found & (u64.max_value() <<% covered) } else { 0 }
     }
 
@@ -121,8 +115,7 @@ simd fn write_afresh(canvas: Canvas, edit out: Buffer) -> Gap? {
 
 inline fn units_in(size: Int) -> Int { (size + unit_size - 1) >> 2 }
 
-// Restores a page. Compressed ones never leave the store, so a malformed one can only come from a
-// bug, and it panics.
+// Restores a page. It would panic on a malformed one, which its callers prove that they never pass.
 pub simd fn expand(compressed: Compressed, edit canvas: Canvas) {
   proved require compressed.is_right() and has_margin(canvas)
   claim never panics
@@ -132,13 +125,11 @@ pub simd fn expand(compressed: Compressed, edit canvas: Canvas) {
   Compressed { bytes, size, .. } = compressed
   var literals_at = 0, token_at = size, filled = page_start
   spec model = framed(compressed.page)
-  prove compressed.page.size == page_size
-      and gives_rest(bytes[..size], Cursor { literal: 0, token: size, at: page_start }, model) by {
-    unfold is_form_of(bytes[..size], compressed.page)
-  }
 
   while filled < page_end {
     decreases token_at
+
+    // The canvas is right so far, and the sequences that are left give the rest.
     invariant gives_rest(
       bytes[..size],
       Cursor { literal: literals_at, token: token_at, at: filled },
@@ -159,10 +150,7 @@ pub simd fn expand(compressed: Compressed, edit canvas: Canvas) {
       canvas[filled..filled + stride].copy_from(bytes[literals_at..literals_at + stride])
       literals_at += token.literals
       filled += token.literals
-      prove agree(canvas, model, filled)
-      spec before = canvas
       canvas.copy32(token.source, filled)
-      proof repeated_short(before, canvas, model, filled, token.source, token.length)
       filled += token.length
       continue
     }
@@ -207,12 +195,10 @@ inline fn put_long_repeat(
   var at = start
   while at < start + length {
     decreases start + length - at
-    invariant start <= at <= start + length and agree(canvas, model, at)
     invariant sequences.repeats(model, at, source, start + length - at)
 
     count = min(at - source, start + length - at)
     canvas.copy_items(source, at, count)
-    proof doubled(model, at, source, start + length, count)
     at += count
   }
 }

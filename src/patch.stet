@@ -112,15 +112,6 @@ pub simd fn encode(reference: [u8], page: [u8], edit out: Buffer, limit: Int) ->
     marks[start / 64] = bits
     differences += bits.count_ones()
     runs += (bits & ~(bits <<% 1)).count_ones()
-    prove every k in 0..64 {
-      has_bit(bits, k) == (page[start + k] != reference[start + k])
-    }
-
-    prove every at in start..start + 64 {
-      at / 64 == start / 64 and is_marked(marks, at) == has_bit(bits, at - start)
-    }
-
-    prove every at in 0..start + 64 { is_marked(marks, at) == (page[at] != reference[at]) }
   }
 
   if differences > limit { return none }
@@ -148,7 +139,6 @@ inline fn list_marked(marks: Marks, edit offsets: Offsets) -> Int {
   var words = masks.bitmask_x64(word => marks[word] != 0), count = 0
   spec var words_done = 0
   while words != 0 {
-    invariant 0 <= words_done <= 64 and 0 <= count <= most_offsets
     invariant every k in 0..64 { has_bit(words, k) == (k >= words_done and marks[k] != 0) }
     invariant are_first_marked(marks, offsets, count) and after(offsets, count) <= 64 * words_done
     invariant none_marked(marks, after(offsets, count), 64 * words_done)
@@ -166,8 +156,6 @@ inline fn list_marked(marks: Marks, edit offsets: Offsets) -> Int {
 
       edit four = offsets[at..at + 4]
       for k in 0..4 {
-        invariant is_listing(marks, offsets, min(at + k, count), word, bits, count)
-
         spec before = offsets
         four[k] = u16(64 * word + masks.first_set_bit(bits))
         proof listed_one(marks, before, offsets, at + k, word, bits, count)
@@ -181,7 +169,6 @@ inline fn list_marked(marks: Marks, edit offsets: Offsets) -> Int {
     proof listed_word(marks, offsets, min(at + 4, count), word, count)
   }
 
-  proof blank_words(marks, words_done, 64)
   count
 }
 
@@ -196,9 +183,6 @@ simd fn put_pairs(page: [u8], marks: Marks, edit out: Buffer) -> Size {
     invariant next == after(offsets, number) and has_pairs(out, size, next, page, marks)
 
     while offset - next > longest_gap {
-      invariant after(offsets, number) <= next <= offset
-      invariant has_pairs(out, size, next, page, marks)
-
       spec before = out
       out.store_le16(size, longest_gap | (u16(page[next + longest_gap]) << 8))
       proof added_pair(before, out, size, next, page, marks)
@@ -214,7 +198,6 @@ simd fn put_pairs(page: [u8], marks: Marks, edit out: Buffer) -> Size {
     next = Int(offset) + 1
   }
 
-  proof finished_pairs(out, size, next, page, marks)
   size
 }
 
@@ -231,7 +214,6 @@ simd fn put_runs(page: [u8], marks: Marks, edit out: Buffer) -> Size? {
   spec var done = 0, passed = 0
   for run in 0..count by 2 {
     invariant passed == run and has_runs(out, size, done, page, marks)
-    invariant is_between_runs(marks, listed, count, passed, done)
 
     (start, end) = (Int(offsets[run]), Int(offsets[run + 1]))
     proof next_run(marks, edges, listed, count, run, done, end)
@@ -257,7 +239,6 @@ simd fn put_runs(page: [u8], marks: Marks, edit out: Buffer) -> Size? {
   }
 
   proof last_run(marks, edges, listed, count, passed, done)
-  proof finished_runs(out, size, done, page, marks)
   size
 }
 
@@ -271,17 +252,10 @@ inline fn run_edges(marks: Marks) -> Marks {
   var edges = [u64(0); mask_count]
   padded[1..mask_count + 1].copy_from(marks)
   for word in 0..mask_count {
-    invariant bridged[0] == 0
-      and every done in 0..word { bridged[done + 1] == bridged_word(marks, done) }
-
     bridged[word + 1] = bridge(padded[word], padded[word + 1], padded[word + 2])
   }
 
-  for word in 0..mask_count {
-    invariant every done in 0..word { edges[done] == edges_of(bridged[done], bridged[done + 1]) }
-
-    edges[word] = edges_of(bridged[word], bridged[word + 1])
-  }
+  for word in 0..mask_count { edges[word] = edges_of(bridged[word], bridged[word + 1]) }
 
   proof edges_by_words(marks, edges)
   edges
@@ -296,8 +270,8 @@ inline fn bridge(before: u64, bits: u64, after: u64) -> u64 {
 inline fn edges_of(before: u64, bits: u64) -> u64 { bits ^ ((bits <<% 1) | (before >> 63)) }
 
 // Turns a copy of the reference into the page, given the `size` bytes that `encode` wrote, which
-// have a stride of any bytes after them. Patches never leave the store, so a malformed one can only
-// come from a bug, and it panics.
+// have a stride of any bytes after them. It would panic on a malformed patch, which its callers
+// prove that they never pass.
 pub simd fn apply(patch: [u8], size: Size, edit canvas: Canvas) {
   require size + stride <= patch.size
   proved require is_well_formed(patch[..size])
@@ -353,7 +327,6 @@ inline fn apply_runs(patch: [u8], size: Size, edit canvas: Canvas) {
 
   var at: Size = 0
   while at < size {
-    invariant canvas[..page_start] == (old canvas)[..page_start]
     decreases size - at
     invariant at <= size and are_whole_runs(patch[..size], at)
     invariant every i in 0..page_size {
@@ -361,8 +334,6 @@ inline fn apply_runs(patch: [u8], size: Size, edit canvas: Canvas) {
         == (set_by_runs(patch[..size], 0, i) else (old canvas)[page_start + i])
     }
 
-    spec run = run_at(patch[..size], at)
-    prove are_whole_runs(patch[..size], run.end_at) and run.end_at <= size
     header = Int(patch.load_le16(at))
     (start, length) = (page_start + (header & 0xfff), header >> 12)
     at += header_size

@@ -127,7 +127,6 @@ pub fn Pool.put(edit self, page: [u8], keys: Keys, previous: RecordId?) -> Outco
   if outgoing is some(id) { @prefetch_for_discard(id) }
   choice = @choose_form(page, keys.samples, outgoing, edit bytes)
   if outgoing is some(id) { @release(id) }
-  prove @keeps_pages(old self, previous, none)
   id = @add(proof_only(page), bytes[..choice.size], keys.digest, choice.basis(keys.samples))
   Outcome { id, choice }
 }
@@ -156,7 +155,6 @@ fn Pool.choose_form(
   earlier = if outgoing is some(id) and @records.users(id) == 1 { id } else { none }
   var twins = [Twin { id: 0, source: :plain([]) }; sample_count], count = 0
   for sample in samples {
-    invariant 0 <= count <= sample_count
     invariant every at in 0..count {
       twins[at].source.is_right()
         and twins[at].id != earlier
@@ -181,7 +179,6 @@ fn Pool.add_user(edit self, id: RecordId) {
   claim @keeps_pages(old self, none, id) and @page(id) == (old self).page(id) and @are_needed(none)
 
   @records.set_users(id, @records.users(id) + 1)
-  proof same_references(old @records.entries, @records.entries)
 }
 
 fn Pool.add(
@@ -289,6 +286,11 @@ fn Pool.review(edit self, hidden: RecordId) {
   for move in promotion.moves { @offer_as_reference(move.id) }
   @discard(hidden)
   proof one_fewer(moved, hidden)
+
+  // Any other hidden reference still has the dependent that it had.
+  prove every id, entry in @records.entries {
+    entry.users > 0 or (has_dependent(old @records.entries, id) and has_dependent(moved, id))
+  }
 }
 
 // Starts to load what `discard` will touch.

@@ -127,14 +127,12 @@ pub fn Records.new() -> Records {
 pub inline fn Records.users(self, id: RecordId) -> u32 {
   claim if @entries.get(id) is some(entry) { result == entry.users }
 
-  proof stored_one(self, id)
   @table.get(id).users
 }
 
 pub inline fn Records.digest(self, id: RecordId) -> Fingerprint {
   claim if @entries.get(id) is some(entry) { result == entry.digest }
 
-  proof stored_one(self, id)
   @table.get(id).digest
 }
 
@@ -143,7 +141,6 @@ pub inline fn Records.reference(self, id: RecordId) -> RecordId? {
   claim if @entries.get(id) is some(entry) { result == entry.basis.reference() }
   claim if result is some(reference) { is_whole(@entries, reference) }
 
-  proof stored_one(self, id)
   if @table.get(id).kind is :patched(dependent) { dependent.reference } else { none }
 }
 
@@ -160,7 +157,6 @@ pub inline fn Records.size_of(self, id: RecordId) -> Int {
 pub inline fn Records.footprint_of(self, id: RecordId) -> Int {
   claim if @entries.get(id) is some(entry) { result == entry.room() }
 
-  proof stored_one(self, id)
   arena.footprint(@table.get(id).block.size)
 }
 
@@ -211,21 +207,18 @@ pub fn Records.dependents(self, reference: RecordId) -> List<RecordId> {
 
   claim are_distinct(result)
 
-  proof same_dependents(self, reference)
   @table.dependents(reference)
 }
 
 pub fn Records.is_due_for_review(self, reference: RecordId) -> Bool {
   proved require is_whole(@entries, reference)
 
-  proof stored_one(self, reference)
   @table.is_due_for_review(reference)
 }
 
 pub fn Records.mark_reviewed(edit self, reference: RecordId) {
   proved require is_whole(@entries, reference)
 
-  proof stored_one(self, reference)
   @table.mark_reviewed(reference)
 }
 
@@ -343,7 +336,6 @@ pub fn Records.set_users(edit self, id: RecordId, users: u32) {
   proved require @entries.has(id)
   claim identical(@entries, (old @entries).with_entry(id, Entry { ..(old @entries)[id], users }))
 
-  proof stored_one(self, id)
   @table.set_users(id, users)
   @entries = proof_only(@entries.with_entry(id, Entry { ..@entries[id], users }))
   proof changed_one(old self, @table, @arena, @entries, id)
@@ -473,7 +465,6 @@ fn free_block(edit table: Table, edit arena: Arena, id: RecordId) {
     spec before = table
     moves = arena.empty_a_segment()
     for number, move in moves {
-      invariant table.row(id) == freed.0
       invariant every other: RecordId {
         table.row(other) == before.row(other)
           or table.row(other) == with_block(before.row(other), arena.blocks.get(other))

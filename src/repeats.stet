@@ -74,32 +74,20 @@ pub simd fn Repeats.find(edit self, canvas: Canvas) {
   for block in 0..block_count {
     invariant @are_far(block * units_per_block)
 
-    spec before = self
     edit sources = @sources.chunk(block, units_per_block)
     key = first_key + block * block_size
     if ((runs >> block) & 1) == 1 {
       // The first place could be a short run, which would cut this long one into pieces.
       for k in 0..units_per_block {
-        invariant every unit in 0..block * units_per_block {
-          @sources[unit] == before.sources[unit]
-        }
-
-        invariant every j in 0..k {
-          sources[j] == zeros_source or sources[j] + stride <= key + unit_size * j
-        }
-
         sources[k] = if block == 0 { zeros_source } else { u16(key + unit_size * k - stride) }
       }
 
       @found.store_le16(2 * block, 0x7fff)
-      proof found_block(before, self, block, 0x7fff)
       continue
     }
 
     var words = [u32(0); units_per_block]
     for k in 0..units_per_block {
-      invariant every unit in 0..block * units_per_block { @sources[unit] == before.sources[unit] }
-
       sources[k] = first_seen[sources[k]]
       words[k] = canvas.load_le32(sources[k])
     }
@@ -107,45 +95,7 @@ pub simd fn Repeats.find(edit self, canvas: Canvas) {
     is_same = masks.bitmask_x16(k => words[k] == canvas.load_le32(key + unit_size * k))
     is_far = masks.bitmask_x16(k => sources[k] + stride <= u16(key) + u16(unit_size * k))
     @found.store_le16(2 * block, is_same & is_far)
-    proof found_block(before, self, block, is_far)
   }
-}
-
-// `allowed` has a bit for each of the block's units that may have been found.
-proof fn found_block(before: Repeats, repeats: Repeats, block: Int, allowed: u16) {
-  spec first = block * units_per_block
-
-  require 0 <= block < block_count, before.are_far(first)
-  require every unit in 0..first { repeats.sources[unit] == before.sources[unit] }
-  require every at in 0..2 * block { repeats.found[at] == before.found[at] }
-  require repeats.found.load_le16(2 * block) & ~allowed == 0
-  require every k in 0..units_per_block {
-    not has_bit(allowed, k)
-      or repeats.sources[first + k] == zeros_source
-      or repeats.sources[first + k] + stride <= first_key + unit_size * (first + k)
-  }
-
-  claim repeats.are_far(first + units_per_block)
-
-  prove every unit in 0..first { repeats.is_found(unit) == before.is_found(unit) }
-  prove every unit in first..first + units_per_block {
-    not repeats.is_found(unit) or has_bit(allowed, unit - first)
-  } by {
-    bit_of_pair(
-      repeats.found[2 * block],
-      repeats.found[2 * block + 1],
-      repeats.found.load_le16(2 * block),
-      allowed,
-      unit - first,
-    )
-    cases unit - first < 8
-  }
-}
-
-proof fn bit_of_pair(low: u8, high: u8, pair: u16, allowed: u16, k: Int) {
-  require pair == low + 256 * Int(high), pair & ~allowed == 0, 0 <= k < 16
-  claim has_bit(allowed, k)
-    or not if k < 8 { has_bit(low, k) } else { has_bit(high, k - 8) } by bits
 }
 
 // Whether a block goes on repeating the stride before it, as a run of one byte or one word does.

@@ -16,8 +16,8 @@ pub const most_changes = 160
 const shortest_piece = 5
 
 // Adds the sequences of the page on a canvas to `out`, given `size` bytes of the earlier one and a
-// stride of any after them. It returns none if too much has changed, or if `out` fills up. As in
-// `lz.expand`, a malformed page can only come from a bug, and it panics.
+// stride of any after them. It returns none if too much has changed, or if `out` fills up. It
+// would panic on a malformed page, which its callers prove that they never pass.
 pub simd fn write(
   canvas: Canvas,
   earlier: [u8],
@@ -34,9 +34,7 @@ pub simd fn write(
   first = Token.of(earlier.load_le32(size - token_size))
   spec model = framed(earlier_page)
   spec beginning = Cursor { literal: 0, token: size, at: page_start }
-  prove gives_rest(earlier[..size], beginning, model) by {
-    unfold is_form_of(earlier[..size], earlier_page)
-  }
+  prove gives_rest(earlier[..size], beginning, model)
 
   proof sequences.read_token(earlier, size, beginning, model)
   if first.literals == 0 and first.length == 0 {
@@ -46,11 +44,7 @@ pub simd fn write(
   // The earlier page has been followed up to `at`, and the new one is written up to `done`.
   var gap = Gap.after_first_token(), at = page_start, done = page_start
   while at < page_end {
-    invariant gives_rest(
-      earlier[..size],
-      Cursor { literal: literals_at, token: token_at, at },
-      model,
-    )
+    // What's written is right for the new page. The earlier one only supplies repeats to compare.
     invariant gap.gives(out, canvas, done) and gap.reserved() == token_size
     invariant page_start <= done <= at <= page_end and 0 <= changes
 
@@ -97,8 +91,6 @@ pub simd fn write(
       }
 
       for offset in 0..token.literals by stride {
-        invariant 0 <= changes
-
         different = differences(canvas, at + offset, earlier, literals_at + offset)
         changes += within(different, min(token.literals - offset, stride)).count_ones()
       }

@@ -109,7 +109,7 @@ pub inline fn Segments.head(self, place: Place) -> [u8] {
   @list.at(place >> 16).bytes.chunk(place & 0xffff, granule)
 }
 
-// Overwrites some of a cell's bytes.
+// Overwrites some of a cell's bytes. It's the type's claim that ties `cells` to the real ones.
 pub inline fn Segments.write(edit self, place: Place, at: Size, bytes: [u8]) {
   proved require @cells.has(place) and at + bytes.size <= @cells[place].size
   spec cell = (old @cells)[place]
@@ -158,7 +158,6 @@ fn Segments.open_segment(edit self, used_bytes: Int) -> u32 {
   @list.at(number).bytes = List.filled(size, u8(0))
   @total_bytes += size
   @open = number
-  proof opened(old @list, @list, @cells, number)
   number
 }
 
@@ -239,7 +238,6 @@ pub fn Segments.take_out(edit self, place: Place) -> List<u8> {
   }
 
   number = u32(place >> 16)
-  prove @list.at(number).bytes.size > 0
   bytes = replace(edit @list.at(number), Segment {}).bytes
   @total_bytes -= bytes.size
   @vacant.push(number)

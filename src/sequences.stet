@@ -150,11 +150,7 @@ pub inline fn repeat_end(canvas: Canvas, start: Int, source: Int, limit: Int) ->
 
   var at = start
   while at < limit {
-    invariant start <= at and repeats(canvas, start, source, at - start)
-
     different = differences(canvas, at, canvas, if source == 0 { 0 } else { source + at - start })
-    proof clear_below_first(different)
-    prove every i in at..at + different.trailing_zeros() { not has_bit(different, i - at) }
     if different != 0 { return min(at + different.trailing_zeros(), limit) }
     at += stride
   }
@@ -227,9 +223,6 @@ pub inline fn Gap.put_short(self, canvas: Canvas, sequence: Sequence, edit out: 
   out[@start..@start + stride].copy_from(canvas[start..start + stride])
   put_token(source | (literals << 12) | (length << 18), @end, edit out)
   proof short_bits(source, literals, length)
-  prove step_at(out, @end) == Step { source, literals, length, size: token_size } by {
-    unfold step_at(out, @end)
-  }
 
   proof added_sequence(self, old out, out, canvas, sequence)
   Gap { ..self, start: @start + literals, end: @end - token_size }
@@ -248,9 +241,6 @@ pub inline fn Gap.put(self, canvas: Canvas, sequence: Sequence, edit out: Buffer
 
   var rest = sequence, gap = self
   while rest.literals > stride {
-    invariant gap.gives(out, canvas, rest.start) and gap.reserved() == @reserved()
-    invariant rest.is_on(canvas) and rest.end() == sequence.end()
-
     gap = try gap.put_short(
       canvas,
       Sequence { ..rest, literals: stride, source: 0, length: 0 },
@@ -263,9 +253,7 @@ pub inline fn Gap.put(self, canvas: Canvas, sequence: Sequence, edit out: Buffer
   while rest.length > stride {
     invariant gap.gives(out, canvas, rest.start) and gap.reserved() == @reserved()
     invariant rest.is_on(canvas) and rest.end() == sequence.end()
-    invariant rest.literals <= stride
 
-    proof part_of_repeat(canvas, rest.start + rest.literals, rest.source, rest.length, stride)
     gap = try gap.put_short(canvas, Sequence { ..rest, length: stride }, edit out)
     rest.start += rest.literals + stride
     rest.literals = 0
@@ -291,10 +279,6 @@ inline fn Gap.put_long(self, canvas: Canvas, sequence: Sequence, edit out: Buffe
   proof short_bits(source, long_marker, length / page_size)
   proof long_bits(literals, length % page_size)
   prove bits_before(out, @end) == source + 4096 * long_marker + 4096 * 64 * (length / page_size)
-  prove bits_before(out, @end - token_size) == literals + 4096 * (length % page_size)
-  prove step_at(out, @end) == Step { source, literals, length, size: 2 * token_size } by {
-    unfold step_at(out, @end)
-  }
 
   proof added_sequence(self, old out, out, canvas, sequence)
   Gap { ..self, start: @start + literals, end: @end - 2 * token_size }

@@ -113,7 +113,6 @@ pub fn Table.each(self, visit: fn(RecordId, Record)) {
 pub fn Table.dependent_count(self, id: RecordId) -> Size {
   claim (result > 0) == @has_dependent(id)
 
-  proof family_of(@records, @families, id)
   if @records.at(id).kind is :whole(whole) { whole.dependent_count } else { 0 }
 }
 
@@ -156,7 +155,6 @@ pub fn Table.mark_reviewed(edit self, reference: RecordId) {
 
   edit whole = whole_in(edit @records, reference)
   whole.changes_until_review = whole.dependent_count / 2
-  proof same_links(old @records, @records, @families)
 }
 
 pub fn Table.set_users(edit self, id: RecordId, users: u32) {
@@ -164,7 +162,6 @@ pub fn Table.set_users(edit self, id: RecordId, users: u32) {
   claim (old self).row(id) is some(row) and @has_changed(old self, id, Row { ..row, users })
 
   @records.at(id).users = users
-  proof same_links(old @records, @records, @families)
 }
 
 pub fn Table.set_block(edit self, id: RecordId, block: Block) {
@@ -172,7 +169,6 @@ pub fn Table.set_block(edit self, id: RecordId, block: Block) {
   claim (old self).row(id) is some(row) and @has_changed(old self, id, Row { ..row, block })
 
   @records.at(id).block = block
-  proof same_links(old @records, @records, @families)
 }
 
 // Adds a whole record that has one user, and has yet to be given its block.
@@ -191,7 +187,6 @@ pub fn Table.add(edit self, digest: Fingerprint) -> RecordId {
   :vacant(next) = @records.at(id).kind else panic("the vacant list has only vacant records")
   @first_vacant = next
   @records.at(id) = Record { ..vacant_record(no_record), users: 1, digest, kind: :whole(Whole {}) }
-  proof same_links(old @records, @records, @families)
   id
 }
 
@@ -199,10 +194,8 @@ pub fn Table.remove(edit self, id: RecordId) {
   proved require @is_whole(id) and not @has_dependent(id)
   claim @has_changed(old self, id, none)
 
-  proof family_of(@records, @families, id)
   @records.at(id) = vacant_record(@first_vacant)
   @first_vacant = id
-  proof same_links(old @records, @records, @families)
 }
 
 // Makes a record one of a reference's dependents.

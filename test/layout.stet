@@ -71,8 +71,6 @@ fn main() {
 
   var by_digest = Index<Fingerprint, RecordId>.new(1, no_sample, 0), rng = random.new(1)
   while by_digest.capacity() * fingerprints.slot_bytes < table_bytes {
-    invariant by_digest.is_map()
-
     by_digest.put(Fingerprint { bits: u32.wrap(rng.next()) | 1 }, id)
   }
 

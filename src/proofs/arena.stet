@@ -53,17 +53,12 @@ proof fn all_held(
   claim every owner, block in blocks {
     contents.get(owner)?.size == block.size and holes.used(cells, block.place()) is not none
   }
-
-  unfold are_held(holes, cells, blocks, contents)
 }
 
 proof fn has_cell_for(arena: Arena, block: Block) {
   require arena.has(block)
   claim arena.segments.cells.get(block.place())?.size == room_for(block.size)
   claim block.segment < arena.segments.count()
-
-  unfold are_held(arena.holes, arena.segments.cells, arena.blocks, arena.contents)
-  is_whole_granules(arena.segments, block.place())
 }
 
 proof fn one_more_held(
@@ -89,9 +84,6 @@ proof fn one_more_held(
   }
 
   claim are_held(holes, cells, blocks.with_entry(owner, block), contents)
-
-  unfold are_held(holes_before, cells_before, blocks, contents_before)
-  unfold are_held(holes, cells, blocks.with_entry(owner, block), contents)
 }
 
 proof fn one_fewer_held(
@@ -110,9 +102,6 @@ proof fn one_fewer_held(
   }
 
   claim are_held(holes, cells, blocks.without(owner), contents.without(owner))
-
-  unfold are_held(holes_before, cells_before, blocks, contents)
-  unfold are_held(holes, cells, blocks.without(owner), contents.without(owner))
 }
 
 proof fn segment_not_held(
@@ -141,9 +130,6 @@ proof fn segment_not_held(
   }
 
   claim are_held(holes, cells, blocks, contents)
-
-  unfold are_held(holes_before, cells_before, blocks_before, contents)
-  unfold are_held(holes, cells, blocks, contents)
 }
 
 // A cell's header tells whose block it has, and where that block's bytes end.
@@ -165,17 +151,13 @@ proof fn read_cell(
     and block.size == bytes.load_le16(start)
   claim contents.get(owner) == bytes[start + header_size..][..bytes.load_le16(start)]
 
-  unfold are_held(holes, cells, blocks, contents)
   cell = cells[place]
   prove is_held(holes, cells, owner_of(cell), blocks[owner_of(cell)], contents[owner_of(cell)])
-  prove owner_of(cell) == owner and mark_of(cell) == bytes.load_le16(start)
 }
 
 proof fn none_take_no_room(contents: SpecMap<u32, List<u8>>) {
   require contents.entry_list().sum(entry => room_for(entry.value.size)) == 0
   claim contents.is_empty()
-
-  sum_bounds(contents.entry_list(), entry => room_for(entry.value.size), granule, 1 << 50)
 }
 
 // Whether the holes from `first` up to `end` have gone, and `places` has the other cells in order.

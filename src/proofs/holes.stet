@@ -55,8 +55,6 @@ pub proof fn are_marked(holes: Holes, cells: Cells) {
       cells.has(place) and granule * (mark_of(cells[place]) - hole_mark) == cells[place].size > 0
     }
   }
-
-  unfold are_linked(holes.first, holes.places, cells)
 }
 
 // What happens to other cells doesn't matter to the holes.
@@ -67,9 +65,6 @@ pub proof fn unaffected(holes: Holes, before: Cells, cells: Cells) {
   }
 
   claim holes.fit(cells) and every place: Int { not holes.places.has(place) or before.has(place) }
-
-  unfold are_linked(holes.first, holes.places, before)
-  unfold are_linked(holes.first, holes.places, cells)
 }
 
 proof fn first_is_hole(
@@ -82,34 +77,12 @@ proof fn first_is_hole(
   claim if 0 <= granules <= most_granules and first[granules] != nowhere {
     is_hole(places, cells, first[granules], granules * granule)
   }
-
-  unfold are_linked(first, places, cells)
 }
 
 proof fn wrote_next(before: List<u8>, cell: List<u8>, word: u64, next: Place, mark: Int) {
   require before.size >= granule, cell == word.le_bytes() + before[8..]
   require 0 <= mark < 65536, word == (u64(next) << 16) | u64(mark)
   claim mark_of(cell) == mark and next_of(cell) == next and previous_of(cell) == previous_of(before)
-
-  prove word >> 16 == next and word % 65536 == mark by bits
-  prove cell.load_le64(0) == word and cell.load_le64(8) == before.load_le64(8)
-
-  unfold next_of(cell)
-  unfold previous_of(cell)
-  unfold previous_of(before)
-}
-
-proof fn wrote_previous(before: List<u8>, cell: List<u8>, word: u64) {
-  require before.size >= granule, cell == before[..8] + word.le_bytes() + before[16..]
-  claim mark_of(cell) == mark_of(before)
-    and next_of(cell) == next_of(before)
-    and previous_of(cell) == word
-
-  prove cell.load_le64(8) == word and cell.load_le64(0) == before.load_le64(0)
-
-  unfold next_of(cell)
-  unfold next_of(before)
-  unfold previous_of(cell)
 }
 
 // Whether the cells are as they were, except that `from` now leads on to `to`, and `to` back to it.
@@ -138,18 +111,9 @@ proof fn added(earlier: Holes, holes: Holes, before: Cells, cells: Cells, place:
 
   claim holes.fit(cells)
 
-  unfold are_linked(earlier.first, earlier.places, before)
   prove every other: Int {
     not holes.places.has(other) or is_linked(holes.first, holes.places, cells, other)
-  } by {
-    if other != place and holes.places.has(other) {
-      prove is_linked(earlier.first, earlier.places, before, other)
-    }
-
-    cases other == place, other == earlier.first[size / granule]
   }
-
-  unfold are_linked(holes.first, holes.places, cells)
 }
 
 proof fn removed(earlier: Holes, holes: Holes, before: Cells, cells: Cells, place: Place) {
@@ -176,10 +140,6 @@ proof fn removed(earlier: Holes, holes: Holes, before: Cells, cells: Cells, plac
   prove every other: Int {
     not holes.places.has(other) or is_linked(holes.first, holes.places, cells, other)
   } by {
-    if holes.places.has(other) {
-      prove is_linked(earlier.first, earlier.places, before, other)
-    }
-
     cases earlier.first[cell.size / granule] == place,
       other == next_of(cell),
       other == previous_of(cell)

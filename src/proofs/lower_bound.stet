@@ -42,7 +42,6 @@ proof fn slots_of_page(page: [u8]) {
     slots_before(framed(page), page_end)[slot_at(page, at)] == 1
   } by {
     has_slot(framed(page), page_start + at + 4, page_end)
-    prove slot_at(page, at) == slot_before(framed(page), page_start + at + 4)
   }
 }
 
@@ -66,11 +65,6 @@ proof fn repeated_bytes(canvas: [u8], start: Int, source: Int, length: Int, coun
   } else {
     (end, original) = (start + count, if source == 0 { 4 } else { source + count })
     repeated_bytes(canvas, start, source, length, count - 1)
-    prove canvas.get(end - 1) == canvas.get(original - 1)
-      and canvas.get(end - 2) == canvas.get(original - 2)
-    prove canvas.get(end - 3) == canvas.get(original - 3)
-      and canvas.get(end - 4) == canvas.get(original - 4)
-    prove slot_before(canvas, end) == slot_before(canvas, original)
     has_slot(canvas, original, end - 1)
   }
 }
@@ -82,16 +76,10 @@ proof fn rest_of_page(bytes: [u8], from: Cursor, canvas: [u8]) {
 
   if from.at != page_end {
     step = step_at(bytes, from.token)
-    prove sequences.is_right_at(bytes, from, canvas)
     any_bytes(canvas, from.at, step.literals)
     repeated_bytes(canvas, from.at + step.literals, step.source, step.length, step.length)
     rest_of_page(bytes, next_cursor(bytes, from), canvas)
   }
-}
-
-proof fn smaller_sum(low: [u8], high: [u8]) {
-  require low.size == high.size, every at in 0..low.size { low[at] <= high[at] }
-  claim low.sum() <= high.sum()
 }
 
 proof fn no_form_is_smaller(page: [u8], seen: [u8; slot_count]) {
@@ -101,11 +89,9 @@ proof fn no_form_is_smaller(page: [u8], seen: [u8; slot_count]) {
   require every slot in 0..slot_count { seen[slot] <= slots_before(canvas, page_end)[slot] }
 
   claim every bytes: List<u8> { not is_form_of(bytes, page) or bytes.size >= seen.sum() - 1 } by {
-    smaller_sum(seen, slots_before(canvas, page_end))
     prove slots_filled(canvas, page_start) == 1
     if is_form_of(bytes, page) {
       beginning = Cursor { literal: 0, token: bytes.size, at: page_start }
-      prove gives_rest(bytes, beginning, canvas) by { unfold is_form_of(bytes, page) }
       rest_of_page(bytes, beginning, canvas)
     }
   }

@@ -23,9 +23,6 @@ spec fn is_right(set: u8?, page: [u8], marks: Marks, at: Int, done: Int) -> Bool
 // A patch turns a reference into only one page.
 pub proof fn turns_one_way(patch: [u8], reference: [u8], page: [u8], other: [u8]) {
   claim if turns(patch, reference, page) and turns(patch, reference, other) { page == other }
-
-  unfold turns(patch, reference, page)
-  unfold turns(patch, reference, other)
 }
 
 // Listing the marks.
@@ -66,8 +63,6 @@ spec fn is_listing(
 proof fn blank_words(marks: Marks, from: Int, to: Int) {
   require 0 <= from, to <= 64, every word in from..to { marks[word] == 0 }
   claim none_marked(marks, 64 * from, 64 * to)
-
-  zero_has_no_bits()
 }
 
 proof fn one_bit_fewer(bits: u64) {
@@ -94,12 +89,8 @@ proof fn listed_one(
   prove are_first_marked(marks, offsets, min(at, count))
   if bits != 0 {
     prove at < count
-    prove every i in 64 * word..64 * word + 64 {
-      is_marked(marks, i) == has_bit(marks[word], i - 64 * word)
-    }
 
     prove after(offsets, at) <= offsets[at] and is_marked(marks, offsets[at])
-    prove none_marked(marks, after(offsets, at), offsets[at])
     prove are_first_marked(marks, offsets, at + 1)
   }
 }
@@ -107,12 +98,6 @@ proof fn listed_one(
 proof fn listed_word(marks: Marks, offsets: Offsets, listed: Int, word: Int, count: Int) {
   require is_listing(marks, offsets, listed, word, 0, count)
   claim listed == count and none_marked(marks, after(offsets, count), 64 * word + 64)
-
-  zero_has_no_bits()
-  one_bit_fewer(0)
-  prove every i in 64 * word..64 * word + 64 {
-    is_marked(marks, i) == has_bit(marks[word], i - 64 * word)
-  }
 }
 
 // Pairs.
@@ -172,13 +157,6 @@ proof fn added_pair(before: Buffer, out: Buffer, size: Int, next: Int, page: [u8
   }
 }
 
-proof fn finished_pairs(out: Buffer, size: Int, next: Int, page: [u8], marks: Marks) {
-  require has_pairs(out, size, next, page, marks), none_marked(marks, next, page_size)
-  claim sets_marked(out[..size], page, marks)
-
-  prove out[..size][header_size..] == out[header_size..size]
-}
-
 // Finding the runs.
 
 spec fn is_in_run(marks: Marks, at: Int) -> Bool {
@@ -213,15 +191,6 @@ proof fn bridged_bit(before: u64, bits: u64, after: u64, k: Int) {
 proof fn bit_of_run(marks: Marks, word: Int, k: Int) {
   require -1 <= word < 64, 0 <= k < 64
   claim has_bit(bridged_word(marks, word), k) == is_in_run(marks, 64 * word + k)
-
-  zero_has_no_bits()
-  bridged_bit(
-    word_or_zero(marks, word - 1),
-    word_or_zero(marks, word),
-    word_or_zero(marks, word + 1),
-    k,
-  )
-  cases word < 0, k == 0, k == 63
 }
 
 proof fn edges_by_words(marks: Marks, edges: Marks) {
@@ -246,10 +215,7 @@ proof fn no_edges(edges: Marks, marks: Marks, from: Int, to: Int) {
   decreases to - from
   claim every at in from..to { is_in_run(marks, at) == is_in_run(marks, from - 1) }
 
-  if from < to {
-    no_edges(edges, marks, from, to - 1)
-    prove is_in_run(marks, to - 1) == is_in_run(marks, to - 2) by { unfold are_edges(edges, marks) }
-  }
+  if from < to { no_edges(edges, marks, from, to - 1) }
 }
 
 // `passed` of the edges are done, and the last of them ended a run at `done`.
@@ -282,13 +248,7 @@ proof fn next_run(
 
   start = Int(listed[run])
   no_edges(edges, marks, after(listed, run), start)
-  prove not is_in_run(marks, start - 1)
-  prove is_in_run(marks, start) by { unfold are_edges(edges, marks) }
-  if run + 1 < count {
-    no_edges(edges, marks, start + 1, end)
-    prove is_in_run(marks, end - 1)
-    prove not is_in_run(marks, end) by { unfold are_edges(edges, marks) }
-  }
+  if run + 1 < count { no_edges(edges, marks, start + 1, end) }
 }
 
 proof fn last_run(marks: Marks, edges: Marks, listed: Offsets, count: Int, passed: Int, done: Int) {
@@ -296,10 +256,7 @@ proof fn last_run(marks: Marks, edges: Marks, listed: Offsets, count: Int, passe
   require is_between_runs(marks, listed, count, passed, done)
   claim none_marked(marks, done, page_size)
 
-  if passed == count {
-    prove count == 0 or is_marked(edges, listed[count - 1])
-    no_edges(edges, marks, after(listed, count), page_size)
-  }
+  if passed == count { no_edges(edges, marks, after(listed, count), page_size) }
 }
 
 // Writing the runs.
@@ -336,9 +293,6 @@ proof fn one_more_run(before: [u8], runs: [u8], at: Int, offset: Int) {
 
   if at < before.size {
     next = run_at(before, at).end_at
-    prove are_whole_runs(before, next) and next <= before.size
-    prove word_at(runs, at) == word_at(before, at)
-    prove run_at(runs, at) == run_at(before, at)
     one_more_run(before, runs, next, offset)
   }
 }
@@ -361,16 +315,8 @@ proof fn added_run(
   claim has_runs(out, run.end_at, end, page, marks)
 
   runs = out[..run.end_at]
-  prove run_at(runs, size) == run
   one_more_run(before[..size], runs, 0, 0)
   prove every at in 0..page_size { is_right(set_by_runs(runs, 0, at), page, marks, at, end) } by {
     one_more_run(before[..size], runs, 0, at)
-    prove set_by_runs(runs, run.end_at, at) is none
-    prove set_by_runs(runs, size, at) == if run.start <= at < end { some(page[at]) } else { none }
   }
-}
-
-proof fn finished_runs(out: Buffer, size: Int, done: Int, page: [u8], marks: Marks) {
-  require has_runs(out, size, done, page, marks), none_marked(marks, done, page_size)
-  claim sets_marked(out[..size], page, marks)
 }

@@ -88,11 +88,6 @@ proof fn one_more_move(
   require promotion.spare_room == before.spare_room - room_of(move.size, move.basis)
 
   claim promotion.has_moves(entries, order, count + 1, room)
-
-  prove every number in 0..count { promotion.is_right(entries, number) } by {
-    prove before.is_right(entries, number)
-    prove promotion.bytes_of(promotion.moves[number]) == before.bytes_of(before.moves[number])
-  }
 }
 
 proof fn all_moves(
@@ -110,6 +105,4 @@ proof fn all_moves(
   }
 
   claim promotion.suits(entries, hidden)
-
-  prove every at, id in order { promotion.moves[at].id == id and order.has(id) }
 }

@@ -26,8 +26,6 @@ spec fn are_stored(table: Table, arena: Arena, entries: Entries) -> Bool {
 
 proof fn stored_one(records: Records, id: RecordId) {
   claim is_stored(records.table, records.arena, records.entries, id)
-
-  unfold are_stored(records.table, records.arena, records.entries)
 }
 
 proof fn all_stored(records: Records) {
@@ -36,8 +34,6 @@ proof fn all_stored(records: Records) {
       and records.entries.has(id) == records.arena.blocks.has(id)
       and records.table.reference_of(id)
         == if records.entries.get(id) is some(entry) { entry.basis.reference() } else { none }
-  } by {
-    stored_one(records, id)
   }
 }
 
@@ -50,7 +46,6 @@ proof fn same_dependents(records: Records, id: RecordId) {
   }
 
   all_stored(records)
-  stored_one(records, id)
 }
 
 // What other modules need to know of every entry.
@@ -92,10 +87,4 @@ proof fn changed_one(before: Records, table: Table, arena: Arena, entries: Entri
     or (entries.get(id)?.page == before.entries.get(id)?.page
       and entries.get(id)?.basis == before.entries.get(id)?.basis)
   claim are_stored(table, arena, entries)
-
-  prove every other: RecordId { is_stored(table, arena, entries, other) } by {
-    stored_one(before, other)
-  }
-
-  unfold are_stored(table, arena, entries)
 }

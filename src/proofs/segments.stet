@@ -73,11 +73,6 @@ spec fn others_are_alike(
 proof fn recounted(before: ExactList<Segment>, list: ExactList<Segment>, cells: Cells) {
   require is_laid_out(before, cells), others_are_alike(before, list, -1)
   claim is_laid_out(list, cells)
-
-  unfold are_stored(before, cells)
-  unfold are_stored(list, cells)
-  unfold are_tiled(before, cells)
-  unfold are_tiled(list, cells)
 }
 
 proof fn written(
@@ -104,21 +99,11 @@ proof fn written(
 
   claim is_laid_out(list, cells)
 
-  prove are_apart(cells) by {
-    unfold are_apart(earlier)
-    unfold are_apart(cells)
-  }
+  prove are_apart(cells)
 
-  prove are_tiled(list, cells) by {
-    unfold are_tiled(before, earlier)
-    unfold are_tiled(list, cells)
-  }
+  prove are_tiled(list, cells)
 
-  prove are_stored(list, cells) by {
-    unfold are_stored(before, earlier)
-    unfold are_stored(list, cells)
-    unfold are_apart(earlier)
-  }
+  prove are_stored(list, cells) by { unfold are_stored(before, earlier) }
 }
 
 proof fn was_cut(
@@ -141,38 +126,11 @@ proof fn was_cut(
 
   claim not earlier.has(place) and is_laid_out(list, cells)
 
-  unfold are_tiled(before, earlier)
-  unfold are_stored(before, earlier)
   prove every other, cell in earlier {
     segment_of(other) != number or granule * other + cell.size <= granule * place
   }
 
-  prove are_apart(cells) by {
-    unfold are_apart(earlier)
-    unfold are_apart(cells)
-  }
-
-  prove are_tiled(list, cells) by { unfold are_tiled(list, cells) }
-  prove are_stored(list, cells) by { unfold are_stored(list, cells) }
-}
-
-proof fn opened(before: ExactList<Segment>, list: ExactList<Segment>, cells: Cells, number: Int) {
-  require is_laid_out(before, cells),
-    0 <= number <= before.size,
-    list.size == max(before.size, number + 1)
-  require every other in 0..before.size {
-    other == number or are_alike(before.at(other), list.at(other))
-  }
-
-  require number == before.size or before.at(number).bytes.size == 0
-  require list.at(number).filled == 0, list.at(number).bytes.size <= largest_segment
-  claim is_laid_out(list, cells)
-
-  unfold are_stored(before, cells)
-  prove every place, _ in cells { segment_of(place) != number }
-  unfold are_stored(list, cells)
-  unfold are_tiled(before, cells)
-  unfold are_tiled(list, cells)
+  prove are_apart(cells)
 }
 
 proof fn was_split(list: ExactList<Segment>, earlier: Cells, cells: Cells, place: Int, room: Int) {
@@ -190,14 +148,9 @@ proof fn was_split(list: ExactList<Segment>, earlier: Cells, cells: Cells, place
 
   claim not earlier.has(rest) and is_laid_out(list, cells)
 
-  unfold are_stored(list, earlier)
-  unfold are_apart(earlier)
-  unfold are_tiled(list, earlier)
   prove segment_of(rest) == segment_of(place) and start_of(rest) == start_of(place) + room
-  prove not earlier.has(rest)
-  prove are_apart(cells) by { unfold are_apart(cells) }
-  prove are_tiled(list, cells) by { unfold are_tiled(list, cells) }
-  prove are_stored(list, cells) by { unfold are_stored(list, cells) }
+  prove are_apart(cells)
+  prove are_tiled(list, cells)
 }
 
 proof fn taken_out(
@@ -216,23 +169,10 @@ proof fn taken_out(
   }
 
   claim is_laid_out(list, cells)
-
-  unfold are_stored(before, earlier)
-  unfold are_tiled(before, earlier)
-  prove are_apart(cells) by {
-    unfold are_apart(earlier)
-    unfold are_apart(cells)
-  }
-
-  prove are_tiled(list, cells) by { unfold are_tiled(list, cells) }
-  prove are_stored(list, cells) by { unfold are_stored(list, cells) }
 }
 
 pub proof fn is_whole_granules(segments: Segments, place: Int) {
   require segments.cells.has(place)
   claim segments.cells[place].size >= granule and segments.cells[place].size % granule == 0
   claim 0 <= place < nowhere and segment_of(place) < segments.count()
-
-  unfold are_tiled(segments.list, segments.cells)
-  unfold are_stored(segments.list, segments.cells)
 }

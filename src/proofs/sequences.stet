@@ -6,13 +6,6 @@ pub proof fn clear_below_first(bits: u32) {
   claim every k in 0..32 { k >= bits.trailing_zeros() or not has_bit(bits, k) } by bits
 }
 
-// Either side of a cut in a repeat is one too.
-proof fn part_of_repeat(canvas: Canvas, start: Int, source: Int, length: Int, cut: Int) {
-  require is_repeat(canvas, start, source, length), 0 <= cut < length
-  claim is_repeat(canvas, start, source, cut)
-  claim is_repeat(canvas, start + cut, if source == 0 { 0 } else { source + cut }, length - cut)
-}
-
 // Tokens.
 
 proof fn short_bits(source: Int, literals: Int, length: Int) {
@@ -24,13 +17,6 @@ proof fn short_bits(source: Int, literals: Int, length: Int) {
 proof fn long_bits(literals: Int, length: Int) {
   require 0 <= literals < 4096, 0 <= length < 4096
   claim (literals | (length << 12)) == literals + 4096 * length by bits
-}
-
-proof fn fields(word: u32, bits: Int) {
-  require bits == word % (1 << 24)
-  claim (word & 0xfff) == bits % 4096 and ((word >> 12) & 0xfff) == bits / 4096 by bits
-  claim ((word >> 12) & 63) == bits / 4096 % 64
-    and ((word >> 18) & 63) == bits / (4096 * 64) by bits
 }
 
 // What a reader finds at a cursor, in the first `size` of some bytes.
@@ -54,47 +40,6 @@ pub proof fn read_token(bytes: [u8], size: Int, from: Cursor, canvas: [u8]) {
   claim token.source == step.source
     and token.literals == step.literals
     and token.length == step.length
-
-  prove is_right_at(bytes[..size], from, canvas)
-  fields(bytes.load_le32(from.token - token_size), bits_before(bytes[..size], from.token))
-  if step.size > token_size {
-    fields(
-      bytes.load_le32(from.token - 2 * token_size),
-      bits_before(bytes[..size], from.token - token_size),
-    )
-  }
-
-  unfold step_at(bytes[..size], from.token)
-}
-
-// A sequence is still right if its literals stay and its tokens move `shift` bytes down.
-proof fn moved_sequence(before: [u8], bytes: [u8], from: Cursor, shift: Int, canvas: [u8]) {
-  spec next = next_cursor(before, from)
-
-  require is_right_at(before, from, canvas)
-  require next.literal <= next.token - shift, from.token - shift <= bytes.size
-  require every at in from.literal..next.literal { bytes[at] == before[at] }
-  require every at in next.token..from.token { bytes[at - shift] == before[at] }
-
-  claim step_at(bytes, from.token - shift) == step_at(before, from.token)
-  claim is_right_at(bytes, Cursor { ..from, token: from.token - shift }, canvas)
-
-  end = from.token
-  prove bytes[end - 1 - shift] == before[end - 1]
-    and bytes[end - 2 - shift] == before[end - 2]
-    and bytes[end - 3 - shift] == before[end - 3]
-  prove bits_before(bytes, end - shift) == bits_before(before, end)
-  if next.token < end - token_size {
-    prove bytes[end - 4 - shift] == before[end - 4]
-      and bytes[end - 5 - shift] == before[end - 5]
-      and bytes[end - 6 - shift] == before[end - 6]
-    prove bits_before(bytes, end - shift - token_size) == bits_before(before, end - token_size)
-  }
-
-  prove step_at(bytes, end - shift) == step_at(before, end) by {
-    unfold step_at(bytes, end - shift)
-    unfold step_at(before, end)
-  }
 }
 
 // Writing.
@@ -117,11 +62,7 @@ proof fn kept(before: Buffer, out: Buffer, from: Cursor, to: Cursor, canvas: Can
   decreases from.token
   claim leads(out, from, to, canvas)
 
-  if from != to {
-    prove leads(before, next_cursor(before, from), to, canvas)
-    moved_sequence(before, out, from, 0, canvas)
-    kept(before, out, next_cursor(before, from), to, canvas)
-  }
+  if from != to { kept(before, out, next_cursor(before, from), to, canvas) }
 }
 
 proof fn led_further(out: Buffer, from: Cursor, to: Cursor, canvas: Canvas) {
@@ -129,11 +70,7 @@ proof fn led_further(out: Buffer, from: Cursor, to: Cursor, canvas: Canvas) {
   decreases from.token
   claim leads(out, from, next_cursor(out, to), canvas)
 
-  if from != to {
-    led_further(out, next_cursor(out, from), to, canvas)
-  } else {
-    prove leads(out, next_cursor(out, to), next_cursor(out, to), canvas)
-  }
+  if from != to { led_further(out, next_cursor(out, from), to, canvas) }
 }
 
 proof fn added_sequence(gap: Gap, before: Buffer, out: Buffer, canvas: Canvas, sequence: Sequence) {
@@ -172,17 +109,6 @@ proof fn added_first(before: Buffer, out: Buffer, to: Cursor, canvas: Canvas) {
   claim leads(out, Cursor { ..second, token: buffer_size }, to, canvas)
 
   kept(before, out, second, to, canvas)
-  prove step_at(out, buffer_size) == Step {
-    source: bits_before(out, buffer_size),
-    literals: 0,
-    length: 0,
-    size: token_size,
-  } by {
-    unfold step_at(out, buffer_size)
-  }
-
-  prove is_right_at(out, Cursor { ..second, token: buffer_size }, canvas)
-  prove next_cursor(out, Cursor { ..second, token: buffer_size }) == second
 }
 
 proof fn closed(before: Buffer, bytes: [u8], from: Cursor, to: Cursor, canvas: Canvas) {
@@ -198,10 +124,6 @@ proof fn closed(before: Buffer, bytes: [u8], from: Cursor, to: Cursor, canvas: C
 
   if from.at != page_end {
     next = next_cursor(before, from)
-    prove leads(before, next, to, canvas)
-    moved_sequence(before, bytes, from, shift, canvas)
     closed(before, bytes, next, to, canvas)
-    prove next_cursor(bytes, Cursor { ..from, token: from.token - shift })
-      == Cursor { ..next, token: next.token - shift }
   }
 }

@@ -53,27 +53,6 @@ proof fn family_of(records: ExactList<Record>, families: Families, reference: Re
   }
 
   claim own.size == 0 or own.has(own[0])
-
-  unfold are_linked(records, families)
-  prove is_linked(records, families, reference)
-  prove every id: RecordId {
-    own.has(id)
-      == (links_of(records, id) is :patched(dependent) and dependent.reference == reference)
-  } by {
-    prove is_linked(records, families, id)
-  }
-}
-
-proof fn same_links(before: ExactList<Record>, records: ExactList<Record>, families: Families) {
-  require are_linked(before, families),
-    every id: RecordId { links_of(records, id) == links_of(before, id) }
-  claim are_linked(records, families)
-
-  prove every id: RecordId { is_linked(records, families, id) } by {
-    family_of(before, families, id)
-  }
-
-  unfold are_linked(records, families)
 }
 
 // What a record's links become when `left` and `right` are made neighbors.
@@ -114,13 +93,6 @@ proof fn attached(
 
   family_of(before, earlier, reference)
   prove has_links(records, reference, family(families, reference))
-  prove every other: RecordId { is_linked(records, families, other) } by {
-    family_of(before, earlier, other)
-    prove has_links(records, other, family(families, other))
-    cases other == reference, other == id
-  }
-
-  unfold are_linked(records, families)
 }
 
 proof fn detached(
@@ -160,16 +132,10 @@ proof fn detached(
   prove every i, id in rest {
     links_of(records, id)
       == :patched(Dependent { reference, previous: member(rest, i - 1), next: member(rest, i + 1) })
-  } by {
-    cases i < at - 1, i == at - 1, i == at
   }
 
   prove every id in own { id == own[at] or rest.has(id) }
   prove every other: RecordId { is_linked(records, families, other) } by {
-    family_of(before, earlier, other)
     prove has_links(records, other, family(families, other))
-    cases other == reference, other == own[at]
   }
-
-  unfold are_linked(records, families)
 }
