@@ -38,6 +38,9 @@ pub simd fn compress(
   require page.size == page_size, limit <= page_size
   proved require if earlier is some(model) { model.is_right() }
   claim if result is some(size) { size <= limit and is_form_of(out[..size], page) }
+  claim before lower_bound.exceeds(page: bounded, limit: bound) {
+    bounded == page and bound == limit
+  }
 
   if lower_bound.exceeds(page, limit) { return none }
   var canvas = empty_canvas()

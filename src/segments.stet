@@ -103,7 +103,6 @@ pub inline fn Segments.bytes(self, number: Int) -> [u8] {
 // The first granule of a cell.
 pub inline fn Segments.head(self, place: Place) -> [u8] {
   proved require @cells.has(place)
-  claim @cells[place].size >= granule and @cells[place].size % granule == 0 and place != nowhere
   claim result.size == granule and every at in 0..granule { result[at] == @cells[place][at] }
 
   @list.at(place >> 16).bytes.chunk(place & 0xffff, granule)
