@@ -3,6 +3,7 @@
 ## Open questions
 - SPEC.md doesn't give a page's size. It's taken to be 4096 bytes, and huge pages are left to the caller to split.
 - "Exact memory use" is taken to mean the bytes that the store has asked the heap for and still holds, with its tables and its unused room. What the system's allocator adds to each block isn't counted, and nor is the Store value itself, which is about 3.5 KB wherever its owner keeps it.
+- The "room" that decides a promotion (rule 6) is taken to be the pages' cells and their records. It leaves out holes and the tables' spare capacity, which depend on what else is in the store.
 
 ## Rules that must always hold
 1. A page reads back as I last wrote it, whatever happens to its twins, and a page that I removed is gone.
