@@ -41,6 +41,10 @@ pub fn smallest(
   earlier: Compressed? = none,
 ) -> Choice {
   require page.size == page_size
+  require every twin in twins {
+    if twin.source is :plain(bytes) { bytes.size == page_size } else { true }
+  }
+
   proved require every twin in twins { twin.source.is_right() }
   proved require if earlier is some(model) { model.is_right() }
   claim result.gives(out, page, twins)
