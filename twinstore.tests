@@ -1,4 +1,5 @@
 import random
+import sim
 import ./src/arena
 import ./src/examples { changed, mutated, noise, original, pointers, prose, real_pages, zeros }
 import ./src/hashing
@@ -236,6 +237,21 @@ test "a page that's edited again and again leaves nothing hidden behind" {
     store.write(at(offset % 2), page)
     expect store.page(at(offset % 2)) == page and store.counts().hidden == 0
   }
+}
+
+// A review or a promotion allocates for each dependent, so the bytes allocated stand for the work.
+test "snapshots of a growing log are cheap to remove, oldest first" {
+  var store = Store.new(1), page = noise(1)
+  for number in 0..500 {
+    page = changed(page, [number])
+    store.write(at(number), page)
+  }
+
+  allocated = sim.bytes_allocated(() => {
+    for number in 0..499 { expect store.remove(at(number)) }
+  })
+
+  expect allocated < 500 * page_size and store.page(at(499)) == page
 }
 
 // Checks what the records say of each other, and returns the room that they and their cells take.
