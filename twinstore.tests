@@ -254,6 +254,38 @@ test "snapshots of a growing log are cheap to remove, oldest first" {
   expect allocated < 500 * page_size and store.page(at(499)) == page
 }
 
+type Order = oldest_first | newest_first | shuffled
+
+test "the average call does little work, however a family grows and leaves" (seed: u32) {
+  set_time_limit(120s)
+  var rng = random.new(seed), store = Store.new(seed), pages = List<List<u8>>()
+  pages.push(if rng.chance(0.5) { noise(seed) } else { original(edit rng) })
+
+  // A family is a chain, or a narrow or a wide tree. With few places, changes are often undone.
+  (reach, places) = (each(1, 3, 400), [12, 400, 400][rng.below(3)])
+  while pages.size < 400 {
+    parent = pages[pages.size - 1 - rng.below(min(reach, pages.size))]
+    pages.push(changed(parent, [rng.below(places)]))
+  }
+
+  var leaving = List.filled_by(pages.size, number => at(number))
+  match each(Order.all) {
+    :oldest_first => {}
+    :newest_first => leaving.reverse()
+    :shuffled => rng.shuffle(edit leaving)
+  }
+
+  blank = zeros()
+  allocated = sim.bytes_allocated(() => {
+    for number, page in pages { store.write(at(number), page) }
+    for address in leaving {
+      if rng.chance(0.5) { expect store.remove(address) } else { store.write(address, blank) }
+    }
+  })
+
+  expect allocated < pages.size * page_size
+}
+
 // Checks what the records say of each other, and returns the room that they and their cells take.
 fn Store.audit(self) -> Int {
   var room = 0, stored = 0, users = 0, patches = 0, dependents = 0
