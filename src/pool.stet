@@ -283,7 +283,14 @@ fn Pool.review(edit self, hidden: RecordId) {
   promotion.apply(edit @records, proof_only(hidden))
   spec moved = @records.entries
   proof promoted(old @records.entries, moved, hidden)
-  for move in promotion.moves { @offer_as_reference(move.id) }
+
+  // The heir's family has just been reviewed, and mustn't all move again as soon as the heir goes.
+  for move in promotion.moves {
+    if @records.reference(move.id) is not none { continue }
+    @offer_as_reference(move.id)
+    @records.mark_reviewed(move.id)
+  }
+
   @discard(hidden)
   proof one_fewer(moved, hidden)
 
