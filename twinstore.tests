@@ -129,6 +129,19 @@ test "any one quarter of a page is enough to find its twin" {
   expect store.write(at(1), twin).form == :patched and store.page(at(1)) == twin
 }
 
+test "twins are found among pages of records that all start with the same pointer" {
+  var store = Store.new(1), pages = List.filled_by(20, noise)
+  record_size = each(16, 32, 64)
+  for frame, edit page in pages {
+    for start in 0..page_size by record_size { page.store_le64(start, 0x55d0_1234_5678) }
+    store.write(at(0, frame), page)
+  }
+
+  for frame, page in pages {
+    expect store.write(at(1, frame), changed(page, [100])) == Placement { form: :patched, size: 3 }
+  }
+}
+
 test "of two twins, the nearer one becomes the reference" {
   var store = Store.new(1)
   store.write(at(0), noise(1))
