@@ -36,6 +36,24 @@ test "a page is sampled even if its words all start with zeros, as round floats 
   expect samples_in_common(page, page) == sample_count
 }
 
+test "pages of records each have a sample of their own, whichever part is fixed" (seed: u32) {
+  var rng = random.new(seed), pages = List.filled_by(4, _ => rng.bytes(page_size))
+
+  // Up to half of each record is the same in all of them, as pointers, tags and flags often are.
+  record_size = 8 * each(2..=32)
+  fixed = rng.bytes(8 * rng.between(1, record_size / 16))
+  shift = 8 * rng.below(record_size / 8)
+  for edit page in pages {
+    for at in 0..page_size {
+      page[at] = fixed.get((at + shift) % record_size) else page[at]
+    }
+  }
+
+  for other in pages[1..] {
+    expect samples_in_common(pages[0], other) < samples_in_common(pages[0], pages[0])
+  }
+}
+
 test "most twins that differ in 300 scattered bytes share a sample, and other pages don't" {
   var rng = random.new(1)
   pages = [noise(0), prose(0), pointers(0), real_pages()[0]]
