@@ -26,6 +26,9 @@ const lines_per_sample = 4
 // Where a region is sampled first. It's away from the edges, where headers and counters gather.
 const first_sample_offset = 4 * line_size
 
+// Lines this far apart have the same fields in the same places, if records' sizes divide it.
+const record_distance = 6 * line_size
+
 // A bit for the first byte of each word in a line, which is where pointers and counts differ most.
 const first_bytes: u64 = 0x0101_0101_0101_0101
 
@@ -81,10 +84,17 @@ inline fn Hasher.sample(self, page: [u8], region_start: Int) -> Fingerprint {
     line = region_start + ((first_sample_offset + step) & (region_size - line_size))
     step += line_size
     bytes = page[line..line + line_size]
-    nonzero = ~masks.bitmask_x64(k => bytes[k] == 0)
-    if nonzero == 0 { continue }
-    best = if (nonzero & first_bytes) != 0 { nonzero & first_bytes } else { nonzero }
-    at = line + (best.trailing_zeros() & ~1)
+    var choices = ~masks.bitmask_x64(k => bytes[k] == 0)
+    if choices == 0 { continue }
+
+    // A field that's the same in each of an array's records may be so in its other pages too, or
+    // may be all that tells them apart. So half of the lines pass over such fields.
+    if taken >= lines_per_sample / 2 {
+      other = page[region_start + (line + record_distance) % region_size..][..line_size]
+      choices = narrowed(choices, ~masks.bitmask_x64(k => bytes[k] == other[k]))
+    }
+
+    at = line + (narrowed(choices, first_bytes).trailing_zeros() & ~1)
     values = (values <<% 16) | page.load_le16(at)
     places = (places <<% 16) | u64(at)
     taken += 1
@@ -94,4 +104,9 @@ inline fn Hasher.sample(self, page: [u8], region_start: Int) -> Fingerprint {
 
   // A patch can't move bytes, so the same bytes at another place shouldn't match.
   Fingerprint { bits: u32.wrap(mix(values ^ @secrets[2], places ^ @secrets[3])) | 1 }
+}
+
+// Keeps only the preferred bits, unless that would leave none.
+inline fn narrowed(bits: u64, preferred: u64) -> u64 {
+  if (bits & preferred) != 0 { bits & preferred } else { bits }
 }
