@@ -89,6 +89,16 @@ test "a page is compressed if that makes it smaller" {
   expect store.page(at(0)) == zeros() and store.page(at(2)) == prose(1)
 }
 
+test "a table of two pointers takes a few bytes once it's cleared" {
+  var rng = random.new(1), store = Store.new(1), page = List<u8>()
+  while page.size < page_size {
+    page.put_le64(if rng.chance(0.5) { 0x55d0_1234_5678 } else { 0x7f3a_9bcd_ef10 })
+  }
+
+  store.write(at(0), page)
+  expect store.write(at(0), zeros()) == Placement { form: :compressed, size: 6 }
+}
+
 test "pages on either side of the point where compression pays read back" {
   var store = Store.new(1), sizes = Set<Int>()
   for run in 0..20 {
