@@ -127,6 +127,27 @@ test "a page that's revised again and again round-trips" (seed: u32) {
   }
 }
 
+test "a page is compressed afresh once 160 bytes have changed, however they change" (seed: u32) {
+  var rng = random.new(seed)
+  var page = if rng.chance(0.3) { try rng.choice(real_pages()) } else { original(edit rng) }
+  var bytes = compressed(page) else [], changes = 0
+  for _ in 0..8 {
+    // A value that's replaced all over the page changes repeats without breaking them.
+    (from, to) = (page[rng.below(page_size)], u8.wrap(rng.next()))
+    next = match rng.below(3) {
+      0 => page.map(byte => if byte == from { to } else { byte })
+      1 => changed(page, List.filled_by(rng.below(60), _ => rng.below(page_size)))
+      else => mutated(page, edit rng)
+    }
+
+    for at in 0..page_size { changes += Int(next[at] != page[at]) }
+    page = next
+    bytes = compressed(page, page_size, bytes) else []
+    if bytes == (compressed(page) else []) or bytes.is_empty() { changes = 0 }
+    expect changes <= 160
+  }
+}
+
 // That isn't so of every page, since one change can make a fresh start find far better repeats.
 test "a usual page stays near its fresh size as its words are rewritten" {
   var rng = random.new(1), page = each(prose(0), pointers(0), zeros(), copy real_pages()[0])
