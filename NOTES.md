@@ -22,6 +22,6 @@
 - A hidden reference can be shared again, and can take new dependents.
 - Once a reference with n dependents has been kept hidden or promoted, it's next reviewed at a removal or a rewrite after n / 2 of them have come or gone. If it loses its last address before that, it stays hidden.
 - A reference with several dependents stays hidden unless their patches suggest that a promotion pays. If it's compressed, they have to promise 64 bytes for each patch that would move. A lone dependent is always tried.
-- A page's compressed size can depend on its past. A rewritten page, or a promoted one, keeps the earlier page's repeats until 160 bytes have changed in all, and is then compressed afresh.
+- A page's compressed size can depend on its past. A rewritten page, or a promoted one, may keep the earlier page's repeats, but is compressed afresh once more than 160 bytes have changed in all.
 - The table of records, at 32 bytes each, and the table of segments keep their largest size for reuse until the store is empty. The segments and the other tables shrink as pages go.
 - The seed never changes what a page reads back as.

@@ -1,6 +1,7 @@
 // Compresses one page by itself, and expands it again. sequences.stet has the format.
 part proofs/lz
 
+import masks
 import ./lower_bound
 import ./pages {
   Buffer, Canvas, StoredSize, empty_canvas, framed, has_margin, page_end, page_size, page_start,
@@ -46,7 +47,14 @@ pub simd fn compress(
   var canvas = empty_canvas()
   canvas[page_start..page_end].copy_from(page)
   revised = if earlier is some(model) {
-    revision.write(canvas, model.bytes, model.size, model.page, edit out)
+    revision.write(
+      canvas,
+      model.bytes,
+      model.size,
+      model.page,
+      count_differing(model, canvas),
+      edit out,
+    )
   } else {
     none
   }
@@ -56,6 +64,21 @@ pub simd fn compress(
   if size > limit { return none }
   gap.close(edit out, proof_only(canvas))
   size
+}
+
+// The earlier page has to be expanded for this, since a repeat still holds if its source has
+// changed in the same way.
+simd fn count_differing(earlier: Compressed, canvas: Canvas) -> Size {
+  proved require earlier.is_right()
+
+  var before = empty_canvas(), count = 0
+  expand(earlier, edit before)
+  for start in page_start..page_end by 64 {
+    (ours, theirs) = (canvas[start..start + 64], before[start..start + 64])
+    count += masks.bitmask_x64(k => ours[k] != theirs[k]).count_ones()
+  }
+
+  count
 }
 
 // Takes each repeat that starts after the last one has ended. It returns none if `out` fills up.

@@ -2,7 +2,8 @@
 // page's repeats wherever they still hold, which is far quicker than looking for new ones.
 //
 // A change may also have made new repeats, which this misses. So a revised page counts the bytes
-// that have changed since repeats were last looked for, in the source of an empty first token.
+// that have changed since repeats were last looked for, in the source of an empty first token. A
+// revision adds the bytes that differ, or those that it lost from repeats if they're more.
 import ./pages { Buffer, Canvas, framed, has_margin, page_end, page_start, stride }
 import ./sequences {
   Cursor, Gap, Sequence, Token, differences, gives_rest, is_form_of, is_repeat, repeat_end,
@@ -16,13 +17,15 @@ pub const most_changes = 160
 const shortest_piece = 5
 
 // Adds the sequences of the page on a canvas to `out`, given `size` bytes of the earlier one and a
-// stride of any after them. It returns none if too much has changed, or if `out` fills up. It
-// would panic on a malformed page, which its callers prove that they never pass.
+// stride of any after them. The two pages differ in `differing` bytes. It returns none if too much
+// has changed, or if `out` fills up. It would panic on a malformed page, which its callers prove
+// that they never pass.
 pub simd fn write(
   canvas: Canvas,
   earlier: [u8],
   size: Size,
   earlier_page: ProofOnly<List<u8>>,
+  differing: Size,
   edit out: Buffer,
 ) -> Gap? {
   require size + stride <= earlier.size
@@ -40,6 +43,9 @@ pub simd fn write(
   if first.literals == 0 and first.length == 0 {
     (token_at, changes) = (size - token_size, first.source)
   }
+
+  fewest_changes = changes + differing
+  if fewest_changes > most_changes { return none }
 
   // The earlier page has been followed up to `at`, and the new one is written up to `done`.
   var gap = Gap.after_first_token(), at = page_start, done = page_start
@@ -60,7 +66,6 @@ pub simd fn write(
     if not token.is_long() {
       if max(token.literals, token.length) > stride { panic("a short sequence is too long") }
       start = at + token.literals
-      changes += within(differences(canvas, at, earlier, literals_at), token.literals).count_ones()
       if within(differences(canvas, start, canvas, token.source), token.length) == 0
           and done == at {
         sequence = Sequence {
@@ -88,11 +93,6 @@ pub simd fn write(
       token = token.widened(earlier.load_le32(token_at))
       if literals_at + token.literals > token_at or at + token.literals > page_end {
         panic("a long sequence has too many literals")
-      }
-
-      for offset in 0..token.literals by stride {
-        different = differences(canvas, at + offset, earlier, literals_at + offset)
-        changes += within(different, min(token.literals - offset, stride)).count_ones()
       }
     }
 
@@ -126,6 +126,7 @@ pub simd fn write(
   }
 
   if at > page_end { panic("a compressed page is too long") }
+  changes = max(changes, fewest_changes)
   if changes > most_changes { return none }
   gap = gap.put_first_token(changes, edit out, proof_only(canvas), proof_only(done))
   if done == page_end { return gap }
