@@ -59,6 +59,17 @@ test "identical pages are stored once, and part ways when one is rewritten" {
   expect store.page(at(0)) == noise(2) and store.page(at(2)) == noise(1)
 }
 
+test "a removed page's room is reported as unused, until another page takes it" {
+  var store = Store.new(1)
+  for machine in 0..3 { store.write(at(machine), noise(machine)) }
+  before = store.memory()
+  expect store.remove(at(1))
+  expect store.memory().stored == before.stored - page_size
+  expect store.memory().unused == before.unused + arena.header_size + arena.largest_block
+  store.write(at(1), noise(3))
+  expect store.memory() == before
+}
+
 test "writing a page over itself changes nothing" {
   var store = Store.new(1)
   store.write(at(0), noise(1))
