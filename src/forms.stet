@@ -57,6 +57,7 @@ pub fn smallest(
   }
 
   claim lz.compress.calls.size == 1 and patch.encode.calls.size == twins.size
+  claim every twin in twins { patch.encode(reference: twin.source.page()) called }
   claim every lz.compress(limit: limit) returned size { result.size <= (size else limit + 1) }
   claim every patch.encode(limit: limit) returned size { result.size <= (size else limit + 1) }
 
