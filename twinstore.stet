@@ -188,7 +188,7 @@ pub fn Store.memory(self) -> Memory {
   // Its running totals are right: it's the sum of the segments' sizes and the tables' capacities.
   claim result.stored + result.unused + result.tables
     == @pool.held_bytes() + @by_address.table_bytes()
-  claim result.total() == result.stored + result.unused + result.tables
+  claim result.total() == @pool.held_bytes() + @by_address.table_bytes()
   claim result.stored == @pool.records.entries.entry_list().sum(entry => entry.value.size)
 
   Memory {
