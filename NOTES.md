@@ -2,11 +2,6 @@
 
 ## Open questions
 - Should a patched page be made whole again when a nearer twin of it arrives? Today it isn't. A page takes its smallest form even if that's a large patch on a distant twin, and a patch can't be a reference, so each of its own near twins takes a large patch too. In three real Python heaps that befell 10% to 51% of the pages, and a twin that was one byte apart took 190 to 380 bytes on average, and not 3. Making such a page whole would cost samples for large patches, and time in writes. Just refusing patches of over 512 bytes took more memory in two of the three heaps.
-- Should a sample remember more than one page? Today it only leads to the latest, which keeps the tables small. Pages that agree at all of their sampled places hide each other from their twins, as do arrays of 40 or 80-byte records in which only the last word varies.
-- Is there a limit on how long one write or removal may take? SPEC.md only asks for quick reads, so a table is resized and a family is moved all at once, which can take tens of milliseconds.
-- SPEC.md doesn't give a page's size. It's taken to be 4096 bytes, and huge pages are left to the caller to split.
-- "Exact memory use" is taken to mean the bytes that the store has asked the heap for and still holds, with its tables and its unused room. What the system's allocator adds to each block isn't counted, and nor is the Store value itself, which is about 3.5 KB wherever its owner keeps it.
-- The "room" that decides a promotion (rule 6) is taken to be the pages' cells and their records. It leaves out holes and the tables' spare capacity, which depend on what else is in the store.
 
 ## Rules that must always hold
 1. A page reads back as I last wrote it, whatever happens to its twins, and a page that I removed is gone.
@@ -17,9 +12,13 @@
 6. A dependent is only promoted when that takes no more room than keeping its reference hidden.
 
 ## Other rules
+- A page is 4096 bytes, and huge pages are left to the caller to split.
+- Exact memory is the bytes that the store has asked the heap for and still holds, with its tables and its unused room. It leaves out what the system's allocator adds to each block, and the Store value itself, which is about 3.5 KB.
+- Room is the pages' cells and their records. It leaves out holes and the tables' spare capacity.
+- There's no limit on the time of one write or removal, so long as README.md gives the worst that's known.
+- Tests are enough to show that writes and removals end and don't panic.
 - In a tie, a page is kept plain rather than compressed or patched, and compressed rather than patched.
 - A patch only replaces bytes where they stand, so pages whose contents have shifted aren't twins.
-- Each sample leads to the latest whole page that had it. If that page goes, an older one with the same sample is only found by its other samples.
 - A rewrite gives up the old page before it looks for twins, so a page is only patched on its own past if something else still needs that.
 - Writing a page over itself changes nothing, and is reported as shared.
 - A hidden reference can be shared again, and can take new dependents.
