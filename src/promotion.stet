@@ -1,5 +1,6 @@
-// Works out what would happen if a hidden reference gave way to one of its dependents, the heir.
-// The heir would be stored whole, and each of the others would take its smallest form beside that.
+// Works out what would happen if some of a reference's dependents left it for one of themselves,
+// the heir. The heir would be stored whole, and each of the others would take its smallest form
+// beside that. If all of a hidden reference's dependents leave, it can go.
 part proofs/promotion
 
 import ./fingerprints { Hasher }
@@ -21,7 +22,7 @@ const worthwhile_saving = 64
 // A dependent's new form, whose bytes are in a Promotion.
 pub type Move { pub readonly id: RecordId, basis: Basis, start: Size, size: Size }
 
-// `spare_room` is what the reference and its patches take now, less what the moves will.
+// `spare_room` is what the moves may take, less what they will.
 pub type Promotion { pub readonly moves: List<Move>, bytes: List<u8>, spare_room: Int }
 
 // Returns a promotion that takes no more room than the reference and its patches do now, or none if
@@ -29,42 +30,69 @@ pub type Promotion { pub readonly moves: List<Move>, bytes: List<u8>, spare_room
 pub fn Promotion.that_pays(records: Records, hasher: Hasher, hidden: RecordId) -> Promotion? {
   proved require is_whole(records.entries, hidden)
   claim if result is some(promotion) {
-    promotion.spare_room >= 0 and promotion.suits(records.entries, hidden)
+    promotion.suits(records.entries, hidden)
+      and promotion.moves_all(records.entries, hidden)
+      and promotion.saving(records.entries) + record_bytes + records.entries[hidden].room() >= 0
   }
 
-  var others = records.dependents(hidden), room = record_bytes + records.footprint_of(hidden)
-  spec (entries, all) = (records.entries, others)
-  for number, id in others {
-    invariant room == record_bytes + entries[hidden].room() + room_now(entries, all[..number])
-
-    records.prefetch_bytes(id)
-    room += records.footprint_of(id)
-  }
+  var others = records.dependents(hidden)
+  spec all = others
+  for id in others { records.prefetch_bytes(id) }
 
   // The heir is the dependent with the smallest patch, so that the others' patches grow the least.
   nearest = others.find_min_by(id => records.size_of(id)) else panic("it has a dependent")
   heir = others.remove(nearest)
-  proof heir_first(entries, all, nearest)
-  spec order = [heir] + others
+  proof heir_first(all, nearest)
   if not others.is_empty() and not is_promising(records, hidden, heir, others) { return none }
+
+  freed = record_bytes + records.footprint_of(hidden)
+  Promotion.within(records, hasher, hidden, heir, others, freed)
+}
+
+// Works out new forms for some of a reference's dependents, with the heir whole. It returns none if
+// those would take over `allowance` more room than their patches do now.
+pub fn Promotion.within(
+  records: Records,
+  hasher: Hasher,
+  reference: RecordId,
+  heir: RecordId,
+  others: [RecordId],
+  allowance: Int,
+) -> Promotion? {
+  spec entries = records.entries
+  spec order = [heir] + others
+  proved require is_whole(entries, reference) and are_distinct(order)
+  proved require every id in order { entries.get(id)?.basis == :patched(reference) }
+  claim if result is some(promotion) {
+    promotion.suits(entries, reference)
+      and promotion.moves_only(order)
+      and promotion.saving(entries) + allowance >= 0
+  }
+
+  var room = allowance + records.footprint_of(heir)
+  for number, id in others {
+    invariant room == allowance + room_now(entries, order[..number + 1])
+
+    room += records.footprint_of(id)
+  }
 
   var promotion = Promotion { moves: [], bytes: [], spare_room: room }
   var heir_page = empty_canvas(), bytes = empty_buffer()
-  records.read(hidden, edit heir_page)
-  hidden_page = heir_page
+  records.read(reference, edit heir_page)
+  reference_page = heir_page
   records.apply_patch(heir, edit heir_page)
 
   // The heir goes first, because the others can only be patched on a whole page.
-  alone = whole_form(records, hidden, heir, page_on(heir_page), edit bytes)
+  alone = whole_form(records, reference, heir, page_on(heir_page), edit bytes)
   promotion.add_move(heir, alone.basis(hasher.samples(page_on(heir_page))), bytes[..alone.size])
   prove promotion.has_moves(entries, order, 1, room)
   for number, id in others {
     invariant promotion.has_moves(entries, order, number + 1, room)
       and promotion.moves[0].basis is :whole(_)
 
-    prove id == order[number + 1] and entries.get(id)?.basis == :patched(hidden)
+    prove id == order[number + 1] and entries.get(id)?.basis == :patched(reference)
     if promotion.spare_room < 0 { return none }
-    var page = copy hidden_page
+    var page = copy reference_page
     records.apply_patch(id, edit page)
     choice = forms.smallest(
       page_on(page),
@@ -77,8 +105,6 @@ pub fn Promotion.that_pays(records: Records, hasher: Hasher, hidden: RecordId) -
     proof one_more_move(before, promotion, entries, order, room)
   }
 
-  proof all_moves(promotion, entries, order, room, hidden)
-
   if promotion.spare_room >= 0 { promotion } else { none }
 }
 
@@ -86,18 +112,18 @@ pub fn Promotion.that_pays(records: Records, hasher: Hasher, hidden: RecordId) -
 // starting afresh, so it's only kept if it's no larger than what it would replace.
 fn whole_form(
   records: Records,
-  hidden: RecordId,
+  reference: RecordId,
   heir: RecordId,
   page: [u8],
   edit out: Buffer,
 ) -> Choice {
-  proved require records.entries.has(hidden)
+  proved require records.entries.has(reference)
   claim result.encoding is not :patched(_) and is_whole_form(out[..result.size], page)
 
   patch_size = records.size_of(heir)
-  if patch_size <= revision.most_changes and records.compressed(hidden) is some(earlier) {
+  if patch_size <= revision.most_changes and records.compressed(reference) is some(earlier) {
     revised = forms.smallest(page, [], edit out, earlier)
-    if revised.size <= records.size_of(hidden) + patch_size + record_bytes { return revised }
+    if revised.size <= records.size_of(reference) + patch_size + record_bytes { return revised }
   }
 
   forms.smallest(page, [], edit out)
@@ -135,19 +161,17 @@ fn Promotion.add_move(edit self, id: RecordId, basis: Basis, bytes: [u8]) {
   @spare_room -= footprint(bytes.size, basis)
 }
 
-// Gives each dependent its new form, starting with the heir. The hidden reference can then go.
-pub fn Promotion.apply(self, edit records: Records, hidden: ProofOnly<RecordId>) {
-  proved require @suits(records.entries, hidden)
+// Gives each dependent that moves its new form, starting with the heir.
+pub fn Promotion.apply(self, edit records: Records, reference: ProofOnly<RecordId>) {
+  proved require @suits(records.entries, reference)
   spec before = old records.entries
-  claim not has_dependent(records.entries, hidden)
-    and every move in @moves { records.entries.has(move.id) }
-  claim every id: RecordId { is_kept(before.get(id), records.entries.get(id), hidden) }
-
-  // The count of spare room was true.
-  claim records.room() - record_bytes - before[hidden].room() == (old records).room() - @spare_room
+  claim if @moves_all(before, reference) { not has_dependent(records.entries, reference) }
+  claim every move in @moves { records.entries.has(move.id) }
+  claim every id: RecordId { is_kept(before.get(id), records.entries.get(id), reference) }
+  claim records.room() == (old records).room() - @saving(before)
 
   for number, move in @moves {
-    invariant every id: RecordId { is_kept(before.get(id), records.entries.get(id), hidden) }
+    invariant every id: RecordId { is_kept(before.get(id), records.entries.get(id), reference) }
     invariant every at, each in @moves {
       if at < number {
         records.entries.get(each.id)?.basis == each.basis
@@ -163,11 +187,11 @@ pub fn Promotion.apply(self, edit records: Records, hidden: ProofOnly<RecordId>)
   }
 }
 
-// Whether a record has at most been given another form, and only if it depended on `hidden`.
-pub spec fn is_kept(before: Entry?, after: Entry?, hidden: RecordId) -> Bool {
+// Whether a record has at most been given another form, and only if it depended on `reference`.
+pub spec fn is_kept(before: Entry?, after: Entry?, reference: RecordId) -> Bool {
   after == before
     or (before is some(was)
       and after is some(now)
-      and was.basis.reference() == hidden
+      and was.basis.reference() == reference
       and now == Entry { ..was, basis: now.basis, size: now.size })
 }

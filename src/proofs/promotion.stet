@@ -32,18 +32,26 @@ spec fn saved_by(entries: Entries, moves: [Move]) -> Int {
   moves.sum(move => room_in(entries, move.id) - room_of(move.size, move.basis))
 }
 
-// Whether it has one move for each of a reference's dependents, and its spare room is right.
-pub spec fn Promotion.suits(self, entries: Entries, hidden: RecordId) -> Bool {
-  is_whole(entries, hidden)
-    and @spare_room == record_bytes + room_in(entries, hidden) + saved_by(entries, @moves)
-    and (every number, move in @moves {
-      @is_right(entries, number)
-        and entries.get(move.id)?.basis == :patched(hidden)
-        and every at in 0..number { @moves[at].id != move.id }
-    })
-    and every id, entry in entries {
-      entry.basis != :patched(hidden) or any move in @moves { move.id == id }
-    }
+// The room that the records' cells would give up, which may be less than none.
+pub spec fn Promotion.saving(self, entries: Entries) -> Int { saved_by(entries, @moves) }
+
+// Whether each move is right, and is for a different one of a reference's dependents.
+pub spec fn Promotion.suits(self, entries: Entries, reference: RecordId) -> Bool {
+  is_whole(entries, reference) and every number, move in @moves {
+    @is_right(entries, number)
+      and entries.get(move.id)?.basis == :patched(reference)
+      and every at in 0..number { @moves[at].id != move.id }
+  }
+}
+
+pub spec fn Promotion.moves_only(self, order: [RecordId]) -> Bool {
+  @moves.size == order.size and every number, id in order { @moves[number].id == id }
+}
+
+pub spec fn Promotion.moves_all(self, entries: Entries, reference: RecordId) -> Bool {
+  every id, entry in entries {
+    entry.basis != :patched(reference) or any move in @moves { move.id == id }
+  }
 }
 
 // Whether it has the moves for the first `count` of some records, and has taken those from `room`.
@@ -60,11 +68,11 @@ spec fn Promotion.has_moves(
     and every number, move in @moves { move.id == order[number] and @is_right(entries, number) }
 }
 
-proof fn heir_first(entries: Entries, all: [RecordId], nearest: Int) {
+proof fn heir_first(all: [RecordId], nearest: Int) {
   require 0 <= nearest < all.size, are_distinct(all)
 
   spec order = [all[nearest]] + all.without(nearest)
-  claim are_distinct(order) and room_now(entries, order) == room_now(entries, all)
+  claim are_distinct(order)
   claim every id: RecordId { order.has(id) == all.has(id) }
 }
 
@@ -88,21 +96,4 @@ proof fn one_more_move(
   require promotion.spare_room == before.spare_room - room_of(move.size, move.basis)
 
   claim promotion.has_moves(entries, order, count + 1, room)
-}
-
-proof fn all_moves(
-  promotion: Promotion,
-  entries: Entries,
-  order: [RecordId],
-  room: Int,
-  hidden: RecordId,
-) {
-  require promotion.has_moves(entries, order, order.size, room), are_distinct(order)
-  require is_whole(entries, hidden)
-  require room == record_bytes + room_in(entries, hidden) + room_now(entries, order)
-  require every id: RecordId {
-    order.has(id) == (entries.get(id)?.basis == :patched(hidden))
-  }
-
-  claim promotion.suits(entries, hidden)
 }
