@@ -38,6 +38,7 @@ pub type Samples = [Fingerprint; sample_count]
 pub const no_sample = Fingerprint { bits: 0 }
 
 const region_words = region_size / 8
+const line_words = line_size / 8
 
 // Both sides of each product are masked by a secret, so a guest can't choose a word that makes the
 // product zero and wipes out the other side.
@@ -104,6 +105,44 @@ inline fn Hasher.sample(self, page: [u8], region_start: Int) -> Fingerprint {
 
   // A patch can't move bytes, so the same bytes at another place shouldn't match.
   Fingerprint { bits: u32.wrap(mix(values ^ @secrets[2], places ^ @secrets[3])) | 1 }
+}
+
+// Samples a page where it differs from a reference. The page's near twins likely have some of the
+// same contrasts, and the reference's other twins don't, even if they have all of its samples.
+//
+// Each is the least hash of a word that differs, among a quarter of the lines. It leaves out what
+// the reference has there, so it outlasts small changes to the reference.
+pub simd fn Hasher.contrasts(self, page: [u8], reference: [u8]) -> Samples {
+  require page.size == page_size, reference.size == page_size
+
+  var least = [[u32.max_value(); line_words]; sample_count]
+  for line in 0..page_size / line_size {
+    (ours, theirs) = (page.chunk(line, line_size), reference.chunk(line, line_size))
+    secrets = @secrets.chunk(line % (region_size / line_size), line_words)
+
+    // Changes in one stretch, or in each of an array's records, fall in several of the quarters.
+    edit row = least[(line + line / 4 + line / 16) % sample_count]
+    for k in 0..line_words {
+      word = ours.load_le64(8 * k)
+      masked = word +% secrets[k]
+      hash = u32.wrap(((masked & 0xffff_ffff) * (masked >> 32)) >> 16) ^ u32.wrap(@secrets[line])
+      row[k] = min(row[k], if word == theirs.load_le64(8 * k) { u32.max_value() } else { hash })
+    }
+  }
+
+  // Unrelated pages often have one word in common, such as a pointer, so a sample is mixed in.
+  var contrasts = @samples(page)
+  for number, edit contrast in contrasts {
+    hash = least[number].min() else panic("a line has words")
+    bits = mix(u64(hash) ^ @secrets[4], u64(contrast.bits) ^ @secrets[5])
+    contrast = if hash == u32.max_value() {
+      no_sample
+    } else {
+      Fingerprint { bits: u32.wrap(bits) | 1 }
+    }
+  }
+
+  contrasts
 }
 
 // Keeps only the preferred bits, unless that would leave none.

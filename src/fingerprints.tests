@@ -63,3 +63,37 @@ test "most twins that differ in 300 scattered bytes share a sample, and other pa
     expect pages.all(other => other == page or samples_in_common(page, other) == 0)
   }
 }
+
+fn contrasts_in_common(first: Samples, second: Samples) -> Int {
+  first.count(contrast => contrast != no_sample and second.has(contrast))
+}
+
+// A copy of a page in which one stretch is different.
+fn with_stretch(page: [u8], start: Int, size: Int, edit rng: random.Rng) -> List<u8> {
+  concat([page[..start], rng.bytes(size), page[start + size..]])
+}
+
+test "a page keeps a contrast when it or its reference changes by a byte" (seed: u32) {
+  var rng = random.new(seed)
+  (hasher, reference) = (Hasher.new(seed), noise(0))
+  page = with_stretch(reference, rng.below(3000), rng.between(260, 1000), edit rng)
+  (ours, offset) = (hasher.contrasts(page, reference), rng.below(page_size))
+  expect contrasts_in_common(ours, hasher.contrasts(changed(page, [offset]), reference)) >= 1
+  expect contrasts_in_common(ours, hasher.contrasts(page, changed(reference, [offset]))) >= 2
+}
+
+test "pages that have the same samples are told apart by their contrasts" {
+  var rng = random.new(1)
+  (hasher, reference) = (Hasher.new(0), noise(0))
+  pages = List.filled_by(2, _ => with_stretch(reference, 900, 300, edit rng))
+  expect pages.all(page => hasher.samples(page) == hasher.samples(reference))
+  contrasts = pages.map(page => hasher.contrasts(page, reference))
+  expect contrasts_in_common(contrasts[0], contrasts[1]) == 0
+  expect hasher.contrasts(reference, reference) == [no_sample; sample_count]
+}
+
+test "a field that differs in each of an array's records gives every contrast" {
+  record_size = each(32, 48, 64, 128, 256)
+  page = changed(noise(0), List.filled_by(page_size / record_size, number => number * record_size))
+  expect not Hasher.new(0).contrasts(page, noise(0)).has(no_sample)
+}
