@@ -4,12 +4,18 @@ import ./hashing { mix }
 import ./index { IndexKey }
 import ./pages { page_size }
 
-// Only `no_sample` is even.
+// Only `no_sample` and its variants are even.
 pub data Fingerprint { bits: u32 }
 
 pub Fingerprint is IndexKey {
   // It's already a seeded hash.
   fn hash(self, _seed: u64) -> u64 { u64(@bits) << 32 }
+}
+
+// Makes another key from a fingerprint, given a small number. An index keeps it beside the
+// first, so it's nearly free to look up both.
+pub fn Fingerprint.variant(self, number: u32) -> Fingerprint {
+  Fingerprint { bits: @bits ^ (number << 1) }
 }
 
 // The bytes of one slot of an index from fingerprints to records. The tests compare this with the

@@ -73,6 +73,20 @@ pub inline fn Index.find(self, key: K, accepts: fn(V) -> Bool) -> V? {
   none
 }
 
+// Visits each of the key's values.
+pub inline fn Index.each(self, key: K, visit: fn(V)) {
+  _ = @find(key, value => {
+    visit(value)
+    false
+  })
+}
+
+pub fn Index.count(self, key: K) -> Int {
+  var count = 0
+  @each(key, _ => { count += 1 })
+  count
+}
+
 // Adds a value, beside any others that the key already has.
 pub fn Index.add(edit self, key: K, value: V) {
   require key != @blank.key

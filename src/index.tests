@@ -25,6 +25,8 @@ test "it agrees with a list of pairs, however keys collide" (seed: u32) {
 
     expect index.size == model.size and index.capacity() <= 8 * model.size
     expect model.all(((key, value)) => index.find(key, found => found == value) == value)
+    counted = Crowded { number: u32(rng.below(20)) }
+    expect index.count(counted) == model.count(((key, _)) => key == counted)
   }
 }
 
