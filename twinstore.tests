@@ -273,6 +273,43 @@ test "a page that's edited again and again leaves nothing hidden behind" {
   }
 }
 
+// The reference in the tests of regrouping, and two distant twins of it.
+fn page_a() -> List<u8> { noise(1) }
+
+fn page_b() -> List<u8> {
+  changed(page_a(), List.filled_by(1000, offset => 3000 + offset))
+}
+
+fn twin(page: [u8], offset: Int) -> List<u8> {
+  var flipped = copy page
+  flipped[offset] ^= 1
+  flipped
+}
+
+fn twins(page: [u8], count: Int) -> List<List<u8>> {
+  List.filled_by(count, offset => twin(page, offset))
+}
+
+// Writes each page to a machine of its own, and returns the last one's placement.
+fn Store.write_all(edit self, pages: [List<u8>], first: Int = 0) -> ignorable Placement {
+  var last = Placement { form: :shared, size: 0 }
+  for number, page in pages { last = @write(at(first + number), page) }
+  expect @has_all(pages, first)
+  last
+}
+
+fn Store.has_all(self, pages: [List<u8>], first: Int = 0) -> Bool {
+  List
+    .filled_by(pages.size, number => @page(at(first + number)) == pages[number])
+    .all(is_right => is_right)
+}
+
+test "near twins of a page that's patched on a distant one take a few bytes each" (seed: u64) {
+  var store = Store.new(seed)
+  last = store.write_all([page_a(), page_b()] + twins(page_b(), 40))
+  expect last.form == :patched and last.size <= 16 and store.memory().stored <= 10_000
+}
+
 // A review or a promotion allocates for each dependent, so the bytes allocated stand for the work.
 test "snapshots of a growing log are cheap to remove, oldest first" {
   var store = Store.new(1), page = noise(1)
