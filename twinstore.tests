@@ -310,6 +310,47 @@ test "near twins of a page that's patched on a distant one take a few bytes each
   expect last.form == :patched and last.size <= 16 and store.memory().stored <= 10_000
 }
 
+// A twin whose patch takes 300 to 1,100 bytes. Some have all of the page's samples.
+fn distant_twin(page: [u8], edit rng: random.Rng) -> List<u8> {
+  var distant = copy page
+  if rng.chance(0.5) {
+    size = rng.between(300, 1000)
+    distant[rng.below(page_size - size)..][..size].copy_from(rng.bytes(size))
+  } else {
+    // One pointer in each of an array's records has moved.
+    for start in 0..page_size by [32, 48, 64][rng.below(3)] {
+      distant[start + 2..start + 6].copy_from(rng.bytes(4))
+    }
+  }
+
+  distant
+}
+
+test "each family of near twins takes about one whole page, however they arrive" (seed: u32) {
+  set_time_limit(120s)
+  var rng = random.new(seed), store = Store.new(seed), pages = List<List<u8>>()
+  first = [noise(seed), prose(seed)][rng.below(2)]
+  centers = [first] + List.filled_by(rng.between(1, 5), _ => distant_twin(first, edit rng))
+  for center in centers {
+    if rng.chance(0.5) { pages.push(center) }
+    for _ in 0..30 { pages.push(twin(center, rng.below(page_size))) }
+  }
+
+  if rng.chance(0.7) { rng.shuffle(edit pages) }
+  store.write(at(0), first)
+  if rng.chance(0.5) { store.write_all(List.filled(pages.size, first), 1) }
+  store.write_all(pages, 1)
+  _ = store.audit()
+
+  wholes = centers.sum(center => size_alone(center))
+  expect store.memory().stored <= wholes + 16 * pages.size
+}
+
+fn size_alone(page: [u8]) -> Int {
+  var store = Store.new(1)
+  store.write(at(0), page).size
+}
+
 // A review or a promotion allocates for each dependent, so the bytes allocated stand for the work.
 test "snapshots of a growing log are cheap to remove, oldest first" {
   var store = Store.new(1), page = noise(1)
