@@ -280,6 +280,10 @@ fn page_b() -> List<u8> {
   changed(page_a(), List.filled_by(1000, offset => 3000 + offset))
 }
 
+fn page_c() -> List<u8> {
+  changed(page_a(), List.filled_by(1000, offset => 200 + offset))
+}
+
 fn twin(page: [u8], offset: Int) -> List<u8> {
   var flipped = copy page
   flipped[offset] ^= 1
@@ -308,6 +312,50 @@ test "near twins of a page that's patched on a distant one take a few bytes each
   var store = Store.new(seed)
   last = store.write_all([page_a(), page_b()] + twins(page_b(), 40))
   expect last.form == :patched and last.size <= 16 and store.memory().stored <= 10_000
+}
+
+test "two near twins aren't regrouped, since that would take more room" (seed: u64) {
+  var store = Store.new(seed)
+  store.write_all([page_a(), page_b(), twin(page_b(), 0)])
+  expect store.memory().stored <= 6107
+}
+
+test "rewritten pages are regrouped as new ones are" (seed: u64) {
+  var store = Store.new(seed)
+  store.write_all(List.filled(41, page_a()))
+  expect store.write_all(twins(page_b(), 40), 1).size <= 16
+  expect store.memory().stored <= 10_000 and store.page(at(0)) == page_a()
+}
+
+test "a distant reference keeps its own twins, and later ones find it" (seed: u64) {
+  var store = Store.new(seed)
+  earlier = [page_a()] + twins(page_a(), 100) + [page_b()] + twins(page_b(), 40)
+  expect store.write_all(earlier + [twin(page_a(), 100)]) == Placement { form: :patched, size: 3 }
+  expect store.memory().stored <= 10_500
+}
+
+test "two families that arrive in turn on one reference are both regrouped" (seed: u64) {
+  var store = Store.new(seed), pages: List<List<u8>> = [page_a(), page_b(), page_c()]
+  for offset in 0..40 { pages += [twin(pages[1], offset), twin(pages[2], offset)] }
+  store.write_all(pages)
+  expect store.memory().stored <= 16_000
+}
+
+test "a page that's shared stays so when it's regrouped" (seed: u64) {
+  var store = Store.new(seed)
+  store.write_all([page_a()] + List.filled(5, page_b()) + twins(page_b(), 40))
+  expect store.memory().stored <= 10_000
+  expect store.counts() == Counts { plain: 2, patched: 40, shared: 4 }
+}
+
+test "a regrouped family outlives both of its references, and leaves nothing behind" (seed: u64) {
+  var store = Store.new(seed)
+  family = twins(page_b(), 40)
+  store.write_all([page_a(), page_b()] + family)
+  expect store.remove(at(0)) and store.remove(at(1))
+  expect store.has_all(family, 2) and store.memory().stored <= 5000
+  for number in 2..42 { expect store.remove(at(number)) }
+  expect store.memory() == Store.new(seed).memory() and store.counts() == Counts {}
 }
 
 // A twin whose patch takes 300 to 1,100 bytes. Some have all of the page's samples.

@@ -1,13 +1,17 @@
-// The distinct pages, each with a count of its users. It finds twins for new pages, and decides
-// what becomes of a reference that has lost its last user.
+// The distinct pages, each with a count of its users. It finds twins for new pages, regroups near
+// twins that have large patches, and decides what becomes of a reference that has lost its last
+// user.
 part proofs/pool
 
 import ./fingerprints { Fingerprint, Hasher, Samples, no_sample, sample_count }
 import ./forms { Choice, Twin }
 import ./index { Index }
-import ./pages { Buffer, empty_buffer, page_size }
+import ./pages { Buffer, empty_buffer, empty_canvas, page_on, page_size }
+import ./patch
 import ./promotion { Promotion }
 import ./records { Basis, Entries, Entry, Records, are_well_formed, gives, has_dependent, is_whole }
+import ./regrouping
+import ./strays { Strays, largest_small_patch }
 import ./table { RecordId }
 
 pub type Pool {
@@ -16,6 +20,7 @@ pub type Pool {
   by_digest: Index<Fingerprint, RecordId>,
   // Has the latest whole record that was added with each sample.
   by_sample: Index<Fingerprint, RecordId>,
+  strays: Strays,
   pub readonly records: Records,
 }
   claim every digest: Fingerprint, id: RecordId {
@@ -58,17 +63,22 @@ pub fn Pool.new(seed: u64) -> Pool {
     hasher: Hasher.new(seed),
     by_digest: Index.new(seed, no_sample, 0),
     by_sample: Index.new(seed, no_sample, 0),
+    strays: Strays.new(seed),
     records: Records.new(),
   }
 }
 
 pub spec fn Pool.held_bytes(self) -> Int {
-  @records.held_bytes() + (@by_digest.capacity() + @by_sample.capacity()) * fingerprints.slot_bytes
+  @records.held_bytes()
+    + (@by_digest.capacity() + @by_sample.capacity()) * fingerprints.slot_bytes
+    + @strays.table_bytes()
 }
 
 // The memory that it holds apart from the pages and the unused room.
 pub fn Pool.table_bytes(self) -> Int {
-  @records.table_bytes() + (@by_digest.capacity() + @by_sample.capacity()) * fingerprints.slot_bytes
+  @records.table_bytes()
+    + (@by_digest.capacity() + @by_sample.capacity()) * fingerprints.slot_bytes
+    + @strays.table_bytes()
 }
 
 // Hashes a page, and starts each lookup that `put` will make.
@@ -128,7 +138,95 @@ pub fn Pool.put(edit self, page: [u8], keys: Keys, previous: RecordId?) -> Outco
   choice = @choose_form(page, keys.samples, outgoing, edit bytes)
   if outgoing is some(id) { @release(id) }
   id = @add(proof_only(page), bytes[..choice.size], keys.digest, choice.basis(keys.samples))
-  Outcome { id, choice }
+  if choice.encoding is not :patched(_) or choice.size <= largest_small_patch {
+    return Outcome { id, choice }
+  }
+
+  @find_nearer_reference(id, page)
+  Outcome {
+    id,
+    choice: Choice { encoding: :patched(@reference_of(id)), size: @records.size_of(id) },
+  }
+}
+
+fn Pool.reference_of(self, id: RecordId) -> RecordId {
+  @records.reference(id) else panic("a stray is a patch")
+}
+
+// Tries to give a new stray a smaller patch, on a reference that its near twins have been regrouped
+// on, or else by regrouping with them.
+fn Pool.find_nearer_reference(edit self, id: RecordId, page: [u8]) {
+  // The reference that it moves to may itself be distant, and have had a family leave it.
+  while @records.size_of(id) > largest_small_patch {
+    reference = @reference_of(id)
+    contrasts = @contrasts(page, reference)
+    if @join_a_family(id, page, contrasts) { continue }
+    @strays.add(id, contrasts)
+    @regroup(id, page, contrasts)
+    return
+  }
+}
+
+fn Pool.contrasts(self, page: [u8], reference: RecordId) -> Samples {
+  var canvas = empty_canvas()
+  @records.read(reference, edit canvas)
+  contrasts = @hasher.contrasts(page, page_on(canvas))
+  @strays.prefetch(contrasts)
+  contrasts
+}
+
+// Patches a stray on the nearest reference that has one of its contrasts, if that makes it smaller.
+fn Pool.join_a_family(edit self, id: RecordId, page: [u8], contrasts: Samples) -> Bool {
+  size = @records.size_of(id)
+  references = contrasts.map(contrast => @strays.reference_with(contrast))
+  for number, found in references {
+    reference = found else continue
+    if references[..number].has(found) or not @records.is_whole(reference) { continue }
+    var canvas = empty_canvas(), bytes = empty_buffer()
+    @records.read(reference, edit canvas)
+    smaller =
+      patch.encode(page_on(canvas), page, edit bytes, @records.size_of(id) - 1) else continue
+    left = @reference_of(id)
+    @records.reform(id, bytes[..smaller], :patched(reference))
+    @settle(left)
+  }
+
+  @records.size_of(id) < size
+}
+
+// Makes one of a new stray's near twins a reference for the rest, if that takes no more room.
+fn Pool.regroup(edit self, id: RecordId, page: [u8], contrasts: Samples) {
+  distant = @reference_of(id)
+  var strays = @strays.gathered(contrasts)
+  for stray in strays { @records.prefetch_record(stray) }
+  strays.retain(stray => @records.reference(stray) == distant)
+  if not regrouping.are_enough(@records, distant, strays) { return }
+
+  if regrouping.that_pays(@records, @hasher, distant, strays, id, page) is some(promotion) {
+    heir = promotion.moves[0].id
+    @promote(promotion, distant, heir)
+    @settle(distant)
+  }
+
+  @strays.mark_tried(contrasts)
+}
+
+// Moves some of a reference's dependents, and lets later pages find them where they've gone. The
+// heir is given the contrasts that led to `predecessor`.
+fn Pool.promote(edit self, promotion: Promotion, reference: RecordId, predecessor: RecordId) {
+  promotion.apply(edit @records, proof_only(reference))
+  heir = promotion.moves[0].id
+  @strays.hand_over(predecessor, heir)
+  for move in promotion.moves {
+    if move.id != heir { @strays.remove(move.id) }
+    if @records.reference(move.id) is none {
+      @offer_as_reference(move.id)
+    } else if @records.size_of(move.id) > largest_small_patch {
+      var canvas = empty_canvas()
+      @records.read(move.id, edit canvas)
+      @strays.add(move.id, @contrasts(page_on(canvas), heir))
+    }
+  }
 }
 
 // Leaves the smallest form of a page that no record holds at the start of `out`. `outgoing` is a
@@ -280,15 +378,13 @@ fn Pool.review(edit self, hidden: RecordId) {
   }
 
   proof are_well_formed(@records)
-  promotion.apply(edit @records, proof_only(hidden))
+  @promote(promotion, hidden, hidden)
   spec moved = @records.entries
   proof promoted(old @records.entries, moved, hidden)
 
   // The heir's family has just been reviewed, and mustn't all move again as soon as the heir goes.
   for move in promotion.moves {
-    if @records.reference(move.id) is not none { continue }
-    @offer_as_reference(move.id)
-    @records.mark_reviewed(move.id)
+    if @records.reference(move.id) is none { @records.mark_reviewed(move.id) }
   }
 
   @discard(hidden)
@@ -303,6 +399,7 @@ fn Pool.review(edit self, hidden: RecordId) {
 // Starts to load what `discard` will touch.
 pub inline fn Pool.prefetch_for_discard(self, id: RecordId) {
   @by_digest.prefetch(@records.digest(id))
+  @strays.prefetch_record(id)
   @records.prefetch_for_removal(id)
 }
 
@@ -319,6 +416,7 @@ fn Pool.discard(edit self, id: RecordId) {
   }
 
   @records.remove(id)
+  @strays.remove(id)
   @by_digest.remove(digest, found => found == id)
   for number, sample in samples {
     invariant every key: Fingerprint, found: RecordId {

@@ -22,6 +22,8 @@ const worthwhile_saving = 64
 // A dependent's new form, whose bytes are in a Promotion.
 pub type Move { pub readonly id: RecordId, basis: Basis, start: Size, size: Size }
 
+pub fn Move.is_patch_under(self, size: Int) -> Bool { @basis is :patched(_) and @size < size }
+
 // `spare_room` is what the moves may take, less what they will.
 pub type Promotion { pub readonly moves: List<Move>, bytes: List<u8>, spare_room: Int }
 

@@ -144,6 +144,12 @@ pub inline fn Records.reference(self, id: RecordId) -> RecordId? {
   if @table.get(id).kind is :patched(dependent) { dependent.reference } else { none }
 }
 
+pub inline fn Records.is_whole(self, id: RecordId) -> Bool {
+  claim result == is_whole(@entries, id)
+
+  @table.get(id).kind is :whole(_)
+}
+
 // The size of a record's page, in the form that it has.
 pub inline fn Records.size_of(self, id: RecordId) -> Int {
   claim if @entries.get(id) is some(entry) { result == entry.size }

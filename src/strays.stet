@@ -52,9 +52,14 @@ pub inline fn Strays.prefetch_record(self, id: RecordId) { @by_id.prefetch(IdKey
 // Adds a stray, in place of anything that was known of its record.
 pub fn Strays.add(edit self, id: RecordId, contrasts: Samples) { @add_as(:untried, id, contrasts) }
 
-// Has one record's contrasts lead to a reference, which may be that same record.
+// Gives a reference the contrasts that a record had, if any, in place of its own. The two may be
+// the same record.
 pub fn Strays.hand_over(edit self, from: RecordId, reference: RecordId) {
-  if @remove(from) is some(contrasts) { @add_as(:reference, reference, contrasts) }
+  if @remove(from) is some(contrasts) {
+    @add_as(:reference, reference, contrasts)
+  } else {
+    @remove(reference)
+  }
 }
 
 // Forgets a record, and returns the contrasts that it had.
@@ -89,7 +94,7 @@ pub fn Strays.gathered(self, contrasts: Samples) -> List<RecordId> {
   ids
 }
 
-// Notes that a try at regrouping what `gathered` listed has failed.
+// Notes that there's been a try at regrouping what `gathered` listed.
 pub fn Strays.mark_tried(edit self, contrasts: Samples) {
   for contrast in contrasts {
     if not @is_due(contrast) { continue }
@@ -101,7 +106,7 @@ pub fn Strays.mark_tried(edit self, contrasts: Samples) {
   }
 }
 
-// A try costs work for each stray. So after one has failed, the next waits for half as many new
+// A try costs work for each stray. So after one, the next waits for half as many new
 // ones, which keeps the average cost of a call constant.
 fn Strays.is_due(self, contrast: Fingerprint) -> Bool {
   2 * @by_contrast.count(Role.untried.key(contrast)) >= @by_contrast.count(Role.tried.key(contrast))

@@ -1,6 +1,9 @@
 import random
 import ./heap
 
+pub fn knows(strays: Strays, id: RecordId) -> Bool { strays.by_id.get(IdKey { id }) is not none }
+pub fn known_count(strays: Strays) -> Int { strays.by_id.size }
+
 // Contrasts that have small numbers for names. A zero stands for none.
 fn contrasts_of(names: [Int; sample_count]) -> Samples {
   var contrasts = [no_sample; sample_count]
@@ -22,7 +25,7 @@ test "strays gather by any one of their contrasts" {
   expect strays.gathered(contrasts_of([1, 2, 3, 4])) == [1]
 }
 
-test "after a failed try, the next waits for half as many new strays" {
+test "after a try, the next waits for half as many new strays" {
   var strays = Strays.new(1)
   contrasts = contrasts_of([1, 2, 3, 4])
   for id in 0..10 { strays.add(RecordId(id), contrasts) }

@@ -1,0 +1,51 @@
+// Works out whether a new stray and its near twins should leave their distant reference. One of the
+// earlier ones would be stored whole, so that the new page only ever gets smaller.
+import ./fingerprints { Hasher }
+import ./pages { empty_buffer, empty_canvas, page_on, page_size }
+import ./patch
+import ./promotion { Promotion }
+import ./records { Records, footprint }
+import ./table { RecordId }
+
+// Guesses from their sizes alone whether a reference has enough strays to pay for a whole page,
+// which would be about as large as the reference is.
+pub fn are_enough(records: Records, reference: RecordId, strays: [RecordId]) -> Bool {
+  strays.sum(id => records.footprint_of(id)) >= records.footprint_of(reference)
+}
+
+// Returns a promotion among `strays` that takes no more room than their patches do now, or none if
+// it finds no such thing. `newcomer` is the one that has `page`.
+pub fn that_pays(
+  records: Records,
+  hasher: Hasher,
+  reference: RecordId,
+  strays: [RecordId],
+  newcomer: RecordId,
+  page: [u8],
+) -> Promotion? {
+  require page.size == page_size
+
+  for id in strays { records.prefetch_bytes(id) }
+  var distant = empty_canvas(), bytes = empty_buffer()
+  records.read(reference, edit distant)
+
+  // A near twin is one whose patch would be at most half as large on the new page.
+  var near = List<RecordId>(), distances = List<Int>(), saving = records.footprint_of(newcomer)
+  for id in strays {
+    if id == newcomer { continue }
+    var twin = copy distant
+    records.apply_patch(id, edit twin)
+    distance = patch.encode(page, page_on(twin), edit bytes, records.size_of(id) / 2) else continue
+    near.push(id)
+    distances.push(distance)
+    saving += records.footprint_of(id) - footprint(distance, :patched(newcomer))
+  }
+
+  if saving < records.footprint_of(reference) { return none }
+
+  // Where twins each differ a little from one page, that page is the nearest to any of them.
+  heir = near.remove(try distances.find_min_by(distance => distance))
+  near.insert(0, newcomer)
+  promotion = try Promotion.within(records, hasher, reference, heir, near, 0)
+  if promotion.moves[1].is_patch_under(records.size_of(newcomer)) { promotion } else { none }
+}
