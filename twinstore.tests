@@ -358,6 +358,29 @@ test "a regrouped family outlives both of its references, and leaves nothing beh
   expect store.memory() == Store.new(seed).memory() and store.counts() == Counts {}
 }
 
+// A distant twin of page A that has all of its samples.
+fn lookalike() -> List<u8> {
+  changed(page_a(), List.filled_by(400, offset => 860 + offset))
+}
+
+test "a reference and a family that has its samples are both found, whichever page goes" {
+  var store = Store.new(1)
+  expect store.pool.keys_of(lookalike()).samples == store.pool.keys_of(page_a()).samples
+  store.write_all([page_a(), lookalike()] + twins(lookalike(), 20))
+  expect store.counts() == Counts { plain: 2, patched: 20 }
+
+  gone = each(none, at(0), at(1))
+  if gone is some(address) { expect store.remove(address) }
+  expect store.write(at(100), twin(lookalike(), 100)).size <= 6
+  if gone != at(0) { expect store.write(at(101), twin(page_a(), 100)).size == 3 }
+
+  // With few twins left, the family's reference gives way to one of them.
+  for number in 1..20 { _ = store.remove(at(number)) }
+  expect store.counts().hidden == 0
+  expect store.write(at(102), twin(lookalike(), 200)).size <= 6
+  if gone != at(0) { expect store.write(at(103), twin(page_a(), 200)).size == 3 }
+}
+
 // A twin whose patch takes 300 to 1,100 bytes. Some have all of the page's samples.
 fn distant_twin(page: [u8], edit rng: random.Rng) -> List<u8> {
   var distant = copy page

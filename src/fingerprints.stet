@@ -18,6 +18,9 @@ pub fn Fingerprint.variant(self, number: u32) -> Fingerprint {
   Fingerprint { bits: @bits ^ (number << 1) }
 }
 
+// What a page has in place of a sample that it leaves to another. It's looked up if that page goes.
+pub fn Fingerprint.fallback(self) -> Fingerprint { @variant(1) }
+
 // The bytes of one slot of an index from fingerprints to records. The tests compare this with the
 // heap.
 pub const slot_bytes = 8

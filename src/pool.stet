@@ -18,7 +18,8 @@ pub type Pool {
   hasher: Hasher,
   // Has every record, and no two of those hold the same page.
   by_digest: Index<Fingerprint, RecordId>,
-  // Has the latest whole record that was added with each sample.
+  // Has the latest whole record that was added with each sample. One that strays were regrouped on
+  // has the fallback of any sample that was taken.
   by_sample: Index<Fingerprint, RecordId>,
   strays: Strays,
   pub readonly records: Records,
@@ -202,7 +203,17 @@ fn Pool.regroup(edit self, id: RecordId, page: [u8], contrasts: Samples) {
   strays.retain(stray => @records.reference(stray) == distant)
   if not regrouping.are_enough(@records, distant, strays) { return }
 
-  if regrouping.that_pays(@records, @hasher, distant, strays, id, page) is some(promotion) {
+  // The new reference takes no sample from the distant one, whose own twins have to find it.
+  found = regrouping.that_pays(
+    @records,
+    @hasher,
+    distant,
+    strays,
+    id,
+    page,
+    sample => @by_sample.get(sample) is not none,
+  )
+  if found is some(promotion) {
     heir = promotion.moves[0].id
     @promote(promotion, distant, heir)
     @settle(distant)
@@ -261,7 +272,7 @@ fn Pool.choose_form(
         and entry.page == twins[at].source.page()
     }
 
-    twin = @by_sample.get(sample) else continue
+    twin = @by_sample.get(sample) else @by_sample.get(sample.fallback()) else continue
     if twin == earlier or twins[..count].any(other => other.id == twin) { continue }
     @records.prefetch_bytes(twin)
     twins[count] = Twin { id: twin, source: @records.source(twin) }

@@ -3,7 +3,7 @@
 // beside that. If all of a hidden reference's dependents leave, it can go.
 part proofs/promotion
 
-import ./fingerprints { Hasher }
+import ./fingerprints { Fingerprint, Hasher, Samples }
 import ./forms { Choice, Twin }
 import ./pages {
   Buffer, Canvas, canvas_size, empty_buffer, empty_canvas, page_end, page_on, page_size, page_start,
@@ -48,11 +48,23 @@ pub fn Promotion.that_pays(records: Records, hasher: Hasher, hidden: RecordId) -
   if not others.is_empty() and not is_promising(records, hidden, heir, others) { return none }
 
   freed = record_bytes + records.footprint_of(hidden)
-  Promotion.within(records, hasher, hidden, heir, others, freed)
+
+  // The heir leaves to other pages the samples that the reference did.
+  samples = records.samples(hidden)
+  Promotion.within(
+    records,
+    hasher,
+    hidden,
+    heir,
+    others,
+    freed,
+    sample => samples.has(sample.fallback()),
+  )
 }
 
 // Works out new forms for some of a reference's dependents, with the heir whole. It returns none if
-// those would take over `allowance` more room than their patches do now.
+// those would take over `allowance` more room than their patches do now. `is_taken` says which
+// samples have to go on leading to other pages.
 pub fn Promotion.within(
   records: Records,
   hasher: Hasher,
@@ -60,6 +72,7 @@ pub fn Promotion.within(
   heir: RecordId,
   others: [RecordId],
   allowance: Int,
+  is_taken: fn(Fingerprint) -> Bool,
 ) -> Promotion? {
   spec entries = records.entries
   spec order = [heir] + others
@@ -86,7 +99,11 @@ pub fn Promotion.within(
 
   // The heir goes first, because the others can only be patched on a whole page.
   alone = whole_form(records, reference, heir, page_on(heir_page), edit bytes)
-  promotion.add_move(heir, alone.basis(hasher.samples(page_on(heir_page))), bytes[..alone.size])
+  promotion.add_move(
+    heir,
+    alone.basis(samples_of(hasher, heir_page, is_taken)),
+    bytes[..alone.size],
+  )
   prove promotion.has_moves(entries, order, 1, room)
   for number, id in others {
     invariant promotion.has_moves(entries, order, number + 1, room)
@@ -102,12 +119,21 @@ pub fn Promotion.within(
       edit bytes,
     )
     spec before = promotion
-    promotion.add_move(id, choice.basis(hasher.samples(page_on(page))), bytes[..choice.size])
+    promotion.add_move(id, choice.basis(samples_of(hasher, page, is_taken)), bytes[..choice.size])
     prove promotion.is_right(entries, number + 1)
     proof one_more_move(before, promotion, entries, order, room)
   }
 
   if promotion.spare_room >= 0 { promotion } else { none }
+}
+
+fn samples_of(hasher: Hasher, canvas: Canvas, is_taken: fn(Fingerprint) -> Bool) -> Samples {
+  var samples = hasher.samples(page_on(canvas))
+  for edit sample in samples {
+    if is_taken(sample) { sample = sample.fallback() }
+  }
+
+  samples
 }
 
 // Compresses the heir as a revision of the reference if it can. That's a little larger than

@@ -1,6 +1,6 @@
 // Works out whether a new stray and its near twins should leave their distant reference. One of the
 // earlier ones would be stored whole, so that the new page only ever gets smaller.
-import ./fingerprints { Hasher }
+import ./fingerprints { Fingerprint, Hasher }
 import ./pages { empty_buffer, empty_canvas, page_on, page_size }
 import ./patch
 import ./promotion { Promotion }
@@ -22,6 +22,7 @@ pub fn that_pays(
   strays: [RecordId],
   newcomer: RecordId,
   page: [u8],
+  is_taken: fn(Fingerprint) -> Bool,
 ) -> Promotion? {
   require page.size == page_size
 
@@ -46,6 +47,6 @@ pub fn that_pays(
   // Where twins each differ a little from one page, that page is the nearest to any of them.
   heir = near.remove(try distances.find_min_by(distance => distance))
   near.insert(0, newcomer)
-  promotion = try Promotion.within(records, hasher, reference, heir, near, 0)
+  promotion = try Promotion.within(records, hasher, reference, heir, near, 0, is_taken)
   if promotion.moves[1].is_patch_under(records.size_of(newcomer)) { promotion } else { none }
 }
