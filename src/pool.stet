@@ -198,7 +198,8 @@ fn Pool.join_a_family(edit self, id: RecordId, page: [u8], contrasts: Samples) -
 // Makes one of a new stray's near twins a reference for the rest, if that takes no more room.
 fn Pool.regroup(edit self, id: RecordId, page: [u8], contrasts: Samples) {
   distant = @reference_of(id)
-  var strays = @strays.gathered(contrasts)
+  due = @strays.due_among(contrasts)
+  var strays = @strays.gathered(due)
   for stray in strays { @records.prefetch_record(stray) }
   strays.retain(stray => @records.reference(stray) == distant)
   if not regrouping.are_enough(@records, distant, strays) { return }
@@ -219,7 +220,7 @@ fn Pool.regroup(edit self, id: RecordId, page: [u8], contrasts: Samples) {
     @settle(distant)
   }
 
-  @strays.mark_tried(contrasts)
+  @strays.mark_tried(due)
 }
 
 // Moves some of a reference's dependents, and lets later pages find them where they've gone. The

@@ -8,14 +8,12 @@ import ./table { RecordId, no_record }
 // A page that has a larger patch than this is a stray.
 pub const largest_small_patch = 256
 
-// A record is listed under a variant of each of its contrasts, which depends on its role. A list
-// only keeps its latest few, which bounds the work of a call. The smallest strays pay for a plain
-// page once about 17 have gathered.
-table Role  | most_listed: Int {
-  untried   | 32
-  tried     | 32
-  reference | 1
-}
+// A record is listed under a variant of each of its contrasts, which depends on its role.
+type Role = untried | tried | reference
+
+// A list of strays only keeps its latest few, which bounds the work of a call. The smallest strays
+// pay for a plain page once about 17 have gathered.
+const most_listed = 32
 
 fn Role.key(self, contrast: Fingerprint) -> Fingerprint { contrast.variant(u32(Int(self))) }
 
@@ -76,16 +74,37 @@ pub fn Strays.remove(edit self, id: RecordId) -> ignorable Samples? {
   contrasts
 }
 
-// The latest reference that was handed a contrast.
+// The first reference that was handed a contrast, if it's still there.
 pub fn Strays.reference_with(self, contrast: Fingerprint) -> RecordId? {
   @by_contrast.get(Role.reference.key(contrast))
 }
 
-// Lists the strays that have one of these contrasts and are due for a try at regrouping.
+// Keeps the contrasts whose strays are due for a try at regrouping, with `no_sample` for the rest.
+//
+// A try costs work for each stray. So after one, the next waits for half as many new ones, which
+// keeps the average cost of a call constant. A list that isn't much longer than one that's due is
+// taken along, since it likely has the rest of the same family.
+pub fn Strays.due_among(self, contrasts: Samples) -> Samples {
+  var sizes = [0; sample_count], longest_due = 0
+  for number, contrast in contrasts {
+    untried = @by_contrast.count(Role.untried.key(contrast))
+    tried = @by_contrast.count(Role.tried.key(contrast))
+    sizes[number] = untried + tried
+    if 2 * untried >= tried { longest_due = max(longest_due, sizes[number]) }
+  }
+
+  var due = contrasts
+  for number, size in sizes {
+    if size > 2 * longest_due { due[number] = no_sample }
+  }
+
+  due
+}
+
+// Lists the strays that have one of these contrasts.
 pub fn Strays.gathered(self, contrasts: Samples) -> List<RecordId> {
   var ids = List<RecordId>()
   for contrast in contrasts {
-    if not @is_due(contrast) { continue }
     for role in [Role.tried, Role.untried] {
       @by_contrast.each(role.key(contrast), id => { ids.push_unique(id) })
     }
@@ -94,22 +113,15 @@ pub fn Strays.gathered(self, contrasts: Samples) -> List<RecordId> {
   ids
 }
 
-// Notes that there's been a try at regrouping what `gathered` listed.
+// Notes that there's been a try at regrouping the strays that have these contrasts.
 pub fn Strays.mark_tried(edit self, contrasts: Samples) {
   for contrast in contrasts {
-    if not @is_due(contrast) { continue }
     untried = Role.untried.key(contrast)
     while @by_contrast.get(untried) is some(id) {
       @by_contrast.remove(untried, found => found == id)
       @list(:tried, contrast, id)
     }
   }
-}
-
-// A try costs work for each stray. So after one, the next waits for half as many new
-// ones, which keeps the average cost of a call constant.
-fn Strays.is_due(self, contrast: Fingerprint) -> Bool {
-  2 * @by_contrast.count(Role.untried.key(contrast)) >= @by_contrast.count(Role.tried.key(contrast))
 }
 
 fn Strays.add_as(edit self, role: Role, id: RecordId, contrasts: Samples) {
@@ -121,11 +133,14 @@ fn Strays.add_as(edit self, role: Role, id: RecordId, contrasts: Samples) {
 }
 
 fn Strays.list(edit self, role: Role, contrast: Fingerprint, id: RecordId) {
+  // Several families may have a contrast. If it led to the latest, one family's strays would
+  // scatter.
+  if role == :reference and @reference_with(contrast) is not none { return }
   key = role.key(contrast)
 
   // Two of a record's contrasts could be the same.
   @by_contrast.remove(key, found => found == id)
-  if @by_contrast.count(key) == role.most_listed and @by_contrast.get(key) is some(earliest) {
+  if @by_contrast.count(key) == most_listed and @by_contrast.get(key) is some(earliest) {
     @by_contrast.remove(key, found => found == earliest)
   }
 

@@ -31,11 +31,22 @@ test "after a try, the next waits for half as many new strays" {
   for id in 0..10 { strays.add(RecordId(id), contrasts) }
   strays.mark_tried(contrasts)
   for id in 10..15 {
-    expect strays.gathered(contrasts).is_empty()
+    expect strays.due_among(contrasts) == contrasts_of([0, 0, 0, 0])
     strays.add(RecordId(id), contrasts)
   }
 
-  expect strays.gathered(contrasts).size == 15
+  expect strays.due_among(contrasts) == contrasts and strays.gathered(contrasts).size == 15
+}
+
+test "a list that isn't due is taken along with one that is, unless it's far longer" {
+  var strays = Strays.new(1)
+  for id in 0..20 {
+    strays.add(RecordId(id), contrasts_of([1, if id < 5 { 2 } else { 0 }, 0, 0]))
+  }
+
+  strays.mark_tried(contrasts_of([1, 2, 0, 0]))
+  for id in 20..23 { strays.add(RecordId(id), contrasts_of([0, 0, 3, 0])) }
+  expect strays.due_among(contrasts_of([1, 2, 3, 0])) == contrasts_of([0, 2, 3, 0])
 }
 
 test "a contrast only lists a few strays, however many have it" {
@@ -44,7 +55,7 @@ test "a contrast only lists a few strays, however many have it" {
   for id in 0..500 {
     strays.add(RecordId(id), contrasts)
     gathered = strays.gathered(contrasts)
-    expect gathered.size <= 64 and (gathered.is_empty() or gathered.has(RecordId(id)))
+    expect gathered.size <= 64 and gathered.has(RecordId(id))
     if id % 100 == 0 { strays.mark_tried(contrasts) }
   }
 }
@@ -58,6 +69,12 @@ test "a reference is found by the contrasts that it was handed, and doesn't gath
   expect strays.reference_with(contrasts[0]) == 0 and strays.gathered(contrasts).is_empty()
   strays.hand_over(0, 1)
   expect contrasts.all(contrast => strays.reference_with(contrast) == 1)
+
+  // A later one doesn't take a contrast from it.
+  later = contrasts_of([1, 5, 0, 0])
+  strays.add(2, later)
+  strays.hand_over(2, 2)
+  expect strays.reference_with(later[0]) == 1 and strays.reference_with(later[1]) == 2
 }
 
 test "it reports the memory that it holds, and keeps nothing of what's removed" (seed: u32) {
