@@ -4,7 +4,7 @@ import ./hashing { mix }
 import ./index { IndexKey }
 import ./pages { page_size }
 
-// Only `no_sample` and its variants are even.
+// Those of pages are odd, so none of them is `no_sample`.
 pub data Fingerprint { bits: u32 }
 
 pub Fingerprint is IndexKey {
@@ -12,14 +12,9 @@ pub Fingerprint is IndexKey {
   fn hash(self, _seed: u64) -> u64 { u64(@bits) << 32 }
 }
 
-// Makes another key from a fingerprint, given a small number. An index keeps it beside the
-// first, so it's nearly free to look up both.
-pub fn Fingerprint.variant(self, number: u32) -> Fingerprint {
-  Fingerprint { bits: @bits ^ (number << 1) }
-}
-
 // What a page has in place of a sample that it leaves to another. It's looked up if that page goes.
-pub fn Fingerprint.fallback(self) -> Fingerprint { @variant(1) }
+// An index keeps the two side by side, so that's nearly free.
+pub fn Fingerprint.fallback(self) -> Fingerprint { Fingerprint { bits: @bits ^ 2 } }
 
 // The bytes of one slot of an index from fingerprints to records. The tests compare this with the
 // heap.

@@ -8,14 +8,17 @@ import ./table { RecordId, no_record }
 // A page that has a larger patch than this is a stray.
 pub const largest_small_patch = 256
 
-// A record is listed under a variant of each of its contrasts, which depends on its role.
+// A record is listed under each of its contrasts, with its role in two of the low bits. The index
+// keeps those keys side by side, so one load finds them all.
 type Role = untried | tried | reference
 
 // A list of strays only keeps its latest few, which bounds the work of a call. The smallest strays
 // pay for a plain page once about 17 have gathered.
 const most_listed = 32
 
-fn Role.key(self, contrast: Fingerprint) -> Fingerprint { contrast.variant(u32(Int(self))) }
+fn Role.key(self, contrast: Fingerprint) -> Fingerprint {
+  Fingerprint { bits: (contrast.bits & ~6) | (u32(Int(self)) << 1) }
+}
 
 type IdKey { id: RecordId }
 

@@ -81,7 +81,10 @@ test "it reports the memory that it holds, and keeps nothing of what's removed" 
   var rng = random.new(seed), strays = Strays.new(seed)
   for _ in 0..300 {
     id = RecordId(rng.below(100))
-    contrasts = contrasts_of([rng.below(2), rng.below(5), rng.below(50), rng.below(500)])
+    var contrasts = contrasts_of([rng.below(2), rng.below(5), rng.below(50), rng.below(500)])
+
+    // Some differ only in the bits that hold a role.
+    if contrasts[1] != no_sample { contrasts[1].bits ^= 2 * u32(rng.below(4)) }
     match rng.below(8) {
       0 => strays.remove(id)
       1 => strays.mark_tried(contrasts)
