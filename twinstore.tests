@@ -381,6 +381,15 @@ test "a reference and a family that has its samples are both found, whichever pa
   if gone != at(0) { expect store.write(at(103), twin(page_a(), 200)).size == 3 }
 }
 
+test "near twins are regrouped even if they were patched on different references" {
+  var store = Store.new(1)
+  first = concat([page_a()[..1024], noise(2)[1024..]])
+  second = concat([noise(3)[..2900], page_a()[2900..]])
+  expect store.write_all([first, page_a()]).size > 3000
+  expect store.write_all([second, twin(page_a(), 1500)], 2).size == 3
+  expect store.counts() == Counts { plain: 3, patched: 1 } and store.has_all([first, page_a()])
+}
+
 // A twin whose patch takes 300 to 1,100 bytes. Some have all of the page's samples.
 fn distant_twin(page: [u8], edit rng: random.Rng) -> List<u8> {
   var distant = copy page

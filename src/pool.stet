@@ -201,7 +201,7 @@ fn Pool.regroup(edit self, id: RecordId, page: [u8], contrasts: Samples) {
   due = @strays.due_among(contrasts)
   var strays = @strays.gathered(due)
   for stray in strays { @records.prefetch_record(stray) }
-  strays.retain(stray => @records.reference(stray) == distant)
+  strays.retain(stray => @can_leave(stray, distant))
   if not regrouping.are_enough(@records, distant, strays) { return }
 
   // The new reference takes no sample from the distant one, whose own twins have to find it.
@@ -216,17 +216,25 @@ fn Pool.regroup(edit self, id: RecordId, page: [u8], contrasts: Samples) {
   )
   if found is some(promotion) {
     heir = promotion.moves[0].id
-    @promote(promotion, distant, heir)
+    @promote(promotion, heir)
     @settle(distant)
   }
 
   @strays.mark_tried(due)
 }
 
-// Moves some of a reference's dependents, and lets later pages find them where they've gone. The
+// Whether a record is a patch that can be regrouped with those on `distant`. A family's strays are
+// often on several references, since a sample leads to the latest. They're left on any other that's
+// hidden, so that only one reference has to be settled.
+fn Pool.can_leave(self, id: RecordId, distant: RecordId) -> Bool {
+  @records.reference(id) is some(reference)
+    and (reference == distant or @records.users(reference) > 0)
+}
+
+// Moves some patches, and lets later pages find them where they've gone. The
 // heir is given the contrasts that led to `predecessor`.
-fn Pool.promote(edit self, promotion: Promotion, reference: RecordId, predecessor: RecordId) {
-  promotion.apply(edit @records, proof_only(reference))
+fn Pool.promote(edit self, promotion: Promotion, predecessor: RecordId) {
+  promotion.apply(edit @records)
   heir = promotion.moves[0].id
   @strays.hand_over(predecessor, heir)
   for move in promotion.moves {
@@ -390,7 +398,7 @@ fn Pool.review(edit self, hidden: RecordId) {
   }
 
   proof are_well_formed(@records)
-  @promote(promotion, hidden, hidden)
+  @promote(promotion, hidden)
   spec moved = @records.entries
   proof promoted(old @records.entries, moved, hidden)
 

@@ -1,4 +1,4 @@
-// Works out what would happen if some of a reference's dependents left it for one of themselves,
+// Works out what would happen if some patches left their references for one of themselves,
 // the heir. The heir would be stored whole, and each of the others would take its smallest form
 // beside that. If all of a hidden reference's dependents leave, it can go.
 part proofs/promotion
@@ -32,7 +32,7 @@ pub type Promotion { pub readonly moves: List<Move>, bytes: List<u8>, spare_room
 pub fn Promotion.that_pays(records: Records, hasher: Hasher, hidden: RecordId) -> Promotion? {
   proved require is_whole(records.entries, hidden)
   claim if result is some(promotion) {
-    promotion.suits(records.entries, hidden)
+    promotion.suits(records.entries)
       and promotion.moves_all(records.entries, hidden)
       and promotion.saving(records.entries) + record_bytes + records.entries[hidden].room() >= 0
   }
@@ -62,9 +62,9 @@ pub fn Promotion.that_pays(records: Records, hasher: Hasher, hidden: RecordId) -
   )
 }
 
-// Works out new forms for some of a reference's dependents, with the heir whole. It returns none if
-// those would take over `allowance` more room than their patches do now. `is_taken` says which
-// samples have to go on leading to other pages.
+// Works out new forms for some patches, which are mostly on `reference`, with the heir whole. It
+// returns none if those would take over `allowance` more room than the patches do now. `is_taken`
+// says which samples have to go on leading to other pages.
 pub fn Promotion.within(
   records: Records,
   hasher: Hasher,
@@ -77,9 +77,9 @@ pub fn Promotion.within(
   spec entries = records.entries
   spec order = [heir] + others
   proved require is_whole(entries, reference) and are_distinct(order)
-  proved require every id in order { entries.get(id)?.basis == :patched(reference) }
+  proved require every id in order { is_patch(entries, id) }
   claim if result is some(promotion) {
-    promotion.suits(entries, reference)
+    promotion.suits(entries)
       and promotion.moves_only(order)
       and promotion.saving(entries) + allowance >= 0
   }
@@ -92,10 +92,10 @@ pub fn Promotion.within(
   }
 
   var promotion = Promotion { moves: [], bytes: [], spare_room: room }
-  var heir_page = empty_canvas(), bytes = empty_buffer()
-  records.read(reference, edit heir_page)
-  reference_page = heir_page
-  records.apply_patch(heir, edit heir_page)
+  var reference_page = empty_canvas(), heir_page = empty_canvas(), page = empty_canvas()
+  var bytes = empty_buffer()
+  records.read(reference, edit reference_page)
+  records.read_beside(heir, reference, reference_page, edit heir_page)
 
   // The heir goes first, because the others can only be patched on a whole page.
   alone = whole_form(records, reference, heir, page_on(heir_page), edit bytes)
@@ -109,10 +109,9 @@ pub fn Promotion.within(
     invariant promotion.has_moves(entries, order, number + 1, room)
       and promotion.moves[0].basis is :whole(_)
 
-    prove id == order[number + 1] and entries.get(id)?.basis == :patched(reference)
+    prove id == order[number + 1] and is_patch(entries, id)
     if promotion.spare_room < 0 { return none }
-    var page = copy reference_page
-    records.apply_patch(id, edit page)
+    records.read_beside(id, reference, reference_page, edit page)
     choice = forms.smallest(
       page_on(page),
       [Twin { id: heir, source: :plain(page_on(heir_page)) }],
@@ -189,37 +188,18 @@ fn Promotion.add_move(edit self, id: RecordId, basis: Basis, bytes: [u8]) {
   @spare_room -= footprint(bytes.size, basis)
 }
 
-// Gives each dependent that moves its new form, starting with the heir.
-pub fn Promotion.apply(self, edit records: Records, reference: ProofOnly<RecordId>) {
-  proved require @suits(records.entries, reference)
+// Gives each record that moves its new form, starting with the heir.
+pub fn Promotion.apply(self, edit records: Records) {
+  proved require @suits(records.entries)
   spec before = old records.entries
-  claim if @moves_all(before, reference) { not has_dependent(records.entries, reference) }
-  claim every move in @moves { records.entries.has(move.id) }
-  claim every id: RecordId { is_kept(before.get(id), records.entries.get(id), reference) }
+  claim @has_made(@moves.size, before, records.entries)
   claim records.room() == (old records).room() - @saving(before)
 
   for number, move in @moves {
-    invariant every id: RecordId { is_kept(before.get(id), records.entries.get(id), reference) }
-    invariant every at, each in @moves {
-      if at < number {
-        records.entries.get(each.id)?.basis == each.basis
-      } else {
-        records.entries.get(each.id) == before.get(each.id)
-      }
-    }
-
+    invariant @has_made(number, before, records.entries)
     invariant records.room() == (old records).room() - saved_by(before, @moves[..number])
 
     prove @is_right(before, number)
     records.reform(move.id, @bytes[move.start..][..move.size], move.basis)
   }
-}
-
-// Whether a record has at most been given another form, and only if it depended on `reference`.
-pub spec fn is_kept(before: Entry?, after: Entry?, reference: RecordId) -> Bool {
-  after == before
-    or (before is some(was)
-      and after is some(now)
-      and was.basis.reference() == reference
-      and now == Entry { ..was, basis: now.basis, size: now.size })
 }

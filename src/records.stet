@@ -262,6 +262,22 @@ pub fn Records.read(self, id: RecordId, edit canvas: Canvas) {
   }
 }
 
+// Puts a patch's page on a canvas, given the page of a whole record that's likely its reference.
+pub fn Records.read_beside(
+  self,
+  id: RecordId,
+  likely: RecordId,
+  likely_page: Canvas,
+  edit canvas: Canvas,
+) {
+  proved require is_patch(@entries, id) and has_margin(likely_page)
+  proved require @entries.get(likely)?.page == likely_page[page_start..page_end]
+  claim @entries.get(id)?.page == canvas[page_start..page_end]
+
+  canvas = likely_page
+  if @reference(id) == likely { @apply_patch(id, edit canvas) } else { @read(id, edit canvas) }
+}
+
 // Turns the page of a record's reference into the record's own.
 pub fn Records.apply_patch(self, id: RecordId, edit canvas: Canvas) {
   proved require is_patch(@entries, id)

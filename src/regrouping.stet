@@ -7,14 +7,14 @@ import ./promotion { Promotion }
 import ./records { Records, footprint }
 import ./table { RecordId }
 
-// Guesses from their sizes alone whether a reference has enough strays to pay for a whole page,
-// which would be about as large as the reference is.
+// Guesses from their sizes alone whether there are enough strays to pay for a whole page, which
+// would be about as large as their reference is.
 pub fn are_enough(records: Records, reference: RecordId, strays: [RecordId]) -> Bool {
   strays.sum(id => records.footprint_of(id)) >= records.footprint_of(reference)
 }
 
 // Returns a promotion among `strays` that takes no more room than their patches do now, or none if
-// it finds no such thing. `newcomer` is the one that has `page`.
+// it finds no such thing. `newcomer` is the one that has `page`, and is a patch on `reference`.
 pub fn that_pays(
   records: Records,
   hasher: Hasher,
@@ -27,15 +27,14 @@ pub fn that_pays(
   require page.size == page_size
 
   for id in strays { records.prefetch_bytes(id) }
-  var distant = empty_canvas(), bytes = empty_buffer()
+  var distant = empty_canvas(), twin = empty_canvas(), bytes = empty_buffer()
   records.read(reference, edit distant)
 
   // A near twin is one whose patch would be at most half as large on the new page.
   var near = List<RecordId>(), distances = List<Int>(), saving = records.footprint_of(newcomer)
   for id in strays {
     if id == newcomer { continue }
-    var twin = copy distant
-    records.apply_patch(id, edit twin)
+    records.read_beside(id, reference, distant, edit twin)
     distance = patch.encode(page, page_on(twin), edit bytes, records.size_of(id) / 2) else continue
     near.push(id)
     distances.push(distance)

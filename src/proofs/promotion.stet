@@ -35,11 +35,11 @@ spec fn saved_by(entries: Entries, moves: [Move]) -> Int {
 // The room that the records' cells would give up, which may be less than none.
 pub spec fn Promotion.saving(self, entries: Entries) -> Int { saved_by(entries, @moves) }
 
-// Whether each move is right, and is for a different one of a reference's dependents.
-pub spec fn Promotion.suits(self, entries: Entries, reference: RecordId) -> Bool {
-  is_whole(entries, reference) and every number, move in @moves {
+// Whether each move is right, and is for a different patch.
+pub spec fn Promotion.suits(self, entries: Entries) -> Bool {
+  @moves.size > 0 and @moves[0].basis is :whole(_) and every number, move in @moves {
     @is_right(entries, number)
-      and entries.get(move.id)?.basis == :patched(reference)
+      and is_patch(entries, move.id)
       and every at in 0..number { @moves[at].id != move.id }
   }
 }
@@ -48,10 +48,25 @@ pub spec fn Promotion.moves_only(self, order: [RecordId]) -> Bool {
   @moves.size == order.size and every number, id in order { @moves[number].id == id }
 }
 
+// Whether the records that it moves are a reference's dependents, and all of them.
 pub spec fn Promotion.moves_all(self, entries: Entries, reference: RecordId) -> Bool {
-  every id, entry in entries {
-    entry.basis != :patched(reference) or any move in @moves { move.id == id }
-  }
+  (every move in @moves { entries.get(move.id)?.basis == :patched(reference) })
+    and every id, entry in entries {
+      entry.basis != :patched(reference) or any move in @moves { move.id == id }
+    }
+}
+
+// Whether the first `count` moves have been made, and nothing else has changed.
+pub spec fn Promotion.has_made(self, count: Int, before: Entries, entries: Entries) -> Bool {
+  (every number, move in @moves {
+    number >= count
+      or (before.get(move.id) is some(was)
+        and entries.get(move.id) == Entry { ..was, basis: move.basis, size: move.size })
+  })
+    and every id: RecordId {
+      entries.get(id) == before.get(id)
+        or any number, move in @moves { number < count and move.id == id }
+    }
 }
 
 // Whether it has the moves for the first `count` of some records, and has taken those from `room`.
