@@ -478,6 +478,37 @@ test "the average call does little work, however a family grows and leaves" (see
   expect allocated < pages.size * page_size
 }
 
+// How the pages of one family keep changing.
+type Habit = staying | drifting | alternating | jumping | parting
+
+test "the average write does little work, however a family's pages keep changing" (seed: u32) {
+  set_time_limit(120s)
+  var rng = random.new(seed), store = Store.new(seed)
+  first = [noise(seed), prose(seed)][rng.below(2)]
+  (habit, count) = (each(Habit.all), [2, 3, 5, 8, 13, 20, 50][rng.below(7)])
+  var center = distant_twin(first, edit rng), other = distant_twin(first, edit rng)
+  pages = List.filled_by(200, number => {
+    match habit {
+      :staying => {}
+      :drifting => center = changed(center, List.filled_by(20, _ => rng.below(page_size)))
+      :alternating => if number % count == 0 { swap(edit center, edit other) }
+      :jumping => if number % count == 0 { center = distant_twin(first, edit rng) }
+      :parting => center[..200].copy_from(rng.bytes(200))
+    }
+
+    twin(center, rng.below(page_size))
+  })
+
+  store.write(at(count), first)
+  allocated = sim.bytes_allocated(() => {
+    for number, page in pages { store.write(at(number % count), page) }
+  })
+
+  // A family that's tiny or drifts is often promoted, with or without regrouping.
+  pages_per_call = if count < 5 or habit == :drifting { 3 } else { 1 }
+  expect allocated < pages.size * page_size * pages_per_call
+}
+
 // Checks what the records say of each other, and returns the room that they and their cells take.
 fn Store.audit(self) -> Int {
   var room = 0, stored = 0, users = 0, patches = 0, dependents = 0
@@ -528,6 +559,43 @@ test "it agrees with a Map of plain pages, and reports the memory that it holds"
 
     _ = store.audit()
     expect store.size() == model.size and store.has(address) == model.has(address)
+    expect model.all((key, page) => store.page(key) == page)
+    expect store.memory().total() == heap.bytes_held(store)
+  }
+
+  for address, _ in model { expect store.remove(address) }
+  expect store.memory() == Store.new(0).memory()
+}
+
+test "writes among distant twins report their true form, and regroup within the room" (seed: u32) {
+  set_time_limit(120s)
+  var rng = random.new(seed), store = Store.new(seed), model = Map<Address, List<u8>>()
+
+  // The families' centers are distant twins of each other.
+  var centers: List<List<u8>> = [[noise(seed), prose(seed), pointers(seed)][rng.below(3)]]
+  for _ in 0..3 {
+    centers.push(distant_twin(centers[rng.below(centers.size)], edit rng))
+  }
+
+  for _ in 0..120 {
+    address = at(rng.below(40))
+    if rng.chance(0.2) {
+      expect store.remove(address) == (model.swap_remove(address) is not none)
+    } else {
+      center = centers[rng.below(centers.size)]
+      page = changed(center, List.filled_by([0, 1, 1, 40][rng.below(4)], _ => rng.below(page_size)))
+      most_room = store.audit() + pool.room_for_smallest(store.pool, page)
+      placement = store.write(address, page)
+      if not model.has(address) { expect store.audit() <= most_room }
+      id = try store.by_address.get(address)?.id
+      if placement.form != :shared {
+        expect placement.size == store.pool.records.size_of(id)
+        expect (placement.form == :patched) == (store.pool.records.reference(id) is not none)
+      }
+
+      model[address] = page
+    }
+
     expect model.all((key, page) => store.page(key) == page)
     expect store.memory().total() == heap.bytes_held(store)
   }

@@ -11,3 +11,12 @@ pub fn expect_indexed(pool: Pool) {
 
   expect pool.by_digest.size == pool.records.size and strays.known_count(pool.strays) == known
 }
+
+// The room that a new page would add in its smallest form, if nothing were regrouped.
+pub fn room_for_smallest(pool: Pool, page: [u8]) -> Int {
+  var out = empty_buffer()
+  Keys { digest, samples } = pool.keys_of(page)
+  if pool.by_digest.find(digest, id => pool.records.holds(id, page)) is not none { return 0 }
+  choice = pool.choose_form(page, samples, none, edit out)
+  table.record_bytes + records.footprint(choice.size, choice.basis(samples))
+}

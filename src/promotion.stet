@@ -19,6 +19,9 @@ import ./table { RecordId, are_distinct, record_bytes }
 // Moving a compressed reference's family takes time, so it has to promise this much for each patch.
 const worthwhile_saving = 64
 
+// Most patches on an heir are no larger than this, so room for them is made along with the heir's.
+const usual_patch_size = 32
+
 // A dependent's new form, whose bytes are in a Promotion.
 pub type Move { pub readonly id: RecordId, basis: Basis, start: Size, size: Size }
 
@@ -99,6 +102,7 @@ pub fn Promotion.within(
 
   // The heir goes first, because the others can only be patched on a whole page.
   alone = whole_form(records, reference, heir, page_on(heir_page), edit bytes)
+  promotion.bytes.reserve(alone.size + usual_patch_size * others.size)
   promotion.add_move(
     heir,
     alone.basis(samples_of(hasher, heir_page, is_taken)),
