@@ -10,6 +10,7 @@ import ../src/addresses { Address, Addresses }
 import ../src/fingerprints { Fingerprint, no_sample, sample_count }
 import ../src/index { Index }
 import ../src/records { Records }
+import ../src/strays { Strays }
 import ../src/table { RecordId, Table, record_bytes }
 
 // Each table has at least this many bytes. The allocator cuts smaller ones from huge pages.
@@ -75,4 +76,13 @@ fn main() {
   }
 
   _fingerprints = check("fingerprints", by_digest, by_digest.capacity() * fingerprints.slot_bytes)
+
+  // Strays that have no contrasts are only in the table that's kept by record.
+  var strays = Strays.new(1), count: RecordId = 0
+  while strays.table_bytes() < table_bytes {
+    strays.add(count, [no_sample; sample_count])
+    count += 1
+  }
+
+  _strays = check("strays", strays, strays.table_bytes())
 }

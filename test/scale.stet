@@ -4,6 +4,7 @@ import random { Rng }
 import twinstore { Address, Store, page_size }
 
 const machine_count = 8
+const clone_count = 16
 const default_mebibytes = 32
 
 // Pages are made and checked a batch at a time, so that only the store's work is timed.
@@ -12,6 +13,7 @@ const batch_size = 64
 data WrongPage { address: Address }
 data Leak { memory: twinstore.Memory }
 data NotHidden {}
+data NotRegrouped { memory: twinstore.Memory }
 data BadSize {}
 
 BadSize is Shown {
@@ -122,6 +124,42 @@ fn run_one_family(count: Int) {
   check_empty(store)
 }
 
+// A second machine's pages are all distant twins of one page, and then that machine is cloned.
+fn run_clones(frames: Int) {
+  var store = Store.new(1), rng = random.new(1), out = [u8(0); page_size]
+  reference = rng.bytes(page_size)
+  store.write(Address { machine: 0, frame: 0 }, reference)
+  all = List.filled_by(clone_count * frames, i => Address {
+    machine: u32(1 + i / frames),
+    frame: u64(i % frames),
+  })
+
+  start = Clock.monotonic()
+  for address in all { store.write(address, clone_page(reference, address)) }
+  report("clone a distant machine", Clock.monotonic() - start, all.size, store)
+  if store.memory().stored > (frames + 1) * page_size + 16 * all.size {
+    fail NotRegrouped { memory: store.memory() }
+  }
+
+  for address in all {
+    if not store.read(address, edit out) or out[..] != clone_page(reference, address) {
+      fail WrongPage { address }
+    }
+  }
+
+  _ = remove_all(edit store, all + [Address { machine: 0, frame: 0 }])
+  check_empty(store)
+}
+
+// Each frame has a stretch of its own, and each machine has one byte of its own.
+fn clone_page(reference: [u8], address: Address) -> List<u8> {
+  var page = copy reference, common = random.stream(address.frame, 0)
+  page[common.below(3000)..][..1000].copy_from(common.bytes(1000))
+  var own = random.stream(address.frame, Int(address.machine))
+  page[own.below(page_size)] ^= 1
+  page
+}
+
 fn check_empty(store: Store) {
   if store.memory() != Store.new(1).memory() { fail Leak { memory: store.memory() } }
 }
@@ -165,4 +203,5 @@ fn main() {
   check_empty(store)
 
   run_one_family(all.size)
+  run_clones(frames)
 }

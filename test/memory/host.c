@@ -39,11 +39,16 @@ static uint64_t next_random(uint64_t *state) {
 }
 
 // A frame's pages have the same noise and then zeros in every machine, and most have a few changes.
-static void make_page(int frame, uint64_t *rng, uint8_t *page) {
+// In a quarter of the frames, all but the first machine also differ in one long stretch.
+static void make_page(int machine, int frame, uint64_t *rng, uint8_t *page) {
   uint64_t common = frame;
   int noise_size = frame % 3 == 0 ? page_size : next_random(&common) % page_size;
   memset(page, 0, page_size);
   for (int at = 0; at < noise_size; at++) page[at] = next_random(&common);
+  if (frame % 4 == 0 && machine > 0) {
+    for (int at = 1024; at < 2900; at++) page[at] = next_random(&common);
+  }
+
   for (int changes = next_random(rng) % 4 * 10; changes > 0; changes--) {
     int at = next_random(rng) % page_size;
     page[at] = next_random(rng);
@@ -68,7 +73,7 @@ static void call_at_random(pages_Pages *pages, int percent_writes, uint64_t *rng
     int machine = next_random(rng) % machine_count;
     int frame = next_random(rng) % frame_count;
     if ((int)(next_random(rng) % 100) < percent_writes) {
-      make_page(frame, rng, page);
+      make_page(machine, frame, rng, page);
       if (!pages_Pages_write(pages, machine, frame, (pages_Bytes){page, page_size})) abort();
     } else {
       pages_Pages_remove(pages, machine, frame);
