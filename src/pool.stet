@@ -160,6 +160,7 @@ fn Pool.find_nearer_reference(edit self, id: RecordId, page: [u8]) {
   // The reference that it moves to may itself be distant, and have had a family leave it.
   while @records.size_of(id) > largest_small_patch {
     reference = @reference_of(id)
+    @strays.prefetch_record(id)
     contrasts = @contrasts(page, reference)
     if @join_a_family(id, page, contrasts) { continue }
     @strays.add(id, contrasts)
@@ -234,6 +235,7 @@ fn Pool.can_leave(self, id: RecordId, distant: RecordId) -> Bool {
 // Moves some patches, and lets later pages find them where they've gone. The
 // heir is given the contrasts that led to `predecessor`.
 fn Pool.promote(edit self, promotion: Promotion, predecessor: RecordId) {
+  for move in promotion.moves { @strays.prefetch_record(move.id) }
   promotion.apply(edit @records)
   heir = promotion.moves[0].id
   @strays.hand_over(predecessor, heir)
@@ -435,8 +437,10 @@ fn Pool.discard(edit self, id: RecordId) {
     if sample != no_sample { @by_sample.prefetch(sample) }
   }
 
+  // Most records are small patches, which are never strays.
+  may_be_listed = @records.reference(id) is none or @records.size_of(id) > largest_small_patch
+  if may_be_listed { @strays.prefetch_lists(id) }
   @records.remove(id)
-  @strays.remove(id)
   @by_digest.remove(digest, found => found == id)
   for number, sample in samples {
     invariant every key: Fingerprint, found: RecordId {
@@ -448,4 +452,6 @@ fn Pool.discard(edit self, id: RecordId) {
 
     if sample != no_sample { @by_sample.remove(sample, found => found == id) }
   }
+
+  if may_be_listed { @strays.remove(id) }
 }

@@ -50,6 +50,11 @@ pub inline fn Strays.prefetch(self, contrasts: Samples) {
 
 pub inline fn Strays.prefetch_record(self, id: RecordId) { @by_id.prefetch(IdKey { id }) }
 
+// Starts to load the rest of what `remove` will touch.
+pub inline fn Strays.prefetch_lists(self, id: RecordId) {
+  if @by_id.get(IdKey { id }) is some(contrasts) { @prefetch(contrasts) }
+}
+
 // Adds a stray, in place of anything that was known of its record.
 pub fn Strays.add(edit self, id: RecordId, contrasts: Samples) { @add_as(:untried, id, contrasts) }
 
@@ -69,8 +74,10 @@ pub fn Strays.remove(edit self, id: RecordId) -> ignorable Samples? {
   @prefetch(contrasts)
   @by_id.remove(IdKey { id }, _ => true)
   for contrast in contrasts {
+    listed = @by_contrast.size
     for role in Role.all {
       @by_contrast.remove(role.key(contrast), found => found == id)
+      if @by_contrast.size < listed { break }
     }
   }
 
