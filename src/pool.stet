@@ -9,7 +9,9 @@ import ./index { Index }
 import ./pages { Buffer, empty_buffer, empty_canvas, page_on, page_size }
 import ./patch
 import ./promotion { Promotion }
-import ./records { Basis, Entries, Entry, Records, are_well_formed, gives, has_dependent, is_whole }
+import ./records {
+  Basis, Entries, Entry, Records, are_well_formed, gives, has_dependent, is_patch, is_whole,
+}
 import ./regrouping
 import ./strays { Strays, largest_small_patch }
 import ./table { RecordId }
@@ -99,8 +101,7 @@ pub fn Pool.put(edit self, page: [u8], keys: Keys, previous: RecordId?) -> Outco
     and @keeps_pages(old self, previous, result.id)
     and @are_needed(none)
 
-  // Unless the pool had the page already, a form is chosen for it, and that's the one that's
-  // stored.
+  // Unless the pool had the page already, the result has the form that's stored.
   claim if result.choice is some(choice) {
     @records.entries.get(result.id) is some(entry)
       and entry.size == choice.size
@@ -111,9 +112,18 @@ pub fn Pool.put(edit self, page: [u8], keys: Keys, previous: RecordId?) -> Outco
     (old self).page(result.id) == page
   }
 
+  // That's the form that was chosen for it, unless a large patch has given way to a smaller one.
   claim Pool.choose_form.calls.size == Int(result.choice is not none)
   claim every Pool.choose_form(page: tried) returned choice {
-    tried == page and result.choice == choice
+    tried == page
+      and result.choice is some(stored)
+      and (stored == choice or (choice.encoding is :patched(_) and stored.size < choice.size))
+  }
+
+  // Whatever is regrouped, the pool grows by no more than a record in the chosen form.
+  claim every Pool.choose_form returned choice {
+    @records.room() - (old self).records.room()
+      <= table.record_bytes + records.room_of(choice.size, choice.basis(keys.samples))
   }
 
   for sample in keys.samples {
@@ -151,14 +161,21 @@ pub fn Pool.put(edit self, page: [u8], keys: Keys, previous: RecordId?) -> Outco
 }
 
 fn Pool.reference_of(self, id: RecordId) -> RecordId {
+  claim @records.entries.get(id)?.basis == :patched(result) and is_whole(@records.entries, result)
+
   @records.reference(id) else panic("a stray is a patch")
 }
 
 // Tries to give a new stray a smaller patch, on a reference that its near twins have been regrouped
 // on, or else by regrouping with them.
 fn Pool.find_nearer_reference(edit self, id: RecordId, page: [u8]) {
+  proved require @has_patch(id, page) and @are_needed(none)
+  claim @is_no_worse(old self, id)
+
   // The reference that it moves to may itself be distant, and have had a family leave it.
   while @records.size_of(id) > largest_small_patch {
+    invariant @is_no_worse(old self, id)
+
     reference = @reference_of(id)
     @strays.prefetch_record(id)
     contrasts = @contrasts(page, reference)
@@ -170,6 +187,8 @@ fn Pool.find_nearer_reference(edit self, id: RecordId, page: [u8]) {
 }
 
 fn Pool.contrasts(self, page: [u8], reference: RecordId) -> Samples {
+  proved require @records.entries.has(reference)
+
   var canvas = empty_canvas()
   @records.read(reference, edit canvas)
   contrasts = @hasher.contrasts(page, page_on(canvas))
@@ -179,17 +198,24 @@ fn Pool.contrasts(self, page: [u8], reference: RecordId) -> Samples {
 
 // Patches a stray on the nearest reference that has one of its contrasts, if that makes it smaller.
 fn Pool.join_a_family(edit self, id: RecordId, page: [u8], contrasts: Samples) -> Bool {
+  proved require @has_patch(id, page) and @are_needed(none)
+  claim @is_no_worse(old self, id)
+
   size = @records.size_of(id)
   references = contrasts.map(contrast => @strays.reference_with(contrast))
   for number, found in references {
-    reference = found else continue
-    if references[..number].has(found) or not @records.is_whole(reference) { continue }
+    invariant @is_no_worse(old self, id)
+
+    (reference, left) = (found else continue, @reference_of(id))
+    if reference == left or references[..number].has(found) { continue }
+    if not @records.is_whole(reference) { continue }
     var canvas = empty_canvas(), bytes = empty_buffer()
     @records.read(reference, edit canvas)
     smaller =
       patch.encode(page_on(canvas), page, edit bytes, @records.size_of(id) - 1) else continue
-    left = @reference_of(id)
+    spec before = @records.entries
     @records.reform(id, bytes[..smaller], :patched(reference))
+    proof others_still_needed(before, @records.entries, left)
     @settle(left)
   }
 
@@ -198,6 +224,9 @@ fn Pool.join_a_family(edit self, id: RecordId, page: [u8], contrasts: Samples) -
 
 // Makes one of a new stray's near twins a reference for the rest, if that takes no more room.
 fn Pool.regroup(edit self, id: RecordId, page: [u8], contrasts: Samples) {
+  proved require @has_patch(id, page) and @are_needed(none)
+  claim @is_no_worse(old self, id)
+
   distant = @reference_of(id)
   due = @strays.due_among(contrasts)
   var strays = @strays.gathered(due)
@@ -218,6 +247,8 @@ fn Pool.regroup(edit self, id: RecordId, page: [u8], contrasts: Samples) {
   if found is some(promotion) {
     heir = promotion.moves[0].id
     @promote(promotion, heir)
+    proof others_still_needed(old @records.entries, @records.entries, distant)
+    prove @records.entries.get(id)?.basis == :patched(heir) and heir != distant
     @settle(distant)
   }
 
@@ -228,6 +259,8 @@ fn Pool.regroup(edit self, id: RecordId, page: [u8], contrasts: Samples) {
 // often on several references, since a sample leads to the latest. They're left on any other that's
 // hidden, so that only one reference has to be settled.
 fn Pool.can_leave(self, id: RecordId, distant: RecordId) -> Bool {
+  claim if result { may_leave(@records.entries, id, distant) }
+
   @records.reference(id) is some(reference)
     and (reference == distant or @records.users(reference) > 0)
 }
@@ -235,6 +268,11 @@ fn Pool.can_leave(self, id: RecordId, distant: RecordId) -> Bool {
 // Moves some patches, and lets later pages find them where they've gone. The
 // heir is given the contrasts that led to `predecessor`.
 fn Pool.promote(edit self, promotion: Promotion, predecessor: RecordId) {
+  spec before = old @records.entries
+  proved require promotion.suits(@records.entries)
+  claim promotion.has_made(promotion.moves.size, before, @records.entries)
+  claim @records.room() == (old self).records.room() - promotion.saving(before)
+
   for move in promotion.moves { @strays.prefetch_record(move.id) }
   promotion.apply(edit @records)
   heir = promotion.moves[0].id
@@ -311,6 +349,8 @@ fn Pool.add(
   proved require gives(bytes, basis, page, @records.entries) and @are_needed(none)
   claim @keeps_pages(old self, none, result) and @are_needed(none)
   claim @records.entries.get(result) == Entry { page, basis, size: bytes.size, users: 1, digest }
+  claim @records.room()
+    == (old self).records.room() + table.record_bytes + records.room_of(bytes.size, basis)
 
   id = @records.add(page, bytes, digest, basis)
   @by_digest.add(digest, id)
@@ -371,6 +411,7 @@ fn Pool.settle(edit self, id: RecordId) {
   spec before = old @records.entries
   claim @keeps_pages(old self, none, none) and @are_needed(before[id].basis.reference())
   claim @records.room() <= (old self).records.room()
+  claim if is_whole(before, id) { only_family_changed(before, @records.entries, id) }
   claim if before[id].users > 0 {
     identical(@records.entries, before)
   } else {
@@ -392,6 +433,7 @@ fn Pool.review(edit self, hidden: RecordId) {
   proved require is_whole(@records.entries, hidden) and @users(hidden) == 0 and @are_needed(none)
   claim @records.room() <= (old self).records.room()
   claim @keeps_pages(old self, none, none) and @are_needed(none)
+  claim only_family_changed(old @records.entries, @records.entries, hidden)
 
   @prefetch_for_discard(hidden)
   promotion = Promotion.that_pays(@records, @hasher, hidden) else {
@@ -402,7 +444,8 @@ fn Pool.review(edit self, hidden: RecordId) {
   proof are_well_formed(@records)
   @promote(promotion, hidden)
   spec moved = @records.entries
-  proof promoted(old @records.entries, moved, hidden)
+  proof others_still_needed(old @records.entries, moved, hidden)
+  proof promotion.leaves_none(old @records.entries, moved, hidden)
 
   // The heir's family has just been reviewed, and mustn't all move again as soon as the heir goes.
   for move in promotion.moves {
@@ -411,11 +454,6 @@ fn Pool.review(edit self, hidden: RecordId) {
 
   @discard(hidden)
   proof one_fewer(moved, hidden)
-
-  // Any other hidden reference still has the dependent that it had.
-  prove every id, entry in @records.entries {
-    entry.users > 0 or (has_dependent(old @records.entries, id) and has_dependent(moved, id))
-  }
 }
 
 // Starts to load what `discard` will touch.

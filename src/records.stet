@@ -139,7 +139,7 @@ pub inline fn Records.digest(self, id: RecordId) -> Fingerprint {
 // The record that one is a patch on, if it's a patch.
 pub inline fn Records.reference(self, id: RecordId) -> RecordId? {
   claim if @entries.get(id) is some(entry) { result == entry.basis.reference() }
-  claim if result is some(reference) { is_whole(@entries, reference) }
+  claim if result is some(reference) { @entries.has(id) and is_whole(@entries, reference) }
 
   if @table.get(id).kind is :patched(dependent) { dependent.reference } else { none }
 }
@@ -147,6 +147,7 @@ pub inline fn Records.reference(self, id: RecordId) -> RecordId? {
 pub inline fn Records.is_whole(self, id: RecordId) -> Bool {
   claim result == is_whole(@entries, id)
 
+  proof stored_one(self, id)
   @table.get(id).kind is :whole(_)
 }
 
@@ -380,6 +381,8 @@ pub fn Records.add(
     users: 1,
     digest,
   }))
+
+  claim @room() == (old self).room() + record_bytes + room_of(bytes.size, basis)
 
   proof all_stored(self)
   id = @table.add(digest)

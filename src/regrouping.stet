@@ -4,8 +4,8 @@ import ./fingerprints { Fingerprint, Hasher }
 import ./pages { empty_buffer, empty_canvas, page_on, page_size }
 import ./patch
 import ./promotion { Promotion }
-import ./records { Records, footprint }
-import ./table { RecordId }
+import ./records { Records, footprint, is_patch, is_whole }
+import ./table { RecordId, are_distinct }
 
 // Guesses from their sizes alone whether there are enough strays to pay for a whole page, which
 // would be about as large as their reference is.
@@ -25,6 +25,15 @@ pub fn that_pays(
   is_taken: fn(Fingerprint) -> Bool,
 ) -> Promotion? {
   require page.size == page_size
+  spec entries = records.entries
+  proved require is_whole(entries, reference) and is_patch(entries, newcomer)
+  proved require every id in strays { is_patch(entries, id) }
+  claim if result is some(promotion) {
+    promotion.suits(entries)
+      and promotion.saving(entries) >= 0
+      and promotion.shrinks(entries, newcomer)
+      and every move in promotion.moves { move.id == newcomer or strays.has(move.id) }
+  }
 
   for id in strays { records.prefetch_bytes(id) }
   var distant = empty_canvas(), twin = empty_canvas(), bytes = empty_buffer()
@@ -33,7 +42,9 @@ pub fn that_pays(
   // A near twin is one whose patch would be at most half as large on the new page.
   var near = List<RecordId>(), distances = List<Int>(), saving = records.footprint_of(newcomer)
   for id in strays {
-    if id == newcomer { continue }
+    invariant are_distinct(near) and every each in near { each != newcomer and strays.has(each) }
+
+    if id == newcomer or near.has(id) { continue }
     records.read_beside(id, reference, distant, edit twin)
     distance = patch.encode(page, page_on(twin), edit bytes, records.size_of(id) / 2) else continue
     near.push(id)

@@ -16,6 +16,32 @@ spec fn Pool.leaves_quietly(self, id: RecordId) -> Bool {
   }
 }
 
+// Whether the pages are as they were, in no more room, and one of them is the same patch or a
+// smaller.
+spec fn Pool.is_no_worse(self, before: Pool, id: RecordId) -> Bool {
+  @keeps_pages(before, none, none)
+    and @are_needed(none)
+    and @records.room() <= before.records.room()
+    and before.records.entries.get(id) is some(was)
+    and @records.entries.get(id) is some(now)
+    and now.basis is :patched(_)
+    and (now == was or now.size < was.size)
+}
+
+// Whether a record is a patch that an address has, and the page that it stands for.
+spec fn Pool.has_patch(self, id: RecordId, page: [u8]) -> Bool {
+  is_patch(@records.entries, id) and @users(id) > 0 and @page(id) == page and page.size == page_size
+}
+
+// Whether only a record and its dependents have changed.
+spec fn only_family_changed(before: Entries, entries: Entries, id: RecordId) -> Bool {
+  every other: RecordId {
+    other == id
+      or before.get(other)?.basis == :patched(id)
+      or entries.get(other) == before.get(other)
+  }
+}
+
 proof fn same_references(before: Entries, entries: Entries) {
   require every id, entry in before { entries.get(id)?.basis == entry.basis }
   claim every id: RecordId { not has_dependent(before, id) or has_dependent(entries, id) }
@@ -30,12 +56,18 @@ proof fn one_fewer(before: Entries, gone: RecordId) {
   }
 }
 
-proof fn promoted(before: Entries, entries: Entries, hidden: RecordId) {
-  require every id, entry in before {
-    entry.basis.reference() == hidden or entries.get(id) == entry
+// Whether a patch could leave its reference, and leave no record but `left` unneeded.
+spec fn may_leave(entries: Entries, id: RecordId, left: RecordId) -> Bool {
+  entries.get(id)?.basis is some(:patched(reference))
+    and (reference == left or (entries.get(reference)?.users else 0) > 0)
+}
+
+proof fn others_still_needed(before: Entries, entries: Entries, left: RecordId) {
+  require every id, entry in before { entry.users > 0 or has_dependent(before, id) }
+  require every id: RecordId {
+    entries.get(id) == before.get(id)
+      or (may_leave(before, id, left) and entries.get(id)?.users == before.get(id)?.users)
   }
 
-  claim every id: RecordId {
-    id == hidden or not has_dependent(before, id) or has_dependent(entries, id)
-  }
+  claim every id, entry in entries { id == left or entry.users > 0 or has_dependent(entries, id) }
 }

@@ -48,6 +48,15 @@ pub spec fn Promotion.moves_only(self, order: [RecordId]) -> Bool {
   @moves.size == order.size and every number, id in order { @moves[number].id == id }
 }
 
+// Whether a record would become a smaller patch, on an heir that's some other patch now.
+pub spec fn Promotion.shrinks(self, entries: Entries, id: RecordId) -> Bool {
+  entries.get(id) is some(entry)
+    and @moves.get(1) is some(move)
+    and move.id == id
+    and move.basis == :patched(@moves[0].id)
+    and move.size < entry.size
+}
+
 // Whether the records that it moves are a reference's dependents, and all of them.
 pub spec fn Promotion.moves_all(self, entries: Entries, reference: RecordId) -> Bool {
   (every move in @moves { entries.get(move.id)?.basis == :patched(reference) })
@@ -81,6 +90,12 @@ spec fn Promotion.has_moves(
     and count <= order.size
     and @spare_room == room - room_now(entries, order[..count]) + saved_by(entries, @moves)
     and every number, move in @moves { move.id == order[number] and @is_right(entries, number) }
+}
+
+pub proof fn Promotion.leaves_none(self, before: Entries, entries: Entries, hidden: RecordId) {
+  require @suits(before), @moves_all(before, hidden), is_whole(before, hidden)
+  require @has_made(@moves.size, before, entries)
+  claim not has_dependent(entries, hidden)
 }
 
 proof fn heir_first(all: [RecordId], nearest: Int) {
