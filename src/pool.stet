@@ -174,6 +174,7 @@ fn Pool.find_nearer_reference(edit self, id: RecordId, page: [u8]) {
 
   // The reference that it moves to may itself be distant, and have had a family leave it.
   while @records.size_of(id) > largest_small_patch {
+    // Each move can be the last, so the pool is never left worse off in between.
     invariant @is_no_worse(old self, id)
 
     reference = @reference_of(id)

@@ -108,7 +108,6 @@ pub fn Promotion.within(
     alone.basis(samples_of(hasher, heir_page, is_taken)),
     bytes[..alone.size],
   )
-  prove promotion.has_moves(entries, order, 1, room)
   for number, id in others {
     invariant promotion.has_moves(entries, order, number + 1, room)
       and promotion.moves[0].basis is :whole(_)

@@ -147,7 +147,6 @@ pub inline fn Records.reference(self, id: RecordId) -> RecordId? {
 pub inline fn Records.is_whole(self, id: RecordId) -> Bool {
   claim result == is_whole(@entries, id)
 
-  proof stored_one(self, id)
   @table.get(id).kind is :whole(_)
 }
 
