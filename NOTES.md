@@ -1,7 +1,7 @@
 # Notes
 
 ## Open questions
-- Should a patched page be made whole again when a nearer twin of it arrives? Today it isn't. A page takes its smallest form even if that's a large patch on a distant twin, and a patch can't be a reference, so each of its own near twins takes a large patch too. In three real Python heaps that befell 10% to 51% of the pages, and a twin that was one byte apart took 190 to 380 bytes on average, and not 3. Making such a page whole would cost samples for large patches, and time in writes. Just refusing patches of over 512 bytes took more memory in two of the three heaps.
+None.
 
 ## Rules that must always hold
 1. A page reads back as I last wrote it, whatever happens to its twins, and a page that I removed is gone.
@@ -10,6 +10,7 @@
 4. The memory that the store reports is the memory that it holds, to the byte.
 5. Nothing is kept that no page needs: a hidden reference goes with its last dependent.
 6. A dependent is only promoted when that takes no more room than keeping its reference hidden.
+7. A regrouping never takes more room than leaving the pages as they were and storing the new one in its smallest form.
 
 ## Other rules
 - A page is 4096 bytes, and huge pages are left to the caller to split.
@@ -22,8 +23,10 @@
 - A rewrite gives up the old page before it looks for twins, so a page is only patched on its own past if something else still needs that.
 - Writing a page over itself changes nothing, and is reported as shared.
 - A hidden reference can be shared again, and can take new dependents.
-- Once a reference with n dependents has been kept hidden or promoted, it's next reviewed at a removal or a rewrite after n / 2 of them have come or gone. If it loses its last address before that, it stays hidden.
+- In a regrouping it's always an earlier page that's made whole, the one nearest to the new page, so the new page only gets smaller (rule 3). A write that's shared regroups nothing.
+- A regrouped page is given the form that's smallest beside its new reference. It only moves if its patch on the new page would be at most half of the one that it has.
+- Once a reference with n dependents has been kept hidden or promoted, it's next reviewed at a removal, a rewrite or a regrouping after n / 2 of them have come or gone. If it loses its last address before that, it stays hidden.
 - A reference with several dependents stays hidden unless their patches suggest that a promotion pays. If it's compressed, they have to promise 64 bytes for each patch that would move. A lone dependent is always tried.
 - A page's compressed size can depend on its past. A rewritten page, or a promoted one, may keep the earlier page's repeats, but is compressed afresh once more than 160 bytes have changed in all.
 - The table of records, at 32 bytes each, and the table of segments keep their largest size for reuse until the store is empty. The segments and the other tables shrink as pages go.
-- The seed never changes what a page reads back as.
+- The seed never changes what a page reads back as, but it can change which twins are regrouped.

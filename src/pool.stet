@@ -266,8 +266,8 @@ fn Pool.can_leave(self, id: RecordId, distant: RecordId) -> Bool {
     and (reference == distant or @records.users(reference) > 0)
 }
 
-// Moves some patches, and lets later pages find them where they've gone. The
-// heir is given the contrasts that led to `predecessor`.
+// Moves some patches, and lets later pages find them where they've gone. The heir is given the
+// contrasts that led to `predecessor`.
 fn Pool.promote(edit self, promotion: Promotion, predecessor: RecordId) {
   spec before = old @records.entries
   proved require promotion.suits(@records.entries)

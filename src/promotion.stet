@@ -1,6 +1,6 @@
-// Works out what would happen if some patches left their references for one of themselves,
-// the heir. The heir would be stored whole, and each of the others would take its smallest form
-// beside that. If all of a hidden reference's dependents leave, it can go.
+// Works out what would happen if some patches left their references for one of themselves, the
+// heir. The heir would be stored whole, and each of the others would take its smallest form beside
+// that. If all of a hidden reference's dependents leave, it can go.
 part proofs/promotion
 
 import ./fingerprints { Fingerprint, Hasher, Samples }
