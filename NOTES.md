@@ -11,11 +11,16 @@ None.
 5. Nothing is kept that no page needs: a hidden reference goes with its last dependent.
 6. A dependent is only promoted when that takes no more room than keeping its reference hidden.
 7. A regrouping never takes more room than leaving the pages as they were and storing the new one in its smallest form.
+8. A clone reads back as its source did at that moment, whatever later happens to the source.
+9. Removing or cloning never changes a page outside the frames that it was asked to remove or replace, and never adds room.
+10. The machines' shares add up to `stored`, to the byte.
+11. The lists have exactly the machines and frames that have pages.
 
 ## Other rules
 - A page is 4096 bytes, and huge pages are left to the caller to split.
 - Exact memory is the bytes that the store has asked the heap for and still holds, with its tables and its unused room. It leaves out what the system's allocator adds to each block, and the Store value itself, which is about 3.5 KB.
-- Room is the pages' cells and their records. It leaves out holes and the tables' spare capacity.
+- Room is the pages' cells and their records. It leaves out holes, the tables' spare capacity and the tables of addresses, so a clone adds to `tables` but not to room.
+- A list or a report belongs to the caller, and isn't counted as the store's memory. Nor is what a call borrows from the heap and gives back before it returns.
 - There's no limit on the time of one write or removal, so long as README.md gives the worst that's known.
 - Tests are enough to show that writes and removals end and don't panic.
 - In a tie, a page is kept plain rather than compressed or patched, and compressed rather than patched.
@@ -30,3 +35,6 @@ None.
 - A page's compressed size can depend on its past. A rewritten page, or a promoted one, may keep the earlier page's repeats, but is compressed afresh once more than 160 bytes have changed in all.
 - The table of records, at 32 bytes each, and the table of segments keep their largest size for reuse until the store is empty. The segments and the other tables shrink as pages go.
 - The seed never changes what a page reads back as, but it can change which twins are regrouped.
+- Removing a range or a machine is the same as removing its pages one at a time, in rising order. So a page may be promoted just before it goes too.
+- A clone removes all of the target's pages in that way, and then shares the source's. It's only refused as full if the pages that would be left are too many, so the target's old pages don't count.
+- A source with no pages is refused even if it's also the target.
