@@ -87,6 +87,15 @@ pub fn Index.count(self, key: K) -> Int {
   count
 }
 
+// The key of each entry, in no useful order. It visits up to eight slots for each.
+pub fn Index.keys(self) -> List<K> {
+  claim every key: K {
+    result.has(key) == any value: V { @has(key, value) }
+  }
+
+  @slots.filter_map(slot => if slot.key == @blank.key { none } else { slot.key })
+}
+
 // Adds a value, beside any others that the key already has.
 pub fn Index.add(edit self, key: K, value: V) {
   require key != @blank.key

@@ -27,6 +27,8 @@ test "it agrees with a list of pairs, however keys collide" (seed: u32) {
     expect model.all(((key, value)) => index.find(key, found => found == value) == value)
     counted = Crowded { number: u32(rng.below(20)) }
     expect index.count(counted) == model.count(((key, _)) => key == counted)
+    expect index.keys().map(key => key.number).sorted()
+      == model.map(((key, _)) => key.number).sorted()
   }
 }
 
