@@ -10,9 +10,7 @@ const slot_bytes = 16
 type WordKey { number: u64 }
 
 WordKey is IndexKey {
-  fn hash(self, seed: u64) -> u64 {
-    hashing.mix(@number ^ seed, 0x9e37_79b9_7f4a_7c15) *% 0xbf58_476d_1ce4_e5b9
-  }
+  fn hash(self, seed: u64) -> u64 { hashing.of_number(@number, seed) }
 }
 
 // No frame's number is large enough to be in this word.
