@@ -183,6 +183,14 @@ pub fn Store.remove(edit self, address: Address) -> Bool {
   true
 }
 
+// The machines that have a page, in rising order.
+pub fn Store.machines(self) -> List<u32> { @by_address.rosters.machines() }
+
+// A machine's frames that have a page, in rising order.
+pub fn Store.frames(self, machine: u32) -> List<u64> {
+  @by_address.rosters.frames(machine, 0, u64.max_value())
+}
+
 // Reports all of the heap memory that the store holds. It takes the same time at any size.
 pub fn Store.memory(self) -> Memory {
   // Its running totals are right: it's the sum of the segments' sizes and the tables' capacities.

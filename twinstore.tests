@@ -685,3 +685,17 @@ test "several threads can read at once" {
 
   for number in 0..8 { expect pages.chunk(number, page_size) == sibling(number + 1) }
 }
+
+const top = u64.max_value()
+
+test "machines and frames are listed in rising order, for as long as they have pages" (seed: u64) {
+  var store = Store.new(seed)
+  store.write(Address { machine: 7, frame: top }, page_a())
+  for address in [at(7, 0), at(7, 6), at(7, 5), at(4294967295, 3), at(0, 9)] {
+    store.write(address, page_a())
+  }
+
+  expect store.machines() == [0, 7, 4294967295]
+  expect store.frames(7) == [0, 5, 6, top] and store.frames(8) == []
+  expect store.remove(at(0, 9)) and store.machines() == [7, 4294967295]
+}

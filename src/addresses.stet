@@ -2,6 +2,7 @@
 import ./hashing
 import ./index { Index, IndexKey }
 import ./records { Handle }
+import ./rosters { Rosters }
 import ./table { RecordId }
 
 // A page's place: which virtual machine it belongs to, and its page frame number there.
@@ -39,9 +40,11 @@ spec fn id_in(group: Group, address: Address) -> RecordId? {
   if group[address.place()].is_blank() { none } else { group[address.place()].id }
 }
 
-// `ids` has the record of each address, for proofs.
+// `rosters` has the same addresses by machine, and a read never looks there. `ids` has the record
+// of each address, for proofs.
 pub type Addresses {
-  groups: Index<GroupKey, Group>,
+  pub readonly groups: Index<GroupKey, Group>,
+  pub readonly rosters: Rosters,
   pub readonly size: Size,
   pub readonly ids: ProofOnly<SpecMap<Address, RecordId>>,
 }
@@ -79,12 +82,15 @@ pub fn Addresses.new(seed: u64) -> Addresses {
 
   Addresses {
     groups: Index.new(seed, blank_key, empty_group),
+    rosters: Rosters.new(seed),
     size: 0,
     ids: proof_only(SpecMap<Address, RecordId>()),
   }
 }
 
-pub fn Addresses.table_bytes(self) -> Int { @groups.capacity() * slot_bytes }
+pub fn Addresses.group_bytes(self) -> Int { @groups.capacity() * slot_bytes }
+
+pub fn Addresses.table_bytes(self) -> Int { @group_bytes() + @rosters.table_bytes() }
 
 pub inline fn Addresses.prefetch(self, address: Address) { @groups.prefetch(address.key()) }
 
@@ -105,7 +111,11 @@ pub fn Addresses.put(edit self, address: Address, handle: Handle) {
   }
 
   var group = @groups.get(address.key()) else empty_group
-  if replace(edit group[address.place()], handle).is_blank() { @size += 1 }
+  if replace(edit group[address.place()], handle).is_blank() {
+    @rosters.add(address.machine, address.frame)
+    @size += 1
+  }
+
   @groups.put(address.key(), group)
   @ids = proof_only(@ids.with_entry(address, handle.id))
 }
@@ -129,6 +139,7 @@ pub fn Addresses.remove(edit self, address: Address) -> Handle? {
     @groups.put(address.key(), group)
   }
 
+  @rosters.remove(address.machine, address.frame)
   @size -= 1
   @ids = proof_only(@ids.without(address))
   handle

@@ -7,7 +7,7 @@ import ./index { Index, IndexKey }
 // The bytes of a slot of `positions`, and of a Roster in a list. The tests compare these with the
 // heap.
 const slot_bytes = 16
-const roster_bytes = 64
+pub const roster_bytes = 64
 
 // The machine is widened so that neither a slot nor a Roster has padding, which builds lay out
 // differently.
@@ -19,7 +19,9 @@ MachineKey is IndexKey {
 
 const blank_key = MachineKey { machine: u64.max_value() }
 
-type Roster { key: MachineKey, frames: FrameSet }
+pub type Roster { key: MachineKey, frames: FrameSet }
+
+pub fn Roster.blank() -> Roster { Roster { key: blank_key, frames: FrameSet.new(0) } }
 
 // A machine only has a roster while it has a frame.
 pub type Rosters {
@@ -32,7 +34,7 @@ pub type Rosters {
 pub fn Rosters.new(seed: u64) -> Rosters {
   Rosters {
     seed,
-    list: ExactList.new(Roster { key: blank_key, frames: FrameSet.new(seed) }),
+    list: ExactList.new(Roster.blank()),
     positions: Index.new(seed, blank_key, 0),
     set_bytes: 0,
   }

@@ -8,8 +8,10 @@ import io
 import random
 import ../src/addresses { Address, Addresses }
 import ../src/fingerprints { Fingerprint, no_sample, sample_count }
+import ../src/frame_set { FrameSet }
 import ../src/index { Index }
 import ../src/records { Records }
+import ../src/rosters { Roster, roster_bytes }
 import ../src/strays { Strays }
 import ../src/table { RecordId, Table, record_bytes }
 
@@ -64,11 +66,20 @@ fn main() {
   var stored = Records.new()
   id = stored.add(proof_only(zeros), zeros, no_sample, :whole([no_sample; sample_count]))
   var by_address = Addresses.new(1)
-  while by_address.table_bytes() < table_bytes {
+  while by_address.group_bytes() < table_bytes {
     by_address.put(Address { machine: u32(by_address.size), frame: 0 }, stored.handle(id))
   }
 
-  _addresses = check("addresses", by_address, by_address.table_bytes())
+  _addresses = check("addresses", by_address.groups, by_address.group_bytes())
+
+  var frames = FrameSet.new(1), frame: u64 = 0
+  while frames.table_bytes() < table_bytes {
+    frames.add(frame)
+    frame += 64
+  }
+
+  _frames = check("frames", frames, frames.table_bytes())
+  _rosters = check("rosters", List.filled(table_bytes / roster_bytes, Roster.blank()), table_bytes)
 
   var by_digest = Index<Fingerprint, RecordId>.new(1, no_sample, 0), rng = random.new(1)
   while by_digest.capacity() * fingerprints.slot_bytes < table_bytes {
