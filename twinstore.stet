@@ -191,6 +191,18 @@ pub fn Store.frames(self, machine: u32) -> List<u64> {
   @by_address.rosters.frames(machine, 0, u64.max_value())
 }
 
+// Removes a machine's pages from frame `first` to `last`, both included, and returns how many went.
+pub fn Store.remove_frames(edit self, machine: u32, first: u64, last: u64) -> ignorable Size {
+  frames = @by_address.rosters.frames(machine, first, last)
+  for frame in frames { _ = @remove(Address { machine, frame }) }
+  frames.size
+}
+
+// Removes all of a machine's pages, and returns how many went.
+pub fn Store.remove_machine(edit self, machine: u32) -> ignorable Size {
+  @remove_frames(machine, 0, u64.max_value())
+}
+
 // Reports all of the heap memory that the store holds. It takes the same time at any size.
 pub fn Store.memory(self) -> Memory {
   // Its running totals are right: it's the sum of the segments' sizes and the tables' capacities.

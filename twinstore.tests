@@ -699,3 +699,78 @@ test "machines and frames are listed in rising order, for as long as they have p
   expect store.frames(7) == [0, 5, 6, top] and store.frames(8) == []
   expect store.remove(at(0, 9)) and store.machines() == [7, 4294967295]
 }
+
+test "a range of frames or a whole machine is removed, and leaves nothing behind" (seed: u64) {
+  var store = Store.new(seed)
+  for frame in 0..20 { store.write(at(1, frame), page_a()) }
+  store.write(Address { machine: 1, frame: top }, page_a())
+  store.write(at(2, 5), page_a())
+
+  expect store.remove_frames(1, 4, 13) == 10 and store.remove_frames(1, 4, 13) == 0
+  expect store.remove_frames(1, 3, 2) == 0 and store.remove_frames(1, 19, top) == 2
+  expect store.frames(1) == [0, 1, 2, 3, 14, 15, 16, 17, 18]
+  expect store.remove_machine(1) == 9 and store.page(at(2, 5)) == page_a()
+  expect store.remove_machine(1) == 0 and store.remove_machine(2) == 1
+  expect store.machines() == []
+  expect store.memory() == Store.new(seed).memory() and store.counts() == Counts {}
+}
+
+// The pages that a store should have.
+type Model = Map<Address, List<u8>>
+
+// Returns the addresses that went, in rising order.
+fn remove_from(edit model: Model, machine: u32, first: u64, last: u64) -> List<Address> {
+  gone = model.keys().filter(key => key.machine == machine and first <= key.frame <= last)
+  for address in gone { model.swap_remove(address) }
+  gone.sorted_by(address => address.frame)
+}
+
+fn Store.expect_same(self, model: Model) {
+  _ = @audit()
+  expect @size() == model.size and model.all((key, page) => @page(key) == page)
+  expect @memory().total() == heap.bytes_held(self)
+  expect @machines() == Set.of(model.keys().map(key => key.machine)).keys().sorted()
+  for machine in some_machines {
+    addresses = model.keys().filter(key => key.machine == machine)
+    expect @frames(machine) == addresses.map(key => key.frame).sorted()
+  }
+}
+
+const some_machines: List<u32> = [0, 1, 2, 70, 0xffff_ffff]
+const some_frames: List<u64> = [0, 1, 5, 6, 63, 64, 200, 1 << 40, top - 64, top - 1, top]
+
+fn any_address(edit rng: random.Rng) -> Address {
+  Address {
+    machine: some_machines[rng.below(some_machines.size)],
+    frame: some_frames[rng.below(some_frames.size)],
+  }
+}
+
+// Most pages descend from one that's in the model, so references are needed across machines.
+fn next_page(model: Model, edit rng: random.Rng) -> List<u8> {
+  parent = rng.choice(model.keys())
+  page = if parent is some(key) and rng.chance(0.9) { copy model[key] } else { original(edit rng) }
+  if rng.chance(0.75) { mutated(page, edit rng) } else { page }
+}
+
+test "removing a range leaves the store as removing its pages in turn does" (seed: u32) {
+  set_time_limit(120s)
+  var rng = random.new(seed), store = Store.new(seed), model: Model = Map()
+  for _ in 0..6 {
+    for _ in 0..15 {
+      (address, page) = (any_address(edit rng), next_page(model, edit rng))
+      store.write(address, page)
+      model[address] = page
+    }
+
+    (Address { machine, frame: first }, last) = (any_address(edit rng), any_address(edit rng).frame)
+    gone = remove_from(edit model, machine, first, last)
+    var in_turn = copy store
+    for address in gone { expect in_turn.remove(address) }
+
+    room = store.audit()
+    expect store.remove_frames(machine, first, last) == gone.size and store.audit() <= room
+    expect store.memory() == in_turn.memory() and store.counts() == in_turn.counts()
+    store.expect_same(model)
+  }
+}
