@@ -57,6 +57,18 @@ pub WriteError is Shown {
   }
 }
 
+// Why a clone was refused. A refused clone changes nothing.
+pub type CloneError = empty_source | full
+
+pub CloneError is Shown {
+  fn text(self) -> Text {
+    match self {
+      :empty_source => "the machine to be cloned has no pages"
+      :full => "the clone would leave the store with more than {max_pages} pages"
+    }
+  }
+}
+
 pub type Store { by_address: Addresses, pool: Pool }
   // A record's users are the addresses that have it.
   claim every id: RecordId { @pool.users(id) == @by_address.users_of(id) }
@@ -201,6 +213,30 @@ pub fn Store.remove_frames(edit self, machine: u32, first: u64, last: u64) -> ig
 // Removes all of a machine's pages, and returns how many went.
 pub fn Store.remove_machine(edit self, machine: u32) -> ignorable Size {
   @remove_frames(machine, 0, u64.max_value())
+}
+
+// Gives `target` exactly the pages that `source` has, in place of all of its own, and returns how
+// many those are. They're shared, and the two machines part ways as either is written to.
+pub fn Store.clone_machine(edit self, source: u32, target: u32) -> ignorable Size fails CloneError {
+  frames = @frames(source)
+  if frames.is_empty() { fail :empty_source }
+  if source == target { return frames.size }
+  if @size() - @frames(target).size + frames.size > max_pages { fail :full }
+
+  // The old pages go first, so the store is never over its limit on the way.
+  @remove_machine(target)
+  for frame in frames {
+    @share(Address { machine: source, frame }, Address { machine: target, frame })
+  }
+
+  frames.size
+}
+
+// Gives an address that has no page the record that another has.
+fn Store.share(edit self, from: Address, to: Address) {
+  handle = @by_address.get(from) else panic("a frame that's listed has a page")
+  @pool.add_user(handle.id)
+  @by_address.put(to, @pool.records.handle(handle.id))
 }
 
 // Reports all of the heap memory that the store holds. It takes the same time at any size.

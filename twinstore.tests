@@ -774,3 +774,109 @@ test "removing a range leaves the store as removing its pages in turn does" (see
     store.expect_same(model)
   }
 }
+
+fn page_r() -> List<u8> { noise(2) }
+
+fn page_s() -> List<u8> { noise(3) }
+
+fn three_pages() -> List<List<u8>> { [page_a(), twin(page_a(), 0), page_r()] }
+
+fn store_with_three_pages(seed: u64) -> Store {
+  var store = Store.new(seed)
+  for frame, page in three_pages() { store.write(at(1, frame), page) }
+  store
+}
+
+fn Store.has_three_pages(self, machine: u32) -> Bool {
+  @frames(machine) == [0, 1, 2]
+    and List.filled_by(3, frame => @page(at(machine, frame)) else []) == three_pages()
+}
+
+test "a clone shares its source's pages, and outlives them" (seed: u64) {
+  var store = store_with_three_pages(seed)
+  expect store.memory().stored == 8195 and store.clone_machine(1, 2) == 3
+  expect store.memory().stored == 8195 and store.size() == 6
+  expect store.counts() == Counts { shared: 3, patched: 1, plain: 2 }
+
+  store.write(at(1, 0), page_s())
+  store.remove_machine(1)
+  expect store.has_three_pages(2) and store.memory().stored == 8195
+}
+
+test "cloning back restores a snapshot, and a source with no pages is refused" (seed: u64) {
+  var store = store_with_three_pages(seed)
+  store.clone_machine(1, 9)
+  store.write(at(1, 0), page_s())
+  store.write(at(1, 7), twin(page_s(), 0))
+  expect store.remove(at(1, 2)) and store.memory().stored == 12_294
+
+  expect store.clone_machine(9, 1) == 3 and store.has_three_pages(1)
+  expect store.memory().stored == 8195 and store.counts().hidden == 0
+
+  before = (store.memory(), store.counts())
+  expect store.clone_machine(1, 1) == 3
+  expect store.clone_machine(5, 1) fails :empty_source
+  expect store.clone_machine(5, 5) fails :empty_source
+  expect (store.memory(), store.counts()) == before and store.machines() == [1, 9]
+  expect store.has_three_pages(1) and store.has_three_pages(9)
+}
+
+test "a clone is refused as full only if it would leave too many pages" {
+  var store = store_with_three_pages(1)
+  store.write(at(2, 7), page_s())
+  addresses.pretend_size(edit store.by_address, max_pages - 1)
+  before = store.memory()
+  expect store.clone_machine(1, 2) fails :full
+  expect store.memory() == before and store.frames(2) == [7] and store.page(at(2, 7)) == page_s()
+
+  store.write(at(2, 8), page_s())
+  expect store.clone_machine(1, 1) == 3 and store.size() == max_pages
+  expect store.clone_machine(1, 2) fails :full
+  expect store.clone_machine(5, 2) fails :empty_source
+
+  expect store.remove(at(2, 8)) and store.remove(at(1, 2))
+  store.write(at(3), page_s())
+  expect store.clone_machine(1, 2) == 2 and store.size() == max_pages
+  expect store.clone_machine(2, 1) == 2 and store.size() == max_pages
+}
+
+// Clones a machine in a store and in its model, and checks what that returns and takes.
+fn Store.clone_both(edit self, edit model: Model, source: u32, target: u32) {
+  pages = model.filter((key, _) => key.machine == source)
+  (room, before) = (@audit(), @memory())
+  if pages.is_empty() {
+    expect @clone_machine(source, target) fails :empty_source
+    expect @memory() == before
+    return
+  }
+
+  replaced = remove_from(edit model, target, 0, top)
+  for key, page in pages { model[Address { ..key, machine: target }] = page }
+  expect @clone_machine(source, target) == pages.size and @audit() <= room
+  if replaced.is_empty() { expect @memory().stored == before.stored }
+}
+
+test "machines that are written, cloned and removed agree with a Map of plain pages" (seed: u32) {
+  set_time_limit(120s)
+  var rng = random.new(seed), store = Store.new(seed), model: Model = Map()
+  for _ in 0..80 {
+    (address, other) = (any_address(edit rng), any_address(edit rng))
+    match rng.below(20) {
+      0..=2 => store.clone_both(edit model, address.machine, other.machine)
+      3 => expect store.remove_machine(address.machine)
+        == remove_from(edit model, address.machine, 0, top).size
+      4..=6 => expect store.remove_frames(address.machine, address.frame, other.frame)
+        == remove_from(edit model, address.machine, address.frame, other.frame).size
+      else => {
+        page = next_page(model, edit rng)
+        store.write(address, page)
+        model[address] = page
+      }
+    }
+
+    store.expect_same(model)
+  }
+
+  for machine in store.machines() { store.remove_machine(machine) }
+  expect store.memory() == Store.new(0).memory()
+}

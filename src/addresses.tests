@@ -31,3 +31,6 @@ test "it agrees with a Map, within groups and across them, and counts its memory
   for address, id in model { expect addresses.remove(address)?.id == id }
   expect addresses.table_bytes() == 0
 }
+
+// Lets a test reach the store's limit, which would otherwise take 8 TiB of pages.
+pub fn pretend_size(edit addresses: Addresses, size: Size) { addresses.size = size }

@@ -333,7 +333,8 @@ fn Pool.choose_form(
   forms.smallest(page, twins[..count], edit out, compressed)
 }
 
-fn Pool.add_user(edit self, id: RecordId) {
+// Called when another address starts to use a record.
+pub fn Pool.add_user(edit self, id: RecordId) {
   proved require @records.entries.has(id) and @are_needed(none)
   claim @keeps_pages(old self, none, id) and @page(id) == (old self).page(id) and @are_needed(none)
 
