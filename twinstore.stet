@@ -6,6 +6,7 @@
 pub module
 
 import ./src/addresses { Addresses }
+import ./src/charges
 import ./src/forms
 import ./src/lz
 import ./src/pages { empty_canvas, page_on }
@@ -44,6 +45,10 @@ pub data Memory {
 }
 
 pub fn Memory.total(self) -> Int { @stored + @unused + @tables }
+
+// A machine's row in the report: its `machine`, its number of `pages`, the stored bytes that are
+// its `own`, and its `share` of all that are stored.
+pub type Charge = charges.Charge
 
 // Why a write was refused. A refused write changes nothing.
 pub type WriteError = wrong_size(Int) | full
@@ -234,7 +239,7 @@ pub fn Store.clone_machine(edit self, source: u32, target: u32) -> ignorable Siz
 
 // Gives an address that has no page the record that another has.
 fn Store.share(edit self, from: Address, to: Address) {
-  handle = @by_address.get(from) else panic("a frame that's listed has a page")
+  handle = @by_address.get(from) else panic("a listed frame has a page")
   @pool.add_user(handle.id)
   @by_address.put(to, @pool.records.handle(handle.id))
 }
@@ -275,6 +280,10 @@ pub fn Store.counts(self) -> Counts {
 
   counts
 }
+
+// Charges the stored bytes to the machines that need them, in a row for each machine that has a
+// page, in rising order. It visits every page.
+pub fn Store.charges(self) -> List<Charge> { charges.report(@by_address, @pool.records) }
 
 table form_of(encoding: forms.Encoding) -> Form {
   :plain      => :plain

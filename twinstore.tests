@@ -711,7 +711,7 @@ test "a range of frames or a whole machine is removed, and leaves nothing behind
   expect store.frames(1) == [0, 1, 2, 3, 14, 15, 16, 17, 18]
   expect store.remove_machine(1) == 9 and store.page(at(2, 5)) == page_a()
   expect store.remove_machine(1) == 0 and store.remove_machine(2) == 1
-  expect store.machines() == []
+  expect store.machines() == [] and store.charges() == []
   expect store.memory() == Store.new(seed).memory() and store.counts() == Counts {}
 }
 
@@ -734,6 +734,9 @@ fn Store.expect_same(self, model: Model) {
     addresses = model.keys().filter(key => key.machine == machine)
     expect @frames(machine) == addresses.map(key => key.frame).sorted()
   }
+
+  expect @charges() == @slow_charges(model.keys())
+  expect @charges().sum(row => row.share) == @memory().stored
 }
 
 const some_machines: List<u32> = [0, 1, 2, 70, 0xffff_ffff]
@@ -879,4 +882,85 @@ test "machines that are written, cloned and removed agree with a Map of plain pa
 
   for machine in store.machines() { store.remove_machine(machine) }
   expect store.memory() == Store.new(0).memory()
+}
+
+fn Store.rows(self) -> List<(u32, Int, Int, Int)> {
+  @charges().map(row => (row.machine, row.pages, row.own, row.share))
+}
+
+test "a page is split among the machines that need it, and the lowest get the rest" (seed: u64) {
+  var store = Store.new(seed)
+  store.write(at(1, 0), page_a())
+  store.write(at(1, 1), page_a())
+  store.write(at(2, 0), twin(page_a(), 0))
+  store.write(at(3, 0), twin(page_a(), 1))
+  store.write(at(3, 1), page_r())
+  expect store.memory().stored == 8198
+  expect store.rows() == [(1, 2, 0, 1366), (2, 1, 3, 1368), (3, 2, 4099, 5464)]
+
+  store.clone_machine(3, 0)
+  expect store.rows() == [(0, 2, 0, 3074), (1, 2, 0, 1024), (2, 1, 3, 1027), (3, 2, 0, 3073)]
+}
+
+fn blot(page: [u8], number: Int) -> List<u8> {
+  changed(page, List.filled_by(100, offset => 100 * number + offset))
+}
+
+test "a hidden reference is charged to the machines that have patches on it" (seed: u64) {
+  var store = Store.new(seed)
+  store.write(at(1, 0), page_a())
+  for number in 0..=8 { store.write(at(2, number), blot(page_a(), number)) }
+  store.write(at(3, 0), blot(page_a(), 9))
+  store.remove_machine(1)
+  expect store.counts().hidden == 1 and store.memory().stored == 5136
+  expect store.rows() == [(2, 9, 936, 2984), (3, 1, 104, 2152)]
+
+  store.remove_machine(3)
+  expect store.counts().hidden == 1 and store.rows() == [(2, 9, 5032, 5032)]
+}
+
+test "a page with fewer bytes than machines is charged to the lowest of them" {
+  var store = Store.new(1)
+  for machine in reverse 0..10 { store.write(at(machine), zeros()) }
+  expect store.charges().map(row => row.share) == [1, 1, 1, 1, 1, 1, 0, 0, 0, 0]
+}
+
+// The report, worked out a stored page at a time from all of the store's addresses.
+fn Store.slow_charges(self, all: [Address]) -> List<Charge> {
+  var rows = Map<u32, Charge>()
+  for Address { machine, .. } in all {
+    rows.get_or_insert(machine, Charge { machine, pages: 0, own: 0, share: 0 }).pages += 1
+  }
+
+  @pool.records.each((id, _) => {
+    needing = all.filter(address => {
+      @by_address.get(address)?.id is some(had)
+        and (had == id or @pool.records.reference(had) == id)
+    })
+
+    machines = Set.of(needing.map(address => address.machine)).keys().sorted()
+    size = @pool.records.size_of(id)
+    if machines is [alone] { rows[alone].own += size }
+    even = size / machines.size
+    for machine in machines { rows[machine].share += even }
+    for machine in machines[..size - even * machines.size] { rows[machine].share += 1 }
+  })
+
+  rows.values().sorted_by(row => row.machine)
+}
+
+test "the lists and the report can be made beside reads on other threads" {
+  var store = store_with_family(8), are_right = List.filled(12, false)
+  store.clone_machine(3, 20)
+  store.remove_machine(0)
+  (machines, rows) = (store.machines(), store.charges())
+  are_right.parallel_chunks(1, (number, edit out) => {
+    out[0] = match number % 3 {
+      0 => store.page(at(20)) == sibling(3)
+      1 => store.machines() == machines and store.frames(20) == [0]
+      else => store.charges() == rows
+    }
+  })
+
+  expect are_right.all(is_right => is_right)
 }

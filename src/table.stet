@@ -95,6 +95,9 @@ pub fn Table.new() -> Table {
 // The memory that it holds.
 pub fn Table.bytes(self) -> Int { @records.capacity() * record_bytes }
 
+// Every record's number is below this.
+pub fn Table.id_limit(self) -> Size { @records.size }
+
 pub inline fn Table.get(self, id: RecordId) -> read Record {
   claim result.row() == @row(id) and id != no_record
 
