@@ -1,5 +1,6 @@
 // Times the load that the store is tuned for, and checks the pages that it reads. Eight machines
-// write all of their pages, read and rewrite them at random, and then leave, the oldest first.
+// write all of their pages, read and rewrite them at random, and then leave, the oldest first. Then
+// their pages are written again, to time the calls on whole machines.
 //
 // The first argument is each machine's size in MiB, which is 256 for the full load. A second can
 // name a file of real pages, which are used in place of made-up ones for as long as they last.
@@ -18,6 +19,7 @@ const batch_size = 50
 
 data WrongPage { address: Address }
 data Leak { memory: twinstore.Memory }
+data WrongAnswer { step: Text }
 data BadArguments {}
 
 BadArguments is Shown {
@@ -167,6 +169,36 @@ fn report(step: Str, spent: Duration, store: Store) {
   Console.print("  {store.counts()}\n  {store.memory()}")
 }
 
+// Times a step, which says whether it got the right answer.
+fn time_step(step: Str, run: fn() -> Bool fails twinstore.CloneError) {
+  start = Clock.monotonic()
+  if not run() { fail WrongAnswer { step } }
+  Console.print("{step}: {(Clock.monotonic() - start).micros()} us")
+}
+
+fn call_on_machines(edit store: Store, host: Host) {
+  (frames, snapshot) = (host.frames, u32(machine_count))
+  time_step("list the machines", () => store.machines().size == machine_count)
+  time_step("list a machine's frames", () => store.frames(0).size == frames)
+  time_step("charge the machines", () => {
+    store.charges().sum(row => row.share) == store.memory().stored
+  })
+
+  time_step("clone onto a new machine", () => store.clone_machine(0, snapshot) == frames)
+  time_step("clone over another machine", () => store.clone_machine(1, 0) == frames)
+  time_step("restore a snapshot", () => store.clone_machine(snapshot, 0) == frames)
+  time_step("remove a clone", () => store.remove_machine(snapshot) == frames)
+  check_all(store, host, 0)
+
+  time_step("remove 256 frames", () => store.remove_frames(0, 0, 255) == 256)
+  time_step("remove the rest of the oldest machine", () => store.remove_machine(0) == frames - 256)
+  check_all(store, host, 1)
+  time_step("remove the other machines", () => {
+    for machine in store.machines() { store.remove_machine(machine) }
+    store.memory() == Store.new(1).memory()
+  })
+}
+
 // Returns a machine's size in MiB, and the real pages.
 fn arguments() -> (Int, List<u8>) {
   args = Env.args()
@@ -199,4 +231,7 @@ fn main() {
 
   total = writing + calling + removing_half + removing_rest
   Console.print("total: {total.ms()} ms, with a peak of {peak >> 20} MiB")
+
+  _ = write_all(edit store, host)
+  call_on_machines(edit store, host)
 }

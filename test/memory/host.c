@@ -1,5 +1,5 @@
 // Gives a store an allocator that counts, and compares the count with the store's own report after
-// every write and removal.
+// every write, removal and clone.
 #include "pages.h"
 #include <stdio.h>
 #include <stdlib.h>
@@ -83,6 +83,26 @@ static void call_at_random(pages_Pages *pages, int percent_writes, uint64_t *rng
   }
 }
 
+// Clones come and go beside the first machines, and lose more and more of their frames.
+static void clone_at_random(pages_Pages *pages, uint64_t *rng) {
+  enum { clone_count = 40 };
+  for (int step = 0; step < 25 * clone_count; step++) {
+    int source = next_random(rng) % (machine_count + clone_count);
+    int target = machine_count + next_random(rng) % clone_count;
+    if (!pages_Pages_clone_machine(pages, source, target) && source < machine_count) abort();
+    compare(pages);
+
+    uint64_t first = next_random(rng) % frame_count;
+    pages_Pages_remove_frames(pages, target, first, first + next_random(rng) % frame_count);
+    compare(pages);
+  }
+
+  for (int clone = 0; clone < clone_count; clone++) {
+    pages_Pages_remove_frames(pages, machine_count + clone, 0, UINT64_MAX);
+    compare(pages);
+  }
+}
+
 int main(void) {
   static const pages_Allocator allocator = {allocate, allocate_zeros, resize, release};
   pages_use_allocator(&allocator);
@@ -95,6 +115,7 @@ int main(void) {
   uint64_t rng = 1;
   for (int round = 0; round < 2; round++) {
     call_at_random(&pages, 90, &rng);
+    clone_at_random(&pages, &rng);
     call_at_random(&pages, 2, &rng);
   }
 
