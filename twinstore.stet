@@ -5,9 +5,12 @@
 
 pub module
 
+part src/proofs/twinstore
+
 import ./src/addresses { Addresses }
 import ./src/charges
 import ./src/forms
+import ./src/frame_set { are_rising }
 import ./src/lz
 import ./src/pages { empty_canvas, page_on }
 import ./src/patch
@@ -79,6 +82,7 @@ pub type Store { by_address: Addresses, pool: Pool }
   claim every id: RecordId { @pool.users(id) == @by_address.users_of(id) }
   // Nothing is kept that no page needs.
   claim @pool.are_needed(none)
+  claim @by_address.size <= max_pages
 
 // The page that an address has, for claims.
 pub spec fn Store.page_at(self, address: Address) -> List<u8>? { @entry_at(address)?.page }
@@ -99,6 +103,9 @@ pub spec fn Store.placement_at(self, address: Address) -> Placement? {
 
 // The room that the pages' cells and records take, for claims.
 pub spec fn Store.room(self) -> Int { @pool.records.room() }
+
+// The sum of the pages' stored sizes, for claims.
+pub spec fn Store.stored(self) -> Int { @pool.records.stored_bytes }
 
 spec fn Store.entry_at(self, address: Address) -> Entry? {
   @pool.records.entries.get(try @by_address.ids.get(address))
@@ -191,7 +198,7 @@ pub fn Store.remove(edit self, address: Address) -> Bool {
     @page_at(other) == if other == address { none } else { (old self).page_at(other) }
   }
 
-  claim @room() <= (old self).room()
+  claim @size() == (old self).size() - Int(result) and @room() <= (old self).room()
 
   proof addresses.are_users(@by_address, address)
   handle = @by_address.remove(address) else return false
@@ -201,28 +208,92 @@ pub fn Store.remove(edit self, address: Address) -> Bool {
 }
 
 // The machines that have a page, in rising order.
-pub fn Store.machines(self) -> List<u32> { @by_address.rosters.machines() }
+pub fn Store.machines(self) -> List<u32> {
+  claim are_rising(result)
+  claim every machine: u32 {
+    result.has(machine) == any frame: u64 { @page_at(Address { machine, frame }) is not none }
+  }
+
+  proof have_pages(self)
+  @by_address.rosters.machines()
+}
 
 // A machine's frames that have a page, in rising order.
 pub fn Store.frames(self, machine: u32) -> List<u64> {
+  claim are_rising(result)
+  claim every frame: u64 {
+    result.has(frame) == (@page_at(Address { machine, frame }) is not none)
+  }
+
+  proof have_pages(self)
   @by_address.rosters.frames(machine, 0, u64.max_value())
 }
 
 // Removes a machine's pages from frame `first` to `last`, both included, and returns how many went.
 pub fn Store.remove_frames(edit self, machine: u32, first: u64, last: u64) -> ignorable Size {
+  claim every other: Address {
+    spec is_named = other.machine == machine and first <= other.frame <= last
+    @page_at(other) == if is_named { none } else { (old self).page_at(other) }
+  }
+
+  claim result == (old self).size() - @size() and @room() <= (old self).room()
+  claim result == (old self).by_address.rosters.frames(machine, first, last).size
+  claim if result == 0 { identical(self, old self) }
+
+  proof have_pages(self)
   frames = @by_address.rosters.frames(machine, first, last)
-  for frame in frames { _ = @remove(Address { machine, frame }) }
+  for done, frame in frames {
+    invariant @size() == (old self).size() - done and @room() <= (old self).room()
+    invariant done > 0 or identical(self, old self)
+    invariant every other: Address {
+      spec is_gone = other.machine == machine and frames[..done].has(other.frame)
+      @page_at(other) == if is_gone { none } else { (old self).page_at(other) }
+    }
+
+    _ = @remove(Address { machine, frame })
+  }
+
   frames.size
 }
 
 // Removes all of a machine's pages, and returns how many went.
 pub fn Store.remove_machine(edit self, machine: u32) -> ignorable Size {
+  claim every other: Address {
+    @page_at(other) == if other.machine == machine { none } else { (old self).page_at(other) }
+  }
+
+  claim result == (old self).size() - @size() and @room() <= (old self).room()
+  claim result == (old self).frames(machine).size
+  claim if result == 0 { identical(self, old self) }
+
   @remove_frames(machine, 0, u64.max_value())
 }
 
 // Gives `target` exactly the pages that `source` has, in place of all of its own, and returns how
 // many those are. They're shared, and the two machines part ways as either is written to.
 pub fn Store.clone_machine(edit self, source: u32, target: u32) -> ignorable Size fails CloneError {
+  spec count = (old self).frames(source).size
+  spec replaced = (old self).frames(target).size
+  claim if count == 0 {
+    fails :empty_source
+  } else if (old self).size() - replaced + count > max_pages {
+    fails :full
+  } else {
+    succeeds and result == count and @size() == (old self).size() - replaced + count
+  }
+
+  claim if fails or source == target { identical(self, old self) }
+  claim if succeeds {
+    every other: Address {
+      @page_at(other) == (old self).page_at(
+        if other.machine == target { Address { ..other, machine: source } } else { other }
+      )
+    }
+  }
+
+  claim @room() <= (old self).room()
+  claim if replaced == 0 { @stored() == (old self).stored() }
+
   frames = @frames(source)
   if frames.is_empty() { fail :empty_source }
   if source == target { return frames.size }
@@ -230,7 +301,17 @@ pub fn Store.clone_machine(edit self, source: u32, target: u32) -> ignorable Siz
 
   // The old pages go first, so the store is never over its limit on the way.
   @remove_machine(target)
-  for frame in frames {
+  spec cleared = self
+  for done, frame in frames {
+    invariant @size() == cleared.size() + done
+      and @room() == cleared.room()
+      and @stored() == cleared.stored()
+    invariant every other: Address {
+      spec is_cloned = other.machine == target and frames[..done].has(other.frame)
+      @page_at(other)
+        == cleared.page_at(if is_cloned { Address { ..other, machine: source } } else { other })
+    }
+
     @share(Address { machine: source, frame }, Address { machine: target, frame })
   }
 
@@ -239,6 +320,16 @@ pub fn Store.clone_machine(edit self, source: u32, target: u32) -> ignorable Siz
 
 // Gives an address that has no page the record that another has.
 fn Store.share(edit self, from: Address, to: Address) {
+  proved require @page_at(to) is none and @size() < max_pages
+  claim every other: Address {
+    @page_at(other) == (old self).page_at(if other == to { from } else { other })
+  }
+
+  claim @size() == (old self).size() + 1
+    and @room() == (old self).room()
+    and @stored() == (old self).stored()
+
+  proof have_pages(self)
   handle = @by_address.get(from) else panic("a listed frame has a page")
   @pool.add_user(handle.id)
   @by_address.put(to, @pool.records.handle(handle.id))
@@ -250,6 +341,7 @@ pub fn Store.memory(self) -> Memory {
   claim result.stored + result.unused + result.tables
     == @pool.held_bytes() + @by_address.table_bytes()
   claim result.total() == @pool.held_bytes() + @by_address.table_bytes()
+  claim result.stored == @stored()
   claim result.stored == @pool.records.entries.entry_list().sum(entry => entry.value.size)
 
   Memory {
@@ -283,7 +375,16 @@ pub fn Store.counts(self) -> Counts {
 
 // Charges the stored bytes to the machines that need them, in a row for each machine that has a
 // page, in rising order. It visits every page.
-pub fn Store.charges(self) -> List<Charge> { charges.report(@by_address, @pool.records) }
+pub fn Store.charges(self) -> List<Charge> {
+  claim result.sum(row => row.share) == @stored()
+  claim result.size == @machines().size
+  claim every row in result { row.pages == @frames(row.machine).size }
+  claim charges.are_fair(result, @machines(), @by_address.ids, @pool.records.entries)
+
+  proof have_pages(self)
+  proof all_needed(self)
+  charges.report(@by_address, @pool.records)
+}
 
 table form_of(encoding: forms.Encoding) -> Form {
   :plain      => :plain

@@ -55,6 +55,9 @@ pub type Addresses {
   claim every address, _ in @ids {
     any group: Group { @groups.has(address.key(), group) }
   }
+  claim every machine: u32, frame: u64 {
+    @rosters.has(machine, frame) == @ids.has(Address { machine, frame })
+  }
 
 // How many addresses have a record.
 pub spec fn Addresses.users_of(self, id: RecordId) -> Int {
@@ -75,6 +78,10 @@ pub proof fn are_users(addresses: Addresses, address: Address) {
   claim every other, id in ids {
     addresses.users_of(id) > Int(other != address and ids.get(address) == id)
   }
+}
+
+pub proof fn has_user(addresses: Addresses, id: RecordId) {
+  claim addresses.users_of(id) == 0 or any _, had in addresses.ids { had == id }
 }
 
 pub fn Addresses.new(seed: u64) -> Addresses {

@@ -37,6 +37,7 @@ pub fn ExactList.push(edit self, take item: T) {
 // holds none.
 pub fn ExactList.pop(edit self) -> ignorable T {
   require @size > 0
+  claim identical(@all(), (old self).all()[..old @size - 1])
   claim @size == old @size - 1 and identical(result, (old self).at(@size))
   claim every index in 0..@size { identical(@at(index), (old self).at(index)) }
 

@@ -44,6 +44,13 @@ pub fn Index.new(seed: u64, blank_key: K, blank_value: V) -> Index<K, V> {
 // The number of slots that it holds memory for.
 pub fn Index.capacity(self) -> Size { @slots.size }
 
+pub fn Index.is_empty(self) -> Bool {
+  claim result == every key: K, value: V { not @has(key, value) }
+
+  prove every slot in @slots { slot.key == @blank.key or @has(slot.key, slot.value) }
+  @size == 0
+}
+
 // Starts to load the first few slots that a key's probe will visit.
 pub inline fn Index.prefetch(self, key: K) {
   home = home_of(key, @seed, @slots.size)
@@ -93,7 +100,25 @@ pub fn Index.keys(self) -> List<K> {
     result.has(key) == any value: V { @has(key, value) }
   }
 
-  @slots.filter_map(slot => if slot.key == @blank.key { none } else { slot.key })
+  claim if @is_map() { result.all_distinct(key => key) }
+
+  var keys = List<K>()
+  for at, slot in @slots {
+    invariant every key: K {
+      keys.has(key) == (key != @blank.key and any done in 0..at { @slots[done].key == key })
+    }
+
+    invariant not @is_map() or keys.all_distinct(key => key)
+
+    if slot.key == @blank.key { continue }
+    prove every done in 0..=at {
+      @slots[done].key != slot.key or @has(slot.key, @slots[done].value)
+    }
+
+    keys.push(slot.key)
+  }
+
+  keys
 }
 
 // Adds a value, beside any others that the key already has.

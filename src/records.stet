@@ -125,7 +125,12 @@ pub fn Records.new() -> Records {
 }
 
 // Every record's number is below this.
-pub fn Records.id_limit(self) -> Size { @table.id_limit() }
+pub fn Records.id_limit(self) -> Size {
+  claim every id, _ in @entries { id < result }
+
+  proof all_stored(self)
+  @table.id_limit()
+}
 
 pub inline fn Records.users(self, id: RecordId) -> u32 {
   claim if @entries.get(id) is some(entry) { result == entry.users }

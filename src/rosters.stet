@@ -1,6 +1,6 @@
 // Which machines have pages, and at which frames.
 import ./exact_list { ExactList }
-import ./frame_set { FrameSet }
+import ./frame_set { FrameSet, are_rising }
 import ./hashing
 import ./index { Index, IndexKey }
 
@@ -30,8 +30,25 @@ pub type Rosters {
   positions: Index<MachineKey, Int>,  // Where each machine is in the list.
   set_bytes: Int,                     // The memory that all of the sets of frames hold.
 }
+  claim every key: MachineKey, at: Int {
+    @positions.has(key, at) == (0 <= at < @list.size and @list.at(at).key == key)
+  }
+  claim @positions.is_map() and every at in 0..@list.size {
+    @list.at(at).key.machine <= u32.max_value()
+      and any frame: u64 { @list.at(at).frames.has(frame) }
+  }
+  claim @set_bytes == @list.all().sum(roster => roster.frames.table_bytes())
+
+pub spec fn Rosters.has(self, machine: u32, frame: u64) -> Bool {
+  opaque
+  any at in 0..@list.size {
+    @list.at(at).key.machine == machine and @list.at(at).frames.has(frame)
+  }
+}
 
 pub fn Rosters.new(seed: u64) -> Rosters {
+  claim every machine: u32, frame: u64 { not result.has(machine, frame) }
+
   Rosters {
     seed,
     list: ExactList.new(Roster.blank()),
@@ -47,18 +64,40 @@ pub fn Rosters.table_bytes(self) -> Int {
 
 // The machines that have a frame, in rising order.
 pub fn Rosters.machines(self) -> List<u32> {
+  claim are_rising(result)
+  claim every machine: u32 {
+    result.has(machine) == any frame: u64 { @has(machine, frame) }
+  }
+
   var machines = List.filled_by(@list.size, at => u32(@list.at(at).key.machine))
+  prove every at in 0..@list.size { @positions.has(@list.at(at).key, at) }
+  prove machines.all_distinct(machine => machine)
+  prove every machine: u32 {
+    machines.has(machine) == any frame: u64 { @has(machine, frame) }
+  }
+
   machines.sort()
   machines
 }
 
 // A machine's frames from `first` to `last`, in rising order.
 pub fn Rosters.frames(self, machine: u32, first: u64, last: u64) -> List<u64> {
+  claim are_rising(result)
+  claim every frame: u64 {
+    result.has(frame) == (first <= frame <= last and @has(machine, frame))
+  }
+
+  prove every at in 0..@list.size { @positions.has(@list.at(at).key, at) }
   at = @positions.get(MachineKey { machine }) else return []
   @list.at(at).frames.between(first, last)
 }
 
 pub fn Rosters.add(edit self, machine: u32, frame: u64) {
+  claim every m: u32, f: u64 {
+    @has(m, f) == ((m, f) == (machine, frame) or (old self).has(m, f))
+  }
+
+  prove every at in 0..@list.size { @positions.has(@list.at(at).key, at) }
   key = MachineKey { machine }
   at = @positions.get(key) else @list.size
   if at == @list.size {
@@ -73,6 +112,11 @@ pub fn Rosters.add(edit self, machine: u32, frame: u64) {
 }
 
 pub fn Rosters.remove(edit self, machine: u32, frame: u64) {
+  claim every m: u32, f: u64 {
+    @has(m, f) == ((m, f) != (machine, frame) and (old self).has(m, f))
+  }
+
+  prove every at in 0..@list.size { @positions.has(@list.at(at).key, at) }
   key = MachineKey { machine }
   at = @positions.get(key) else return
   edit frames = @list.at(at).frames

@@ -96,7 +96,11 @@ pub fn Table.new() -> Table {
 pub fn Table.bytes(self) -> Int { @records.capacity() * record_bytes }
 
 // Every record's number is below this.
-pub fn Table.id_limit(self) -> Size { @records.size }
+pub fn Table.id_limit(self) -> Size {
+  claim every id: RecordId { id < result or @row(id) is none }
+
+  @records.size
+}
 
 pub inline fn Table.get(self, id: RecordId) -> read Record {
   claim result.row() == @row(id) and id != no_record
