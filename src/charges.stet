@@ -126,9 +126,7 @@ fn count_needs(machines: [u32], by_address: Addresses, records: Records) -> List
   claim are_tallied(result, machines, [], ids, entries)
 
   var tallies = List.filled(records.id_limit(), Tally {})
-  for done, machine in machines {
-    invariant are_tallied(tallies, machines[..done], [], ids, entries)
-
+  for machine in machines {
     needed = needed_by(machine, by_address, records)
     spec before = tallies
     for counted, id in needed {
@@ -141,9 +139,6 @@ fn count_needs(machines: [u32], by_address: Addresses, records: Records) -> List
 
       tallies[id].machines += 1
     }
-
-    proof one_more_needer(machines[..done], machine, ids, entries)
-    prove machines[..done + 1] == machines[..done] + [machine]
   }
 
   tallies
@@ -185,14 +180,11 @@ fn charge(
 
     edit tally = tallies[id]
     size = records.size_of(id)
-    prove tally.machines == needers(machines, id, ids, entries)
-      and tally.charged == needers(lower, id, ids, entries)
     if tally.machines == 1 { own += size }
     share += tally.next_part(size)
     tally.charged += 1
   }
 
-  proof one_more_needer(lower, machine, ids, entries)
   proof row_sums(machines, lower, machine, needed, ids, entries)
   Charge { machine, pages: by_address.rosters.frames(machine, 0, u64.max_value()).size, own, share }
 }

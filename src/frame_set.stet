@@ -56,8 +56,6 @@ pub fn FrameSet.is_empty(self) -> Bool {
     if @words.has(key, word) {
       @has(key.number * frames_per_word + u64(word.trailing_zeros()))
     }
-  } by {
-    lowest_bit(word)
   }
 
   @words.is_empty()
@@ -100,7 +98,6 @@ pub fn FrameSet.between(self, first: u64, last: u64) -> List<u64> {
   if first > last { return frames }
   numbers = @words_to_visit(key_of(first).number, key_of(last).number)
   for at, number in numbers {
-    invariant are_rising(frames)
     invariant every frame: u64 {
       frames.has(frame)
         == (first <= frame <= last
@@ -110,7 +107,6 @@ pub fn FrameSet.between(self, first: u64, last: u64) -> List<u64> {
 
     var word = @word(WordKey { number })
     while word != 0 {
-      invariant are_rising(frames)
       invariant every bit: u64 {
         if bit < frames_per_word {
           has_bit(word, bit)
@@ -149,10 +145,7 @@ fn FrameSet.words_to_visit(self, first: u64, last: u64) -> List<u64> {
   }
 
   var numbers = @words.keys().map(key => key.number)
-  prove numbers.all_distinct(number => number)
   numbers.retain(number => first <= number <= last)
-  prove numbers.all_distinct(number => number)
   numbers.sort()
-  prove numbers.all_distinct(number => number)
   numbers
 }

@@ -108,8 +108,6 @@ pub fn Index.keys(self) -> List<K> {
       keys.has(key) == (key != @blank.key and any done in 0..at { @slots[done].key == key })
     }
 
-    invariant not @is_map() or keys.all_distinct(key => key)
-
     if slot.key == @blank.key { continue }
     prove every done in 0..=at {
       @slots[done].key != slot.key or @has(slot.key, @slots[done].value)

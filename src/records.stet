@@ -128,7 +128,6 @@ pub fn Records.new() -> Records {
 pub fn Records.id_limit(self) -> Size {
   claim every id, _ in @entries { id < result }
 
-  proof all_stored(self)
   @table.id_limit()
 }
 

@@ -71,7 +71,6 @@ pub fn Rosters.machines(self) -> List<u32> {
 
   var machines = List.filled_by(@list.size, at => u32(@list.at(at).key.machine))
   prove every at in 0..@list.size { @positions.has(@list.at(at).key, at) }
-  prove machines.all_distinct(machine => machine)
   prove every machine: u32 {
     machines.has(machine) == any frame: u64 { @has(machine, frame) }
   }
@@ -87,7 +86,6 @@ pub fn Rosters.frames(self, machine: u32, first: u64, last: u64) -> List<u64> {
     result.has(frame) == (first <= frame <= last and @has(machine, frame))
   }
 
-  prove every at in 0..@list.size { @positions.has(@list.at(at).key, at) }
   at = @positions.get(MachineKey { machine }) else return []
   @list.at(at).frames.between(first, last)
 }

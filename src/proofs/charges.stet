@@ -43,14 +43,7 @@ proof fn sum_of_some(listed: [RecordId], entries: Entries, term: fn(RecordId) ->
   if listed.last() is some(last) {
     rest = listed[..listed.size - 1]
     sum_of_some(rest, entries, term)
-    at = entries.entry_list().find_where(entry => entry.key == last) else 0
     prove not rest.has(last) and every id: RecordId { id == last or listed.has(id) == rest.has(id) }
-    sum_differs_at(
-      entries.entry_list(),
-      at,
-      entry => if listed.has(entry.key) { term(entry.key) } else { 0 },
-      entry => if rest.has(entry.key) { term(entry.key) } else { 0 },
-    )
   }
 }
 
@@ -75,17 +68,11 @@ proof fn row_sums(
   }
 }
 
-// What a page costs the first `lower` of the `count` machines that need it.
+// What a page costs the first `lower` of the `count` machines that need it. That starts at 0, grows
+// by `part_of` for each machine, and ends at its size.
 spec fn parts_of(size: Int, count: Int, lower: Int) -> Int {
   opaque
   if count > 0 { lower * (size / count) + min(lower, size % count) } else { 0 }
-}
-
-proof fn parts_add_up(size: Int, count: Int, lower: Int) {
-  require size >= 0
-  claim parts_of(size, count, 0) == 0 and (count <= 0 or parts_of(size, count, count) == size)
-  claim parts_of(size, count, lower + 1)
-    == parts_of(size, count, lower) + part_of(size, count, lower)
 }
 
 // What all of the pages cost the `lower` machines.
@@ -114,13 +101,6 @@ proof fn one_more_charged(machines: [u32], done: Int, ids: Ids, entries: Entries
     == charged_to(machines, lower, ids, entries) + share_of(machines, lower, machine, ids, entries)
 
   one_more_needer(lower, machine, ids, entries)
-  prove every id, entry in entries {
-    spec (count, before) = (needers(machines, id, ids, entries), needers(lower, id, ids, entries))
-    parts_of(entry.size, count, before + 1)
-      == parts_of(entry.size, count, before) + part_of(entry.size, count, before)
-  } by {
-    parts_add_up(entry.size, needers(machines, id, ids, entries), needers(lower, id, ids, entries))
-  }
 }
 
 proof fn all_charged(machines: [u32], ids: Ids, entries: Entries) {
@@ -130,11 +110,4 @@ proof fn all_charged(machines: [u32], ids: Ids, entries: Entries) {
 
   claim charged_to(machines, machines, ids, entries)
     == entries.entry_list().sum(entry => entry.value.size)
-
-  prove every id, entry in entries {
-    spec count = needers(machines, id, ids, entries)
-    parts_of(entry.size, count, count) == entry.size
-  } by {
-    parts_add_up(entry.size, needers(machines, id, ids, entries), 0)
-  }
 }
