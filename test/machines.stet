@@ -5,8 +5,8 @@ import twinstore { Address, Store, page_size }
 const top = u64.max_value()
 const round_count = 10_000
 
-// The rounds take about a hundredth of this. A call that visited the whole store, or all of the
-// large machine, would take several times as long as it.
+// The rounds take about a hundredth of this. They'd take many times as long as it if a call
+// visited each of the large machine's pages.
 const time_limit = 1s
 
 data Wrong { what: Text }
