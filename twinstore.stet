@@ -175,17 +175,53 @@ pub fn Store.write(edit self, address: Address, page: [u8]) -> ignorable Placeme
     }
   }
 
+  @put(address, page, none)
+}
+
+// Writes a page as `write` does, and also tries the page that `twin` has as its twin, or that
+// page's reference if it's a patch. The name is only advice, so any address will do.
+pub fn Store.write_near(
+  edit self,
+  address: Address,
+  page: [u8],
+  twin: Address,
+) -> ignorable Placement fails WriteError {
+  claim fails
+    == (page.size != page_size or (not (old self).has(address) and (old self).size() == max_pages))
+  claim if fails { identical(self, old self) }
+  claim if succeeds {
+    every other: Address {
+      @page_at(other) == if other == address { some(page) } else { (old self).page_at(other) }
+    }
+  }
+
+  // What it returns is how the page was stored, and is the choice that the pool made.
+  claim if succeeds and result.form != :shared { @placement_at(address) == result }
+  claim if succeeds {
+    pool.Pool.put.calls.size == 1 and every pool.Pool.put returned outcome {
+      outcome.choice?.size == if result.form == :shared { none } else { some(result.size) }
+    }
+  }
+
+  @put(address, page, twin)
+}
+
+inline fn Store.put(edit self, address: Address, page: [u8], twin: Address?) -> Placement
+    fails WriteError {
   if page.size != page_size { fail :wrong_size(page.size) }
 
   // Nearly every lookup misses the cache, so each is started well before its answer is needed.
   @by_address.prefetch(address)
+  if twin is some(other) { @by_address.prefetch(other) }
   keys = @pool.keys_of(page)
   previous = @by_address.get(address)
   if previous is none and @size() == max_pages { fail :full }
   if previous is some(handle) { @pool.records.prefetch(handle) }
+  named = if twin is some(other) { @by_address.get(other) } else { none }
+  if named is some(handle) { @pool.records.prefetch(handle) }
 
   proof addresses.are_users(@by_address, address)
-  Outcome { id, choice } = @pool.put(page, keys, previous?.id)
+  Outcome { id, choice } = @pool.put(page, keys, previous?.id, named?.id)
   @by_address.put(address, @pool.records.handle(id))
   chosen = choice else return Placement { form: :shared, size: 0 }
   Placement { form: form_of(chosen.encoding), size: chosen.size }

@@ -964,3 +964,96 @@ test "the lists and the report can be made beside reads on other threads" {
 
   expect are_right.all(is_right => is_right)
 }
+
+// A twin that differs in the first byte of each sample, so that the samples miss it.
+fn shadow(page: [u8], mask: u8 = 1) -> List<u8> {
+  var hidden = copy page
+  for offset in [256, 1280, 2304, 3328] { hidden[offset] ^= mask }
+  hidden
+}
+
+fn patched(size: Int) -> Placement { Placement { form: :patched, size } }
+
+const plain = Placement { form: :plain, size: page_size }
+
+test "a twin that the samples miss is found by its name, which isn't remembered" (seed: u64) {
+  var store = Store.new(seed)
+  store.write(at(1, 0), page_a())
+  var unnamed = copy store
+  expect unnamed.write(at(2, 7), shadow(page_a())) == plain and unnamed.memory().stored == 8192
+
+  expect store.write_near(at(2, 7), shadow(page_a()), at(1, 0)) == patched(12)
+  expect store.memory().stored == 4108
+  expect store.page(at(1, 0)) == page_a() and store.page(at(2, 7)) == shadow(page_a())
+  expect store.write(at(2, 7), shadow(page_a(), 2)) == plain
+}
+
+test "naming an unrelated page, or an address that has none, is an ordinary write" (seed: u64) {
+  var store = Store.new(seed)
+  store.write(at(1, 0), page_a())
+  store.write(at(1, 1), page_r())
+  expect store.write_near(at(2, 0), twin(page_a(), 0), at(1, 1)) == patched(3)
+  expect store.write_near(at(2, 1), shadow(page_a()), at(9, 9)) == plain
+  expect store.memory().stored == 12_291 and store.machines() == [1, 2]
+}
+
+test "a nearer twin or an identical page wins over the named one" (seed: u64) {
+  var store = Store.new(seed)
+  store.write(at(1, 0), page_a())
+  store.write(at(1, 1), shadow(page_a()))
+  expect store.write_near(at(2, 0), twin(shadow(page_a()), 0), at(1, 0)) == patched(3)
+  expect store.write_near(at(2, 1), shadow(page_a()), at(1, 0)).form == :shared
+  expect store.memory().stored == 8195
+}
+
+test "a write can name its own address, whose old page another machine has" (seed: u64) {
+  var store = Store.new(seed)
+  store.write(at(1, 0), page_a())
+  store.clone_machine(1, 2)
+  expect store.write_near(at(2, 0), shadow(page_a()), at(2, 0)) == patched(12)
+  expect store.rows() == [(1, 1, 0, 2048), (2, 1, 12, 2060)]
+
+  store.remove_machine(1)
+  expect store.page(at(2, 0)) == shadow(page_a())
+  expect store.memory().stored == 4096 and store.counts().hidden == 0
+}
+
+test "an old page isn't kept just because its own rewrite names it" (seed: u64) {
+  var store = Store.new(seed)
+  store.write(at(1, 0), page_a())
+  expect store.write_near(at(1, 0), shadow(page_a()), at(1, 0)) == plain
+  expect store.memory().stored == 4096 and store.counts().hidden == 0
+
+  before = store.memory()
+  expect store.write_near(at(2, 0), page_a()[..4095], at(1, 0)) fails :wrong_size(4095)
+  expect store.memory() == before and store.machines() == [1]
+  expect store.page(at(1, 0)) == shadow(page_a())
+}
+
+test "a write that names a twin is refused as full only at a new address" {
+  var store = Store.new(1)
+  store.write_all([page_a(), page_r()])
+  addresses.pretend_size(edit store.by_address, max_pages)
+  expect store.write_near(at(2), shadow(page_a()), at(0)) fails :full
+  expect store.write_near(at(1), shadow(page_a()), at(0)) == patched(12) and not store.has(at(2))
+}
+
+test "a named twin can be compressed, and loses to compressing if that's smaller" (seed: u64) {
+  var store = Store.new(seed)
+  ramp = List.filled_by(page_size, offset => u8(offset % 251))
+  expect store.write(at(1, 0), ramp).form == :compressed
+  expect store.write_near(at(2, 0), shadow(ramp), at(1, 0)) == patched(12)
+  expect store.write_near(at(2, 1), zeros(), at(1, 0))
+    == Placement { form: :compressed, size: size_alone(zeros()) }
+}
+
+test "a named page that's a patch has its reference tried in its place" (seed: u64) {
+  var store = Store.new(seed)
+  store.write_all([page_a(), twin(page_a(), 0), page_b()])
+  expect store.write_near(at(3), shadow(twin(page_a(), 0)), at(1)) == patched(15)
+
+  // One of the shadow's four bytes is in the stretch that the named page's patch has.
+  expect store.write_near(at(4), shadow(page_b()), at(2)) == patched(1004 + 9)
+  expect store.has_all([shadow(twin(page_a(), 0)), shadow(page_b())], 3)
+  expect store.counts() == Counts { plain: 1, patched: 4 }
+}

@@ -16,6 +16,9 @@ import ./regrouping
 import ./strays { Strays, largest_small_patch }
 import ./table { RecordId }
 
+// A write finds a twin by each sample, and its caller may name one more.
+const most_twins = sample_count + 1
+
 pub type Pool {
   hasher: Hasher,
   // Has every record, and no two of those hold the same page.
@@ -93,8 +96,14 @@ pub inline fn Pool.keys_of(self, page: [u8]) -> Keys {
   Keys { digest, samples }
 }
 
-// Adds a user of a page, in place of one of `previous`.
-pub fn Pool.put(edit self, page: [u8], keys: Keys, previous: RecordId?) -> Outcome {
+// Adds a user of a page, in place of one of `previous`. `named` is a record that's likely its twin.
+pub fn Pool.put(
+  edit self,
+  page: [u8],
+  keys: Keys,
+  previous: RecordId?,
+  named: RecordId?,
+) -> Outcome {
   proved require page.size == page_size and @are_needed(none)
   proved require if previous is some(id) { @users(id) > 0 }
   claim @page(result.id) == page
@@ -137,6 +146,9 @@ pub fn Pool.put(edit self, page: [u8], keys: Keys, previous: RecordId?) -> Outco
     return Outcome { id: same, choice: none }
   }
 
+  // A named old page may be about to go, so its reference is looked up while it's still there.
+  likely = if named is some(id) and previous == id { some(@records.base(id)) } else { named }
+
   // Twins are chosen as if the old page had already gone, so that nothing stays hidden just for its
   // own rewrite. Unless that could lead to a review, it really goes afterward, once it's loaded.
   var outgoing = previous, bytes = empty_buffer()
@@ -146,7 +158,7 @@ pub fn Pool.put(edit self, page: [u8], keys: Keys, previous: RecordId?) -> Outco
   }
 
   if outgoing is some(id) { @prefetch_for_discard(id) }
-  choice = @choose_form(page, keys.samples, outgoing, edit bytes)
+  choice = @choose_form(page, keys.samples, likely, outgoing, edit bytes)
   if outgoing is some(id) { @release(id) }
   id = @add(proof_only(page), bytes[..choice.size], keys.digest, choice.basis(keys.samples))
   if choice.encoding is not :patched(_) or choice.size <= largest_small_patch {
@@ -290,12 +302,13 @@ fn Pool.promote(edit self, promotion: Promotion, predecessor: RecordId) {
   }
 }
 
-// Leaves the smallest form of a page that no record holds at the start of `out`. `outgoing` is a
-// record that's about to lose a user.
+// Leaves the smallest form of a page that no record holds at the start of `out`. `likely` is a
+// record to try as a twin, unless it has gone. `outgoing` is one that's about to lose a user.
 fn Pool.choose_form(
   self,
   page: [u8],
   samples: Samples,
+  likely: RecordId?,
   outgoing: RecordId?,
   edit out: Buffer,
 ) -> Choice {
@@ -312,8 +325,11 @@ fn Pool.choose_form(
 
   // A record that's about to go can't be a twin, but the compressor can still learn from it.
   earlier = if outgoing is some(id) and @records.users(id) == 1 { id } else { none }
-  var twins = [Twin { id: 0, source: :plain([]) }; sample_count], count = 0
-  for sample in samples {
+
+  // A patch can't be a reference, so its own reference stands in for it.
+  named = if likely is some(id) and @records.has(id) { @records.base(id) } else { none }
+  var twins = [Twin { id: 0, source: :plain([]) }; most_twins], count = 0
+  for number in 0..most_twins {
     invariant every at in 0..count {
       twins[at].source.is_right()
         and twins[at].id != earlier
@@ -322,7 +338,9 @@ fn Pool.choose_form(
         and entry.page == twins[at].source.page()
     }
 
-    twin = @by_sample.get(sample) else @by_sample.get(sample.fallback()) else continue
+    // The named twin comes last, so that it only wins with a smaller patch.
+    found = if number < sample_count { @twin_with(samples[number]) } else { named }
+    twin = found else continue
     if twin == earlier or twins[..count].any(other => other.id == twin) { continue }
     @records.prefetch_bytes(twin)
     twins[count] = Twin { id: twin, source: @records.source(twin) }
@@ -331,6 +349,10 @@ fn Pool.choose_form(
 
   compressed = if earlier is some(id) { @records.compressed(id) } else { none }
   forms.smallest(page, twins[..count], edit out, compressed)
+}
+
+inline fn Pool.twin_with(self, sample: Fingerprint) -> RecordId? {
+  @by_sample.get(sample) else @by_sample.get(sample.fallback())
 }
 
 // Called when another address starts to use a record.

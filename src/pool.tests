@@ -17,6 +17,6 @@ pub fn room_for_smallest(pool: Pool, page: [u8]) -> Int {
   var out = empty_buffer()
   Keys { digest, samples } = pool.keys_of(page)
   if pool.by_digest.find(digest, id => pool.records.holds(id, page)) is not none { return 0 }
-  choice = pool.choose_form(page, samples, none, edit out)
+  choice = pool.choose_form(page, samples, none, none, edit out)
   table.record_bytes + records.footprint(choice.size, choice.basis(samples))
 }

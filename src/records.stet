@@ -131,6 +131,13 @@ pub fn Records.id_limit(self) -> Size {
   @table.id_limit()
 }
 
+// Any number is allowed, even that of a record that has gone.
+pub fn Records.has(self, id: RecordId) -> Bool {
+  claim result == @entries.has(id)
+
+  id < @id_limit() and @table.get(id).kind is not :vacant(_)
+}
+
 pub inline fn Records.users(self, id: RecordId) -> u32 {
   claim if @entries.get(id) is some(entry) { result == entry.users }
 
@@ -150,6 +157,9 @@ pub inline fn Records.reference(self, id: RecordId) -> RecordId? {
 
   if @table.get(id).kind is :patched(dependent) { dependent.reference } else { none }
 }
+
+// The whole record that a read of this one starts from, which is its reference or else itself.
+pub inline fn Records.base(self, id: RecordId) -> RecordId { @reference(id) else id }
 
 pub inline fn Records.is_whole(self, id: RecordId) -> Bool {
   claim result == is_whole(@entries, id)
@@ -176,7 +186,7 @@ pub inline fn Records.footprint_of(self, id: RecordId) -> Int {
 pub fn Records.handle(self, id: RecordId) -> Handle {
   claim result.id == id
 
-  Handle { id, bytes: @table.get(@reference(id) else id).block.hint() }
+  Handle { id, bytes: @table.get(@base(id)).block.hint() }
 }
 
 // Starts to load what a read of the handle's record is likely to need.
