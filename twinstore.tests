@@ -1038,11 +1038,12 @@ test "a write that names a twin is refused as full only at a new address" {
   expect store.write_near(at(1), shadow(page_a()), at(0)) == patched(12) and not store.has(at(2))
 }
 
+fn ramp() -> List<u8> { List.filled_by(page_size, offset => u8(offset % 251)) }
+
 test "a named twin can be compressed, and loses to compressing if that's smaller" (seed: u64) {
   var store = Store.new(seed)
-  ramp = List.filled_by(page_size, offset => u8(offset % 251))
-  expect store.write(at(1, 0), ramp).form == :compressed
-  expect store.write_near(at(2, 0), shadow(ramp), at(1, 0)) == patched(12)
+  expect store.write(at(1, 0), ramp()).form == :compressed
+  expect store.write_near(at(2, 0), shadow(ramp()), at(1, 0)) == patched(12)
   expect store.write_near(at(2, 1), zeros(), at(1, 0))
     == Placement { form: :compressed, size: size_alone(zeros()) }
 }
@@ -1056,4 +1057,105 @@ test "a named page that's a patch has its reference tried in its place" (seed: u
   expect store.write_near(at(4), shadow(page_b()), at(2)) == patched(1004 + 9)
   expect store.has_all([shadow(twin(page_a(), 0)), shadow(page_b())], 3)
   expect store.counts() == Counts { plain: 1, patched: 4 }
+}
+
+test "a named twin loses a tie with one that a sample finds" (seed: u64) {
+  var store = Store.new(seed)
+  sampled = changed(page_a(), [10, 20, 30, 40])
+  store.write_all([shadow(page_a()), sampled])
+  expect store.write_near(at(2), page_a(), at(0)) == patched(12)
+
+  // The rows show that it's patched on machine 1's page.
+  expect store.rows() == [(0, 1, 4096, 4096), (1, 1, 0, 2048), (2, 1, 12, 2060)]
+}
+
+test "a clone that keeps naming its own address stays patched on the template" (seed: u64) {
+  var store = Store.new(seed)
+  store.write(at(1), page_a())
+  store.clone_machine(1, 2)
+  for mask in 1..5 {
+    expect store.write_near(at(2), shadow(page_a(), u8(mask)), at(2)) == patched(12)
+    expect store.page(at(2)) == shadow(page_a(), u8(mask)) and store.memory().stored == 4108
+  }
+}
+
+test "a named old page is tried if it stays hidden for its dependents" {
+  var store = store_with_family(6)
+  expect store.write_near(at(0), shadow(noise(1)), at(0)) == patched(12)
+  expect store.counts() == Counts { patched: 7, hidden: 1 }
+    and store.page(at(0)) == shadow(noise(1))
+}
+
+test "a rewrite that promotes a dependent can name that, but not the page that's gone" {
+  var store = store_with_family(1)
+  named = each(at(0), at(1))
+  expect store.write_near(at(0), shadow(sibling(1)), named)
+    == if named == at(1) { patched(12) } else { plain }
+  expect store.has_all([shadow(sibling(1)), sibling(1)]) and store.counts().hidden == 0
+}
+
+test "a rewrite can name its own address when giving up the old page empties the store" {
+  // Scattered bytes cost less as a patch than they do compressed, so the reference stays hidden.
+  var store = Store.new(1), rng = random.new(1)
+  speckled = changed(ramp(), List.filled_by(100, _ => rng.below(page_size)))
+  store.write_all([ramp(), speckled])
+  expect store.remove(at(0)) and store.counts() == Counts { patched: 1, hidden: 1 }
+  expect store.write_near(at(1), shadow(ramp()), at(1)).form == :compressed
+  expect store.page(at(1)) == shadow(ramp()) and store.counts() == Counts { compressed: 1 }
+}
+
+// The size of a page's patch on what a write would try for `named`, if `address` had been removed.
+fn Store.size_beside(self, address: Address, page: [u8], named: Address) -> Int? {
+  var rest = copy self, reference = empty_canvas(), out = pages.empty_buffer()
+  _ = rest.remove(address)
+  id = (try rest.by_address.get(named)).id
+  rest.pool.records.read(rest.pool.records.reference(id) else id, edit reference)
+  try patch.encode(page_on(reference), page, edit out, page_size)
+}
+
+fn Store.stored_as(self, address: Address) -> Placement? {
+  id = (try @by_address.get(address)).id
+  size = @pool.records.size_of(id)
+  if @pool.records.reference(id) is not none { return patched(size) }
+  if size == page_size { plain } else { Placement { form: :compressed, size } }
+}
+
+test "writes that name any address agree with a Map, and report their true form" (seed: u32) {
+  set_time_limit(120s)
+  var rng = random.new(seed), store = Store.new(seed), model: Model = Map()
+  for _ in 0..80 {
+    address = at(rng.below(3), rng.below(3))
+    named = if rng.chance(0.3) { address } else { at(rng.below(3), rng.below(3)) }
+    if rng.chance(0.1) {
+      store.clone_both(edit model, named.machine, address.machine)
+    } else if rng.chance(0.2) {
+      expect store.remove(address) == (model.swap_remove(address) is not none)
+    } else {
+      page = if model.get(named) is some(likely) and rng.chance(0.7) {
+        shadow(
+          if rng.chance(0.5) { mutated(likely, edit rng) } else { copy likely },
+          rng.bytes(1)[0],
+        )
+      } else {
+        next_page(model, edit rng)
+      }
+
+      var unnamed = copy store
+      ordinary = unnamed.write(address, page)
+      most = store.size_beside(address, page, named) else page_size
+      placement = store.write_near(address, page, named)
+      expect placement.size <= most and (placement.form == :shared) == (ordinary.form == :shared)
+      if placement.form != :shared { expect placement == store.stored_as(address) }
+      if not model.has(named) {
+        expect placement == ordinary and store.memory() == unnamed.memory()
+      }
+
+      model[address] = page
+    }
+
+    store.expect_same(model)
+  }
+
+  for machine in store.machines() { store.remove_machine(machine) }
+  expect store.memory() == Store.new(0).memory()
 }
