@@ -4,6 +4,7 @@ import ./twinstore { Address, Store, page_size }
 // Something that a caller does to a store.
 pub type Change =
   | write(Address, List<u8>)
+  | write_near(Address, List<u8>, Address)
   | remove(Address)
   | remove_frames(u32, u64, u64)
   | remove_machine(u32)
@@ -21,6 +22,10 @@ pub fn reads_as_last_written(seed: u64, changes: [Change], address: Address) -> 
     match change {
       :write(target, page) => {
         store.write(target, page) catch _ { continue }
+        if target == address { expected = page }
+      }
+      :write_near(target, page, twin) => {
+        store.write_near(target, page, twin) catch _ { continue }
         if target == address { expected = page }
       }
       :remove(target) => {

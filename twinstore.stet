@@ -203,6 +203,11 @@ pub fn Store.write_near(
     }
   }
 
+  // The pool is told which record the named address has.
+  claim every pool.Pool.put(named: named) returned _ {
+    named == (old self).by_address.ids.get(twin)
+  }
+
   @put(address, page, twin)
 }
 

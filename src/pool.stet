@@ -129,6 +129,16 @@ pub fn Pool.put(
       and (stored == choice or (choice.encoding is :patched(_) and stored.size < choice.size))
   }
 
+  // A named record is offered as a twin. If it's the old page's and a patch, its reference is.
+  claim every Pool.choose_form(likely: offered) returned _ {
+    offered
+      == if named is some(id) and previous == id {
+        some((old @records.entries)[id].basis.reference() else id)
+      } else {
+        named
+      }
+  }
+
   // Whatever is regrouped, the pool grows by no more than a record in the chosen form.
   claim every Pool.choose_form returned choice {
     @records.room() - (old self).records.room()
@@ -318,6 +328,13 @@ fn Pool.choose_form(
     outgoing != twin or @users(twin) != 1
   } else {
     (result.size == page_size) == (result.encoding is :plain)
+  }
+
+  // The likely twin is tried, or its reference if it's a patch, unless that's about to go.
+  claim if likely is some(id) and @records.entries.get(id) is some(entry) {
+    spec base = entry.basis.reference() else id
+    (outgoing == base and @users(base) == 1)
+      or patch.encode(reference: @records.entries[base].page) called
   }
 
   claim forms.smallest.calls.size == 1
