@@ -1069,6 +1069,24 @@ test "a named twin loses a tie with one that a sample finds" (seed: u64) {
   expect store.rows() == [(0, 1, 4096, 4096), (1, 1, 0, 2048), (2, 1, 12, 2060)]
 }
 
+test "twins of a distant page that only its name finds are regrouped" (seed: u64) {
+  var store = Store.new(seed)
+  store.write(at(0), page_a())
+  family = twins(shadow(page_b()), 40)
+  sizes = List.filled_by(40, number => store.write_near(at(1 + number), family[number], at(0)).size)
+  expect sizes[0] == 1016 and sizes[39] == 6 and store.has_all(family, 1)
+  expect store.counts() == Counts { plain: 2, patched: 39 }
+}
+
+test "a small patch on a named twin isn't moved to a regrouped family, as a large one is" {
+  var store = Store.new(1)
+  store.write_all([page_a(), lookalike()] + twins(lookalike(), 20))
+  expect store.write(at(100), shadow(lookalike())) == plain
+  var unnamed = copy store
+  expect unnamed.write(at(101), twin(lookalike(), 100)) == patched(3)
+  expect store.write_near(at(101), twin(lookalike(), 100), at(100)) == patched(15)
+}
+
 test "a clone that keeps naming its own address stays patched on the template" (seed: u64) {
   var store = Store.new(seed)
   store.write(at(1), page_a())
