@@ -3,6 +3,7 @@
 ## Open questions
 1. What if the page that a write names as its twin is itself a patch? The ticket says that a page a few bytes from the named one takes a few bytes, but rule 2 forbids a patch on a patch. So the named page's reference is tried in its place, and the new patch repeats the named one's changes. Beside a 1,000-byte patch, that's about 1,000 bytes unless they're regrouped. Making the named page whole at once would break rule 7.
 2. What if a write names its own address, and the old page is a patch that nothing else has? The old page goes, and isn't tried. I took it that its reference should still be tried if that's kept for something else, so a clone that keeps naming its own frame stays patched on the template.
+3. Should a named twin give way to a regrouped family that's nearer, but that no sample finds? Today such a family is only looked for from a large patch, by how it differs from its reference. The ticket keeps regrouping as it is, and allows the time of one more twin, so a page that's patched on the named twin isn't searched for again from the one that it beat. It can then be larger than an ordinary write would have left it.
 
 ## Rules that must always hold
 1. A page reads back as I last wrote it, whatever happens to its twins, and a page that I removed is gone.
