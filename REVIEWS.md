@@ -19,3 +19,32 @@ What I tried, through callers in Stet and C that aren't committed:
 6. **A nearer twin can be stored plain where a farther one is patched.** In the first 3,413 bytes of a random page, flip those whose offset mod 5 is 0, 1 or 3, and name the original. That's plain. Flip all 3,413, and it's patched in 3,417 bytes.
 7. **Rewriting one page can take and give back 1 MiB at every call.** Write about 102,000 pages of 1,000 random bytes and then zeros, until the newest segment is full, and remove a third in random order. After about one removal in 60, every rewrite of one incompressible page takes 12 µs in place of 2, until other pages come or go. README.md says that the average call does little work, measured by the bytes that it allocates.
 8. **Removing a very sparse machine range by range is quadratic,** as README.md's cost implies. With 40,000 pages 2^24 frames apart, removing 40,000 ranges of that width takes 3.4 s.
+
+## 2027-01-09, second review, at 8a5c093
+**I found no bug.** No page read back wrong, nothing panicked and no report was off. The gaps below cost space or time, and are numbered after the first review's.
+
+What I tried where that one didn't, through callers in Stet, C and Python that aren't committed:
+- Ageing: 600 rounds of rolling snapshots, and 200 of up to 32 clones that change in step. `stored` didn't creep up, and was at worst about 1.5 times that of a new store with the same pages.
+- Two stores in step for 5 million calls, on edited pages of a real program. Naming an address with no page always matched an ordinary write, and removing a range matched removing its pages. The first 100,000 calls gave the same answers under Valgrind, which found no bad access or leak.
+- 320 million addresses in 80 machines, cloned, charged and removed. The slowest clone, of 4 million pages, took 10 s.
+- Up to 2,000 families of strays that never pay to regroup (at most 20 µs a write), machine numbers in odd strides, and well-known constants as seeds.
+- The compressor beside LZ4, on five real files (14 to 22% larger), and on arrays and repeating patterns.
+- The two tables that README.md says aren't measured in a whole program. Their sizes are right there too.
+- Another project that adds the package, writes and reads behind a lock through `cores.map`, and proves a claim of its own from the store's. `stet prove deps` passes there.
+
+Builds for JavaScript and WebAssembly compile, but I didn't run them, so their memory reports are untried.
+
+### More gaps for the owner to decide, worst first
+9. **With a few seeds, writing ordinary pages takes quadratic time.** Use the seed 0x61c8864680b583eb, which is Linux's `GOLDEN_RATIO_64`. Write 60,000 pages that are zeros but for a 64-bit counter, from 1 up, at byte 0. That takes 155 s, against 0.12 s with the seed 1. The seed 0x4ab325a704411782 is as slow with the counter at byte 40 (1 s for 5,000 pages). `Store.new` says to choose the seed at random, which avoids this. But the reason that it gives is a guest who makes up collisions, so a caller who trusts its guests may well pick a constant.
+10. **Naming an unrelated page can save 4 bytes and lose a page.** Let every page be the same 8-byte header and then random bytes. Write one to (1, 0), and another, X, to (2, 0), naming (1, 0). X is patched, in 4,092 bytes. Write X with byte 100 changed to (3, 0), the ordinary way. It's plain, where it takes 3 bytes if X was written the ordinary way too. Over 1,000 frames, machines 2 and 3 add 8.2 MB against 4.1 MB. Nothing is lost if both writes name (1, 0). Each write takes the smallest form tried, but README.md says "It costs little to be wrong", and doesn't say that the samples can't find a page once it's a patch.
+11. **Some common kinds of page barely compress, where LZ4 about halves them, or better.** README.md's "about 15% larger" holds for whole files, but not for these:
+
+    | Page | Stored | LZ4 |
+    |-|-:|-:|
+    | A page table, whose entry i is 0x8000000123400067 + 4096 i | 4,096 | 2,057 |
+    | Pointers, of which number i is 0x7f1234560000 + 48 i | 4,008 | 2,152 |
+    | The numbers 0 to 511 as 64-bit floats | 4,083 | 2,056 |
+    | Runs of 32 bytes, where byte i is i / 32 + 1 | 4,096 | 646 |
+    | 2,048 random bytes and then one 3-byte pixel repeated, in 22 of 300 tries | up to 4,096 | 2,097 |
+
+Gap 4 also arises with no near twins in the template. Fill its 500 pages with 192-byte records that differ only in a random last word. Later pages are then patches of about 210 bytes on an earlier one, so a clone that changes one byte and names the template takes about 212 bytes, and not 3.
