@@ -1177,3 +1177,19 @@ test "writes that name any address agree with a Map, and report their true form"
   for machine in store.machines() { store.remove_machine(machine) }
   expect store.memory() == Store.new(0).memory()
 }
+
+// Writes pages that are zeros but for a counter. It checks as it goes, so a slow store fails soon.
+fn expect_quick_counters(seed: u64, offset: Int, count: Int) {
+  var store = Store.new(seed), page = zeros()
+  for counter in 1..=count {
+    page.store_le64(offset, u64(counter))
+    store.write(at(1, counter), page)
+    if counter % 1000 == 0 { pool.expect_spread(store.pool) }
+  }
+}
+
+test "60,000 counters are as quick to look up with a well-known seed as with the seed 1" {
+  set_time_limit(120s)
+  (seed, offset) = each((u64(1), 0), (0x61c8_8646_80b5_83eb, 0), (0x4ab3_25a7_0441_1782, 40))
+  expect_quick_counters(seed, offset, 60_000)
+}

@@ -41,3 +41,15 @@ test "put replaces a key's value, and remove leaves a key that has another value
   index.remove(key, found => found == 1)
   expect index.get(key) == 2 and index.size == 1
 }
+
+// Expects a lookup to be quick. In a full table, a random hash leaves the average entry 1.5 slots
+// past its home. A small table is allowed some bad luck.
+pub fn expect_spread<K: IndexKey + Plain + Equal, V: Plain>(index: Index<K, V>) {
+  var steps = 0
+  for at, slot in index.slots {
+    if slot.key == index.blank.key { continue }
+    steps += distance(home_of(slot.key, index.seed, index.capacity()), at, index.capacity())
+  }
+
+  expect steps <= 3 * index.size + 2000
+}

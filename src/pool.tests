@@ -20,3 +20,8 @@ pub fn room_for_smallest(pool: Pool, page: [u8]) -> Int {
   choice = pool.choose_form(page, samples, none, none, edit out)
   table.record_bytes + records.footprint(choice.size, choice.basis(samples))
 }
+
+pub fn expect_spread(pool: Pool) {
+  index.expect_spread(pool.by_digest)
+  index.expect_spread(pool.by_sample)
+}
