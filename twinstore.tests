@@ -1,7 +1,9 @@
 import random
 import sim
 import ./src/arena
-import ./src/examples { changed, mutated, noise, original, pointers, prose, real_pages, zeros }
+import ./src/examples {
+  changed, hand_picked_seeds, mutated, noise, original, pointers, prose, real_pages, zeros,
+}
 import ./src/hashing
 import ./src/heap
 
@@ -1178,13 +1180,15 @@ test "writes that name any address agree with a Map, and report their true form"
   expect store.memory() == Store.new(0).memory()
 }
 
-// Writes pages that are zeros but for a counter. It checks as it goes, so a slow store fails soon.
-fn expect_quick_counters(seed: u64, offset: Int, count: Int) {
-  var store = Store.new(seed), page = zeros()
-  for counter in 1..=count {
-    page.store_le64(offset, u64(counter))
-    store.write(at(1, counter), page)
-    if counter % 1000 == 0 { pool.expect_spread(store.pool) }
+// Writes pages that differ in a counter. It checks as it goes, so that a slow store fails soon.
+fn expect_quick_counters(seed: u64, offset: Int, count: Int, step: u64 = 1, base: [u8] = zeros()) {
+  var store = Store.new(seed), page = copy base
+  for number in 1..=count {
+    page.store_le64(offset, step * u64(number))
+    store.write(at(1, number), page)
+    if number % 1000 != 0 { continue }
+    pool.expect_spread(store.pool)
+    addresses.expect_spread(store.by_address)
   }
 }
 
@@ -1192,4 +1196,18 @@ test "60,000 counters are as quick to look up with a well-known seed as with the
   set_time_limit(120s)
   (seed, offset) = each((u64(1), 0), (0x61c8_8646_80b5_83eb, 0), (0x4ab3_25a7_0441_1782, 40))
   expect_quick_counters(seed, offset, 60_000)
+}
+
+test "60,000 counters are as quick to look up with a small seed, by their samples too" {
+  set_time_limit(120s)
+  expect_quick_counters(each(6066, 18_910), 0, 60_000)
+}
+
+test "with any hand-picked seed, pages that differ in a counter are quick to look up" (draw: u32) {
+  set_time_limit(120s)
+  var rng = random.new(draw)
+  seed = try rng.choice(hand_picked_seeds())
+  base = [zeros(), zeros(), List.filled(page_size, u8(255)), prose(draw)][rng.below(4)]
+  step = [u64(1), 1, 48, 4096, u64(1) << 32][rng.below(5)]
+  expect_quick_counters(seed, 4 * rng.below(page_size / 4 - 1), 2000, step, base)
 }

@@ -34,3 +34,5 @@ test "it agrees with a Map, within groups and across them, and counts its memory
 
 // Lets a test reach the store's limit, which would otherwise take 8 TiB of pages.
 pub fn pretend_size(edit addresses: Addresses, size: Size) { addresses.size = size }
+
+pub fn expect_spread(addresses: Addresses) { index.expect_spread(addresses.groups) }

@@ -74,3 +74,17 @@ pub fn original(edit rng: Rng) -> List<u8> {
     else => zeros()
   }
 }
+
+// Well-known constants: the golden ratio, the multipliers of common hashes and generators, the
+// digits of pi and e, and the usual patterns.
+const well_known: List<u64> = [
+  0x9e37_79b9_7f4a_7c15, 0x9e37_79b9, 0xbf58_476d_1ce4_e5b9, 0x94d0_49bb_1331_11eb,
+  0xff51_afd7_ed55_8ccd, 0xc4ce_b9fe_1a85_ec53, 0xcbf2_9ce4_8422_2325, 0x5851_f42d_4c95_7f2d,
+  0x243f_6a88_85a3_08d3, 0xb7e1_5162_8aed_2a6a, 0x0123_4567_89ab_cdef, 0xdead_beef,
+  0x5555_5555_5555_5555, 0x0101_0101_0101_0101, 0x1_0000_0000, 1,
+]
+
+// Seeds that a person might pick by hand, which include 0, all ones and the small numbers.
+pub fn hand_picked_seeds() -> List<u64> {
+  well_known.flat_map(constant => List.filled_by(301, i => constant *% u64.wrap(i - 150)))
+}

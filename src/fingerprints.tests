@@ -1,5 +1,5 @@
 import random
-import ./examples { changed, noise, pointers, prose, real_pages, zeros }
+import ./examples { changed, hand_picked_seeds, noise, pointers, prose, real_pages, zeros }
 
 test "every byte of a page counts toward its digest, and so does the seed" {
   hasher = Hasher.new(0)
@@ -7,6 +7,23 @@ test "every byte of a page counts toward its digest, and so does the seed" {
   var digests = Set.of([hasher.digest(page), Hasher.new(1).digest(page)])
   for offset in 0..page_size { digests.add(hasher.digest(changed(page, [offset]))) }
   expect digests.size == page_size + 2
+}
+
+test "with any hand-picked seed, a counter counts toward the digest wherever it is" {
+  set_time_limit(120s)
+
+  // The regions are all hashed alike.
+  var page = zeros()
+  for seed in hand_picked_seeds() {
+    hasher = Hasher.new(seed)
+    for offset in 0..region_size by 4 {
+      page[offset] = 1
+      first = hasher.digest(page)
+      page[offset] = 2
+      expect hasher.digest(page) != first
+      page[offset] = 0
+    }
+  }
 }
 
 fn samples_in_common(first: [u8], second: [u8]) -> Int {
