@@ -41,6 +41,7 @@
 - A page's compressed size can depend on its past. A rewritten page, or a promoted one, may keep the earlier page's repeats, but is compressed afresh once more than 160 bytes have changed in all.
 - The table of records, at 32 bytes each, and the table of segments keep their largest size for reuse until the store is empty. The segments and the other tables shrink as pages go.
 - The seed never changes what a page reads back as, but it can change which twins are regrouped.
+- No seed that's picked by hand slows ordinary pages down. A guest who knows the seed can still make up pages that collide.
 - Removing a range or a machine is the same as removing its pages one at a time, in rising order. So a page may be promoted just before it goes too.
 - A clone removes all of the target's pages in that way, and then shares the source's. It's only refused as full if the pages that would be left are too many, so the target's old pages don't count.
 - A source with no pages is refused even if it's also the target.

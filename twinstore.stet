@@ -111,8 +111,9 @@ spec fn Store.entry_at(self, address: Address) -> Entry? {
   @pool.records.entries.get(try @by_address.ids.get(address))
 }
 
-// Makes an empty store. Choose the seed at random, so that a guest can't make up pages or addresses
-// whose hashes collide, which would slow the store down.
+// Makes an empty store. Any seed suits ordinary pages. But a guest who knows it can make up pages
+// or addresses whose hashes collide, which would slow the store down, so it's best chosen at
+// random.
 pub fn Store.new(seed: u64) -> Store {
   claim every address: Address { result.page_at(address) is none }
 

@@ -12,6 +12,12 @@ pub Fingerprint is IndexKey {
   fn hash(self, _seed: u64) -> u64 { u64(@bits) << 32 }
 }
 
+// A product alone would space a counter's values evenly, and some seeds would crowd those into a
+// few stretches of an index.
+fn Fingerprint.of(hash: u64) -> Fingerprint {
+  Fingerprint { bits: u32.wrap(hashing.scramble(hash)) | 1 }
+}
+
 // What a page has in place of a sample that it leaves to another. It's looked up if that page goes.
 // An index keeps the two side by side, so that's nearly free.
 pub fn Fingerprint.fallback(self) -> Fingerprint { Fingerprint { bits: @bits ^ 2 } }
@@ -70,7 +76,7 @@ pub simd fn Hasher.digest(self, page: [u8]) -> Fingerprint {
     hash = mix(hash ^ sum, @secrets[1] | 1)
   }
 
-  Fingerprint { bits: u32.wrap(hash) | 1 }
+  Fingerprint.of(hash)
 }
 
 // Hashes a few bytes in each region. Pages that differ in few bytes likely agree on one of those.
@@ -108,7 +114,7 @@ inline fn Hasher.sample(self, page: [u8], region_start: Int) -> Fingerprint {
   if taken == 0 { return no_sample }
 
   // A patch can't move bytes, so the same bytes at another place shouldn't match.
-  Fingerprint { bits: u32.wrap(mix(values ^ @secrets[2], places ^ @secrets[3])) | 1 }
+  Fingerprint.of(mix(values ^ @secrets[2], places ^ @secrets[3]))
 }
 
 // Samples a page where it differs from a reference. The page's near twins likely have some of the
@@ -139,11 +145,7 @@ pub simd fn Hasher.contrasts(self, page: [u8], reference: [u8]) -> Samples {
   for number, edit contrast in contrasts {
     hash = least[number].min() else panic("a line has words")
     bits = mix(u64(hash) ^ @secrets[4], u64(contrast.bits) ^ @secrets[5])
-    contrast = if hash == u32.max_value() {
-      no_sample
-    } else {
-      Fingerprint { bits: u32.wrap(bits) | 1 }
-    }
+    contrast = if hash == u32.max_value() { no_sample } else { Fingerprint.of(bits) }
   }
 
   contrasts
