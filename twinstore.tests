@@ -1124,6 +1124,57 @@ test "a rewrite can name its own address when giving up the old page empties the
   expect store.page(at(1)) == shadow(ramp()) and store.counts() == Counts { compressed: 1 }
 }
 
+// A page that has the bytes 1 to `count` from `start` on, and zeros elsewhere.
+fn counting(start: Int, count: Int) -> List<u8> {
+  var page = zeros()
+  for number in 0..count { page[start + number] = u8(number + 1) }
+  page
+}
+
+fn compressed(size: Int) -> Placement { Placement { form: :compressed, size } }
+
+test "clones that fill a blank page alike find each other, though they name it" (seed: u64) {
+  var store = Store.new(seed), page = counting(0, 250)
+  store.write(at(1), zeros())
+  for machine in 2..=8 {
+    page[3] = u8(machine + 10)
+    expect store.write_near(at(machine), page, at(1))
+      == if machine == 2 { compressed(256) } else { patched(3) }
+  }
+
+  expect store.memory().stored == 280
+}
+
+test "a page isn't patched on a named one that only has its header" (seed: u64) {
+  var store = Store.new(seed)
+  page = concat([page_a()[..8], page_r()[8..]])
+  store.write(at(1), page_a())
+  expect store.write_near(at(2), page, at(1)) == plain
+  expect store.write(at(3), twin(page, 100)) == patched(3) and store.memory().stored == 8195
+}
+
+// A page that doesn't compress, and has no byte that's zero or would be if it were inverted.
+fn dense() -> List<u8> {
+  var rng = random.new(1)
+  List.filled_by(page_size, _ => u8(1 + rng.below(254)))
+}
+
+test "a named page is near if half of the new page's bytes differ, and no more" (seed: u64) {
+  var store = Store.new(seed)
+  (count, placement) = each((2046, patched(2056)), (2047, plain))
+  page = changed(dense(), List.filled_by(count, offset => offset) + [2304, 3328])
+  store.write(at(1), dense())
+  expect store.write_near(at(2), page, at(1)) == placement and store.page(at(2)) == page
+}
+
+test "a blank page that's named is near if 32 bytes differ, and no more" (seed: u64) {
+  var store = Store.new(seed)
+  (count, placement) = each((32, patched(36)), (33, compressed(45)))
+  store.write(at(1), zeros())
+  expect store.write_near(at(2), counting(1000, count), at(1)) == placement
+  expect store.page(at(2)) == counting(1000, count)
+}
+
 // The size of a page's patch on what a write would try for `named`, if `address` had been removed.
 fn Store.size_beside(self, address: Address, page: [u8], named: Address) -> Int? {
   var rest = copy self, reference = empty_canvas(), out = pages.empty_buffer()
