@@ -1175,13 +1175,45 @@ test "a blank page that's named is near if 32 bytes differ, and no more" (seed: 
   expect store.page(at(2)) == counting(1000, count)
 }
 
-// The size of a page's patch on what a write would try for `named`, if `address` had been removed.
-fn Store.size_beside(self, address: Address, page: [u8], named: Address) -> Int? {
-  var rest = copy self, reference = empty_canvas(), out = pages.empty_buffer()
+// The whole page that a write's name leads to, once the write has given up the old page.
+fn Store.page_named(self, address: Address, named: Address) -> List<u8>? {
+  var rest = copy self, canvas = empty_canvas()
   _ = rest.remove(address)
-  id = (try rest.by_address.get(named)).id
-  rest.pool.records.read(rest.pool.records.reference(id) else id, edit reference)
-  try patch.encode(page_on(reference), page, edit out, page_size)
+  id = (try @by_address.get(named)).id
+  whole = if named == address { @pool.records.base(id) } else { rest.pool.records.base(id) }
+  if not rest.pool.records.has(whole) { return none }
+  rest.pool.records.read(whole, edit canvas)
+  page_on(canvas)
+}
+
+// The owner's rule, a byte at a time.
+fn is_near(named: [u8], page: [u8]) -> Bool {
+  var differing = 0
+  for offset, byte in page { differing += Int(byte != named[offset]) }
+  differing <= 32 or 2 * differing <= page.count(byte => byte != 0)
+}
+
+fn Store.all_records(self) -> List<(RecordId, table.Record)> {
+  var all = List<(RecordId, table.Record)>()
+  @pool.records.each((id, record) => all.push((id, record)))
+  all
+}
+
+// Expects a write to try the page that it names if that's near, and otherwise to be an ordinary
+// one.
+fn Store.check_write_near(edit self, address: Address, page: [u8], named: Address) {
+  var unnamed = copy self, out = pages.empty_buffer()
+  ordinary = unnamed.write(address, page)
+  likely = @page_named(address, named)
+  placement = @write_near(address, page, named)
+  expect @page(address) == page and (placement.form == :shared) == (ordinary.form == :shared)
+  if placement.form != :shared { expect placement == @stored_as(address) }
+  if likely is some(reference) and is_near(reference, page) {
+    expect placement.size <= (patch.encode(reference, page, edit out, page_size) else page_size)
+  } else {
+    expect placement == ordinary and @memory() == unnamed.memory()
+    expect @all_records() == unnamed.all_records()
+  }
 }
 
 fn Store.stored_as(self, address: Address) -> Placement? {
@@ -1189,6 +1221,28 @@ fn Store.stored_as(self, address: Address) -> Placement? {
   size = @pool.records.size_of(id)
   if @pool.records.reference(id) is not none { return patched(size) }
   if size == page_size { plain } else { Placement { form: :compressed, size } }
+}
+
+test "a named page is tried just when it's near, however full the two pages are" (seed: u32) {
+  var rng = random.new(seed), store = Store.new(seed), page = zeros()
+  filled = [rng.below(100), rng.below(page_size), page_size][rng.below(3)]
+  page[rng.between(0, page_size - filled)..][..filled].copy_from(dense()[..filled])
+
+  // The samples are spoiled first, and then one stretch, up to either side of one of the limits.
+  distance = max(4, [32, filled / 2][rng.below(2)] + rng.between(-1, 1))
+  var named = shadow(page), offset = rng.below(page_size), differing = 4
+  is_cleared = rng.chance(0.5)
+  while differing < distance {
+    differing += Int(named[offset] == page[offset])
+    named[offset] = if is_cleared and page[offset] != 0 { 0 } else { ~page[offset] }
+    offset = (offset + 1) % page_size
+  }
+
+  // The name may also lead there through a patch, which is often near when its reference isn't.
+  store.write(at(1), named)
+  store.write_near(at(2), mutated(page, edit rng), at(1))
+  if rng.chance(0.5) { _ = store.remove(at(2)) }
+  store.check_write_near(at(each(2, 3)), page, at(each(1, 2)))
 }
 
 test "writes that name any address agree with a Map, and report their true form" (seed: u32) {
@@ -1211,16 +1265,7 @@ test "writes that name any address agree with a Map, and report their true form"
         next_page(model, edit rng)
       }
 
-      var unnamed = copy store
-      ordinary = unnamed.write(address, page)
-      most = store.size_beside(address, page, named) else page_size
-      placement = store.write_near(address, page, named)
-      expect placement.size <= most and (placement.form == :shared) == (ordinary.form == :shared)
-      if placement.form != :shared { expect placement == store.stored_as(address) }
-      if not model.has(named) {
-        expect placement == ordinary and store.memory() == unnamed.memory()
-      }
-
+      store.check_write_near(address, page, named)
       model[address] = page
     }
 
