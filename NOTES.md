@@ -1,9 +1,7 @@
 # Notes
 
 ## Open questions
-1. What if the page that a write names as its twin is itself a patch? The ticket says that a page a few bytes from the named one takes a few bytes, but rule 2 forbids a patch on a patch. So the named page's reference is tried in its place, and the new patch repeats the named one's changes. Beside a 1,000-byte patch, that's about 1,000 bytes unless they're regrouped. Making the named page whole at once would break rule 7.
-2. What if a write names its own address, and the old page is a patch that nothing else has? The old page goes, and isn't tried. I took it that its reference should still be tried if that's kept for something else, so a clone that keeps naming its own frame stays patched on the template.
-3. Should a named twin give way to a regrouped family that's nearer, but that no sample finds? Today such a family is only looked for from a large patch, by how it differs from its reference. The ticket keeps regrouping as it is, and allows the time of one more twin, so a page that's patched on the named twin isn't searched for again from the one that it beat. It can then be larger than an ordinary write would have left it.
+None.
 
 ## Rules that must always hold
 1. A page reads back as I last wrote it, whatever happens to its twins, and a page that I removed is gone.
@@ -17,8 +15,9 @@
 9. Removing or cloning never changes a page outside the frames that it was asked to remove or replace, and never adds room.
 10. The machines' shares add up to `stored`, to the byte.
 11. The lists have exactly the machines and frames that have pages.
-12. Whichever address a write names as a twin, the new page reads back as written, and every other page reads as it did.
+12. Whichever address a write names as a twin, and whatever the seed, the new page reads back as written, and every other page reads as it did.
 13. What a write returns is the form and size that the page really took.
+14. If the page that a write's name leads to isn't near, the write does just what an ordinary one does.
 
 ## Other rules
 - A page is 4096 bytes, and huge pages are left to the caller to split.
@@ -28,7 +27,7 @@
 - There's no limit on the time of one write or removal, so long as README.md gives the worst that's known.
 - Tests are enough to show that writes and removals end and don't panic.
 - In a tie, a page is kept plain rather than compressed or patched, and compressed rather than patched.
-- A named twin is tried after those that the samples find, and loses a tie with them. If it wins, the page is regrouped, or left alone, as if a sample had found that twin.
+- A near named twin is tried after those that the samples find, and loses a tie with them. If it wins, the page is regrouped, or left alone, as if a sample had found that twin.
 - A patch only replaces bytes where they stand, so pages whose contents have shifted aren't twins.
 - A rewrite gives up the old page before it looks for twins, so a page is only patched on its own past if something else still needs that.
 - If giving up the old page promotes or moves the named one, that's tried as it then is. If the write named the old page itself, an heir that takes its place is only found by its samples.

@@ -1048,6 +1048,11 @@ test "a named twin can be compressed, and loses to compressing if that's smaller
   expect store.write_near(at(2, 0), shadow(ramp()), at(1, 0)) == patched(12)
   expect store.write_near(at(2, 1), zeros(), at(1, 0))
     == Placement { form: :compressed, size: size_alone(zeros()) }
+
+  // This one is near, and the patch on it would take 24 bytes.
+  store.write(at(1, 1), counting(1000, 21))
+  expect store.write_near(at(2, 2), counting(1000, 1), at(1, 1))
+    == compressed(size_alone(counting(1000, 1)))
 }
 
 test "a named page that's a patch has its reference tried in its place" (seed: u64) {
@@ -1173,6 +1178,35 @@ test "a blank page that's named is near if 32 bytes differ, and no more" (seed: 
   store.write(at(1), zeros())
   expect store.write_near(at(2), counting(1000, count), at(1)) == placement
   expect store.page(at(2)) == counting(1000, count)
+}
+
+test "the samples can still find a named page that isn't near" (seed: u64) {
+  var store = Store.new(seed)
+  page = changed(dense(), List.filled_by(3072, offset => offset))
+  store.write(at(1), dense())
+  expect store.write_near(at(2), page, at(1)) == patched(3076)
+}
+
+test "twins that name the same near page each repeat a small patch on it" (seed: u64) {
+  var named = Store.new(seed), template = zeros()
+  template[..500].copy_from(dense()[..500])
+  page = changed(template, List.filled_by(250, offset => 250 + offset))
+  named.write(at(1), template)
+  var unnamed = copy named
+  for machine in 2..30 {
+    expect named.write_near(at(machine), twin(page, 260 + machine), at(1)) == patched(254)
+    expect unnamed.write(at(machine), twin(page, 260 + machine)).size <= 6 or machine == 2
+  }
+}
+
+test "a twin of a page that's patched on a named one is stored whole, if it names none" (
+  seed: u64,
+) {
+  var store = Store.new(seed)
+  half = changed(dense(), List.filled_by(2046, offset => offset) + [2304, 3328])
+  store.write(at(1), dense())
+  expect store.write_near(at(2), half, at(1)) == patched(2056)
+  expect store.write(at(3), twin(half, 100)) == plain
 }
 
 // The whole page that a write's name leads to, once the write has given up the old page.

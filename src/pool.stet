@@ -6,6 +6,7 @@ part proofs/pool
 import ./fingerprints { Fingerprint, Hasher, Samples, no_sample, sample_count }
 import ./forms { Choice, Twin }
 import ./index { Index }
+import ./nearness { are_near }
 import ./pages { Buffer, empty_buffer, empty_canvas, page_on, page_size }
 import ./patch
 import ./promotion { Promotion }
@@ -313,7 +314,8 @@ fn Pool.promote(edit self, promotion: Promotion, predecessor: RecordId) {
 }
 
 // Leaves the smallest form of a page that no record holds at the start of `out`. `likely` is a
-// record to try as a twin, unless it has gone. `outgoing` is one that's about to lose a user.
+// record to try as a twin, if it's still there and is near. `outgoing` is one that's about to lose
+// a user.
 fn Pool.choose_form(
   self,
   page: [u8],
@@ -330,11 +332,19 @@ fn Pool.choose_form(
     (result.size == page_size) == (result.encoding is :plain)
   }
 
-  // The likely twin is tried, or its reference if it's a patch, unless that's about to go.
+  // The likely twin is tried, or its reference if it's a patch, if that's near and isn't about to
+  // go.
   claim if likely is some(id) and @records.entries.get(id) is some(entry) {
     spec base = entry.basis.reference() else id
     (outgoing == base and @users(base) == 1)
+      or not are_near(@records.entries[base].page, page)
       or patch.encode(reference: @records.entries[base].page) called
+  }
+
+  // A page that isn't near is only tried if a sample finds it.
+  claim before patch.encode(reference: tried) {
+    are_near(tried, page)
+      or any sample in samples { @twin_with(sample) is some(id) and @page(id) == tried }
   }
 
   claim forms.smallest.calls.size == 1
@@ -356,11 +366,12 @@ fn Pool.choose_form(
     }
 
     // The named twin comes last, so that it only wins with a smaller patch.
-    found = if number < sample_count { @twin_with(samples[number]) } else { named }
+    is_named = number == sample_count
+    found = if is_named { named } else { @twin_with(samples[number]) }
     twin = found else continue
     if twin == earlier or twins[..count].any(other => other.id == twin) { continue }
     @records.prefetch_bytes(twin)
-    twins[count] = Twin { id: twin, source: @records.source(twin) }
+    twins[count] = Twin { id: twin, source: @records.source(twin), is_named }
     count += 1
   }
 
