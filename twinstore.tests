@@ -112,6 +112,15 @@ test "a table of two pointers takes a few bytes once it's cleared" {
   expect store.write(at(0), zeros()) == Placement { form: :compressed, size: 6 }
 }
 
+test "a rewritten page is as small as it is in an empty store" (seed: u64) {
+  var store = Store.new(seed)
+  alphabet = List.filled_by(page_size, offset => u8(97 + offset % 26))
+  var spoiled = copy alphabet
+  for number in 0..100 { spoiled[7 * number] = u8(255 - number) }
+  store.write(at(1), spoiled)
+  expect store.write(at(1), alphabet) == compressed(58) and store.memory().stored == 58
+}
+
 test "pages on either side of the point where compression pays read back" {
   var store = Store.new(1), sizes = Set<Int>()
   for run in 0..20 {
