@@ -101,6 +101,14 @@ pub spec fn Store.placement_at(self, address: Address) -> Placement? {
   Placement { form, size: entry.size }
 }
 
+// A compressed page's size depends on its bytes alone, whatever either store has been through.
+pub proof fn compresses_alike(first: Store, here: Address, second: Store, there: Address) {
+  require first.page_at(here) == second.page_at(there)
+  require first.placement_at(here)?.form == :compressed
+  require second.placement_at(there)?.form == :compressed
+  claim first.placement_at(here) == second.placement_at(there)
+}
+
 // The room that the pages' cells and records take, for claims.
 pub spec fn Store.room(self) -> Int { @pool.records.room() }
 

@@ -442,6 +442,32 @@ fn size_alone(page: [u8]) -> Int {
   store.write(at(0), page).size
 }
 
+test "a whole page has its size in an empty store, be it new, rewritten or promoted" (seed: u32) {
+  set_time_limit(120s)
+  var rng = random.new(seed), store = Store.new(seed), canvas = empty_canvas()
+  first = if rng.chance(0.3) { try rng.choice(real_pages()) } else { original(edit rng) }
+  var page = copy first
+  for _ in 0..30 {
+    // The edits break repeats, mend them, or change them all over the page without breaking them.
+    (from, to) = (page[rng.below(page_size)], u8.wrap(rng.next()))
+    match rng.below(6) {
+      0 => page = page.map(byte => if byte == from { to } else { byte })
+      1 => page = changed(page, List.filled_by(rng.below(100), _ => rng.below(page_size)))
+      2 => page.store_le64(8 * rng.below(page_size / 8), [0, rng.next()][rng.below(2)])
+      3 => page = mutated(page, edit rng)
+      4 => page = copy first
+      else => _ = store.remove(at(rng.below(3)))
+    }
+
+    store.write(at(rng.below(3)), page)
+    for (id, record) in store.all_records() {
+      if record.kind is :patched(_) { continue }
+      store.pool.records.read(id, edit canvas)
+      expect store.pool.records.size_of(id) == size_alone(page_on(canvas))
+    }
+  }
+}
+
 // A review or a promotion allocates for each dependent, so the bytes allocated stand for the work.
 test "snapshots of a growing log are cheap to remove, oldest first" {
   var store = Store.new(1), page = noise(1)
