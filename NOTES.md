@@ -18,6 +18,7 @@ None.
 12. Whichever address a write names as a twin, and whatever the seed, the new page reads back as written, and every other page reads as it did.
 13. What a write returns is the form and size that the page really took.
 14. If the page that a write's name leads to isn't near, the write does just what an ordinary one does.
+15. A compressed page's size depends on its bytes alone.
 
 ## Other rules
 - A page is 4096 bytes, and huge pages are left to the caller to split.
@@ -37,7 +38,6 @@ None.
 - A regrouped page is given the form that's smallest beside its new reference. It only moves if its patch on the new page would be at most half of the one that it has.
 - Once a reference with n dependents has been kept hidden or promoted, it's next reviewed at a removal, a rewrite or a regrouping after n / 2 of them have come or gone. If it loses its last address before that, it stays hidden.
 - A reference with several dependents stays hidden unless their patches suggest that a promotion pays. If it's compressed, they have to promise 64 bytes for each patch that would move. A lone dependent is always tried.
-- A page's compressed size can depend on its past. A rewritten page, or a promoted one, may keep the earlier page's repeats, but is compressed afresh once more than 160 bytes have changed in all.
 - The table of records, at 32 bytes each, and the table of segments keep their largest size for reuse until the store is empty. The segments and the other tables shrink as pages go.
 - The seed never changes what a page reads back as, but it can change which twins are regrouped.
 - No seed that's picked by hand slows ordinary pages down. A guest who knows the seed can still make up pages that collide.

@@ -107,6 +107,9 @@ pub proof fn compresses_alike(first: Store, here: Address, second: Store, there:
   require first.placement_at(here)?.form == :compressed
   require second.placement_at(there)?.form == :compressed
   claim first.placement_at(here) == second.placement_at(there)
+
+  records.have_own_sizes(first.pool.records)
+  records.have_own_sizes(second.pool.records)
 }
 
 // The room that the pages' cells and records take, for claims.

@@ -1,6 +1,6 @@
 // Chooses the form in which a page is stored.
 import ./fingerprints { Samples }
-import ./lz { Compressed }
+import ./lz
 import ./nearness { are_near, is_near }
 import ./pages { Buffer, StoredSize, empty_buffer, empty_canvas, has_margin, page_on, page_size }
 import ./patch
@@ -38,20 +38,13 @@ pub fn Choice.basis(self, samples: Samples) -> Basis {
 
 // Tries a page in each form, and leaves the smallest at the start of `out`. Each twin's page has
 // to differ from this one. In a tie, it takes the form that's quicker to read.
-// `earlier` is a page that this one may have been made from.
-pub fn smallest(
-  page: [u8],
-  twins: [Twin],
-  edit out: Buffer,
-  earlier: Compressed? = none,
-) -> Choice {
+pub fn smallest(page: [u8], twins: [Twin], edit out: Buffer) -> Choice {
   require page.size == page_size
   require every twin in twins {
     if twin.source is :plain(bytes) { bytes.size == page_size } else { true }
   }
 
   proved require every twin in twins { twin.source.is_right() }
-  proved require if earlier is some(model) { model.is_right() }
   claim result.gives(out, page, twins)
 
   // Every form is tried, except on a named twin that isn't near. A try either finished and was no
@@ -87,9 +80,8 @@ pub fn smallest(
     }
   }
 
-  if lz.compress(page, edit trial, min(best.size, page_size - 1), earlier) is some(size) {
+  if lz.compress(page, edit out, min(best.size, page_size - 1)) is some(size) {
     best = Choice { encoding: :compressed, size }
-    out[..size].copy_from(trial[..size])
   }
 
   if best.encoding is :plain { out[..page_size].copy_from(page) }

@@ -22,7 +22,7 @@ test "the choice is the smallest form, when each is worked out in full" (seed: u
   var canvas = empty_canvas()
   match choice.encoding {
     :plain => canvas = canvas_of(bytes)
-    :compressed => lz.expand(Compressed { bytes: out, size: choice.size }, edit canvas)
+    :compressed => lz.expand(lz.Compressed { bytes: out, size: choice.size }, edit canvas)
     :patched(id) => {
       canvas = canvas_of(twins[id])
       patch.apply(out, choice.size, edit canvas)

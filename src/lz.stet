@@ -1,14 +1,12 @@
 // Compresses one page by itself, and expands it again. sequences.stet has the format.
 part proofs/lz
 
-import masks
 import ./lower_bound
 import ./pages {
-  Buffer, Canvas, StoredSize, empty_canvas, framed, has_margin, page_end, page_size, page_start,
-  stride,
+  Buffer, Canvas, StoredSize, empty_buffer, empty_canvas, framed, has_margin, page_end, page_size,
+  page_start, stride,
 }
 import ./repeats { Repeats, first_key, unit_count, unit_size, zeros_source }
-import ./revision
 import ./sequences {
   Cursor, Gap, Sequence, Token, differences, gives_rest, is_form_of, is_repeat, repeat_end,
   token_size,
@@ -27,75 +25,71 @@ pub data Compressed { bytes: [u8], size: StoredSize, page: ProofOnly<List<u8>> =
 
 pub spec fn Compressed.is_right(self) -> Bool { is_form_of(@bytes[..@size], @page) }
 
+// A page's compressed form, which is the first `size` of the bytes.
+data Packed { bytes: Buffer, size: Size }
+
+// The size that a page compresses to, whatever has been compressed before.
+pub spec fn compressed_size(page: [u8]) -> Int? {
+  opaque
+  if page.size == page_size { pack(page)?.size } else { none }
+}
+
 // Compresses a page into `out`, and returns the size. It returns none if that would be more than
-// `limit`, and the smaller the limit, the sooner it finds out. It's quicker still if it's given a
-// page that this one was made from by a few changes, though the result may then be a little larger.
-pub simd fn compress(
-  page: [u8],
-  edit out: Buffer,
-  limit: Int,
-  earlier: Compressed? = none,
-) -> StoredSize? {
+// `limit`, and the smaller the limit, the sooner it finds out.
+pub fn compress(page: [u8], edit out: Buffer, limit: Int) -> StoredSize? {
   require page.size == page_size, limit <= page_size
-  proved require if earlier is some(model) { model.is_right() }
-  claim if result is some(size) { size <= limit and is_form_of(out[..size], page) }
+  claim if result is some(size) {
+    size <= limit and is_form_of(out[..size], page) and compressed_size(page) == size
+  } else {
+    out == old out
+  }
+
   claim before lower_bound.exceeds(page: bounded, limit: bound) {
     bounded == page and bound == limit
   }
 
   if lower_bound.exceeds(page, limit) { return none }
-  var canvas = empty_canvas()
-  canvas[page_start..page_end].copy_from(page)
-  revised = if earlier is some(model) {
-    revision.write(
-      canvas,
-      model.bytes,
-      model.size,
-      model.page,
-      count_differing(model, canvas),
-      edit out,
-    )
-  } else {
-    none
-  }
-
-  gap = revised else try write_afresh(canvas, edit out)
-  size = gap.size_outside()
-  if size > limit { return none }
-  gap.close(edit out, proof_only(canvas))
-  size
+  packed = try pack(page)
+  if packed.size > limit { return none }
+  out[..packed.size].copy_from(packed.bytes[..packed.size])
+  packed.size
 }
 
-// The earlier page has to be expanded for this, since a repeat still holds if its source has
-// changed in the same way.
-simd fn count_differing(earlier: Compressed, canvas: Canvas) -> Size {
-  proved require earlier.is_right()
-
-  var before = empty_canvas(), count = 0
-  expand(earlier, edit before)
-  for start in page_start..page_end by 64 {
-    (ours, theirs) = (canvas[start..start + 64], before[start..start + 64])
-    count += masks.bitmask_x64(k => ours[k] != theirs[k]).count_ones()
+// It's given nothing but the page, so nothing else can change the result.
+simd fn pack(page: [u8]) -> Packed? {
+  require page.size == page_size
+  claim never panics
+  claim terminates
+  claim if result is some(packed) {
+    packed.size <= packed.bytes.size and is_form_of(packed.bytes[..packed.size], page)
   }
 
-  count
+  var canvas = empty_canvas(), bytes = empty_buffer()
+  canvas[page_start..page_end].copy_from(page)
+  gap = try write_sequences(canvas, edit bytes)
+  gap.close(edit bytes, proof_only(canvas))
+  Packed { bytes, size: gap.size_outside() }
 }
 
 // Takes each repeat that starts after the last one has ended. It returns none if `out` fills up.
-simd fn write_afresh(canvas: Canvas, edit out: Buffer) -> Gap? {
+simd fn write_sequences(canvas: Canvas, edit out: Buffer) -> Gap? {
   proved require has_margin(canvas)
-  claim if result is some(gap) { gap.gives(out, canvas, page_end) and gap.reserved() == 0 }
+  claim never panics
+  claim terminates
+  claim if result is some(gap) { gap.gives(out, canvas, page_end) }
 
   var repeats = Repeats.none_found(), gap = Gap.new(), done = page_start, first_unit = 0
   repeats.find(canvas)
   while first_unit < unit_count {
-    invariant gap.gives(out, canvas, done) and gap.reserved() == 0
+    decreases unit_count - first_unit
+    invariant gap.gives(out, canvas, done)
     invariant 0 <= first_unit and page_start <= done <= min(page_end, key_of(first_unit))
 
     // This has a bit for each of up to 64 units, and loses those that a repeat covers.
     var found = repeats.found.load_le64(first_unit >> 3) >> (first_unit & 7)
     proof loaded_found(repeats, first_unit)
     while found != 0 {
+      decreases 64 - found.trailing_zeros()
       invariant page_start <= done <= page_end and are_left(repeats, found, first_unit, done)
 
       skipped = found.trailing_zeros()

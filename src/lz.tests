@@ -6,12 +6,9 @@ import ./pages { empty_buffer, page_on }
 
 fn padded(bytes: [u8]) -> List<u8> { concat([bytes, [u8(0xBB); stride]]) }
 
-// `earlier` is a compressed page, or empty.
-fn compressed(page: [u8], limit: Int = page_size, earlier: [u8] = []) -> List<u8>? {
+fn compressed(page: [u8], limit: Int = page_size) -> List<u8>? {
   var out = empty_buffer()
-  bytes = padded(earlier)
-  model = if earlier.is_empty() { none } else { Compressed { bytes, size: earlier.size } }
-  size = try compress(page, edit out, limit, model)
+  size = try compress(page, edit out, limit)
   out[..size]
 }
 
@@ -47,16 +44,15 @@ fn plain_expand(bytes: [u8]) -> List<u8> {
   canvas[32..]
 }
 
-fn expect_round_trip(page: [u8], earlier: [u8] = []) {
-  bytes = compressed(page, page_size, earlier) else return
+fn expect_round_trip(page: [u8]) {
+  bytes = compressed(page) else return
   var canvas = canvas_of(List.filled(page_size, u8(0xAA)))
   expand(Compressed { bytes: padded(bytes), size: bytes.size }, edit canvas)
   expect page_on(canvas) == page and plain_expand(bytes) == page
   expect canvas[..page_start].all(byte => byte == 0)
 
   // A limit never changes the bytes, and only refuses what wouldn't have fit.
-  expect compressed(page, bytes.size, earlier) == bytes
-    and compressed(page, bytes.size - 1, earlier) is none
+  expect compressed(page, bytes.size) == bytes and compressed(page, bytes.size - 1) is none
 }
 
 test "zeros and prose shrink, and noise doesn't" {
@@ -111,10 +107,9 @@ test "a long run takes a few bytes, even after a short one of the same word" {
   expect_round_trip(page)
 }
 
-test "a page that's revised again and again round-trips" (seed: u32) {
+test "a page that's changed again and again round-trips" (seed: u32) {
   var rng = random.new(seed)
   var page = if rng.chance(0.3) { try rng.choice(real_pages()) } else { original(edit rng) }
-  var earlier = compressed(page) else []
   for _ in 0..8 {
     page = if rng.chance(0.3) {
       mutated(page, edit rng)
@@ -122,62 +117,18 @@ test "a page that's revised again and again round-trips" (seed: u32) {
       changed(page, List.filled_by(rng.below(20), _ => rng.below(page_size)))
     }
 
-    expect_round_trip(page, earlier)
-    earlier = compressed(page, page_size, earlier) else []
+    expect_round_trip(page)
   }
 }
 
-test "a page is compressed afresh once 160 bytes have changed, however they change" (seed: u32) {
-  var rng = random.new(seed)
-  var page = if rng.chance(0.3) { try rng.choice(real_pages()) } else { original(edit rng) }
-  var bytes = compressed(page) else [], changes = 0
-  for _ in 0..8 {
-    // A value that's replaced all over the page changes repeats without breaking them.
-    (from, to) = (page[rng.below(page_size)], u8.wrap(rng.next()))
-    next = match rng.below(3) {
-      0 => page.map(byte => if byte == from { to } else { byte })
-      1 => changed(page, List.filled_by(rng.below(60), _ => rng.below(page_size)))
-      else => mutated(page, edit rng)
-    }
-
-    for at in 0..page_size { changes += Int(next[at] != page[at]) }
-    page = next
-    bytes = compressed(page, page_size, bytes) else []
-    if bytes == (compressed(page) else []) or bytes.is_empty() { changes = 0 }
-    expect changes <= 160
-  }
-}
-
-// That isn't so of every page, since one change can make a fresh start find far better repeats.
-test "a usual page stays near its fresh size as its words are rewritten" {
-  var rng = random.new(1), page = each(prose(0), pointers(0), zeros(), copy real_pages()[0])
-  var bytes = try compressed(page)
-  for _ in 0..60 {
-    page.store_le64(8 * rng.below(page_size / 8), rng.next())
-    bytes = try compressed(page, page_size, bytes)
-    expect bytes.size <= (try compressed(page)).size + 4 * revision.most_changes
-  }
-}
-
-test "a change at any place round-trips as a revision, as does a page that's nothing like the last" {
+test "a change at any place round-trips" {
   var page = prose(0)
   page[..200].copy_from(noise(0)[..200])
   page[200..400].fill(0)
   page[400..600].fill(7)
-  earlier = try compressed(page)
   for at in 0..700 by 7 {
-    expect_round_trip(changed(page, [at, page_size - 1 - at % 40]), earlier)
+    expect_round_trip(changed(page, [at, page_size - 1 - at % 40]))
   }
 
-  for other in [page, zeros(), prose(1), noise(1)] { expect_round_trip(other, earlier) }
-}
-
-test "a page that's cleared a word at a time shrinks" {
-  var page = copy real_pages()[0], bytes = try compressed(page)
-  for at in 0..page_size by 8 {
-    page.store_le64(at, 0)
-    bytes = try compressed(page, page_size, bytes)
-  }
-
-  expect bytes.size <= 2 * revision.most_changes
+  for other in [page, zeros(), prose(1), noise(1)] { expect_round_trip(other) }
 }

@@ -350,8 +350,8 @@ fn Pool.choose_form(
   claim forms.smallest.calls.size == 1
   claim every forms.smallest(page: tried) returned choice { tried == page and result == choice }
 
-  // A record that's about to go can't be a twin, but the compressor can still learn from it.
-  earlier = if outgoing is some(id) and @records.users(id) == 1 { id } else { none }
+  // A record that's about to go can't be a twin.
+  leaving = if outgoing is some(id) and @records.users(id) == 1 { id } else { none }
 
   // A patch can't be a reference, so its own reference stands in for it.
   named = if likely is some(id) and @records.has(id) { @records.base(id) } else { none }
@@ -359,7 +359,7 @@ fn Pool.choose_form(
   for number in 0..most_twins {
     invariant every at in 0..count {
       twins[at].source.is_right()
-        and twins[at].id != earlier
+        and twins[at].id != leaving
         and @records.entries.get(twins[at].id) is some(entry)
         and entry.basis is :whole(_)
         and entry.page == twins[at].source.page()
@@ -369,14 +369,13 @@ fn Pool.choose_form(
     is_named = number == sample_count
     found = if is_named { named } else { @twin_with(samples[number]) }
     twin = found else continue
-    if twin == earlier or twins[..count].any(other => other.id == twin) { continue }
+    if twin == leaving or twins[..count].any(other => other.id == twin) { continue }
     @records.prefetch_bytes(twin)
     twins[count] = Twin { id: twin, source: @records.source(twin), is_named }
     count += 1
   }
 
-  compressed = if earlier is some(id) { @records.compressed(id) } else { none }
-  forms.smallest(page, twins[..count], edit out, compressed)
+  forms.smallest(page, twins[..count], edit out)
 }
 
 inline fn Pool.twin_with(self, sample: Fingerprint) -> RecordId? {

@@ -13,7 +13,6 @@ import ./records {
   Basis, Entries, Entry, Records, footprint, has_dependent, is_patch, is_whole, is_whole_form,
   room_of,
 }
-import ./revision
 import ./table { RecordId, are_distinct, record_bytes }
 
 // Moving a compressed reference's family takes time, so it has to promise this much for each patch.
@@ -101,7 +100,7 @@ pub fn Promotion.within(
   records.read_beside(heir, reference, reference_page, edit heir_page)
 
   // The heir goes first, because the others can only be patched on a whole page.
-  alone = whole_form(records, reference, heir, page_on(heir_page), edit bytes)
+  alone = forms.smallest(page_on(heir_page), [], edit bytes)
   promotion.bytes.reserve(alone.size + usual_patch_size * others.size)
   promotion.add_move(
     heir,
@@ -136,27 +135,6 @@ fn samples_of(hasher: Hasher, canvas: Canvas, is_taken: fn(Fingerprint) -> Bool)
   }
 
   samples
-}
-
-// Compresses the heir as a revision of the reference if it can. That's a little larger than
-// starting afresh, so it's only kept if it's no larger than what it would replace.
-fn whole_form(
-  records: Records,
-  reference: RecordId,
-  heir: RecordId,
-  page: [u8],
-  edit out: Buffer,
-) -> Choice {
-  proved require records.entries.has(reference)
-  claim result.encoding is not :patched(_) and is_whole_form(out[..result.size], page)
-
-  patch_size = records.size_of(heir)
-  if patch_size <= revision.most_changes and records.compressed(reference) is some(earlier) {
-    revised = forms.smallest(page, [], edit out, earlier)
-    if revised.size <= records.size_of(reference) + patch_size + record_bytes { return revised }
-  }
-
-  forms.smallest(page, [], edit out)
 }
 
 // Guesses from the patches alone whether a promotion could pay, far more quickly than trying it.

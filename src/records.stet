@@ -27,9 +27,13 @@ pub data Entry { page: List<u8>, basis: Basis, size: Size, users: u32, digest: F
 pub type Entries = SpecMap<RecordId, Entry>
 
 // Whether some bytes are a page's plain or compressed form. A page is only compressed if that makes
-// it smaller, so the size tells which.
+// it smaller, so the size tells which. That size depends on the page alone.
 pub spec fn is_whole_form(bytes: [u8], page: [u8]) -> Bool {
-  page.size == page_size and (bytes == page or (bytes.size < page_size and is_form_of(bytes, page)))
+  page.size == page_size
+    and (bytes == page
+      or (bytes.size < page_size
+        and is_form_of(bytes, page)
+        and lz.compressed_size(page) == bytes.size))
 }
 
 // Whether some bytes give a page on this basis. Only a whole page will do as a reference.
@@ -352,13 +356,6 @@ pub inline fn Records.source(self, id: RecordId) -> Source {
   prove bytes[..size] == @arena.contents[id][..size]
   if size == page_size { return :plain(bytes[..size]) }
   :compressed(Compressed { bytes, size, page: proof_only(@entries[id].page) })
-}
-
-pub inline fn Records.compressed(self, id: RecordId) -> Compressed? {
-  proved require @entries.has(id)
-  claim if result is some(compressed) { compressed.is_right() }
-
-  if @reference(id) is none and @source(id) is :compressed(compressed) { compressed } else { none }
 }
 
 // Whether a record's page has exactly these bytes.

@@ -4,7 +4,7 @@
 // first such place is a little worse than the latest, but it can be found without going through the
 // page in order, and a reader seldom has to wait for bytes that it has only just written.
 import masks
-import ./pages { Canvas, page_end, page_size, page_start, stride }
+import ./pages { Canvas, has_margin, page_end, page_size, page_start, stride }
 
 pub const unit_size = 4
 pub const unit_count = page_size / unit_size
@@ -34,12 +34,19 @@ pub spec fn Repeats.is_found(self, unit: Int) -> Bool {
 }
 
 // Whether a repeat may come from the source of each unit that's found, of the first `count`.
-// Whether its bytes are the same doesn't matter here, since the compressor compares them again.
 pub spec fn Repeats.are_far(self, count: Int) -> Bool {
   every unit in 0..min(count, unit_count) {
     not @is_found(unit)
       or @sources[unit] == zeros_source
-      or @sources[unit] + stride <= first_key + unit_size * unit
+      or unit_size <= @sources[unit] <= first_key + unit_size * unit - stride
+  }
+}
+
+// Whether each of those repeats has a first byte, so that taking it gets the compressor somewhere.
+// It compares the rest again.
+pub spec fn Repeats.have_begun(self, canvas: Canvas, count: Int) -> Bool {
+  every unit in 0..min(count, unit_count) {
+    not @is_found(unit) or canvas[@sources[unit]] == canvas[first_key + unit_size * unit]
   }
 }
 
@@ -48,11 +55,20 @@ pub fn Repeats.none_found() -> Repeats {
 }
 
 pub simd fn Repeats.find(edit self, canvas: Canvas) {
-  claim @are_far(unit_count)
+  proved require has_margin(canvas)
+  claim never panics
+  claim terminates
+  claim @are_far(unit_count) and @have_begun(canvas, unit_count)
+  claim @found[unit_count / 8..] == (old @found)[unit_count / 8..]
 
-  var first_seen = [Place(0); page_end], runs: u64 = 0
+  var first_seen = [Place(zeros_source); page_end], runs: u64 = 0
   var even = [Place(0); block_size / 2], odd = [Place(0); block_size / 2]
   for block in reverse 0..block_count {
+    invariant every place in first_seen { place >= unit_size }
+    invariant every k in 0..64 {
+      not has_bit(runs, k) or is_run(canvas, page_start + k * block_size)
+    }
+
     start = page_start + block * block_size
     if is_run(canvas, start) {
       runs |= u64(1) << block
@@ -65,6 +81,8 @@ pub simd fn Repeats.find(edit self, canvas: Canvas) {
     // Until the table is complete, a unit's source holds its key's slot.
     for k in 0..units_per_block { @sources[block * units_per_block + k] = odd[2 * k] }
     for pair in reverse 0..block_size / 2 {
+      invariant every place in first_seen { place >= unit_size }
+
       first_seen[odd[pair]] = u16(start + 2 * pair + 1)
       first_seen[even[pair]] = u16(start + 2 * pair)
     }
@@ -72,7 +90,8 @@ pub simd fn Repeats.find(edit self, canvas: Canvas) {
 
   first_seen[slot_at(canvas, zeros_source)] = zeros_source
   for block in 0..block_count {
-    invariant @are_far(block * units_per_block)
+    invariant @are_far(block * units_per_block) and @have_begun(canvas, block * units_per_block)
+    invariant @found[unit_count / 8..] == (old @found)[unit_count / 8..]
 
     edit sources = @sources.chunk(block, units_per_block)
     key = first_key + block * block_size
@@ -88,12 +107,20 @@ pub simd fn Repeats.find(edit self, canvas: Canvas) {
 
     var words = [u32(0); units_per_block]
     for k in 0..units_per_block {
+      invariant every done in 0..k {
+        sources[done] >= unit_size and words[done] == canvas.load_le32(sources[done])
+      }
+
       sources[k] = first_seen[sources[k]]
       words[k] = canvas.load_le32(sources[k])
     }
 
     is_same = masks.bitmask_x16(k => words[k] == canvas.load_le32(key + unit_size * k))
     is_far = masks.bitmask_x16(k => sources[k] + stride <= u16(key) + u16(unit_size * k))
+    prove every k in 0..units_per_block {
+      not has_bit(is_same, k) or canvas[sources[k]] == canvas[key + unit_size * k]
+    }
+
     @found.store_le16(2 * block, is_same & is_far)
   }
 }

@@ -145,8 +145,10 @@ pub inline fn differences(ours: [u8], our_start: Int, theirs: [u8], their_start:
 
 // Where a repeat that starts at `start` stops holding, or `limit` if it gets that far.
 pub inline fn repeat_end(canvas: Canvas, start: Int, source: Int, limit: Int) -> Int {
-  proved require has_margin(canvas) and start <= limit
+  proved require has_margin(canvas) and 0 <= source <= start <= limit <= page_end
+  claim never panics
   claim start <= result <= limit and repeats(canvas, start, source, result - start)
+  claim if start < limit and canvas[start] == canvas[source] { result > start }
 
   var at = start
   while at < limit {
@@ -160,21 +162,18 @@ pub inline fn repeat_end(canvas: Canvas, start: Int, source: Int, limit: Int) ->
 
 // While a page is compressed, its literals fill a buffer from the start and its tokens from the
 // end. Each way to add a sequence returns the gap that's left, or none if the buffer is full.
-pub type Gap { start: Int, end: Int, first_end: ProofOnly<Int> }
+pub type Gap { start: Int, end: Int }
 
 // Whether the sequences around a gap give the page on a canvas, up to `done`.
 pub spec fn Gap.gives(self, out: Buffer, canvas: Canvas, done: Int) -> Bool {
-  0 <= @start <= @end <= @first_end <= buffer_size
+  0 <= @start <= @end <= buffer_size
     and leads(
       out,
-      Cursor { literal: 0, token: @first_end, at: page_start },
+      Cursor { literal: 0, token: buffer_size, at: page_start },
       Cursor { literal: @start, token: @end, at: done },
       canvas,
     )
 }
-
-// The room that's been left for a first token.
-pub spec fn Gap.reserved(self) -> Int { buffer_size - @first_end }
 
 pub spec fn Sequence.is_on(self, canvas: Canvas) -> Bool {
   page_start <= @start
@@ -184,39 +183,13 @@ pub spec fn Sequence.is_on(self, canvas: Canvas) -> Bool {
 
 pub spec fn Sequence.end(self) -> Int { @start + @literals + @length }
 
-pub inline fn Gap.new() -> Gap {
-  Gap { start: 0, end: buffer_size, first_end: proof_only(buffer_size) }
-}
-
-// Leaves room for `put_first_token`.
-pub inline fn Gap.after_first_token() -> Gap {
-  Gap { start: 0, end: buffer_size - token_size, first_end: proof_only(buffer_size - token_size) }
-}
-
-// Writes a first token that adds nothing to the page, and has a number of 12 bits for its source.
-pub inline fn Gap.put_first_token(
-  self,
-  number: Int,
-  edit out: Buffer,
-  canvas: ProofOnly<Canvas>,
-  done: ProofOnly<Int>,
-) -> Gap {
-  proved require @gives(out, canvas, done) and @reserved() == token_size and 0 <= number < 4096
-  claim result.gives(out, canvas, done) and result.reserved() == 0
-
-  out.store_le16(buffer_size - token_size, u16(number))
-  out[buffer_size - 1] = 0
-  proof added_first(old out, out, Cursor { literal: @start, token: @end, at: done }, canvas)
-  Gap { ..self, first_end: proof_only(buffer_size) }
-}
+pub inline fn Gap.new() -> Gap { Gap { start: 0, end: buffer_size } }
 
 // Adds a sequence that fits in one token.
 pub inline fn Gap.put_short(self, canvas: Canvas, sequence: Sequence, edit out: Buffer) -> Gap? {
   proved require @gives(out, canvas, sequence.start) and sequence.is_on(canvas)
   proved require max(sequence.literals, sequence.length) <= stride
-  claim if result is some(gap) {
-    gap.gives(out, canvas, sequence.end()) and gap.reserved() == @reserved()
-  }
+  claim if result is some(gap) { gap.gives(out, canvas, sequence.end()) }
 
   Sequence { start, literals, source, length } = sequence
   if @end - @start < stride + 4 { return none }
@@ -225,15 +198,13 @@ pub inline fn Gap.put_short(self, canvas: Canvas, sequence: Sequence, edit out: 
   proof short_bits(source, literals, length)
 
   proof added_sequence(self, old out, out, canvas, sequence)
-  Gap { ..self, start: @start + literals, end: @end - token_size }
+  Gap { start: @start + literals, end: @end - token_size }
 }
 
 pub inline fn Gap.put(self, canvas: Canvas, sequence: Sequence, edit out: Buffer) -> Gap? {
   proved require sequence.source < sequence.start + sequence.literals
   proved require @gives(out, canvas, sequence.start) and sequence.is_on(canvas)
-  claim if result is some(gap) {
-    gap.gives(out, canvas, sequence.end()) and gap.reserved() == @reserved()
-  }
+  claim if result is some(gap) { gap.gives(out, canvas, sequence.end()) }
 
   if max(sequence.literals, sequence.length) > longest_to_split {
     return @put_long(canvas, sequence, edit out)
@@ -251,7 +222,7 @@ pub inline fn Gap.put(self, canvas: Canvas, sequence: Sequence, edit out: Buffer
   }
 
   while rest.length > stride {
-    invariant gap.gives(out, canvas, rest.start) and gap.reserved() == @reserved()
+    invariant gap.gives(out, canvas, rest.start)
     invariant rest.is_on(canvas) and rest.end() == sequence.end()
 
     gap = try gap.put_short(canvas, Sequence { ..rest, length: stride }, edit out)
@@ -267,9 +238,7 @@ pub inline fn Gap.put(self, canvas: Canvas, sequence: Sequence, edit out: Buffer
 inline fn Gap.put_long(self, canvas: Canvas, sequence: Sequence, edit out: Buffer) -> Gap? {
   proved require sequence.source < sequence.start + sequence.literals
   proved require @gives(out, canvas, sequence.start) and sequence.is_on(canvas)
-  claim if result is some(gap) {
-    gap.gives(out, canvas, sequence.end()) and gap.reserved() == @reserved()
-  }
+  claim if result is some(gap) { gap.gives(out, canvas, sequence.end()) }
 
   Sequence { start, literals, source, length } = sequence
   if literals == page_size or @end - @start < literals + token_size + 4 { return none }
@@ -281,7 +250,7 @@ inline fn Gap.put_long(self, canvas: Canvas, sequence: Sequence, edit out: Buffe
   prove bits_before(out, @end) == source + 4096 * long_marker + 4096 * 64 * (length / page_size)
 
   proof added_sequence(self, old out, out, canvas, sequence)
-  Gap { ..self, start: @start + literals, end: @end - 2 * token_size }
+  Gap { start: @start + literals, end: @end - 2 * token_size }
 }
 
 // It spoils the byte before the token.
@@ -297,7 +266,7 @@ pub inline fn Gap.size_outside(self) -> Int { @start + buffer_size - @end }
 
 // Moves the tokens up to the literals.
 pub inline fn Gap.close(self, edit out: Buffer, canvas: ProofOnly<Canvas>) {
-  proved require @gives(out, canvas, page_end) and @reserved() == 0
+  proved require @gives(out, canvas, page_end)
   spec size = @size_outside()
   claim gives_rest(out[..size], Cursor { literal: 0, token: size, at: page_start }, canvas)
 

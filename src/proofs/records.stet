@@ -59,6 +59,16 @@ pub proof fn are_well_formed(records: Records) {
   }
 }
 
+pub proof fn have_own_sizes(records: Records) {
+  claim every id, entry in records.entries {
+    entry.basis is :patched(_)
+      or entry.size == page_size
+      or lz.compressed_size(entry.page) == entry.size
+  } by {
+    stored_one(records, id)
+  }
+}
+
 spec fn with_block(row: Row?, block: arena.Block?) -> Row? { Row { ..try row, block: try block } }
 
 // Whether the other records are as they were, except that they may have followed their blocks.

@@ -87,28 +87,15 @@ proof fn added_sequence(gap: Gap, before: Buffer, out: Buffer, canvas: Canvas, s
 
   claim leads(
     out,
-    Cursor { literal: 0, token: gap.first_end, at: page_start },
+    Cursor { literal: 0, token: buffer_size, at: page_start },
     Cursor { literal: gap.start + step.literals, token: gap.end - step.size, at: sequence.end() },
     canvas,
   )
 
-  from = Cursor { literal: 0, token: gap.first_end, at: page_start }
+  from = Cursor { literal: 0, token: buffer_size, at: page_start }
   to = Cursor { literal: gap.start, token: gap.end, at: sequence.start }
   kept(before, out, from, to, canvas)
   led_further(out, from, to, canvas)
-}
-
-proof fn added_first(before: Buffer, out: Buffer, to: Cursor, canvas: Canvas) {
-  spec second = Cursor { literal: 0, token: buffer_size - token_size, at: page_start }
-
-  require leads(before, second, to, canvas),
-    to.literal <= to.token,
-    bits_before(out, buffer_size) < 4096
-  require every at in 0..buffer_size - token_size { out[at] == before[at] }
-
-  claim leads(out, Cursor { ..second, token: buffer_size }, to, canvas)
-
-  kept(before, out, second, to, canvas)
 }
 
 proof fn closed(before: Buffer, bytes: [u8], from: Cursor, to: Cursor, canvas: Canvas) {
