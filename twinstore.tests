@@ -1154,6 +1154,34 @@ test "a rewrite that promotes a dependent can name that, but not the page that's
   expect store.has_all([shadow(sibling(1)), sibling(1)]) and store.counts().hidden == 0
 }
 
+test "either clone that names its own frame stays patched once the template has gone" (seed: u64) {
+  var store = Store.new(seed)
+  store.write(at(1), page_a())
+  for machine in 2..=3 {
+    store.write_near(at(machine), shadow(page_a(), u8(machine)), at(1))
+  }
+
+  store.remove_machine(1)
+
+  (own, other) = each((3, 2), (2, 3))
+  expect store.write_near(at(own), shadow(page_a(), 4), at(own)) == patched(12)
+  expect store.memory().stored == 4108 and store.page(at(own)) == shadow(page_a(), 4)
+  expect store.page(at(other)) == shadow(page_a(), u8(other))
+}
+
+test "a patch that names its own frame is patched on the heir of its reference" (seed: u64) {
+  var store = Store.new(seed)
+  store.write(at(1), page_a())
+  for number in [4, 6, 8] { store.write(at(2, number), blot(page_a(), number)) }
+  expect store.remove(at(1)) and store.counts().hidden == 1 and store.memory().stored == 4408
+
+  page = shadow(blot(page_a(), 4))
+  expect store.write_near(at(2, 4), page, at(2, 4)) == patched(220)
+  expect store.memory().stored == 4524 and store.counts().hidden == 0
+  expect store.page(at(2, 4)) == page
+  for number in [6, 8] { expect store.page(at(2, number)) == blot(page_a(), number) }
+}
+
 test "a rewrite can name its own address when giving up the old page empties the store" {
   // Scattered bytes cost less as a patch than they do compressed, so the reference stays hidden.
   var store = Store.new(1), rng = random.new(1)
