@@ -1277,8 +1277,14 @@ fn Store.page_named(self, address: Address, named: Address) -> List<u8>? {
   var rest = copy self, canvas = empty_canvas()
   _ = rest.remove(address)
   id = (try @by_address.get(named)).id
-  whole = if named == address { @pool.records.base(id) } else { rest.pool.records.base(id) }
-  if not rest.pool.records.has(whole) { return none }
+  var whole = if named == address { @pool.records.base(id) } else { rest.pool.records.base(id) }
+
+  // If that has gone and left any dependents, the one with the smallest patch was its heir.
+  if not rest.pool.records.has(whole) {
+    left = @pool.records.dependents(whole).filter(other => rest.pool.records.has(other))
+    whole = try left.min_by(other => @pool.records.size_of(other))
+  }
+
   rest.pool.records.read(whole, edit canvas)
   page_on(canvas)
 }
@@ -1340,6 +1346,24 @@ test "a named page is tried just when it's near, however full the two pages are"
   store.write_near(at(2), mutated(page, edit rng), at(1))
   if rng.chance(0.5) { _ = store.remove(at(2)) }
   store.check_write_near(at(each(2, 3)), page, at(each(1, 2)))
+}
+
+test "clones that name their own frames stay one family, whichever pages go" (seed: u32) {
+  set_time_limit(120s)
+  var rng = random.new(seed), store = Store.new(seed)
+  (template, count) = ([noise(seed), prose(seed)][rng.below(2)], rng.between(2, 6))
+  store.write(at(0), template)
+  for machine in 1..=count { store.clone_machine(0, u32(machine)) }
+  for step in 1..=30 {
+    if rng.chance(0.15) and store.size() > 2 { _ = store.remove(at(rng.below(count + 1))) }
+    address = at(try rng.choice(store.machines()))
+
+    // The samples miss a shadow, so it's the name that has to find a twin.
+    page = shadow(if rng.chance(0.5) { blot(template, rng.below(40)) } else { template }, u8(step))
+    store.check_write_near(address, page, address)
+    counts = store.counts()
+    expect counts.plain + counts.compressed + counts.hidden == 1
+  }
 }
 
 test "writes that name any address agree with a Map, and report their true form" (seed: u32) {
