@@ -31,7 +31,7 @@ None.
 - A near named twin is tried after those that the samples find, and loses a tie with them. If it wins, the page is regrouped, or left alone, as if a sample had found that twin.
 - A patch only replaces bytes where they stand, so pages whose contents have shifted aren't twins.
 - A rewrite gives up the old page before it looks for twins, so a page is only patched on its own past if something else still needs that.
-- If giving up the old page promotes or moves the named one, that's tried as it then is. If the write named the old page itself, an heir that takes its place is only found by its samples.
+- If giving up the old page promotes or moves the named one, that's tried as it then is.
 - Writing a page over itself changes nothing, and is reported as shared.
 - A hidden reference can be shared again, and can take new dependents.
 - In a regrouping it's always an earlier page that's made whole, the one nearest to the new page, so the new page only gets smaller (rule 3). A write that's shared regroups nothing.

@@ -190,10 +190,10 @@ pub fn Store.write(edit self, address: Address, page: [u8]) -> ignorable Placeme
   @put(address, page, none)
 }
 
-// Writes a page as `write` does, and also tries the page that `twin` has as its twin, or that
-// page's reference if it's a patch. The name is only advice, so any address will do. That page is
-// only tried if it's near: if `page` differs from it in at most 32 bytes, or in at most half as
-// many as `page` has that aren't zero.
+// Writes a page as `write` does, and also tries the page that `twin` has as its twin, if it's near.
+// That means that `page` differs from it in at most 32 bytes, or in at most half as many as `page`
+// has that aren't zero. A patch's reference stands in for it, as does an heir that this write
+// promotes in place of either. The name is only advice, so any address will do.
 pub fn Store.write_near(
   edit self,
   address: Address,

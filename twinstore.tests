@@ -1146,12 +1146,19 @@ test "a named old page is tried if it stays hidden for its dependents" {
     and store.page(at(0)) == shadow(noise(1))
 }
 
-test "a rewrite that promotes a dependent can name that, but not the page that's gone" {
+test "a rewrite that promotes a dependent can name that, or the page whose place it takes" {
   var store = store_with_family(1)
-  named = each(at(0), at(1))
-  expect store.write_near(at(0), shadow(sibling(1)), named)
-    == if named == at(1) { patched(12) } else { plain }
+  expect store.write_near(at(0), shadow(sibling(1)), at(each(0, 1))) == patched(12)
   expect store.has_all([shadow(sibling(1)), sibling(1)]) and store.counts().hidden == 0
+}
+
+test "it's the heir that has to be near, and not the page whose place it takes" (seed: u64) {
+  var store = Store.new(seed)
+  (count, placement) = each((2046, patched(2056)), (2047, plain))
+  store.write_all([dense(), changed(dense(), List.filled_by(count, offset => offset))])
+  page = changed(dense(), [2304, 3328])
+  expect store.write_near(at(0), page, at(0)) == placement
+  expect store.page(at(0)) == page and store.counts().hidden == 0
 }
 
 test "either clone that names its own frame stays patched once the template has gone" (seed: u64) {

@@ -130,14 +130,17 @@ pub fn Pool.put(
       and (stored == choice or (choice.encoding is :patched(_) and stored.size < choice.size))
   }
 
-  // A named record is offered as a twin. If it's the old page's and a patch, its reference is.
+  // A named record is offered as a twin. If it's the old page's, that's the whole record that it
+  // needed, or the heir that took that one's place.
   claim every Pool.choose_form(likely: offered) returned _ {
-    offered
-      == if named is some(id) and previous == id {
-        some((old @records.entries)[id].basis.reference() else id)
-      } else {
-        named
-      }
+    if named is some(id) and previous == id {
+      Pool.release.calls.size == 1
+        and every Pool.release returned heir {
+          offered == (heir else base_of(old @records.entries, id))
+        }
+    } else {
+      offered == named
+    }
   }
 
   // Whatever is regrouped, the pool grows by no more than a record in the chosen form.
@@ -158,13 +161,14 @@ pub fn Pool.put(
   }
 
   // A named old page may be about to go, so its reference is looked up while it's still there.
-  likely = if named is some(id) and previous == id { some(@records.base(id)) } else { named }
+  var likely = if named is some(id) and previous == id { some(@records.base(id)) } else { named }
 
   // Twins are chosen as if the old page had already gone, so that nothing stays hidden just for its
   // own rewrite. Unless that could lead to a review, it really goes afterward, once it's loaded.
   var outgoing = previous, bytes = empty_buffer()
   if outgoing is some(id) and @could_leave_hidden(id) {
-    @release(id)
+    heir = @release(id)
+    if named == id { likely = heir else likely }
     outgoing = none
   }
 
@@ -334,8 +338,8 @@ fn Pool.choose_form(
 
   // The likely twin is tried, or its reference if it's a patch, if that's near and isn't about to
   // go.
-  claim if likely is some(id) and @records.entries.get(id) is some(entry) {
-    spec base = entry.basis.reference() else id
+  claim if likely is some(id) and @records.entries.has(id) {
+    spec base = base_of(@records.entries, id)
     (outgoing == base and @users(base) == 1)
       or not are_near(@records.entries[base].page, page)
       or patch.encode(reference: @records.entries[base].page) called
@@ -433,9 +437,12 @@ fn Pool.could_leave_hidden(self, id: RecordId) -> Bool {
   @records.dependent_count(id) > 0
 }
 
-// Called when an address stops using a record.
-pub fn Pool.release(edit self, id: RecordId) {
+// Called when an address stops using a record. It returns the heir, if one takes the place of that
+// record or of its reference.
+pub fn Pool.release(edit self, id: RecordId) -> ignorable RecordId? {
   proved require @users(id) > 0 and @are_needed(none)
+  spec base = base_of(old @records.entries, id)
+  claim is_succession(old @records.entries, @records.entries, base, result)
   claim @keeps_pages(old self, id, none) and @are_needed(none)
   claim @records.room() <= (old self).records.room()
   claim if (old self).leaves_quietly(id) {
@@ -450,18 +457,20 @@ pub fn Pool.release(edit self, id: RecordId) {
   @records.set_users(id, @records.users(id) - 1)
   proof same_references(old @records.entries, @records.entries)
   proof are_well_formed(@records)
-  if @records.users(id) > 0 { return }
-  reference = @records.reference(id)
+  if @records.users(id) > 0 { return none }
+  reference = @records.reference(id) else return @settle(id)
   @settle(id)
-  if reference is some(whole) { @settle(whole) }
+  @settle(reference)
 }
 
-// Decides what becomes of a record that may have lost its last user, or a dependent.
-fn Pool.settle(edit self, id: RecordId) {
+// Decides what becomes of a record that may have lost its last user, or a dependent. It returns the
+// heir, if one takes its place.
+fn Pool.settle(edit self, id: RecordId) -> ignorable RecordId? {
   proved require @records.entries.has(id) and @are_needed(id)
   spec before = old @records.entries
   claim @keeps_pages(old self, none, none) and @are_needed(before[id].basis.reference())
   claim @records.room() <= (old self).records.room()
+  claim is_succession(before, @records.entries, id, result)
   claim if is_whole(before, id) { only_family_changed(before, @records.entries, id) }
   claim if before[id].users > 0 {
     identical(@records.entries, before)
@@ -470,26 +479,29 @@ fn Pool.settle(edit self, id: RecordId) {
   }
 
   proof are_well_formed(@records)
-  if @records.users(id) > 0 { return }
+  if @records.users(id) > 0 { return none }
   if @records.dependent_count(id) == 0 {
     @discard(id)
     proof one_fewer(before, id)
-  } else if @records.is_due_for_review(id) {
-    @review(id)
+    return none
   }
+
+  if @records.is_due_for_review(id) { @review(id) } else { none }
 }
 
-// Replaces a hidden reference with one of its dependents, if that takes no more room.
-fn Pool.review(edit self, hidden: RecordId) {
+// Replaces a hidden reference with one of its dependents, if that takes no more room, and returns
+// that heir.
+fn Pool.review(edit self, hidden: RecordId) -> RecordId? {
   proved require is_whole(@records.entries, hidden) and @users(hidden) == 0 and @are_needed(none)
   claim @records.room() <= (old self).records.room()
   claim @keeps_pages(old self, none, none) and @are_needed(none)
   claim only_family_changed(old @records.entries, @records.entries, hidden)
+  claim is_succession(old @records.entries, @records.entries, hidden, result)
 
   @prefetch_for_discard(hidden)
   promotion = Promotion.that_pays(@records, @hasher, hidden) else {
     @records.mark_reviewed(hidden)
-    return
+    return none
   }
 
   proof are_well_formed(@records)
@@ -505,6 +517,7 @@ fn Pool.review(edit self, hidden: RecordId) {
 
   @discard(hidden)
   proof one_fewer(moved, hidden)
+  promotion.moves[0].id
 }
 
 // Starts to load what `discard` will touch.

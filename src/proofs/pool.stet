@@ -42,6 +42,21 @@ spec fn only_family_changed(before: Entries, entries: Entries, id: RecordId) -> 
   }
 }
 
+// The whole record that a read of this one starts from.
+spec fn base_of(entries: Entries, id: RecordId) -> RecordId {
+  if entries.get(id)?.basis is some(:patched(reference)) { reference } else { id }
+}
+
+// Whether a record has given way to `heir`, a dependent that's now whole. If there's no heir, it's
+// still there or none of its dependents is.
+spec fn is_succession(before: Entries, entries: Entries, id: RecordId, heir: RecordId?) -> Bool {
+  if heir is some(whole) {
+    not entries.has(id) and before.get(whole)?.basis == :patched(id) and is_whole(entries, whole)
+  } else {
+    entries.has(id) or every other, _ in entries { before.get(other)?.basis != :patched(id) }
+  }
+}
+
 proof fn same_references(before: Entries, entries: Entries) {
   require every id, entry in before { entries.get(id)?.basis == entry.basis }
   claim every id: RecordId { not has_dependent(before, id) or has_dependent(entries, id) }
