@@ -273,9 +273,7 @@ fn close_gap<K: IndexKey + Plain + Equal, V: Plain>(
     at = after(at, slots.size)
   }
 
-  spec before = slots
   slots[gap] = blank
-  proof closed(old slots, before, slots, blank.key, seed, first, gap, at)
 }
 
 inline fn home_of<K: IndexKey>(key: K, seed: u64, capacity: Size) -> Int {

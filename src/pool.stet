@@ -276,6 +276,8 @@ fn Pool.regroup(edit self, id: RecordId, page: [u8], contrasts: Samples) {
     heir = promotion.moves[0].id
     @promote(promotion, heir)
     proof others_still_needed(old @records.entries, @records.entries, distant)
+
+    // The new page has left the distant reference, so settling that can't move it again.
     prove @records.entries.get(id)?.basis == :patched(heir) and heir != distant
     @settle(distant)
   }

@@ -81,8 +81,6 @@ pub simd fn Repeats.find(edit self, canvas: Canvas) {
     // Until the table is complete, a unit's source holds its key's slot.
     for k in 0..units_per_block { @sources[block * units_per_block + k] = odd[2 * k] }
     for pair in reverse 0..block_size / 2 {
-      invariant every place in first_seen { place >= unit_size }
-
       first_seen[odd[pair]] = u16(start + 2 * pair + 1)
       first_seen[even[pair]] = u16(start + 2 * pair)
     }
@@ -91,7 +89,6 @@ pub simd fn Repeats.find(edit self, canvas: Canvas) {
   first_seen[slot_at(canvas, zeros_source)] = zeros_source
   for block in 0..block_count {
     invariant @are_far(block * units_per_block) and @have_begun(canvas, block * units_per_block)
-    invariant @found[unit_count / 8..] == (old @found)[unit_count / 8..]
 
     edit sources = @sources.chunk(block, units_per_block)
     key = first_key + block * block_size

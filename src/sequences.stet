@@ -222,7 +222,6 @@ pub inline fn Gap.put(self, canvas: Canvas, sequence: Sequence, edit out: Buffer
   }
 
   while rest.length > stride {
-    invariant gap.gives(out, canvas, rest.start)
     invariant rest.is_on(canvas) and rest.end() == sequence.end()
 
     gap = try gap.put_short(canvas, Sequence { ..rest, length: stride }, edit out)

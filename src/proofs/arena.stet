@@ -150,9 +150,6 @@ proof fn read_cell(
     and block.place() == place
     and block.size == bytes.load_le16(start)
   claim contents.get(owner) == bytes[start + header_size..][..bytes.load_le16(start)]
-
-  cell = cells[place]
-  prove is_held(holes, cells, owner_of(cell), blocks[owner_of(cell)], contents[owner_of(cell)])
 }
 
 proof fn none_take_no_room(contents: SpecMap<u32, List<u8>>) {

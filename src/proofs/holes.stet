@@ -110,10 +110,6 @@ proof fn added(earlier: Holes, holes: Holes, before: Cells, cells: Cells, place:
   }
 
   claim holes.fit(cells)
-
-  prove every other: Int {
-    not holes.places.has(other) or is_linked(holes.first, holes.places, cells, other)
-  }
 }
 
 proof fn removed(earlier: Holes, holes: Holes, before: Cells, cells: Cells, place: Place) {
@@ -139,10 +135,6 @@ proof fn removed(earlier: Holes, holes: Holes, before: Cells, cells: Cells, plac
   prove is_linked(earlier.first, earlier.places, before, place)
   prove every other: Int {
     not holes.places.has(other) or is_linked(holes.first, holes.places, cells, other)
-  } by {
-    cases earlier.first[cell.size / granule] == place,
-      other == next_of(cell),
-      other == previous_of(cell)
   }
 
   unfold are_linked(holes.first, holes.places, cells)

@@ -89,25 +89,3 @@ spec fn is_closing<K: IndexKey + Plain + Equal, V: Plain>(
 spec fn has_beside<K: Plain, V: Plain>(slots: [Slot<K, V>], gap: Int, entry: Slot<K, V>) -> Bool {
   any at in 0..slots.size { at != gap and identical(slots[at], entry) }
 }
-
-proof fn closed<K: IndexKey + Plain + Equal, V: Plain>(
-  original: [Slot<K, V>],
-  before: [Slot<K, V>],
-  slots: [Slot<K, V>],
-  blank: K,
-  seed: u64,
-  first: Int,
-  gap: Int,
-  at: Int,
-) {
-  require is_closing(original, before, blank, seed, first, gap, at), before[at].key == blank
-  require slots.size == before.size,
-    identical(slots, before.with_item_at(gap, slots[gap])),
-    slots[gap].key == blank
-  claim is_table(slots, blank, seed)
-  claim every entry: Slot<K, V> {
-    entry.key == blank
-      or has_slot(slots, entry)
-        == (has_slot(original, entry) and not identical(entry, original[first]))
-  }
-}

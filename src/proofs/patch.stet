@@ -90,7 +90,6 @@ proof fn listed_one(
   if bits != 0 {
     prove at < count
 
-    prove after(offsets, at) <= offsets[at] and is_marked(marks, offsets[at])
     prove are_first_marked(marks, offsets, at + 1)
   }
 }

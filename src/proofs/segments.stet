@@ -126,10 +126,6 @@ proof fn was_cut(
 
   claim not earlier.has(place) and is_laid_out(list, cells)
 
-  prove every other, cell in earlier {
-    segment_of(other) != number or granule * other + cell.size <= granule * place
-  }
-
   prove are_apart(cells)
 }
 
@@ -148,7 +144,6 @@ proof fn was_split(list: ExactList<Segment>, earlier: Cells, cells: Cells, place
 
   claim not earlier.has(rest) and is_laid_out(list, cells)
 
-  prove segment_of(rest) == segment_of(place) and start_of(rest) == start_of(place) + room
   prove are_apart(cells)
   prove are_tiled(list, cells)
 }

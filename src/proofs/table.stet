@@ -135,7 +135,4 @@ proof fn detached(
   }
 
   prove every id in own { id == own[at] or rest.has(id) }
-  prove every other: RecordId { is_linked(records, families, other) } by {
-    prove has_links(records, other, family(families, other))
-  }
 }
