@@ -1,4 +1,5 @@
 # Reviews
+Gaps 1, 2, 3, 9 and 10 below have since been mended. The owner has chosen to leave the others.
 
 ## 2027-01-09, at 3595d68
 **I found no bug.** No page read back wrong, nothing panicked and no report was off. The gaps below cost space or time, and are for the owner to decide.
