@@ -1435,3 +1435,78 @@ test "with any hand-picked seed, pages that differ in a counter are quick to loo
   step = [u64(1), 1, 48, 4096, u64(1) << 32][rng.below(5)]
   expect_quick_counters(seed, 4 * rng.below(page_size / 4 - 1), 2000, step, base)
 }
+
+test "a refusal says why" (seed: u64) {
+  var store = Store.new(seed), shown = List<Text>()
+  _ = store.write(at(1), page_a()[..4095]) catch error { shown.push("{error}") }
+  _ = store.clone_machine(1, 2) catch error { shown.push("{error}") }
+  expect shown == ["a page has 4096 bytes, and not 4095", "the machine to be cloned has no pages"]
+  expect "{WriteError.full}" == "the store already has 2147483647 pages"
+  expect "{CloneError.full}" == "the clone would leave the store with more than 2147483647 pages"
+}
+
+test "a copy of a store keeps its pages, whatever happens to the original" (seed: u64) {
+  var store = Store.new(seed)
+  store.write_all([page_a(), twin(page_a(), 0)], 1)
+  copied = copy store
+  store.remove_machine(1)
+  store.write(at(2), zeros())
+  expect store.memory().stored == 6
+  expect copied.memory().stored == 4099 and copied.has_all([page_a(), twin(page_a(), 0)], 1)
+}
+
+test "a clone is charged for a hidden reference too, until that gives way" (seed: u64) {
+  var store = Store.new(seed)
+  store.write(at(1), page_a())
+  for number in 0..=8 { store.write(at(2, number), blot(page_a(), number)) }
+  store.remove_machine(1)
+  expect store.clone_machine(2, 3) == 9 and store.memory().stored == 5032
+  expect store.counts() == Counts { shared: 9, patched: 9, hidden: 1 }
+  expect store.rows() == [(2, 9, 0, 2516), (3, 9, 0, 2516)]
+
+  store.remove_machine(2)
+  expect store.rows() == [(3, 9, 5032, 5032)]
+
+  expect store.remove_frames(3, 0, 7) == 8
+  expect store.memory().stored == 4096 and store.counts().hidden == 0
+  expect store.page(at(3, 8)) == blot(page_a(), 8)
+}
+
+test "a range that takes a reference and its heir leaves the last twin whole" (seed: u64) {
+  var store = Store.new(seed)
+  last = blot(page_a(), 6)
+  for frame, page in [page_a(), twin(page_a(), 0), last] { store.write(at(1, frame), page) }
+  expect store.memory().stored == 4203
+
+  expect store.remove_frames(1, 0, 1) == 2 and store.memory().stored == 4096
+  expect store.counts() == Counts { plain: 1 } and store.page(at(1, 2)) == last
+  expect store.write(at(2), twin(last, 0)) == patched(3)
+}
+
+test "a clone's address can be named once its source has gone, and the source's can't" (seed: u64) {
+  var store = Store.new(seed)
+  store.write(at(1), page_a())
+  store.clone_machine(1, 2)
+  store.remove_machine(1)
+  expect store.write_near(at(3, 0), shadow(page_a(), 1), at(2)) == patched(12)
+  expect store.write_near(at(3, 1), shadow(page_a(), 2), at(1)) == plain
+  expect store.memory().stored == 8204
+}
+
+test "clones that name a template's page each repeat its own small patch" (seed: u64) {
+  var store = Store.new(seed)
+  template = changed(page_a(), List.filled_by(240, offset => 1500 + offset))
+  expect store.write_all([page_a(), template]) == patched(244)
+  for machine in 2..=101 {
+    expect store.write_near(at(machine), twin(template, 2000 + machine), at(1)) == patched(247)
+  }
+
+  expect store.memory().stored == 29_040
+}
+
+test "a page table doesn't compress, but its twin is patched" (seed: u64) {
+  var store = Store.new(seed), page = List<u8>()
+  for entry in 0..512 { page.put_le64(0x8000_0001_2340_0067 + 4096 * u64(entry)) }
+  expect store.write(at(1), page) == plain
+  expect store.write(at(2), twin(page, 0)) == patched(3) and store.memory().stored == 4099
+}
