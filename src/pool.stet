@@ -129,7 +129,7 @@ fn Pool.promote(edit self, promotion: Promotion, predecessor: RecordId) {
 
   for move in promotion.moves { @strays.prefetch_record(move.id) }
   promotion.apply(edit @records)
-  heir = promotion.moves[0].id
+  heir = promotion.heir()
   @strays.hand_over(predecessor, heir)
   for move in promotion.moves {
     if move.id != heir { @strays.remove(move.id) }

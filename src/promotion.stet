@@ -24,10 +24,16 @@ const usual_patch_size = 32
 // A dependent's new form, whose bytes are in a Promotion.
 pub type Move { pub readonly id: RecordId, basis: Basis, start: Size, size: Size }
 
-pub fn Move.is_patch_under(self, size: Int) -> Bool { @basis is :patched(_) and @size < size }
-
-// `spare_room` is what the moves may take, less what they will.
+// The moves are in the order that they're made. The heir's is first, because the others can only be
+// patched on a whole page. `spare_room` is what the moves may take, less what they will.
 pub type Promotion { pub readonly moves: List<Move>, bytes: List<u8>, spare_room: Int }
+
+pub fn Promotion.heir(self) -> RecordId { @moves[0].id }
+
+// Whether it would make a record a patch of fewer than `size` bytes.
+pub fn Promotion.patches_under(self, id: RecordId, size: Int) -> Bool {
+  @moves.any(move => move.id == id and move.basis is :patched(_) and move.size < size)
+}
 
 // Returns a promotion that takes no more room than the reference and its patches do now, or none if
 // it finds no such thing.
@@ -99,7 +105,6 @@ pub fn Promotion.within(
   records.read(reference, edit reference_page)
   records.read_beside(heir, reference, reference_page, edit heir_page)
 
-  // The heir goes first, because the others can only be patched on a whole page.
   alone = forms.smallest(page_on(heir_page), [], edit bytes)
   promotion.bytes.reserve(alone.size + usual_patch_size * others.size)
   promotion.add_move(

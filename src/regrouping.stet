@@ -58,5 +58,7 @@ pub fn that_pays(
   heir = near.remove(try distances.find_min_by(distance => distance))
   near.insert(0, newcomer)
   promotion = try Promotion.within(records, hasher, reference, heir, near, 0, is_taken)
-  if promotion.moves[1].is_patch_under(records.size_of(newcomer)) { promotion } else { none }
+
+  // A write has to take the smallest form that was tried, so its page only moves if it shrinks.
+  if promotion.patches_under(newcomer, records.size_of(newcomer)) { promotion } else { none }
 }

@@ -77,7 +77,7 @@ fn Pool.regroup(edit self, id: RecordId, page: [u8], contrasts: Samples) {
     sample => @by_sample.get(sample) is not none,
   )
   if found is some(promotion) {
-    heir = promotion.moves[0].id
+    heir = promotion.heir()
     @promote(promotion, heir)
     proof others_still_needed(old @records.entries, @records.entries, distant)
 

@@ -92,5 +92,5 @@ fn Pool.review(edit self, hidden: RecordId) -> RecordId? {
 
   @discard(hidden)
   proof one_fewer(moved, hidden)
-  promotion.moves[0].id
+  promotion.heir()
 }

@@ -50,11 +50,9 @@ pub spec fn Promotion.moves_only(self, order: [RecordId]) -> Bool {
 
 // Whether a record would become a smaller patch, on an heir that's some other patch now.
 pub spec fn Promotion.shrinks(self, entries: Entries, id: RecordId) -> Bool {
-  entries.get(id) is some(entry)
-    and @moves.get(1) is some(move)
-    and move.id == id
-    and move.basis == :patched(@moves[0].id)
-    and move.size < entry.size
+  entries.get(id) is some(entry) and any move in @moves {
+    move.id == id and move.basis == :patched(@moves[0].id) and move.size < entry.size
+  }
 }
 
 // Whether the records that it moves are a reference's dependents, and all of them.
