@@ -240,6 +240,7 @@ inline fn Store.put(edit self, address: Address, page: [u8], twin: Address?) -> 
   if named is some(handle) { @pool.records.prefetch(handle) }
 
   proof addresses.are_users(@by_address, address)
+  proof addresses.are_users(@by_address, twin else address)
   Outcome { id, choice } = @pool.put(page, keys, previous?.id, named?.id)
   @by_address.put(address, @pool.records.handle(id))
   chosen = choice else return Placement { form: :shared, size: 0 }

@@ -1287,8 +1287,9 @@ fn Store.page_named(self, address: Address, named: Address) -> List<u8>? {
   var whole = if named == address { @pool.records.base(id) } else { rest.pool.records.base(id) }
 
   // If that has gone and left any dependents, the one with the smallest patch was its heir.
-  if not rest.pool.records.has(whole) {
-    left = @pool.records.dependents(whole).filter(other => rest.pool.records.has(other))
+  kept = rest.all_records().map(((other, _)) => other)
+  if not kept.has(whole) {
+    left = @pool.records.dependents(whole).filter(other => kept.has(other))
     whole = try left.min_by(other => @pool.records.size_of(other))
   }
 

@@ -135,13 +135,6 @@ pub fn Records.id_limit(self) -> Size {
   @table.id_limit()
 }
 
-// Any number is allowed, even that of a record that has gone.
-pub fn Records.has(self, id: RecordId) -> Bool {
-  claim result == @entries.has(id)
-
-  id < @id_limit() and @table.get(id).kind is not :vacant(_)
-}
-
 pub inline fn Records.users(self, id: RecordId) -> u32 {
   claim if @entries.get(id) is some(entry) { result == entry.users }
 

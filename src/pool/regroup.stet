@@ -1,6 +1,10 @@
 // Gives a new stray, which is a page with a large patch, a nearer reference among its own twins.
 part of pool
 
+fn is_stray(choice: Choice) -> Bool {
+  choice.encoding is :patched(_) and choice.size > largest_small_patch
+}
+
 fn Pool.reference_of(self, id: RecordId) -> RecordId {
   claim @records.entries.get(id)?.basis == :patched(result) and is_whole(@records.entries, result)
 
@@ -8,10 +12,14 @@ fn Pool.reference_of(self, id: RecordId) -> RecordId {
 }
 
 // Tries to give a new stray a smaller patch, on a reference that its near twins have been regrouped
-// on, or else by regrouping with them.
-fn Pool.find_nearer_reference(edit self, id: RecordId, page: [u8]) {
+// on, or else by regrouping with them. It returns the form that the page ends up in.
+fn Pool.find_nearer_reference(edit self, id: RecordId, page: [u8]) -> Choice {
   proved require @has_patch(id, page) and @are_needed(none)
   claim @is_no_worse(old self, id)
+  claim @records.entries.get(id) is some(entry)
+    and entry.basis is :patched(reference)
+    and result == Choice { encoding: :patched(reference), size: result.size }
+    and result.size == entry.size
 
   // The reference that it moves to may itself be distant, and have had a family leave it.
   while @records.size_of(id) > largest_small_patch {
@@ -24,8 +32,10 @@ fn Pool.find_nearer_reference(edit self, id: RecordId, page: [u8]) {
     if @join_a_family(id, page, contrasts) { continue }
     @strays.add(id, contrasts)
     @regroup(id, page, contrasts)
-    return
+    break
   }
+
+  Choice { encoding: :patched(@reference_of(id)), size: @records.size_of(id) }
 }
 
 // Patches a stray on the nearest reference that has one of its contrasts, if that makes it smaller.

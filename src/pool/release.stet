@@ -12,8 +12,8 @@ fn Pool.could_leave_hidden(self, id: RecordId) -> Bool {
   @records.dependent_count(id) > 0
 }
 
-// Called when an address stops using a record. It returns the heir, if one takes the place of that
-// record or of its reference.
+// Called when an address stops using a record. It returns the successor of the whole record that it
+// needed, which is that one if it's still there, or else any heir that has taken its place.
 pub fn Pool.release(edit self, id: RecordId) -> ignorable RecordId? {
   proved require @users(id) > 0 and @are_needed(none)
   spec base = base_of(old @records.entries, id)
@@ -32,14 +32,14 @@ pub fn Pool.release(edit self, id: RecordId) -> ignorable RecordId? {
   @records.set_users(id, @records.users(id) - 1)
   proof same_references(old @records.entries, @records.entries)
   proof are_well_formed(@records)
-  if @records.users(id) > 0 { return none }
+  if @records.users(id) > 0 { return @records.base(id) }
   reference = @records.reference(id) else return @settle(id)
   @settle(id)
   @settle(reference)
 }
 
-// Decides what becomes of a record that may have lost its last user, or a dependent. It returns the
-// heir, if one takes its place.
+// Decides what becomes of a record that may have lost its last user, or a dependent. It returns its
+// successor.
 fn Pool.settle(edit self, id: RecordId) -> ignorable RecordId? {
   proved require @records.entries.has(id) and @are_needed(id)
   spec before = old @records.entries
@@ -54,19 +54,19 @@ fn Pool.settle(edit self, id: RecordId) -> ignorable RecordId? {
   }
 
   proof are_well_formed(@records)
-  if @records.users(id) > 0 { return none }
+  if @records.users(id) > 0 { return id }
   if @records.dependent_count(id) == 0 {
     @discard(id)
     proof one_fewer(before, id)
     return none
   }
 
-  if @records.is_due_for_review(id) { @review(id) } else { none }
+  if @records.is_due_for_review(id) { @review(id) } else { id }
 }
 
-// Replaces a hidden reference with one of its dependents, if that takes no more room, and returns
-// that heir.
-fn Pool.review(edit self, hidden: RecordId) -> RecordId? {
+// Replaces a hidden reference with one of its dependents, if that takes no more room. It returns
+// whichever is left.
+fn Pool.review(edit self, hidden: RecordId) -> RecordId {
   proved require is_whole(@records.entries, hidden) and @users(hidden) == 0 and @are_needed(none)
   claim @records.room() <= (old self).records.room()
   claim @keeps_pages(old self, none, none) and @are_needed(none)
@@ -76,7 +76,7 @@ fn Pool.review(edit self, hidden: RecordId) -> RecordId? {
   @prefetch_for_discard(hidden)
   promotion = Promotion.that_pays(@records, @hasher, hidden) else {
     @records.mark_reviewed(hidden)
-    return none
+    return hidden
   }
 
   proof are_well_formed(@records)

@@ -19,7 +19,8 @@ pub inline fn Pool.keys_of(self, page: [u8]) -> Keys {
   Keys { digest, samples }
 }
 
-// Adds a user of a page, in place of one of `previous`. `named` is a record that's likely its twin.
+// Adds a user of a page, in place of one of `previous`. `named` is the record that the caller has
+// named as its twin.
 pub fn Pool.put(
   edit self,
   page: [u8],
@@ -29,6 +30,7 @@ pub fn Pool.put(
 ) -> Outcome {
   proved require page.size == page_size and @are_needed(none)
   proved require if previous is some(id) { @users(id) > 0 }
+  proved require if named is some(id) { @users(id) > 0 }
   claim @page(result.id) == page
     and @keeps_pages(old self, previous, result.id)
     and @are_needed(none)
@@ -52,17 +54,18 @@ pub fn Pool.put(
       and (stored == choice or (choice.encoding is :patched(_) and stored.size < choice.size))
   }
 
-  // A named record is offered as a twin. If it's the old page's, that's the whole record that it
-  // needed, or the heir that took that one's place.
-  claim every Pool.choose_form(likely: offered) returned _ {
-    if named is some(id) and previous == id {
-      Pool.release.calls.size == 1
-        and every Pool.release returned heir {
-          offered == (heir else base_of(old @records.entries, id))
-        }
+  // The name is passed on, or its successor if it's the old page's and that has been released.
+  claim before Pool.choose_form(named: passed) {
+    if named == previous and Pool.release called {
+      Pool.release.calls.size == 1 and Pool.release returned passed
     } else {
-      offered == named
+      passed == named
     }
+  }
+
+  // The old page is only released after the choice if that can't leave an heir.
+  claim before Pool.release(id: released) {
+    Pool.choose_form never called or (old self).leaves_quietly(released)
   }
 
   // Whatever is regrouped, the pool grows by no more than a record in the chosen form.
@@ -76,50 +79,67 @@ pub fn Pool.put(
   }
 
   if @by_digest.find(keys.digest, id => @records.holds(id, page)) is some(same) {
-    // The user is added first, since this may be the record that the address already has.
-    @add_user(same)
-    if previous is some(id) { @release(id) }
+    @share(same, previous)
     return Outcome { id: same, choice: none }
   }
 
-  // A named old page may be about to go, so its reference is looked up while it's still there.
-  var likely = if named is some(id) and previous == id { some(@records.base(id)) } else { named }
-
-  // Twins are chosen as if the old page had already gone, so that nothing stays hidden just for its
-  // own rewrite. Unless that could lead to a review, it really goes afterward, once it's loaded.
-  var outgoing = previous, bytes = empty_buffer()
-  if outgoing is some(id) and @could_leave_hidden(id) {
-    heir = @release(id)
-    if named == id { likely = heir else likely }
-    outgoing = none
+  var bytes = empty_buffer()
+  choice = if previous is some(id) {
+    @release_and_choose(id, page, keys.samples, named, edit bytes)
+  } else {
+    @choose_form(page, keys.samples, named, none, edit bytes)
   }
 
-  if outgoing is some(id) { @prefetch_for_discard(id) }
-  choice = @choose_form(page, keys.samples, likely, outgoing, edit bytes)
-  if outgoing is some(id) { @release(id) }
   id = @add(proof_only(page), bytes[..choice.size], keys.digest, choice.basis(keys.samples))
-  if choice.encoding is not :patched(_) or choice.size <= largest_small_patch {
-    return Outcome { id, choice }
-  }
-
-  @find_nearer_reference(id, page)
-  Outcome {
-    id,
-    choice: Choice { encoding: :patched(@reference_of(id)), size: @records.size_of(id) },
-  }
+  Outcome { id, choice: if is_stray(choice) { @find_nearer_reference(id, page) } else { choice } }
 }
 
-// Leaves the smallest form of a page that no record holds at the start of `out`. `likely` is a
-// record to try as a twin, if it's still there and is near. `outgoing` is one that's about to lose
-// a user.
+inline fn Pool.share(edit self, id: RecordId, previous: RecordId?) {
+  // The user is added first, since this may be the record that the address already has.
+  @add_user(id)
+  if previous is some(outgoing) { @release(outgoing) }
+}
+
+// Gives up a rewritten address's old page, and chooses the new one's form as if the old one had
+// gone first, so that nothing stays hidden just for its own rewrite.
+inline fn Pool.release_and_choose(
+  edit self,
+  previous: RecordId,
+  page: [u8],
+  samples: Samples,
+  named: RecordId?,
+  edit out: Buffer,
+) -> Choice {
+  // A review may change which twins there are, so then it really has to go first.
+  if @could_leave_hidden(previous) {
+    successor = @release(previous)
+    return @choose_form(
+      page,
+      samples,
+      if named == previous { successor } else { named },
+      none,
+      edit out,
+    )
+  }
+
+  // Otherwise it's quicker to release it afterward, once what that touches has been loaded.
+  @prefetch_for_discard(previous)
+  choice = @choose_form(page, samples, named, previous, edit out)
+  @release(previous)
+  choice
+}
+
+// Leaves the smallest form of a page that no record holds at the start of `out`. `outgoing` is a
+// record that's about to lose a user.
 fn Pool.choose_form(
   self,
   page: [u8],
   samples: Samples,
-  likely: RecordId?,
+  named: RecordId?,
   outgoing: RecordId?,
   edit out: Buffer,
 ) -> Choice {
+  proved require if named is some(id) { @records.entries.has(id) }
   proved require if outgoing is some(id) { @records.entries.has(id) }
   claim gives(out[..result.size], result.basis(samples), page, @records.entries)
   claim if result.encoding is :patched(twin) {
@@ -128,9 +148,9 @@ fn Pool.choose_form(
     (result.size == page_size) == (result.encoding is :plain)
   }
 
-  // The likely twin is tried, or its reference if it's a patch, if that's near and isn't about to
+  // The named twin is tried, or its reference if it's a patch, if that's near and isn't about to
   // go.
-  claim if likely is some(id) and @records.entries.has(id) {
+  claim if named is some(id) {
     spec base = base_of(@records.entries, id)
     (outgoing == base and @users(base) == 1)
       or not are_near(@records.entries[base].page, page)
@@ -150,7 +170,7 @@ fn Pool.choose_form(
   leaving = if outgoing is some(id) and @records.users(id) == 1 { id } else { none }
 
   // A patch can't be a reference, so its own reference stands in for it.
-  named = if likely is some(id) and @records.has(id) { @records.base(id) } else { none }
+  named_base = named.map(id => @records.base(id))
   var twins = [Twin { id: 0, source: :plain([]) }; most_twins], count = 0
   for number in 0..most_twins {
     invariant every at in 0..count {
@@ -163,7 +183,7 @@ fn Pool.choose_form(
 
     // The named twin comes last, so that it only wins with a smaller patch.
     is_named = number == sample_count
-    found = if is_named { named } else { @twin_with(samples[number]) }
+    found = if is_named { named_base } else { @twin_with(samples[number]) }
     twin = found else continue
     if twin == leaving or twins[..count].any(other => other.id == twin) { continue }
     @records.prefetch_bytes(twin)

@@ -47,13 +47,19 @@ spec fn base_of(entries: Entries, id: RecordId) -> RecordId {
   if entries.get(id)?.basis is some(:patched(reference)) { reference } else { id }
 }
 
-// Whether a record has given way to `heir`, a dependent that's now whole. If there's no heir, it's
-// still there or none of its dependents is.
-spec fn is_succession(before: Entries, entries: Entries, id: RecordId, heir: RecordId?) -> Bool {
-  if heir is some(whole) {
-    not entries.has(id) and before.get(whole)?.basis == :patched(id) and is_whole(entries, whole)
+// Whether a record is still there and is its own successor, or else has given way to a dependent
+// that's now whole. It only has no successor if none of its dependents is left either.
+spec fn is_succession(
+  before: Entries,
+  entries: Entries,
+  id: RecordId,
+  successor: RecordId?,
+) -> Bool {
+  if entries.has(id) { return successor == id }
+  if successor is some(heir) {
+    before.get(heir)?.basis == :patched(id) and is_whole(entries, heir)
   } else {
-    entries.has(id) or every other, _ in entries { before.get(other)?.basis != :patched(id) }
+    every other, _ in entries { before.get(other)?.basis != :patched(id) }
   }
 }
 
