@@ -10,12 +10,12 @@ test "the choice is the smallest form, when each is worked out in full" (seed: u
     sizes.push(patch.encode(twin, page, edit scratch, page_size) else page_size)
   }
 
-  var sources = List<Twin>()
+  var sources = List<Twin?>()
   for id, twin in twins {
     sources.push(Twin { id: RecordId(id), source: :plain(twin) })
   }
 
-  choice = smallest(page, sources, edit out)
+  choice = smallest(page, sources, none, edit out)
   expect choice.size == sizes.min()
 
   bytes = out[..choice.size]
@@ -34,7 +34,7 @@ test "the choice is the smallest form, when each is worked out in full" (seed: u
 
 fn choice_beside(page: [u8], twin: [u8]) -> Choice {
   var out = empty_buffer()
-  smallest(page, [Twin { id: 0, source: :plain(twin) }], edit out)
+  smallest(page, [Twin { id: 0, source: :plain(twin) }], none, edit out)
 }
 
 fn with_first_changed(page: [u8], count: Int) -> List<u8> {

@@ -105,7 +105,7 @@ pub fn Promotion.within(
   records.read(reference, edit reference_page)
   records.read_beside(heir, reference, reference_page, edit heir_page)
 
-  alone = forms.smallest(page_on(heir_page), [], edit bytes)
+  alone = forms.smallest(page_on(heir_page), [], none, edit bytes)
   promotion.bytes.reserve(alone.size + usual_patch_size * others.size)
   promotion.add_move(
     heir,
@@ -122,6 +122,7 @@ pub fn Promotion.within(
     choice = forms.smallest(
       page_on(page),
       [Twin { id: heir, source: :plain(page_on(heir_page)) }],
+      none,
       edit bytes,
     )
     spec before = promotion

@@ -1,9 +1,6 @@
 // Shares a page that the pool has already, or else finds its twins and stores its smallest form.
 part of pool
 
-// A write finds a twin by each sample, and its caller may name one more.
-const most_twins = sample_count + 1
-
 // The hashes that a page is looked up by.
 pub data Keys { digest: Fingerprint, samples: Samples }
 
@@ -169,29 +166,28 @@ fn Pool.choose_form(
   // A record that's about to go can't be a twin.
   leaving = if outgoing is some(id) and @records.users(id) == 1 { id } else { none }
 
-  // A patch can't be a reference, so its own reference stands in for it.
-  named_base = named.map(id => @records.base(id))
-  var twins = [Twin { id: 0, source: :plain([]) }; most_twins], count = 0
-  for number in 0..most_twins {
-    invariant every at in 0..count {
-      twins[at].source.is_right()
-        and twins[at].id != leaving
-        and @records.entries.get(twins[at].id) is some(entry)
-        and entry.basis is :whole(_)
-        and entry.page == twins[at].source.page()
+  var sampled: [Twin?; sample_count] = [none; sample_count]
+  for number, sample in samples {
+    invariant every found in sampled {
+      if found is some(twin) {
+        @is_usable(twin, leaving) and any each in samples { @twin_with(each) == twin.id }
+      }
     }
 
-    // The named twin comes last, so that it only wins with a smaller patch.
-    is_named = number == sample_count
-    found = if is_named { named_base } else { @twin_with(samples[number]) }
-    twin = found else continue
-    if twin == leaving or twins[..count].any(other => other.id == twin) { continue }
-    @records.prefetch_bytes(twin)
-    twins[count] = Twin { id: twin, source: @records.source(twin), is_named }
-    count += 1
+    sampled[number] = @new_twin(@twin_with(sample), leaving, sampled)
   }
 
-  forms.smallest(page, twins[..count], edit out)
+  // A patch can't be a reference, so its own reference stands in for it.
+  base = named.map(id => @records.base(id))
+  forms.smallest(page, sampled, @new_twin(base, leaving, sampled), edit out)
+}
+
+// Starts to load a whole record as a twin, unless it's leaving or is one of the twins already.
+inline fn Pool.new_twin(self, found: RecordId?, leaving: RecordId?, twins: [Twin?]) -> Twin? {
+  id = try found
+  if id == leaving or twins.any(twin => twin?.id == id) { return none }
+  @records.prefetch_bytes(id)
+  Twin { id, source: @records.source(id) }
 }
 
 inline fn Pool.twin_with(self, sample: Fingerprint) -> RecordId? {
