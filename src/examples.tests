@@ -50,13 +50,12 @@ pub fn pointers(seed: Int) -> List<u8> {
   page
 }
 
-// Real text, which is this package's own code and README.
-const sources: [u8] = embed "../twinstore.stet"
-const readme: [u8] = embed "../README.md"
+// Real code and prose. It's a fixed sample, taken from an earlier version of this package, and
+// isn't meant to be kept up to date.
+const real_text: [u8] = embed "real_text.txt"
 
 pub fn real_pages() -> List<List<u8>> {
-  all = concat([sources, readme])
-  List.filled_by(all.size / 1000 - 4, number => copy all[1000 * number..][..page_size])
+  List.filled_by(real_text.size / 1000 - 4, number => copy real_text[1000 * number..][..page_size])
 }
 
 pub fn canvas_of(page: [u8]) -> Canvas {
