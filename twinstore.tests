@@ -2,7 +2,8 @@ import random
 import sim
 import ./src/arena
 import ./src/examples {
-  changed, hand_picked_seeds, mutated, noise, original, pointers, prose, real_pages, zeros,
+  blot, changed, distant_twin, flipped, hand_picked_seeds, inverted, mutated, noise, original,
+  pointers, prose, real_pages, shadow, twins, zeros,
 }
 import ./src/hashing
 import ./src/heap
@@ -51,9 +52,9 @@ test "reading an address that has no page leaves the buffer alone" {
 
 test "identical pages are stored once, and part ways when one is rewritten" {
   var store = Store.new(1)
-  expect store.write(at(0), noise(1)) == Placement { form: :plain, size: page_size }
-  expect store.write(at(1), noise(1)) == Placement { form: :shared, size: 0 }
-  expect store.write(at(2), noise(1)).form == :shared
+  expect store.write(at(0), noise(1)) == plain
+  expect store.write(at(1), noise(1)) == shared
+  expect store.write(at(2), noise(1)) == shared
   expect store.memory().stored == page_size
 
   store.write(at(0), noise(2))
@@ -76,7 +77,7 @@ test "writing a page over itself changes nothing" {
   var store = Store.new(1)
   store.write(at(0), noise(1))
   before = store.memory()
-  expect store.write(at(0), noise(1)).form == :shared
+  expect store.write(at(0), noise(1)) == shared
   expect store.page(at(0)) == noise(1) and store.memory() == before
   expect store.remove(at(0)) and store.memory().stored == 0
 }
@@ -89,16 +90,16 @@ test "different pages with the same digest aren't mixed up" {
   expect store.pool.keys_of(first).digest == store.pool.keys_of(second).digest
 
   expect store.write(at(0), first).form != :shared and store.write(at(1), second).form != :shared
-  expect store.write(at(2), first).form == :shared and store.write(at(3), second).form == :shared
+  expect store.write(at(2), first) == shared and store.write(at(3), second) == shared
   expect store.page(at(2)) == first and store.page(at(3)) == second
 }
 
 test "a page is compressed if that makes it smaller" {
   var store = Store.new(1)
-  expect store.write(at(0), zeros()) == Placement { form: :compressed, size: 6 }
+  expect store.write(at(0), zeros()) == compressed(6)
   placement = store.write(at(1), prose(1))
   expect placement.form == :compressed and store.memory().stored == 6 + placement.size
-  expect store.write(at(2), prose(1)).form == :shared
+  expect store.write(at(2), prose(1)) == shared
   expect store.page(at(0)) == zeros() and store.page(at(2)) == prose(1)
 }
 
@@ -109,7 +110,7 @@ test "a table of two pointers takes a few bytes once it's cleared" {
   }
 
   store.write(at(0), page)
-  expect store.write(at(0), zeros()) == Placement { form: :compressed, size: 6 }
+  expect store.write(at(0), zeros()) == compressed(6)
 }
 
 test "a rewritten page is as small as it is in an empty store" (seed: u64) {
@@ -140,8 +141,8 @@ test "a near twin is stored as a patch, on a plain or a compressed reference" {
   page = if each(true, false) { noise(1) } else { prose(1) }
   reference = store.write(at(0), page)
   twin = changed(page, [0, 2000, page_size - 1])
-  expect store.write(at(1), twin) == Placement { form: :patched, size: 9 }
-  expect store.write(at(2), twin).form == :shared
+  expect store.write(at(1), twin) == patched(9)
+  expect store.write(at(2), twin) == shared
   expect store.memory().stored == reference.size + 9
   expect store.page(at(0)) == page and store.page(at(1)) == twin and store.page(at(2)) == twin
 }
@@ -150,7 +151,7 @@ test "a twin of a patched page is patched on the same reference, and not on the 
   var store = Store.new(1)
   store.write(at(0), noise(1))
   store.write(at(1), changed(noise(1), [10]))
-  expect store.write(at(2), changed(noise(1), [10, 20])) == Placement { form: :patched, size: 6 }
+  expect store.write(at(2), changed(noise(1), [10, 20])) == patched(6)
 }
 
 test "any one quarter of a page is enough to find its twin" {
@@ -170,7 +171,7 @@ test "twins are found among pages of records that all start with the same pointe
   }
 
   for frame, page in pages {
-    expect store.write(at(1, frame), changed(page, [100])) == Placement { form: :patched, size: 3 }
+    expect store.write(at(1, frame), changed(page, [100])) == patched(3)
   }
 }
 
@@ -191,9 +192,7 @@ fn store_with_family(twin_count: Int) -> Store {
   store
 }
 
-fn sibling(number: Int) -> List<u8> {
-  changed(noise(1), List.filled_by(100, offset => 110 * number + offset))
-}
+fn sibling(number: Int) -> List<u8> { inverted(noise(1), 110 * number, 100) }
 
 test "a reference stays hidden when it's removed or rewritten, and goes with its last dependent" {
   var store = store_with_family(6)
@@ -215,8 +214,8 @@ test "a reference stays hidden when it's removed or rewritten, and goes with its
 test "a hidden reference can be shared again, and take new dependents" {
   var store = store_with_family(6)
   expect store.remove(at(0))
-  expect store.write(at(7), sibling(7)) == Placement { form: :patched, size: 104 }
-  expect store.write(at(8), noise(1)).form == :shared
+  expect store.write(at(7), sibling(7)) == patched(104)
+  expect store.write(at(8), noise(1)) == shared
   for number in 1..=7 { expect store.remove(at(number)) }
   expect store.page(at(8)) == noise(1)
 }
@@ -227,7 +226,7 @@ test "a lone dependent is promoted, and later twins find it" {
   expect store.remove(at(0))
   expect store.counts() == Counts { plain: 1 } and store.memory().stored == page_size
   expect store.page(at(1)) == sibling(1)
-  expect store.write(at(2), changed(sibling(1), [5])) == Placement { form: :patched, size: 3 }
+  expect store.write(at(2), changed(sibling(1), [5])) == patched(3)
 }
 
 test "a hidden reference gives way once too few dependents are left to pay for it" {
@@ -284,30 +283,9 @@ test "a page that's edited again and again leaves nothing hidden behind" {
   }
 }
 
-// The reference in the tests of regrouping, and two distant twins of it.
-fn page_a() -> List<u8> { noise(1) }
-
-fn page_b() -> List<u8> {
-  changed(page_a(), List.filled_by(1000, offset => 3000 + offset))
-}
-
-fn page_c() -> List<u8> {
-  changed(page_a(), List.filled_by(1000, offset => 200 + offset))
-}
-
-fn twin(page: [u8], offset: Int) -> List<u8> {
-  var flipped = copy page
-  flipped[offset] ^= 1
-  flipped
-}
-
-fn twins(page: [u8], count: Int) -> List<List<u8>> {
-  List.filled_by(count, offset => twin(page, offset))
-}
-
 // Writes each page to a machine of its own, and returns the last one's placement.
 fn Store.write_all(edit self, pages: [List<u8>], first: Int = 0) -> ignorable Placement {
-  var last = Placement { form: :shared, size: 0 }
+  var last = shared
   for number, page in pages { last = @write(at(first + number), page) }
   expect @has_all(pages, first)
   last
@@ -321,100 +299,93 @@ fn Store.has_all(self, pages: [List<u8>], first: Int = 0) -> Bool {
 
 test "near twins of a page that's patched on a distant one take a few bytes each" (seed: u64) {
   var store = Store.new(seed)
-  last = store.write_all([page_a(), page_b()] + twins(page_b(), 40))
+  last = store.write_all([noise(1), stray()] + twins(stray(), 40))
   expect last.form == :patched and last.size <= 16 and store.memory().stored <= 10_000
 }
 
 test "two near twins aren't regrouped, since that would take more room" (seed: u64) {
   var store = Store.new(seed)
-  store.write_all([page_a(), page_b(), twin(page_b(), 0)])
+  store.write_all([noise(1), stray(), flipped(stray(), 0)])
   expect store.memory().stored <= 6107
 }
 
 test "rewritten pages are regrouped as new ones are" (seed: u64) {
   var store = Store.new(seed)
-  store.write_all(List.filled(41, page_a()))
-  expect store.write_all(twins(page_b(), 40), 1).size <= 16
-  expect store.memory().stored <= 10_000 and store.page(at(0)) == page_a()
+  store.write_all(List.filled(41, noise(1)))
+  expect store.write_all(twins(stray(), 40), 1).size <= 16
+  expect store.memory().stored <= 10_000 and store.page(at(0)) == noise(1)
 }
 
 test "a distant reference keeps its own twins, and later ones find it" (seed: u64) {
   var store = Store.new(seed)
-  earlier = [page_a()] + twins(page_a(), 100) + [page_b()] + twins(page_b(), 40)
-  expect store.write_all(earlier + [twin(page_a(), 100)]) == Placement { form: :patched, size: 3 }
+  earlier = [noise(1)] + twins(noise(1), 100) + [stray()] + twins(stray(), 40)
+  expect store.write_all(earlier + [flipped(noise(1), 100)]) == patched(3)
   expect store.memory().stored <= 10_500
 }
 
 test "two families that arrive in turn on one reference are both regrouped" (seed: u64) {
-  var store = Store.new(seed), pages: List<List<u8>> = [page_a(), page_b(), page_c()]
-  for offset in 0..40 { pages += [twin(pages[1], offset), twin(pages[2], offset)] }
+  var store = Store.new(seed)
+  var pages: List<List<u8>> = [noise(1), stray(), inverted(noise(1), 200, 1000)]
+  for offset in 0..40 {
+    pages += [flipped(pages[1], offset), flipped(pages[2], offset)]
+  }
+
   store.write_all(pages)
   expect store.memory().stored <= 16_000
 }
 
 test "a page that's shared stays so when it's regrouped" (seed: u64) {
   var store = Store.new(seed)
-  store.write_all([page_a()] + List.filled(5, page_b()) + twins(page_b(), 40))
+  store.write_all([noise(1)] + List.filled(5, stray()) + twins(stray(), 40))
   expect store.memory().stored <= 10_000
   expect store.counts() == Counts { plain: 2, patched: 40, shared: 4 }
 }
 
 test "a regrouped family outlives both of its references, and leaves nothing behind" (seed: u64) {
   var store = Store.new(seed)
-  family = twins(page_b(), 40)
-  store.write_all([page_a(), page_b()] + family)
+  family = twins(stray(), 40)
+  store.write_all([noise(1), stray()] + family)
   expect store.remove(at(0)) and store.remove(at(1))
   expect store.has_all(family, 2) and store.memory().stored <= 5000
   for number in 2..42 { expect store.remove(at(number)) }
   expect store.memory() == Store.new(seed).memory() and store.counts() == Counts {}
 }
 
-// A distant twin of page A that has all of its samples.
-fn lookalike() -> List<u8> {
-  changed(page_a(), List.filled_by(400, offset => 860 + offset))
-}
+// A distant twin of `noise(1)`, whose patch on that takes 1,004 bytes.
+fn stray() -> List<u8> { inverted(noise(1), 3000, 1000) }
+
+// A distant twin of `noise(1)` that has all of its samples.
+fn lookalike() -> List<u8> { inverted(noise(1), 860, 400) }
 
 test "a reference and a family that has its samples are both found, whichever page goes" {
   var store = Store.new(1)
-  expect store.pool.keys_of(lookalike()).samples == store.pool.keys_of(page_a()).samples
-  store.write_all([page_a(), lookalike()] + twins(lookalike(), 20))
+  expect store.pool.keys_of(lookalike()).samples == store.pool.keys_of(noise(1)).samples
+  store.write_all([noise(1), lookalike()] + twins(lookalike(), 20))
   expect store.counts() == Counts { plain: 2, patched: 20 }
 
   gone = each(none, at(0), at(1))
   if gone is some(address) { expect store.remove(address) }
-  expect store.write(at(100), twin(lookalike(), 100)).size <= 6
-  if gone != at(0) { expect store.write(at(101), twin(page_a(), 100)).size == 3 }
+  expect store.write(at(100), flipped(lookalike(), 100)).size <= 6
+  if gone != at(0) {
+    expect store.write(at(101), flipped(noise(1), 100)).size == 3
+  }
 
   // With few twins left, the family's reference gives way to one of them.
   for number in 1..20 { _ = store.remove(at(number)) }
   expect store.counts().hidden == 0
-  expect store.write(at(102), twin(lookalike(), 200)).size <= 6
-  if gone != at(0) { expect store.write(at(103), twin(page_a(), 200)).size == 3 }
+  expect store.write(at(102), flipped(lookalike(), 200)).size <= 6
+  if gone != at(0) {
+    expect store.write(at(103), flipped(noise(1), 200)).size == 3
+  }
 }
 
 test "near twins are regrouped even if they were patched on different references" {
   var store = Store.new(1)
-  first = concat([page_a()[..1024], noise(2)[1024..]])
-  second = concat([noise(3)[..2900], page_a()[2900..]])
-  expect store.write_all([first, page_a()]).size > 3000
-  expect store.write_all([second, twin(page_a(), 1500)], 2).size == 3
-  expect store.counts() == Counts { plain: 3, patched: 1 } and store.has_all([first, page_a()])
-}
-
-// A twin whose patch takes 300 to 1,100 bytes. Some have all of the page's samples.
-fn distant_twin(page: [u8], edit rng: random.Rng) -> List<u8> {
-  var distant = copy page
-  if rng.chance(0.5) {
-    size = rng.between(300, 1000)
-    distant[rng.below(page_size - size)..][..size].copy_from(rng.bytes(size))
-  } else {
-    // One pointer in each of an array's records has moved.
-    for start in 0..page_size by [32, 48, 64][rng.below(3)] {
-      distant[start + 2..start + 6].copy_from(rng.bytes(4))
-    }
-  }
-
-  distant
+  first = concat([noise(1)[..1024], noise(2)[1024..]])
+  second = concat([noise(3)[..2900], noise(1)[2900..]])
+  expect store.write_all([first, noise(1)]).size > 3000
+  expect store.write_all([second, flipped(noise(1), 1500)], 2).size == 3
+  expect store.counts() == Counts { plain: 3, patched: 1 } and store.has_all([first, noise(1)])
 }
 
 test "each family of near twins takes about one whole page, however they arrive" (seed: u32) {
@@ -424,7 +395,7 @@ test "each family of near twins takes about one whole page, however they arrive"
   centers = [first] + List.filled_by(rng.between(1, 5), _ => distant_twin(first, edit rng))
   for center in centers {
     if rng.chance(0.5) { pages.push(center) }
-    for _ in 0..30 { pages.push(twin(center, rng.below(page_size))) }
+    for _ in 0..30 { pages.push(flipped(center, rng.below(page_size))) }
   }
 
   if rng.chance(0.7) { rng.shuffle(edit pages) }
@@ -533,7 +504,7 @@ test "the average write does little work, however a family's pages keep changing
       :parting => center[..200].copy_from(rng.bytes(200))
     }
 
-    twin(center, rng.below(page_size))
+    flipped(center, rng.below(page_size))
   })
 
   store.write(at(count), first)
@@ -727,9 +698,9 @@ const top = u64.max_value()
 
 test "machines and frames are listed in rising order, for as long as they have pages" (seed: u64) {
   var store = Store.new(seed)
-  store.write(Address { machine: 7, frame: top }, page_a())
+  store.write(Address { machine: 7, frame: top }, noise(1))
   for address in [at(7, 0), at(7, 6), at(7, 5), at(4294967295, 3), at(0, 9)] {
-    store.write(address, page_a())
+    store.write(address, noise(1))
   }
 
   expect store.machines() == [0, 7, 4294967295]
@@ -739,14 +710,14 @@ test "machines and frames are listed in rising order, for as long as they have p
 
 test "a range of frames or a whole machine is removed, and leaves nothing behind" (seed: u64) {
   var store = Store.new(seed)
-  for frame in 0..20 { store.write(at(1, frame), page_a()) }
-  store.write(Address { machine: 1, frame: top }, page_a())
-  store.write(at(2, 5), page_a())
+  for frame in 0..20 { store.write(at(1, frame), noise(1)) }
+  store.write(Address { machine: 1, frame: top }, noise(1))
+  store.write(at(2, 5), noise(1))
 
   expect store.remove_frames(1, 4, 13) == 10 and store.remove_frames(1, 4, 13) == 0
   expect store.remove_frames(1, 3, 2) == 0 and store.remove_frames(1, 19, top) == 2
   expect store.frames(1) == [0, 1, 2, 3, 14, 15, 16, 17, 18]
-  expect store.remove_machine(1) == 9 and store.page(at(2, 5)) == page_a()
+  expect store.remove_machine(1) == 9 and store.page(at(2, 5)) == noise(1)
   expect store.remove_machine(1) == 0 and store.remove_machine(2) == 1
   expect store.machines() == [] and store.charges() == []
   expect store.memory() == Store.new(seed).memory() and store.counts() == Counts {}
@@ -777,6 +748,7 @@ fn Store.expect_same(self, model: Model) {
 }
 
 const some_machines: List<u32> = [0, 1, 2, 70, 0xffff_ffff]
+
 const some_frames: List<u64> = [0, 1, 5, 6, 63, 64, 200, 1 << 40, top - 64, top - 1, top]
 
 fn any_address(edit rng: random.Rng) -> Address {
@@ -815,11 +787,7 @@ test "removing a range leaves the store as removing its pages in turn does" (see
   }
 }
 
-fn page_r() -> List<u8> { noise(2) }
-
-fn page_s() -> List<u8> { noise(3) }
-
-fn three_pages() -> List<List<u8>> { [page_a(), twin(page_a(), 0), page_r()] }
+fn three_pages() -> List<List<u8>> { [noise(1), flipped(noise(1), 0), noise(2)] }
 
 fn store_with_three_pages(seed: u64) -> Store {
   var store = Store.new(seed)
@@ -838,7 +806,7 @@ test "a clone shares its source's pages, and outlives them" (seed: u64) {
   expect store.memory().stored == 8195 and store.size() == 6
   expect store.counts() == Counts { shared: 3, patched: 1, plain: 2 }
 
-  store.write(at(1, 0), page_s())
+  store.write(at(1, 0), noise(3))
   store.remove_machine(1)
   expect store.has_three_pages(2) and store.memory().stored == 8195
 }
@@ -846,8 +814,8 @@ test "a clone shares its source's pages, and outlives them" (seed: u64) {
 test "cloning back restores a snapshot, and a source with no pages is refused" (seed: u64) {
   var store = store_with_three_pages(seed)
   store.clone_machine(1, 9)
-  store.write(at(1, 0), page_s())
-  store.write(at(1, 7), twin(page_s(), 0))
+  store.write(at(1, 0), noise(3))
+  store.write(at(1, 7), flipped(noise(3), 0))
   expect store.remove(at(1, 2)) and store.memory().stored == 12_294
 
   expect store.clone_machine(9, 1) == 3 and store.has_three_pages(1)
@@ -863,19 +831,19 @@ test "cloning back restores a snapshot, and a source with no pages is refused" (
 
 test "a clone is refused as full only if it would leave too many pages" {
   var store = store_with_three_pages(1)
-  store.write(at(2, 7), page_s())
+  store.write(at(2, 7), noise(3))
   addresses.pretend_size(edit store.by_address, max_pages - 1)
   before = store.memory()
   expect store.clone_machine(1, 2) fails :full
-  expect store.memory() == before and store.frames(2) == [7] and store.page(at(2, 7)) == page_s()
+  expect store.memory() == before and store.frames(2) == [7] and store.page(at(2, 7)) == noise(3)
 
-  store.write(at(2, 8), page_s())
+  store.write(at(2, 8), noise(3))
   expect store.clone_machine(1, 1) == 3 and store.size() == max_pages
   expect store.clone_machine(1, 2) fails :full
   expect store.clone_machine(5, 2) fails :empty_source
 
   expect store.remove(at(2, 8)) and store.remove(at(1, 2))
-  store.write(at(3), page_s())
+  store.write(at(3), noise(3))
   expect store.clone_machine(1, 2) == 2 and store.size() == max_pages
   expect store.clone_machine(2, 1) == 2 and store.size() == max_pages
 }
@@ -927,11 +895,11 @@ fn Store.rows(self) -> List<(u32, Int, Int, Int)> {
 
 test "a page is split among the machines that need it, and the lowest get the rest" (seed: u64) {
   var store = Store.new(seed)
-  store.write(at(1, 0), page_a())
-  store.write(at(1, 1), page_a())
-  store.write(at(2, 0), twin(page_a(), 0))
-  store.write(at(3, 0), twin(page_a(), 1))
-  store.write(at(3, 1), page_r())
+  store.write(at(1, 0), noise(1))
+  store.write(at(1, 1), noise(1))
+  store.write(at(2, 0), flipped(noise(1), 0))
+  store.write(at(3, 0), flipped(noise(1), 1))
+  store.write(at(3, 1), noise(2))
   expect store.memory().stored == 8198
   expect store.rows() == [(1, 2, 0, 1366), (2, 1, 3, 1368), (3, 2, 4099, 5464)]
 
@@ -939,15 +907,11 @@ test "a page is split among the machines that need it, and the lowest get the re
   expect store.rows() == [(0, 2, 0, 3074), (1, 2, 0, 1024), (2, 1, 3, 1027), (3, 2, 0, 3073)]
 }
 
-fn blot(page: [u8], number: Int) -> List<u8> {
-  changed(page, List.filled_by(100, offset => 100 * number + offset))
-}
-
 test "a hidden reference is charged to the machines that have patches on it" (seed: u64) {
   var store = Store.new(seed)
-  store.write(at(1, 0), page_a())
-  for number in 0..=8 { store.write(at(2, number), blot(page_a(), number)) }
-  store.write(at(3, 0), blot(page_a(), 9))
+  store.write(at(1, 0), noise(1))
+  for number in 0..=8 { store.write(at(2, number), blot(noise(1), number)) }
+  store.write(at(3, 0), blot(noise(1), 9))
   store.remove_machine(1)
   expect store.counts().hidden == 1 and store.memory().stored == 5136
   expect store.rows() == [(2, 9, 936, 2984), (3, 1, 104, 2152)]
@@ -1002,77 +966,72 @@ test "the lists and the report can be made beside reads on other threads" {
   expect are_right.all(is_right => is_right)
 }
 
-// A twin that differs in the first byte of each sample, so that the samples miss it.
-fn shadow(page: [u8], mask: u8 = 1) -> List<u8> {
-  var hidden = copy page
-  for offset in [256, 1280, 2304, 3328] { hidden[offset] ^= mask }
-  hidden
-}
-
 fn patched(size: Int) -> Placement { Placement { form: :patched, size } }
 
 const plain = Placement { form: :plain, size: page_size }
 
+const shared = Placement { form: :shared, size: 0 }
+
 test "a twin that the samples miss is found by its name, which isn't remembered" (seed: u64) {
   var store = Store.new(seed)
-  store.write(at(1, 0), page_a())
+  store.write(at(1, 0), noise(1))
   var unnamed = copy store
-  expect unnamed.write(at(2, 7), shadow(page_a())) == plain and unnamed.memory().stored == 8192
+  expect unnamed.write(at(2, 7), shadow(noise(1))) == plain and unnamed.memory().stored == 8192
 
-  expect store.write_near(at(2, 7), shadow(page_a()), at(1, 0)) == patched(12)
+  expect store.write_near(at(2, 7), shadow(noise(1)), at(1, 0)) == patched(12)
   expect store.memory().stored == 4108
-  expect store.page(at(1, 0)) == page_a() and store.page(at(2, 7)) == shadow(page_a())
-  expect store.write(at(2, 7), shadow(page_a(), 2)) == plain
+  expect store.page(at(1, 0)) == noise(1) and store.page(at(2, 7)) == shadow(noise(1))
+  expect store.write(at(2, 7), shadow(noise(1), 2)) == plain
 }
 
 test "naming an unrelated page, or an address that has none, is an ordinary write" (seed: u64) {
   var store = Store.new(seed)
-  store.write(at(1, 0), page_a())
-  store.write(at(1, 1), page_r())
-  expect store.write_near(at(2, 0), twin(page_a(), 0), at(1, 1)) == patched(3)
-  expect store.write_near(at(2, 1), shadow(page_a()), at(9, 9)) == plain
+  store.write(at(1, 0), noise(1))
+  store.write(at(1, 1), noise(2))
+  expect store.write_near(at(2, 0), flipped(noise(1), 0), at(1, 1)) == patched(3)
+  expect store.write_near(at(2, 1), shadow(noise(1)), at(9, 9)) == plain
   expect store.memory().stored == 12_291 and store.machines() == [1, 2]
 }
 
 test "a nearer twin or an identical page wins over the named one" (seed: u64) {
   var store = Store.new(seed)
-  store.write(at(1, 0), page_a())
-  store.write(at(1, 1), shadow(page_a()))
-  expect store.write_near(at(2, 0), twin(shadow(page_a()), 0), at(1, 0)) == patched(3)
-  expect store.write_near(at(2, 1), shadow(page_a()), at(1, 0)).form == :shared
+  store.write(at(1, 0), noise(1))
+  store.write(at(1, 1), shadow(noise(1)))
+  expect store.write_near(at(2, 0), flipped(shadow(noise(1)), 0), at(1, 0)) == patched(3)
+  expect store.write_near(at(2, 1), shadow(noise(1)), at(1, 0)) == shared
   expect store.memory().stored == 8195
 }
 
 test "a write can name its own address, whose old page another machine has" (seed: u64) {
   var store = Store.new(seed)
-  store.write(at(1, 0), page_a())
+  store.write(at(1, 0), noise(1))
   store.clone_machine(1, 2)
-  expect store.write_near(at(2, 0), shadow(page_a()), at(2, 0)) == patched(12)
+  expect store.write_near(at(2, 0), shadow(noise(1)), at(2, 0)) == patched(12)
   expect store.rows() == [(1, 1, 0, 2048), (2, 1, 12, 2060)]
 
   store.remove_machine(1)
-  expect store.page(at(2, 0)) == shadow(page_a())
+  expect store.page(at(2, 0)) == shadow(noise(1))
   expect store.memory().stored == 4096 and store.counts().hidden == 0
 }
 
 test "an old page isn't kept just because its own rewrite names it" (seed: u64) {
   var store = Store.new(seed)
-  store.write(at(1, 0), page_a())
-  expect store.write_near(at(1, 0), shadow(page_a()), at(1, 0)) == plain
+  store.write(at(1, 0), noise(1))
+  expect store.write_near(at(1, 0), shadow(noise(1)), at(1, 0)) == plain
   expect store.memory().stored == 4096 and store.counts().hidden == 0
 
   before = store.memory()
-  expect store.write_near(at(2, 0), page_a()[..4095], at(1, 0)) fails :wrong_size(4095)
+  expect store.write_near(at(2, 0), noise(1)[..4095], at(1, 0)) fails :wrong_size(4095)
   expect store.memory() == before and store.machines() == [1]
-  expect store.page(at(1, 0)) == shadow(page_a())
+  expect store.page(at(1, 0)) == shadow(noise(1))
 }
 
 test "a write that names a twin is refused as full only at a new address" {
   var store = Store.new(1)
-  store.write_all([page_a(), page_r()])
+  store.write_all([noise(1), noise(2)])
   addresses.pretend_size(edit store.by_address, max_pages)
-  expect store.write_near(at(2), shadow(page_a()), at(0)) fails :full
-  expect store.write_near(at(1), shadow(page_a()), at(0)) == patched(12) and not store.has(at(2))
+  expect store.write_near(at(2), shadow(noise(1)), at(0)) fails :full
+  expect store.write_near(at(1), shadow(noise(1)), at(0)) == patched(12) and not store.has(at(2))
 }
 
 fn ramp() -> List<u8> { List.filled_by(page_size, offset => u8(offset % 251)) }
@@ -1081,8 +1040,7 @@ test "a named twin can be compressed, and loses to compressing if that's smaller
   var store = Store.new(seed)
   expect store.write(at(1, 0), ramp()).form == :compressed
   expect store.write_near(at(2, 0), shadow(ramp()), at(1, 0)) == patched(12)
-  expect store.write_near(at(2, 1), zeros(), at(1, 0))
-    == Placement { form: :compressed, size: size_alone(zeros()) }
+  expect store.write_near(at(2, 1), zeros(), at(1, 0)) == compressed(size_alone(zeros()))
 
   // This one is near, and the patch on it would take 24 bytes.
   store.write(at(1, 1), counting(1000, 21))
@@ -1092,20 +1050,20 @@ test "a named twin can be compressed, and loses to compressing if that's smaller
 
 test "a named page that's a patch has its reference tried in its place" (seed: u64) {
   var store = Store.new(seed)
-  store.write_all([page_a(), twin(page_a(), 0), page_b()])
-  expect store.write_near(at(3), shadow(twin(page_a(), 0)), at(1)) == patched(15)
+  store.write_all([noise(1), flipped(noise(1), 0), stray()])
+  expect store.write_near(at(3), shadow(flipped(noise(1), 0)), at(1)) == patched(15)
 
   // One of the shadow's four bytes is in the stretch that the named page's patch has.
-  expect store.write_near(at(4), shadow(page_b()), at(2)) == patched(1004 + 9)
-  expect store.has_all([shadow(twin(page_a(), 0)), shadow(page_b())], 3)
+  expect store.write_near(at(4), shadow(stray()), at(2)) == patched(1004 + 9)
+  expect store.has_all([shadow(flipped(noise(1), 0)), shadow(stray())], 3)
   expect store.counts() == Counts { plain: 1, patched: 4 }
 }
 
 test "a named twin loses a tie with one that a sample finds" (seed: u64) {
   var store = Store.new(seed)
-  sampled = changed(page_a(), [10, 20, 30, 40])
-  store.write_all([shadow(page_a()), sampled])
-  expect store.write_near(at(2), page_a(), at(0)) == patched(12)
+  sampled = changed(noise(1), [10, 20, 30, 40])
+  store.write_all([shadow(noise(1)), sampled])
+  expect store.write_near(at(2), noise(1), at(0)) == patched(12)
 
   // The rows show that it's patched on machine 1's page.
   expect store.rows() == [(0, 1, 4096, 4096), (1, 1, 0, 2048), (2, 1, 12, 2060)]
@@ -1113,8 +1071,8 @@ test "a named twin loses a tie with one that a sample finds" (seed: u64) {
 
 test "twins of a distant page that only its name finds are regrouped" (seed: u64) {
   var store = Store.new(seed)
-  store.write(at(0), page_a())
-  family = twins(shadow(page_b()), 40)
+  store.write(at(0), noise(1))
+  family = twins(shadow(stray()), 40)
   sizes = List.filled_by(40, number => store.write_near(at(1 + number), family[number], at(0)).size)
   expect sizes[0] == 1016 and sizes[39] == 6 and store.has_all(family, 1)
   expect store.counts() == Counts { plain: 2, patched: 39 }
@@ -1122,20 +1080,20 @@ test "twins of a distant page that only its name finds are regrouped" (seed: u64
 
 test "a small patch on a named twin isn't moved to a regrouped family, as a large one is" {
   var store = Store.new(1)
-  store.write_all([page_a(), lookalike()] + twins(lookalike(), 20))
+  store.write_all([noise(1), lookalike()] + twins(lookalike(), 20))
   expect store.write(at(100), shadow(lookalike())) == plain
   var unnamed = copy store
-  expect unnamed.write(at(101), twin(lookalike(), 100)) == patched(3)
-  expect store.write_near(at(101), twin(lookalike(), 100), at(100)) == patched(15)
+  expect unnamed.write(at(101), flipped(lookalike(), 100)) == patched(3)
+  expect store.write_near(at(101), flipped(lookalike(), 100), at(100)) == patched(15)
 }
 
 test "a clone that keeps naming its own address stays patched on the template" (seed: u64) {
   var store = Store.new(seed)
-  store.write(at(1), page_a())
+  store.write(at(1), noise(1))
   store.clone_machine(1, 2)
   for mask in 1..5 {
-    expect store.write_near(at(2), shadow(page_a(), u8(mask)), at(2)) == patched(12)
-    expect store.page(at(2)) == shadow(page_a(), u8(mask)) and store.memory().stored == 4108
+    expect store.write_near(at(2), shadow(noise(1), u8(mask)), at(2)) == patched(12)
+    expect store.page(at(2)) == shadow(noise(1), u8(mask)) and store.memory().stored == 4108
   }
 }
 
@@ -1155,7 +1113,7 @@ test "a rewrite that promotes a dependent can name that, or the page whose place
 test "it's the heir that has to be near, and not the page whose place it takes" (seed: u64) {
   var store = Store.new(seed)
   (count, placement) = each((2046, patched(2056)), (2047, plain))
-  store.write_all([dense(), changed(dense(), List.filled_by(count, offset => offset))])
+  store.write_all([dense(), inverted(dense(), 0, count)])
   page = changed(dense(), [2304, 3328])
   expect store.write_near(at(0), page, at(0)) == placement
   expect store.page(at(0)) == page and store.counts().hidden == 0
@@ -1163,30 +1121,30 @@ test "it's the heir that has to be near, and not the page whose place it takes" 
 
 test "either clone that names its own frame stays patched once the template has gone" (seed: u64) {
   var store = Store.new(seed)
-  store.write(at(1), page_a())
+  store.write(at(1), noise(1))
   for machine in 2..=3 {
-    store.write_near(at(machine), shadow(page_a(), u8(machine)), at(1))
+    store.write_near(at(machine), shadow(noise(1), u8(machine)), at(1))
   }
 
   store.remove_machine(1)
 
   (own, other) = each((3, 2), (2, 3))
-  expect store.write_near(at(own), shadow(page_a(), 4), at(own)) == patched(12)
-  expect store.memory().stored == 4108 and store.page(at(own)) == shadow(page_a(), 4)
-  expect store.page(at(other)) == shadow(page_a(), u8(other))
+  expect store.write_near(at(own), shadow(noise(1), 4), at(own)) == patched(12)
+  expect store.memory().stored == 4108 and store.page(at(own)) == shadow(noise(1), 4)
+  expect store.page(at(other)) == shadow(noise(1), u8(other))
 }
 
 test "a patch that names its own frame is patched on the heir of its reference" (seed: u64) {
   var store = Store.new(seed)
-  store.write(at(1), page_a())
-  for number in [4, 6, 8] { store.write(at(2, number), blot(page_a(), number)) }
+  store.write(at(1), noise(1))
+  for number in [4, 6, 8] { store.write(at(2, number), blot(noise(1), number)) }
   expect store.remove(at(1)) and store.counts().hidden == 1 and store.memory().stored == 4408
 
-  page = shadow(blot(page_a(), 4))
+  page = shadow(blot(noise(1), 4))
   expect store.write_near(at(2, 4), page, at(2, 4)) == patched(220)
   expect store.memory().stored == 4524 and store.counts().hidden == 0
   expect store.page(at(2, 4)) == page
-  for number in [6, 8] { expect store.page(at(2, number)) == blot(page_a(), number) }
+  for number in [6, 8] { expect store.page(at(2, number)) == blot(noise(1), number) }
 }
 
 test "a rewrite can name its own address when giving up the old page empties the store" {
@@ -1222,10 +1180,10 @@ test "clones that fill a blank page alike find each other, though they name it" 
 
 test "a page isn't patched on a named one that only has its header" (seed: u64) {
   var store = Store.new(seed)
-  page = concat([page_a()[..8], page_r()[8..]])
-  store.write(at(1), page_a())
+  page = concat([noise(1)[..8], noise(2)[8..]])
+  store.write(at(1), noise(1))
   expect store.write_near(at(2), page, at(1)) == plain
-  expect store.write(at(3), twin(page, 100)) == patched(3) and store.memory().stored == 8195
+  expect store.write(at(3), flipped(page, 100)) == patched(3) and store.memory().stored == 8195
 }
 
 // A page that doesn't compress, and has no byte that's zero or would be if it were inverted.
@@ -1237,7 +1195,7 @@ fn dense() -> List<u8> {
 test "a named page is near if half of the new page's bytes differ, and no more" (seed: u64) {
   var store = Store.new(seed)
   (count, placement) = each((2046, patched(2056)), (2047, plain))
-  page = changed(dense(), List.filled_by(count, offset => offset) + [2304, 3328])
+  page = changed(inverted(dense(), 0, count), [2304, 3328])
   store.write(at(1), dense())
   expect store.write_near(at(2), page, at(1)) == placement and store.page(at(2)) == page
 }
@@ -1252,7 +1210,7 @@ test "a blank page that's named is near if 32 bytes differ, and no more" (seed: 
 
 test "the samples can still find a named page that isn't near" (seed: u64) {
   var store = Store.new(seed)
-  page = changed(dense(), List.filled_by(3072, offset => offset))
+  page = inverted(dense(), 0, 3072)
   store.write(at(1), dense())
   expect store.write_near(at(2), page, at(1)) == patched(3076)
 }
@@ -1260,12 +1218,12 @@ test "the samples can still find a named page that isn't near" (seed: u64) {
 test "twins that name the same near page each repeat a small patch on it" (seed: u64) {
   var named = Store.new(seed), template = zeros()
   template[..500].copy_from(dense()[..500])
-  page = changed(template, List.filled_by(250, offset => 250 + offset))
+  page = inverted(template, 250, 250)
   named.write(at(1), template)
   var unnamed = copy named
   for machine in 2..30 {
-    expect named.write_near(at(machine), twin(page, 260 + machine), at(1)) == patched(254)
-    expect unnamed.write(at(machine), twin(page, 260 + machine)).size <= 6 or machine == 2
+    expect named.write_near(at(machine), flipped(page, 260 + machine), at(1)) == patched(254)
+    expect unnamed.write(at(machine), flipped(page, 260 + machine)).size <= 6 or machine == 2
   }
 }
 
@@ -1273,10 +1231,10 @@ test "a twin of a page that's patched on a named one is stored whole, if it name
   seed: u64,
 ) {
   var store = Store.new(seed)
-  half = changed(dense(), List.filled_by(2046, offset => offset) + [2304, 3328])
+  half = changed(inverted(dense(), 0, 2046), [2304, 3328])
   store.write(at(1), dense())
   expect store.write_near(at(2), half, at(1)) == patched(2056)
-  expect store.write(at(3), twin(half, 100)) == plain
+  expect store.write(at(3), flipped(half, 100)) == plain
 }
 
 // The whole page that a write's name leads to, once the write has given up the old page.
@@ -1331,7 +1289,7 @@ fn Store.stored_as(self, address: Address) -> Placement? {
   id = (try @by_address.get(address)).id
   size = @pool.records.size_of(id)
   if @pool.records.reference(id) is not none { return patched(size) }
-  if size == page_size { plain } else { Placement { form: :compressed, size } }
+  if size == page_size { plain } else { compressed(size) }
 }
 
 test "a named page is tried just when it's near, however full the two pages are" (seed: u32) {
@@ -1439,7 +1397,7 @@ test "with any hand-picked seed, pages that differ in a counter are quick to loo
 
 test "a refusal says why" (seed: u64) {
   var store = Store.new(seed), shown = List<Text>()
-  _ = store.write(at(1), page_a()[..4095]) catch error { shown.push("{error}") }
+  _ = store.write(at(1), noise(1)[..4095]) catch error { shown.push("{error}") }
   _ = store.clone_machine(1, 2) catch error { shown.push("{error}") }
   expect shown == ["a page has 4096 bytes, and not 4095", "the machine to be cloned has no pages"]
   expect "{WriteError.full}" == "the store already has 2147483647 pages"
@@ -1448,18 +1406,18 @@ test "a refusal says why" (seed: u64) {
 
 test "a copy of a store keeps its pages, whatever happens to the original" (seed: u64) {
   var store = Store.new(seed)
-  store.write_all([page_a(), twin(page_a(), 0)], 1)
+  store.write_all([noise(1), flipped(noise(1), 0)], 1)
   copied = copy store
   store.remove_machine(1)
   store.write(at(2), zeros())
   expect store.memory().stored == 6
-  expect copied.memory().stored == 4099 and copied.has_all([page_a(), twin(page_a(), 0)], 1)
+  expect copied.memory().stored == 4099 and copied.has_all([noise(1), flipped(noise(1), 0)], 1)
 }
 
 test "a clone is charged for a hidden reference too, until that gives way" (seed: u64) {
   var store = Store.new(seed)
-  store.write(at(1), page_a())
-  for number in 0..=8 { store.write(at(2, number), blot(page_a(), number)) }
+  store.write(at(1), noise(1))
+  for number in 0..=8 { store.write(at(2, number), blot(noise(1), number)) }
   store.remove_machine(1)
   expect store.clone_machine(2, 3) == 9 and store.memory().stored == 5032
   expect store.counts() == Counts { shared: 9, patched: 9, hidden: 1 }
@@ -1470,36 +1428,36 @@ test "a clone is charged for a hidden reference too, until that gives way" (seed
 
   expect store.remove_frames(3, 0, 7) == 8
   expect store.memory().stored == 4096 and store.counts().hidden == 0
-  expect store.page(at(3, 8)) == blot(page_a(), 8)
+  expect store.page(at(3, 8)) == blot(noise(1), 8)
 }
 
 test "a range that takes a reference and its heir leaves the last twin whole" (seed: u64) {
   var store = Store.new(seed)
-  last = blot(page_a(), 6)
-  for frame, page in [page_a(), twin(page_a(), 0), last] { store.write(at(1, frame), page) }
+  last = blot(noise(1), 6)
+  for frame, page in [noise(1), flipped(noise(1), 0), last] { store.write(at(1, frame), page) }
   expect store.memory().stored == 4203
 
   expect store.remove_frames(1, 0, 1) == 2 and store.memory().stored == 4096
   expect store.counts() == Counts { plain: 1 } and store.page(at(1, 2)) == last
-  expect store.write(at(2), twin(last, 0)) == patched(3)
+  expect store.write(at(2), flipped(last, 0)) == patched(3)
 }
 
 test "a clone's address can be named once its source has gone, and the source's can't" (seed: u64) {
   var store = Store.new(seed)
-  store.write(at(1), page_a())
+  store.write(at(1), noise(1))
   store.clone_machine(1, 2)
   store.remove_machine(1)
-  expect store.write_near(at(3, 0), shadow(page_a(), 1), at(2)) == patched(12)
-  expect store.write_near(at(3, 1), shadow(page_a(), 2), at(1)) == plain
+  expect store.write_near(at(3, 0), shadow(noise(1), 1), at(2)) == patched(12)
+  expect store.write_near(at(3, 1), shadow(noise(1), 2), at(1)) == plain
   expect store.memory().stored == 8204
 }
 
 test "clones that name a template's page each repeat its own small patch" (seed: u64) {
   var store = Store.new(seed)
-  template = changed(page_a(), List.filled_by(240, offset => 1500 + offset))
-  expect store.write_all([page_a(), template]) == patched(244)
+  template = inverted(noise(1), 1500, 240)
+  expect store.write_all([noise(1), template]) == patched(244)
   for machine in 2..=101 {
-    expect store.write_near(at(machine), twin(template, 2000 + machine), at(1)) == patched(247)
+    expect store.write_near(at(machine), flipped(template, 2000 + machine), at(1)) == patched(247)
   }
 
   expect store.memory().stored == 29_040
@@ -1509,5 +1467,5 @@ test "a page table doesn't compress, but its twin is patched" (seed: u64) {
   var store = Store.new(seed), page = List<u8>()
   for entry in 0..512 { page.put_le64(0x8000_0001_2340_0067 + 4096 * u64(entry)) }
   expect store.write(at(1), page) == plain
-  expect store.write(at(2), twin(page, 0)) == patched(3) and store.memory().stored == 4099
+  expect store.write(at(2), flipped(page, 0)) == patched(3) and store.memory().stored == 4099
 }

@@ -26,6 +26,49 @@ pub fn changed(page: [u8], offsets: [Int]) -> List<u8> {
   twin
 }
 
+// A copy of a page in which `count` bytes differ, from `start` on.
+pub fn inverted(page: [u8], start: Int, count: Int) -> List<u8> {
+  changed(page, List.filled_by(count, offset => start + offset))
+}
+
+// A twin that differs in one of the page's stretches of 100 bytes.
+pub fn blot(page: [u8], number: Int) -> List<u8> { inverted(page, 100 * number, 100) }
+
+// A twin that differs in one bit.
+pub fn flipped(page: [u8], offset: Int) -> List<u8> {
+  var twin = copy page
+  twin[offset] ^= 1
+  twin
+}
+
+// Twins that each differ from a page in a bit of their own.
+pub fn twins(page: [u8], count: Int) -> List<List<u8>> {
+  List.filled_by(count, offset => flipped(page, offset))
+}
+
+// A twin that differs in the first byte of each sample, so that the samples miss it.
+pub fn shadow(page: [u8], mask: u8 = 1) -> List<u8> {
+  var hidden = copy page
+  for offset in [256, 1280, 2304, 3328] { hidden[offset] ^= mask }
+  hidden
+}
+
+// A twin whose patch takes 300 to 1,100 bytes. Some have all of the page's samples.
+pub fn distant_twin(page: [u8], edit rng: Rng) -> List<u8> {
+  var distant = copy page
+  if rng.chance(0.5) {
+    size = rng.between(300, 1000)
+    distant[rng.below(page_size - size)..][..size].copy_from(rng.bytes(size))
+  } else {
+    // One pointer in each of an array's records has moved.
+    for start in 0..page_size by [32, 48, 64][rng.below(3)] {
+      distant[start + 2..start + 6].copy_from(rng.bytes(4))
+    }
+  }
+
+  distant
+}
+
 // A copy of a page with a few random edits, which are mostly short.
 pub fn mutated(page: [u8], edit rng: Rng) -> List<u8> {
   var twin = copy page

@@ -1,5 +1,5 @@
 import random
-import ./examples { canvas_of, changed, mutated, noise, original, zeros }
+import ./examples { canvas_of, inverted, mutated, noise, original, zeros }
 
 test "the choice is the smallest form, when each is worked out in full" (seed: u32) {
   var rng = random.new(seed), scratch = empty_buffer(), out = empty_buffer()
@@ -37,15 +37,11 @@ fn choice_beside(page: [u8], twin: [u8]) -> Choice {
   smallest(page, [Twin { id: 0, source: :plain(twin) }], none, edit out)
 }
 
-fn with_first_changed(page: [u8], count: Int) -> List<u8> {
-  changed(page, List.filled_by(count, offset => offset))
-}
-
 test "a patch has to win by a byte" {
   // Zeros compress to 6 bytes.
-  expect choice_beside(zeros(), with_first_changed(zeros(), 3))
+  expect choice_beside(zeros(), inverted(zeros(), 0, 3))
     == Choice { encoding: :patched(0), size: 5 }
-  expect choice_beside(zeros(), with_first_changed(zeros(), 4)).encoding == :compressed
-  expect choice_beside(noise(0), with_first_changed(noise(0), page_size - 5)).size == page_size - 1
-  expect choice_beside(noise(0), with_first_changed(noise(0), page_size - 4)).encoding == :plain
+  expect choice_beside(zeros(), inverted(zeros(), 0, 4)).encoding == :compressed
+  expect choice_beside(noise(0), inverted(noise(0), 0, page_size - 5)).size == page_size - 1
+  expect choice_beside(noise(0), inverted(noise(0), 0, page_size - 4)).encoding == :plain
 }

@@ -1,5 +1,5 @@
 import random
-import ./examples { canvas_of, changed, mutated, noise, original, real_pages }
+import ./examples { canvas_of, changed, inverted, mutated, noise, original, real_pages }
 import ./pages { empty_buffer }
 
 fn encoded(reference: [u8], page: [u8], limit: Int = page_size) -> List<u8>? {
@@ -106,7 +106,7 @@ test "every pattern of changes round-trips at a page's ends and across a mask's 
 test "runs of the lengths where the format changes round-trip" {
   length = each(15, 16, 64, 65, page_size - 4, page_size - 3, page_size)
   start = each(0, page_size - length)
-  expect_round_trip(noise(0), changed(noise(0), List.filled_by(length, at => start + at)))
+  expect_round_trip(noise(0), inverted(noise(0), start, length))
 }
 
 test "scattered bytes round-trip, and many take little over two bytes each" (seed: u32) {
