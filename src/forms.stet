@@ -28,11 +28,11 @@ spec fn turns(found: Twin?, id: RecordId, bytes: [u8], page: [u8]) -> Bool {
 }
 
 spec fn is_right(found: Twin?) -> Bool {
-  if found is some(twin) {
-    twin.source.is_right() and twin.source.page().size == page_size
-  } else {
-    true
-  }
+  if found is some(twin) { twin.source.is_right() } else { true }
+}
+
+fn is_page_sized(found: Twin?) -> Bool {
+  if found is some(twin) and twin.source is :plain(bytes) { bytes.size == page_size } else { true }
 }
 
 // What a record needs besides the chosen bytes, given its page's samples.
@@ -48,6 +48,7 @@ pub fn Choice.basis(self, samples: Samples) -> Basis {
 // one. In a tie, it takes the form that's quicker to read.
 pub fn smallest(page: [u8], twins: [Twin?], named: Twin?, edit out: Buffer) -> Choice {
   require page.size == page_size
+  require is_page_sized(named) and every twin in twins { is_page_sized(twin) }
   proved require is_right(named) and every twin in twins { is_right(twin) }
   claim result.gives(out, page, twins, named)
 

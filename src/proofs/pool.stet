@@ -36,7 +36,6 @@ spec fn Pool.has_patch(self, id: RecordId, page: [u8]) -> Bool {
 // Whether a twin has the page of a whole record that's staying.
 spec fn Pool.is_usable(self, twin: Twin, leaving: RecordId?) -> Bool {
   twin.source.is_right()
-    and twin.source.page().size == page_size
     and twin.id != leaving
     and @records.entries.get(twin.id) is some(entry)
     and entry.basis is :whole(_)
