@@ -542,7 +542,7 @@ fn Store.audit(self) -> Int {
 }
 
 test "it agrees with a Map of plain pages, and reports the memory that it holds" (seed: u32) {
-  var rng = random.new(seed), store = Store.new(seed), model = Map<Address, List<u8>>()
+  var rng = random.new(seed), store = Store.new(seed), model: Model = Map()
   for _ in 0..60 {
     address = at(rng.below(3), rng.below(4))
     if rng.chance(0.25) {
@@ -550,25 +550,15 @@ test "it agrees with a Map of plain pages, and reports the memory that it holds"
       expect store.remove(address) == (model.swap_remove(address) is not none)
       expect store.audit() <= room
     } else {
-      // Most pages descend from one that's in the store, so twins form families and chains.
-      parent = rng.choice(model.keys())
-      var page = if parent is some(key) and rng.chance(0.85) {
-        try model.get(key)
-      } else {
-        original(edit rng)
-      }
-
-      if rng.chance(0.8) { page = mutated(page, edit rng) }
+      page = next_page(model, edit rng)
       is_known = model.any((_, other) => other == page)
       placement = store.write(address, page)
       if is_known { expect placement.form == :shared }
       model[address] = page
     }
 
-    _ = store.audit()
-    expect store.size() == model.size and store.has(address) == model.has(address)
-    expect model.all((key, page) => store.page(key) == page)
-    expect store.memory().total() == heap.bytes_held(store)
+    expect store.has(address) == model.has(address)
+    store.expect_same(model)
   }
 
   for address, _ in model { expect store.remove(address) }
@@ -577,7 +567,7 @@ test "it agrees with a Map of plain pages, and reports the memory that it holds"
 
 test "writes among distant twins report their true form, and regroup within the room" (seed: u32) {
   set_time_limit(120s)
-  var rng = random.new(seed), store = Store.new(seed), model = Map<Address, List<u8>>()
+  var rng = random.new(seed), store = Store.new(seed), model: Model = Map()
 
   // The families' centers are distant twins of each other.
   var centers: List<List<u8>> = [[noise(seed), prose(seed), pointers(seed)][rng.below(3)]]
@@ -595,17 +585,11 @@ test "writes among distant twins report their true form, and regroup within the 
       most_room = store.audit() + pool.room_for_smallest(store.pool, page)
       placement = store.write(address, page)
       if not model.has(address) { expect store.audit() <= most_room }
-      id = try store.by_address.get(address)?.id
-      if placement.form != :shared {
-        expect placement.size == store.pool.records.size_of(id)
-        expect (placement.form == :patched) == (store.pool.records.reference(id) is not none)
-      }
-
+      if placement.form != :shared { expect placement == store.stored_as(address) }
       model[address] = page
     }
 
-    expect model.all((key, page) => store.page(key) == page)
-    expect store.memory().total() == heap.bytes_held(store)
+    store.expect_same(model)
   }
 
   for address, _ in model { expect store.remove(address) }
@@ -613,7 +597,7 @@ test "writes among distant twins report their true form, and regroup within the 
 }
 
 test "pages read back while their room is given back around them, and the report stays exact" {
-  var rng = random.new(1), store = Store.new(1), model = Map<Address, List<u8>>()
+  var rng = random.new(1), store = Store.new(1), model: Model = Map()
   originals = real_pages() + List.filled_by(90, seed => [noise(seed), pointers(seed)][seed % 2])
   for frame, page in originals {
     for machine in 0..3 {
@@ -628,13 +612,11 @@ test "pages read back while their room is given back around them, and the report
   for number, address in addresses[30..] {
     expect store.remove(address)
     _ = model.swap_remove(address)
-    if number % 50 != 0 { continue }
-    _ = store.audit()
-    expect model.all((key, page) => store.page(key) == page)
-    expect store.memory().total() == heap.bytes_held(store)
+    if number % 50 == 0 { store.expect_same(model) }
   }
 
-  expect model.all((key, page) => store.page(key) == page) and store.memory().total() < full / 2
+  store.expect_same(model)
+  expect store.memory().total() < full / 2
 }
 
 // The room that a store has in segments, whether or not it's in use.
@@ -647,7 +629,7 @@ fn Store.segment_bytes(self) -> Int {
 
 test "rewrites and removals, mixed, empty segments under families of twins" (seed: u32) {
   set_time_limit(120s)
-  var rng = random.new(seed), store = Store.new(seed), model = Map<Address, List<u8>>()
+  var rng = random.new(seed), store = Store.new(seed), model: Model = Map()
   var emptied_by_writes = 0, emptied_by_removals = 0
 
   // The store fills with pages that mostly don't compress, and then most of those are removed. It
@@ -675,10 +657,7 @@ test "rewrites and removals, mixed, empty segments under families of twins" (see
     }
 
     expect store.page(address) == model.get(address) and store.size() == model.size
-    if store.segment_bytes() >= before and step % 100 != 99 { continue }
-    _ = store.audit()
-    expect model.all((key, page) => store.page(key) == page)
-    expect store.memory().total() == heap.bytes_held(store)
+    if store.segment_bytes() < before or step % 100 == 99 { store.expect_same(model) }
   }
 
   expect emptied_by_writes > 0 and emptied_by_removals > 0
