@@ -7,24 +7,19 @@ import ./src/examples {
 }
 import ./src/hashing
 import ./src/heap
-
-fn at(machine: Int, frame: Int = 0) -> Address {
-  Address { machine: u32(machine), frame: u64(frame) }
-}
-
-fn Store.page(self, address: Address) -> List<u8>? {
-  var out = List.filled(page_size, u8(0xAA))
-  if @read(address, edit out) { out } else { none }
+import ./tests/helpers {
+  at, compressed, has_all, lookalike, patched, plain, read_back, rows, shared, sibling, size_alone,
+  store_with_family, stray, top, write_all,
 }
 
 test "a page reads back as last written, until it's removed" {
   var store = Store.new(1)
-  expect store.page(at(0)) is none and not store.remove(at(0))
+  expect read_back(store, at(0)) is none and not store.remove(at(0))
   store.write(at(0), noise(1))
   store.write(at(0), noise(2))
-  expect store.page(at(0)) == noise(2) and store.has(at(0)) and store.size() == 1
+  expect read_back(store, at(0)) == noise(2) and store.has(at(0)) and store.size() == 1
   expect store.remove(at(0))
-  expect store.page(at(0)) is none and not store.has(at(0)) and store.size() == 0
+  expect read_back(store, at(0)) is none and not store.has(at(0)) and store.size() == 0
 }
 
 test "every bit of an address counts" {
@@ -33,7 +28,7 @@ test "every bit of an address counts" {
   for bit in 0..32 { all.push(at(1 << bit)) }
   for bit in 0..64 { all.push(Address { machine: 0, frame: u64(1) << bit }) }
   for number, address in all { store.write(address, noise(number)) }
-  for number, address in all { expect store.page(address) == noise(number) }
+  for number, address in all { expect read_back(store, address) == noise(number) }
 }
 
 test "a page of the wrong size is refused, and the old one stays" {
@@ -41,7 +36,7 @@ test "a page of the wrong size is refused, and the old one stays" {
   store.write(at(0), noise(1))
   size = each(0, page_size - 1, page_size + 1)
   expect store.write(at(0), List.filled(size, u8(1))) fails :wrong_size(_)
-  expect store.page(at(0)) == noise(1)
+  expect read_back(store, at(0)) == noise(1)
 }
 
 test "reading an address that has no page leaves the buffer alone" {
@@ -59,7 +54,7 @@ test "identical pages are stored once, and part ways when one is rewritten" {
 
   store.write(at(0), noise(2))
   expect store.remove(at(1))
-  expect store.page(at(0)) == noise(2) and store.page(at(2)) == noise(1)
+  expect read_back(store, at(0)) == noise(2) and read_back(store, at(2)) == noise(1)
 }
 
 test "a removed page's room is reported as unused, until another page takes it" {
@@ -78,7 +73,7 @@ test "writing a page over itself changes nothing" {
   store.write(at(0), noise(1))
   before = store.memory()
   expect store.write(at(0), noise(1)) == shared
-  expect store.page(at(0)) == noise(1) and store.memory() == before
+  expect read_back(store, at(0)) == noise(1) and store.memory() == before
   expect store.remove(at(0)) and store.memory().stored == 0
 }
 
@@ -87,11 +82,11 @@ test "different pages with the same digest aren't mixed up" {
   var store = Store.new(1), first = noise(1)
   first.store_le32(0, 0 -% u32.wrap(hashing.secret(1, 0)))
   second = changed(first, [4])
-  expect store.pool.keys_of(first).digest == store.pool.keys_of(second).digest
+  expect keys_of(store, first).digest == keys_of(store, second).digest
 
   expect store.write(at(0), first).form != :shared and store.write(at(1), second).form != :shared
   expect store.write(at(2), first) == shared and store.write(at(3), second) == shared
-  expect store.page(at(2)) == first and store.page(at(3)) == second
+  expect read_back(store, at(2)) == first and read_back(store, at(3)) == second
 }
 
 test "a page is compressed if that makes it smaller" {
@@ -100,7 +95,7 @@ test "a page is compressed if that makes it smaller" {
   placement = store.write(at(1), prose(1))
   expect placement.form == :compressed and store.memory().stored == 6 + placement.size
   expect store.write(at(2), prose(1)) == shared
-  expect store.page(at(0)) == zeros() and store.page(at(2)) == prose(1)
+  expect read_back(store, at(0)) == zeros() and read_back(store, at(2)) == prose(1)
 }
 
 test "a table of two pointers takes a few bytes once it's cleared" {
@@ -129,7 +124,7 @@ test "pages on either side of the point where compression pays read back" {
     page[..run].fill(0)
     placement = store.write(at(run), page)
     expect (placement.form == :plain) == (placement.size == page_size)
-    expect store.page(at(run)) == page
+    expect read_back(store, at(run)) == page
     sizes.add(placement.size)
   }
 
@@ -144,7 +139,9 @@ test "a near twin is stored as a patch, on a plain or a compressed reference" {
   expect store.write(at(1), twin) == patched(9)
   expect store.write(at(2), twin) == shared
   expect store.memory().stored == reference.size + 9
-  expect store.page(at(0)) == page and store.page(at(1)) == twin and store.page(at(2)) == twin
+  expect read_back(store, at(0)) == page
+    and read_back(store, at(1)) == twin
+    and read_back(store, at(2)) == twin
 }
 
 test "a twin of a patched page is patched on the same reference, and not on the patch" {
@@ -159,7 +156,7 @@ test "any one quarter of a page is enough to find its twin" {
   start = 1024 * each(0..4)
   twin[start..start + 1024].copy_from(noise(1)[start..start + 1024])
   store.write(at(0), noise(1))
-  expect store.write(at(1), twin).form == :patched and store.page(at(1)) == twin
+  expect store.write(at(1), twin).form == :patched and read_back(store, at(1)) == twin
 }
 
 test "twins are found among pages of records that all start with the same pointer" {
@@ -181,31 +178,21 @@ test "of two twins, the nearer one becomes the reference" {
   store.write(at(1), noise(2))
   split = each(1024, 3072)
   page = concat([noise(1)[..split], noise(2)[split..]])
-  expect store.write(at(2), page).size <= 1024 + 4 and store.page(at(2)) == page
+  expect store.write(at(2), page).size <= 1024 + 4 and read_back(store, at(2)) == page
 }
-
-// Stores a reference at machine 0, and twins of it that each differ in 100 bytes of their own.
-fn store_with_family(twin_count: Int) -> Store {
-  var store = Store.new(1)
-  store.write(at(0), noise(1))
-  for number in 1..=twin_count { store.write(at(number), sibling(number)) }
-  store
-}
-
-fn sibling(number: Int) -> List<u8> { inverted(noise(1), 110 * number, 100) }
 
 test "a reference stays hidden when it's removed or rewritten, and goes with its last dependent" {
   var store = store_with_family(6)
   rewritten_size = if each(true, false) {
     store.write(at(0), zeros()).size
   } else {
-    expect store.remove(at(0)) and store.page(at(0)) is none
+    expect store.remove(at(0)) and read_back(store, at(0)) is none
     0
   }
 
   expect store.memory().stored == rewritten_size + page_size + 6 * 104
   for number in 1..=6 {
-    expect store.page(at(number)) == sibling(number) and store.remove(at(number))
+    expect read_back(store, at(number)) == sibling(number) and store.remove(at(number))
   }
 
   expect store.memory().stored == rewritten_size
@@ -217,7 +204,7 @@ test "a hidden reference can be shared again, and take new dependents" {
   expect store.write(at(7), sibling(7)) == patched(104)
   expect store.write(at(8), noise(1)) == shared
   for number in 1..=7 { expect store.remove(at(number)) }
-  expect store.page(at(8)) == noise(1)
+  expect read_back(store, at(8)) == noise(1)
 }
 
 test "a lone dependent is promoted, and later twins find it" {
@@ -225,7 +212,7 @@ test "a lone dependent is promoted, and later twins find it" {
   expect store.counts() == Counts { plain: 1, patched: 1 }
   expect store.remove(at(0))
   expect store.counts() == Counts { plain: 1 } and store.memory().stored == page_size
-  expect store.page(at(1)) == sibling(1)
+  expect read_back(store, at(1)) == sibling(1)
   expect store.write(at(2), changed(sibling(1), [5])) == patched(3)
 }
 
@@ -238,7 +225,7 @@ test "a hidden reference gives way once too few dependents are left to pay for i
   }
 
   expect store.counts() == Counts { plain: 1, patched: 1 }
-  expect store.page(at(1)) == sibling(1) and store.page(at(2)) == sibling(2)
+  expect read_back(store, at(1)) == sibling(1) and read_back(store, at(2)) == sibling(2)
 }
 
 test "a large family moves to an heir that's nearer to it than the reference was" {
@@ -253,10 +240,10 @@ test "a large family moves to an heir that's nearer to it than the reference was
   expect store.counts() == Counts { plain: 1, compressed: 1, patched: 100, shared: 1 }
   expect store.memory().stored == page_size + 6 + 100 * 3
   for number in 1..=100 {
-    expect store.page(at(number)) == changed(sibling(1), [1000 + number])
+    expect read_back(store, at(number)) == changed(sibling(1), [1000 + number])
   }
 
-  expect store.page(at(101)) == sibling(1) and store.page(at(102)) == sibling(1)
+  expect read_back(store, at(101)) == sibling(1) and read_back(store, at(102)) == sibling(1)
 }
 
 test "in a promotion, a dependent that's far from the heir is stored by itself" {
@@ -271,7 +258,7 @@ test "in a promotion, a dependent that's far from the heir is stored by itself" 
   expect store.write(at(2), second).form == :patched
   expect store.remove(at(0))
   expect store.counts() == Counts { compressed: 2 }
-  expect store.page(at(1)) == first and store.page(at(2)) == second
+  expect read_back(store, at(1)) == first and read_back(store, at(2)) == second
 }
 
 test "a page that's edited again and again leaves nothing hidden behind" {
@@ -279,47 +266,33 @@ test "a page that's edited again and again leaves nothing hidden behind" {
   for offset in 0..50 {
     page = changed(page, [80 * offset])
     store.write(at(offset % 2), page)
-    expect store.page(at(offset % 2)) == page and store.counts().hidden == 0
+    expect read_back(store, at(offset % 2)) == page and store.counts().hidden == 0
   }
-}
-
-// Writes each page to a machine of its own, and returns the last one's placement.
-fn Store.write_all(edit self, pages: [List<u8>], first: Int = 0) -> ignorable Placement {
-  var last = shared
-  for number, page in pages { last = @write(at(first + number), page) }
-  expect @has_all(pages, first)
-  last
-}
-
-fn Store.has_all(self, pages: [List<u8>], first: Int = 0) -> Bool {
-  List
-    .filled_by(pages.size, number => @page(at(first + number)) == pages[number])
-    .all(is_right => is_right)
 }
 
 test "near twins of a page that's patched on a distant one take a few bytes each" (seed: u64) {
   var store = Store.new(seed)
-  last = store.write_all([noise(1), stray()] + twins(stray(), 40))
+  last = write_all(edit store, [noise(1), stray()] + twins(stray(), 40))
   expect last.form == :patched and last.size <= 16 and store.memory().stored <= 10_000
 }
 
 test "two near twins aren't regrouped, since that would take more room" (seed: u64) {
   var store = Store.new(seed)
-  store.write_all([noise(1), stray(), flipped(stray(), 0)])
+  write_all(edit store, [noise(1), stray(), flipped(stray(), 0)])
   expect store.memory().stored <= 6107
 }
 
 test "rewritten pages are regrouped as new ones are" (seed: u64) {
   var store = Store.new(seed)
-  store.write_all(List.filled(41, noise(1)))
-  expect store.write_all(twins(stray(), 40), 1).size <= 16
-  expect store.memory().stored <= 10_000 and store.page(at(0)) == noise(1)
+  write_all(edit store, List.filled(41, noise(1)))
+  expect write_all(edit store, twins(stray(), 40), 1).size <= 16
+  expect store.memory().stored <= 10_000 and read_back(store, at(0)) == noise(1)
 }
 
 test "a distant reference keeps its own twins, and later ones find it" (seed: u64) {
   var store = Store.new(seed)
   earlier = [noise(1)] + twins(noise(1), 100) + [stray()] + twins(stray(), 40)
-  expect store.write_all(earlier + [flipped(noise(1), 100)]) == patched(3)
+  expect write_all(edit store, earlier + [flipped(noise(1), 100)]) == patched(3)
   expect store.memory().stored <= 10_500
 }
 
@@ -330,13 +303,13 @@ test "two families that arrive in turn on one reference are both regrouped" (see
     pages += [flipped(pages[1], offset), flipped(pages[2], offset)]
   }
 
-  store.write_all(pages)
+  write_all(edit store, pages)
   expect store.memory().stored <= 16_000
 }
 
 test "a page that's shared stays so when it's regrouped" (seed: u64) {
   var store = Store.new(seed)
-  store.write_all([noise(1)] + List.filled(5, stray()) + twins(stray(), 40))
+  write_all(edit store, [noise(1)] + List.filled(5, stray()) + twins(stray(), 40))
   expect store.memory().stored <= 10_000
   expect store.counts() == Counts { plain: 2, patched: 40, shared: 4 }
 }
@@ -344,23 +317,17 @@ test "a page that's shared stays so when it's regrouped" (seed: u64) {
 test "a regrouped family outlives both of its references, and leaves nothing behind" (seed: u64) {
   var store = Store.new(seed)
   family = twins(stray(), 40)
-  store.write_all([noise(1), stray()] + family)
+  write_all(edit store, [noise(1), stray()] + family)
   expect store.remove(at(0)) and store.remove(at(1))
-  expect store.has_all(family, 2) and store.memory().stored <= 5000
+  expect has_all(store, family, 2) and store.memory().stored <= 5000
   for number in 2..42 { expect store.remove(at(number)) }
   expect store.memory() == Store.new(seed).memory() and store.counts() == Counts {}
 }
 
-// A distant twin of `noise(1)`, whose patch on that takes 1,004 bytes.
-fn stray() -> List<u8> { inverted(noise(1), 3000, 1000) }
-
-// A distant twin of `noise(1)` that has all of its samples.
-fn lookalike() -> List<u8> { inverted(noise(1), 860, 400) }
-
 test "a reference and a family that has its samples are both found, whichever page goes" {
   var store = Store.new(1)
-  expect store.pool.keys_of(lookalike()).samples == store.pool.keys_of(noise(1)).samples
-  store.write_all([noise(1), lookalike()] + twins(lookalike(), 20))
+  expect keys_of(store, lookalike()).samples == keys_of(store, noise(1)).samples
+  write_all(edit store, [noise(1), lookalike()] + twins(lookalike(), 20))
   expect store.counts() == Counts { plain: 2, patched: 20 }
 
   gone = each(none, at(0), at(1))
@@ -383,9 +350,9 @@ test "near twins are regrouped even if they were patched on different references
   var store = Store.new(1)
   first = concat([noise(1)[..1024], noise(2)[1024..]])
   second = concat([noise(3)[..2900], noise(1)[2900..]])
-  expect store.write_all([first, noise(1)]).size > 3000
-  expect store.write_all([second, flipped(noise(1), 1500)], 2).size == 3
-  expect store.counts() == Counts { plain: 3, patched: 1 } and store.has_all([first, noise(1)])
+  expect write_all(edit store, [first, noise(1)]).size > 3000
+  expect write_all(edit store, [second, flipped(noise(1), 1500)], 2).size == 3
+  expect store.counts() == Counts { plain: 3, patched: 1 } and has_all(store, [first, noise(1)])
 }
 
 test "each family of near twins takes about one whole page, however they arrive" (seed: u32) {
@@ -400,22 +367,17 @@ test "each family of near twins takes about one whole page, however they arrive"
 
   if rng.chance(0.7) { rng.shuffle(edit pages) }
   store.write(at(0), first)
-  if rng.chance(0.5) { store.write_all(List.filled(pages.size, first), 1) }
-  store.write_all(pages, 1)
-  _ = store.audit()
+  if rng.chance(0.5) { write_all(edit store, List.filled(pages.size, first), 1) }
+  write_all(edit store, pages, 1)
+  _ = audit(store)
 
   wholes = centers.sum(center => size_alone(center))
   expect store.memory().stored <= wholes + 16 * pages.size
 }
 
-fn size_alone(page: [u8]) -> Int {
-  var store = Store.new(1)
-  store.write(at(0), page).size
-}
-
 test "a whole page has its size in an empty store, be it new, rewritten or promoted" (seed: u32) {
   set_time_limit(120s)
-  var rng = random.new(seed), store = Store.new(seed), canvas = empty_canvas()
+  var rng = random.new(seed), store = Store.new(seed)
   first = if rng.chance(0.3) { try rng.choice(real_pages()) } else { original(edit rng) }
   var page = copy first
   for _ in 0..30 {
@@ -431,11 +393,7 @@ test "a whole page has its size in an empty store, be it new, rewritten or promo
     }
 
     store.write(at(rng.below(3)), page)
-    for (id, record) in store.all_records() {
-      if record.kind is :patched(_) { continue }
-      store.pool.records.read(id, edit canvas)
-      expect store.pool.records.size_of(id) == size_alone(page_on(canvas))
-    }
+    for (whole, size) in whole_pages(store) { expect size == size_alone(whole) }
   }
 }
 
@@ -451,7 +409,7 @@ test "snapshots of a growing log are cheap to remove, oldest first" {
     for number in 0..499 { expect store.remove(at(number)) }
   })
 
-  expect allocated < 500 * page_size and store.page(at(499)) == page
+  expect allocated < 500 * page_size and read_back(store, at(499)) == page
 }
 
 type Order = oldest_first | newest_first | shuffled
@@ -518,26 +476,26 @@ test "the average write does little work, however a family's pages keep changing
 }
 
 // Checks what the records say of each other, and returns the room that they and their cells take.
-fn Store.audit(self) -> Int {
+fn audit(store: Store) -> Int {
   var room = 0, stored = 0, users = 0, patches = 0, dependents = 0
-  @pool.records.each((id, record) => {
-    room += table.record_bytes + @pool.records.footprint_of(id)
-    stored += @pool.records.size_of(id)
+  store.pool.records.each((id, record) => {
+    room += table.record_bytes + store.pool.records.footprint_of(id)
+    stored += store.pool.records.size_of(id)
     users += record.users
-    expect record.users > 0 or @pool.records.dependent_count(id) > 0
+    expect record.users > 0 or store.pool.records.dependent_count(id) > 0
     if record.kind is :patched(dependent) {
       patches += 1
-      expect @pool.records.dependents(dependent.reference).has(id)
+      expect store.pool.records.dependents(dependent.reference).has(id)
     } else {
-      dependents += @pool.records.dependent_count(id)
-      expect @pool.records.dependents(id).size == @pool.records.dependent_count(id)
+      dependents += store.pool.records.dependent_count(id)
+      expect store.pool.records.dependents(id).size == store.pool.records.dependent_count(id)
     }
   })
 
-  expect users == @size() and patches == dependents and stored == @memory().stored
-  pool.expect_indexed(@pool)
-  counts = @counts()
-  expect counts.shared + counts.patched + counts.compressed + counts.plain == @size()
+  expect users == store.size() and patches == dependents and stored == store.memory().stored
+  pool.expect_indexed(store.pool)
+  counts = store.counts()
+  expect counts.shared + counts.patched + counts.compressed + counts.plain == store.size()
   room
 }
 
@@ -546,9 +504,9 @@ test "it agrees with a Map of plain pages, and reports the memory that it holds"
   for _ in 0..60 {
     address = at(rng.below(3), rng.below(4))
     if rng.chance(0.25) {
-      room = store.audit()
+      room = audit(store)
       expect store.remove(address) == (model.swap_remove(address) is not none)
-      expect store.audit() <= room
+      expect audit(store) <= room
     } else {
       page = next_page(model, edit rng)
       is_known = model.any((_, other) => other == page)
@@ -558,7 +516,7 @@ test "it agrees with a Map of plain pages, and reports the memory that it holds"
     }
 
     expect store.has(address) == model.has(address)
-    store.expect_same(model)
+    expect_same(store, model)
   }
 
   for address, _ in model { expect store.remove(address) }
@@ -582,14 +540,14 @@ test "writes among distant twins report their true form, and regroup within the 
     } else {
       center = centers[rng.below(centers.size)]
       page = changed(center, List.filled_by([0, 1, 1, 40][rng.below(4)], _ => rng.below(page_size)))
-      most_room = store.audit() + pool.room_for_smallest(store.pool, page)
+      most_room = audit(store) + room_for_smallest(store, page)
       placement = store.write(address, page)
-      if not model.has(address) { expect store.audit() <= most_room }
-      if placement.form != :shared { expect placement == store.stored_as(address) }
+      if not model.has(address) { expect audit(store) <= most_room }
+      if placement.form != :shared { expect placement == stored_as(store, address) }
       model[address] = page
     }
 
-    store.expect_same(model)
+    expect_same(store, model)
   }
 
   for address, _ in model { expect store.remove(address) }
@@ -612,18 +570,18 @@ test "pages read back while their room is given back around them, and the report
   for number, address in addresses[30..] {
     expect store.remove(address)
     _ = model.swap_remove(address)
-    if number % 50 == 0 { store.expect_same(model) }
+    if number % 50 == 0 { expect_same(store, model) }
   }
 
-  store.expect_same(model)
+  expect_same(store, model)
   expect store.memory().total() < full / 2
 }
 
 // The room that a store has in segments, whether or not it's in use.
-fn Store.segment_bytes(self) -> Int {
-  memory = @memory()
+fn segment_bytes(store: Store) -> Int {
+  memory = store.memory()
   var block_bytes = 0
-  @pool.records.each((_, record) => { block_bytes += arena.header_size + record.block.size })
+  store.pool.records.each((_, record) => { block_bytes += arena.header_size + record.block.size })
   memory.unused + block_bytes
 }
 
@@ -637,10 +595,10 @@ test "rewrites and removals, mixed, empty segments under families of twins" (see
   for step in 0..1600 {
     is_filling = step % 800 < 300
     address = at(rng.below(3), rng.below(80))
-    before = store.segment_bytes()
+    before = segment_bytes(store)
     if rng.chance(if is_filling { 0.05 } else if step < 800 { 0.7 } else { 0.15 }) {
       expect store.remove(address) == (model.swap_remove(address) is not none)
-      emptied_by_removals += Int(store.segment_bytes() < before)
+      emptied_by_removals += Int(segment_bytes(store) < before)
     } else {
       parent = model.get(at(rng.below(3), rng.below(80)))
       page = if parent is some(twin) and rng.chance(if is_filling { 0.3 } else { 0.95 }) {
@@ -653,11 +611,11 @@ test "rewrites and removals, mixed, empty segments under families of twins" (see
 
       store.write(address, page)
       model[address] = page
-      emptied_by_writes += Int(store.segment_bytes() < before)
+      emptied_by_writes += Int(segment_bytes(store) < before)
     }
 
-    expect store.page(address) == model.get(address) and store.size() == model.size
-    if store.segment_bytes() < before or step % 100 == 99 { store.expect_same(model) }
+    expect read_back(store, address) == model.get(address) and store.size() == model.size
+    if segment_bytes(store) < before or step % 100 == 99 { expect_same(store, model) }
   }
 
   expect emptied_by_writes > 0 and emptied_by_removals > 0
@@ -672,8 +630,6 @@ test "several threads can read at once" {
 
   for number in 0..8 { expect pages.chunk(number, page_size) == sibling(number + 1) }
 }
-
-const top = u64.max_value()
 
 test "machines and frames are listed in rising order, for as long as they have pages" (seed: u64) {
   var store = Store.new(seed)
@@ -696,7 +652,7 @@ test "a range of frames or a whole machine is removed, and leaves nothing behind
   expect store.remove_frames(1, 4, 13) == 10 and store.remove_frames(1, 4, 13) == 0
   expect store.remove_frames(1, 3, 2) == 0 and store.remove_frames(1, 19, top) == 2
   expect store.frames(1) == [0, 1, 2, 3, 14, 15, 16, 17, 18]
-  expect store.remove_machine(1) == 9 and store.page(at(2, 5)) == noise(1)
+  expect store.remove_machine(1) == 9 and read_back(store, at(2, 5)) == noise(1)
   expect store.remove_machine(1) == 0 and store.remove_machine(2) == 1
   expect store.machines() == [] and store.charges() == []
   expect store.memory() == Store.new(seed).memory() and store.counts() == Counts {}
@@ -712,18 +668,18 @@ fn remove_from(edit model: Model, machine: u32, first: u64, last: u64) -> List<A
   gone.sorted_by(address => address.frame)
 }
 
-fn Store.expect_same(self, model: Model) {
-  _ = @audit()
-  expect @size() == model.size and model.all((key, page) => @page(key) == page)
-  expect @memory().total() == heap.bytes_held(self)
-  expect @machines() == Set.of(model.keys().map(key => key.machine)).keys().sorted()
+fn expect_same(store: Store, model: Model) {
+  _ = audit(store)
+  expect store.size() == model.size and model.all((key, page) => read_back(store, key) == page)
+  expect store.memory().total() == heap.bytes_held(store)
+  expect store.machines() == Set.of(model.keys().map(key => key.machine)).keys().sorted()
   for machine in some_machines {
     addresses = model.keys().filter(key => key.machine == machine)
-    expect @frames(machine) == addresses.map(key => key.frame).sorted()
+    expect store.frames(machine) == addresses.map(key => key.frame).sorted()
   }
 
-  expect @charges() == @slow_charges(model.keys())
-  expect @charges().sum(row => row.share) == @memory().stored
+  expect store.charges() == slow_charges(store, model.keys())
+  expect store.charges().sum(row => row.share) == store.memory().stored
 }
 
 const some_machines: List<u32> = [0, 1, 2, 70, 0xffff_ffff]
@@ -759,10 +715,10 @@ test "removing a range leaves the store as removing its pages in turn does" (see
     var in_turn = copy store
     for address in gone { expect in_turn.remove(address) }
 
-    room = store.audit()
-    expect store.remove_frames(machine, first, last) == gone.size and store.audit() <= room
+    room = audit(store)
+    expect store.remove_frames(machine, first, last) == gone.size and audit(store) <= room
     expect store.memory() == in_turn.memory() and store.counts() == in_turn.counts()
-    store.expect_same(model)
+    expect_same(store, model)
   }
 }
 
@@ -774,9 +730,9 @@ fn store_with_three_pages(seed: u64) -> Store {
   store
 }
 
-fn Store.has_three_pages(self, machine: u32) -> Bool {
-  @frames(machine) == [0, 1, 2]
-    and List.filled_by(3, frame => @page(at(machine, frame)) else []) == three_pages()
+fn has_three_pages(store: Store, machine: u32) -> Bool {
+  store.frames(machine) == [0, 1, 2]
+    and List.filled_by(3, frame => read_back(store, at(machine, frame)) else []) == three_pages()
 }
 
 test "a clone shares its source's pages, and outlives them" (seed: u64) {
@@ -787,7 +743,7 @@ test "a clone shares its source's pages, and outlives them" (seed: u64) {
 
   store.write(at(1, 0), noise(3))
   store.remove_machine(1)
-  expect store.has_three_pages(2) and store.memory().stored == 8195
+  expect has_three_pages(store, 2) and store.memory().stored == 8195
 }
 
 test "cloning back restores a snapshot, and a source with no pages is refused" (seed: u64) {
@@ -797,7 +753,7 @@ test "cloning back restores a snapshot, and a source with no pages is refused" (
   store.write(at(1, 7), flipped(noise(3), 0))
   expect store.remove(at(1, 2)) and store.memory().stored == 12_294
 
-  expect store.clone_machine(9, 1) == 3 and store.has_three_pages(1)
+  expect store.clone_machine(9, 1) == 3 and has_three_pages(store, 1)
   expect store.memory().stored == 8195 and store.counts().hidden == 0
 
   before = (store.memory(), store.counts())
@@ -805,16 +761,18 @@ test "cloning back restores a snapshot, and a source with no pages is refused" (
   expect store.clone_machine(5, 1) fails :empty_source
   expect store.clone_machine(5, 5) fails :empty_source
   expect (store.memory(), store.counts()) == before and store.machines() == [1, 9]
-  expect store.has_three_pages(1) and store.has_three_pages(9)
+  expect has_three_pages(store, 1) and has_three_pages(store, 9)
 }
 
 test "a clone is refused as full only if it would leave too many pages" {
   var store = store_with_three_pages(1)
   store.write(at(2, 7), noise(3))
-  addresses.pretend_size(edit store.by_address, max_pages - 1)
+  pretend_size(edit store, max_pages - 1)
   before = store.memory()
   expect store.clone_machine(1, 2) fails :full
-  expect store.memory() == before and store.frames(2) == [7] and store.page(at(2, 7)) == noise(3)
+  expect store.memory() == before
+    and store.frames(2) == [7]
+    and read_back(store, at(2, 7)) == noise(3)
 
   store.write(at(2, 8), noise(3))
   expect store.clone_machine(1, 1) == 3 and store.size() == max_pages
@@ -828,19 +786,19 @@ test "a clone is refused as full only if it would leave too many pages" {
 }
 
 // Clones a machine in a store and in its model, and checks what that returns and takes.
-fn Store.clone_both(edit self, edit model: Model, source: u32, target: u32) {
+fn clone_both(edit store: Store, edit model: Model, source: u32, target: u32) {
   pages = model.filter((key, _) => key.machine == source)
-  (room, before) = (@audit(), @memory())
+  (room, before) = (audit(store), store.memory())
   if pages.is_empty() {
-    expect @clone_machine(source, target) fails :empty_source
-    expect @memory() == before
+    expect store.clone_machine(source, target) fails :empty_source
+    expect store.memory() == before
     return
   }
 
   replaced = remove_from(edit model, target, 0, top)
   for key, page in pages { model[Address { ..key, machine: target }] = page }
-  expect @clone_machine(source, target) == pages.size and @audit() <= room
-  if replaced.is_empty() { expect @memory().stored == before.stored }
+  expect store.clone_machine(source, target) == pages.size and audit(store) <= room
+  if replaced.is_empty() { expect store.memory().stored == before.stored }
 }
 
 test "machines that are written, cloned and removed agree with a Map of plain pages" (seed: u32) {
@@ -849,7 +807,7 @@ test "machines that are written, cloned and removed agree with a Map of plain pa
   for _ in 0..80 {
     (address, other) = (any_address(edit rng), any_address(edit rng))
     match rng.below(20) {
-      0..=2 => store.clone_both(edit model, address.machine, other.machine)
+      0..=2 => clone_both(edit store, edit model, address.machine, other.machine)
       3 => expect store.remove_machine(address.machine)
         == remove_from(edit model, address.machine, 0, top).size
       4..=6 => expect store.remove_frames(address.machine, address.frame, other.frame)
@@ -861,15 +819,11 @@ test "machines that are written, cloned and removed agree with a Map of plain pa
       }
     }
 
-    store.expect_same(model)
+    expect_same(store, model)
   }
 
   for machine in store.machines() { store.remove_machine(machine) }
   expect store.memory() == Store.new(0).memory()
-}
-
-fn Store.rows(self) -> List<(u32, Int, Int, Int)> {
-  @charges().map(row => (row.machine, row.pages, row.own, row.share))
 }
 
 test "a page is split among the machines that need it, and the lowest get the rest" (seed: u64) {
@@ -880,10 +834,10 @@ test "a page is split among the machines that need it, and the lowest get the re
   store.write(at(3, 0), flipped(noise(1), 1))
   store.write(at(3, 1), noise(2))
   expect store.memory().stored == 8198
-  expect store.rows() == [(1, 2, 0, 1366), (2, 1, 3, 1368), (3, 2, 4099, 5464)]
+  expect rows(store) == [(1, 2, 0, 1366), (2, 1, 3, 1368), (3, 2, 4099, 5464)]
 
   store.clone_machine(3, 0)
-  expect store.rows() == [(0, 2, 0, 3074), (1, 2, 0, 1024), (2, 1, 3, 1027), (3, 2, 0, 3073)]
+  expect rows(store) == [(0, 2, 0, 3074), (1, 2, 0, 1024), (2, 1, 3, 1027), (3, 2, 0, 3073)]
 }
 
 test "a hidden reference is charged to the machines that have patches on it" (seed: u64) {
@@ -893,10 +847,10 @@ test "a hidden reference is charged to the machines that have patches on it" (se
   store.write(at(3, 0), blot(noise(1), 9))
   store.remove_machine(1)
   expect store.counts().hidden == 1 and store.memory().stored == 5136
-  expect store.rows() == [(2, 9, 936, 2984), (3, 1, 104, 2152)]
+  expect rows(store) == [(2, 9, 936, 2984), (3, 1, 104, 2152)]
 
   store.remove_machine(3)
-  expect store.counts().hidden == 1 and store.rows() == [(2, 9, 5032, 5032)]
+  expect store.counts().hidden == 1 and rows(store) == [(2, 9, 5032, 5032)]
 }
 
 test "a page with fewer bytes than machines is charged to the lowest of them" {
@@ -906,20 +860,20 @@ test "a page with fewer bytes than machines is charged to the lowest of them" {
 }
 
 // The report, worked out a stored page at a time from all of the store's addresses.
-fn Store.slow_charges(self, all: [Address]) -> List<Charge> {
+fn slow_charges(store: Store, all: [Address]) -> List<Charge> {
   var rows = Map<u32, Charge>()
   for Address { machine, .. } in all {
     rows.get_or_insert(machine, Charge { machine, pages: 0, own: 0, share: 0 }).pages += 1
   }
 
-  @pool.records.each((id, _) => {
+  store.pool.records.each((id, _) => {
     needing = all.filter(address => {
-      @by_address.get(address)?.id is some(had)
-        and (had == id or @pool.records.reference(had) == id)
+      store.by_address.get(address)?.id is some(had)
+        and (had == id or store.pool.records.reference(had) == id)
     })
 
     machines = Set.of(needing.map(address => address.machine)).keys().sorted()
-    size = @pool.records.size_of(id)
+    size = store.pool.records.size_of(id)
     if machines is [alone] { rows[alone].own += size }
     even = size / machines.size
     for machine in machines { rows[machine].share += even }
@@ -936,7 +890,7 @@ test "the lists and the report can be made beside reads on other threads" {
   (machines, rows) = (store.machines(), store.charges())
   are_right.parallel_chunks(1, (number, edit out) => {
     out[0] = match number % 3 {
-      0 => store.page(at(20)) == sibling(3)
+      0 => read_back(store, at(20)) == sibling(3)
       1 => store.machines() == machines and store.frames(20) == [0]
       else => store.charges() == rows
     }
@@ -944,12 +898,6 @@ test "the lists and the report can be made beside reads on other threads" {
 
   expect are_right.all(is_right => is_right)
 }
-
-fn patched(size: Int) -> Placement { Placement { form: :patched, size } }
-
-const plain = Placement { form: :plain, size: page_size }
-
-const shared = Placement { form: :shared, size: 0 }
 
 test "a twin that the samples miss is found by its name, which isn't remembered" (seed: u64) {
   var store = Store.new(seed)
@@ -959,7 +907,7 @@ test "a twin that the samples miss is found by its name, which isn't remembered"
 
   expect store.write_near(at(2, 7), shadow(noise(1)), at(1, 0)) == patched(12)
   expect store.memory().stored == 4108
-  expect store.page(at(1, 0)) == noise(1) and store.page(at(2, 7)) == shadow(noise(1))
+  expect read_back(store, at(1, 0)) == noise(1) and read_back(store, at(2, 7)) == shadow(noise(1))
   expect store.write(at(2, 7), shadow(noise(1), 2)) == plain
 }
 
@@ -986,10 +934,10 @@ test "a write can name its own address, whose old page another machine has" (see
   store.write(at(1, 0), noise(1))
   store.clone_machine(1, 2)
   expect store.write_near(at(2, 0), shadow(noise(1)), at(2, 0)) == patched(12)
-  expect store.rows() == [(1, 1, 0, 2048), (2, 1, 12, 2060)]
+  expect rows(store) == [(1, 1, 0, 2048), (2, 1, 12, 2060)]
 
   store.remove_machine(1)
-  expect store.page(at(2, 0)) == shadow(noise(1))
+  expect read_back(store, at(2, 0)) == shadow(noise(1))
   expect store.memory().stored == 4096 and store.counts().hidden == 0
 }
 
@@ -1002,13 +950,13 @@ test "an old page isn't kept just because its own rewrite names it" (seed: u64) 
   before = store.memory()
   expect store.write_near(at(2, 0), noise(1)[..4095], at(1, 0)) fails :wrong_size(4095)
   expect store.memory() == before and store.machines() == [1]
-  expect store.page(at(1, 0)) == shadow(noise(1))
+  expect read_back(store, at(1, 0)) == shadow(noise(1))
 }
 
 test "a write that names a twin is refused as full only at a new address" {
   var store = Store.new(1)
-  store.write_all([noise(1), noise(2)])
-  addresses.pretend_size(edit store.by_address, max_pages)
+  write_all(edit store, [noise(1), noise(2)])
+  pretend_size(edit store, max_pages)
   expect store.write_near(at(2), shadow(noise(1)), at(0)) fails :full
   expect store.write_near(at(1), shadow(noise(1)), at(0)) == patched(12) and not store.has(at(2))
 }
@@ -1029,23 +977,23 @@ test "a named twin can be compressed, and loses to compressing if that's smaller
 
 test "a named page that's a patch has its reference tried in its place" (seed: u64) {
   var store = Store.new(seed)
-  store.write_all([noise(1), flipped(noise(1), 0), stray()])
+  write_all(edit store, [noise(1), flipped(noise(1), 0), stray()])
   expect store.write_near(at(3), shadow(flipped(noise(1), 0)), at(1)) == patched(15)
 
   // One of the shadow's four bytes is in the stretch that the named page's patch has.
   expect store.write_near(at(4), shadow(stray()), at(2)) == patched(1004 + 9)
-  expect store.has_all([shadow(flipped(noise(1), 0)), shadow(stray())], 3)
+  expect has_all(store, [shadow(flipped(noise(1), 0)), shadow(stray())], 3)
   expect store.counts() == Counts { plain: 1, patched: 4 }
 }
 
 test "a named twin loses a tie with one that a sample finds" (seed: u64) {
   var store = Store.new(seed)
   sampled = changed(noise(1), [10, 20, 30, 40])
-  store.write_all([shadow(noise(1)), sampled])
+  write_all(edit store, [shadow(noise(1)), sampled])
   expect store.write_near(at(2), noise(1), at(0)) == patched(12)
 
   // The rows show that it's patched on machine 1's page.
-  expect store.rows() == [(0, 1, 4096, 4096), (1, 1, 0, 2048), (2, 1, 12, 2060)]
+  expect rows(store) == [(0, 1, 4096, 4096), (1, 1, 0, 2048), (2, 1, 12, 2060)]
 }
 
 test "twins of a distant page that only its name finds are regrouped" (seed: u64) {
@@ -1053,13 +1001,13 @@ test "twins of a distant page that only its name finds are regrouped" (seed: u64
   store.write(at(0), noise(1))
   family = twins(shadow(stray()), 40)
   sizes = List.filled_by(40, number => store.write_near(at(1 + number), family[number], at(0)).size)
-  expect sizes[0] == 1016 and sizes[39] == 6 and store.has_all(family, 1)
+  expect sizes[0] == 1016 and sizes[39] == 6 and has_all(store, family, 1)
   expect store.counts() == Counts { plain: 2, patched: 39 }
 }
 
 test "a small patch on a named twin isn't moved to a regrouped family, as a large one is" {
   var store = Store.new(1)
-  store.write_all([noise(1), lookalike()] + twins(lookalike(), 20))
+  write_all(edit store, [noise(1), lookalike()] + twins(lookalike(), 20))
   expect store.write(at(100), shadow(lookalike())) == plain
   var unnamed = copy store
   expect unnamed.write(at(101), flipped(lookalike(), 100)) == patched(3)
@@ -1072,7 +1020,7 @@ test "a clone that keeps naming its own address stays patched on the template" (
   store.clone_machine(1, 2)
   for mask in 1..5 {
     expect store.write_near(at(2), shadow(noise(1), u8(mask)), at(2)) == patched(12)
-    expect store.page(at(2)) == shadow(noise(1), u8(mask)) and store.memory().stored == 4108
+    expect read_back(store, at(2)) == shadow(noise(1), u8(mask)) and store.memory().stored == 4108
   }
 }
 
@@ -1080,22 +1028,22 @@ test "a named old page is tried if it stays hidden for its dependents" {
   var store = store_with_family(6)
   expect store.write_near(at(0), shadow(noise(1)), at(0)) == patched(12)
   expect store.counts() == Counts { patched: 7, hidden: 1 }
-    and store.page(at(0)) == shadow(noise(1))
+    and read_back(store, at(0)) == shadow(noise(1))
 }
 
 test "a rewrite that promotes a dependent can name that, or the page whose place it takes" {
   var store = store_with_family(1)
   expect store.write_near(at(0), shadow(sibling(1)), at(each(0, 1))) == patched(12)
-  expect store.has_all([shadow(sibling(1)), sibling(1)]) and store.counts().hidden == 0
+  expect has_all(store, [shadow(sibling(1)), sibling(1)]) and store.counts().hidden == 0
 }
 
 test "it's the heir that has to be near, and not the page whose place it takes" (seed: u64) {
   var store = Store.new(seed)
   (count, placement) = each((2046, patched(2056)), (2047, plain))
-  store.write_all([dense(), inverted(dense(), 0, count)])
+  write_all(edit store, [dense(), inverted(dense(), 0, count)])
   page = changed(dense(), [2304, 3328])
   expect store.write_near(at(0), page, at(0)) == placement
-  expect store.page(at(0)) == page and store.counts().hidden == 0
+  expect read_back(store, at(0)) == page and store.counts().hidden == 0
 }
 
 test "either clone that names its own frame stays patched once the template has gone" (seed: u64) {
@@ -1109,8 +1057,8 @@ test "either clone that names its own frame stays patched once the template has 
 
   (own, other) = each((3, 2), (2, 3))
   expect store.write_near(at(own), shadow(noise(1), 4), at(own)) == patched(12)
-  expect store.memory().stored == 4108 and store.page(at(own)) == shadow(noise(1), 4)
-  expect store.page(at(other)) == shadow(noise(1), u8(other))
+  expect store.memory().stored == 4108 and read_back(store, at(own)) == shadow(noise(1), 4)
+  expect read_back(store, at(other)) == shadow(noise(1), u8(other))
 }
 
 test "a patch that names its own frame is patched on the heir of its reference" (seed: u64) {
@@ -1122,18 +1070,20 @@ test "a patch that names its own frame is patched on the heir of its reference" 
   page = shadow(blot(noise(1), 4))
   expect store.write_near(at(2, 4), page, at(2, 4)) == patched(220)
   expect store.memory().stored == 4524 and store.counts().hidden == 0
-  expect store.page(at(2, 4)) == page
-  for number in [6, 8] { expect store.page(at(2, number)) == blot(noise(1), number) }
+  expect read_back(store, at(2, 4)) == page
+  for number in [6, 8] {
+    expect read_back(store, at(2, number)) == blot(noise(1), number)
+  }
 }
 
 test "a rewrite can name its own address when giving up the old page empties the store" {
   // Scattered bytes cost less as a patch than they do compressed, so the reference stays hidden.
   var store = Store.new(1), rng = random.new(1)
   speckled = changed(ramp(), List.filled_by(100, _ => rng.below(page_size)))
-  store.write_all([ramp(), speckled])
+  write_all(edit store, [ramp(), speckled])
   expect store.remove(at(0)) and store.counts() == Counts { patched: 1, hidden: 1 }
   expect store.write_near(at(1), shadow(ramp()), at(1)).form == :compressed
-  expect store.page(at(1)) == shadow(ramp()) and store.counts() == Counts { compressed: 1 }
+  expect read_back(store, at(1)) == shadow(ramp()) and store.counts() == Counts { compressed: 1 }
 }
 
 // A page that has the bytes 1 to `count` from `start` on, and zeros elsewhere.
@@ -1142,8 +1092,6 @@ fn counting(start: Int, count: Int) -> List<u8> {
   for number in 0..count { page[start + number] = u8(number + 1) }
   page
 }
-
-fn compressed(size: Int) -> Placement { Placement { form: :compressed, size } }
 
 test "clones that fill a blank page alike find each other, though they name it" (seed: u64) {
   var store = Store.new(seed), page = counting(0, 250)
@@ -1176,7 +1124,7 @@ test "a named page is near if half of the new page's bytes differ, and no more" 
   (count, placement) = each((2046, patched(2056)), (2047, plain))
   page = changed(inverted(dense(), 0, count), [2304, 3328])
   store.write(at(1), dense())
-  expect store.write_near(at(2), page, at(1)) == placement and store.page(at(2)) == page
+  expect store.write_near(at(2), page, at(1)) == placement and read_back(store, at(2)) == page
 }
 
 test "a blank page that's named is near if 32 bytes differ, and no more" (seed: u64) {
@@ -1184,7 +1132,7 @@ test "a blank page that's named is near if 32 bytes differ, and no more" (seed: 
   (count, placement) = each((32, patched(36)), (33, compressed(45)))
   store.write(at(1), zeros())
   expect store.write_near(at(2), counting(1000, count), at(1)) == placement
-  expect store.page(at(2)) == counting(1000, count)
+  expect read_back(store, at(2)) == counting(1000, count)
 }
 
 test "the samples can still find a named page that isn't near" (seed: u64) {
@@ -1217,17 +1165,21 @@ test "a twin of a page that's patched on a named one is stored whole, if it name
 }
 
 // The whole page that a write's name leads to, once the write has given up the old page.
-fn Store.page_named(self, address: Address, named: Address) -> List<u8>? {
-  var rest = copy self, canvas = empty_canvas()
+fn page_named(store: Store, address: Address, named: Address) -> List<u8>? {
+  var rest = copy store, canvas = empty_canvas()
   _ = rest.remove(address)
-  id = (try @by_address.get(named)).id
-  var whole = if named == address { @pool.records.base(id) } else { rest.pool.records.base(id) }
+  id = (try store.by_address.get(named)).id
+  var whole = if named == address {
+    store.pool.records.base(id)
+  } else {
+    rest.pool.records.base(id)
+  }
 
   // If that has gone and left any dependents, the one with the smallest patch was its heir.
-  kept = rest.all_records().map(((other, _)) => other)
+  kept = all_records(rest).map(((other, _)) => other)
   if not kept.has(whole) {
-    left = @pool.records.dependents(whole).filter(other => kept.has(other))
-    whole = try left.min_by(other => @pool.records.size_of(other))
+    left = store.pool.records.dependents(whole).filter(other => kept.has(other))
+    whole = try left.min_by(other => store.pool.records.size_of(other))
   }
 
   rest.pool.records.read(whole, edit canvas)
@@ -1241,33 +1193,34 @@ fn is_near(named: [u8], page: [u8]) -> Bool {
   differing <= 32 or 2 * differing <= page.count(byte => byte != 0)
 }
 
-fn Store.all_records(self) -> List<(RecordId, table.Record)> {
+fn all_records(store: Store) -> List<(RecordId, table.Record)> {
   var all = List<(RecordId, table.Record)>()
-  @pool.records.each((id, record) => all.push((id, record)))
+  store.pool.records.each((id, record) => all.push((id, record)))
   all
 }
 
 // Expects a write to try the page that it names if that's near, and otherwise to be an ordinary
 // one.
-fn Store.check_write_near(edit self, address: Address, page: [u8], named: Address) {
-  var unnamed = copy self, out = pages.empty_buffer()
+fn check_write_near(edit store: Store, address: Address, page: [u8], named: Address) {
+  var unnamed = copy store, out = pages.empty_buffer()
   ordinary = unnamed.write(address, page)
-  likely = @page_named(address, named)
-  placement = @write_near(address, page, named)
-  expect @page(address) == page and (placement.form == :shared) == (ordinary.form == :shared)
-  if placement.form != :shared { expect placement == @stored_as(address) }
+  likely = page_named(store, address, named)
+  placement = store.write_near(address, page, named)
+  expect read_back(store, address) == page
+    and (placement.form == :shared) == (ordinary.form == :shared)
+  if placement.form != :shared { expect placement == stored_as(store, address) }
   if likely is some(reference) and is_near(reference, page) {
     expect placement.size <= (patch.encode(reference, page, edit out, page_size) else page_size)
   } else {
-    expect placement == ordinary and @memory() == unnamed.memory()
-    expect @all_records() == unnamed.all_records()
+    expect placement == ordinary and store.memory() == unnamed.memory()
+    expect all_records(store) == all_records(unnamed)
   }
 }
 
-fn Store.stored_as(self, address: Address) -> Placement? {
-  id = (try @by_address.get(address)).id
-  size = @pool.records.size_of(id)
-  if @pool.records.reference(id) is not none { return patched(size) }
+fn stored_as(store: Store, address: Address) -> Placement? {
+  id = (try store.by_address.get(address)).id
+  size = store.pool.records.size_of(id)
+  if store.pool.records.reference(id) is not none { return patched(size) }
   if size == page_size { plain } else { compressed(size) }
 }
 
@@ -1290,7 +1243,7 @@ test "a named page is tried just when it's near, however full the two pages are"
   store.write(at(1), named)
   store.write_near(at(2), mutated(page, edit rng), at(1))
   if rng.chance(0.5) { _ = store.remove(at(2)) }
-  store.check_write_near(at(each(2, 3)), page, at(each(1, 2)))
+  check_write_near(edit store, at(each(2, 3)), page, at(each(1, 2)))
 }
 
 test "clones that name their own frames stay one family, whichever pages go" (seed: u32) {
@@ -1305,7 +1258,7 @@ test "clones that name their own frames stay one family, whichever pages go" (se
 
     // The samples miss a shadow, so it's the name that has to find a twin.
     page = shadow(if rng.chance(0.5) { blot(template, rng.below(40)) } else { template }, u8(step))
-    store.check_write_near(address, page, address)
+    check_write_near(edit store, address, page, address)
     counts = store.counts()
     expect counts.plain + counts.compressed + counts.hidden == 1
   }
@@ -1318,7 +1271,7 @@ test "writes that name any address agree with a Map, and report their true form"
     address = at(rng.below(3), rng.below(3))
     named = if rng.chance(0.3) { address } else { at(rng.below(3), rng.below(3)) }
     if rng.chance(0.1) {
-      store.clone_both(edit model, named.machine, address.machine)
+      clone_both(edit store, edit model, named.machine, address.machine)
     } else if rng.chance(0.2) {
       expect store.remove(address) == (model.swap_remove(address) is not none)
     } else {
@@ -1331,11 +1284,11 @@ test "writes that name any address agree with a Map, and report their true form"
         next_page(model, edit rng)
       }
 
-      store.check_write_near(address, page, named)
+      check_write_near(edit store, address, page, named)
       model[address] = page
     }
 
-    store.expect_same(model)
+    expect_same(store, model)
   }
 
   for machine in store.machines() { store.remove_machine(machine) }
@@ -1348,9 +1301,7 @@ fn expect_quick_counters(seed: u64, offset: Int, count: Int, step: u64 = 1, base
   for number in 1..=count {
     page.store_le64(offset, step * u64(number))
     store.write(at(1, number), page)
-    if number % 1000 != 0 { continue }
-    pool.expect_spread(store.pool)
-    addresses.expect_spread(store.by_address)
+    if number % 1000 == 0 { expect_spread(store) }
   }
 }
 
@@ -1385,12 +1336,12 @@ test "a refusal says why" (seed: u64) {
 
 test "a copy of a store keeps its pages, whatever happens to the original" (seed: u64) {
   var store = Store.new(seed)
-  store.write_all([noise(1), flipped(noise(1), 0)], 1)
+  write_all(edit store, [noise(1), flipped(noise(1), 0)], 1)
   copied = copy store
   store.remove_machine(1)
   store.write(at(2), zeros())
   expect store.memory().stored == 6
-  expect copied.memory().stored == 4099 and copied.has_all([noise(1), flipped(noise(1), 0)], 1)
+  expect copied.memory().stored == 4099 and has_all(copied, [noise(1), flipped(noise(1), 0)], 1)
 }
 
 test "a clone is charged for a hidden reference too, until that gives way" (seed: u64) {
@@ -1400,14 +1351,14 @@ test "a clone is charged for a hidden reference too, until that gives way" (seed
   store.remove_machine(1)
   expect store.clone_machine(2, 3) == 9 and store.memory().stored == 5032
   expect store.counts() == Counts { shared: 9, patched: 9, hidden: 1 }
-  expect store.rows() == [(2, 9, 0, 2516), (3, 9, 0, 2516)]
+  expect rows(store) == [(2, 9, 0, 2516), (3, 9, 0, 2516)]
 
   store.remove_machine(2)
-  expect store.rows() == [(3, 9, 5032, 5032)]
+  expect rows(store) == [(3, 9, 5032, 5032)]
 
   expect store.remove_frames(3, 0, 7) == 8
   expect store.memory().stored == 4096 and store.counts().hidden == 0
-  expect store.page(at(3, 8)) == blot(noise(1), 8)
+  expect read_back(store, at(3, 8)) == blot(noise(1), 8)
 }
 
 test "a range that takes a reference and its heir leaves the last twin whole" (seed: u64) {
@@ -1417,7 +1368,7 @@ test "a range that takes a reference and its heir leaves the last twin whole" (s
   expect store.memory().stored == 4203
 
   expect store.remove_frames(1, 0, 1) == 2 and store.memory().stored == 4096
-  expect store.counts() == Counts { plain: 1 } and store.page(at(1, 2)) == last
+  expect store.counts() == Counts { plain: 1 } and read_back(store, at(1, 2)) == last
   expect store.write(at(2), flipped(last, 0)) == patched(3)
 }
 
@@ -1434,7 +1385,7 @@ test "a clone's address can be named once its source has gone, and the source's 
 test "clones that name a template's page each repeat its own small patch" (seed: u64) {
   var store = Store.new(seed)
   template = inverted(noise(1), 1500, 240)
-  expect store.write_all([noise(1), template]) == patched(244)
+  expect write_all(edit store, [noise(1), template]) == patched(244)
   for machine in 2..=101 {
     expect store.write_near(at(machine), flipped(template, 2000 + machine), at(1)) == patched(247)
   }
@@ -1447,4 +1398,33 @@ test "a page table doesn't compress, but its twin is patched" (seed: u64) {
   for entry in 0..512 { page.put_le64(0x8000_0001_2340_0067 + 4096 * u64(entry)) }
   expect store.write(at(1), page) == plain
   expect store.write(at(2), flipped(page, 0)) == patched(3) and store.memory().stored == 4099
+}
+
+// Each plain or compressed page, with its size.
+fn whole_pages(store: Store) -> List<(List<u8>, Int)> {
+  var wholes = List<(List<u8>, Int)>(), canvas = empty_canvas()
+  for (id, record) in all_records(store) {
+    if record.kind is :patched(_) { continue }
+    store.pool.records.read(id, edit canvas)
+    wholes.push((page_on(canvas), store.pool.records.size_of(id)))
+  }
+
+  wholes
+}
+
+// A page's digest and samples.
+fn keys_of(store: Store, page: [u8]) -> pool.Keys { store.pool.keys_of(page) }
+
+// The room that a new page would add in its smallest form, if nothing were regrouped.
+fn room_for_smallest(store: Store, page: [u8]) -> Int { pool.room_for_smallest(store.pool, page) }
+
+// Lets a test reach the store's limit.
+fn pretend_size(edit store: Store, size: Size) {
+  addresses.pretend_size(edit store.by_address, size)
+}
+
+// Expects a lookup in any of the store's indexes to be quick.
+fn expect_spread(store: Store) {
+  pool.expect_spread(store.pool)
+  addresses.expect_spread(store.by_address)
 }
