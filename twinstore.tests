@@ -6,10 +6,133 @@ import ./src/examples {
   pointers, prose, real_pages, shadow, twins, zeros,
 }
 import ./src/hashing
-import ./src/heap
 import ./tests/helpers {
   at, compressed, has_all, lookalike, patched, plain, read_back, rows, shared, sibling, size_alone,
   store_with_family, stray, top, write_all,
+}
+import ./tests/model { Model, any_address, check_write_near, expect_same, next_page, remove_from }
+
+// Checks what the records say of each other, and returns the room that they and their cells take.
+pub fn audit(store: Store) -> Int {
+  var room = 0, stored = 0, users = 0, patches = 0, dependents = 0
+  store.pool.records.each((id, record) => {
+    room += table.record_bytes + store.pool.records.footprint_of(id)
+    stored += store.pool.records.size_of(id)
+    users += record.users
+    expect record.users > 0 or store.pool.records.dependent_count(id) > 0
+    if record.kind is :patched(dependent) {
+      patches += 1
+      expect store.pool.records.dependents(dependent.reference).has(id)
+    } else {
+      dependents += store.pool.records.dependent_count(id)
+      expect store.pool.records.dependents(id).size == store.pool.records.dependent_count(id)
+    }
+  })
+
+  expect users == store.size() and patches == dependents and stored == store.memory().stored
+  pool.expect_indexed(store.pool)
+  counts = store.counts()
+  expect counts.shared + counts.patched + counts.compressed + counts.plain == store.size()
+  room
+}
+
+// How an address's page is stored. That's never `shared`.
+pub fn stored_as(store: Store, address: Address) -> Placement? {
+  id = (try store.by_address.get(address)).id
+  size = store.pool.records.size_of(id)
+  if store.pool.records.reference(id) is not none { return patched(size) }
+  if size == page_size { plain } else { compressed(size) }
+}
+
+pub fn all_records(store: Store) -> List<(RecordId, table.Record)> {
+  var all = List<(RecordId, table.Record)>()
+  store.pool.records.each((id, record) => all.push((id, record)))
+  all
+}
+
+// Each plain or compressed page, with its size.
+pub fn whole_pages(store: Store) -> List<(List<u8>, Int)> {
+  var wholes = List<(List<u8>, Int)>(), canvas = empty_canvas()
+  for (id, record) in all_records(store) {
+    if record.kind is :patched(_) { continue }
+    store.pool.records.read(id, edit canvas)
+    wholes.push((page_on(canvas), store.pool.records.size_of(id)))
+  }
+
+  wholes
+}
+
+// The room that a store has in segments, whether or not it's in use.
+pub fn segment_bytes(store: Store) -> Int {
+  memory = store.memory()
+  var block_bytes = 0
+  store.pool.records.each((_, record) => { block_bytes += arena.header_size + record.block.size })
+  memory.unused + block_bytes
+}
+
+// A page's digest and samples.
+pub fn keys_of(store: Store, page: [u8]) -> pool.Keys { store.pool.keys_of(page) }
+
+// The room that a new page would add in its smallest form, if nothing were regrouped.
+pub fn room_for_smallest(store: Store, page: [u8]) -> Int {
+  pool.room_for_smallest(store.pool, page)
+}
+
+// The whole page that a write's name leads to, once the write has given up the old page.
+pub fn page_named(store: Store, address: Address, named: Address) -> List<u8>? {
+  var rest = copy store, canvas = empty_canvas()
+  _ = rest.remove(address)
+  id = (try store.by_address.get(named)).id
+  var whole = if named == address {
+    store.pool.records.base(id)
+  } else {
+    rest.pool.records.base(id)
+  }
+
+  // If that has gone and left any dependents, the one with the smallest patch was its heir.
+  kept = all_records(rest).map(((other, _)) => other)
+  if not kept.has(whole) {
+    left = store.pool.records.dependents(whole).filter(other => kept.has(other))
+    whole = try left.min_by(other => store.pool.records.size_of(other))
+  }
+
+  rest.pool.records.read(whole, edit canvas)
+  page_on(canvas)
+}
+
+// The report, worked out a stored page at a time from all of the store's addresses.
+pub fn slow_charges(store: Store, all: [Address]) -> List<Charge> {
+  var rows = Map<u32, Charge>()
+  for Address { machine, .. } in all {
+    rows.get_or_insert(machine, Charge { machine, pages: 0, own: 0, share: 0 }).pages += 1
+  }
+
+  store.pool.records.each((id, _) => {
+    needing = all.filter(address => {
+      store.by_address.get(address)?.id is some(had)
+        and (had == id or store.pool.records.reference(had) == id)
+    })
+
+    machines = Set.of(needing.map(address => address.machine)).keys().sorted()
+    size = store.pool.records.size_of(id)
+    if machines is [alone] { rows[alone].own += size }
+    even = size / machines.size
+    for machine in machines { rows[machine].share += even }
+    for machine in machines[..size - even * machines.size] { rows[machine].share += 1 }
+  })
+
+  rows.values().sorted_by(row => row.machine)
+}
+
+// Lets a test reach the store's limit.
+pub fn pretend_size(edit store: Store, size: Size) {
+  addresses.pretend_size(edit store.by_address, size)
+}
+
+// Expects a lookup in any of the store's indexes to be quick.
+pub fn expect_spread(store: Store) {
+  pool.expect_spread(store.pool)
+  addresses.expect_spread(store.by_address)
 }
 
 test "a page reads back as last written, until it's removed" {
@@ -475,85 +598,6 @@ test "the average write does little work, however a family's pages keep changing
   expect allocated < pages.size * page_size * pages_per_call
 }
 
-// Checks what the records say of each other, and returns the room that they and their cells take.
-fn audit(store: Store) -> Int {
-  var room = 0, stored = 0, users = 0, patches = 0, dependents = 0
-  store.pool.records.each((id, record) => {
-    room += table.record_bytes + store.pool.records.footprint_of(id)
-    stored += store.pool.records.size_of(id)
-    users += record.users
-    expect record.users > 0 or store.pool.records.dependent_count(id) > 0
-    if record.kind is :patched(dependent) {
-      patches += 1
-      expect store.pool.records.dependents(dependent.reference).has(id)
-    } else {
-      dependents += store.pool.records.dependent_count(id)
-      expect store.pool.records.dependents(id).size == store.pool.records.dependent_count(id)
-    }
-  })
-
-  expect users == store.size() and patches == dependents and stored == store.memory().stored
-  pool.expect_indexed(store.pool)
-  counts = store.counts()
-  expect counts.shared + counts.patched + counts.compressed + counts.plain == store.size()
-  room
-}
-
-test "it agrees with a Map of plain pages, and reports the memory that it holds" (seed: u32) {
-  var rng = random.new(seed), store = Store.new(seed), model: Model = Map()
-  for _ in 0..60 {
-    address = at(rng.below(3), rng.below(4))
-    if rng.chance(0.25) {
-      room = audit(store)
-      expect store.remove(address) == (model.swap_remove(address) is not none)
-      expect audit(store) <= room
-    } else {
-      page = next_page(model, edit rng)
-      is_known = model.any((_, other) => other == page)
-      placement = store.write(address, page)
-      if is_known { expect placement.form == :shared }
-      model[address] = page
-    }
-
-    expect store.has(address) == model.has(address)
-    expect_same(store, model)
-  }
-
-  for address, _ in model { expect store.remove(address) }
-  expect store.memory() == Store.new(0).memory()
-}
-
-test "writes among distant twins report their true form, and regroup within the room" (seed: u32) {
-  set_time_limit(120s)
-  var rng = random.new(seed), store = Store.new(seed), model: Model = Map()
-
-  // The families' centers are distant twins of each other.
-  var centers: List<List<u8>> = [[noise(seed), prose(seed), pointers(seed)][rng.below(3)]]
-  for _ in 0..3 {
-    centers.push(distant_twin(centers[rng.below(centers.size)], edit rng))
-  }
-
-  for _ in 0..120 {
-    address = at(rng.below(40))
-    if rng.chance(0.2) {
-      expect store.remove(address) == (model.swap_remove(address) is not none)
-    } else {
-      center = centers[rng.below(centers.size)]
-      page = changed(center, List.filled_by([0, 1, 1, 40][rng.below(4)], _ => rng.below(page_size)))
-      most_room = audit(store) + room_for_smallest(store, page)
-      placement = store.write(address, page)
-      if not model.has(address) { expect audit(store) <= most_room }
-      if placement.form != :shared { expect placement == stored_as(store, address) }
-      model[address] = page
-    }
-
-    expect_same(store, model)
-  }
-
-  for address, _ in model { expect store.remove(address) }
-  expect store.memory() == Store.new(0).memory()
-}
-
 test "pages read back while their room is given back around them, and the report stays exact" {
   var rng = random.new(1), store = Store.new(1), model: Model = Map()
   originals = real_pages() + List.filled_by(90, seed => [noise(seed), pointers(seed)][seed % 2])
@@ -575,50 +619,6 @@ test "pages read back while their room is given back around them, and the report
 
   expect_same(store, model)
   expect store.memory().total() < full / 2
-}
-
-// The room that a store has in segments, whether or not it's in use.
-fn segment_bytes(store: Store) -> Int {
-  memory = store.memory()
-  var block_bytes = 0
-  store.pool.records.each((_, record) => { block_bytes += arena.header_size + record.block.size })
-  memory.unused + block_bytes
-}
-
-test "rewrites and removals, mixed, empty segments under families of twins" (seed: u32) {
-  set_time_limit(120s)
-  var rng = random.new(seed), store = Store.new(seed), model: Model = Map()
-  var emptied_by_writes = 0, emptied_by_removals = 0
-
-  // The store fills with pages that mostly don't compress, and then most of those are removed. It
-  // fills again, and then most are rewritten as twins, which take far less room.
-  for step in 0..1600 {
-    is_filling = step % 800 < 300
-    address = at(rng.below(3), rng.below(80))
-    before = segment_bytes(store)
-    if rng.chance(if is_filling { 0.05 } else if step < 800 { 0.7 } else { 0.15 }) {
-      expect store.remove(address) == (model.swap_remove(address) is not none)
-      emptied_by_removals += Int(segment_bytes(store) < before)
-    } else {
-      parent = model.get(at(rng.below(3), rng.below(80)))
-      page = if parent is some(twin) and rng.chance(if is_filling { 0.3 } else { 0.95 }) {
-        if rng.chance(0.9) { mutated(twin, edit rng) } else { copy twin }
-      } else if is_filling {
-        noise(rng.below(1 << 30))
-      } else {
-        original(edit rng)
-      }
-
-      store.write(address, page)
-      model[address] = page
-      emptied_by_writes += Int(segment_bytes(store) < before)
-    }
-
-    expect read_back(store, address) == model.get(address) and store.size() == model.size
-    if segment_bytes(store) < before or step % 100 == 99 { expect_same(store, model) }
-  }
-
-  expect emptied_by_writes > 0 and emptied_by_removals > 0
 }
 
 test "several threads can read at once" {
@@ -656,48 +656,6 @@ test "a range of frames or a whole machine is removed, and leaves nothing behind
   expect store.remove_machine(1) == 0 and store.remove_machine(2) == 1
   expect store.machines() == [] and store.charges() == []
   expect store.memory() == Store.new(seed).memory() and store.counts() == Counts {}
-}
-
-// The pages that a store should have.
-type Model = Map<Address, List<u8>>
-
-// Returns the addresses that went, in rising order.
-fn remove_from(edit model: Model, machine: u32, first: u64, last: u64) -> List<Address> {
-  gone = model.keys().filter(key => key.machine == machine and first <= key.frame <= last)
-  for address in gone { model.swap_remove(address) }
-  gone.sorted_by(address => address.frame)
-}
-
-fn expect_same(store: Store, model: Model) {
-  _ = audit(store)
-  expect store.size() == model.size and model.all((key, page) => read_back(store, key) == page)
-  expect store.memory().total() == heap.bytes_held(store)
-  expect store.machines() == Set.of(model.keys().map(key => key.machine)).keys().sorted()
-  for machine in some_machines {
-    addresses = model.keys().filter(key => key.machine == machine)
-    expect store.frames(machine) == addresses.map(key => key.frame).sorted()
-  }
-
-  expect store.charges() == slow_charges(store, model.keys())
-  expect store.charges().sum(row => row.share) == store.memory().stored
-}
-
-const some_machines: List<u32> = [0, 1, 2, 70, 0xffff_ffff]
-
-const some_frames: List<u64> = [0, 1, 5, 6, 63, 64, 200, 1 << 40, top - 64, top - 1, top]
-
-fn any_address(edit rng: random.Rng) -> Address {
-  Address {
-    machine: some_machines[rng.below(some_machines.size)],
-    frame: some_frames[rng.below(some_frames.size)],
-  }
-}
-
-// Most pages descend from one that's in the model, so references are needed across machines.
-fn next_page(model: Model, edit rng: random.Rng) -> List<u8> {
-  parent = rng.choice(model.keys())
-  page = if parent is some(key) and rng.chance(0.9) { copy model[key] } else { original(edit rng) }
-  if rng.chance(0.75) { mutated(page, edit rng) } else { page }
 }
 
 test "removing a range leaves the store as removing its pages in turn does" (seed: u32) {
@@ -785,47 +743,6 @@ test "a clone is refused as full only if it would leave too many pages" {
   expect store.clone_machine(2, 1) == 2 and store.size() == max_pages
 }
 
-// Clones a machine in a store and in its model, and checks what that returns and takes.
-fn clone_both(edit store: Store, edit model: Model, source: u32, target: u32) {
-  pages = model.filter((key, _) => key.machine == source)
-  (room, before) = (audit(store), store.memory())
-  if pages.is_empty() {
-    expect store.clone_machine(source, target) fails :empty_source
-    expect store.memory() == before
-    return
-  }
-
-  replaced = remove_from(edit model, target, 0, top)
-  for key, page in pages { model[Address { ..key, machine: target }] = page }
-  expect store.clone_machine(source, target) == pages.size and audit(store) <= room
-  if replaced.is_empty() { expect store.memory().stored == before.stored }
-}
-
-test "machines that are written, cloned and removed agree with a Map of plain pages" (seed: u32) {
-  set_time_limit(120s)
-  var rng = random.new(seed), store = Store.new(seed), model: Model = Map()
-  for _ in 0..80 {
-    (address, other) = (any_address(edit rng), any_address(edit rng))
-    match rng.below(20) {
-      0..=2 => clone_both(edit store, edit model, address.machine, other.machine)
-      3 => expect store.remove_machine(address.machine)
-        == remove_from(edit model, address.machine, 0, top).size
-      4..=6 => expect store.remove_frames(address.machine, address.frame, other.frame)
-        == remove_from(edit model, address.machine, address.frame, other.frame).size
-      else => {
-        page = next_page(model, edit rng)
-        store.write(address, page)
-        model[address] = page
-      }
-    }
-
-    expect_same(store, model)
-  }
-
-  for machine in store.machines() { store.remove_machine(machine) }
-  expect store.memory() == Store.new(0).memory()
-}
-
 test "a page is split among the machines that need it, and the lowest get the rest" (seed: u64) {
   var store = Store.new(seed)
   store.write(at(1, 0), noise(1))
@@ -857,30 +774,6 @@ test "a page with fewer bytes than machines is charged to the lowest of them" {
   var store = Store.new(1)
   for machine in reverse 0..10 { store.write(at(machine), zeros()) }
   expect store.charges().map(row => row.share) == [1, 1, 1, 1, 1, 1, 0, 0, 0, 0]
-}
-
-// The report, worked out a stored page at a time from all of the store's addresses.
-fn slow_charges(store: Store, all: [Address]) -> List<Charge> {
-  var rows = Map<u32, Charge>()
-  for Address { machine, .. } in all {
-    rows.get_or_insert(machine, Charge { machine, pages: 0, own: 0, share: 0 }).pages += 1
-  }
-
-  store.pool.records.each((id, _) => {
-    needing = all.filter(address => {
-      store.by_address.get(address)?.id is some(had)
-        and (had == id or store.pool.records.reference(had) == id)
-    })
-
-    machines = Set.of(needing.map(address => address.machine)).keys().sorted()
-    size = store.pool.records.size_of(id)
-    if machines is [alone] { rows[alone].own += size }
-    even = size / machines.size
-    for machine in machines { rows[machine].share += even }
-    for machine in machines[..size - even * machines.size] { rows[machine].share += 1 }
-  })
-
-  rows.values().sorted_by(row => row.machine)
 }
 
 test "the lists and the report can be made beside reads on other threads" {
@@ -1164,66 +1057,6 @@ test "a twin of a page that's patched on a named one is stored whole, if it name
   expect store.write(at(3), flipped(half, 100)) == plain
 }
 
-// The whole page that a write's name leads to, once the write has given up the old page.
-fn page_named(store: Store, address: Address, named: Address) -> List<u8>? {
-  var rest = copy store, canvas = empty_canvas()
-  _ = rest.remove(address)
-  id = (try store.by_address.get(named)).id
-  var whole = if named == address {
-    store.pool.records.base(id)
-  } else {
-    rest.pool.records.base(id)
-  }
-
-  // If that has gone and left any dependents, the one with the smallest patch was its heir.
-  kept = all_records(rest).map(((other, _)) => other)
-  if not kept.has(whole) {
-    left = store.pool.records.dependents(whole).filter(other => kept.has(other))
-    whole = try left.min_by(other => store.pool.records.size_of(other))
-  }
-
-  rest.pool.records.read(whole, edit canvas)
-  page_on(canvas)
-}
-
-// The owner's rule, a byte at a time.
-fn is_near(named: [u8], page: [u8]) -> Bool {
-  var differing = 0
-  for offset, byte in page { differing += Int(byte != named[offset]) }
-  differing <= 32 or 2 * differing <= page.count(byte => byte != 0)
-}
-
-fn all_records(store: Store) -> List<(RecordId, table.Record)> {
-  var all = List<(RecordId, table.Record)>()
-  store.pool.records.each((id, record) => all.push((id, record)))
-  all
-}
-
-// Expects a write to try the page that it names if that's near, and otherwise to be an ordinary
-// one.
-fn check_write_near(edit store: Store, address: Address, page: [u8], named: Address) {
-  var unnamed = copy store, out = pages.empty_buffer()
-  ordinary = unnamed.write(address, page)
-  likely = page_named(store, address, named)
-  placement = store.write_near(address, page, named)
-  expect read_back(store, address) == page
-    and (placement.form == :shared) == (ordinary.form == :shared)
-  if placement.form != :shared { expect placement == stored_as(store, address) }
-  if likely is some(reference) and is_near(reference, page) {
-    expect placement.size <= (patch.encode(reference, page, edit out, page_size) else page_size)
-  } else {
-    expect placement == ordinary and store.memory() == unnamed.memory()
-    expect all_records(store) == all_records(unnamed)
-  }
-}
-
-fn stored_as(store: Store, address: Address) -> Placement? {
-  id = (try store.by_address.get(address)).id
-  size = store.pool.records.size_of(id)
-  if store.pool.records.reference(id) is not none { return patched(size) }
-  if size == page_size { plain } else { compressed(size) }
-}
-
 test "a named page is tried just when it's near, however full the two pages are" (seed: u32) {
   var rng = random.new(seed), store = Store.new(seed), page = zeros()
   filled = [rng.below(100), rng.below(page_size), page_size][rng.below(3)]
@@ -1262,37 +1095,6 @@ test "clones that name their own frames stay one family, whichever pages go" (se
     counts = store.counts()
     expect counts.plain + counts.compressed + counts.hidden == 1
   }
-}
-
-test "writes that name any address agree with a Map, and report their true form" (seed: u32) {
-  set_time_limit(120s)
-  var rng = random.new(seed), store = Store.new(seed), model: Model = Map()
-  for _ in 0..80 {
-    address = at(rng.below(3), rng.below(3))
-    named = if rng.chance(0.3) { address } else { at(rng.below(3), rng.below(3)) }
-    if rng.chance(0.1) {
-      clone_both(edit store, edit model, named.machine, address.machine)
-    } else if rng.chance(0.2) {
-      expect store.remove(address) == (model.swap_remove(address) is not none)
-    } else {
-      page = if model.get(named) is some(likely) and rng.chance(0.7) {
-        shadow(
-          if rng.chance(0.5) { mutated(likely, edit rng) } else { copy likely },
-          rng.bytes(1)[0],
-        )
-      } else {
-        next_page(model, edit rng)
-      }
-
-      check_write_near(edit store, address, page, named)
-      model[address] = page
-    }
-
-    expect_same(store, model)
-  }
-
-  for machine in store.machines() { store.remove_machine(machine) }
-  expect store.memory() == Store.new(0).memory()
 }
 
 // Writes pages that differ in a counter. It checks as it goes, so that a slow store fails soon.
@@ -1398,33 +1200,4 @@ test "a page table doesn't compress, but its twin is patched" (seed: u64) {
   for entry in 0..512 { page.put_le64(0x8000_0001_2340_0067 + 4096 * u64(entry)) }
   expect store.write(at(1), page) == plain
   expect store.write(at(2), flipped(page, 0)) == patched(3) and store.memory().stored == 4099
-}
-
-// Each plain or compressed page, with its size.
-fn whole_pages(store: Store) -> List<(List<u8>, Int)> {
-  var wholes = List<(List<u8>, Int)>(), canvas = empty_canvas()
-  for (id, record) in all_records(store) {
-    if record.kind is :patched(_) { continue }
-    store.pool.records.read(id, edit canvas)
-    wholes.push((page_on(canvas), store.pool.records.size_of(id)))
-  }
-
-  wholes
-}
-
-// A page's digest and samples.
-fn keys_of(store: Store, page: [u8]) -> pool.Keys { store.pool.keys_of(page) }
-
-// The room that a new page would add in its smallest form, if nothing were regrouped.
-fn room_for_smallest(store: Store, page: [u8]) -> Int { pool.room_for_smallest(store.pool, page) }
-
-// Lets a test reach the store's limit.
-fn pretend_size(edit store: Store, size: Size) {
-  addresses.pretend_size(edit store.by_address, size)
-}
-
-// Expects a lookup in any of the store's indexes to be quick.
-fn expect_spread(store: Store) {
-  pool.expect_spread(store.pool)
-  addresses.expect_spread(store.by_address)
 }
