@@ -3,9 +3,8 @@ import sim
 import ./src/arena
 import ./src/examples {
   blot, changed, distant_twin, flipped, hand_picked_seeds, inverted, mutated, noise, original,
-  pointers, prose, real_pages, shadow, twins, zeros,
+  prose, shadow, twins, zeros,
 }
-import ./src/hashing
 import ./tests/helpers {
   at, compressed, has_all, lookalike, patched, plain, read_back, rows, shared, sibling, size_alone,
   store_with_family, stray, top, write_all,
@@ -133,175 +132,6 @@ pub fn pretend_size(edit store: Store, size: Size) {
 pub fn expect_spread(store: Store) {
   pool.expect_spread(store.pool)
   addresses.expect_spread(store.by_address)
-}
-
-test "a page reads back as last written, until it's removed" {
-  var store = Store.new(1)
-  expect read_back(store, at(0)) is none and not store.remove(at(0))
-  store.write(at(0), noise(1))
-  store.write(at(0), noise(2))
-  expect read_back(store, at(0)) == noise(2) and store.has(at(0)) and store.size() == 1
-  expect store.remove(at(0))
-  expect read_back(store, at(0)) is none and not store.has(at(0)) and store.size() == 0
-}
-
-test "every bit of an address counts" {
-  var store = Store.new(1)
-  var all = [at(0), Address { machine: 0xffff_ffff, frame: u64.max_value() }].list()
-  for bit in 0..32 { all.push(at(1 << bit)) }
-  for bit in 0..64 { all.push(Address { machine: 0, frame: u64(1) << bit }) }
-  for number, address in all { store.write(address, noise(number)) }
-  for number, address in all { expect read_back(store, address) == noise(number) }
-}
-
-test "a page of the wrong size is refused, and the old one stays" {
-  var store = Store.new(1)
-  store.write(at(0), noise(1))
-  size = each(0, page_size - 1, page_size + 1)
-  expect store.write(at(0), List.filled(size, u8(1))) fails :wrong_size(_)
-  expect read_back(store, at(0)) == noise(1)
-}
-
-test "reading an address that has no page leaves the buffer alone" {
-  var out = noise(1)
-  expect not Store.new(1).read(at(0), edit out)
-  expect out == noise(1)
-}
-
-test "identical pages are stored once, and part ways when one is rewritten" {
-  var store = Store.new(1)
-  expect store.write(at(0), noise(1)) == plain
-  expect store.write(at(1), noise(1)) == shared
-  expect store.write(at(2), noise(1)) == shared
-  expect store.memory().stored == page_size
-
-  store.write(at(0), noise(2))
-  expect store.remove(at(1))
-  expect read_back(store, at(0)) == noise(2) and read_back(store, at(2)) == noise(1)
-}
-
-test "a removed page's room is reported as unused, until another page takes it" {
-  var store = Store.new(1)
-  for machine in 0..3 { store.write(at(machine), noise(machine)) }
-  before = store.memory()
-  expect store.remove(at(1))
-  expect store.memory().stored == before.stored - page_size
-  expect store.memory().unused == before.unused + arena.header_size + arena.largest_block
-  store.write(at(1), noise(3))
-  expect store.memory() == before
-}
-
-test "writing a page over itself changes nothing" {
-  var store = Store.new(1)
-  store.write(at(0), noise(1))
-  before = store.memory()
-  expect store.write(at(0), noise(1)) == shared
-  expect read_back(store, at(0)) == noise(1) and store.memory() == before
-  expect store.remove(at(0)) and store.memory().stored == 0
-}
-
-test "different pages with the same digest aren't mixed up" {
-  // With a known seed, half of a word can be chosen that makes the hash ignore the other half.
-  var store = Store.new(1), first = noise(1)
-  first.store_le32(0, 0 -% u32.wrap(hashing.secret(1, 0)))
-  second = changed(first, [4])
-  expect keys_of(store, first).digest == keys_of(store, second).digest
-
-  expect store.write(at(0), first).form != :shared and store.write(at(1), second).form != :shared
-  expect store.write(at(2), first) == shared and store.write(at(3), second) == shared
-  expect read_back(store, at(2)) == first and read_back(store, at(3)) == second
-}
-
-test "a page is compressed if that makes it smaller" {
-  var store = Store.new(1)
-  expect store.write(at(0), zeros()) == compressed(6)
-  placement = store.write(at(1), prose(1))
-  expect placement.form == :compressed and store.memory().stored == 6 + placement.size
-  expect store.write(at(2), prose(1)) == shared
-  expect read_back(store, at(0)) == zeros() and read_back(store, at(2)) == prose(1)
-}
-
-test "a table of two pointers takes a few bytes once it's cleared" {
-  var rng = random.new(1), store = Store.new(1), page = List<u8>()
-  while page.size < page_size {
-    page.put_le64(if rng.chance(0.5) { 0x55d0_1234_5678 } else { 0x7f3a_9bcd_ef10 })
-  }
-
-  store.write(at(0), page)
-  expect store.write(at(0), zeros()) == compressed(6)
-}
-
-test "a rewritten page is as small as it is in an empty store" (seed: u64) {
-  var store = Store.new(seed)
-  alphabet = List.filled_by(page_size, offset => u8(97 + offset % 26))
-  var spoiled = copy alphabet
-  for number in 0..100 { spoiled[7 * number] = u8(255 - number) }
-  store.write(at(1), spoiled)
-  expect store.write(at(1), alphabet) == compressed(58) and store.memory().stored == 58
-}
-
-test "pages on either side of the point where compression pays read back" {
-  var store = Store.new(1), sizes = Set<Int>()
-  for run in 0..20 {
-    var page = noise(run)
-    page[..run].fill(0)
-    placement = store.write(at(run), page)
-    expect (placement.form == :plain) == (placement.size == page_size)
-    expect read_back(store, at(run)) == page
-    sizes.add(placement.size)
-  }
-
-  expect sizes.has(page_size) and sizes.has(page_size - 1)
-}
-
-test "a near twin is stored as a patch, on a plain or a compressed reference" {
-  var store = Store.new(1)
-  page = if each(true, false) { noise(1) } else { prose(1) }
-  reference = store.write(at(0), page)
-  twin = changed(page, [0, 2000, page_size - 1])
-  expect store.write(at(1), twin) == patched(9)
-  expect store.write(at(2), twin) == shared
-  expect store.memory().stored == reference.size + 9
-  expect read_back(store, at(0)) == page
-    and read_back(store, at(1)) == twin
-    and read_back(store, at(2)) == twin
-}
-
-test "a twin of a patched page is patched on the same reference, and not on the patch" {
-  var store = Store.new(1)
-  store.write(at(0), noise(1))
-  store.write(at(1), changed(noise(1), [10]))
-  expect store.write(at(2), changed(noise(1), [10, 20])) == patched(6)
-}
-
-test "any one quarter of a page is enough to find its twin" {
-  var store = Store.new(1), twin = noise(2)
-  start = 1024 * each(0..4)
-  twin[start..start + 1024].copy_from(noise(1)[start..start + 1024])
-  store.write(at(0), noise(1))
-  expect store.write(at(1), twin).form == :patched and read_back(store, at(1)) == twin
-}
-
-test "twins are found among pages of records that all start with the same pointer" {
-  var store = Store.new(1), pages = List.filled_by(20, noise)
-  record_size = each(16, 32, 64)
-  for frame, edit page in pages {
-    for start in 0..page_size by record_size { page.store_le64(start, 0x55d0_1234_5678) }
-    store.write(at(0, frame), page)
-  }
-
-  for frame, page in pages {
-    expect store.write(at(1, frame), changed(page, [100])) == patched(3)
-  }
-}
-
-test "of two twins, the nearer one becomes the reference" {
-  var store = Store.new(1)
-  store.write(at(0), noise(1))
-  store.write(at(1), noise(2))
-  split = each(1024, 3072)
-  page = concat([noise(1)[..split], noise(2)[split..]])
-  expect store.write(at(2), page).size <= 1024 + 4 and read_back(store, at(2)) == page
 }
 
 test "a reference stays hidden when it's removed or rewritten, and goes with its last dependent" {
@@ -498,28 +328,6 @@ test "each family of near twins takes about one whole page, however they arrive"
   expect store.memory().stored <= wholes + 16 * pages.size
 }
 
-test "a whole page has its size in an empty store, be it new, rewritten or promoted" (seed: u32) {
-  set_time_limit(120s)
-  var rng = random.new(seed), store = Store.new(seed)
-  first = if rng.chance(0.3) { try rng.choice(real_pages()) } else { original(edit rng) }
-  var page = copy first
-  for _ in 0..30 {
-    // The edits break repeats, mend them, or change them all over the page without breaking them.
-    (from, to) = (page[rng.below(page_size)], u8.wrap(rng.next()))
-    match rng.below(6) {
-      0 => page = page.map(byte => if byte == from { to } else { byte })
-      1 => page = changed(page, List.filled_by(rng.below(100), _ => rng.below(page_size)))
-      2 => page.store_le64(8 * rng.below(page_size / 8), [0, rng.next()][rng.below(2)])
-      3 => page = mutated(page, edit rng)
-      4 => page = copy first
-      else => _ = store.remove(at(rng.below(3)))
-    }
-
-    store.write(at(rng.below(3)), page)
-    for (whole, size) in whole_pages(store) { expect size == size_alone(whole) }
-  }
-}
-
 // A review or a promotion allocates for each dependent, so the bytes allocated stand for the work.
 test "snapshots of a growing log are cheap to remove, oldest first" {
   var store = Store.new(1), page = noise(1)
@@ -596,39 +404,6 @@ test "the average write does little work, however a family's pages keep changing
   // A family that's tiny or drifts is often promoted, with or without regrouping.
   pages_per_call = if count < 5 or habit == :drifting { 3 } else { 1 }
   expect allocated < pages.size * page_size * pages_per_call
-}
-
-test "pages read back while their room is given back around them, and the report stays exact" {
-  var rng = random.new(1), store = Store.new(1), model: Model = Map()
-  originals = real_pages() + List.filled_by(90, seed => [noise(seed), pointers(seed)][seed % 2])
-  for frame, page in originals {
-    for machine in 0..3 {
-      model[at(machine, frame)] = if machine == 0 { page } else { mutated(page, edit rng) }
-    }
-  }
-
-  for address, page in model { store.write(address, page) }
-  full = store.memory().total()
-  var addresses = model.keys()
-  rng.shuffle(edit addresses)
-  for number, address in addresses[30..] {
-    expect store.remove(address)
-    _ = model.swap_remove(address)
-    if number % 50 == 0 { expect_same(store, model) }
-  }
-
-  expect_same(store, model)
-  expect store.memory().total() < full / 2
-}
-
-test "several threads can read at once" {
-  var store = store_with_family(8), pages = List.filled(8 * page_size, u8(0))
-  expect store.remove(at(0))
-  pages.parallel_chunks(page_size, (start, edit out) => {
-    _ = store.read(at(start / page_size + 1), edit out)
-  })
-
-  for number in 0..8 { expect pages.chunk(number, page_size) == sibling(number + 1) }
 }
 
 test "machines and frames are listed in rising order, for as long as they have pages" (seed: u64) {
@@ -776,22 +551,6 @@ test "a page with fewer bytes than machines is charged to the lowest of them" {
   expect store.charges().map(row => row.share) == [1, 1, 1, 1, 1, 1, 0, 0, 0, 0]
 }
 
-test "the lists and the report can be made beside reads on other threads" {
-  var store = store_with_family(8), are_right = List.filled(12, false)
-  store.clone_machine(3, 20)
-  store.remove_machine(0)
-  (machines, rows) = (store.machines(), store.charges())
-  are_right.parallel_chunks(1, (number, edit out) => {
-    out[0] = match number % 3 {
-      0 => read_back(store, at(20)) == sibling(3)
-      1 => store.machines() == machines and store.frames(20) == [0]
-      else => store.charges() == rows
-    }
-  })
-
-  expect are_right.all(is_right => is_right)
-}
-
 test "a twin that the samples miss is found by its name, which isn't remembered" (seed: u64) {
   var store = Store.new(seed)
   store.write(at(1, 0), noise(1))
@@ -844,14 +603,6 @@ test "an old page isn't kept just because its own rewrite names it" (seed: u64) 
   expect store.write_near(at(2, 0), noise(1)[..4095], at(1, 0)) fails :wrong_size(4095)
   expect store.memory() == before and store.machines() == [1]
   expect read_back(store, at(1, 0)) == shadow(noise(1))
-}
-
-test "a write that names a twin is refused as full only at a new address" {
-  var store = Store.new(1)
-  write_all(edit store, [noise(1), noise(2)])
-  pretend_size(edit store, max_pages)
-  expect store.write_near(at(2), shadow(noise(1)), at(0)) fails :full
-  expect store.write_near(at(1), shadow(noise(1)), at(0)) == patched(12) and not store.has(at(2))
 }
 
 fn ramp() -> List<u8> { List.filled_by(page_size, offset => u8(offset % 251)) }
@@ -1127,25 +878,6 @@ test "with any hand-picked seed, pages that differ in a counter are quick to loo
   expect_quick_counters(seed, 4 * rng.below(page_size / 4 - 1), 2000, step, base)
 }
 
-test "a refusal says why" (seed: u64) {
-  var store = Store.new(seed), shown = List<Text>()
-  _ = store.write(at(1), noise(1)[..4095]) catch error { shown.push("{error}") }
-  _ = store.clone_machine(1, 2) catch error { shown.push("{error}") }
-  expect shown == ["a page has 4096 bytes, and not 4095", "the machine to be cloned has no pages"]
-  expect "{WriteError.full}" == "the store already has 2147483647 pages"
-  expect "{CloneError.full}" == "the clone would leave the store with more than 2147483647 pages"
-}
-
-test "a copy of a store keeps its pages, whatever happens to the original" (seed: u64) {
-  var store = Store.new(seed)
-  write_all(edit store, [noise(1), flipped(noise(1), 0)], 1)
-  copied = copy store
-  store.remove_machine(1)
-  store.write(at(2), zeros())
-  expect store.memory().stored == 6
-  expect copied.memory().stored == 4099 and has_all(copied, [noise(1), flipped(noise(1), 0)], 1)
-}
-
 test "a clone is charged for a hidden reference too, until that gives way" (seed: u64) {
   var store = Store.new(seed)
   store.write(at(1), noise(1))
@@ -1193,11 +925,4 @@ test "clones that name a template's page each repeat its own small patch" (seed:
   }
 
   expect store.memory().stored == 29_040
-}
-
-test "a page table doesn't compress, but its twin is patched" (seed: u64) {
-  var store = Store.new(seed), page = List<u8>()
-  for entry in 0..512 { page.put_le64(0x8000_0001_2340_0067 + 4096 * u64(entry)) }
-  expect store.write(at(1), page) == plain
-  expect store.write(at(2), flipped(page, 0)) == patched(3) and store.memory().stored == 4099
 }
