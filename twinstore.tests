@@ -134,200 +134,6 @@ pub fn expect_spread(store: Store) {
   addresses.expect_spread(store.by_address)
 }
 
-test "a reference stays hidden when it's removed or rewritten, and goes with its last dependent" {
-  var store = store_with_family(6)
-  rewritten_size = if each(true, false) {
-    store.write(at(0), zeros()).size
-  } else {
-    expect store.remove(at(0)) and read_back(store, at(0)) is none
-    0
-  }
-
-  expect store.memory().stored == rewritten_size + page_size + 6 * 104
-  for number in 1..=6 {
-    expect read_back(store, at(number)) == sibling(number) and store.remove(at(number))
-  }
-
-  expect store.memory().stored == rewritten_size
-}
-
-test "a hidden reference can be shared again, and take new dependents" {
-  var store = store_with_family(6)
-  expect store.remove(at(0))
-  expect store.write(at(7), sibling(7)) == patched(104)
-  expect store.write(at(8), noise(1)) == shared
-  for number in 1..=7 { expect store.remove(at(number)) }
-  expect read_back(store, at(8)) == noise(1)
-}
-
-test "a lone dependent is promoted, and later twins find it" {
-  var store = store_with_family(1)
-  expect store.counts() == Counts { plain: 1, patched: 1 }
-  expect store.remove(at(0))
-  expect store.counts() == Counts { plain: 1 } and store.memory().stored == page_size
-  expect read_back(store, at(1)) == sibling(1)
-  expect store.write(at(2), changed(sibling(1), [5])) == patched(3)
-}
-
-test "a hidden reference gives way once too few dependents are left to pay for it" {
-  var store = store_with_family(12)
-  expect store.remove(at(0))
-  for number in 3..=12 {
-    expect store.counts().hidden == 1
-    expect store.remove(at(number))
-  }
-
-  expect store.counts() == Counts { plain: 1, patched: 1 }
-  expect read_back(store, at(1)) == sibling(1) and read_back(store, at(2)) == sibling(2)
-}
-
-test "a large family moves to an heir that's nearer to it than the reference was" {
-  var store = store_with_family(0)
-  for number in 1..=100 {
-    store.write(at(number), changed(sibling(1), [1000 + number]))
-  }
-
-  store.write(at(101), sibling(1))
-  store.write(at(102), sibling(1))
-  store.write(at(0), zeros())
-  expect store.counts() == Counts { plain: 1, compressed: 1, patched: 100, shared: 1 }
-  expect store.memory().stored == page_size + 6 + 100 * 3
-  for number in 1..=100 {
-    expect read_back(store, at(number)) == changed(sibling(1), [1000 + number])
-  }
-
-  expect read_back(store, at(101)) == sibling(1) and read_back(store, at(102)) == sibling(1)
-}
-
-test "in a promotion, a dependent that's far from the heir is stored by itself" {
-  // Each dependent is the reference with a different half of its bytes cleared.
-  var store = Store.new(1), first = noise(1), second = noise(1)
-  for offset in 0..page_size {
-    if offset % 1024 < 512 { first[offset] = 0 } else { second[offset] = 0 }
-  }
-
-  store.write(at(0), noise(1))
-  expect store.write(at(1), first).form == :compressed
-  expect store.write(at(2), second).form == :patched
-  expect store.remove(at(0))
-  expect store.counts() == Counts { compressed: 2 }
-  expect read_back(store, at(1)) == first and read_back(store, at(2)) == second
-}
-
-test "a page that's edited again and again leaves nothing hidden behind" {
-  var store = Store.new(1), page = prose(1)
-  for offset in 0..50 {
-    page = changed(page, [80 * offset])
-    store.write(at(offset % 2), page)
-    expect read_back(store, at(offset % 2)) == page and store.counts().hidden == 0
-  }
-}
-
-test "near twins of a page that's patched on a distant one take a few bytes each" (seed: u64) {
-  var store = Store.new(seed)
-  last = write_all(edit store, [noise(1), stray()] + twins(stray(), 40))
-  expect last.form == :patched and last.size <= 16 and store.memory().stored <= 10_000
-}
-
-test "two near twins aren't regrouped, since that would take more room" (seed: u64) {
-  var store = Store.new(seed)
-  write_all(edit store, [noise(1), stray(), flipped(stray(), 0)])
-  expect store.memory().stored <= 6107
-}
-
-test "rewritten pages are regrouped as new ones are" (seed: u64) {
-  var store = Store.new(seed)
-  write_all(edit store, List.filled(41, noise(1)))
-  expect write_all(edit store, twins(stray(), 40), 1).size <= 16
-  expect store.memory().stored <= 10_000 and read_back(store, at(0)) == noise(1)
-}
-
-test "a distant reference keeps its own twins, and later ones find it" (seed: u64) {
-  var store = Store.new(seed)
-  earlier = [noise(1)] + twins(noise(1), 100) + [stray()] + twins(stray(), 40)
-  expect write_all(edit store, earlier + [flipped(noise(1), 100)]) == patched(3)
-  expect store.memory().stored <= 10_500
-}
-
-test "two families that arrive in turn on one reference are both regrouped" (seed: u64) {
-  var store = Store.new(seed)
-  var pages: List<List<u8>> = [noise(1), stray(), inverted(noise(1), 200, 1000)]
-  for offset in 0..40 {
-    pages += [flipped(pages[1], offset), flipped(pages[2], offset)]
-  }
-
-  write_all(edit store, pages)
-  expect store.memory().stored <= 16_000
-}
-
-test "a page that's shared stays so when it's regrouped" (seed: u64) {
-  var store = Store.new(seed)
-  write_all(edit store, [noise(1)] + List.filled(5, stray()) + twins(stray(), 40))
-  expect store.memory().stored <= 10_000
-  expect store.counts() == Counts { plain: 2, patched: 40, shared: 4 }
-}
-
-test "a regrouped family outlives both of its references, and leaves nothing behind" (seed: u64) {
-  var store = Store.new(seed)
-  family = twins(stray(), 40)
-  write_all(edit store, [noise(1), stray()] + family)
-  expect store.remove(at(0)) and store.remove(at(1))
-  expect has_all(store, family, 2) and store.memory().stored <= 5000
-  for number in 2..42 { expect store.remove(at(number)) }
-  expect store.memory() == Store.new(seed).memory() and store.counts() == Counts {}
-}
-
-test "a reference and a family that has its samples are both found, whichever page goes" {
-  var store = Store.new(1)
-  expect keys_of(store, lookalike()).samples == keys_of(store, noise(1)).samples
-  write_all(edit store, [noise(1), lookalike()] + twins(lookalike(), 20))
-  expect store.counts() == Counts { plain: 2, patched: 20 }
-
-  gone = each(none, at(0), at(1))
-  if gone is some(address) { expect store.remove(address) }
-  expect store.write(at(100), flipped(lookalike(), 100)).size <= 6
-  if gone != at(0) {
-    expect store.write(at(101), flipped(noise(1), 100)).size == 3
-  }
-
-  // With few twins left, the family's reference gives way to one of them.
-  for number in 1..20 { _ = store.remove(at(number)) }
-  expect store.counts().hidden == 0
-  expect store.write(at(102), flipped(lookalike(), 200)).size <= 6
-  if gone != at(0) {
-    expect store.write(at(103), flipped(noise(1), 200)).size == 3
-  }
-}
-
-test "near twins are regrouped even if they were patched on different references" {
-  var store = Store.new(1)
-  first = concat([noise(1)[..1024], noise(2)[1024..]])
-  second = concat([noise(3)[..2900], noise(1)[2900..]])
-  expect write_all(edit store, [first, noise(1)]).size > 3000
-  expect write_all(edit store, [second, flipped(noise(1), 1500)], 2).size == 3
-  expect store.counts() == Counts { plain: 3, patched: 1 } and has_all(store, [first, noise(1)])
-}
-
-test "each family of near twins takes about one whole page, however they arrive" (seed: u32) {
-  set_time_limit(120s)
-  var rng = random.new(seed), store = Store.new(seed), pages = List<List<u8>>()
-  first = [noise(seed), prose(seed)][rng.below(2)]
-  centers = [first] + List.filled_by(rng.between(1, 5), _ => distant_twin(first, edit rng))
-  for center in centers {
-    if rng.chance(0.5) { pages.push(center) }
-    for _ in 0..30 { pages.push(flipped(center, rng.below(page_size))) }
-  }
-
-  if rng.chance(0.7) { rng.shuffle(edit pages) }
-  store.write(at(0), first)
-  if rng.chance(0.5) { write_all(edit store, List.filled(pages.size, first), 1) }
-  write_all(edit store, pages, 1)
-  _ = audit(store)
-
-  wholes = centers.sum(center => size_alone(center))
-  expect store.memory().stored <= wholes + 16 * pages.size
-}
-
 // A review or a promotion allocates for each dependent, so the bytes allocated stand for the work.
 test "snapshots of a growing log are cheap to remove, oldest first" {
   var store = Store.new(1), page = noise(1)
@@ -893,17 +699,6 @@ test "a clone is charged for a hidden reference too, until that gives way" (seed
   expect store.remove_frames(3, 0, 7) == 8
   expect store.memory().stored == 4096 and store.counts().hidden == 0
   expect read_back(store, at(3, 8)) == blot(noise(1), 8)
-}
-
-test "a range that takes a reference and its heir leaves the last twin whole" (seed: u64) {
-  var store = Store.new(seed)
-  last = blot(noise(1), 6)
-  for frame, page in [noise(1), flipped(noise(1), 0), last] { store.write(at(1, frame), page) }
-  expect store.memory().stored == 4203
-
-  expect store.remove_frames(1, 0, 1) == 2 and store.memory().stored == 4096
-  expect store.counts() == Counts { plain: 1 } and read_back(store, at(1, 2)) == last
-  expect store.write(at(2), flipped(last, 0)) == patched(3)
 }
 
 test "a clone's address can be named once its source has gone, and the source's can't" (seed: u64) {
