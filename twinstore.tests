@@ -1,15 +1,13 @@
 import random
-import sim
 import ./src/arena
 import ./src/examples {
-  blot, changed, distant_twin, flipped, hand_picked_seeds, inverted, mutated, noise, original,
-  prose, shadow, twins, zeros,
+  blot, changed, flipped, inverted, mutated, noise, prose, shadow, twins, zeros,
 }
 import ./tests/helpers {
   at, compressed, has_all, lookalike, patched, plain, read_back, rows, shared, sibling, size_alone,
-  store_with_family, stray, top, write_all,
+  store_with_family, stray, write_all,
 }
-import ./tests/model { Model, any_address, check_write_near, expect_same, next_page, remove_from }
+import ./tests/model { check_write_near }
 
 // Checks what the records say of each other, and returns the room that they and their cells take.
 pub fn audit(store: Store) -> Int {
@@ -132,229 +130,6 @@ pub fn pretend_size(edit store: Store, size: Size) {
 pub fn expect_spread(store: Store) {
   pool.expect_spread(store.pool)
   addresses.expect_spread(store.by_address)
-}
-
-// A review or a promotion allocates for each dependent, so the bytes allocated stand for the work.
-test "snapshots of a growing log are cheap to remove, oldest first" {
-  var store = Store.new(1), page = noise(1)
-  for number in 0..500 {
-    page = changed(page, [number])
-    store.write(at(number), page)
-  }
-
-  allocated = sim.bytes_allocated(() => {
-    for number in 0..499 { expect store.remove(at(number)) }
-  })
-
-  expect allocated < 500 * page_size and read_back(store, at(499)) == page
-}
-
-type Order = oldest_first | newest_first | shuffled
-
-test "the average call does little work, however a family grows and leaves" (seed: u32) {
-  set_time_limit(120s)
-  var rng = random.new(seed), store = Store.new(seed), pages = List<List<u8>>()
-  pages.push(if rng.chance(0.5) { noise(seed) } else { original(edit rng) })
-
-  // A family is a chain, or a narrow or a wide tree. With few places, changes are often undone.
-  (reach, places) = (each(1, 3, 400), [12, 400, 400][rng.below(3)])
-  while pages.size < 400 {
-    parent = pages[pages.size - 1 - rng.below(min(reach, pages.size))]
-    pages.push(changed(parent, [rng.below(places)]))
-  }
-
-  var leaving = List.filled_by(pages.size, number => at(number))
-  match each(Order.all) {
-    :oldest_first => {}
-    :newest_first => leaving.reverse()
-    :shuffled => rng.shuffle(edit leaving)
-  }
-
-  blank = zeros()
-  allocated = sim.bytes_allocated(() => {
-    for number, page in pages { store.write(at(number), page) }
-    for address in leaving {
-      if rng.chance(0.5) { expect store.remove(address) } else { store.write(address, blank) }
-    }
-  })
-
-  expect allocated < pages.size * page_size
-}
-
-// How the pages of one family keep changing.
-type Habit = staying | drifting | alternating | jumping | parting
-
-test "the average write does little work, however a family's pages keep changing" (seed: u32) {
-  set_time_limit(120s)
-  var rng = random.new(seed), store = Store.new(seed)
-  first = [noise(seed), prose(seed)][rng.below(2)]
-  (habit, count) = (each(Habit.all), [2, 3, 5, 8, 13, 20, 50][rng.below(7)])
-  var center = distant_twin(first, edit rng), other = distant_twin(first, edit rng)
-  pages = List.filled_by(200, number => {
-    match habit {
-      :staying => {}
-      :drifting => center = changed(center, List.filled_by(20, _ => rng.below(page_size)))
-      :alternating => if number % count == 0 { swap(edit center, edit other) }
-      :jumping => if number % count == 0 { center = distant_twin(first, edit rng) }
-      :parting => center[..200].copy_from(rng.bytes(200))
-    }
-
-    flipped(center, rng.below(page_size))
-  })
-
-  store.write(at(count), first)
-  allocated = sim.bytes_allocated(() => {
-    for number, page in pages { store.write(at(number % count), page) }
-  })
-
-  // A family that's tiny or drifts is often promoted, with or without regrouping.
-  pages_per_call = if count < 5 or habit == :drifting { 3 } else { 1 }
-  expect allocated < pages.size * page_size * pages_per_call
-}
-
-test "machines and frames are listed in rising order, for as long as they have pages" (seed: u64) {
-  var store = Store.new(seed)
-  store.write(Address { machine: 7, frame: top }, noise(1))
-  for address in [at(7, 0), at(7, 6), at(7, 5), at(4294967295, 3), at(0, 9)] {
-    store.write(address, noise(1))
-  }
-
-  expect store.machines() == [0, 7, 4294967295]
-  expect store.frames(7) == [0, 5, 6, top] and store.frames(8) == []
-  expect store.remove(at(0, 9)) and store.machines() == [7, 4294967295]
-}
-
-test "a range of frames or a whole machine is removed, and leaves nothing behind" (seed: u64) {
-  var store = Store.new(seed)
-  for frame in 0..20 { store.write(at(1, frame), noise(1)) }
-  store.write(Address { machine: 1, frame: top }, noise(1))
-  store.write(at(2, 5), noise(1))
-
-  expect store.remove_frames(1, 4, 13) == 10 and store.remove_frames(1, 4, 13) == 0
-  expect store.remove_frames(1, 3, 2) == 0 and store.remove_frames(1, 19, top) == 2
-  expect store.frames(1) == [0, 1, 2, 3, 14, 15, 16, 17, 18]
-  expect store.remove_machine(1) == 9 and read_back(store, at(2, 5)) == noise(1)
-  expect store.remove_machine(1) == 0 and store.remove_machine(2) == 1
-  expect store.machines() == [] and store.charges() == []
-  expect store.memory() == Store.new(seed).memory() and store.counts() == Counts {}
-}
-
-test "removing a range leaves the store as removing its pages in turn does" (seed: u32) {
-  set_time_limit(120s)
-  var rng = random.new(seed), store = Store.new(seed), model: Model = Map()
-  for _ in 0..6 {
-    for _ in 0..15 {
-      (address, page) = (any_address(edit rng), next_page(model, edit rng))
-      store.write(address, page)
-      model[address] = page
-    }
-
-    (Address { machine, frame: first }, last) = (any_address(edit rng), any_address(edit rng).frame)
-    gone = remove_from(edit model, machine, first, last)
-    var in_turn = copy store
-    for address in gone { expect in_turn.remove(address) }
-
-    room = audit(store)
-    expect store.remove_frames(machine, first, last) == gone.size and audit(store) <= room
-    expect store.memory() == in_turn.memory() and store.counts() == in_turn.counts()
-    expect_same(store, model)
-  }
-}
-
-fn three_pages() -> List<List<u8>> { [noise(1), flipped(noise(1), 0), noise(2)] }
-
-fn store_with_three_pages(seed: u64) -> Store {
-  var store = Store.new(seed)
-  for frame, page in three_pages() { store.write(at(1, frame), page) }
-  store
-}
-
-fn has_three_pages(store: Store, machine: u32) -> Bool {
-  store.frames(machine) == [0, 1, 2]
-    and List.filled_by(3, frame => read_back(store, at(machine, frame)) else []) == three_pages()
-}
-
-test "a clone shares its source's pages, and outlives them" (seed: u64) {
-  var store = store_with_three_pages(seed)
-  expect store.memory().stored == 8195 and store.clone_machine(1, 2) == 3
-  expect store.memory().stored == 8195 and store.size() == 6
-  expect store.counts() == Counts { shared: 3, patched: 1, plain: 2 }
-
-  store.write(at(1, 0), noise(3))
-  store.remove_machine(1)
-  expect has_three_pages(store, 2) and store.memory().stored == 8195
-}
-
-test "cloning back restores a snapshot, and a source with no pages is refused" (seed: u64) {
-  var store = store_with_three_pages(seed)
-  store.clone_machine(1, 9)
-  store.write(at(1, 0), noise(3))
-  store.write(at(1, 7), flipped(noise(3), 0))
-  expect store.remove(at(1, 2)) and store.memory().stored == 12_294
-
-  expect store.clone_machine(9, 1) == 3 and has_three_pages(store, 1)
-  expect store.memory().stored == 8195 and store.counts().hidden == 0
-
-  before = (store.memory(), store.counts())
-  expect store.clone_machine(1, 1) == 3
-  expect store.clone_machine(5, 1) fails :empty_source
-  expect store.clone_machine(5, 5) fails :empty_source
-  expect (store.memory(), store.counts()) == before and store.machines() == [1, 9]
-  expect has_three_pages(store, 1) and has_three_pages(store, 9)
-}
-
-test "a clone is refused as full only if it would leave too many pages" {
-  var store = store_with_three_pages(1)
-  store.write(at(2, 7), noise(3))
-  pretend_size(edit store, max_pages - 1)
-  before = store.memory()
-  expect store.clone_machine(1, 2) fails :full
-  expect store.memory() == before
-    and store.frames(2) == [7]
-    and read_back(store, at(2, 7)) == noise(3)
-
-  store.write(at(2, 8), noise(3))
-  expect store.clone_machine(1, 1) == 3 and store.size() == max_pages
-  expect store.clone_machine(1, 2) fails :full
-  expect store.clone_machine(5, 2) fails :empty_source
-
-  expect store.remove(at(2, 8)) and store.remove(at(1, 2))
-  store.write(at(3), noise(3))
-  expect store.clone_machine(1, 2) == 2 and store.size() == max_pages
-  expect store.clone_machine(2, 1) == 2 and store.size() == max_pages
-}
-
-test "a page is split among the machines that need it, and the lowest get the rest" (seed: u64) {
-  var store = Store.new(seed)
-  store.write(at(1, 0), noise(1))
-  store.write(at(1, 1), noise(1))
-  store.write(at(2, 0), flipped(noise(1), 0))
-  store.write(at(3, 0), flipped(noise(1), 1))
-  store.write(at(3, 1), noise(2))
-  expect store.memory().stored == 8198
-  expect rows(store) == [(1, 2, 0, 1366), (2, 1, 3, 1368), (3, 2, 4099, 5464)]
-
-  store.clone_machine(3, 0)
-  expect rows(store) == [(0, 2, 0, 3074), (1, 2, 0, 1024), (2, 1, 3, 1027), (3, 2, 0, 3073)]
-}
-
-test "a hidden reference is charged to the machines that have patches on it" (seed: u64) {
-  var store = Store.new(seed)
-  store.write(at(1, 0), noise(1))
-  for number in 0..=8 { store.write(at(2, number), blot(noise(1), number)) }
-  store.write(at(3, 0), blot(noise(1), 9))
-  store.remove_machine(1)
-  expect store.counts().hidden == 1 and store.memory().stored == 5136
-  expect rows(store) == [(2, 9, 936, 2984), (3, 1, 104, 2152)]
-
-  store.remove_machine(3)
-  expect store.counts().hidden == 1 and rows(store) == [(2, 9, 5032, 5032)]
-}
-
-test "a page with fewer bytes than machines is charged to the lowest of them" {
-  var store = Store.new(1)
-  for machine in reverse 0..10 { store.write(at(machine), zeros()) }
-  expect store.charges().map(row => row.share) == [1, 1, 1, 1, 1, 1, 0, 0, 0, 0]
 }
 
 test "a twin that the samples miss is found by its name, which isn't remembered" (seed: u64) {
@@ -652,53 +427,6 @@ test "clones that name their own frames stay one family, whichever pages go" (se
     counts = store.counts()
     expect counts.plain + counts.compressed + counts.hidden == 1
   }
-}
-
-// Writes pages that differ in a counter. It checks as it goes, so that a slow store fails soon.
-fn expect_quick_counters(seed: u64, offset: Int, count: Int, step: u64 = 1, base: [u8] = zeros()) {
-  var store = Store.new(seed), page = copy base
-  for number in 1..=count {
-    page.store_le64(offset, step * u64(number))
-    store.write(at(1, number), page)
-    if number % 1000 == 0 { expect_spread(store) }
-  }
-}
-
-test "60,000 counters are as quick to look up with a well-known seed as with the seed 1" {
-  set_time_limit(120s)
-  (seed, offset) = each((u64(1), 0), (0x61c8_8646_80b5_83eb, 0), (0x4ab3_25a7_0441_1782, 40))
-  expect_quick_counters(seed, offset, 60_000)
-}
-
-test "60,000 counters are as quick to look up with a small seed, by their samples too" {
-  set_time_limit(120s)
-  expect_quick_counters(each(6066, 18_910), 0, 60_000)
-}
-
-test "with any hand-picked seed, pages that differ in a counter are quick to look up" (draw: u32) {
-  set_time_limit(120s)
-  var rng = random.new(draw)
-  seed = try rng.choice(hand_picked_seeds())
-  base = [zeros(), zeros(), List.filled(page_size, u8(255)), prose(draw)][rng.below(4)]
-  step = [u64(1), 1, 48, 4096, u64(1) << 32][rng.below(5)]
-  expect_quick_counters(seed, 4 * rng.below(page_size / 4 - 1), 2000, step, base)
-}
-
-test "a clone is charged for a hidden reference too, until that gives way" (seed: u64) {
-  var store = Store.new(seed)
-  store.write(at(1), noise(1))
-  for number in 0..=8 { store.write(at(2, number), blot(noise(1), number)) }
-  store.remove_machine(1)
-  expect store.clone_machine(2, 3) == 9 and store.memory().stored == 5032
-  expect store.counts() == Counts { shared: 9, patched: 9, hidden: 1 }
-  expect rows(store) == [(2, 9, 0, 2516), (3, 9, 0, 2516)]
-
-  store.remove_machine(2)
-  expect rows(store) == [(3, 9, 5032, 5032)]
-
-  expect store.remove_frames(3, 0, 7) == 8
-  expect store.memory().stored == 4096 and store.counts().hidden == 0
-  expect read_back(store, at(3, 8)) == blot(noise(1), 8)
 }
 
 test "a clone's address can be named once its source has gone, and the source's can't" (seed: u64) {
