@@ -19,6 +19,22 @@ pub fn prose(seed: Int) -> List<u8> {
 
 pub fn zeros() -> List<u8> { List.filled(page_size, u8(0)) }
 
+// A page that compresses well, and has something at each of its samples.
+pub fn ramp() -> List<u8> { List.filled_by(page_size, offset => u8(offset % 251)) }
+
+// A page that has the bytes 1 to `count` from `start` on, and zeros elsewhere.
+pub fn counting(start: Int, count: Int) -> List<u8> {
+  var page = zeros()
+  for number in 0..count { page[start + number] = u8(number + 1) }
+  page
+}
+
+// A page that doesn't compress, and has no byte that's zero or would be if it were inverted.
+pub fn dense() -> List<u8> {
+  var rng = random.new(1)
+  List.filled_by(page_size, _ => u8(1 + rng.below(254)))
+}
+
 // A copy of a page in which the bytes at these offsets differ.
 pub fn changed(page: [u8], offsets: [Int]) -> List<u8> {
   var twin = copy page
