@@ -18,20 +18,17 @@ const reach = stride - unit_size
 // How many bytes are equal just before a key, given which of the four there differ.
 const equal_before: [u8; 16] = [4, 3, 2, 2, 1, 1, 1, 1, 0, 0, 0, 0, 0, 0, 0, 0]
 
-// What `compress` wrote. The bytes go on for at least a stride after `size`, and those can be any.
-// `page` is what it was made from.
+// A compressed page, as `expand` reads it. The bytes go on for at least a stride after `size`, and
+// those can be any. `page` is what it was made from.
 pub data Compressed { bytes: [u8], size: StoredSize, page: ProofOnly<List<u8>> = proof_only([]) }
   where size + stride <= bytes.size
 
 pub spec fn Compressed.is_right(self) -> Bool { is_form_of(@bytes[..@size], @page) }
 
-// A page's compressed form, which is the first `size` of the bytes.
-data Packed { bytes: Buffer, size: Size }
-
 // The size that a page compresses to, whatever has been compressed before.
 pub spec fn compressed_size(page: [u8]) -> Int? {
   opaque
-  if page.size == page_size { pack(page)?.size } else { none }
+  if page.size == page_size and pack(page) is some((_, size)) { size } else { none }
 }
 
 // Compresses a page into `out`, and returns the size. It returns none if that would be more than
@@ -49,26 +46,25 @@ pub fn compress(page: [u8], edit out: Buffer, limit: Int) -> StoredSize? {
   }
 
   if lower_bound.exceeds(page, limit) { return none }
-  packed = try pack(page)
-  if packed.size > limit { return none }
-  out[..packed.size].copy_from(packed.bytes[..packed.size])
-  packed.size
+  (bytes, size) = try pack(page)
+  if size > limit { return none }
+  out[..size].copy_from(bytes[..size])
+  size
 }
 
-// It's given nothing but the page, so nothing else can change the result.
-simd fn pack(page: [u8]) -> Packed? {
+// Returns a buffer that starts with the compressed page, and its size. It's given nothing but the
+// page, so nothing else can change the result.
+simd fn pack(page: [u8]) -> (Buffer, Size)? {
   require page.size == page_size
   claim never panics
   claim terminates
-  claim if result is some(packed) {
-    packed.size <= packed.bytes.size and is_form_of(packed.bytes[..packed.size], page)
-  }
+  claim if result is some((bytes, size)) { size <= bytes.size and is_form_of(bytes[..size], page) }
 
   var canvas = empty_canvas(), bytes = empty_buffer()
   canvas[page_start..page_end].copy_from(page)
   gap = try write_sequences(canvas, edit bytes)
   gap.close(edit bytes, proof_only(canvas))
-  Packed { bytes, size: gap.size_outside() }
+  (bytes, gap.size_outside())
 }
 
 // Takes each repeat that starts after the last one has ended. It returns none if `out` fills up.
@@ -78,8 +74,8 @@ simd fn write_sequences(canvas: Canvas, edit out: Buffer) -> Gap? {
   claim terminates
   claim if result is some(gap) { gap.gives(out, canvas, page_end) }
 
-  var repeats = Repeats.none_found(), gap = Gap.new(), done = page_start, first_unit = 0
-  repeats.find(canvas)
+  repeats = Repeats.find(canvas)
+  var gap = Gap.new(), done = page_start, first_unit = 0
   while first_unit < unit_count {
     decreases unit_count - first_unit
     invariant gap.gives(out, canvas, done)
@@ -96,7 +92,7 @@ simd fn write_sequences(canvas: Canvas, edit out: Buffer) -> Gap? {
       proof first_left(repeats, found, first_unit, done)
       key = first_key + unit_size * (first_unit + skipped)
       source = Int(repeats.sources[first_unit + skipped])
-      different = differences(canvas, key - unit_size, canvas, source - unit_size)
+      different = differences(canvas, key - unit_size, source - unit_size)
       ahead = ((different >> unit_size) | (1 << reach)).trailing_zeros()
       start = max(key - equal_before[Int(different & 15)], done)
       var sequence = Sequence {
@@ -115,7 +111,7 @@ simd fn write_sequences(canvas: Canvas, edit out: Buffer) -> Gap? {
       }
 
       if source == zeros_source { sequence.source = 0 }
-      done = repeat_end(canvas, key, if source == zeros_source { 0 } else { source }, page_end)
+      done = repeat_end(canvas, key, if source == zeros_source { 0 } else { source })
       sequence.length = done - start
       gap = try gap.put(canvas, sequence, edit out)
       covered = skipped + units_in(done - key)

@@ -62,9 +62,18 @@ test "zeros and prose shrink, and noise doesn't" {
 }
 
 test "edited pages round-trip" (seed: u32) {
-  var rng = random.new(seed), page = original(edit rng)
+  var rng = random.new(seed)
+  var page = if rng.chance(0.3) { try rng.choice(real_pages()) } else { original(edit rng) }
+
+  // Either every edit is of a few stretches, or most are of scattered bytes.
+  scattered_share = each(0.0, 0.7)
   for _ in 0..8 {
-    page = mutated(page, edit rng)
+    page = if rng.chance(scattered_share) {
+      changed(page, List.filled_by(rng.below(20), _ => rng.below(page_size)))
+    } else {
+      mutated(page, edit rng)
+    }
+
     expect_round_trip(page)
   }
 }
@@ -105,20 +114,6 @@ test "a long run takes a few bytes, even after a short one of the same word" {
   page[40..50].fill(0xEE)
   expect (try compressed(page)).size < if stride % period == 0 { 200 } else { page_size / 4 }
   expect_round_trip(page)
-}
-
-test "a page that's changed again and again round-trips" (seed: u32) {
-  var rng = random.new(seed)
-  var page = if rng.chance(0.3) { try rng.choice(real_pages()) } else { original(edit rng) }
-  for _ in 0..8 {
-    page = if rng.chance(0.3) {
-      mutated(page, edit rng)
-    } else {
-      changed(page, List.filled_by(rng.below(20), _ => rng.below(page_size)))
-    }
-
-    expect_round_trip(page)
-  }
 }
 
 test "a change at any place round-trips" {

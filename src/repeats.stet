@@ -50,17 +50,14 @@ pub spec fn Repeats.have_begun(self, canvas: Canvas, count: Int) -> Bool {
   }
 }
 
-pub fn Repeats.none_found() -> Repeats {
-  Repeats { found: [0; unit_count / 8 + 8], sources: [0; unit_count] }
-}
-
-pub simd fn Repeats.find(edit self, canvas: Canvas) {
+pub simd fn Repeats.find(canvas: Canvas) -> Repeats {
   proved require has_margin(canvas)
   claim never panics
   claim terminates
-  claim @are_far(unit_count) and @have_begun(canvas, unit_count)
-  claim @found[unit_count / 8..] == (old @found)[unit_count / 8..]
+  claim result.are_far(unit_count) and result.have_begun(canvas, unit_count)
+  claim every byte in result.found[unit_count / 8..] { byte == 0 }
 
+  var repeats = Repeats { found: [0; unit_count / 8 + 8], sources: [0; unit_count] }
   var first_seen = [Place(zeros_source); page_end], runs: u64 = 0
   var even = [Place(0); block_size / 2], odd = [Place(0); block_size / 2]
   for block in reverse 0..block_count {
@@ -79,7 +76,7 @@ pub simd fn Repeats.find(edit self, canvas: Canvas) {
     for pair in 0..block_size / 2 { odd[pair] = slot_at(canvas, start + 2 * pair + 1) }
 
     // Until the table is complete, a unit's source holds its key's slot.
-    for k in 0..units_per_block { @sources[block * units_per_block + k] = odd[2 * k] }
+    for k in 0..units_per_block { repeats.sources[block * units_per_block + k] = odd[2 * k] }
     for pair in reverse 0..block_size / 2 {
       first_seen[odd[pair]] = u16(start + 2 * pair + 1)
       first_seen[even[pair]] = u16(start + 2 * pair)
@@ -88,9 +85,10 @@ pub simd fn Repeats.find(edit self, canvas: Canvas) {
 
   first_seen[slot_at(canvas, zeros_source)] = zeros_source
   for block in 0..block_count {
-    invariant @are_far(block * units_per_block) and @have_begun(canvas, block * units_per_block)
+    invariant repeats.are_far(block * units_per_block)
+      and repeats.have_begun(canvas, block * units_per_block)
 
-    edit sources = @sources.chunk(block, units_per_block)
+    edit sources = repeats.sources.chunk(block, units_per_block)
     key = first_key + block * block_size
     if ((runs >> block) & 1) == 1 {
       // The first place could be a short run, which would cut this long one into pieces.
@@ -98,7 +96,7 @@ pub simd fn Repeats.find(edit self, canvas: Canvas) {
         sources[k] = if block == 0 { zeros_source } else { u16(key + unit_size * k - stride) }
       }
 
-      @found.store_le16(2 * block, 0x7fff)
+      repeats.found.store_le16(2 * block, 0x7fff)
       continue
     }
 
@@ -118,8 +116,10 @@ pub simd fn Repeats.find(edit self, canvas: Canvas) {
       not has_bit(is_same, k) or canvas[sources[k]] == canvas[key + unit_size * k]
     }
 
-    @found.store_le16(2 * block, is_same & is_far)
+    repeats.found.store_le16(2 * block, is_same & is_far)
   }
+
+  repeats
 }
 
 // Whether a block goes on repeating the stride before it, as a run of one byte or one word does.

@@ -132,32 +132,32 @@ pub inline fn Token.widened(self, next: u32) -> Token {
   }
 }
 
-// Which of a stride of bytes differ between two places.
-pub inline fn differences(ours: [u8], our_start: Int, theirs: [u8], their_start: Int) -> u32 {
-  claim 0 <= our_start <= ours.size - stride and 0 <= their_start <= theirs.size - stride
+// Which of a stride of bytes differ between two places on a canvas.
+pub inline fn differences(canvas: Canvas, first: Int, second: Int) -> u32 {
+  claim 0 <= first <= canvas_size - stride and 0 <= second <= canvas_size - stride
   claim every k in 0..stride {
-    has_bit(result, k) == (ours[our_start + k] != theirs[their_start + k])
+    has_bit(result, k) == (canvas[first + k] != canvas[second + k])
   }
 
-  (left, right) = (ours[our_start..our_start + stride], theirs[their_start..their_start + stride])
+  (left, right) = (canvas[first..first + stride], canvas[second..second + stride])
   ~masks.bitmask_x32(k => left[k] == right[k])
 }
 
-// Where a repeat that starts at `start` stops holding, or `limit` if it gets that far.
-pub inline fn repeat_end(canvas: Canvas, start: Int, source: Int, limit: Int) -> Int {
-  proved require has_margin(canvas) and 0 <= source <= start <= limit <= page_end
+// Where a repeat that starts at `start` stops holding, or the page's end if it gets that far.
+pub inline fn repeat_end(canvas: Canvas, start: Int, source: Int) -> Int {
+  proved require has_margin(canvas) and 0 <= source <= start <= page_end
   claim never panics
-  claim start <= result <= limit and repeats(canvas, start, source, result - start)
-  claim if start < limit and canvas[start] == canvas[source] { result > start }
+  claim start <= result <= page_end and repeats(canvas, start, source, result - start)
+  claim if start < page_end and canvas[start] == canvas[source] { result > start }
 
   var at = start
-  while at < limit {
-    different = differences(canvas, at, canvas, if source == 0 { 0 } else { source + at - start })
-    if different != 0 { return min(at + different.trailing_zeros(), limit) }
+  while at < page_end {
+    different = differences(canvas, at, if source == 0 { 0 } else { source + at - start })
+    if different != 0 { return min(at + different.trailing_zeros(), page_end) }
     at += stride
   }
 
-  limit
+  page_end
 }
 
 // While a page is compressed, its literals fill a buffer from the start and its tokens from the

@@ -1,11 +1,6 @@
 // Shows that sequences read back as they were written.
 part of sequences
 
-pub proof fn clear_below_first(bits: u32) {
-  claim bits.trailing_zeros() <= 32 and (bits.trailing_zeros() == 32) == (bits == 0) by bits
-  claim every k in 0..32 { k >= bits.trailing_zeros() or not has_bit(bits, k) } by bits
-}
-
 // Tokens.
 
 proof fn short_bits(source: Int, literals: Int, length: Int) {
