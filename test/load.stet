@@ -1,6 +1,6 @@
 // Times the load that the store is tuned for, and checks the pages that it reads. Eight machines
-// write all of their pages, read and rewrite them at random, and then leave, the oldest first. Then
-// their pages are written again, to time the calls on whole machines.
+// write all of their pages, read and rewrite them at random, and then leave a page at a time, the
+// oldest first. Then their pages are written again, to time the calls on whole machines.
 //
 // The first argument is each machine's size in MiB, which is 256 for the full load. A second can
 // name a file of real pages, which are used in place of made-up ones for as long as they last.
@@ -8,6 +8,9 @@ import io
 import random { Rng }
 import twinstore { Address, Store, page_size }
 import ./load/contents { Contents }
+import ./timing/common {
+  WrongPage, addresses_of, check_empty, check_page, remove_pages, size_argument, time, time_writes,
+}
 
 const machine_count = 8
 const default_mebibytes = 32
@@ -17,16 +20,7 @@ const calls_per_report = 1000
 // Calls are prepared a batch at a time, so that only the store's work is timed.
 const batch_size = 50
 
-data WrongPage { address: Address }
-data Leak { memory: twinstore.Memory }
 data WrongAnswer { step: Text }
-data BadArguments {}
-
-BadArguments is Shown {
-  fn text(self) -> Text {
-    "give a machine's size in MiB, from 1 to 4096, and then any file of pages"
-  }
-}
 
 // What the machines' memory should hold, one machine after another.
 type Host { frames: Int, memory: List<u8> }
@@ -61,9 +55,17 @@ fn change_words(edit page: [u8], edit rng: Rng) {
 
 fn Host.page_count(self) -> Int { machine_count * @frames }
 
-fn Host.page(self, number: Int) -> edit [u8] { @memory.chunk(number, page_size) }
+fn Host.page(self, address: Address) -> edit [u8] {
+  @memory.chunk(Int(address.machine) * @frames + Int(address.frame), page_size)
+}
 
-fn Host.address(self, number: Int) -> Address {
+// The addresses of the machines from `first` up to `end`.
+fn Host.addresses(self, first: Int, end: Int) -> List<Address> {
+  addresses_of(first, end - 1, @frames)
+}
+
+fn Host.any_address(self, edit rng: Rng) -> Address {
+  number = rng.below(@page_count())
   Address { machine: u32(number / @frames), frame: u64(number % @frames) }
 }
 
@@ -72,46 +74,44 @@ type Call = write(Address) | read(Address, Int, u64)
 
 type Batch { calls: List<Call> = [], pages: List<u8> = [], spent: Duration = 0s }
 
-fn Batch.add_write(edit self, host: Host, number: Int) {
-  @calls.push(:write(host.address(number)))
-  @pages.extend(host.page(number))
+fn Batch.add_write(edit self, host: Host, address: Address) {
+  @calls.push(:write(address))
+  @pages.extend(host.page(address))
 }
 
-fn Batch.add_read(edit self, host: Host, number: Int, at: Int) {
-  @calls.push(:read(host.address(number), at, host.page(number).load_le64(at)))
+fn Batch.add_read(edit self, host: Host, address: Address, at: Int) {
+  @calls.push(:read(address, at, host.page(address).load_le64(at)))
 }
 
 fn Batch.run(edit self, edit store: Store) {
   var out = [u8(0); page_size], written = 0
-  start = Clock.monotonic()
-  for call in @calls {
-    match call {
-      :write(address) => {
-        store.write(address, @pages.chunk(written, page_size))
-        written += 1
-      }
-      :read(address, at, word) => {
-        if not store.read(address, edit out) or out.load_le64(at) != word {
-          fail WrongPage { address }
+  @spent += time(() => {
+    for call in @calls {
+      match call {
+        :write(address) => {
+          store.write(address, @pages.chunk(written, page_size))
+          written += 1
+        }
+        :read(address, at, word) => {
+          if not store.read(address, edit out) or out.load_le64(at) != word {
+            fail WrongPage { address }
+          }
         }
       }
     }
-  }
+  })
 
-  @spent += Clock.monotonic() - start
   @calls.clear()
   @pages.clear()
 }
 
 fn write_all(edit store: Store, host: Host) -> Duration {
-  var batch = Batch {}
-  for number in 0..host.page_count() {
-    batch.add_write(host, number)
-    if batch.calls.size == batch_size { batch.run(edit store) }
-  }
-
-  batch.run(edit store)
-  batch.spent
+  time_writes(
+    host.addresses(0, machine_count),
+    batch_size,
+    (address, edit page) => page.copy_from(host.page(address)),
+    (address, page) => { store.write(address, page) },
+  )
 }
 
 // Makes four reads to each rewrite, and returns the time and the most memory that was reported.
@@ -123,44 +123,26 @@ fn call_at_random(
 ) -> (Duration, Int) {
   var batch = Batch {}, peak = 0
   for done in 1..=count {
-    number = rng.below(host.page_count())
+    address = host.any_address(edit rng)
     if rng.below(5) == 0 {
-      change_words(edit host.page(number), edit rng)
-      batch.add_write(host, number)
+      change_words(edit host.page(address), edit rng)
+      batch.add_write(host, address)
     } else {
-      batch.add_read(host, number, 8 * rng.below(page_size / 8))
+      batch.add_read(host, address, 8 * rng.below(page_size / 8))
     }
 
     if done % batch_size == 0 or done == count { batch.run(edit store) }
     if done % calls_per_report == 0 {
-      start = Clock.monotonic()
-      peak = max(peak, store.memory().total())
-      batch.spent += Clock.monotonic() - start
+      batch.spent += time(() => { peak = max(peak, store.memory().total()) })
     }
   }
 
   (batch.spent, peak)
 }
 
-fn remove_machines(edit store: Store, host: Host, first: Int, end: Int) -> Duration {
-  start = Clock.monotonic()
-  for machine in first..end {
-    for frame in 0..host.frames {
-      address = Address { machine: u32(machine), frame: u64(frame) }
-      if not store.remove(address) { fail WrongPage { address } }
-    }
-  }
-
-  Clock.monotonic() - start
-}
-
 fn check_all(store: Store, host: Host, first_machine: Int) {
-  var out = [u8(0); page_size]
-  for number in first_machine * host.frames..host.page_count() {
-    address = host.address(number)
-    if not store.read(address, edit out) or out[..] != host.page(number) {
-      fail WrongPage { address }
-    }
+  for address in host.addresses(first_machine, machine_count) {
+    check_page(store, address, host.page(address))
   }
 }
 
@@ -171,9 +153,11 @@ fn report(step: Str, spent: Duration, store: Store) {
 
 // Times a step, which says whether it got the right answer.
 fn time_step(step: Str, run: fn() -> Bool fails twinstore.CloneError) {
-  start = Clock.monotonic()
-  if not run() { fail WrongAnswer { step } }
-  Console.print("{step}: {(Clock.monotonic() - start).micros()} us")
+  spent = time(() => {
+    if not run() { fail WrongAnswer { step } }
+  })
+
+  Console.print("{step}: {spent.micros()} us")
 }
 
 fn call_on_machines(edit store: Store, host: Host) {
@@ -195,20 +179,16 @@ fn call_on_machines(edit store: Store, host: Host) {
   check_all(store, host, 1)
   time_step("remove the other machines", () => {
     for machine in store.machines() { store.remove_machine(machine) }
-    store.memory() == Store.new(1).memory()
+    store.size() == 0
   })
-}
 
-// Returns a machine's size in MiB, and the real pages.
-fn arguments() -> (Int, List<u8>) {
-  args = Env.args()
-  size = if args.first() is some(argument) { argument.to_int() else 0 } else { default_mebibytes }
-  if not 1 <= size <= 4096 or args.size > 2 { fail BadArguments {} }
-  (size, if args.get(1) is some(file) { io.read("{file}") } else { [] })
+  check_empty(store)
 }
 
 fn main() {
-  (mebibytes, real) = arguments()
+  usage = "give a machine's size in MiB, from 1 to 4096, and then any file of pages"
+  mebibytes = size_argument(default_mebibytes, 4096, usage, most_arguments: 2)
+  real: List<u8> = if Env.args().get(1) is some(file) { io.read("{file}") } else { [] }
   var rng = random.new(1), contents = Contents.new(real, edit rng)
   var host = Host.new((mebibytes << 20) / page_size, edit contents, edit rng)
   var store = Store.new(rng.next())
@@ -222,12 +202,12 @@ fn main() {
   check_all(store, host, 0)
 
   half = machine_count / 2
-  removing_half = remove_machines(edit store, host, 0, half)
+  removing_half = remove_pages(edit store, host.addresses(0, half))
   report("remove half of the machines", removing_half, store)
   check_all(store, host, half)
-  removing_rest = remove_machines(edit store, host, half, machine_count)
+  removing_rest = remove_pages(edit store, host.addresses(half, machine_count))
   Console.print("remove the rest: {removing_rest.ms()} ms")
-  if store.memory() != Store.new(1).memory() { fail Leak { memory: store.memory() } }
+  check_empty(store)
 
   total = writing + calling + removing_half + removing_rest
   Console.print("total: {total.ms()} ms, with a peak of {peak >> 20} MiB")

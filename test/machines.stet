@@ -1,6 +1,7 @@
 // Checks that a call on a small machine or a short range isn't slowed by the rest of a large store.
 import random
 import twinstore { Address, Store, page_size }
+import ./timing/common { addresses_of, check_empty }
 
 const top = u64.max_value()
 const round_count = 10_000
@@ -24,9 +25,7 @@ fn check_time(step: Str, start: MonotonicTime) {
 
 fn run_beside_a_large_machine(first: [u8], second: [u8]) {
   var store = Store.new(1)
-  for frame in 0..500_000 {
-    store.write(Address { machine: 1, frame: u64(frame) }, first)
-  }
+  for address in addresses_of(1, 1, 500_000) { store.write(address, first) }
 
   frames: List<u64> = [0, 1 << 40, top]
   for frame in frames { store.write(Address { machine: 2, frame }, second) }
@@ -60,7 +59,7 @@ fn run_among_many_machines(page: [u8]) {
   check("the rows", rows.map(row => row.machine) == store.machines())
   check("the shares", rows.sum(row => row.share) == page_size)
   for row in rows { store.remove_machine(row.machine) }
-  check("the memory", store.memory() == Store.new(1).memory())
+  check_empty(store)
 }
 
 fn main() {
