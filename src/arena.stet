@@ -7,8 +7,8 @@ part proofs/arena
 import ./holes { Holes, are_marked, differ_only_at, unaffected, hole_mark, mark_of }
 import ./pages { page_size, stride }
 import ./segments {
-  Cells, Place, Segments, bytes_per_hole_byte, granule, has_cell, is_whole_granules, place_of,
-  segment_of, smallest_segment, start_of,
+  Cells, Place, Segments, byte_offset, bytes_per_hole_byte, granule, has_cell, is_whole_granules,
+  place_of, places_per_segment, segment_number, segment_of, smallest_segment, start_of,
 }
 
 pub const largest_block = page_size + 16
@@ -51,7 +51,7 @@ pub spec fn room_for(size: Int) -> Int { (header_size + size + granule - 1) / gr
 
 fn Block.start(self) -> Int { Int(@cell) * granule }
 
-spec fn Block.place(self) -> Int { 65536 * Int(@segment) + @cell }
+spec fn Block.place(self) -> Int { places_per_segment * Int(@segment) + @cell }
 
 pub fn Arena.new() -> Arena {
   claim result.blocks.is_empty() and result.contents.is_empty()
@@ -246,7 +246,7 @@ pub fn Arena.empty_a_segment(edit self) -> List<Move> {
       }
     }
 
-    start = (place & 0xffff) * granule
+    start = byte_offset(place)
     (size, owner) = (Int(bytes.load_le16(start)), bytes.load_le32(start + 2))
     proof read_cell(old @holes, old @segments.cells, old @blocks, @contents, bytes, place)
     spec before = (@holes, @segments.cells, @blocks)
@@ -302,7 +302,7 @@ inline fn fill_cell(
   segments.write(place, header_size + bytes.size, more)
   proof unaffected(holes, blank, segments.cells)
   prove is_cell_of(segments.cells[place], owner, bytes + more)
-  Block { segment: u32(place >> 16), cell: u16.wrap(place), size: u16(size) }
+  Block { segment: segment_number(place), cell: u16(byte_offset(place) / granule), size: u16(size) }
 }
 
 // Lists the blocks of the segment that starts at `first`, and takes its holes off their lists so
@@ -312,7 +312,7 @@ fn list_blocks(edit segments: Segments, edit holes: Holes, first: Place) -> List
   proved require segments.cells.has(first) and start_of(first) == 0
   claim holes.fit(segments.cells)
     and differ_only_at(old holes.places, old segments.cells, segments.cells)
-  claim has_passed(old holes, old segments.cells, holes, result, first, first + 65536)
+  claim has_passed(old holes, old segments.cells, holes, result, first, first + places_per_segment)
 
   var places = List<Place>(), upcoming: Place? = first
   while upcoming is some(place) {
@@ -328,7 +328,7 @@ fn list_blocks(edit segments: Segments, edit holes: Holes, first: Place) -> List
       holes,
       places,
       first,
-      upcoming else first + 65536,
+      upcoming else first + places_per_segment,
     )
 
     mark = Int(segments.head(place).load_le16(0))
@@ -343,9 +343,9 @@ fn list_blocks(edit segments: Segments, edit holes: Holes, first: Place) -> List
       holes.remove(edit segments, place, room)
     } else {
       places.push(place)
-      start = (place & 0xffff) * granule
-      segments.bytes(place >> 16).prefetch(start + room)
-      prefetch_range(segments.bytes(place >> 16), start, mark)
+      (bytes, start) = (segments.bytes(segment_number(place)), byte_offset(place))
+      bytes.prefetch(start + room)
+      prefetch_range(bytes, start, mark)
     }
   }
 

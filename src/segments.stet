@@ -9,7 +9,7 @@ pub const granule = 16
 
 // A few large segments keep their table in the processor's cache. A small store gets small ones.
 pub const smallest_segment = 32 * 1024
-const largest_segment = granule << 16
+const largest_segment = granule * places_per_segment
 
 // Holes may take one byte for every this many that are in use, and a small segment besides.
 pub const bytes_per_hole_byte = 8
@@ -24,18 +24,34 @@ const segment_number_bytes = 4
 // Where a cell is: a segment's number, and then a count of granules in the low 16 bits.
 pub type Place = Int where 0 <= it < 1 << 48
 
+const granule_bits = 16
+pub const places_per_segment = 1 << granule_bits
+
 pub const nowhere: Place = (1 << 48) - 1
+
+// A place's segment, and the byte at which it starts there, for proofs.
+pub spec fn segment_of(place: Int) -> Int { place / places_per_segment }
+
+pub spec fn start_of(place: Int) -> Int { place % places_per_segment * granule }
 
 pub inline fn place_of(segment: u32, start: Int) -> Place {
   proved require 0 <= start < largest_segment
-  claim result == 65536 * Int(segment) + start / granule
+  claim result == places_per_segment * Int(segment) + start / granule
 
-  (Int(segment) << 16) | (start / granule)
+  (Int(segment) << granule_bits) | (start / granule)
 }
 
-pub spec fn segment_of(place: Int) -> Int { place / 65536 }
+pub inline fn segment_number(place: Place) -> u32 {
+  claim result == segment_of(place)
 
-pub spec fn start_of(place: Int) -> Int { place % 65536 * granule }
+  u32(place >> granule_bits)
+}
+
+pub inline fn byte_offset(place: Place) -> Int {
+  claim result == start_of(place)
+
+  (place & (places_per_segment - 1)) * granule
+}
 
 // The bytes of each cell, by its place.
 pub type Cells = SpecMap<Int, List<u8>>
@@ -105,7 +121,7 @@ pub inline fn Segments.head(self, place: Place) -> [u8] {
   proved require @cells.has(place)
   claim result.size == granule and every at in 0..granule { result[at] == @cells[place][at] }
 
-  @list.at(place >> 16).bytes.chunk(place & 0xffff, granule)
+  @list.at(segment_number(place)).bytes[byte_offset(place)..][..granule]
 }
 
 // Overwrites some of a cell's bytes. It's the type's claim that ties `cells` to the real ones.
@@ -117,8 +133,8 @@ pub inline fn Segments.write(edit self, place: Place, at: Size, bytes: [u8]) {
     (old @cells).with_entry(place, cell[..at] + bytes + cell[at + bytes.size..]),
   )
 
-  start = (place & 0xffff) * granule + at
-  @list.at(place >> 16).bytes[start..start + bytes.size].copy_from(bytes)
+  start = byte_offset(place) + at
+  @list.at(segment_number(place)).bytes[start..start + bytes.size].copy_from(bytes)
   @cells = proof_only(@cells.with_entry(place, cell[..at] + bytes + cell[at + bytes.size..]))
   proof written(old @list, @list, old @cells, @cells, place)
 }
@@ -189,13 +205,13 @@ pub inline fn Segments.after(self, place: Place, room: Int) -> Place? {
       or (result is some(next) and next <= other)
   }
 
-  if (place & 0xffff) * granule + room == @list.at(place >> 16).filled { return none }
+  if byte_offset(place) + room == @list.at(segment_number(place)).filled { return none }
   place + room / granule
 }
 
 // Notes that a cell has become a hole, or with a negative size that it's stopped being one.
 pub inline fn Segments.count_hole(edit self, place: Place, size: Int) {
-  edit segment = @list.at(place >> 16)
+  edit segment = @list.at(segment_number(place))
   segment.hole_bytes = u32(segment.hole_bytes + size)
   proof recounted(old @list, @list, @cells)
 }
@@ -236,7 +252,7 @@ pub fn Segments.take_out(edit self, place: Place) -> List<u8> {
     segment_of(other) != segment_of(place) or has_cell(result, other, cell)
   }
 
-  number = u32(place >> 16)
+  number = segment_number(place)
   bytes = replace(edit @list.at(number), Segment {}).bytes
   @total_bytes -= bytes.size
   @vacant.push(number)

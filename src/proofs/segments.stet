@@ -25,7 +25,7 @@ spec fn is_started(segment: Segment, number: Int, cells: Cells) -> Bool {
   segment.bytes.size <= largest_segment
     and segment.filled % granule == 0
     and (segment.filled == 0
-      or (segment.filled + stride <= segment.bytes.size and cells.has(65536 * number)))
+      or (segment.filled + stride <= segment.bytes.size and cells.has(places_per_segment * number)))
 }
 
 spec fn is_followed(filled: Int, place: Int, size: Int, cells: Cells) -> Bool {
