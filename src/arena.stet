@@ -20,7 +20,7 @@ pub const header_size = 6
 pub data Block { segment: u32, cell: u16, size: u16 } where 1 <= size <= largest_block
 
 // A block that's now somewhere else.
-pub data Move { owner: u32, block: Block }
+pub data Relocation { owner: u32, block: Block }
 
 // Each block has an owner, which is a number that tells the caller whose block has moved. For
 // proofs, it keeps each owner's block and the bytes that were put there.
@@ -207,11 +207,11 @@ pub fn Arena.has_too_many_holes(self) -> Bool {
 }
 
 // Moves the blocks out of a segment that has many holes, and gives it back.
-pub fn Arena.empty_a_segment(edit self) -> List<Move> {
+pub fn Arena.empty_a_segment(edit self) -> List<Relocation> {
   require @has_too_many_holes()
-  claim every move in result { @blocks.get(move.owner) == move.block }
+  claim every relocation in result { @blocks.get(relocation.owner) == relocation.block }
   claim every owner, block in old @blocks {
-    @blocks.get(owner) == block or any move in result { move.owner == owner }
+    @blocks.get(owner) == block or any relocation in result { relocation.owner == owner }
   }
 
   proof all_held(@holes, @segments.cells, @blocks, @contents)
@@ -232,17 +232,17 @@ pub fn Arena.empty_a_segment(edit self) -> List<Move> {
     segment_of(first),
   )
 
-  var moves = List<Move>()
+  var relocations = List<Relocation>()
   for number, place in places {
     invariant @holes.fit(@segments.cells) and are_held(@holes, @segments.cells, @blocks, @contents)
-    invariant every move in moves { @blocks.get(move.owner) == move.block }
+    invariant every relocation in relocations { @blocks.get(relocation.owner) == relocation.block }
     invariant every owner, block in old @blocks {
       if block.segment != segment_of(first) {
         @blocks.get(owner) == block
       } else if number < places.size and block.place() >= places[number] {
         not @blocks.has(owner)
       } else {
-        any move in moves { move.owner == owner }
+        any relocation in relocations { relocation.owner == owner }
       }
     }
 
@@ -262,7 +262,7 @@ pub fn Arena.empty_a_segment(edit self) -> List<Move> {
       before.0, before.1, before.2, @contents, @holes, @segments.cells, @contents, owner, block,
     )
     @blocks = proof_only(@blocks.with_entry(owner, block))
-    moves.push(Move { owner, block })
+    relocations.push(Relocation { owner, block })
     prove every other, was in old @blocks {
       was.segment != segment_of(first)
         or (places.has(was.place()) and (was.place() == place) == (other == owner))
@@ -272,7 +272,7 @@ pub fn Arena.empty_a_segment(edit self) -> List<Move> {
   }
 
   proof all_held(@holes, @segments.cells, @blocks, @contents)
-  moves
+  relocations
 }
 
 // Puts a block in a hole, or else in a new cell.

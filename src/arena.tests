@@ -22,8 +22,8 @@ fn Tracked.remove(edit self, owner: Int) {
   expect @arena.bytes(block) == bytes
   @arena.remove(u32(owner), block)
   while @arena.has_too_many_holes() {
-    for move in @arena.empty_a_segment() {
-      (@live.get(move.owner) else panic("only live blocks move")).0 = move.block
+    for relocation in @arena.empty_a_segment() {
+      (@live.get(relocation.owner) else panic("only live blocks move")).0 = relocation.block
     }
   }
 

@@ -494,16 +494,18 @@ fn free_block(edit table: Table, edit arena: Arena, id: RecordId) {
     invariant not arena.blocks.has(id) and others_are_kept(old table, old arena, table, arena, id)
 
     spec before = table
-    moves = arena.empty_a_segment()
-    for number, move in moves {
+    relocations = arena.empty_a_segment()
+    for number, relocation in relocations {
       invariant every other: RecordId {
         table.row(other) == before.row(other)
           or table.row(other) == with_block(before.row(other), arena.blocks.get(other))
       }
 
-      invariant every done in 0..number { table.row(moves[done].owner)?.block == moves[done].block }
+      invariant every done in 0..number {
+        table.row(relocations[done].owner)?.block == relocations[done].block
+      }
 
-      table.set_block(move.owner, move.block)
+      table.set_block(relocation.owner, relocation.block)
     }
   }
 }

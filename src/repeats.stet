@@ -22,12 +22,12 @@ const units_per_block = block_size / unit_size
 
 const slot_bits = 12
 
-// A place on the canvas, or a slot of the table of those.
-type Place = u16 where it < page_end
+// A byte's position on the canvas, or a slot of the table of those.
+type Position = u16 where it < page_end
 
 // `found` has a bit for each unit, and then a word of zeros. If a unit's bit is set, its source is
 // at least a stride before its key, and starts with the same four bytes.
-pub data Repeats { found: [u8; unit_count / 8 + 8], sources: [Place; unit_count] }
+pub data Repeats { found: [u8; unit_count / 8 + 8], sources: [Position; unit_count] }
 
 pub spec fn Repeats.is_found(self, unit: Int) -> Bool {
   0 <= unit < 8 * @found.size and has_bit(@found[unit / 8], unit % 8)
@@ -58,10 +58,10 @@ pub simd fn Repeats.find(canvas: Canvas) -> Repeats {
   claim every byte in result.found[unit_count / 8..] { byte == 0 }
 
   var repeats = Repeats { found: [0; unit_count / 8 + 8], sources: [0; unit_count] }
-  var first_seen = [Place(zeros_source); page_end], runs: u64 = 0
-  var even = [Place(0); block_size / 2], odd = [Place(0); block_size / 2]
+  var first_seen = [Position(zeros_source); page_end], runs: u64 = 0
+  var even = [Position(0); block_size / 2], odd = [Position(0); block_size / 2]
   for block in reverse 0..block_count {
-    invariant every place in first_seen { place >= unit_size }
+    invariant every position in first_seen { position >= unit_size }
     invariant every k in 0..64 {
       not has_bit(runs, k) or is_run(canvas, page_start + k * block_size)
     }
@@ -128,7 +128,7 @@ inline fn is_run(canvas: Canvas, start: Int) -> Bool {
 }
 
 // Hashes six bytes, since a shorter repeat saves too little for the time that it takes to expand.
-inline fn slot_at(canvas: Canvas, at: Int) -> Place {
+inline fn slot_at(canvas: Canvas, at: Int) -> Position {
   hash = canvas.load_le16(at) *% 0x9e37
     +% canvas.load_le16(at + 2) *% 0x79b1
     +% canvas.load_le16(at + 4) *% 0xc2b3
