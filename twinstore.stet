@@ -167,25 +167,43 @@ pub fn Store.read(self, address: Address, edit out: [u8]) -> Bool {
   true
 }
 
+// What every write guarantees, for claims. `outcome` is none if it was refused.
+pub spec fn Store.obeys_write(
+  self,
+  before: Store,
+  address: Address,
+  page: [u8],
+  outcome: Placement?,
+) -> Bool {
+  must_refuse = page.size != page_size or (not before.has(address) and before.size() == max_pages)
+  if outcome is some(placement) {
+    not must_refuse
+      and @has_written(before, address, page)
+      and (placement.form == :shared or @placement_at(address) == placement)
+      and is_pools_choice(placement)
+  } else {
+    must_refuse and identical(self, before)
+  }
+}
+
+// Whether an address has this page, and every other has what it had.
+pub spec fn Store.has_written(self, before: Store, address: Address, page: [u8]) -> Bool {
+  every other: Address {
+    @page_at(other) == if other == address { some(page) } else { before.page_at(other) }
+  }
+}
+
+// Whether the pool was given one page, and this is the choice that it made.
+spec fn is_pools_choice(placement: Placement) -> Bool {
+  pool.Pool.put.calls.size == 1 and every pool.Pool.put returned stored {
+    stored.choice?.size == if placement.form == :shared { none } else { some(placement.size) }
+  }
+}
+
 // Stores a page, in place of any that the address had, and returns the form that it took.
 pub fn Store.write(edit self, address: Address, page: [u8]) -> ignorable Placement
     fails WriteError {
-  claim fails
-    == (page.size != page_size or (not (old self).has(address) and (old self).size() == max_pages))
-  claim if fails { identical(self, old self) }
-  claim if succeeds {
-    every other: Address {
-      @page_at(other) == if other == address { some(page) } else { (old self).page_at(other) }
-    }
-  }
-
-  // What it returns is how the page was stored, and is the choice that the pool made.
-  claim if succeeds and result.form != :shared { @placement_at(address) == result }
-  claim if succeeds {
-    pool.Pool.put.calls.size == 1 and every pool.Pool.put returned outcome {
-      outcome.choice?.size == if result.form == :shared { none } else { some(result.size) }
-    }
-  }
+  claim @obeys_write(old self, address, page, if succeeds { some(result) } else { none })
 
   @put(address, page, none)
 }
@@ -200,22 +218,7 @@ pub fn Store.write_near(
   page: [u8],
   twin: Address,
 ) -> ignorable Placement fails WriteError {
-  claim fails
-    == (page.size != page_size or (not (old self).has(address) and (old self).size() == max_pages))
-  claim if fails { identical(self, old self) }
-  claim if succeeds {
-    every other: Address {
-      @page_at(other) == if other == address { some(page) } else { (old self).page_at(other) }
-    }
-  }
-
-  // What it returns is how the page was stored, and is the choice that the pool made.
-  claim if succeeds and result.form != :shared { @placement_at(address) == result }
-  claim if succeeds {
-    pool.Pool.put.calls.size == 1 and every pool.Pool.put returned outcome {
-      outcome.choice?.size == if result.form == :shared { none } else { some(result.size) }
-    }
-  }
+  claim @obeys_write(old self, address, page, if succeeds { some(result) } else { none })
 
   // The pool is told which record the named address has.
   claim every pool.Pool.put(named: named) returned _ {
