@@ -1,9 +1,13 @@
 // A page is shared, compressed, patched or kept plain, whichever is smallest.
 import random
 import twinstore { Store, keys_of, page_size, whole_pages }
-import /src/examples { changed, flipped, mutated, noise, original, prose, real_pages, zeros }
+import /src/examples {
+  changed, flipped, inverted, mutated, noise, original, prose, real_pages, zeros,
+}
 import /src/hashing
-import ./helpers { at, compressed, patched, plain, read_back, shared, size_alone }
+import ./helpers {
+  at, compressed, patched, plain, read_back, shared, size_alone, store_with_family,
+}
 
 test "identical pages are stored once, and part ways when one is rewritten" {
   var store = Store.new(1)
@@ -157,4 +161,13 @@ test "of two twins, the nearer one becomes the reference" {
   split = each(1024, 3072)
   page = concat([noise(1)[..split], noise(2)[split..]])
   expect store.write(at(2), page).size <= 1024 + 4 and read_back(store, at(2)) == page
+}
+
+test "a twin whose changes are very many short runs can be plain, where a farther one is patched" {
+  // The changes start after the first sample, which finds the twin.
+  (start, count) = (683, 3413)
+  offsets = List.filled_by(count, number => number).filter(number => number % 5 is 0 | 1 | 3)
+  var nearer = store_with_family(0), farther = store_with_family(0)
+  expect nearer.write(at(1), changed(noise(1), offsets.map(offset => start + offset))) == plain
+  expect farther.write(at(1), inverted(noise(1), start, count)) == patched(3417)
 }
