@@ -25,11 +25,15 @@ None.
 - A patch only replaces bytes where they stand, so pages whose contents have shifted aren't twins.
 - A rewrite gives up the old page before it looks for twins, so a page is only patched on its own past if something else still needs that. If that promotes or moves the named page, it's tried as it then is.
 - Writing a page over itself changes nothing, and is reported as shared.
-- A hidden reference can be shared again, and can take new dependents.
+- Pages with large patches aren't regrouped until those patches add up to the size of their distant reference, nor after a try that didn't pay, until half as many more have arrived. A page only moves if its patch on the new page would be at most half of the one that it has. One regrouping moves at most 256 pages.
+- Such pages find each other by four words in which they differ from their references. One is left as it is if it shares none of those with the new page, if 32 or more later ones have each of them, or if it's on a hidden reference that the new page isn't on.
+- The distant reference keeps its samples and its own twins, and later twins of the regrouped pages join them.
 - In a regrouping, it's the earlier page nearest to the new one that's made whole, and each of the others takes its smallest form beside that. A write that's shared regroups nothing.
+- A hidden reference can be shared again, and can take new dependents.
 - Once a reference with n dependents has been kept hidden or promoted, it's next reviewed at a removal, a rewrite or a regrouping after n / 2 of them have come or gone. If it loses its last address before that, it stays hidden.
 - Promoting a lone dependent is always tried. Several have to suggest by their patches that a promotion pays, and if their reference is compressed, that it saves 64 bytes for each patch that would move.
 - The seed can change which twins are regrouped.
 - Removing a range or a machine is the same as removing its pages one at a time, in rising order. So a page may be promoted just before it goes too.
 - A clone removes all of the target's pages in that way, and then shares the source's. So the target's old pages don't count toward a full store.
+- Finding a range's pages takes a step for each run of 64 frames in the range, or for each run that the machine has a page in, whichever are fewer.
 - A source with no pages is refused even if it's also the target.
