@@ -234,6 +234,7 @@ pub fn Arena.empty_a_segment(edit self) -> List<Relocation> {
 
   var relocations = List<Relocation>()
   for number, place in places {
+    // The arena stays sound, and the list says where each block that has moved is now.
     invariant @holes.fit(@segments.cells) and are_held(@holes, @segments.cells, @blocks, @contents)
     invariant every relocation in relocations { @blocks.get(relocation.owner) == relocation.block }
     invariant every owner, block in old @blocks {
