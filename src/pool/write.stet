@@ -9,6 +9,8 @@ pub data Outcome { id: RecordId, choice: Choice? }
 
 // Hashes a page, and starts each lookup that `put` will make.
 pub inline fn Pool.keys_of(self, page: [u8]) -> Keys {
+  require page.size == page_size
+
   samples = @hasher.samples(page)
   for sample in samples { @by_sample.prefetch(sample) }
   digest = @hasher.digest(page)
